@@ -1,0 +1,87 @@
+// The board is every episode whose line art has come, oldest first. An event is a change to it.
+// The rules know an episode by its index on the board, and only the page shows its number.
+import ./episode { Episode, Panels, Rework }
+import ./stage { Stage }
+
+pub type Event =
+  // Any stages that the episode already has were finished before the log began.
+  | line_art(index: Size, episode: Episode)
+  | finished(index: Size, stage: Stage, count: Panels)
+  | sent_back(index: Size, rework: Rework, note: Text)
+  // The colorist worked, and no panel was ready by the evening.
+  | none_finished(stage: Stage)
+  // The colorist had to wait for something that the board can't show, such as the author's notes.
+  | held_up(stage: Stage)
+
+// Why an event can't happen. `available` is how many panels it could have had.
+pub type Obstacle =
+  | no_line_art(index: Size)
+  | line_art_out_of_order(index: Size)
+  | too_few_ready(index: Size, stage: Stage, available: Panels)
+  | too_few_to_send_back(index: Size, reached: Stage, available: Panels)
+
+pub fn Event.index(self) -> Size? {
+  match self {
+    :line_art(index, _) | :finished(index, _, _) | :sent_back(index, _, _) => index
+    :none_finished(_) | :held_up(_) => none
+  }
+}
+
+pub fn apply(edit board: List<Episode>, event: Event) {
+  claim if fails { identical(board, old board) }
+  claim board.size >= old board.size
+  claim every i, before in old board { event.index() == i or board[i] == before }
+
+  // The only way to lose a stage is to be sent back for it.
+  claim every i, before in old board {
+    every stage: Stage {
+      board[i].finished(stage) >= before.finished(stage)
+        or (event is :sent_back(_, rework, _) and rework.undoes(stage))
+    }
+  }
+
+  match event {
+    :line_art(index, episode) => {
+      if index != board.size { fail Obstacle.line_art_out_of_order(index) }
+      board.push(episode)
+    }
+    :finished(index, stage, count) => {
+      if index >= board.size { fail Obstacle.no_line_art(index) }
+      if not board[index].finish(stage, count) {
+        fail Obstacle.too_few_ready(index, stage, board[index].ready_for(stage))
+      }
+    }
+    :sent_back(index, rework, _) => {
+      if index >= board.size { fail Obstacle.no_line_art(index) }
+      if not board[index].send_back(rework) {
+        available = board[index].stopped_after(rework.reached)
+        fail Obstacle.too_few_to_send_back(index, rework.reached, available)
+      }
+    }
+    :none_finished(_) | :held_up(_) => {}
+  }
+}
+
+// How many panels a stage could start on, in all the episodes together.
+pub fn queue(board: [Episode], stage: Stage) -> Int {
+  board.sum(episode => episode.ready_for(stage))
+}
+
+pub data Share { index: Size, count: Panels }
+
+// Shares a day's count among the episodes, oldest first, as far as they have panels ready.
+pub fn oldest_first(board: [Episode], stage: Stage, count: Size) -> List<Share> {
+  claim result.sum(share => share.count) == min(count, queue(board, stage))
+  claim every share in result {
+    share.index < board.size and 1 <= share.count <= board[share.index].ready_for(stage)
+  }
+
+  var shares = List<Share>(), left = count
+  for index, episode in board {
+    taken = min(left, episode.ready_for(stage))
+    if taken > 0 { shares.push(Share { index, count: taken }) }
+    left -= taken
+  }
+
+  shares
+}

@@ -1,0 +1,36 @@
+import ./board { Event }
+import ./episode { Episode, Panels, Rework }
+import ./journal { Entry, Journal }
+import ./stage { Stage }
+
+// March 1, 2027, which is also where a page test's clock starts.
+pub const monday = 20_878
+
+pub fn episode_with(
+  panels: Panels,
+  flats: Panels = 0,
+  shading: Panels = 0,
+  effects: Panels = 0,
+) -> Episode {
+  Episode.of(panels, flats, shading, effects) else panic("the test's counts are out of order")
+}
+
+pub fn complete(panels: Panels) -> Episode {
+  episode_with(panels, flats: panels, shading: panels, effects: panels)
+}
+
+pub fn sent_back(index: Size, count: Panels, redo: Stage, reached: Stage) -> Event {
+  :sent_back(index, Rework { count, redo, reached }, "")
+}
+
+// An entry for that many days after `monday`.
+pub fn entry(offset: Int, event: Event) -> Entry { Entry { day: monday + offset, event } }
+
+pub fn journal_of(events: [(Int, Event)]) -> Journal {
+  var journal = Journal()
+  for (offset, event) in events {
+    journal.add(entry(offset, event)) catch _ { panic("the test's log breaks a rule") }
+  }
+
+  journal
+}

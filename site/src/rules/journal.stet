@@ -1,0 +1,88 @@
+// The log itself. Everything else about the team's work is worked out from it.
+import ./board { Event, Obstacle }
+import ./days { Day }
+import ./episode { Episode }
+
+pub data Entry { day: Day, event: Event }
+
+pub type Refusal =
+  // The entry can't happen on its day.
+  | impossible(obstacle: Obstacle)
+  // The change would leave another entry impossible.
+  | relied_on(by: Entry)
+  // The entry has changed since it was shown, as it may in another tab.
+  | out_of_date
+
+// The entries are in the order that they happened. A change is kept only if all of them can then be
+// played through, so that the rules hold for every day in the past as well as for today.
+pub type Journal { pub readonly entries: List<Entry> = [] }
+
+// An entry at `position` can't be played.
+data Stuck { position: Size, obstacle: Obstacle }
+
+fn play(entries: [Entry]) -> List<Episode> {
+  var episodes = List<Episode>()
+  for position, entry in entries {
+    board.apply(edit episodes, entry.event) catch obstacle { fail Stuck { position, obstacle } }
+  }
+
+  episodes
+}
+
+pub fn Journal.new() -> Journal { Journal {} }
+
+pub fn Journal.board_on(self, evening: Int) -> List<Episode> {
+  play(@entries[..@count_through(evening)]) catch _ { panic("every change was played through") }
+}
+
+fn Journal.count_through(self, day: Int) -> Size {
+  @entries.find_where(entry => entry.day > day) else @entries.size
+}
+
+// Adds an entry at the end of its day.
+pub fn Journal.add(edit self, entry: Entry) {
+  claim if fails { identical(self, old self) }
+
+  position = @count_through(entry.day)
+  @adopt(@entries[..position] + [entry] + @entries[position..], new_at: position)
+}
+
+// Puts another event in the place of the entry that was `seen` at `position`.
+pub fn Journal.correct(edit self, position: Size, seen: Entry, event: Event) {
+  claim if fails { identical(self, old self) }
+
+  if @entries.get(position) != seen { fail Refusal.out_of_date }
+  corrected = Entry { day: seen.day, event }
+  @adopt(@entries[..position] + [corrected] + @entries[position + 1..], new_at: position)
+}
+
+pub fn Journal.remove(edit self, position: Size, seen: Entry) {
+  claim if fails { identical(self, old self) }
+
+  if @entries.get(position) != seen { fail Refusal.out_of_date }
+  @adopt(@entries[..position] + @entries[position + 1..])
+}
+
+fn Journal.adopt(edit self, take entries: List<Entry>, new_at: Size? = none) {
+  _ = play(entries) catch stuck {
+    if new_at == stuck.position { fail Refusal.impossible(stuck.obstacle) }
+    fail Refusal.relied_on(entries[stuck.position])
+  }
+
+  @entries = entries
+}
+
+// A saved log is played through as it's loaded, so one that breaks a rule isn't read.
+pub Journal is StandIn {
+  fn stand_in(self) -> List<Entry> { @entries }
+
+  fn from_stand_in(take entries: List<Entry>) -> Journal? {
+    for i in 1..entries.size {
+      if entries[i - 1].day > entries[i].day { return none }
+    }
+
+    var journal = Journal()
+    journal.adopt(entries) catch _ { return none }
+    journal
+  }
+}
