@@ -1,7 +1,8 @@
 import ./board { Event }
 import ./episode { Episode, Panels, Rework }
 import ./journal { Entry, Journal }
-import ./stage { Stage }
+import ./stage { Stage, by_stage }
+import ./team { Colorist, Team }
 
 // March 1, 2027, which is also where a page test's clock starts.
 pub const monday = 20_878
@@ -33,4 +34,9 @@ pub fn journal_of(events: [(Int, Event)]) -> Journal {
   }
 
   journal
+}
+
+// Everyone works from Monday to Friday, and guesses ten panels a day.
+pub fn weekday_team() -> Team {
+  Team { colorists: by_stage(_ => Colorist { name: "", guess: 10, work_days: [1, 2, 3, 4, 5] }) }
 }

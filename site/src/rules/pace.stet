@@ -1,0 +1,78 @@
+// Learns how many panels a colorist finishes in a full day. The third rule is kept here.
+import ./episode { max_panels }
+import ./shifts { Shift }
+import ./team { DailyPanels }
+
+// A pace is kept in thousandths of a panel, so that rounding doesn't build up from day to day.
+pub const one_panel = 1000
+
+type Pace = Int where 0 <= it <= max_panels * one_panel
+
+// Nobody colors more in a day than the longest episode has, so a higher count is taken as that.
+fn pace_shown_by(shift: Shift) -> Pace { min(shift.finished, max_panels) * one_panel }
+
+// A full day moves the pace a fifth of the way to that day's count. A day that was cut short only
+// shows the least that the colorist can do, so it counts only if it's above their pace.
+fn learn_from(pace: Pace, shift: Shift) -> Pace {
+  claim if shift.kind != :full { result >= pace }
+
+  // It never overshoots the day that it learns from.
+  claim min(pace, pace_shown_by(shift)) <= result <= max(pace, pace_shown_by(shift))
+
+  moved = (4 * pace + pace_shown_by(shift) + 2) / 5
+  match shift.kind {
+    :full => moved
+    :waiting | :extra => max(pace, moved)
+    :off | :unlogged => pace
+  }
+}
+
+spec fn learned(start: Pace, shifts: [Shift]) -> Pace {
+  last = shifts.last() else return start
+  learn_from(learned(start, shifts[..shifts.size - 1]), last)
+}
+
+// In tenths of a panel a day, which is what the page shows and what the forecast uses.
+pub fn estimate(guess: DailyPanels, shifts: [Shift]) -> Size {
+  claim result == (learned(guess * one_panel, shifts) + 50) / 100
+  claim never panics
+
+  var pace: Pace = guess * one_panel
+  for at, shift in shifts {
+    invariant pace == learned(guess * one_panel, shifts[..at])
+
+    pace = learn_from(pace, shift)
+  }
+
+  (pace + 50) / 100
+}
+
+// Days spent waiting for work never lower a colorist's estimated pace, wherever they come in the
+// log and however many there are.
+pub proof fn waiting_never_lowers(guess: DailyPanels, shifts: [Shift]) {
+  claim estimate(guess, shifts) >= estimate(guess, shifts.filter(shift => shift.kind != :waiting))
+
+  learned_without_waiting(guess * one_panel, shifts)
+}
+
+proof fn learned_without_waiting(start: Pace, shifts: [Shift]) {
+  claim learned(start, shifts) >= learned(start, shifts.filter(shift => shift.kind != :waiting))
+
+  if shifts.size > 0 { learned_without_waiting(start, shifts[..shifts.size - 1]) }
+}
+
+// A young log is treated as if it had this many panels, so that one early batch of changes doesn't
+// look like a habit.
+const least_sample = 200
+
+pub const max_redo_percent = 90
+
+pub type RedoPercent = Int where 0 <= it <= max_redo_percent
+
+// How much of a stage's work has to be done again. The pace counts redone panels like any others,
+// so the forecast takes this share off it.
+pub fn redo_percent(shifts: [Shift]) -> RedoPercent {
+  finished = max(shifts.sum(shift => shift.finished), least_sample)
+  lost = shifts.sum(shift => shift.lost)
+  min((lost * 100 + finished / 2) / finished, max_redo_percent)
+}

@@ -1,0 +1,86 @@
+// Reads the journal as a row of days for one colorist, and tells a slow day from one that was spent
+// waiting for work.
+import ./board
+import ./episode { Episode }
+import ./journal { Journal }
+import ./stage { Stage }
+import ./team { Team }
+
+pub type Kind =
+  // There was work all day, so the count shows what the colorist can do.
+  | full
+  // The work ran out, or never came.
+  | waiting
+  // Some work was done on a day off.
+  | extra
+  | off
+  // There was work to do, and the log says nothing.
+  | unlogged
+
+// `lost` is how many panels were sent back that day to have this stage done again.
+pub data Shift { day: Int, kind: Kind, finished: Size = 0, lost: Size = 0, is_logged: Bool = true }
+
+// `in_hand` is the morning's queue, less any panels that were sent back out of it. What the stage
+// before finishes that day isn't counted, since an evening's log can't say how late it came.
+data Tally {
+  in_hand: Int,
+  finished: Size = 0,
+  lost: Size = 0,
+  is_logged: Bool = false,
+  is_held_up: Bool = false,
+}
+
+fn Tally.note(edit self, event: board.Event, stage: Stage) {
+  match event {
+    :finished(_, done, count) if done == stage => {
+      @finished += count
+      @is_logged = true
+    }
+    :none_finished(done) if done == stage => @is_logged = true
+    :held_up(done) if done == stage => (@is_logged, @is_held_up) = (true, true)
+    :sent_back(_, rework, _) => {
+      if rework.undoes(stage) { @lost += rework.count }
+      if rework.reached.step + 1 == stage.step { @in_hand -= rework.count }
+    }
+    else => {}
+  }
+}
+
+fn Tally.kind(self, is_work_day: Bool) -> Kind {
+  // A day is held against a colorist only if some of the morning's work was still there at night.
+  claim (result == :full)
+    == (is_work_day and @is_logged and not @is_held_up and @finished < @in_hand)
+  claim (result == :waiting) == (is_work_day and (@is_held_up or @finished >= @in_hand))
+
+  if not is_work_day {
+    return if @finished > 0 { :extra } else { :off }
+  }
+
+  if @is_held_up or @finished >= @in_hand { return :waiting }
+  if @is_logged { :full } else { :unlogged }
+}
+
+// One shift for each day from the journal's first through `today`.
+pub fn shifts_of(journal: Journal, team: Team, stage: Stage, today: Int) -> List<Shift> {
+  start = journal.entries.first()?.day else return []
+  var shifts = List<Shift>(), episodes = List<Episode>(), next = 0
+  for day in start..=today {
+    var tally = Tally { in_hand: board.queue(episodes, stage) }
+    while journal.entries.get(next) is some(entry) and entry.day == day {
+      board.apply(edit episodes, entry.event) catch _ { panic("a journal can be played through") }
+      tally.note(entry.event, stage)
+      next += 1
+    }
+
+    kind = tally.kind(team.works_on(stage, day))
+    shifts.push(Shift {
+      day,
+      kind,
+      finished: tally.finished,
+      lost: tally.lost,
+      is_logged: tally.is_logged,
+    })
+  }
+
+  shifts
+}
