@@ -1,0 +1,91 @@
+// Which episode comes out in which week. Week 0 has the first release that the log knows of.
+import ./days { Day }
+
+// This is more weeks than the days that can be saved have, with room for a forecast.
+pub type Week = Int where 0 <= it <= 6000
+
+pub type LeadDays = Int where 1 <= it <= 14, "Give a whole number from 1 to 14."
+pub type NoticeWeeks = Int where 0 <= it <= 12, "Give a whole number from 0 to 12."
+
+// An episode is due on the evening `lead_days` before its release. Nothing comes out in a break,
+// which has to be announced `notice_weeks` ahead, and the team goes on coloring through it.
+pub data Schedule {
+  first_release: Day,
+  lead_days: LeadDays,
+  notice_weeks: NoticeWeeks,
+  breaks: Set<Week> = Set(),
+}
+
+pub fn Schedule.release_day(self, week: Week) -> Int { @first_release + 7 * week }
+
+pub fn Schedule.deadline(self, week: Week) -> Int { @release_day(week) - @lead_days }
+
+pub fn Schedule.announce_by(self, week: Week) -> Int { @release_day(week) - 7 * @notice_weeks }
+
+// The first week whose release day is still to come. On the day itself, an episode counts as out.
+pub fn Schedule.upcoming_week(self, today: Day) -> Week {
+  claim @release_day(result) > today and (result == 0 or @release_day(result - 1) <= today)
+
+  if today < @first_release { 0 } else { (today - @first_release) / 7 + 1 }
+}
+
+spec fn releases_before(breaks: Set<Week>, week: Week) -> Week {
+  claim result <= week
+
+  if week == 0 { return 0 }
+  releases_before(breaks, week - 1) + if breaks.has(week - 1) { 0 } else { 1 }
+}
+
+// The index of the episode that comes out in this week, or next if the week is a break.
+pub fn Schedule.next_index(self, week: Week) -> Week {
+  claim result == releases_before(@breaks, week)
+  claim never panics
+
+  var index = 0
+  for earlier in 0..week {
+    invariant index == releases_before(@breaks, earlier)
+
+    if not @breaks.has(earlier) { index += 1 }
+  }
+
+  index
+}
+
+pub fn Schedule.week_of(self, index: Size) -> Int {
+  var week = index
+  for skipped in @breaks.keys().sorted() {
+    if skipped <= week { week += 1 }
+  }
+
+  week
+}
+
+// Whether `after` is `before` with a break in each week from `from` until it resumes.
+pub spec fn adds_break(before: Schedule, after: Schedule, from: Week, resume: Week) -> Bool {
+  (after.first_release, after.lead_days) == (before.first_release, before.lead_days)
+    and every week: Week {
+      after.breaks.has(week) == (before.breaks.has(week) or from <= week < resume)
+    }
+}
+
+pub fn Schedule.add_break(edit self, from: Week, resume: Week) {
+  claim adds_break(old self, self, from, resume)
+
+  for week in from..resume { @breaks.add(week) }
+}
+
+// A break holds the episodes where they are for as long as it lasts, and moves none before it.
+pub proof fn break_holds_episodes(
+  before: Schedule,
+  after: Schedule,
+  from: Week,
+  resume: Week,
+  week: Week,
+) {
+  require adds_break(before, after, from, resume)
+  claim after.next_index(week) <= before.next_index(week)
+  claim if week <= from { after.next_index(week) == before.next_index(week) }
+  claim if from <= week <= resume { after.next_index(week) == before.next_index(from) }
+
+  if week > 0 { break_holds_episodes(before, after, from, resume, week - 1) }
+}
