@@ -1,6 +1,8 @@
 import ./board { Event }
 import ./episode { Episode, Panels, Rework }
 import ./journal { Entry, Journal }
+import ./schedule { Schedule }
+import ./series { Series }
 import ./stage { Stage, by_stage }
 import ./team { Colorist, Team }
 
@@ -39,4 +41,16 @@ pub fn journal_of(events: [(Int, Event)]) -> Journal {
 // Everyone works from Monday to Friday, and guesses ten panels a day.
 pub fn weekday_team() -> Team {
   Team { colorists: by_stage(_ => Colorist { name: "", guess: 10, work_days: [1, 2, 3, 4, 5] }) }
+}
+
+// Episode 41 comes out on the Friday after `monday`, and is due the evening before.
+pub fn friday_series() -> Series {
+  Series {
+    title: "Test",
+    first_number: 41,
+    usual_panels: 50,
+    line_art_days: 7,
+    schedule: Schedule { first_release: monday + 4, lead_days: 1, notice_weeks: 2 },
+    team: weekday_team(),
+  }
 }

@@ -1,0 +1,65 @@
+// Plays the coming days through, by the same rules as the log, to find when each episode is done.
+import ./board
+import ./episode { Episode }
+import ./pace { one_panel }
+import ./series { Series }
+import ./stage { ByStage, Stage, by_stage }
+
+pub type Finish = already | on(day: Int) | out_of_sight
+
+pub fn Finish.is_by(self, deadline: Int) -> Bool {
+  match self {
+    :already => true
+    :on(day) => day <= deadline
+    :out_of_sight => false
+  }
+}
+
+// `finishes` has an item for each episode that's on the board, or whose line art is expected.
+pub data Forecast { finishes: List<Finish> }
+
+pub fn Forecast.finish_of(self, index: Size) -> Finish { @finishes.get(index) else :out_of_sight }
+
+// `rate` is in thousandths of a panel a work day, after allowing for the panels that come back.
+// `first_day` is the first whose work isn't in the log yet.
+pub data Worker { rate: Size, first_day: Int }
+
+pub data Start { today: Int, episodes: List<Episode>, next_line_art: Int, workers: ByStage<Worker> }
+
+pub fn project(series: Series, start: Start, through: Int) -> Forecast {
+  var episodes = copy start.episodes
+  var finishes = episodes.map(it => if it.is_complete() { Finish.already } else { :out_of_sight })
+  var part_done = by_stage(_ => 0), next_line_art = start.next_line_art
+  for day in start.today..=through {
+    // The last stage goes first, so that each has only the panels that were there in the morning.
+    for stage in reverse Stage.all {
+      worker = start.workers.of(stage)
+      if day < worker.first_day or not series.team.works_on(stage, day) { continue }
+
+      // Part of a panel carries over to the next day, but time spent waiting can't be saved up.
+      effort = part_done.of(stage) + worker.rate
+      part_done.of(stage) = effort % one_panel
+      for index in work(edit episodes, stage, effort / one_panel) { finishes[index] = :on(day) }
+    }
+
+    if day == next_line_art {
+      episodes.push(Episode.of(series.usual_panels, 0, 0, 0) else panic("an episode has panels"))
+      finishes.push(:out_of_sight)
+      next_line_art += series.line_art_days
+    }
+  }
+
+  Forecast { finishes }
+}
+
+// Finishes up to `count` panels, and returns the indexes of the episodes which that completes.
+fn work(edit episodes: List<Episode>, stage: Stage, count: Size) -> List<Size> {
+  var completed = List<Size>()
+  for share in board.oldest_first(episodes, stage, count) {
+    edit episode = episodes[share.index]
+    if not episode.finish(stage, share.count) { panic("a share is of panels that are ready") }
+    if episode.is_complete() { completed.push(share.index) }
+  }
+
+  completed
+}

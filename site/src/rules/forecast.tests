@@ -1,0 +1,95 @@
+import ./helpers { complete, episode_with, friday_series, monday }
+import ./team { TimeOff }
+
+fn start_with(
+  episodes: List<Episode>,
+  rates: [Int; 3],
+  next_line_art: Int = monday + 999,
+) -> Start {
+  workers = by_stage(stage => Worker { rate: rates[Int(stage)], first_day: monday })
+  Start { today: monday, episodes, next_line_art, workers }
+}
+
+fn finishes(start: Start, series: Series = friday_series(), days: Int = 30) -> List<Finish> {
+  project(series, start, monday + days).finishes
+}
+
+test "panels move on one stage a day, and nobody works at the weekend" {
+  // Flats take Monday to Friday, so shading ends on the next Monday, and effects on Tuesday.
+  start = start_with([complete(50), episode_with(50)], [10_000, 10_000, 10_000])
+  expect finishes(start) == [:already, :on(monday + 8)]
+}
+
+test "the slowest stage sets the date, and parts of panels add up" {
+  // Shading starts on Tuesday, and needs eight days at 2.5.
+  start = start_with([episode_with(20)], [20_000, 2500, 20_000])
+  expect finishes(start) == [:on(monday + 11)]
+}
+
+test "a day that's in the log already isn't worked again" {
+  var start = start_with([episode_with(20, flats: 20, shading: 20)], [10_000, 10_000, 10_000])
+  expect finishes(start) == [:on(monday + 1)]
+  start.workers.effects.first_day = monday + 1
+  expect finishes(start) == [:on(monday + 2)]
+}
+
+test "time off delays the work" {
+  var series = friday_series()
+  series.team.time_off = [TimeOff { stage: :effects, from: monday + 1, through: monday + 4 }]
+  start = start_with([episode_with(20, flats: 20, shading: 20)], [10_000, 10_000, 10_000])
+  expect finishes(start, series: series) == [:on(monday + 7)]
+}
+
+test "a fast team can't get ahead of the line art, or save up the days that it waits" {
+  start = start_with([], [25_000, 50_000, 50_000], next_line_art: monday)
+  expect finishes(start, days: 14) == [:on(monday + 4), :on(monday + 11), :out_of_sight]
+}
+
+test "a stage that finishes nothing leaves every episode out of sight" {
+  expect finishes(start_with([episode_with(20)], [10_000, 0, 10_000])) == [:out_of_sight]
+}
+
+type Rate = Int where 0 <= it <= 30
+
+// The model follows each panel by itself. It has the panel's episode, and its number of stages.
+fn model_finishes(episodes: [Episode], rates: [Int]) -> List<Finish> {
+  var panels = List<(Int, Int)>()
+  for index, episode in episodes {
+    for n in 0..episode.panels {
+      panels.push((index, Stage.all.count(it => n < episode.finished(it))))
+    }
+  }
+
+  var found =
+    episodes.map(it => if it.effects == it.panels { Finish.already } else { :out_of_sight })
+  for offset in 0..=30 {
+    if offset % 7 >= 5 { continue }
+    var left = rates.map(rate => rate)
+    for edit panel in panels {
+      if panel.1 < 3 and left[panel.1] > 0 {
+        left[panel.1] -= 1
+        panel.1 += 1
+      }
+    }
+
+    for index in 0..episodes.size {
+      is_done = panels.all(panel => panel.0 != index or panel.1 == 3)
+      if is_done and found[index] == :out_of_sight { found[index] = :on(monday + offset) }
+    }
+  }
+
+  found
+}
+
+test "the forecast agrees with following each panel by itself" (
+  counts: [[Rate; 3]; 4],
+  rates: [Rate; 3],
+) {
+  episodes = counts.map(it => {
+    sorted = it.sorted()
+    episode_with(30, flats: sorted[2], shading: sorted[1], effects: sorted[0])
+  })
+
+  start = start_with(episodes, [rates[0] * 1000, rates[1] * 1000, rates[2] * 1000])
+  expect finishes(start) == model_finishes(episodes, rates.map(rate => Int(rate)))
+}
