@@ -2,7 +2,9 @@
 import ./days { Day }
 
 // This is more weeks than the days that can be saved have, with room for a forecast.
-pub type Week = Int where 0 <= it <= 6000
+pub const last_week = 6000
+
+pub type Week = Int where 0 <= it <= last_week
 
 pub type LeadDays = Int where 1 <= it <= 14, "Give a whole number from 1 to 14."
 pub type NoticeWeeks = Int where 0 <= it <= 12, "Give a whole number from 0 to 12."

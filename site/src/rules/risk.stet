@@ -1,0 +1,88 @@
+// Finds the first release that the forecast misses, and the break that would save it.
+import ./forecast { Forecast }
+import ./schedule { Schedule, Week, adds_break, break_holds_episodes, last_week }
+
+pub const max_break_weeks = 8
+
+// Whether an episode should come out in this week, and won't be complete by its deadline.
+pub fn is_missed(schedule: Schedule, forecast: Forecast, week: Week) -> Bool {
+  claim never panics
+
+  finish = forecast.finish_of(schedule.next_index(week))
+  not schedule.breaks.has(week) and not finish.is_by(schedule.deadline(week))
+}
+
+// Looks at every week before `horizon`, including any that have passed.
+pub fn first_at_risk(schedule: Schedule, forecast: Forecast, horizon: Week) -> Week? {
+  claim if result is some(week) { week < horizon and is_missed(schedule, forecast, week) }
+  claim every week in 0..(result else horizon) { not is_missed(schedule, forecast, week) }
+
+  for week in 0..horizon {
+    if is_missed(schedule, forecast, week) { return week }
+  }
+
+  none
+}
+
+// Whether the episode of the week `at_risk` could come out in the week `resume` instead.
+pub fn can_resume(schedule: Schedule, forecast: Forecast, at_risk: Week, resume: Week) -> Bool {
+  claim never panics
+
+  finish = forecast.finish_of(schedule.next_index(at_risk))
+  not schedule.breaks.has(resume) and finish.is_by(schedule.deadline(resume))
+}
+
+// For the shortest break that starts in the week `at_risk` and saves its episode, returns the week
+// in which that comes out. It's none if the break would be longer than `max_break_weeks`.
+pub fn resume_week(schedule: Schedule, forecast: Forecast, at_risk: Week) -> Week? {
+  require at_risk + max_break_weeks <= last_week
+  claim if result is some(resume) {
+    resume > at_risk and can_resume(schedule, forecast, at_risk, resume)
+  }
+
+  claim every sooner in at_risk + 1..(result else at_risk + max_break_weeks + 1) {
+    not can_resume(schedule, forecast, at_risk, sooner)
+  }
+
+  for resume in at_risk + 1..=at_risk + max_break_weeks {
+    if can_resume(schedule, forecast, at_risk, resume) { return resume }
+  }
+
+  none
+}
+
+// The advice works. After that break, the episode that was at risk is the one that comes out, and
+// no release up to and including it is missed.
+pub proof fn advised_break_helps(
+  before: Schedule,
+  after: Schedule,
+  forecast: Forecast,
+  at_risk: Week,
+  resume: Week,
+  week: Week,
+) {
+  require every earlier in 0..at_risk { not is_missed(before, forecast, earlier) }
+  require resume > at_risk and can_resume(before, forecast, at_risk, resume)
+  require adds_break(before, after, at_risk, resume)
+  claim after.next_index(resume) == before.next_index(at_risk) and not after.breaks.has(resume)
+  claim if week <= resume { not is_missed(after, forecast, week) }
+
+  break_holds_episodes(before, after, at_risk, resume, resume)
+  break_holds_episodes(before, after, at_risk, resume, week)
+}
+
+// The week at risk is the latest that helps, since a break that starts after it still misses it.
+pub proof fn later_break_is_no_help(
+  before: Schedule,
+  after: Schedule,
+  forecast: Forecast,
+  at_risk: Week,
+  from: Week,
+  resume: Week,
+) {
+  require is_missed(before, forecast, at_risk)
+  require from > at_risk and adds_break(before, after, from, resume)
+  claim is_missed(after, forecast, at_risk)
+
+  break_holds_episodes(before, after, from, resume, at_risk)
+}
