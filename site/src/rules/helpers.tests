@@ -40,7 +40,9 @@ pub fn journal_of(events: [(Int, Event)]) -> Journal {
 
 // Everyone works from Monday to Friday, and guesses ten panels a day.
 pub fn weekday_team() -> Team {
-  Team { colorists: by_stage(_ => Colorist { name: "", guess: 10, work_days: [1, 2, 3, 4, 5] }) }
+  Team {
+    colorists: by_stage(_ => Colorist { name: "", guess: 10, work_days: Set.of([1, 2, 3, 4, 5]) }),
+  }
 }
 
 // Episode 41 comes out on the Friday after `monday`, and is due the evening before.
@@ -53,4 +55,25 @@ pub fn friday_series() -> Series {
     schedule: Schedule { first_release: monday + 4, lead_days: 1, notice_weeks: 2 },
     team: weekday_team(),
   }
+}
+
+// The shader does 8 panels a day and never runs out, so the nth episode after the two in hand is
+// shaded on work day ceil(50n / 8), and complete on the next. Those are 9, 17, 25, 35, 44, 52, 60
+// and 70 days after `monday`, and their deadlines are 17, 24, 31, 38, 45, 52, 59 and 66. So the
+// first at risk is the seventh of them, episode 49, by one day.
+pub fn slipping_series() -> Series {
+  var series = friday_series()
+  series.team.colorists.flats.guess = 20
+  series.team.colorists.shading.guess = 8
+  series.team.colorists.effects.guess = 20
+  series
+}
+
+pub fn slipping_journal() -> Journal {
+  journal_of([
+    (-1, :line_art(0, complete(50))),
+    (-1, :line_art(1, complete(50))),
+    (-1, :line_art(2, episode_with(50, flats: 50))),
+    (-1, :line_art(3, episode_with(50))),
+  ])
 }

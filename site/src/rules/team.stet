@@ -6,7 +6,8 @@ pub type Weekday = Int where 1 <= it <= 7
 pub type DailyPanels = Int where 1 <= it <= 200, "Give a whole number from 1 to 200."
 
 // `guess` is the pace that the page starts from, before it has any days to learn from.
-pub data Colorist { name: Text, guess: DailyPanels, work_days: List<Weekday> }
+pub data Colorist { name: Text, guess: DailyPanels, work_days: Set<Weekday> }
+  where work_days.size >= 1
 
 // Time off with no stage is the whole team's.
 pub data TimeOff { stage: Stage?, from: Day, through: Day } where from <= through

@@ -1,0 +1,67 @@
+import ./helpers {
+  complete, entry, episode_with, journal_of, monday, sent_back, slipping_journal, slipping_series,
+}
+import ./reading { read_stages }
+
+fn outlook_on(
+  offset: Int,
+  journal: Journal = slipping_journal(),
+  series: Series = slipping_series(),
+) -> Outlook {
+  outlook(series, journal, read_stages(series, journal, monday + offset), monday + offset)
+}
+
+test "a slow shader uses up the cushion, and a week's break puts the risk off" {
+  found = outlook_on(0)
+  expect found.cushion == 2
+  expect found.forecast.finishes[2..10]
+    == [9, 17, 25, 35, 44, 52, 60, 70].map(n => Finish.on(monday + n))
+  expect found.risk == Risk {
+    week: 8,
+    index: 8,
+    finish: :on(monday + 60),
+    rescue: Rescue { resume: 9, next_risk: 13 },
+  }
+
+  expect found.weeks[..9].map(week => week.cushion) == [2, 2, 2, 1, 1, 1, 1, 1, 0]
+  expect found.weeks[..3].map(week => week.status) == [:ready, :ready, :on_track]
+  expect found.weeks.size == 26
+}
+
+test "the cushion drops on release day" {
+  expect [3, 4, 11].map(offset => outlook_on(offset).cushion) == [2, 1, 0]
+}
+
+test "one returned panel takes its episode out of the cushion, and those behind it" {
+  var journal = slipping_journal()
+  journal.add(entry(0, sent_back(0, 1, :effects, :effects)))
+  expect outlook_on(0, journal: journal).cushion == 0
+}
+
+test "a release day that passes with the episode unfinished stays the first at risk" {
+  found = outlook_on(60)
+  expect found.risk?.week == 2
+  expect found.weeks[0].status == :missed
+}
+
+test "past weeks show the cushion that there was at their deadline" {
+  journal = journal_of([
+    (-1, :line_art(0, complete(50))),
+    (-1, :line_art(1, episode_with(50, flats: 50, shading: 50))),
+    (4, :finished(1, :effects, 50)),
+  ])
+
+  past = outlook_on(11, journal: journal).weeks.filter(week => week.is_past)
+  expect past.map(week => (week.status, week.cushion)) == [(:released, 1), (:released, 1)]
+}
+
+test "logging today's work doesn't count it twice" {
+  var journal = slipping_journal()
+  journal.add(entry(0, :finished(2, :shading, 8)))
+  expect outlook_on(0, journal: journal).forecast == outlook_on(0).forecast
+}
+
+test "an empty log has no cushion, and its first release is at risk" {
+  found = outlook_on(0, journal: Journal())
+  expect (found.cushion, found.risk?.week) == (0, some(0))
+}

@@ -1,0 +1,49 @@
+// What the log says about one stage.
+import ./journal { Journal }
+import ./pace { RedoPercent }
+import ./series { Series }
+import ./shifts { Shift, shifts_of }
+import ./stage { ByStage, Stage, by_stage }
+
+// `pace` is in tenths of a panel a day.
+pub data Reading { shifts: List<Shift>, pace: Size, redo_percent: RedoPercent, days_a_week: Size }
+
+pub fn read_stages(series: Series, journal: Journal, today: Int) -> ByStage<Reading> {
+  by_stage(stage => {
+    colorist = series.team.colorists.of(stage)
+    shifts = shifts_of(journal, series.team, stage, today)
+    Reading {
+      pace: pace.estimate(colorist.guess, shifts),
+      redo_percent: pace.redo_percent(shifts),
+      days_a_week: colorist.work_days.size,
+      shifts,
+    }
+  })
+}
+
+pub fn Reading.shift_on(self, day: Int) -> Shift? { @shifts.last_where(shift => shift.day == day) }
+
+// Thousandths of a panel a day that don't come back.
+pub fn Reading.rate(self) -> Size { @pace * (100 - @redo_percent) }
+
+// Whole panels a week that don't come back.
+pub fn Reading.weekly_panels(self) -> Size { @rate() * @days_a_week / pace.one_panel }
+
+// The least pace, in tenths, at which this stage would get through `panels` every week.
+pub fn Reading.pace_needed(self, panels: Size) -> Size {
+  (panels * pace.one_panel).ceil_div(@days_a_week * (100 - @redo_percent))
+}
+
+// The narrowest point in the work. With no stage, it's the line art.
+pub data Bottleneck { stage: Stage?, weekly_panels: Size }
+
+pub fn bottleneck(series: Series, readings: ByStage<Reading>) -> Bottleneck {
+  line_art = series.usual_panels * 7 / series.line_art_days
+  var narrowest = Bottleneck { stage: none, weekly_panels: line_art }
+  for stage in Stage.all {
+    weekly_panels = readings.of(stage).weekly_panels()
+    if weekly_panels < narrowest.weekly_panels { narrowest = Bottleneck { stage, weekly_panels } }
+  }
+
+  narrowest
+}
