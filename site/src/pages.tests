@@ -1,0 +1,20 @@
+// Helpers for the page tests. Their clock starts on the morning of Monday, March 1, 2027.
+import json
+import test_tabs { BrowserTab, css, open_tab }
+import ./rules/helpers { slipping_journal, slipping_series }
+import ./rules/journal { Journal }
+import ./rules/series { Series }
+import ./rules/studio { Studio }
+
+pub fn open_studio(
+  series: Series = slipping_series(),
+  journal: Journal = slipping_journal(),
+) -> BrowserTab {
+  tab = open_tab("/")
+  tab.store(:local, "buffer-log", json.encode(Studio { series, journal }))
+  tab.reload()
+  tab
+}
+
+// The three answers at the top of the page.
+pub fn answers(tab: BrowserTab) -> List<Text> { tab.texts(css(".answer")) }

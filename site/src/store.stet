@@ -1,0 +1,14 @@
+// The studio that's saved in this browser, and what follows from it.
+import storage
+import ./calendar
+import ./rules/example { example_studio }
+import ./rules/outlook
+import ./rules/reading { read_stages }
+
+live slot = storage.slot("buffer-log", example_studio(calendar.today))
+
+pub live series = @slot.value.series
+pub live journal = @slot.value.journal
+pub live episodes = @journal.board_on(calendar.today)
+pub live readings = read_stages(@series, @journal, calendar.today)
+pub live ahead = outlook.outlook(@series, @journal, @readings, calendar.today)

@@ -1,0 +1,111 @@
+// The page's three answers, as a strip of three comic panels.
+import ../calendar
+import ../rules/outlook { Rescue, Risk, weeks_ahead }
+import ../rules/reading { bottleneck }
+import ../rules/risk { max_break_weeks }
+import ../store
+import ../words { long_date, short_date }
+
+pub view Verdict() {
+  <div class="verdict">
+    <InHand/>
+    <FirstRisk/>
+    <LatestBreak/>
+  </div>
+}
+
+view InHand() {
+  live count = store.ahead.cushion
+  live first = store.series.number_of(store.ahead.next_index)
+  live last_week = store.series.schedule.week_of(store.ahead.next_index + max(@count - 1, 0))
+  live last_release = long_date(store.series.schedule.release_day(@last_week))
+  live complete = store.episodes.count(episode => episode.is_complete())
+  live stranded = @complete - store.ahead.next_index - @count
+
+  <section id="in-hand" class="frame in-hand">
+    <h2 class="caption">"In hand"</h2>
+    <p class="answer">{words.episodes(@count)}</p>
+    <p>
+      match @count {
+        0 => "Nothing stands between you and the next release."
+        1 => "Episode {@first} is complete, and covers {@last_release}."
+        else => "Episodes {@first}–{@first + @count - 1} are complete, and cover you through {@last_release}."
+      }
+    </p>
+    if @stranded > 0 {
+      <p>"Not counted: {words.episodes(@stranded)} complete behind an unfinished one."</p>
+    }
+  </section>
+}
+
+view FirstRisk() {
+  live schedule = store.series.schedule
+
+  <section id="first-risk" class="frame" class.at-risk={store.ahead.risk is not none}>
+    <h2 class="caption">"First release at risk"</h2>
+    if store.ahead.risk is some(risk) {
+      <p class="answer">{long_date(@schedule.release_day(risk.week))}</p>
+      <p>
+        "Episode {store.series.number_of(risk.index)}, due {short_date(@schedule.deadline(risk.week))}. "
+        "{words.progress(risk.finish, @schedule.deadline(risk.week))}."
+      </p>
+    } else {
+      <p class="answer">"None in sight"</p>
+      <p>"At this pace, every release for the next {weeks_ahead} weeks is on time."</p>
+    }
+    <Cause/>
+  </section>
+}
+
+view Cause() {
+  live narrowest = bottleneck(store.series, store.readings)
+  live needed = store.series.usual_panels
+
+  if @narrowest.weekly_panels < @needed {
+    <p>
+      "{@narrowest.stage?.label else "Line art"} is the bottleneck, at {@narrowest.weekly_panels} "
+      "of the {words.panels(@needed)} that a week needs."
+    </p>
+  }
+}
+
+view LatestBreak() {
+  <section id="latest-break" class="frame latest-break">
+    <h2 class="caption">"Latest break that helps"</h2>
+    if store.ahead.risk is some(risk) {
+      if risk.rescue is some(rescue) {
+        <Advice risk={risk} rescue={rescue}/>
+      } else {
+        <p class="answer">"No break will do"</p>
+        <p>
+          "Even {max_break_weeks} weeks off wouldn’t be enough. Check that the log is up to date."
+        </p>
+      }
+    } else {
+      <p class="answer">"None needed"</p>
+      <p>"Take one anyway if the team needs it."</p>
+    }
+  </section>
+}
+
+view Advice(risk: Risk, rescue: Rescue) {
+  live schedule = store.series.schedule
+  live start = @schedule.release_day(risk.week)
+  live announce_by = @schedule.announce_by(risk.week)
+  live length = words.weeks(rescue.resume - risk.week)
+  live effect = match rescue.next_risk {
+    some(week) => "moves the first risk to {short_date(@schedule.release_day(week))}"
+    none => "leaves no risk in sight"
+  }
+
+  if calendar.today <= @announce_by and calendar.today < @start {
+    <p class="answer">"Week of {short_date(@start)}"</p>
+    <p>"A break of {@length} {@effect}. Announce it by " <b>{long_date(@announce_by)}</b> "."</p>
+  } else {
+    <p class="answer">"Too late to plan"</p>
+    <p>
+      "Notice was due on {short_date(@announce_by)}. "
+      "An emergency break of {@length} from {short_date(@start)} {@effect}."
+    </p>
+  }
+}

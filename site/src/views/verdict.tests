@@ -1,0 +1,58 @@
+import test_tabs { css, wait }
+import ../pages { answers, open_studio }
+import ../rules/helpers { complete, episode_with, journal_of, monday, slipping_series }
+
+with test_tabs
+
+test "the page gives the cushion, the first release at risk and the latest break" {
+  tab = open_studio()
+  expect tab.texts(css("#in-hand p"))
+    == ["2 episodes", "Episodes 41–42 are complete, and cover you through Fri, Mar 12."]
+  expect tab.texts(css("#first-risk p")) == [
+    "Fri, Apr 30",
+    "Episode 49, due Apr 29. Expected Apr 30, 1 day late.",
+    "Shading is the bottleneck, at 40 of the 50 panels that a week needs.",
+  ]
+  expect tab.texts(css("#latest-break p")) == [
+    "Week of Apr 30",
+    "A break of 1 week moves the first risk to Jun 4. Announce it by Fri, Apr 16.",
+  ]
+}
+
+test "a team that keeps up needs no break" {
+  var series = slipping_series()
+  series.team.colorists.shading.guess = 10
+  tab = open_studio(series: series)
+  expect answers(tab) == ["2 episodes", "None in sight", "None needed"]
+  expect tab.count(css("#first-risk p")) == 2
+}
+
+test "a complete episode behind an unfinished one isn't counted" {
+  journal = journal_of([
+    (-1, :line_art(0, complete(50))),
+    (-1, :line_art(1, episode_with(50, flats: 50, shading: 50, effects: 49))),
+    (-1, :line_art(2, complete(50))),
+  ])
+
+  expect open_studio(journal: journal).texts(css("#in-hand p")) == [
+    "1 episode",
+    "Episode 41 is complete, and covers Fri, Mar 5.",
+    "Not counted: 1 episode complete behind an unfinished one.",
+  ]
+}
+
+test "a break can be planned on the last day for notice, but not on the day after" {
+  var series = slipping_series()
+  series.schedule.first_release = monday + 7
+  series.schedule.notice_weeks = 1
+  tab = open_studio(series: series, journal: journal_of([(-1, :line_art(0, episode_with(50)))]))
+  expect answers(tab) == ["0 episodes", "Mon, Mar 8", "Week of Mar 8"]
+  wait(24h)
+  expect answers(tab) == ["0 episodes", "Mon, Mar 8", "Too late to plan"]
+}
+
+test "no break is offered when it couldn't be long enough" {
+  var series = slipping_series()
+  series.team.colorists.shading.guess = 1
+  expect answers(open_studio(series: series, journal: journal_of([])))[2] == "No break will do"
+}

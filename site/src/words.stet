@@ -1,0 +1,37 @@
+// How the page writes days and numbers.
+import locale
+import unicode
+import ./rules/days { date_of }
+import ./rules/forecast { Finish }
+import ./rules/stage { Stage }
+
+// As in "Mar 5".
+pub fn short_date(day: Int) -> Text { locale.date(date_of(day), :month_and_day) }
+
+// As in "Fri, Mar 5".
+pub fn long_date(day: Int) -> Text {
+  "{locale.date(date_of(day), :short_weekday)}, {short_date(day)}"
+}
+
+pub fn panels(count: Int) -> Text { count.with_noun("panel", "panels") }
+
+pub fn episodes(count: Int) -> Text { count.with_noun("episode", "episodes") }
+
+pub fn days(count: Int) -> Text { count.with_noun("day", "days") }
+
+pub fn weeks(count: Int) -> Text { count.with_noun("week", "weeks") }
+
+pub fn tenths(count: Int) -> Text { "{count / 10}.{count % 10}" }
+
+pub fn stage_name(stage: Stage) -> Text { unicode.lower(stage.label) }
+
+// Says when an episode should be complete, and how that compares with its deadline.
+pub fn progress(finish: Finish, deadline: Int) -> Text {
+  match finish {
+    :already => "Complete"
+    :out_of_sight => "No finish in sight at this pace"
+    :on(day) if day > deadline => "Expected {short_date(day)}, {days(day - deadline)} late"
+    :on(day) if day == deadline => "Expected {short_date(day)}, on the day it’s due"
+    :on(day) => "Expected {short_date(day)}, with {days(deadline - day)} to spare"
+  }
+}
