@@ -1,4 +1,5 @@
 import ./store
+import ./views/chart { Chart }
 import ./views/verdict { Verdict }
 
 view Page() {
@@ -11,6 +12,7 @@ view Page() {
     </header>
     <main>
       <Verdict/>
+      <Chart/>
     </main>
   </div>
 }

@@ -4,6 +4,8 @@ import ./calendar
 import ./rules/example { example_studio }
 import ./rules/outlook
 import ./rules/reading { read_stages }
+import ./rules/schedule { Week }
+import ./rules/studio { Studio }
 
 live slot = storage.slot("buffer-log", example_studio(calendar.today))
 
@@ -12,3 +14,13 @@ pub live journal = @slot.value.journal
 pub live episodes = @journal.board_on(calendar.today)
 pub live readings = read_stages(@series, @journal, calendar.today)
 pub live ahead = outlook.outlook(@series, @journal, @readings, calendar.today)
+
+fn change<E>(make_change: pure fn(edit Studio) fails E) fails E { @slot.change(make_change) }
+
+pub fn add_break(from: Week, resume: Week) {
+  change(it => it.series.schedule.add_break(from, resume))
+}
+
+pub fn cancel_break(week: Week) {
+  change(it => { it.series.schedule.breaks.swap_remove(week) })
+}

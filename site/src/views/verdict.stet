@@ -98,14 +98,21 @@ view Advice(risk: Risk, rescue: Rescue) {
     none => "leaves no risk in sight"
   }
 
+  // The next risk's advice takes this one's place at once, so a double click mustn't take both.
+  fn take_break(click_count: Int) {
+    if click_count <= 1 { store.add_break(risk.week, rescue.resume) }
+  }
+
   if calendar.today <= @announce_by and calendar.today < @start {
     <p class="answer">"Week of {short_date(@start)}"</p>
     <p>"A break of {@length} {@effect}. Announce it by " <b>{long_date(@announce_by)}</b> "."</p>
+    <button class="small" on.click={take_break(event.click_count)}>"Plan this break"</button>
   } else {
     <p class="answer">"Too late to plan"</p>
     <p>
       "Notice was due on {short_date(@announce_by)}. "
       "An emergency break of {@length} from {short_date(@start)} {@effect}."
     </p>
+    <button class="small" on.click={take_break(event.click_count)}>"Take the break anyway"</button>
   }
 }

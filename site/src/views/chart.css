@@ -1,0 +1,153 @@
+.legend {
+  position: absolute;
+  inset: 0.6rem 1.1rem auto auto;
+  display: flex;
+  gap: 1rem;
+  margin: 0;
+  padding: 0;
+  color: var(--muted-foreground);
+  font-size: 0.8rem;
+}
+
+.legend li {
+  display: flex;
+  align-items: center;
+  gap: 0.35rem;
+  margin: 0;
+}
+
+.weeks {
+  display: grid;
+  grid-auto-columns: minmax(2.2rem, 1fr);
+  grid-auto-flow: column;
+  overflow-x: auto;
+}
+
+.week {
+  position: relative;
+  display: grid;
+  grid-template-rows: 1fr auto 1.2rem;
+  gap: 0;
+  border-radius: 6px;
+  font-size: 0.75rem;
+  text-align: center;
+}
+
+/* The radio button can't be seen, but it covers its column to take the clicks and the keys. */
+.week input {
+  position: absolute;
+  inset: 0;
+  z-index: 1;
+  width: 100%;
+  height: 100%;
+  margin: 0;
+  opacity: 0;
+  cursor: pointer;
+}
+
+.week:hover {
+  background-color: var(--secondary);
+}
+
+.week:has(:checked) {
+  background-color: var(--selected);
+  box-shadow: inset 0 0 0 2px var(--ring);
+}
+
+.week:has(:focus-visible) {
+  box-shadow: inset 0 0 0 3px var(--foreground);
+}
+
+.past .pile {
+  opacity: 0.45;
+}
+
+.next::before {
+  content: "Now";
+  position: absolute;
+  inset: 0 auto 2.4rem -1px;
+  padding-inline-start: 0.3rem;
+  border-inline-start: 2px dashed var(--ink);
+  font-size: 0.7rem;
+  font-weight: 700;
+}
+
+.pile {
+  display: flex;
+  flex-direction: column-reverse;
+  align-items: center;
+  gap: 2px;
+  min-height: 6rem;
+  padding: 1.3rem 3px 2px;
+  border-block-end: 2px solid var(--ink);
+}
+
+.block,
+.swatch {
+  border: 1.5px solid color-mix(in srgb, var(--complete) 75%, var(--ink));
+  border-radius: 0.55rem;
+  background: var(--safe-soft);
+}
+
+.block {
+  width: 100%;
+  font-size: 0.7rem;
+  font-variant-numeric: tabular-nums;
+  font-weight: 600;
+  line-height: 1.25rem;
+}
+
+.swatch {
+  width: 1.2rem;
+  height: 0.75rem;
+}
+
+.complete {
+  border-color: var(--ink);
+  background: var(--complete);
+  color: var(--on-color);
+}
+
+.late {
+  border: 1.5px dashed var(--destructive);
+  background: var(--risk-soft);
+  color: var(--destructive);
+}
+
+[data-status="on_break"] {
+  background-image: repeating-linear-gradient(135deg, #f6b93b55 0 5px, transparent 5px 10px);
+}
+
+.pile :global(svg) {
+  order: 1;
+}
+
+.day {
+  padding-block-start: 0.2rem;
+  color: var(--muted-foreground);
+  font-variant-numeric: tabular-nums;
+}
+
+.month,
+.more {
+  font-weight: 700;
+}
+
+.detail {
+  display: flex;
+  flex-wrap: wrap;
+  align-items: center;
+  justify-content: space-between;
+  gap: 0.5rem 1rem;
+  margin-block-start: 0.6rem;
+}
+
+.detail p {
+  flex: 1 1 20rem;
+}
+
+@media (width < 40rem) {
+  .legend {
+    position: static;
+  }
+}

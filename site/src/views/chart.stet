@@ -1,0 +1,131 @@
+// The cushion at each week's deadline, drawn as a pile of episodes with the next one at the bottom.
+import icons { Icon }
+import locale
+import ../rules/days { date_of }
+import ../rules/outlook { WeekOutlook }
+import ../rules/schedule { Week }
+import ../store
+import ../words { long_date, short_date }
+
+// A pile that's higher than this is cut short, and says how many more it has.
+const max_pile = 6
+
+pub view Chart() {
+  var picked: Week? = none
+  live weeks = store.ahead.weeks
+  live shown = @weeks.first_where(it => it.week == @picked)
+    else @weeks.first_where(it => it.week == store.ahead.risk?.week)
+    else @weeks.first_where(it => not it.is_past)
+    else panic("the outlook has weeks to come")
+
+  <section class="frame">
+    <h2 class="caption">"The cushion, week by week"</h2>
+    <ul class="legend">
+      <li><span class="swatch complete"></span>"Complete"</li>
+      <li><span class="swatch"></span>"Expected"</li>
+      <li><span class="swatch late"></span>"Late"</li>
+    </ul>
+    <div class="weeks" role="radiogroup" aria-label="Release weeks">
+      for i, week in @weeks {
+        <Column
+          week={week}
+          previous={@weeks.get(i - 1)}
+          is_shown={week.week == @shown.week}
+          on.pick={@picked = week.week}
+        />
+      }
+    </div>
+    <Detail week={@shown} on.toggle={@picked = @shown.week}/>
+  </section>
+}
+
+view Column(week: WeekOutlook, previous: WeekOutlook?, is_shown: Bool, on.pick) {
+  live day = store.series.schedule.release_day(week.week)
+  live date = date_of(@day)
+  live starts_month = previous is none or @date.day <= 7
+  live is_next = not week.is_past and (previous?.is_past else true)
+
+  <label
+    id="week-{week.week}"
+    class="week"
+    class.past={week.is_past}
+    class.next={@is_next}
+    data-status={week.status}
+  >
+    <input
+      type="radio"
+      name="week"
+      aria-label="{long_date(@day)}: {headline(week)}"
+      checked={is_shown}
+      on.change={on.pick()}
+    />
+    <Pile week={week}/>
+    <span class="day">"{@date.day}"</span>
+    <span class="month">
+      if @starts_month { {locale.date(@date, :short_month)} }
+    </span>
+  </label>
+}
+
+view Pile(week: WeekOutlook) {
+  <span class="pile">
+    if week.status == :on_break { <Icon name={icons.coffee}/> }
+    if week.cushion == 0 and week.status != :on_break {
+      <span class="block late">"{store.series.number_of(week.index)}"</span>
+    }
+    for index in week.index..week.index + min(week.cushion, max_pile) {
+      <span class="block" class.complete={store.ahead.forecast.finish_of(index) == :already}>
+        "{store.series.number_of(index)}"
+      </span>
+    }
+    if week.cushion > max_pile { <span class="more">"+{week.cushion - max_pile}"</span> }
+  </span>
+}
+
+view Detail(week: WeekOutlook, on.toggle) {
+  fn toggle_break() {
+    on.toggle()
+    if week.status == :on_break {
+      store.cancel_break(week.week)
+    } else {
+      store.add_break(week.week, week.week + 1)
+    }
+  }
+
+  <div class="detail">
+    <p id="week-detail" aria-live="polite">
+      <b>"{long_date(store.series.schedule.release_day(week.week))}: {headline(week)}."</b>
+      " {explanation(week)}"
+    </p>
+    <button class="small" on.click={if event.click_count <= 1 { toggle_break() }}>
+      <Icon name={icons.coffee}/>
+      if week.status == :on_break {
+        "Cancel this break"
+      } else if week.is_past {
+        "This week was a break"
+      } else {
+        "Skip this release"
+      }
+    </button>
+  </div>
+}
+
+fn headline(week: WeekOutlook) -> Text {
+  episode = "episode {store.series.number_of(week.index)}"
+  match week.status {
+    :released => "{episode} came out"
+    :missed => "{episode} was missed"
+    :ready => "{episode} is ready"
+    :on_track => "{episode} is on track"
+    :at_risk => "{episode} is at risk"
+    :on_break => "on break"
+  }
+}
+
+fn explanation(week: WeekOutlook) -> Text {
+  deadline = store.series.schedule.deadline(week.week)
+  finish = store.ahead.forecast.finish_of(week.index)
+  pile = "{words.episodes(week.cushion)} in hand at the deadline, {short_date(deadline)}."
+  if week.status == :on_break { return "Nothing comes out, and coloring goes on. {pile}" }
+  if finish == :already { pile } else { "{words.progress(finish, deadline)}. {pile}" }
+}

@@ -1,0 +1,70 @@
+import test_tabs { BrowserTab, css }
+import ../pages { answers, open_studio }
+import ../rules/helpers { complete, journal_of, monday, slipping_series }
+
+with test_tabs
+
+fn pile(tab: BrowserTab, week: Int, kind: Str = ".block") -> List<Text> {
+  tab.texts(css("#week-{week} {kind}"))
+}
+
+fn detail(tab: BrowserTab) -> Text { tab.texts(css("#week-detail"))[0] }
+
+test "each week's pile has the episodes that will be complete by its deadline" {
+  tab = open_studio()
+  expect [0, 1, 2, 3].map(week => pile(tab, week))
+    == [["41", "42"], ["42", "43"], ["43", "44"], ["44"]]
+  expect pile(tab, 1, kind: ".complete") == ["42"]
+  expect pile(tab, 7, kind: ".late").is_empty() and pile(tab, 8, kind: ".late") == ["49"]
+  expect tab.texts(css(".week .day"))[..6] == ["5", "12", "19", "26", "2", "9"]
+  expect tab.texts(css(".week .month")).filter(it => it != "")
+    == ["Mar", "Apr", "May", "Jun", "Jul", "Aug"]
+}
+
+test "the week at risk is explained first, and any other when it's picked" {
+  tab = open_studio()
+  expect detail(tab)
+    == "Fri, Apr 30: episode 49 is at risk. Expected Apr 30, 1 day late. 0 episodes in hand at the deadline, Apr 29."
+  tab.click("Fri, Mar 19: episode 43 is on track")
+  expect detail(tab)
+    == "Fri, Mar 19: episode 43 is on track. Expected Mar 10, with 8 days to spare. 2 episodes in hand at the deadline, Mar 18."
+}
+
+test "a skipped release moves the later ones, outlasts a reload, and can be canceled" {
+  tab = open_studio()
+  tab.click("Fri, Mar 12: episode 42 is ready")
+  tab.click("Skip this release")
+  tab.reload()
+  expect answers(tab)[1] == "Fri, Jun 4"
+  expect tab.is_visible("Episodes 41–42 are complete, and cover you through Fri, Mar 19.")
+  expect pile(tab, 2) == ["42", "43", "44"]
+  tab.click("Fri, Mar 12: on break")
+  tab.click("Cancel this break")
+  expect answers(tab)[1] == "Fri, Apr 30"
+}
+
+test "a break in the week after the advised one is too late" {
+  tab = open_studio()
+  tab.click("Fri, May 7: episode 50 is at risk")
+  tab.click("Skip this release")
+  expect answers(tab)[1] == "Fri, Apr 30"
+}
+
+test "the advised break does what it says, and a double click plans only one" {
+  tab = open_studio()
+  tab.double_click("Plan this break")
+  expect answers(tab)[1] == "Fri, Jun 4"
+  expect tab.count(css("[data-status=on_break]")) == 1
+}
+
+test "a high pile says how many more it has, and past weeks are kept" {
+  var series = slipping_series()
+  series.schedule.first_release = monday - 3
+  tab = open_studio(
+    series: series,
+    journal: journal_of(List.filled_by(9, i => (-9, :line_art(i, complete(50))))),
+  )
+  expect pile(tab, 0).size == 6 and pile(tab, 0, kind: ".more") == ["+3"]
+  expect tab.count(css(".week.past")) == 1 and tab.count(css("#week-1.next")) == 1
+  expect answers(tab)[0] == "8 episodes"
+}
