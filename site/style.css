@@ -5,6 +5,7 @@
 /* The page is laid out as a comic is, in inked frames with gutters between them. */
 :root {
   --radius: 6px;
+  --font-size: 15px;
   --gutter: 0.9rem;
   --font-heading: "Avenir Next", "Segoe UI", "Liberation Sans", system-ui, sans-serif;
 
@@ -23,6 +24,7 @@
 }
 
 body {
+  min-height: 100dvh;
   background:
     radial-gradient(color-mix(in srgb, var(--ink) 9%, transparent) 1px, transparent 1.3px) 0 0 / 9px 9px,
     var(--paper);
@@ -69,6 +71,10 @@ body {
   border: 2px solid var(--ink);
   border-radius: 3px;
   background-color: var(--sheet);
+}
+
+.frame p {
+  margin: 0;
 }
 
 /* The narrator's box, in a frame's corner. */

@@ -26,7 +26,8 @@
 .week {
   position: relative;
   display: grid;
-  grid-template-rows: 1fr auto 1.2rem;
+  grid-template: 1fr auto 1.2rem / 1fr;
+  align-items: stretch;
   gap: 0;
   border-radius: 6px;
   font-size: 0.75rem;

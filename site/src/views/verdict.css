@@ -20,6 +20,8 @@ section {
 }
 
 .in-hand {
+  min-height: 10.5rem;
+  padding-inline-end: 9rem;
   background-color: var(--safe-soft);
 }
 

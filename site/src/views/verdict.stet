@@ -5,6 +5,7 @@ import ../rules/reading { bottleneck }
 import ../rules/risk { max_break_weeks }
 import ../store
 import ../words { long_date, short_date }
+import ./art { CatOnCushions }
 
 pub view Verdict() {
   <div class="verdict">
@@ -35,6 +36,7 @@ view InHand() {
     if @stranded > 0 {
       <p>"Not counted: {words.episodes(@stranded)} complete behind an unfinished one."</p>
     }
+    <CatOnCushions count={@count}/>
   </section>
 }
 

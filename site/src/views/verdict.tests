@@ -6,6 +6,7 @@ with test_tabs
 
 test "the page gives the cushion, the first release at risk and the latest break" {
   tab = open_studio()
+  expect tab.count(css(".cat .cushion")) == 2
   expect tab.texts(css("#in-hand p"))
     == ["2 episodes", "Episodes 41–42 are complete, and cover you through Fri, Mar 12."]
   expect tab.texts(css("#first-risk p")) == [
