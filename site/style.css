@@ -81,6 +81,7 @@ body {
 .caption {
   position: absolute;
   inset: -2px auto auto -2px;
+  margin: 0;
   padding: 0.25rem 0.7rem;
   border: 2px solid var(--ink);
   border-start-start-radius: 3px;
@@ -92,3 +93,7 @@ body {
   line-height: 1.3;
   text-transform: uppercase;
 }
+
+[data-stage="flats"] { --stage: var(--flats) }
+[data-stage="shading"] { --stage: var(--shading) }
+[data-stage="effects"] { --stage: var(--effects) }

@@ -1,5 +1,7 @@
+import widgets/toasts
 import ./store
 import ./views/chart { Chart }
+import ./views/tonight { Tonight }
 import ./views/verdict { Verdict }
 
 view Page() {
@@ -13,6 +15,8 @@ view Page() {
     <main>
       <Verdict/>
       <Chart/>
+      <Tonight/>
     </main>
+    <toasts.ToastList/>
   </div>
 }

@@ -2,10 +2,13 @@
 import locale
 import ./rules/days { Day, day_of }
 
+// Colorists work late, so a count that's logged after midnight still belongs to the evening before.
+pub const day_ends_at = 4
+
 pub var today = read_today()
 
 fn read_today() -> Day {
-  date = locale.local_date(Clock.now()) else panic("the device has no time zone")
+  date = locale.local_date(Clock.now() - 1h * day_ends_at) else panic("the device has no time zone")
   day_of(date) else panic("the device's date isn't in this century")
 }
 

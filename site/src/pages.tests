@@ -4,6 +4,7 @@ import test_tabs { BrowserTab, css, open_tab }
 import ./rules/helpers { slipping_journal, slipping_series }
 import ./rules/journal { Journal }
 import ./rules/series { Series }
+import ./rules/stage { Stage }
 import ./rules/studio { Studio }
 
 pub fn open_studio(
@@ -18,3 +19,15 @@ pub fn open_studio(
 
 // The three answers at the top of the page.
 pub fn answers(tab: BrowserTab) -> List<Text> { tab.texts(css(".answer")) }
+
+pub fn log_work(tab: BrowserTab, stage: Stage, typed: Str) {
+  tab.type("{stage.label} finished", typed)
+  tab.click("Log {stage.name}")
+}
+
+// A card's pace, its queue and the share that's sent back.
+pub fn figures(tab: BrowserTab, stage: Stage) -> List<Text> {
+  tab.texts(css("#tally-{stage.name} dd"))
+}
+
+pub fn alerts(tab: BrowserTab) -> List<Text> { tab.texts(css("p[role=alert]")) }

@@ -1,10 +1,13 @@
 // The studio that's saved in this browser, and what follows from it.
 import storage
 import ./calendar
+import ./rules/days { Day }
+import ./rules/episode { Panels }
 import ./rules/example { example_studio }
 import ./rules/outlook
 import ./rules/reading { read_stages }
 import ./rules/schedule { Week }
+import ./rules/stage { Stage }
 import ./rules/studio { Studio }
 
 live slot = storage.slot("buffer-log", example_studio(calendar.today))
@@ -16,6 +19,14 @@ pub live readings = read_stages(@series, @journal, calendar.today)
 pub live ahead = outlook.outlook(@series, @journal, @readings, calendar.today)
 
 fn change<E>(make_change: pure fn(edit Studio) fails E) fails E { @slot.change(make_change) }
+
+pub fn add_work(day: Day, stage: Stage, count: Panels, only: Size?) {
+  change(it => it.journal.add_work(day, stage, count, only))
+}
+
+pub fn set_held_up(day: Day, stage: Stage, is_held_up: Bool) {
+  change(it => it.journal.set_held_up(day, stage, is_held_up))
+}
 
 pub fn add_break(from: Week, resume: Week) {
   change(it => it.series.schedule.add_break(from, resume))

@@ -2,6 +2,7 @@
 import locale
 import unicode
 import ./rules/days { date_of }
+import ./rules/episode { Panels }
 import ./rules/forecast { Finish }
 import ./rules/stage { Stage }
 
@@ -22,6 +23,8 @@ pub fn days(count: Int) -> Text { count.with_noun("day", "days") }
 pub fn weeks(count: Int) -> Text { count.with_noun("week", "weeks") }
 
 pub fn tenths(count: Int) -> Text { "{count / 10}.{count % 10}" }
+
+pub fn read_panels(typed: Str) -> Panels? { Panels.of(try unicode.trim(typed).to_int()) }
 
 pub fn stage_name(stage: Stage) -> Text { unicode.lower(stage.label) }
 

@@ -1,13 +1,16 @@
 // The log itself. Everything else about the team's work is worked out from it.
 import ./board { Event, Obstacle }
 import ./days { Day }
-import ./episode { Episode }
+import ./episode { Episode, Panels }
+import ./stage { Stage }
 
 pub data Entry { day: Day, event: Event }
 
 pub type Refusal =
   // The entry can't happen on its day.
   | impossible(obstacle: Obstacle)
+  // A day's count is more than all the episodes together have ready.
+  | beyond_queue(stage: Stage, available: Int)
   // The change would leave another entry impossible.
   | relied_on(by: Entry)
   // The entry has changed since it was shown, as it may in another tab.
@@ -45,6 +48,38 @@ pub fn Journal.add(edit self, entry: Entry) {
 
   position = @count_through(entry.day)
   @adopt(@entries[..position] + [entry] + @entries[position..], new_at: position)
+}
+
+// Logs a colorist's count on the episode at `only`, or else on the oldest ones that have work
+// ready.
+pub fn Journal.add_work(edit self, day: Day, stage: Stage, count: Panels, only: Size?) {
+  claim if fails { identical(self, old self) }
+
+  if count == 0 { return @add(Entry { day, event: :none_finished(stage) }) }
+  if only is some(index) {
+    return @add(Entry { day, event: :finished(index, stage, count) })
+  }
+
+  episodes = @board_on(day)
+  available = board.queue(episodes, stage)
+  if count > available { fail Refusal.beyond_queue(stage, available) }
+
+  var longer = copy self
+  for share in board.oldest_first(episodes, stage, count) {
+    longer.add(Entry { day, event: :finished(share.index, stage, share.count) })
+  }
+
+  self = longer
+}
+
+pub fn Journal.is_held_up(self, day: Day, stage: Stage) -> Bool {
+  @entries.has(Entry { day, event: :held_up(stage) })
+}
+
+pub fn Journal.set_held_up(edit self, day: Day, stage: Stage, is_held_up: Bool) {
+  entry = Entry { day, event: :held_up(stage) }
+  @entries.retain(other => other != entry)
+  if is_held_up { @entries.insert(@count_through(day), entry) }
 }
 
 // Puts another event in the place of the entry that was `seen` at `position`.

@@ -12,7 +12,7 @@
 }
 
 .shadows {
-  fill: #7a68c9;
+  fill: #9283d6;
   mix-blend-mode: multiply;
 }
 

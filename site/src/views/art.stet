@@ -40,7 +40,7 @@ view Flats() {
 
 view Shading() {
   <g class="shadows">
-    <rect width="360" height="110" opacity="0.35"/>
+    <rect width="360" height="110" opacity="0.2"/>
     <path d="M0 0h360v10q-90 2-130 12T0 26z" opacity="0.4"/>
     <path d="M-2 112V66h24V52h14v60z M48 74h18V60h10v52H48z M262 112V78h22V68h10v44z M328 58h16v54h-16z"/>
     <path d="M40 112q34-4 52-22l12 2q76 6 154 0l14-2l8 10q-50 4-100 2l-24 10z"/>

@@ -1,0 +1,49 @@
+// Puts the journal's entries and refusals into words.
+import ./rules/board { Event, Obstacle }
+import ./rules/journal { Refusal }
+import ./rules/series { Series }
+import ./rules/stage { Stage }
+import ./words { short_date, stage_name }
+
+pub fn describe(series: Series, event: Event) -> Text {
+  match event {
+    :line_art(index, episode) =>
+      "line art for episode {series.number_of(index)}, {words.panels(episode.panels)}"
+    :finished(index, stage, count) =>
+      "{stage_name(stage)} on {words.panels(count)} of episode {series.number_of(index)}"
+    :sent_back(index, rework, _) => "{words.panels(rework.count)} of episode {series.number_of(index)} sent back for {stage_name(rework.redo)}"
+    :none_finished(stage) => "no {stage_name(stage)} finished"
+    :held_up(stage) => "{stage_name(stage)} held up"
+  }
+}
+
+pub fn explain(series: Series, refusal: Refusal) -> Text {
+  match refusal {
+    :impossible(obstacle) => explain_obstacle(series, obstacle)
+    :beyond_queue(stage, available) =>
+      "{only(available)} ready for {stage_name(stage)}. {log_first(stage)}"
+    :relied_on(entry) => "An entry for {short_date(entry.day)} relies on that: {describe(series, entry.event)}. Change it first, in the logbook."
+    :out_of_date => "That entry has just been changed in another tab."
+  }
+}
+
+fn explain_obstacle(series: Series, obstacle: Obstacle) -> Text {
+  match obstacle {
+    :no_line_art(index) => "Episode {series.number_of(index)} had no line art by that day."
+    :line_art_out_of_order(index) =>
+      "Episode {series.number_of(index)} has to come in just after the one before it."
+    :too_few_ready(index, stage, available) =>
+      "{only(available)} ready for {stage_name(stage)} in episode {series.number_of(index)}."
+    :too_few_to_send_back(index, reached, available) => "{only(available)} done as far as {stage_name(reached)}, and no further, in episode {series.number_of(index)}."
+  }
+}
+
+fn only(count: Int) -> Text {
+  match count {
+    0 => "No panels are"
+    1 => "Only 1 panel is"
+    else => "Only {count} panels are"
+  }
+}
+
+fn log_first(stage: Stage) -> Text { "If there were more, log the {stage.source} first." }

@@ -1,0 +1,128 @@
+// One colorist's card, where they log the panels that they finished.
+import widgets/toasts
+import ../explain { explain }
+import ../rules/board
+import ../rules/days { Day }
+import ../rules/episode { Episode, max_panels }
+import ../rules/shifts { Shift }
+import ../rules/stage { Stage }
+import ../store
+import ../words { short_date, stage_name }
+import ./art { SamplePanel }
+
+pub view TallyCard(stage: Stage, day: Day) {
+  live name = store.series.team.colorists.of(stage).name
+  live reading = store.readings.of(stage)
+  live episodes = store.journal.board_on(day)
+  live queue = board.queue(@episodes, stage)
+  live is_held_up = store.journal.is_held_up(day, stage)
+
+  <section id="tally-{stage.name}" class="frame tally" aria-label={stage.label}>
+    <div class="picture"><SamplePanel stage={stage}/></div>
+    <h3 class="caption" data-stage={stage}>
+      {stage.label}
+      if not @name.is_empty() { " · {@name}" }
+    </h3>
+    <p class="balloon" role="status">
+      {remark(stage, @reading.shift_on(day), @is_held_up, @queue)}
+    </p>
+    <dl class="figures">
+      <div><dt>"Panels a day"</dt><dd>{words.tenths(@reading.pace)}</dd></div>
+      <div><dt>"Ready to start"</dt><dd>"{@queue}"</dd></div>
+      <div><dt>"Sent back"</dt><dd>"{@reading.redo_percent}%"</dd></div>
+    </dl>
+    <TallyForm stage={stage} day={day} episodes={@episodes}/>
+    <label>
+      <input
+        type="checkbox"
+        aria-label="{stage.label} held up, waiting for something else"
+        checked={@is_held_up}
+        on.change={store.set_held_up(day, stage, checked)}
+      />
+      "Held up, waiting for something else"
+    </label>
+  </section>
+}
+
+// What the colorist would say about the day.
+fn remark(stage: Stage, shift: Shift?, is_held_up: Bool, queue: Int) -> Text {
+  Shift { kind, finished, .. } = shift else return "Waiting for {stage.source}…"
+  match kind {
+    :full => "{words.panels(finished)} done."
+    :waiting if finished > 0 => "{finished} done, and had to wait."
+    :waiting if is_held_up => "Held up…"
+    :waiting if queue > 0 => "Work has just come in."
+    :waiting => "Waiting for {stage.source}…"
+    :extra => "{finished} done, on a day off."
+    :off => "Day off."
+    :unlogged => "Not logged yet."
+  }
+}
+
+view TallyForm(stage: Stage, day: Day, episodes: List<Episode>) {
+  var typed = ""
+  var picked: Size? = none
+  var problem: Text? = none
+  live typed_count = words.read_panels(@typed)
+  live choices = board.oldest_first(episodes, stage, board.queue(episodes, stage))
+  live only = @choices.first_where(share => share.index == @picked)?.index
+
+  fn submit() {
+    count = @typed_count else {
+      @problem = "Give a whole number of panels, from 0 to {max_panels}."
+      return
+    }
+
+    store.add_work(day, stage, count, @only) catch refusal {
+      @problem = explain(store.series, refusal)
+      return
+    }
+
+    toasts.show(
+      "Logged {stage_name(stage)} on {words.panels(count)} for {short_date(day)}.",
+      kind: :success,
+    )
+    (@typed, @picked) = ("", none)
+  }
+
+  // A refusal is about one count on one board, so it goes when either of them changes.
+  task clear_problem {
+    restart on @typed, @only, day, episodes
+
+    @problem = none
+  }
+
+  <form on.submit={submit()}>
+    <input
+      aria-label="{stage.label} finished"
+      placeholder="Panels"
+      inputmode="numeric"
+      autocomplete="off"
+      value={edit @typed}
+    />
+    <select aria-label="Episode for {stage_name(stage)}" value={@only} on.change={@picked = value}>
+      <option value="">"Oldest first"</option>
+      for share in @choices key share.index {
+        <option value="{share.index}">
+          "Ep. {store.series.number_of(share.index)} ({share.count} ready)"
+        </option>
+      }
+    </select>
+    <button class="primary" aria-label="Log {stage_name(stage)}" disabled={@typed.is_blank()}>
+      "Log"
+    </button>
+    if @problem is some(message) {
+      <p class="hint danger" role="alert">{message}</p>
+    } else if @typed_count is some(count)
+        and @only is none
+        and 0 < count <= board.queue(episodes, stage) {
+      <p class="hint muted">{split_in_words(board.oldest_first(episodes, stage, count))}</p>
+    }
+  </form>
+}
+
+fn split_in_words(shares: [board.Share]) -> Text {
+  shares
+    .map(share => "{share.count} on episode {store.series.number_of(share.index)}")
+    .join(", then ")
+}

@@ -1,0 +1,49 @@
+// The evening's work: a card for each colorist, on a day that can be moved back to catch up.
+import icons { Icon }
+import ../calendar
+import ../rules/days { Day }
+import ../rules/stage { Stage }
+import ../store
+import ../words { long_date }
+import ./tally { TallyCard }
+
+pub view Tonight() {
+  // With no day picked, the cards follow the clock.
+  var picked: Day? = none
+  live earliest = min(store.journal.entries.first()?.day else calendar.today, calendar.today)
+  live day = (@picked else calendar.today).clamp(@earliest, calendar.today)
+
+  fn pick(day: Int) {
+    @picked = if day < calendar.today { Day.of(day) } else { none }
+  }
+
+  <div class="stack">
+    <div class="row">
+      <button
+        class="icon"
+        aria-label="Day before"
+        disabled={@day == @earliest}
+        on.click={pick(@day - 1)}
+      >
+        <Icon name={icons.chevron_left}/>
+      </button>
+      <h2 id="tally-day">"Evening of {long_date(@day)}"</h2>
+      <button
+        class="icon"
+        aria-label="Day after"
+        disabled={@day == calendar.today}
+        on.click={pick(@day + 1)}
+      >
+        <Icon name={icons.chevron_right}/>
+      </button>
+      if @day < calendar.today {
+        <button on.click={@picked = none}>"Back to tonight"</button>
+      } else {
+        <small class="muted">"A day runs until {calendar.day_ends_at} a.m."</small>
+      }
+    </div>
+    <div class="cards">
+      for stage in Stage.all { <TallyCard stage={stage} day={@day}/> }
+    </div>
+  </div>
+}
