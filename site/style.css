@@ -12,6 +12,9 @@
   --paper: light-dark(#f8f2e6, #17151f);
   --sheet: light-dark(#fffdf8, #211e2c);
   --ink: light-dark(#231f38, #8b84a8);
+  --dotted-paper:
+    radial-gradient(color-mix(in srgb, var(--ink) 9%, transparent) 1px, transparent 1.3px) 0 0 / 9px 9px,
+    var(--paper);
   --on-color: #231f38;
   --caption: #ffe48a;
 
@@ -25,9 +28,7 @@
 
 body {
   min-height: 100dvh;
-  background:
-    radial-gradient(color-mix(in srgb, var(--ink) 9%, transparent) 1px, transparent 1.3px) 0 0 / 9px 9px,
-    var(--paper);
+  background: var(--dotted-paper);
 }
 
 .page {
@@ -40,29 +41,6 @@ body {
   display: grid;
   grid-template-columns: minmax(0, 1fr);
   gap: var(--gutter);
-}
-
-.masthead {
-  display: flex;
-  flex-wrap: wrap;
-  align-items: center;
-  justify-content: space-between;
-  gap: 0.5rem 1rem;
-  padding-block: 0.9rem;
-}
-
-.masthead p {
-  color: var(--primary-text);
-  font-size: 0.75rem;
-  font-weight: 700;
-  letter-spacing: 0.12em;
-  text-transform: uppercase;
-}
-
-.masthead h1 {
-  font-size: 1.6rem;
-  font-weight: 800;
-  overflow-wrap: anywhere;
 }
 
 .frame {

@@ -1,5 +1,6 @@
 // The studio that's saved in this browser, and what follows from it.
 import storage
+import extra/undo { History }
 import ./calendar
 import ./rules/days { Day }
 import ./rules/episode { Panels }
@@ -10,7 +11,11 @@ import ./rules/schedule { Week }
 import ./rules/stage { Stage }
 import ./rules/studio { Studio }
 
-live slot = storage.slot("buffer-log", example_studio(calendar.today))
+var history = History<Studio>.new(max_steps: 50)
+
+// Undo puts back a whole studio, so it would erase whatever another tab had logged since.
+live slot =
+  storage.slot("buffer-log", example_studio(calendar.today), on.outside_change: @history.clear())
 
 pub live series = @slot.value.series
 pub live journal = @slot.value.journal
@@ -18,7 +23,30 @@ pub live episodes = @journal.board_on(calendar.today)
 pub live readings = read_stages(@series, @journal, calendar.today)
 pub live ahead = outlook.outlook(@series, @journal, @readings, calendar.today)
 
-fn change<E>(make_change: pure fn(edit Studio) fails E) fails E { @slot.change(make_change) }
+pub live can_undo = @history.can_undo()
+pub live can_redo = @history.can_redo()
+
+fn change<E>(make_change: pure fn(edit Studio) fails E) fails E {
+  before = @slot.change(it => {
+    unchanged = copy it
+    make_change(edit it)
+    unchanged
+  })
+
+  if before != @slot.value { @history.record(before) }
+}
+
+pub fn undo() {
+  @slot.read_again()
+  var studio = copy @slot.value
+  if @history.undo(edit studio) { @slot.set(studio) }
+}
+
+pub fn redo() {
+  @slot.read_again()
+  var studio = copy @slot.value
+  if @history.redo(edit studio) { @slot.set(studio) }
+}
 
 pub fn add_work(day: Day, stage: Stage, count: Panels, only: Size?) {
   change(it => it.journal.add_work(day, stage, count, only))

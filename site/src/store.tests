@@ -1,0 +1,36 @@
+import test_tabs { open_tab }
+import ./pages { answers, figures, log_work, open_studio }
+
+with test_tabs
+
+test "Undo takes back one change at a time, and Redo makes it again" {
+  tab = open_studio()
+  expect tab.is_disabled("Undo")
+  log_work(tab, :shading, "13")
+  log_work(tab, :effects, "99")
+  tab.click("Plan this break")
+  tab.click("Undo")
+  expect figures(tab, :shading)[1] == "37"
+  tab.click("Undo")
+  expect figures(tab, :shading)[1] == "50" and answers(tab)[1] == "Fri, Apr 30"
+  expect tab.is_disabled("Undo")
+  tab.click("Redo")
+  tab.reload()
+  expect figures(tab, :shading)[1] == "37"
+}
+
+test "the keyboard undoes and redoes too" {
+  tab = open_studio()
+  tab.click("Plan this break")
+  tab.press("ctrl+z")
+  expect answers(tab)[1] == "Fri, Apr 30"
+  tab.press("ctrl+shift+z")
+  expect answers(tab)[1] == "Fri, Jun 4"
+}
+
+test "Undo can't erase what another tab has logged" {
+  (first, second) = (open_studio(), open_tab("/"))
+  log_work(first, :shading, "13")
+  log_work(second, :flats, "7")
+  expect first.is_disabled("Undo") and second.is_enabled("Undo")
+}

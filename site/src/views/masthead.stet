@@ -1,0 +1,32 @@
+// The bar along the top, with the commands that apply to the whole log.
+import icons { Icon }
+import ../store
+
+pub view Masthead() {
+  <header>
+    <hgroup>
+      <p>"Webcomic Buffer Log"</p>
+      <h1>{store.series.title}</h1>
+    </hgroup>
+    <div class="row">
+      <button
+        class="ghost icon"
+        aria-label="Undo"
+        data-tip="Undo"
+        disabled={not store.can_undo}
+        on.click={store.undo()}
+      >
+        <Icon name={icons.undo_2}/>
+      </button>
+      <button
+        class="ghost icon"
+        aria-label="Redo"
+        data-tip="Redo"
+        disabled={not store.can_redo}
+        on.click={store.redo()}
+      >
+        <Icon name={icons.redo_2}/>
+      </button>
+    </div>
+  </header>
+}
