@@ -75,3 +75,28 @@ body {
 [data-stage="flats"] { --stage: var(--flats) }
 [data-stage="shading"] { --stage: var(--shading) }
 [data-stage="effects"] { --stage: var(--effects) }
+
+/* Says what the colors in a drawing mean. */
+.key {
+  display: flex;
+  flex-wrap: wrap;
+  gap: 0.2rem 1rem;
+  margin: 0;
+  padding: 0;
+  color: var(--muted-foreground);
+  font-size: 0.8rem;
+}
+
+.key li {
+  display: flex;
+  align-items: center;
+  gap: 0.35rem;
+  margin: 0;
+}
+
+@media (width >= 44rem) {
+  .frame > .key {
+    position: absolute;
+    inset: 0.6rem 1.1rem auto auto;
+  }
+}

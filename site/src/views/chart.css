@@ -1,21 +1,3 @@
-.legend {
-  position: absolute;
-  inset: 0.6rem 1.1rem auto auto;
-  display: flex;
-  gap: 1rem;
-  margin: 0;
-  padding: 0;
-  color: var(--muted-foreground);
-  font-size: 0.8rem;
-}
-
-.legend li {
-  display: flex;
-  align-items: center;
-  gap: 0.35rem;
-  margin: 0;
-}
-
 .weeks {
   display: grid;
   grid-auto-columns: minmax(2.2rem, 1fr);
@@ -145,10 +127,4 @@
 
 .detail p {
   flex: 1 1 20rem;
-}
-
-@media (width < 40rem) {
-  .legend {
-    position: static;
-  }
 }

@@ -20,7 +20,7 @@ pub view Chart() {
 
   <section class="frame">
     <h2 class="caption">"The cushion, week by week"</h2>
-    <ul class="legend">
+    <ul class="key">
       <li><span class="swatch complete"></span>"Complete"</li>
       <li><span class="swatch"></span>"Expected"</li>
       <li><span class="swatch late"></span>"Late"</li>

@@ -9,6 +9,7 @@ import ../rules/stage { Stage }
 import ../store
 import ../words { short_date, stage_name }
 import ./art { SamplePanel }
+import ./fortnight { Fortnight }
 
 pub view TallyCard(stage: Stage, day: Day) {
   live name = store.series.team.colorists.of(stage).name
@@ -17,9 +18,9 @@ pub view TallyCard(stage: Stage, day: Day) {
   live queue = board.queue(@episodes, stage)
   live is_held_up = store.journal.is_held_up(day, stage)
 
-  <section id="tally-{stage.name}" class="frame tally" aria-label={stage.label}>
+  <section id="tally-{stage.name}" class="frame tally" data-stage={stage} aria-label={stage.label}>
     <div class="picture"><SamplePanel stage={stage}/></div>
-    <h3 class="caption" data-stage={stage}>
+    <h3 class="caption">
       {stage.label}
       if not @name.is_empty() { " · {@name}" }
     </h3>
@@ -31,6 +32,7 @@ pub view TallyCard(stage: Stage, day: Day) {
       <div><dt>"Ready to start"</dt><dd>"{@queue}"</dd></div>
       <div><dt>"Sent back"</dt><dd>"{@reading.redo_percent}%"</dd></div>
     </dl>
+    <Fortnight reading={@reading}/>
     <TallyForm stage={stage} day={day} episodes={@episodes}/>
     <label>
       <input

@@ -5,6 +5,7 @@ import ../rules/days { Day }
 import ../rules/stage { Stage }
 import ../store
 import ../words { long_date }
+import ./fortnight { FortnightKey }
 import ./tally { TallyCard }
 
 pub view Tonight() {
@@ -41,6 +42,7 @@ pub view Tonight() {
       } else {
         <small class="muted">"A day runs until {calendar.day_ends_at} a.m."</small>
       }
+      <div class="end"><FortnightKey/></div>
     </div>
     <div class="cards">
       for stage in Stage.all { <TallyCard stage={stage} day={@day}/> }

@@ -1,0 +1,55 @@
+// A colorist's last two weeks, which show the days that their pace was learned from.
+import locale
+import ../calendar
+import ../rules/days { date_of }
+import ../rules/reading { Reading }
+import ../rules/shifts { Shift }
+import ../words { long_date }
+
+const days_shown = 14
+
+pub view Fortnight(reading: Reading) {
+  live first_day = calendar.today - days_shown + 1
+  live busiest =
+    reading.shifts.filter(it => it.day >= @first_day).map(it => it.finished).max() else 0
+
+  // The top of the drawing, in tenths of a panel, as the pace is.
+  live top = max(max(@busiest * 10, reading.pace), 1)
+
+  <div class="fortnight">
+    for day in @first_day..=calendar.today {
+      shift = reading.shift_on(day)
+      summary = "{long_date(day)}: {shift.map(it => describe(it)) else "before the log began"}"
+      <div class="day" role="img" aria-label={summary} data-tip={summary} data-kind={shift?.kind}>
+        <div class="track">
+          if shift is some(it) and it.finished > 0 {
+            <div class="bar" style.height="{it.finished * 1000 / @top}%">"{it.finished}"</div>
+          }
+        </div>
+        <span>{locale.date(date_of(day), :short_weekday)}</span>
+      </div>
+    }
+    <div class="overlay"><div class="pace" style.bottom="{reading.pace * 100 / @top}%"></div></div>
+  </div>
+}
+
+fn describe(shift: Shift) -> Text {
+  count = words.panels(shift.finished)
+  match shift.kind {
+    :full => "{count}, a full day"
+    :waiting => "{count}, waited for work"
+    :extra => "{count}, on a day off"
+    :off => "day off"
+    :unlogged => "not logged"
+  }
+}
+
+pub view FortnightKey() {
+  <ul class="key">
+    <li><span class="swatch"></span>"A full day"</li>
+    <li data-kind="waiting">
+      <span class="swatch"></span>"Waited for work, which never lowers a pace"
+    </li>
+    <li><span class="dashes"></span>"Pace"</li>
+  </ul>
+}
