@@ -100,3 +100,16 @@ body {
     inset: 0.6rem 1.1rem auto auto;
   }
 }
+
+dialog {
+  border: 2px solid var(--ink);
+  background: var(--sheet);
+}
+
+/* A row of short fields in a form. */
+.fields {
+  display: grid;
+  grid-template-columns: repeat(auto-fit, minmax(6rem, 1fr));
+  align-items: start;
+  gap: 0.7rem;
+}

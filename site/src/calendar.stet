@@ -12,9 +12,18 @@ fn read_today() -> Day {
   day_of(date) else panic("the device's date isn't in this century")
 }
 
+// In every time zone, the day changes on a quarter of an hour.
 task follow_clock {
   loop {
-    await sleep(1m)
+    await sleep(15m - Duration.from_ms(Clock.now().ms() % 15m.ms()))
+    @today = read_today()
+  }
+}
+
+// Timers stop while a device sleeps, so look again when the person comes back.
+task follow_attention {
+  loop {
+    await Window.wait_for(["focus", "visibilitychange"])
     @today = read_today()
   }
 }

@@ -31,7 +31,7 @@ fn explain_obstacle(series: Series, obstacle: Obstacle) -> Text {
   match obstacle {
     :no_line_art(index) => "Episode {series.number_of(index)} had no line art by that day."
     :line_art_out_of_order(index) =>
-      "Episode {series.number_of(index)} has to come in just after the one before it."
+      "Episode {series.number_of(index)} can’t come in before the one ahead of it."
     :too_few_ready(index, stage, available) =>
       "{only(available)} ready for {stage_name(stage)} in episode {series.number_of(index)}."
     :too_few_to_send_back(index, reached, available) => "{only(available)} done as far as {stage_name(reached)}, and no further, in episode {series.number_of(index)}."

@@ -2,9 +2,11 @@
 import storage
 import extra/undo { History }
 import ./calendar
+import ./rules/board { Event }
 import ./rules/days { Day }
 import ./rules/episode { Panels }
 import ./rules/example { example_studio }
+import ./rules/journal { Entry }
 import ./rules/outlook
 import ./rules/reading { read_stages }
 import ./rules/schedule { Week }
@@ -46,6 +48,12 @@ pub fn redo() {
   @slot.read_again()
   var studio = copy @slot.value
   if @history.redo(edit studio) { @slot.set(studio) }
+}
+
+pub fn add_entry(entry: Entry) { change(it => it.journal.add(entry)) }
+
+pub fn correct_entry(position: Size, seen: Entry, event: Event) {
+  change(it => it.journal.correct(position, seen, event))
 }
 
 pub fn add_work(day: Day, stage: Stage, count: Panels, only: Size?) {

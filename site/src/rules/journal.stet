@@ -38,6 +38,10 @@ pub fn Journal.board_on(self, evening: Int) -> List<Episode> {
   play(@entries[..@count_through(evening)]) catch _ { panic("every change was played through") }
 }
 
+pub fn Journal.line_art_position(self, index: Size) -> Size? {
+  @entries.find_where(entry => entry.event is :line_art(_, _) and entry.event.index() == index)
+}
+
 fn Journal.count_through(self, day: Int) -> Size {
   @entries.find_where(entry => entry.day > day) else @entries.size
 }

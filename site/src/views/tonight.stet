@@ -5,6 +5,7 @@ import ../rules/days { Day }
 import ../rules/stage { Stage }
 import ../store
 import ../words { long_date }
+import ./desk { Desk }
 import ./fortnight { FortnightKey }
 import ./tally { TallyCard }
 
@@ -47,5 +48,6 @@ pub view Tonight() {
     <div class="cards">
       for stage in Stage.all { <TallyCard stage={stage} day={@day}/> }
     </div>
+    <Desk day={@day}/>
   </div>
 }

@@ -1,0 +1,84 @@
+import test_tabs { BrowserTab, css, wait }
+import ../pages { alerts, answers, figures, log_work, open_studio }
+import ../rules/helpers { complete, episode_with, journal_of }
+
+with test_tabs
+
+fn titles(tab: BrowserTab) -> List<Text> { tab.texts(css("article h3")) }
+
+test "an episode shows its release, its counts, a tile for each panel, and its forecast" {
+  tab = open_studio(journal: journal_of([
+    (-1, :line_art(0, complete(50))),
+    (-1, :line_art(1, episode_with(50, flats: 45, shading: 30, effects: 10))),
+  ]))
+
+  // Shading needs three more days, and effects the day after.
+  expect tab.texts(css("#episode-42 :is(small, p)")) == [
+    "Out Fri, Mar 12",
+    "Of 50: 45 flats, 30 shading, 10 effects",
+    "Expected Mar 4, with 7 days to spare",
+  ]
+  expect Stage.all.map(stage => tab.count(css("#episode-42 [data-stage={stage.name}]")))
+    == [15, 20, 10]
+  expect tab.count(css("#episode-42 .tile")) == 50
+}
+
+test "an episode leaves the desk on its release day, unless it's unfinished" {
+  tab = open_studio(journal: journal_of([
+    (-1, :line_art(0, complete(50))), (-1, :line_art(1, episode_with(50))),
+  ]))
+  expect titles(tab) == ["Episode 41", "Episode 42"]
+  wait(24h * 11)
+  expect titles(tab) == ["Episode 42"]
+}
+
+test "new line art joins the queue for flats" {
+  set_time_limit(120s)
+  tab = open_studio()
+  tab.click("Add line art")
+  expect tab.is_visible("Line art for episode 45") and tab.value("Panels") == "50"
+  tab.type("Panels", "72")
+  tab.double_click("Save")
+  expect titles(tab).size == 5 and figures(tab, :flats)[1] == "122"
+}
+
+test "work from before the log has to be in order, and teaches no pace" {
+  tab = open_studio()
+  tab.click("Add line art")
+  tab.type("With flats", "10")
+  tab.type("With shading", "11")
+  tab.click("Save")
+  expect alerts(tab)
+    == ["A stage can’t have more panels than the one before it, or than the episode has."]
+  tab.type("With shading", "4")
+  tab.click("Save")
+  expect figures(tab, :shading) == ["8.0", "56", "0%"]
+}
+
+test "a form that's blank, wrong or canceled adds nothing" {
+  tab = open_studio()
+  tab.click("Add line art")
+  for typed in ["", "0", "1000", "many"] {
+    tab.type("Panels", typed)
+    tab.click("Save")
+  }
+
+  tab.click("Cancel")
+  expect titles(tab).size == 4 and tab.is_disabled("Undo")
+}
+
+test "an episode can grow, but can't shrink below the panels that are done" {
+  tab = open_studio()
+  log_work(tab, :flats, "30")
+  tab.click("Edit episode 44")
+  tab.type("Panels", "29")
+  tab.click("Save")
+  expect alerts(tab) == [
+    "An entry for Mar 1 relies on that: flats on 30 panels of episode 44. Change it first, in the logbook.",
+  ]
+  tab.press("escape")
+  tab.click("Edit episode 42")
+  tab.type("Panels", "51")
+  tab.click("Save")
+  expect answers(tab)[0] == "1 episode"
+}
