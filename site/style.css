@@ -102,8 +102,13 @@ body {
 }
 
 dialog {
+  width: min(36rem, 100% - 1.5rem);
   border: 2px solid var(--ink);
   background: var(--sheet);
+}
+
+fieldset .row {
+  column-gap: 1.2rem;
 }
 
 /* A row of short fields in a form. */

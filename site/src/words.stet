@@ -35,6 +35,6 @@ pub fn progress(finish: Finish, deadline: Int) -> Text {
     :out_of_sight => "No finish in sight at this pace"
     :on(day) if day > deadline => "Expected {short_date(day)}, {days(day - deadline)} late"
     :on(day) if day == deadline => "Expected {short_date(day)}, on the day it’s due"
-    :on(day) => "Expected {short_date(day)}, with {days(deadline - day)} to spare"
+    :on(day) => "Expected {short_date(day)}, {days(deadline - day)} to spare"
   }
 }

@@ -27,7 +27,7 @@ test "the week at risk is explained first, and any other when it's picked" {
     == "Fri, Apr 30: episode 49 is at risk. Expected Apr 30, 1 day late. 0 episodes in hand at the deadline, Apr 29."
   tab.click("Fri, Mar 19: episode 43 is on track")
   expect detail(tab)
-    == "Fri, Mar 19: episode 43 is on track. Expected Mar 10, with 8 days to spare. 2 episodes in hand at the deadline, Mar 18."
+    == "Fri, Mar 19: episode 43 is on track. Expected Mar 10, 8 days to spare. 2 episodes in hand at the deadline, Mar 18."
 }
 
 test "a skipped release moves the later ones, outlasts a reload, and can be canceled" {

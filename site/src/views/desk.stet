@@ -8,8 +8,9 @@ import ../rules/stage { Stage }
 import ../store
 import ../words { long_date }
 import ./line_art { AddEpisode, EditEpisode }
+import ./send_back { SendBack }
 
-type Form = add | correct(position: Size, seen: Entry)
+type Form = add | correct(position: Size, seen: Entry) | send_back(index: Size)
 
 pub view Desk(day: Day) {
   var open: Form? = none
@@ -39,6 +40,7 @@ pub view Desk(day: Day) {
           episode={@episodes[index]}
           is_today={day == calendar.today}
           on.edit={correct(index)}
+          on.send_back={@open = :send_back(index)}
         />
       }
       <button class="plain add" on.click={@open = :add}>
@@ -52,12 +54,15 @@ pub view Desk(day: Day) {
         seen={seen}
         on.close={@open = none}
       />
+      some(:send_back(index)) => if @episodes.get(index) is some(episode) {
+        <SendBack day={day} index={index} episode={episode} on.close={@open = none}/>
+      }
       none => {}
     }
   </section>
 }
 
-view EpisodeCard(index: Size, episode: Episode, is_today: Bool, on.edit) {
+view EpisodeCard(index: Size, episode: Episode, is_today: Bool, on.edit, on.send_back) {
   live number = store.series.number_of(index)
   live week = store.series.schedule.week_of(index)
   live deadline = store.series.schedule.deadline(@week)
@@ -85,6 +90,14 @@ view EpisodeCard(index: Size, episode: Episode, is_today: Bool, on.edit) {
       </p>
     }
     <footer>
+      <button
+        class="small"
+        aria-label="Send back panels of episode {@number}"
+        disabled={episode.flats == 0}
+        on.click={on.send_back()}
+      >
+        <Icon name={icons.corner_up_left}/>"Send back"
+      </button>
       <button class="small ghost" aria-label="Edit episode {@number}" on.click={on.edit()}>
         <Icon name={icons.pencil}/>"Edit"
       </button>

@@ -16,7 +16,7 @@ test "an episode shows its release, its counts, a tile for each panel, and its f
   expect tab.texts(css("#episode-42 :is(small, p)")) == [
     "Out Fri, Mar 12",
     "Of 50: 45 flats, 30 shading, 10 effects",
-    "Expected Mar 4, with 7 days to spare",
+    "Expected Mar 4, 7 days to spare",
   ]
   expect Stage.all.map(stage => tab.count(css("#episode-42 [data-stage={stage.name}]")))
     == [15, 20, 10]
