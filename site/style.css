@@ -118,3 +118,18 @@ fieldset .row {
   align-items: start;
   gap: 0.7rem;
 }
+
+[role="tablist"] {
+  margin: 0;
+  border-block-end: 2px solid var(--ink);
+  box-shadow: none;
+}
+
+[role="tab"] {
+  font-size: 1rem;
+  font-weight: 800;
+}
+
+[role="tabpanel"] {
+  padding: 0;
+}

@@ -1,8 +1,10 @@
 import widgets/shortcuts { Command }
+import widgets/tabs
 import widgets/toasts
 import widgets/tooltips
 import ./store
 import ./views/chart { Chart }
+import ./views/logbook { Logbook }
 import ./views/masthead { Masthead }
 import ./views/tonight { Tonight }
 import ./views/verdict { Verdict }
@@ -29,9 +31,34 @@ view Page() {
     <main>
       <Verdict/>
       <Chart/>
-      <Tonight/>
+      <Sections/>
     </main>
     <toasts.ToastList/>
     <tooltips.Tooltips/>
   </div>
+}
+
+table Section | label: Str {
+  tonight     | "Tonight"
+  logbook     | "Logbook"
+}
+
+view Sections() {
+  var section = Section.tonight
+
+  <tabs.Tabs
+    id="sections"
+    aria-label="Sections"
+    items={Section.all}
+    selected={@section}
+    on.select={@section = value}
+  >
+    view label(item) { {item.label} }
+  </tabs.Tabs>
+  <tabs.Panel id="sections">
+    match @section {
+      :tonight => <Tonight/>
+      :logbook => <Logbook/>
+    }
+  </tabs.Panel>
 }

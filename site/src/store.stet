@@ -56,6 +56,8 @@ pub fn correct_entry(position: Size, seen: Entry, event: Event) {
   change(it => it.journal.correct(position, seen, event))
 }
 
+pub fn remove_entry(position: Size, seen: Entry) { change(it => it.journal.remove(position, seen)) }
+
 pub fn add_work(day: Day, stage: Stage, count: Panels, only: Size?) {
   change(it => it.journal.add_work(day, stage, count, only))
 }

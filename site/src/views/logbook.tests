@@ -1,0 +1,70 @@
+import test_tabs { BrowserTab, css, open_tab }
+import ../pages { alerts, figures, open_studio }
+import ../rules/episode { Rework }
+import ../rules/helpers { episode_with, journal_of }
+import ../rules/journal { Journal }
+
+with test_tabs
+
+fn open_logbook() -> BrowserTab {
+  tab = open_studio(journal: journal_of([
+    (-4, :line_art(0, episode_with(50, flats: 5))),
+    (-3, :finished(0, :flats, 20)),
+    (0, :finished(0, :shading, 18)),
+    (0, :sent_back(0, Rework { count: 3, redo: :flats, reached: :shading }, "Red scarf")),
+    (0, :held_up(:effects)),
+  ]))
+
+  tab.click("Logbook")
+  tab
+}
+
+fn cells(tab: BrowserTab, position: Int) -> List<Text> {
+  tab.texts(css("tbody td:nth-child({position})"))
+}
+
+test "the logbook lists every entry, newest first" {
+  tab = open_logbook()
+  expect cells(tab, 1)[2..] == ["Mar 1, 2027", "Feb 26, 2027", "Feb 25, 2027"]
+  expect cells(tab, 2) == ["Effects", "Sent back", "Shading", "Flats", "Line art"]
+  expect cells(tab, 3)[1..] == ["41", "41", "41", "41"]
+  expect cells(tab, 4)[1..] == ["3", "18", "20", "50"]
+  expect cells(tab, 5)[..2] == ["Held up", "Redo flats, shading. Red scarf"]
+}
+
+test "an empty logbook says so" {
+  tab = open_studio(journal: Journal())
+  tab.click("Logbook")
+  expect tab.is_visible("Nothing has been logged yet.")
+}
+
+test "an entry can be deleted, unless a later one relies on it" {
+  tab = open_logbook()
+  tab.click("Delete flats on 20 panels of episode 41, Feb 26")
+  expect tab.has_text(css(".toast"), "An entry for Mar 1 relies on that: shading on 18 panels")
+  tab.click("Delete 3 panels of episode 41 sent back for flats, Mar 1")
+  expect cells(tab, 2) == ["Effects", "Shading", "Flats", "Line art"]
+  tab.click("Tonight")
+  expect figures(tab, :effects)[1..] == ["18", "0%"]
+}
+
+test "a count can be corrected, as far as the stages on either side allow" {
+  tab = open_logbook()
+  tab.click("Correct shading on 18 panels of episode 41, Mar 1")
+  tab.type("The right count", "26")
+  tab.click("Save")
+  expect alerts(tab) == ["Only 25 panels are ready for shading in episode 41."]
+  tab.type("The right count", "13")
+  tab.click("Save")
+  expect cells(tab, 4)[1..] == ["3", "13", "20", "50"]
+}
+
+test "a correction doesn't land on another entry when a second tab has moved them" {
+  (first, second) = (open_logbook(), open_tab("/"))
+  first.click("Correct 3 panels of episode 41 sent back for flats, Mar 1")
+  second.click("Day before")
+  second.click("Flats held up, waiting for something else")
+  first.type("The right count", "2")
+  first.click("Save")
+  expect alerts(first) == ["That entry has just been changed in another tab."]
+}

@@ -1,0 +1,45 @@
+// The form that corrects how many panels were finished or sent back.
+import ../explain { describe, explain }
+import ../rules/board { Event }
+import ../rules/episode { Rework }
+import ../rules/journal { Entry }
+import ../rules/series { EpisodeLength }
+import ../store
+import ../words { long_date }
+import ./form_dialog { FormDialog }
+
+pub view Recount(position: Size, seen: Entry, on.close) {
+  var count: EpisodeLength? = none
+  var problem: Text? = none
+
+  fn submit() {
+    event = with_count(seen.event, @count else return)
+    store.correct_entry(position, seen, event) catch refusal {
+      @problem = explain(store.series, refusal)
+      return
+    }
+
+    on.close()
+  }
+
+  <FormDialog
+    title="Correct a count"
+    accept="Save"
+    problem={@problem}
+    on.submit={submit()}
+    on.close={on.close()}
+  >
+    <p>"The entry for {long_date(seen.day)} has {describe(store.series, seen.event)}."</p>
+    <label>
+      "The right count" <input inputmode="numeric" required autofocus value={edit @count}/>
+    </label>
+  </FormDialog>
+}
+
+fn with_count(event: Event, count: EpisodeLength) -> Event {
+  match event {
+    :finished(index, stage, _) => :finished(index, stage, count)
+    :sent_back(index, rework, note) => :sent_back(index, Rework { ..rework, count }, note)
+    else => panic("only an entry with a count is offered for correction")
+  }
+}
