@@ -1,0 +1,24 @@
+import ./example { example_studio }
+import ./helpers { monday }
+import ./team { TimeOff }
+
+test "saving the settings as they are changes nothing" {
+  var studio = example_studio(monday)
+  studio.series.schedule.add_break(9, 10)
+  studio.series.team.time_off.push(TimeOff { stage: none, from: monday, through: monday })
+  before = copy studio
+  Setup.of(before.series).apply(edit studio, monday)
+  expect studio == before
+}
+
+test "a new log needs a title, work days, and a release in the next two years" {
+  setup = Setup { title: "Tide", first_release: date_of(monday + 1) }
+  expect setup.start(2, monday).journal.board_on(monday).map(it => Int(it.effects)) == [65, 65, 0]
+  expect Setup { ..setup, title: "\u{3000}" }.start(2, monday) fails :no_title
+  expect setup.start(2, monday + 1) fails :release_has_passed
+  expect setup.start(2, monday - 732) fails :release_too_far
+
+  var idle = copy setup
+  idle.colorists.shading.work_days.clear()
+  expect idle.start(2, monday) fails :no_work_days(:shading)
+}
