@@ -6,6 +6,7 @@ import ./store
 import ./views/chart { Chart }
 import ./views/logbook { Logbook }
 import ./views/masthead { Masthead }
+import ./views/notices { Notices }
 import ./views/tonight { Tonight }
 import ./views/verdict { Verdict }
 
@@ -29,6 +30,7 @@ view Page() {
   <div class="page" on.keydown={press(event)}>
     <Masthead/>
     <main>
+      <Notices/>
       <Verdict/>
       <Chart/>
       <Sections/>

@@ -10,6 +10,7 @@ import ./rules/journal { Entry }
 import ./rules/outlook
 import ./rules/reading { read_stages }
 import ./rules/schedule { Week }
+import ./rules/setup { Setup }
 import ./rules/stage { Stage }
 import ./rules/studio { Studio }
 
@@ -21,6 +22,7 @@ live slot =
 
 pub live series = @slot.value.series
 pub live journal = @slot.value.journal
+pub live is_example = @slot.value.is_example
 pub live episodes = @journal.board_on(calendar.today)
 pub live readings = read_stages(@series, @journal, calendar.today)
 pub live ahead = outlook.outlook(@series, @journal, @readings, calendar.today)
@@ -48,6 +50,13 @@ pub fn redo() {
   @slot.read_again()
   var studio = copy @slot.value
   if @history.redo(edit studio) { @slot.set(studio) }
+}
+
+pub fn replace(studio: Studio) { change(it => it = copy studio) }
+
+pub fn apply_setup(setup: Setup) {
+  today = calendar.today
+  change(it => setup.apply(edit it, today))
 }
 
 pub fn add_entry(entry: Entry) { change(it => it.journal.add(entry)) }

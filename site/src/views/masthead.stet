@@ -1,8 +1,11 @@
 // The bar along the top, with the commands that apply to the whole log.
 import icons { Icon }
 import ../store
+import ./settings { Settings }
 
 pub view Masthead() {
+  var is_setting_up = false
+
   <header>
     <hgroup>
       <p>"Webcomic Buffer Log"</p>
@@ -27,6 +30,15 @@ pub view Masthead() {
       >
         <Icon name={icons.redo_2}/>
       </button>
+      <button
+        class="ghost icon"
+        aria-label="Settings"
+        data-tip="Settings"
+        on.click={@is_setting_up = true}
+      >
+        <Icon name={icons.settings}/>
+      </button>
     </div>
   </header>
+  if @is_setting_up { <Settings on.close={@is_setting_up = false}/> }
 }

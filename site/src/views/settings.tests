@@ -1,0 +1,67 @@
+import test_tabs { css, open_tab }
+import ../pages { alerts, answers, figures, log_work, open_studio }
+
+with test_tabs
+
+test "a team starts its own log, and its first evening teaches a pace" {
+  tab = open_tab("/")
+  tab.click("Start your own log")
+  tab.click("Start")
+  expect alerts(tab) == ["Give the series a title."]
+  tab.type("Title", "달빛 우체국")
+  tab.type("Next episode", "12")
+  tab.type("Comes out on", "2027-03-03")
+  tab.type("Episodes in hand", "2")
+  tab.type("Usual panels in an episode", "40")
+  tab.type("Flats colorist", " Jiwoo ")
+  tab.click("Start")
+  tab.reload()
+  expect tab.texts(css("h1")) == ["달빛 우체국"] and not tab.is_visible("Start your own log")
+  expect tab.is_visible("Episodes 12–13 are complete, and cover you through Wed, Mar 10.")
+  expect tab.texts(css(".tally h3")) == ["Flats · Jiwoo", "Shading", "Effects"]
+  log_work(tab, :flats, "9")
+  expect figures(tab, :flats) == ["13.0", "31", "0%"]
+}
+
+test "a sixth work day changes the forecast" {
+  tab = open_studio()
+  tab.click("Settings")
+  tab.click("Shading on Saturday")
+  tab.click("Save")
+  expect answers(tab)[1] == "None in sight"
+  expect tab.is_visible("Shading is the bottleneck, at 48 of the 50 panels that a week needs.")
+}
+
+test "the deadline, the notice and the line art can be changed" {
+  tab = open_studio()
+  tab.click("Settings")
+  tab.type("Days it’s due before release", "2")
+  tab.type("Weeks of notice for a break", "4")
+  tab.click("Save")
+  expect answers(tab)[1] == "Fri, Apr 23" and tab.texts(css("#latest-break b")) == ["Fri, Mar 26"]
+  tab.click("Settings")
+  tab.type("Days between line art deliveries", "14")
+  tab.click("Save")
+  expect tab.is_visible("Line art is the bottleneck, at 25 of the 50 panels that a week needs.")
+}
+
+test "settings that are wrong or left half filled change nothing" {
+  tab = open_studio()
+  tab.click("Settings")
+  for weekday in ["Monday", "Tuesday", "Wednesday", "Thursday", "Friday"] {
+    tab.click("Effects on {weekday}")
+  }
+
+  tab.click("Save")
+  expect alerts(tab) == ["Pick at least one work day for effects."]
+  tab.click("Effects on Sunday")
+  for typed in ["", "0"] {
+    tab.type("Shading panels a day", typed)
+    tab.click("Save")
+  }
+
+  tab.press("escape")
+  expect tab.is_disabled("Undo")
+  tab.click("Settings")
+  expect tab.value("Shading panels a day") == "8"
+}
