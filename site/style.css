@@ -72,6 +72,11 @@ body {
   text-transform: uppercase;
 }
 
+.caption.is-trial {
+  background: var(--on-color);
+  color: var(--caption);
+}
+
 [data-stage="flats"] { --stage: var(--flats) }
 [data-stage="shading"] { --stage: var(--shading) }
 [data-stage="effects"] { --stage: var(--effects) }
@@ -132,4 +137,10 @@ fieldset .row {
 
 [role="tabpanel"] {
   padding: 0;
+}
+
+.side-by-side {
+  display: grid;
+  grid-template-columns: repeat(auto-fit, minmax(min(26rem, 100%), 1fr));
+  gap: var(--gutter);
 }

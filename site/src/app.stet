@@ -9,6 +9,7 @@ import ./views/masthead { Masthead }
 import ./views/notices { Notices }
 import ./views/tonight { Tonight }
 import ./views/verdict { Verdict }
+import ./views/what_if { WhatIf }
 
 type Shortcut = undo | redo
 
@@ -42,24 +43,32 @@ view Page() {
 
 table Section | label: Str {
   tonight     | "Tonight"
+  plan        | "Plan ahead"
   logbook     | "Logbook"
 }
 
 view Sections() {
   var section = Section.tonight
 
+  // A pace that's being tried mustn't outlast its slider, or it would pass for the real one.
+  fn select(chosen: Section) {
+    store.stop_trying()
+    @section = chosen
+  }
+
   <tabs.Tabs
     id="sections"
     aria-label="Sections"
     items={Section.all}
     selected={@section}
-    on.select={@section = value}
+    on.select={select(value)}
   >
     view label(item) { {item.label} }
   </tabs.Tabs>
   <tabs.Panel id="sections">
     match @section {
       :tonight => <Tonight/>
+      :plan => <div class="side-by-side"><WhatIf/></div>
       :logbook => <Logbook/>
     }
   </tabs.Panel>

@@ -8,10 +8,10 @@ import ./rules/episode { Panels }
 import ./rules/example { example_studio }
 import ./rules/journal { Entry }
 import ./rules/outlook
-import ./rules/reading { read_stages }
+import ./rules/reading { Reading, read_stages }
 import ./rules/schedule { Week }
 import ./rules/setup { Setup }
-import ./rules/stage { Stage }
+import ./rules/stage { Stage, by_stage }
 import ./rules/studio { Studio }
 
 var history = History<Studio>.new(max_steps: 50)
@@ -25,7 +25,21 @@ pub live journal = @slot.value.journal
 pub live is_example = @slot.value.is_example
 pub live episodes = @journal.board_on(calendar.today)
 pub live readings = read_stages(@series, @journal, calendar.today)
-pub live ahead = outlook.outlook(@series, @journal, @readings, calendar.today)
+
+// The forecast goes by the real paces, apart from any that the person is trying out.
+var trial_paces = Map<Stage, Size>()
+
+pub live assumed = by_stage(stage => Reading {
+  ..@readings.of(stage),
+  pace: @trial_paces.get(stage) else @readings.of(stage).pace,
+})
+
+pub live is_trying = @trial_paces.any((stage, pace) => pace != @readings.of(stage).pace)
+pub live ahead = outlook.outlook(@series, @journal, @assumed, calendar.today)
+
+pub fn try_pace(stage: Stage, pace: Size) { @trial_paces[stage] = pace }
+
+pub fn stop_trying() { @trial_paces.clear() }
 
 pub live can_undo = @history.can_undo()
 pub live can_redo = @history.can_redo()

@@ -55,13 +55,14 @@
   font-weight: 700;
 }
 
+/* Every pile has the same room, so the page below stays still while the forecast changes. */
 .pile {
   display: flex;
   flex-direction: column-reverse;
   align-items: center;
   gap: 2px;
-  min-height: 6rem;
-  padding: 1.3rem 3px 2px;
+  height: calc(6 * (1.1rem + 5px) + 1.3rem);
+  padding: 0 3px 2px;
   border-block-end: 2px solid var(--ink);
 }
 
@@ -77,7 +78,7 @@
   font-size: 0.7rem;
   font-variant-numeric: tabular-nums;
   font-weight: 600;
-  line-height: 1.25rem;
+  line-height: 1.1rem;
 }
 
 .swatch {

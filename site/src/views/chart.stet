@@ -6,6 +6,7 @@ import ../rules/outlook { WeekOutlook }
 import ../rules/schedule { Week }
 import ../store
 import ../words { long_date, short_date }
+import ./caption { ForecastCaption }
 
 // A pile that's higher than this is cut short, and says how many more it has.
 const max_pile = 6
@@ -19,7 +20,7 @@ pub view Chart() {
     else panic("the outlook has weeks to come")
 
   <section class="frame">
-    <h2 class="caption">"The cushion, week by week"</h2>
+    <ForecastCaption text="The cushion, week by week"/>
     <ul class="key">
       <li><span class="swatch complete"></span>"Complete"</li>
       <li><span class="swatch"></span>"Expected"</li>

@@ -6,6 +6,7 @@ import ../rules/risk { max_break_weeks }
 import ../store
 import ../words { long_date, short_date }
 import ./art { CatOnCushions }
+import ./caption { ForecastCaption }
 
 pub view Verdict() {
   <div class="verdict">
@@ -44,7 +45,7 @@ view FirstRisk() {
   live schedule = store.series.schedule
 
   <section id="first-risk" class="frame" class.at-risk={store.ahead.risk is not none}>
-    <h2 class="caption">"First release at risk"</h2>
+    <ForecastCaption text="First release at risk"/>
     if store.ahead.risk is some(risk) {
       <p class="answer">{long_date(@schedule.release_day(risk.week))}</p>
       <p>
@@ -60,7 +61,7 @@ view FirstRisk() {
 }
 
 view Cause() {
-  live narrowest = bottleneck(store.series, store.readings)
+  live narrowest = bottleneck(store.series, store.assumed)
   live needed = store.series.usual_panels
 
   if @narrowest.weekly_panels < @needed {
@@ -73,7 +74,7 @@ view Cause() {
 
 view LatestBreak() {
   <section id="latest-break" class="frame latest-break">
-    <h2 class="caption">"Latest break that helps"</h2>
+    <ForecastCaption text="Latest break that helps"/>
     if store.ahead.risk is some(risk) {
       if risk.rescue is some(rescue) {
         <Advice risk={risk} rescue={rescue}/>

@@ -1,0 +1,49 @@
+// Sliders to try other paces with. Nothing here is saved.
+import ../rules/outlook { weeks_ahead }
+import ../rules/stage { Stage }
+import ../store
+import ../words { long_date, stage_name, tenths }
+
+pub view WhatIf() {
+  <section class="frame stack">
+    <h2 class="caption">"What if the pace changed?"</h2>
+    for stage in Stage.all { <PaceSlider stage={stage}/> }
+    <div class="row">
+      <p id="trial-result" role="status">
+        if not store.is_trying {
+          "Move a slider, and the forecast above follows. Nothing is saved."
+        } else if store.ahead.risk is some(risk) {
+          "At these paces, the first release at risk is {long_date(store.series.schedule.release_day(risk.week))}."
+        } else {
+          "At these paces, no release is at risk for {weeks_ahead} weeks."
+        }
+      </p>
+      <button class="small end" disabled={not store.is_trying} on.click={store.stop_trying()}>
+        "Use the real paces"
+      </button>
+    </div>
+  </section>
+}
+
+view PaceSlider(stage: Stage) {
+  live real = store.readings.of(stage)
+  live tried = store.assumed.of(stage)
+  live needed = @real.pace_needed(store.series.usual_panels)
+
+  <div id="trial-{stage.name}" class="slider" data-stage={stage}>
+    <b>{stage.label}</b>
+    <input
+      type="range"
+      aria-label="Pace for {stage_name(stage)}"
+      aria-valuetext="{tenths(@tried.pace)} panels a day"
+      min="0"
+      max={2 * max(@real.pace, @needed)}
+      value={@tried.pace}
+      on.input={store.try_pace(stage, value)}
+    />
+    <output>"{tenths(@tried.pace)} a day"</output>
+    <small class={if @tried.pace < @needed { "danger" } else { "muted" }}>
+      "{@tried.weekly_panels()} a week after changes. It takes {tenths(@needed)} a day to keep up."
+    </small>
+  </div>
+}

@@ -1,0 +1,38 @@
+import test_tabs { BrowserTab, css }
+import ../pages { answers, figures, open_studio }
+
+with test_tabs
+
+fn trying(tenths: Int) -> BrowserTab {
+  tab = open_studio()
+  tab.click("Plan ahead")
+  tab.type("Pace for shading", "{tenths}")
+  tab
+}
+
+test "a slider moves the forecast, which is marked as a what-if" {
+  // At 5 a day, episodes 43, 44 and 45 are complete on Mar 15, Mar 29 and Apr 12.
+  tab = trying(50)
+  expect tab.texts(css("#trial-shading :is(output, small)"))
+    == ["5.0 a day", "25 a week after changes. It takes 10.0 a day to keep up."]
+  expect tab.texts(css("#trial-result"))
+    == ["At these paces, the first release at risk is Fri, Mar 26."]
+  expect answers(tab) == ["2 episodes", "Fri, Mar 26", "Week of Mar 26"]
+  expect tab.count(css(".is-trial")) == 3
+  tab.click("Use the real paces")
+  expect answers(tab)[1] == "Fri, Apr 30" and tab.count(css(".is-trial")) == 0
+}
+
+test "the pace that keeps up leaves no risk, and no pace at all has no finish" {
+  tab = trying(100)
+  expect tab.texts(css("#trial-result")) == ["At these paces, no release is at risk for 26 weeks."]
+  tab.type("Pace for shading", "0")
+  expect tab.is_visible("Episode 43, due Mar 18. No finish in sight at this pace.")
+}
+
+test "a what-if ends with its section, and isn't saved" {
+  tab = trying(100)
+  tab.click("Tonight")
+  expect answers(tab)[1] == "Fri, Apr 30" and figures(tab, :shading)[0] == "8.0"
+  expect tab.is_disabled("Undo")
+}
