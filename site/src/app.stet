@@ -7,6 +7,7 @@ import ./views/chart { Chart }
 import ./views/logbook { Logbook }
 import ./views/masthead { Masthead }
 import ./views/notices { Notices }
+import ./views/time_off { TimeOffList }
 import ./views/tonight { Tonight }
 import ./views/verdict { Verdict }
 import ./views/what_if { WhatIf }
@@ -68,7 +69,7 @@ view Sections() {
   <tabs.Panel id="sections">
     match @section {
       :tonight => <Tonight/>
-      :plan => <div class="side-by-side"><WhatIf/></div>
+      :plan => <div class="side-by-side"><WhatIf/><TimeOffList/></div>
       :logbook => <Logbook/>
     }
   </tabs.Panel>

@@ -13,6 +13,7 @@ import ./rules/schedule { Week }
 import ./rules/setup { Setup }
 import ./rules/stage { Stage, by_stage }
 import ./rules/studio { Studio }
+import ./rules/team { TimeOff }
 
 var history = History<Studio>.new(max_steps: 50)
 
@@ -95,4 +96,12 @@ pub fn add_break(from: Week, resume: Week) {
 
 pub fn cancel_break(week: Week) {
   change(it => { it.series.schedule.breaks.swap_remove(week) })
+}
+
+pub fn add_time_off(off: TimeOff) {
+  change(it => if not it.series.team.time_off.has(off) { it.series.team.time_off.push(off) })
+}
+
+pub fn remove_time_off(off: TimeOff) {
+  change(it => it.series.team.time_off.retain(other => other != off))
 }

@@ -1,0 +1,86 @@
+// Holidays and leave. The forecast expects no work on those days, and they never lower a pace.
+import icons { Icon }
+import time
+import ../calendar
+import ../rules/days { day_of }
+import ../rules/stage { Stage }
+import ../rules/team { TimeOff }
+import ../store
+import ../words { long_date }
+
+pub view TimeOffList() {
+  live listed = store.series.team.time_off.sorted_by(off => -off.from)
+
+  <section id="time-off" class="frame stack">
+    <h2 class="caption">"Time off"</h2>
+    <TimeOffForm/>
+    if @listed.is_empty() {
+      <p class="muted">
+        "None is planned. Add Seollal, Chuseok or someone’s leave to see what it costs."
+      </p>
+    } else {
+      <ul class="list" tabindex="-1">
+        for i, off in @listed key i {
+          <li class.muted={off.through < calendar.today}>
+            <div>"{who(off.stage)}: {span(off)}"</div>
+            <button
+              class="ghost icon small"
+              aria-label="Remove {who(off.stage)}: {span(off)}"
+              on.click={if event.click_count <= 1 { store.remove_time_off(off) }}
+            >
+              <Icon name={icons.trash_2}/>
+            </button>
+          </li>
+        }
+      </ul>
+    }
+  </section>
+}
+
+view TimeOffForm() {
+  var stage: Stage? = none
+  var first: time.Date? = none
+  var last: time.Date? = none
+  var problem: Text? = none
+
+  fn submit() {
+    start = @first else return
+    (some(from), some(through)) = (day_of(start), day_of(@last else start)) else {
+      @problem = "Check the year."
+      return
+    }
+
+    if through < from {
+      @problem = "The last day can’t be before the first."
+      return
+    }
+
+    store.add_time_off(TimeOff { stage: @stage, from, through })
+    (@first, @last, @problem) = (none, none, none)
+  }
+
+  <form on.submit={submit()}>
+    <label>
+      "Who"
+      <select value={edit @stage}>
+        <option value="">{who(none)}</option>
+        for choice in Stage.all { <option value={choice.name}>{who(choice)}</option> }
+      </select>
+    </label>
+    <label>"First day" <input type="date" value={edit @first}/></label>
+    <label>"Last day" <input type="date" value={edit @last}/></label>
+    <button aria-label="Add time off" disabled={@first is none}>"Add"</button>
+    if @problem is some(message) { <p class="danger" role="alert">{message}</p> }
+  </form>
+}
+
+fn who(stage: Stage?) -> Text {
+  away = stage else return "Everyone"
+  name = store.series.team.colorists.of(away).name
+  if name.is_empty() { away.label } else { name }
+}
+
+fn span(off: TimeOff) -> Text {
+  if off.from == off.through { return long_date(off.from) }
+  "{long_date(off.from)} to {long_date(off.through)}"
+}
