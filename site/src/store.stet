@@ -21,9 +21,10 @@ var history = History<Studio>.new(max_steps: 50)
 live slot =
   storage.slot("buffer-log", example_studio(calendar.today), on.outside_change: @history.clear())
 
-pub live series = @slot.value.series
-pub live journal = @slot.value.journal
-pub live is_example = @slot.value.is_example
+pub live studio = @slot.value
+pub live series = @studio.series
+pub live journal = @studio.journal
+pub live is_example = @studio.is_example
 pub live episodes = @journal.board_on(calendar.today)
 pub live readings = read_stages(@series, @journal, calendar.today)
 
@@ -57,17 +58,17 @@ fn change<E>(make_change: pure fn(edit Studio) fails E) fails E {
 
 pub fn undo() {
   @slot.read_again()
-  var studio = copy @slot.value
-  if @history.undo(edit studio) { @slot.set(studio) }
+  var restored = copy @slot.value
+  if @history.undo(edit restored) { @slot.set(restored) }
 }
 
 pub fn redo() {
   @slot.read_again()
-  var studio = copy @slot.value
-  if @history.redo(edit studio) { @slot.set(studio) }
+  var restored = copy @slot.value
+  if @history.redo(edit restored) { @slot.set(restored) }
 }
 
-pub fn replace(studio: Studio) { change(it => it = copy studio) }
+pub fn replace(other: Studio) { change(it => it = copy other) }
 
 pub fn apply_setup(setup: Setup) {
   today = calendar.today

@@ -1,10 +1,22 @@
 // The bar along the top, with the commands that apply to the whole log.
 import icons { Icon }
+import widgets/menus { Menu, MenuItem }
+import ../calendar
+import ../rules/example { example_studio }
 import ../store
-import ./settings { Settings }
+import ./backup { Restore, offer_to_replace, save_backup }
+import ./settings { NewLog, Settings }
+
+type Form = settings | restore | new_log
 
 pub view Masthead() {
-  var is_setting_up = false
+  var open: Form? = none
+
+  action show_example() {
+    skip if running
+
+    _ = await offer_to_replace(example_studio(calendar.today))
+  }
 
   <header>
     <hgroup>
@@ -12,33 +24,30 @@ pub view Masthead() {
       <h1>{store.series.title}</h1>
     </hgroup>
     <div class="row">
-      <button
-        class="ghost icon"
-        aria-label="Undo"
-        data-tip="Undo"
-        disabled={not store.can_undo}
-        on.click={store.undo()}
-      >
+      <Tool label="Undo" disabled={not store.can_undo} on.click={store.undo()}>
         <Icon name={icons.undo_2}/>
-      </button>
-      <button
-        class="ghost icon"
-        aria-label="Redo"
-        data-tip="Redo"
-        disabled={not store.can_redo}
-        on.click={store.redo()}
-      >
+      </Tool>
+      <Tool label="Redo" disabled={not store.can_redo} on.click={store.redo()}>
         <Icon name={icons.redo_2}/>
-      </button>
-      <button
-        class="ghost icon"
-        aria-label="Settings"
-        data-tip="Settings"
-        on.click={@is_setting_up = true}
-      >
-        <Icon name={icons.settings}/>
-      </button>
+      </Tool>
+      <Tool label="Settings" on.click={@open = :settings}><Icon name={icons.settings}/></Tool>
+      <Menu class="ghost icon" aria-label="More">
+        view label() { <Icon name={icons.ellipsis}/> }
+        <MenuItem on.click={save_backup()}>"Save a backup"</MenuItem>
+        <MenuItem on.click={@open = :restore}>"Restore a backup…"</MenuItem>
+        <MenuItem on.click={@open = :new_log}>"Start a new log…"</MenuItem>
+        <MenuItem on.click={show_example()}>"Load the example"</MenuItem>
+      </Menu>
     </div>
   </header>
-  if @is_setting_up { <Settings on.close={@is_setting_up = false}/> }
+  match @open {
+    some(:settings) => <Settings on.close={@open = none}/>
+    some(:restore) => <Restore on.close={@open = none}/>
+    some(:new_log) => <NewLog on.close={@open = none}/>
+    none => {}
+  }
+}
+
+view Tool(label: Str, children: view(), ...button) {
+  <button class="ghost icon" aria-label={label} data-tip={label} ...>children()</button>
 }
