@@ -15,11 +15,22 @@ import ./rules/stage { Stage, by_stage }
 import ./rules/studio { Studio }
 import ./rules/team { TimeOff }
 
+const storage_key = "buffer-log"
+
 var history = History<Studio>.new(max_steps: 50)
 
 // Undo puts back a whole studio, so it would erase whatever another tab had logged since.
-live slot =
-  storage.slot("buffer-log", example_studio(calendar.today), on.outside_change: @history.clear())
+live slot = storage.slot(
+  storage_key,
+  example_studio(calendar.today),
+  shows_notice: false,
+  on.outside_change: @history.clear(),
+)
+
+pub live is_unreadable = @slot.is_unreadable
+pub live has_save_failed = @slot.has_failed
+
+pub fn saved_text() -> Text { Storage.get(:local, storage_key) else "" }
 
 pub live studio = @slot.value
 pub live series = @studio.series

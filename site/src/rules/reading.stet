@@ -23,6 +23,12 @@ pub fn read_stages(series: Series, journal: Journal, today: Int) -> ByStage<Read
 
 pub fn Reading.shift_on(self, day: Int) -> Shift? { @shifts.last_where(shift => shift.day == day) }
 
+// Whether the latest work day before today had work to do, and nothing has been logged since.
+pub fn Reading.has_fallen_silent(self, today: Int) -> Bool {
+  latest = @shifts.last_where(it => it.is_logged or (it.day < today and it.kind != :off))
+  latest?.kind == :unlogged
+}
+
 // Thousandths of a panel a day that don't come back.
 pub fn Reading.rate(self) -> Size { @pace * (100 - @redo_percent) }
 

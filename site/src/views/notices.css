@@ -14,3 +14,8 @@ p {
   flex: 1 1 18rem;
   margin: 0;
 }
+
+.urgent {
+  border-color: var(--destructive);
+  background: var(--risk-soft);
+}
