@@ -36,7 +36,6 @@ pub live studio = @slot.value
 pub live series = @studio.series
 pub live journal = @studio.journal
 pub live is_example = @studio.is_example
-pub live episodes = @journal.board_on(calendar.today)
 pub live readings = read_stages(@series, @journal, calendar.today)
 
 // The forecast goes by the real paces, apart from any that the person is trying out.

@@ -23,10 +23,12 @@ pub data Rescue { resume: Week, next_risk: Week? }
 
 pub data Risk { week: Week, index: Size, finish: Finish, rescue: Rescue? }
 
-// `cushion` is as of today, and starts with the episode at `next_index`.
+// `cushion` is as of today, and starts with the episode at `next_index`. `stranded` counts the
+// complete episodes that aren't in it, because they're behind an unfinished one.
 pub data Outlook {
   cushion: Size,
   next_index: Size,
+  stranded: Size,
   forecast: Forecast,
   risk: Risk?,
   weeks: List<WeekOutlook>,
@@ -50,9 +52,12 @@ pub fn outlook(
   }
 
   next_index = schedule.next_index(upcoming)
+  in_hand = cushion_of(start.episodes, next_index)
+  behind_cushion = start.episodes[min(next_index + in_hand, start.episodes.size)..]
   Outlook {
-    cushion: cushion_of(start.episodes, next_index),
+    cushion: in_hand,
     next_index,
+    stranded: behind_cushion.count(episode => episode.is_complete()),
     risk: find_risk(schedule, coming, horizon),
     forecast: coming,
     weeks,

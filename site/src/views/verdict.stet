@@ -21,15 +21,14 @@ view InHand() {
   live first = store.series.number_of(store.ahead.next_index)
   live last_week = store.series.schedule.week_of(store.ahead.next_index + max(@count - 1, 0))
   live last_release = long_date(store.series.schedule.release_day(@last_week))
-  live complete = store.episodes.count(episode => episode.is_complete())
-  live stranded = @complete - store.ahead.next_index - @count
+  live stranded = store.ahead.stranded
 
   <section id="in-hand" class="frame in-hand">
     <h2 class="caption">"In hand"</h2>
     <p class="answer">{words.episodes(@count)}</p>
     <p>
       match @count {
-        0 => "Nothing stands between you and the next release."
+        0 => "The next release has no complete episode to cover it."
         1 => "Episode {@first} is complete, and covers {@last_release}."
         else => "Episodes {@first}–{@first + @count - 1} are complete, and cover you through {@last_release}."
       }
@@ -50,6 +49,9 @@ view FirstRisk() {
       <p class="answer">{long_date(@schedule.release_day(risk.week))}</p>
       <p>
         "Episode {store.series.number_of(risk.index)}, due {short_date(@schedule.deadline(risk.week))}. "
+        if @schedule.release_day(risk.week) <= calendar.today {
+          "By the log, it missed its release. "
+        }
         "{words.progress(risk.finish, @schedule.deadline(risk.week))}."
       </p>
     } else {

@@ -57,3 +57,20 @@ test "no break is offered when it couldn't be long enough" {
   series.team.colorists.shading.guess = 1
   expect answers(open_studio(series: series, journal: journal_of([])))[2] == "No break will do"
 }
+
+test "a release that was missed is named, and strands the episodes behind it" {
+  var series = slipping_series()
+  series.schedule.first_release = monday
+  journal = journal_of([
+    (-1, :line_art(0, episode_with(50, flats: 50, shading: 50, effects: 49))),
+    (-1, :line_art(1, complete(50))),
+  ])
+
+  tab = open_studio(series: series, journal: journal)
+  expect tab.is_visible(
+    "Episode 41, due Feb 28. By the log, it missed its release. Expected Mar 1, 1 day late."
+  )
+  expect tab.is_visible("Not counted: 1 episode complete behind an unfinished one.")
+  tab.click("Take the break anyway")
+  expect answers(tab)[0] == "0 episodes" and not tab.has_text(css("#first-risk"), "missed")
+}
