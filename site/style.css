@@ -124,6 +124,11 @@ fieldset .row {
   gap: 0.7rem;
 }
 
+/* The masthead covers the top of the window. */
+:root {
+  scroll-padding-block-start: 4.5rem;
+}
+
 [role="tablist"] {
   margin: 0;
   border-block-end: 2px solid var(--ink);

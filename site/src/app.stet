@@ -1,17 +1,13 @@
 import widgets/dialog
 import widgets/shortcuts { Command }
-import widgets/tabs
 import widgets/toasts
 import widgets/tooltips
 import ./store
 import ./views/chart { Chart }
-import ./views/logbook { Logbook }
 import ./views/masthead { Masthead }
 import ./views/notices { Notices }
-import ./views/time_off { TimeOffList }
-import ./views/tonight { Tonight }
+import ./views/sections { Sections }
 import ./views/verdict { Verdict }
-import ./views/what_if { WhatIf }
 
 type Shortcut = undo | redo
 
@@ -42,37 +38,4 @@ view Page() {
     <toasts.ToastList/>
     <tooltips.Tooltips/>
   </div>
-}
-
-table Section | label: Str {
-  tonight     | "Tonight"
-  plan        | "Plan ahead"
-  logbook     | "Logbook"
-}
-
-view Sections() {
-  var section = Section.tonight
-
-  // A pace that's being tried mustn't outlast its slider, or it would pass for the real one.
-  fn select(chosen: Section) {
-    store.stop_trying()
-    @section = chosen
-  }
-
-  <tabs.Tabs
-    id="sections"
-    aria-label="Sections"
-    items={Section.all}
-    selected={@section}
-    on.select={select(value)}
-  >
-    view label(item) { {item.label} }
-  </tabs.Tabs>
-  <tabs.Panel id="sections">
-    match @section {
-      :tonight => <Tonight/>
-      :plan => <div class="side-by-side"><WhatIf/><TimeOffList/></div>
-      :logbook => <Logbook/>
-    }
-  </tabs.Panel>
 }

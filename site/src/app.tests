@@ -8,3 +8,11 @@ test "a first visit shows the example" {
   expect tab.texts(css("h1")) == ["The Rooftop Post Office"]
   expect answers(tab)[0] == "3 episodes"
 }
+
+test "Log tonight leads back to the tally from any section" {
+  tab = open_tab("/")
+  tab.click("Guide")
+  expect tab.is_visible("Pace and waiting") and not tab.is_visible("Evening of Mon, Mar 1")
+  tab.click("Log tonight")
+  expect tab.is_visible("Evening of Mon, Mar 1")
+}

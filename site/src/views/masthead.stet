@@ -5,6 +5,7 @@ import ../calendar
 import ../rules/example { example_studio }
 import ../store
 import ./backup { Restore, offer_to_replace, save_backup }
+import ./sections { go_to_tally }
 import ./settings { NewLog, Settings }
 
 type Form = settings | restore | new_log
@@ -24,6 +25,9 @@ pub view Masthead() {
       <h1>{store.series.title}</h1>
     </hgroup>
     <div class="row">
+      <button aria-label="Log tonight" on.click={go_to_tally()}>
+        <Icon name={icons.notebook_pen}/><span class="wide-only">"Log tonight"</span>
+      </button>
       <Tool label="Undo" disabled={not store.can_undo} on.click={store.undo()}>
         <Icon name={icons.undo_2}/>
       </Tool>

@@ -1,0 +1,34 @@
+// How the page gets its figures, for anyone who wonders whether to trust them.
+import ../rules/outlook { weeks_ahead }
+
+pub view Guide() {
+  <div class="side-by-side">
+    <Topic title="The cushion">
+      "An episode is complete when every panel has flats, shading and effects, in that order. "
+      "The cushion is the run of complete episodes that haven’t come out. Readers can’t skip one, "
+      "so a single returned panel takes out its episode, and every episode behind it."
+    </Topic>
+    <Topic title="Pace and waiting">
+      "A pace starts at your guess, and each full day moves it a fifth of the way to that day’s count. "
+      "Someone who clears all that was ready in the morning is taken to have waited. "
+      "Such a day can raise their pace, but never lowers it. A day with no entry is left out."
+    </Topic>
+    <Topic title="The forecast">
+      "The next {weeks_ahead} weeks are played through a day at a time, oldest episode first. "
+      "Each colorist works at their pace, less the share that gets sent back, on the panels that are "
+      "ready that morning. Line art comes as often as the settings say."
+    </Topic>
+    <Topic title="Breaks">
+      "In a break nothing comes out, but coloring goes on, so each later episode gains a week. "
+      "The last week that helps is that of the release at risk, and it has to be announced ahead. "
+      "If the team will rest too, add that as time off."
+    </Topic>
+  </div>
+}
+
+view Topic(title: Str, children: view()) {
+  <section class="frame">
+    <h2 class="caption">{title}</h2>
+    <p>children()</p>
+  </section>
+}
