@@ -1,6 +1,6 @@
 @import "stet/look";
 
-@palette { color: #5b45c9; gray: warm }
+@palette { color: #5b45c9 }
 
 /* The page is laid out as a comic is, in inked frames with gutters between them. */
 :root {
@@ -15,6 +15,8 @@
   --dotted-paper:
     radial-gradient(color-mix(in srgb, var(--ink) 9%, transparent) 1px, transparent 1.3px) 0 0 / 9px 9px,
     var(--paper);
+  --background: var(--sheet);
+  --secondary: light-dark(#e9e3f5, #332e46);
   --on-color: #231f38;
   --caption: #ffe48a;
 

@@ -16,3 +16,16 @@ test "Log tonight leads back to the tally from any section" {
   tab.click("Log tonight")
   expect tab.is_visible("Evening of Mon, Mar 1")
 }
+
+test "every section fits a phone, where the chart has arrows" {
+  set_time_limit(120s)
+  tab = open_tab("/")
+  tab.resize(360, 740)
+  for section in ["Plan ahead", "Logbook", "Guide", "Tonight"] {
+    tab.click(section)
+    expect not tab.overflows_horizontally(css("html"))
+  }
+
+  tab.click("Week before")
+  expect tab.has_text(css("#week-detail"), "Thu, May 20: episode 53 is on track.")
+}

@@ -1,14 +1,13 @@
 .weeks {
   display: grid;
-  grid-auto-columns: minmax(2.2rem, 1fr);
+  grid-auto-columns: minmax(0, 1fr);
   grid-auto-flow: column;
-  overflow-x: auto;
 }
 
 .week {
   position: relative;
   display: grid;
-  grid-template: 1fr auto 1.2rem / 1fr;
+  grid-template: 1fr auto 1.2rem / minmax(0, 1fr);
   align-items: stretch;
   gap: 0;
   border-radius: 6px;
@@ -41,8 +40,10 @@
   box-shadow: inset 0 0 0 3px var(--foreground);
 }
 
-.past .pile {
-  opacity: 0.45;
+.past .complete {
+  border-color: var(--input);
+  background: var(--secondary);
+  color: var(--muted-foreground);
 }
 
 .next::before {
@@ -128,4 +129,40 @@
 
 .detail p {
   flex: 1 1 20rem;
+}
+
+/* A narrow screen has room for all the weeks, but not for their numbers. */
+@media (width < 56rem) {
+  .week {
+    border-radius: 3px;
+  }
+
+  .pile {
+    height: 7rem;
+    padding-inline: 1px;
+  }
+
+  .block {
+    height: 0.8rem;
+    border-radius: 3px;
+  }
+
+  .block,
+  .day {
+    font-size: 0;
+  }
+
+  .next::before {
+    inset-block-end: 1.4rem;
+  }
+
+  .month,
+  .more {
+    justify-self: center;
+    font-size: 0.6rem;
+  }
+
+  .pile :global(svg) {
+    max-width: 100%;
+  }
 }

@@ -36,7 +36,7 @@ pub view Chart() {
         />
       }
     </div>
-    <Detail week={@shown} on.toggle={@picked = @shown.week}/>
+    <Detail week={@shown} on.pick={@picked = value}/>
   </section>
 }
 
@@ -83,9 +83,10 @@ view Pile(week: WeekOutlook) {
   </span>
 }
 
-view Detail(week: WeekOutlook, on.toggle) {
+view Detail(week: WeekOutlook, on.pick: Week) {
+  // The week stays picked, though the risk that it was shown for may move.
   fn toggle_break() {
-    on.toggle()
+    on.pick(week.week)
     if week.status == :on_break {
       store.cancel_break(week.week)
     } else {
@@ -108,6 +109,25 @@ view Detail(week: WeekOutlook, on.toggle) {
         "Skip this release"
       }
     </button>
+    // On a phone, the columns are too narrow to be sure of hitting one.
+    <div class="row narrow-only">
+      <button
+        class="icon"
+        aria-label="Week before"
+        disabled={week == store.ahead.weeks.first()}
+        on.click={on.pick(week.week - 1)}
+      >
+        <Icon name={icons.chevron_left}/>
+      </button>
+      <button
+        class="icon"
+        aria-label="Week after"
+        disabled={week == store.ahead.weeks.last()}
+        on.click={on.pick(week.week + 1)}
+      >
+        <Icon name={icons.chevron_right}/>
+      </button>
+    </div>
   </div>
 }
 

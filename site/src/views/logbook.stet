@@ -39,12 +39,7 @@ fn row_of(series: Series, position: Size, entry: Entry) -> Row {
 
       Row { ..row, work: "Line art", panels: art.panels, details }
     }
-    :finished(_, stage, count) => Row {
-      ..row,
-      work: stage.label,
-      panels: count,
-      details: series.team.colorists.of(stage).name,
-    }
+    :finished(_, stage, count) => Row { ..row, work: stage.label, panels: count }
     :sent_back(_, rework, note) => {
       lost = Stage.all.filter(stage => rework.undoes(stage)).map(stage_name).join(", ")
       Row { ..row, work: "Sent back", panels: rework.count, details: "Redo {lost}. {note}".trim() }
@@ -74,6 +69,10 @@ pub view Logbook() {
       view cell(row, field) {
         if field == "date" {
           {locale.date(row.date)}
+        } else if field == "work" {
+          <span class="work" data-stage={Stage.all.first_where(stage => stage.label == row.work)}>
+            {row.work}
+          </span>
         } else if field != "actions" {
           "{@table.cell_text(row, field)}"
         } else if @entries.get(row.position) is some(entry) {
@@ -107,24 +106,26 @@ view Actions(position: Size, entry: Entry, on.edit) {
     toasts.show("Deleted {removed}.")
   }
 
-  if entry.event.index() is not none {
+  <div class="actions">
+    if entry.event.index() is not none {
+      <button
+        class="ghost icon small"
+        aria-label="Correct {@name}"
+        data-tip="Correct"
+        on.click={on.edit()}
+      >
+        <Icon name={icons.pencil}/>
+      </button>
+    }
+
+    // The next row moves under the pointer, so a double click mustn't delete that too.
     <button
       class="ghost icon small"
-      aria-label="Correct {@name}"
-      data-tip="Correct"
-      on.click={on.edit()}
+      aria-label="Delete {@name}"
+      data-tip="Delete"
+      on.click={if event.click_count <= 1 { remove() }}
     >
-      <Icon name={icons.pencil}/>
+      <Icon name={icons.trash_2}/>
     </button>
-  }
-
-  // The next row moves under the pointer, so a double click mustn't delete that too.
-  <button
-    class="ghost icon small"
-    aria-label="Delete {@name}"
-    data-tip="Delete"
-    on.click={if event.click_count <= 1 { remove() }}
-  >
-    <Icon name={icons.trash_2}/>
-  </button>
+  </div>
 }

@@ -39,3 +39,15 @@ h1 {
   text-overflow: ellipsis;
   white-space: nowrap;
 }
+
+@media (width < 30rem) {
+  p {
+    display: none;
+  }
+
+  h1 {
+    max-height: 2.4em;
+    line-height: 1.2;
+    white-space: normal;
+  }
+}

@@ -57,6 +57,7 @@
 .figures div {
   display: flex;
   flex-direction: column-reverse;
+  justify-content: start;
 }
 
 dt {
@@ -74,7 +75,7 @@ dd {
 
 form {
   display: grid;
-  grid-template-columns: 5.5rem minmax(0, 1fr) auto;
+  grid-template-columns: 4.7rem minmax(0, 1fr) auto;
   gap: 0.4rem;
 }
 

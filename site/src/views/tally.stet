@@ -29,7 +29,7 @@ pub view TallyCard(stage: Stage, day: Day) {
     </p>
     <dl class="figures">
       <div><dt>"Panels a day"</dt><dd>{words.tenths(@reading.pace)}</dd></div>
-      <div><dt>"Ready to start"</dt><dd>"{@queue}"</dd></div>
+      <div><dt>"In the queue"</dt><dd>"{@queue}"</dd></div>
       <div><dt>"Sent back"</dt><dd>"{@reading.redo_percent}%"</dd></div>
     </dl>
     <Fortnight reading={@reading}/>

@@ -5,6 +5,10 @@ form {
   gap: 0.5rem;
 }
 
+form button {
+  align-self: end;
+}
+
 form p {
   grid-column: 1 / -1;
 }

@@ -12,7 +12,7 @@ h2 {
   gap: var(--gutter);
 }
 
-@media (width < 56rem) {
+@media (width < 58rem) {
   .cards {
     grid-template-columns: minmax(0, 1fr);
   }

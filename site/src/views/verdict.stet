@@ -1,4 +1,5 @@
 // The page's three answers, as a strip of three comic panels.
+import widgets/toasts
 import ../calendar
 import ../rules/outlook { Rescue, Risk, weeks_ahead }
 import ../rules/reading { bottleneck }
@@ -23,7 +24,7 @@ view InHand() {
   live last_release = long_date(store.series.schedule.release_day(@last_week))
   live stranded = store.ahead.stranded
 
-  <section id="in-hand" class="frame in-hand">
+  <section id="in-hand" class="frame in-hand" class.at-risk={@count == 0}>
     <h2 class="caption">"In hand"</h2>
     <p class="answer">{words.episodes(@count)}</p>
     <p>
@@ -105,7 +106,9 @@ view Advice(risk: Risk, rescue: Rescue) {
 
   // The next risk's advice takes this one's place at once, so a double click mustn't take both.
   fn take_break(click_count: Int) {
-    if click_count <= 1 { store.add_break(risk.week, rescue.resume) }
+    if click_count > 1 { return }
+    toasts.show("Planned a break of {@length} from {short_date(@start)}.", kind: :success)
+    store.add_break(risk.week, rescue.resume)
   }
 
   if calendar.today <= @announce_by and calendar.today < @start {
