@@ -18,7 +18,7 @@ pub view Fortnight(reading: Reading) {
 
   <div class="fortnight">
     for day in @first_day..=calendar.today {
-      shift = reading.shift_on(day)
+      shift = shown_shift(reading, day)
       summary = "{long_date(day)}: {shift.map(it => describe(it)) else "before the log began"}"
       <div class="day" role="img" aria-label={summary} data-tip={summary} data-kind={shift?.kind}>
         <div class="track">
@@ -31,6 +31,12 @@ pub view Fortnight(reading: Reading) {
     }
     <div class="overlay"><div class="pace" style.bottom="{reading.pace * 100 / @top}%"></div></div>
   </div>
+}
+
+// The log's first day only records what the team began with, so nobody was waiting on it.
+fn shown_shift(reading: Reading, day: Int) -> Shift? {
+  shift = try reading.shift_on(day)
+  if shift == reading.shifts.first() and not shift.is_logged { none } else { shift }
 }
 
 fn describe(shift: Shift) -> Text {

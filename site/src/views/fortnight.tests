@@ -12,7 +12,7 @@ test "each day is drawn by its kind, with bars and the pace on one scale" with t
   ]))
 
   expect List.filled_by(8, i => tab.name_of(css("#tally-shading .day:nth-child({i + 7})"))) == [
-    "Mon, Feb 22: 0 panels, waited for work",
+    "Mon, Feb 22: before the log began",
     "Tue, Feb 23: 20 panels, a full day",
     "Wed, Feb 24: not logged",
     "Thu, Feb 25: 5 panels, waited for work",
