@@ -1,5 +1,8 @@
 import test_tabs { css, open_tab }
-import ./pages { answers }
+import ./pages { answers, figures, log_work, open_studio }
+import ./rules/helpers { entry, episode_with, friday_series, monday }
+import ./rules/journal { Entry, Journal }
+import ./rules/stage { Stage }
 
 with test_tabs
 
@@ -28,4 +31,37 @@ test "every section fits a phone, where the chart has arrows" {
 
   tab.click("Week before")
   expect tab.has_text(css("#week-detail"), "Thu, May 20: episode 53 is on track.")
+}
+
+test "a run of random clicks, typing and reloads doesn't break the page" {
+  set_time_limit(180s)
+  open_tab("/").run_random_steps(80)
+}
+
+// Every work day has a count for each stage, and every episode is colored in a week.
+fn years_of_work(years: Int) -> Journal {
+  weeks = years * 52
+  var entries: List<Entry> = [entry(-7 * weeks - 1, :line_art(0, episode_with(50)))]
+  for week in 0..weeks {
+    start = 7 * (week - weeks)
+    for offset in 0..5 {
+      for stage in Stage.all {
+        entries.push(entry(start + offset, :finished(week, stage, 10)))
+      }
+    }
+
+    entries.push(entry(start + 6, :line_art(week + 1, episode_with(50))))
+  }
+
+  Journal.from_stand_in(entries) else panic("the entries are in order")
+}
+
+test "a log of five years still works" {
+  set_time_limit(120s)
+  var series = friday_series()
+  series.schedule.first_release = monday - 7 * 260 + 18
+  tab = open_studio(series: series, journal: years_of_work(5))
+  expect tab.is_visible("Episodes 299–300 are complete, and cover you through Fri, Mar 12.")
+  log_work(tab, :flats, "5")
+  expect figures(tab, :flats) == ["9.0", "45", "0%"]
 }
