@@ -16,7 +16,7 @@
     radial-gradient(color-mix(in srgb, var(--ink) 9%, transparent) 1px, transparent 1.3px) 0 0 / 9px 9px,
     var(--paper);
   --background: var(--sheet);
-  --secondary: light-dark(#ece7f7, #332e46);
+  --secondary: light-dark(#ece7f7, #2e2a40);
   --on-color: #231f38;
   --caption: #ffe48a;
 

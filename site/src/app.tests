@@ -12,8 +12,9 @@ test "a first visit shows the example" {
   expect answers(tab)[0] == "3 episodes"
 }
 
-test "Log tonight leads back to the tally from any section" {
+test "Log tonight leads back to the tally from any section or day" {
   tab = open_tab("/")
+  tab.click("Day before")
   tab.click("Guide")
   expect tab.is_visible("Pace and waiting") and not tab.is_visible("Evening of Mon, Mar 1")
   tab.click("Log tonight")

@@ -4,7 +4,7 @@ import ../store
 import ./guide { Guide }
 import ./logbook { Logbook }
 import ./time_off { TimeOffList }
-import ./tonight { Tonight }
+import ./tonight { Tonight, show_tonight }
 import ./what_if { WhatIf }
 
 table Section | label: Str {
@@ -24,6 +24,7 @@ fn select(chosen: Section) {
 
 pub fn go_to_tally() {
   select(:tonight)
+  show_tonight()
   Window.scroll_to("workspace")
 }
 

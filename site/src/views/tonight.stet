@@ -9,9 +9,12 @@ import ./desk { Desk }
 import ./fortnight { FortnightKey }
 import ./tally { TallyCard }
 
+// With no day picked, the cards follow the clock.
+var picked: Day? = none
+
+pub fn show_tonight() { @picked = none }
+
 pub view Tonight() {
-  // With no day picked, the cards follow the clock.
-  var picked: Day? = none
   live earliest = min(store.journal.entries.first()?.day else calendar.today, calendar.today)
   live day = (@picked else calendar.today).clamp(@earliest, calendar.today)
 
@@ -39,7 +42,7 @@ pub view Tonight() {
         <Icon name={icons.chevron_right}/>
       </button>
       if @day < calendar.today {
-        <button on.click={@picked = none}>"Back to tonight"</button>
+        <button on.click={show_tonight()}>"Back to tonight"</button>
       } else {
         <small class="muted">"A day runs until {calendar.day_ends_at} a.m."</small>
       }
