@@ -15,6 +15,9 @@ fn pace_shown_by(shift: Shift) -> Pace { min(shift.finished, max_panels) * one_p
 // shows the least that the colorist can do, so it counts only if it's above their pace.
 fn learn_from(pace: Pace, shift: Shift) -> Pace {
   claim if shift.kind != :full { result >= pace }
+  claim if shift.kind == :full {
+    (5 * (result - pace) - (pace_shown_by(shift) - pace)).abs() <= 2
+  }
 
   // It never overshoots the day that it learns from.
   claim min(pace, pace_shown_by(shift)) <= result <= max(pace, pace_shown_by(shift))
@@ -65,7 +68,7 @@ proof fn learned_without_waiting(start: Pace, shifts: [Shift]) {
 // look like a habit.
 const least_sample = 200
 
-pub const max_redo_percent = 90
+const max_redo_percent = 90
 
 pub type RedoPercent = Int where 0 <= it <= max_redo_percent
 
