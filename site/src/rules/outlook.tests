@@ -65,3 +65,23 @@ test "an empty log has no cushion, and its first release is at risk" {
   found = outlook_on(0, journal: Journal())
   expect (found.cushion, found.risk?.week) == (0, some(0))
 }
+
+test "line art is expected a week after the last, or tonight if it's overdue" {
+  // An episode takes seven work days of shading, between a day of flats and a day of effects.
+  journal = journal_of([(-5, :line_art(0, complete(50)))])
+  expect outlook_on(0, journal: journal).forecast.finish_of(1) == :on(monday + 15)
+  expect outlook_on(7, journal: journal).forecast.finish_of(1) == :on(monday + 18)
+}
+
+test "the forecast allows for the panels that get sent back" {
+  // Losing 50 panels in 200 takes the shader from 8 a day to 6, so 50 panels take nine work days.
+  journal =
+    journal_of([(-1, :line_art(0, complete(50))), (-1, sent_back(0, 50, :shading, :effects))])
+  expect outlook_on(0, journal: journal).forecast.finish_of(0) == :on(monday + 11)
+}
+
+test "a deadline from before the log began is judged by what the log began with" {
+  var series = slipping_series()
+  series.schedule.lead_days = 14
+  expect outlook_on(4, series: series).weeks[0].cushion == 2
+}

@@ -24,3 +24,10 @@ test "the bottleneck is the slowest stage, unless the line art is slower" {
   slow_art = Series { ..friday_series(), line_art_days: 10 }
   expect bottleneck(slow_art, readings) == Bottleneck { stage: none, weekly_panels: 35 }
 }
+
+test "a weekend doesn't hide that Friday has no count" {
+  friday = Shift { day: 1, kind: :unlogged, is_logged: false }
+  saturday = Shift { day: 2, kind: :off, is_logged: false }
+  expect Reading { ..reading(100), shifts: [friday, saturday] }.has_fallen_silent(3)
+  expect not Reading { ..reading(100), shifts: [friday] }.has_fallen_silent(1)
+}

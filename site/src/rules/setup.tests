@@ -22,3 +22,9 @@ test "a new log needs a title, work days, and a release in the next two years" {
   idle.colorists.shading.work_days.clear()
   expect idle.start(2, monday) fails :no_work_days(:shading)
 }
+
+test "the example is a team's own once they rename it" {
+  var studio = example_studio(monday)
+  Setup { ..Setup.of(studio.series), title: "Tide" }.apply(edit studio, monday)
+  expect not studio.is_example
+}

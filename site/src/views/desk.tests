@@ -82,3 +82,12 @@ test "an episode can grow, but can't shrink below the panels that are done" {
   tab.click("Save")
   expect answers(tab)[0] == "1 episode"
 }
+
+test "a late episode is marked, until a break gives it another week" {
+  tab = open_studio(journal: journal_of([(-1, :line_art(0, episode_with(50)))]))
+  expect tab.texts(css("#episode-41 .danger")) == ["Expected Mar 11, 7 days late"]
+  tab.click("Take the break anyway")
+  expect tab.texts(css("#episode-41 :is(small, .progress)"))
+    == ["Out Fri, Mar 12", "Expected Mar 11, on the day it’s due"]
+  expect tab.count(css("#episode-41 .danger")) == 0
+}

@@ -56,7 +56,10 @@ test "a count can be corrected, as far as the stages on either side allow" {
   expect alerts(tab) == ["Only 25 panels are ready for shading in episode 41."]
   tab.type("The right count", "13")
   tab.click("Save")
-  expect cells(tab, 4)[1..] == ["3", "13", "20", "50"]
+  tab.click("Correct 3 panels of episode 41 sent back for flats, Mar 1")
+  tab.type("The right count", "4")
+  tab.click("Save")
+  expect cells(tab, 4)[1..] == ["4", "13", "20", "50"]
 }
 
 test "a correction doesn't land on another entry when a second tab has moved them" {

@@ -74,3 +74,11 @@ test "a release that was missed is named, and strands the episodes behind it" {
   tab.click("Take the break anyway")
   expect answers(tab)[0] == "0 episodes" and not tab.has_text(css("#first-risk"), "missed")
 }
+
+test "a break of two weeks is planned whole" {
+  // 58 panels are complete on Mar 12, which is eight days after they're due.
+  tab = open_studio(journal: journal_of([(-1, :line_art(0, episode_with(58)))]))
+  expect tab.has_text(css("#latest-break"), "An emergency break of 2 weeks from Mar 5")
+  tab.click("Take the break anyway")
+  expect tab.texts(css("[data-status=on_break] .day")) == ["5", "12"]
+}

@@ -18,6 +18,7 @@ test "a slider moves the forecast, which is marked as a what-if" {
   expect tab.texts(css("#trial-result"))
     == ["At these paces, the first release at risk is Fri, Mar 26."]
   expect answers(tab) == ["2 episodes", "Fri, Mar 26", "Week of Mar 26"]
+  expect tab.is_visible("Shading is the bottleneck, at 25 of the 50 panels that a week needs.")
   expect tab.count(css(".is-trial")) == 3
   tab.click("Use the real paces")
   expect answers(tab)[1] == "Fri, Apr 30" and tab.count(css(".is-trial")) == 0
