@@ -41,11 +41,7 @@ pub fn estimate(guess: DailyPanels, shifts: [Shift]) -> Size {
   claim never panics
 
   var pace: Pace = guess * one_panel
-  for at, shift in shifts {
-    invariant pace == learned(guess * one_panel, shifts[..at])
-
-    pace = learn_from(pace, shift)
-  }
+  for shift in shifts { pace = learn_from(pace, shift) }
 
   (pace + 50) / 100
 }

@@ -67,7 +67,10 @@ pub proof fn advised_break_helps(
   claim after.next_index(resume) == before.next_index(at_risk) and not after.breaks.has(resume)
   claim if week <= resume { not is_missed(after, forecast, week) }
 
+  // The episode at risk is still the next one when the break ends.
   break_holds_episodes(before, after, at_risk, resume, resume)
+
+  // Each week before the break keeps the episode that it had.
   break_holds_episodes(before, after, at_risk, resume, week)
 }
 
@@ -84,5 +87,6 @@ pub proof fn later_break_is_no_help(
   require from > at_risk and adds_break(before, after, from, resume)
   claim is_missed(after, forecast, at_risk)
 
+  // The week at risk comes before the break, so it keeps its episode.
   break_holds_episodes(before, after, from, resume, at_risk)
 }

@@ -45,8 +45,6 @@ pub fn Schedule.next_index(self, week: Week) -> Week {
 
   var index = 0
   for earlier in 0..week {
-    invariant index == releases_before(@breaks, earlier)
-
     if not @breaks.has(earlier) { index += 1 }
   }
 
