@@ -47,7 +47,7 @@ A first visit shows an example team to play with. **Start your own log** replace
 
 | Rule | Proved | Only tested |
 |-|-|-|
-| A stage never has more panels finished than the stage before it. | No episode can be in such a state, whether it comes from the log, a file or the forecast. A count for an episode is accepted exactly when that many of its panels are ready. | That an evening's board is the sum of the log up to then. The whole log is played through at each change to a count, and as it's loaded, and is refused if any day is impossible. |
+| A stage never has more panels finished than the stage before it. | No episode can be in such a state, whether it comes from the log, a file or the forecast. An episode takes a count exactly when that many of its panels are ready. | That an evening's board is the sum of the log up to then. The whole log is played through at each change to a count, and as it's loaded, and is refused if any day is impossible. |
 | Returned panels lose only the stages that must be redone. | They lose just the stages from the one to redo through the one that they'd reached. No other episode changes, and no other kind of entry takes a stage away. | That the form passes on what was chosen. |
 | Days spent waiting for work never lower a colorist's estimated pace. | The pace is at least what it would be with every waiting day left out. A work day is a waiting day exactly when the count reaches the morning's queue, or the colorist was held up. | Adding up that count and that queue from the log. |
 
@@ -59,7 +59,8 @@ These are proved too, for any forecast:
   that week would do, and no break that starts in a later week saves that release.
 
 The forecast itself is only tested, against dates that were worked out by hand and a model that
-follows each panel. So is the code that joins these parts, and everything that the page shows. Page
+follows each panel. So are the deadlines and the comparison of a finish with its deadline, which the
+proofs take as given, the code that joins these parts, and everything that the page shows. Page
 tests read back the figures and drawings, and try wrong input, two tabs, full storage and a phone.
 
 ## The code

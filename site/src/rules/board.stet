@@ -40,6 +40,19 @@ pub fn apply(edit board: List<Episode>, event: Event) {
     }
   }
 
+  // Panels that are sent back come off their own episode, for just the stages that are redone.
+  claim if succeeds and event is :sent_back(index, rework, _) {
+    every stage: Stage {
+      lost = if rework.redo.step <= stage.step <= rework.reached.step { rework.count } else { 0 }
+      board[index].finished(stage) == (old board)[index].finished(stage) - lost
+    }
+  }
+
+  // A count is refused only if the episode hasn't that many panels ready.
+  claim if event is :finished(index, stage, count) {
+    succeeds == (index < old board.size and count <= (old board)[index].ready_for(stage))
+  }
+
   match event {
     :line_art(index, episode) => {
       if index != board.size { fail Obstacle.line_art_out_of_order(index) }
