@@ -1,0 +1,116 @@
+// Days with less than a day's work ready, from a new log with the default settings, in which
+// everyone is guessed to do 14 panels a day.
+import test_tabs { BrowserTab, css, open_tab }
+import ./pages { answers, figures, log_work, open_studio }
+import ./rules/days { date_of }
+import ./rules/helpers { monday }
+import ./rules/setup { Setup }
+
+with test_tabs
+
+fn make_ready(tab: BrowserTab, ready: Int) {
+  tab.click("Edit episode 4")
+  tab.type("With flats", "{ready}")
+  tab.click("Save")
+}
+
+// On Monday morning, that many panels are ready for shading.
+fn open_new_log(ready: Int) -> BrowserTab {
+  tab = open_tab("/")
+  tab.click("Start your own log")
+  tab.type("Title", "Test")
+  tab.click("Start")
+  make_ready(tab, ready)
+  tab
+}
+
+// The shader's pace, what they say on their card, and how the fortnight names Monday.
+fn shading(tab: BrowserTab) -> (Text, Text, Text) {
+  (
+    figures(tab, :shading)[0],
+    tab.texts(css("#tally-shading .balloon"))[0],
+    tab.name_of(css("#tally-shading .day:nth-child(14)")),
+  )
+}
+
+test "a panel left over from a short queue lowers no pace, and puts no release at risk" {
+  tab = open_new_log(3)
+  log_work(tab, :flats, "14")
+  log_work(tab, :shading, "2")
+  for _ in 0..2 {
+    expect shading(tab)
+      == ("14.0", "2 done, and had to wait.", "Mon, Mar 1: 2 panels, waited for work")
+    expect tab.attribute(css("#tally-shading .day:nth-child(14)"), "data-kind") == "waiting"
+    expect answers(tab)[1] == "None in sight"
+    tab.reload()
+  }
+}
+
+test "a queue that's one short of the pace is a wait" {
+  tab = open_new_log(13)
+  log_work(tab, :shading, "4")
+  expect shading(tab)
+    == ("14.0", "4 done, and had to wait.", "Mon, Mar 1: 4 panels, waited for work")
+}
+
+test "a queue that's equal to the pace is a full day's work" {
+  tab = open_new_log(14)
+  log_work(tab, :shading, "4")
+  expect shading(tab) == ("12.0", "4 panels done.", "Mon, Mar 1: 4 panels, a full day")
+}
+
+test "a logged 0 on a short queue is a wait, though no work has just come in" {
+  tab = open_new_log(3)
+  log_work(tab, :shading, "0")
+  expect shading(tab)
+    == ("14.0", "0 done, and had to wait.", "Mon, Mar 1: 0 panels, waited for work")
+}
+
+test "a logged 0 on a long queue is a full day" {
+  tab = open_new_log(20)
+  log_work(tab, :shading, "0")
+  expect shading(tab) == ("11.2", "0 panels done.", "Mon, Mar 1: 0 panels, a full day")
+}
+
+test "a short queue with no entry is still to be logged" {
+  expect shading(open_new_log(3)) == ("14.0", "Not logged yet.", "Mon, Mar 1: not logged")
+}
+
+test "a day that begins with a short queue can raise the pace" {
+  tab = open_new_log(3)
+  log_work(tab, :flats, "30")
+  log_work(tab, :shading, "19")
+  expect shading(tab)
+    == ("15.0", "19 done, and had to wait.", "Mon, Mar 1: 19 panels, waited for work")
+}
+
+test "panels that are sent back can leave a queue short" {
+  tab = open_new_log(20)
+  tab.click("Send back panels of episode 4")
+  tab.type("How many?", "15")
+  tab.click("Send back")
+  log_work(tab, :shading, "4")
+  expect shading(tab)
+    == ("14.0", "4 done, and had to wait.", "Mon, Mar 1: 4 panels, waited for work")
+}
+
+test "correcting an earlier day judges the later ones afresh" {
+  friday = monday - 3
+  studio = Setup { title: "Test", first_release: date_of(friday + 7) }.start(3, friday)
+  tab = open_studio(series: studio.series, journal: studio.journal)
+  make_ready(tab, 17)
+  for _ in 0..3 { tab.click("Day before") }
+  log_work(tab, :shading, "4")
+  tab.click("Back to tonight")
+  expect figures(tab, :shading)[..2] == ["12.0", "13"]
+  log_work(tab, :shading, "7")
+  expect shading(tab) == ("11.0", "7 panels done.", "Mon, Mar 1: 7 panels, a full day")
+
+  tab.click("Logbook")
+  tab.click("Correct shading on 4 panels of episode 4, Feb 26")
+  tab.type("The right count", "9")
+  tab.click("Save")
+  tab.click("Tonight")
+  expect shading(tab)
+    == ("13.0", "7 done, and had to wait.", "Mon, Mar 1: 7 panels, waited for work")
+}
