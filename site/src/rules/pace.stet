@@ -6,7 +6,7 @@ import ./team { DailyPanels }
 // A pace is kept in thousandths of a panel, so that rounding doesn't build up from day to day.
 pub const one_panel = 1000
 
-type Pace = Int where 0 <= it <= max_panels * one_panel
+pub type Pace = Int where 0 <= it <= max_panels * one_panel
 
 // Nobody colors more in a day than the longest episode has, so a higher count is taken as that.
 fn pace_shown_by(shift: Shift) -> Pace { min(shift.finished, max_panels) * one_panel }
@@ -30,7 +30,7 @@ fn learn_from(pace: Pace, shift: Shift) -> Pace {
   }
 }
 
-spec fn learned(start: Pace, shifts: [Shift]) -> Pace {
+pub spec fn learned(start: Pace, shifts: [Shift]) -> Pace {
   last = shifts.last() else return start
   learn_from(learned(start, shifts[..shifts.size - 1]), last)
 }

@@ -1,4 +1,5 @@
-import ./helpers { friday_series }
+import ./board
+import ./helpers { entry, episode_with, friday_series, journal_of, monday, sent_back }
 
 fn reading(tenths: Size, redo_percent: RedoPercent = 0) -> Reading {
   Reading { shifts: [], pace: tenths, redo_percent, days_a_week: 5 }
@@ -30,4 +31,59 @@ test "a weekend doesn't hide that Friday has no count" {
   saturday = Shift { day: 2, kind: :off, is_logged: false }
   expect Reading { ..reading(100), shifts: [friday, saturday] }.has_fallen_silent(3)
   expect not Reading { ..reading(100), shifts: [friday] }.has_fallen_silent(1)
+}
+
+// Queues, counts and paces are all of about this size, so that they often meet.
+type Few = Int where 0 <= it <= 8
+
+// Panels are sent back for flats, from those that had `reached` a stage.
+data Evening { counts: ByStage<Few?>, returned: Few, reached: Stage, held_up: Stage? }
+
+// Logs as much of the evening as the board allows, and returns how many panels went back.
+fn log_evening(edit journal: Journal, offset: Int, evening: Evening) -> Int {
+  day = monday + offset
+  for stage in Stage.all {
+    count = evening.counts.of(stage) else continue
+    journal.add_work(day, stage, min(count, board.queue(journal.board_on(day), stage)), none)
+  }
+
+  if evening.held_up is some(stage) { journal.set_held_up(day, stage, true) }
+  returned = min(evening.returned / 3, journal.board_on(day)[0].stopped_after(evening.reached))
+  journal.add(entry(offset, sent_back(0, returned, :flats, evening.reached)))
+  returned
+}
+
+test "a pace falls only on a slow day with a full day's work ready, and then by a fifth" (
+  guess: Few,
+  ready: ByStage<Few>,
+  evenings: [Evening; 9],
+) {
+  var series = friday_series()
+  for stage in Stage.all { series.team.colorists.of(stage).guess = guess + 1 }
+  flats = ready.effects + ready.shading
+  opening = episode_with(flats + 5 * ready.flats + 1, flats: flats, shading: ready.effects)
+  var journal = journal_of([(-1, :line_art(0, opening))])
+
+  for offset, evening in evenings {
+    day = monday + offset
+    morning = journal.board_on(day)[0]
+    paces_before = read_stages(series, journal, day - 1)
+    returned = log_evening(edit journal, offset, evening)
+    paces_after = read_stages(series, journal, day)
+    for stage in Stage.all {
+      (before, after) = (paces_before.of(stage).pace, paces_after.of(stage).pace)
+      taken_away = if evening.reached.step + 1 == stage.step { returned } else { 0 }
+      had_a_days_work = 10 * (morning.ready_for(stage) - taken_away) >= before
+      was_at_work = offset % 7 < 5 and evening.held_up != stage
+      if was_at_work
+          and had_a_days_work
+          and evening.counts.of(stage) is some(count)
+          and 10 * count < before {
+        // Each of the two paces is rounded to a tenth.
+        expect (5 * after - (4 * before + 10 * count)).abs() <= 4
+      } else {
+        expect after >= before
+      }
+    }
+  }
 }

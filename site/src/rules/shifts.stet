@@ -3,6 +3,7 @@
 import ./board
 import ./episode { Episode }
 import ./journal { Journal }
+import ./pace { estimate, learned, one_panel }
 import ./stage { Stage }
 import ./team { Team }
 
@@ -18,7 +19,16 @@ pub type Kind =
   | unlogged
 
 // `lost` is how many panels were sent back that day to have this stage done again.
-pub data Shift { day: Int, kind: Kind, finished: Size = 0, lost: Size = 0, is_logged: Bool = true }
+// `in_hand` is the morning's queue, as a Tally counts it.
+pub data Shift {
+  day: Int,
+  kind: Kind,
+  in_hand: Int = 0,
+  finished: Size = 0,
+  lost: Size = 0,
+  is_logged: Bool = true,
+  is_held_up: Bool = false,
+}
 
 // `in_hand` is the morning's queue, less any panels that were sent back out of it. What the stage
 // before finishes that day isn't counted, since an evening's log can't say how late it came.
@@ -62,6 +72,22 @@ fn Tally.kind(self, is_work_day: Bool) -> Kind {
 
 // One shift for each day from the journal's first through `today`.
 pub fn shifts_of(journal: Journal, team: Team, stage: Stage, today: Int) -> List<Shift> {
+  spec guess = team.colorists.of(stage).guess
+
+  // A day that began with less than a day's work ready never lowers a colorist's pace.
+  claim every i, shift in result {
+    before = estimate(guess, result[..i])
+    if shift.in_hand * 10 < before { estimate(guess, result[..i + 1]) >= before }
+  }
+
+  // A slow logged work day with a full day's work ready does, unless the colorist was held up.
+  claim every i, shift in result {
+    was_at_work = team.works_on(stage, shift.day) and shift.is_logged and not shift.is_held_up
+    if was_at_work and shift.finished * 10 < estimate(guess, result[..i]) <= shift.in_hand * 10 {
+      learned(guess * one_panel, result[..i + 1]) < learned(guess * one_panel, result[..i])
+    }
+  }
+
   start = journal.entries.first()?.day else return []
   var shifts = List<Shift>(), episodes = List<Episode>(), next = 0
   for day in start..=today {
@@ -76,9 +102,11 @@ pub fn shifts_of(journal: Journal, team: Team, stage: Stage, today: Int) -> List
     shifts.push(Shift {
       day,
       kind,
+      in_hand: tally.in_hand,
       finished: tally.finished,
       lost: tally.lost,
       is_logged: tally.is_logged,
+      is_held_up: tally.is_held_up,
     })
   }
 
