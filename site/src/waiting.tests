@@ -66,6 +66,20 @@ test "a logged 0 on a short queue is a wait, though no work has just come in" {
     == ("14.0", "0 done, and had to wait.", "Mon, Mar 1: 0 panels, waited for work")
 }
 
+test "a logged 0 on an empty queue still says when work has come in" {
+  tab = open_new_log(0)
+  log_work(tab, :shading, "0")
+  expect shading(tab).1 == "Waiting for flats…"
+  log_work(tab, :flats, "14")
+  expect shading(tab).1 == "Work has just come in."
+}
+
+test "someone who's held up on a short queue still says so" {
+  tab = open_new_log(3)
+  tab.click("Shading held up, waiting for something else")
+  expect shading(tab) == ("14.0", "Held up…", "Mon, Mar 1: 0 panels, waited for work")
+}
+
 test "a logged 0 on a long queue is a full day" {
   tab = open_new_log(20)
   log_work(tab, :shading, "0")

@@ -8,12 +8,14 @@ pub const one_panel = 1000
 
 pub type Pace = Int where 0 <= it <= max_panels * one_panel
 
+pub fn in_tenths(pace: Pace) -> Size { (pace + 50) / 100 }
+
 // Nobody colors more in a day than the longest episode has, so a higher count is taken as that.
 fn pace_shown_by(shift: Shift) -> Pace { min(shift.finished, max_panels) * one_panel }
 
 // A full day moves the pace a fifth of the way to that day's count. A day that was cut short only
 // shows the least that the colorist can do, so it counts only if it's above their pace.
-fn learn_from(pace: Pace, shift: Shift) -> Pace {
+pub fn learn_from(pace: Pace, shift: Shift) -> Pace {
   claim if shift.kind != :full { result >= pace }
   claim if shift.kind == :full {
     (5 * (result - pace) - (pace_shown_by(shift) - pace)).abs() <= 2
@@ -43,7 +45,7 @@ pub fn estimate(guess: DailyPanels, shifts: [Shift]) -> Size {
   var pace: Pace = guess * one_panel
   for shift in shifts { pace = learn_from(pace, shift) }
 
-  (pace + 50) / 100
+  in_tenths(pace)
 }
 
 // Days spent waiting for work never lower a colorist's estimated pace, wherever they come in the

@@ -3,14 +3,14 @@
 import ./board
 import ./episode { Episode }
 import ./journal { Journal }
-import ./pace { estimate, learned, one_panel }
+import ./pace { Pace, estimate, in_tenths, learn_from, learned, one_panel }
 import ./stage { Stage }
 import ./team { Team }
 
 pub type Kind =
-  // There was work all day, so the count shows what the colorist can do.
+  // There was a day's work ready and it lasted, so the count shows what the colorist can do.
   | full
-  // The work ran out, or never came.
+  // There was less than a day's work ready, or it ran out, or the colorist was held up.
   | waiting
   // Some work was done on a day off.
   | extra
@@ -56,28 +56,40 @@ fn Tally.note(edit self, event: board.Event, stage: Stage) {
   }
 }
 
-fn Tally.kind(self, is_work_day: Bool) -> Kind {
-  // A day is held against a colorist only if some of the morning's work was still there at night.
+// `pace` is what the days before have taught, in tenths of a panel as the card shows it.
+fn Tally.kind(self, is_work_day: Bool, pace: Size) -> Kind {
+  // A day is held against a colorist only if it began with a day's work, and some of that was still
+  // there at night.
   claim (result == :full)
-    == (is_work_day and @is_logged and not @is_held_up and @finished < @in_hand)
-  claim (result == :waiting) == (is_work_day and (@is_held_up or @finished >= @in_hand))
+    == (is_work_day
+      and @is_logged
+      and not @is_held_up
+      and @finished < @in_hand
+      and pace <= @in_hand * 10)
+  claim (result == :waiting)
+    == (is_work_day
+      and (@is_held_up or @finished >= @in_hand or (@is_logged and @in_hand * 10 < pace)))
 
   if not is_work_day {
     return if @finished > 0 { :extra } else { :off }
   }
 
   if @is_held_up or @finished >= @in_hand { return :waiting }
-  if @is_logged { :full } else { :unlogged }
+  if not @is_logged { return :unlogged }
+  if @in_hand * 10 < pace { :waiting } else { :full }
 }
 
 // One shift for each day from the journal's first through `today`.
 pub fn shifts_of(journal: Journal, team: Team, stage: Stage, today: Int) -> List<Shift> {
   spec guess = team.colorists.of(stage).guess
 
-  // A day that began with less than a day's work ready never lowers a colorist's pace.
+  // A day that began with less than a day's work ready never lowers a colorist's pace, and nor
+  // does any other day of waiting.
   claim every i, shift in result {
     before = estimate(guess, result[..i])
-    if shift.in_hand * 10 < before { estimate(guess, result[..i + 1]) >= before }
+    if shift.in_hand * 10 < before or shift.kind == :waiting {
+      estimate(guess, result[..i + 1]) >= before
+    }
   }
 
   // A slow logged work day with a full day's work ready does, unless the colorist was held up.
@@ -90,7 +102,11 @@ pub fn shifts_of(journal: Journal, team: Team, stage: Stage, today: Int) -> List
 
   start = journal.entries.first()?.day else return []
   var shifts = List<Shift>(), episodes = List<Episode>(), next = 0
+  var pace: Pace = team.colorists.of(stage).guess * one_panel
   for day in start..=today {
+    // Each day is judged by the same pace that `estimate` gives for the days before it.
+    invariant pace == learned(guess * one_panel, shifts)
+
     var tally = Tally { in_hand: board.queue(episodes, stage) }
     while journal.entries.get(next) is some(entry) and entry.day == day {
       board.apply(edit episodes, entry.event) catch _ { panic("a journal can be played through") }
@@ -98,8 +114,8 @@ pub fn shifts_of(journal: Journal, team: Team, stage: Stage, today: Int) -> List
       next += 1
     }
 
-    kind = tally.kind(team.works_on(stage, day))
-    shifts.push(Shift {
+    kind = tally.kind(team.works_on(stage, day), in_tenths(pace))
+    shift = Shift {
       day,
       kind,
       in_hand: tally.in_hand,
@@ -107,7 +123,10 @@ pub fn shifts_of(journal: Journal, team: Team, stage: Stage, today: Int) -> List
       lost: tally.lost,
       is_logged: tally.is_logged,
       is_held_up: tally.is_held_up,
-    })
+    }
+
+    pace = learn_from(pace, shift)
+    shifts.push(shift)
   }
 
   shifts

@@ -12,10 +12,35 @@ fn shading_kinds(
   shifts_of(journal, team, :shading, monday + through)[1..].map(shift => shift.kind)
 }
 
-test "a day is full while some of the morning's work is left" {
+test "a day with a day's work ready is full while some of it is left" {
   expect shading_kinds([(0, :finished(0, :shading, 19))]) == [:full]
   expect shading_kinds([(0, :none_finished(:shading))]) == [:full]
   expect shading_kinds([(0, :finished(0, :shading, 20))]) == [:waiting]
+}
+
+// Monday and Tuesday shade 20 of 30 panels, so Wednesday begins with 10.
+fn kind_after(on_monday: episode.Panels) -> Kind {
+  events: List<(Int, Event)> = [
+    (0, :finished(0, :flats, 10)),
+    (0, :finished(0, :shading, on_monday)),
+    (1, :finished(0, :shading, 20 - on_monday)),
+    (2, :finished(0, :shading, 4)),
+  ]
+
+  shading_kinds(events, through: 2)[2]
+}
+
+test "a queue is compared with the pace to a tenth, as the card shows it" {
+  expect kind_after(9) == :full     // The pace is 10.04, which shows as 10.0.
+  expect kind_after(8) == :waiting  // It's 10.08, which shows as 10.1.
+}
+
+test "a short queue doesn't make a wait of a day off, or of a day with no entry" {
+  events: List<(Int, Event)> = [
+    (3, :finished(0, :shading, 17)), (5, :finished(0, :shading, 1)), (6, :none_finished(:shading)),
+  ]
+
+  expect shading_kinds(events, through: 6)[3..] == [:full, :unlogged, :extra, :off]
 }
 
 test "flats that came the same day don't hide a wait, whichever is logged first" {

@@ -24,9 +24,7 @@ pub view TallyCard(stage: Stage, day: Day) {
       {stage.label}
       if not @name.is_empty() { " · {@name}" }
     </h3>
-    <p class="balloon" role="status">
-      {remark(stage, @reading.shift_on(day), @is_held_up, @queue)}
-    </p>
+    <p class="balloon" role="status">{remark(stage, @reading.shift_on(day), @queue)}</p>
     <dl class="figures">
       <div><dt>"Panels a day"</dt><dd>{words.tenths(@reading.pace)}</dd></div>
       <div><dt>"In the queue"</dt><dd>"{@queue}"</dd></div>
@@ -47,12 +45,14 @@ pub view TallyCard(stage: Stage, day: Day) {
 }
 
 // What the colorist would say about the day.
-fn remark(stage: Stage, shift: Shift?, is_held_up: Bool, queue: Int) -> Text {
-  Shift { kind, finished, .. } = shift else return "Waiting for {stage.source}…"
+fn remark(stage: Stage, shift: Shift?, queue: Int) -> Text {
+  Shift { kind, in_hand, finished, is_held_up, .. } =
+    shift else return "Waiting for {stage.source}…"
   match kind {
     :full => "{words.panels(finished)} done."
     :waiting if finished > 0 => "{finished} done, and had to wait."
     :waiting if is_held_up => "Held up…"
+    :waiting if in_hand > 0 => "0 done, and had to wait."
     :waiting if queue > 0 => "Work has just come in."
     :waiting => "Waiting for {stage.source}…"
     :extra => "{finished} done, on a day off."

@@ -19,7 +19,7 @@ test "a count teaches the pace, moves the panels to the next queue, and is saved
 
 test "a colorist who runs out of work keeps their pace, and one who's slow doesn't" {
   tab = open_studio(journal: journal_of([
-    (-1, :line_art(0, episode_with(50, flats: 9, shading: 3))),
+    (-1, :line_art(0, episode_with(50, flats: 11, shading: 3))),
   ]))
   log_work(tab, :effects, "3")
   log_work(tab, :shading, "3")
