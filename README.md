@@ -29,7 +29,13 @@ A first visit shows an example team to play with. **Start your own log** replace
 - **Stages are redone in order.** Panels that go back for flats lose any shading and effects that
   they had, since a later stage can't be ahead of an earlier one.
 - **Waiting.** A colorist is taken to have waited if they cleared all that was ready that morning, or
-  ticked "Held up". An evening's log can't tell when the same day's panels reached them.
+  ticked "Held up". A logged work day is also a day of waiting if that morning's queue was smaller
+  than their pace, however many panels they finished, even 0. So a slow day on a short queue is taken
+  for waiting.
+  - The queue is less any panels sent back out of it that day. It leaves out those that came during
+    the day, since an evening's log can't tell when they did.
+  - The pace is the one learned from the days before, to a tenth, as the card shows it. A queue equal
+    to it is a full day's work. Correcting an earlier day, or the guess, judges the later days afresh.
 - **Pace** starts at the team's guess, and each full day moves it a fifth of the way to that day's
   count. A day of waiting, or work on a day off, counts only if it's above the pace. A day with no
   entry is left out, but a logged 0 counts. Past days are judged by the work days in today's settings.
@@ -49,7 +55,8 @@ A first visit shows an example team to play with. **Start your own log** replace
 |-|-|-|
 | A stage never has more panels finished than the stage before it. | No episode can be in such a state, whether it comes from the log, a file or the forecast. An episode takes a count exactly when that many of its panels are ready. | That an evening's board is the sum of the log up to then. The whole log is played through at each change to a count, and as it's loaded, and is refused if any day is impossible. |
 | Returned panels lose only the stages that must be redone. | They lose just the stages from the one to redo through the one that they'd reached. No other episode changes, and no other kind of entry takes a stage away. | That the form passes on what was chosen. |
-| Days spent waiting for work never lower a colorist's estimated pace. | The pace is at least what it would be with every waiting day left out. A work day is a waiting day exactly when the count reaches the morning's queue, or the colorist was held up. | Adding up that count and that queue from the log. |
+| Days spent waiting for work never lower a colorist's estimated pace. | A day that began with less than a day's work ready never lowers the pace, and nor does any other day of waiting. The pace is at least what it would be with every waiting day left out. For a given pace, a work day is a waiting day exactly when the count reaches the morning's queue, or the colorist was held up, or the day is logged and that queue is below the pace. | Adding up that count and that queue from the log. |
+| A slow day with a full day's work ready lowers the pace. | A logged work day whose count is below the pace, and whose queue isn't, lowers it unless the colorist was held up. The fall can be less than the tenth that the card shows. | The same adding up, and which days are work days. |
 
 These are proved too, for any forecast:
 
@@ -66,7 +73,7 @@ tests read back the figures and drawings, and try wrong input, two tabs, full st
 ## The code
 
 - `site/src/rules/` has the rules and their claims, with no vars or views. Start with `episode.stet`,
-  `pace.stet` and `risk.stet`. `outlook.stet` puts them together.
+  `shifts.stet`, `pace.stet` and `risk.stet`. `outlook.stet` puts them together.
 - `site/src/store.stet` has the saved state and Undo, and `site/src/views/` has the page.
 
 It uses Stet's look, icons, dialogs, toasts, tabs, menus, tooltips, shortcuts, uploads, data table and

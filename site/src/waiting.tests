@@ -128,3 +128,10 @@ test "correcting an earlier day judges the later ones afresh" {
   expect shading(tab)
     == ("13.0", "7 done, and had to wait.", "Mon, Mar 1: 7 panels, waited for work")
 }
+
+test "the Guide gives the rule for a short queue, and its limit" {
+  tab = open_tab("/")
+  tab.click("Guide")
+  expect tab.has_text(css("body"), "began with fewer panels in their queue than their pace")
+  expect tab.has_text(css("body"), "a slow day on a short queue is taken for waiting")
+}

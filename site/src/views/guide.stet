@@ -11,7 +11,9 @@ pub view Guide() {
     <Topic title="Pace and waiting">
       "A pace starts at your guess, and each full day moves it a fifth of the way to that day’s count. "
       "Someone who clears all that was ready in the morning is taken to have waited. "
-      "Such a day can raise their pace, but never lowers it. A day with no entry is left out."
+      "So is someone who logs a work day that began with fewer panels in their queue than their pace, "
+      "however many they finish. That means a slow day on a short queue is taken for waiting. "
+      "A day of waiting can raise a pace, but never lowers it. A day with no entry is left out."
     </Topic>
     <Topic title="The forecast">
       "The next {weeks_ahead} weeks are played through a day at a time, oldest episode first. "
