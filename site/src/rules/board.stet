@@ -48,9 +48,31 @@ pub fn apply(edit board: List<Episode>, event: Event) {
     }
   }
 
-  // A count is refused only if the episode hasn't that many panels ready.
-  claim if event is :finished(index, stage, count) {
-    succeeds == (index < old board.size and count <= (old board)[index].ready_for(stage))
+  // A count that's accepted adds just that many panels, to just that stage of its episode.
+  claim if succeeds and event is :finished(index, done, count) {
+    every stage: Stage {
+      added = if stage == done { count } else { 0 }
+      board[index].finished(stage) == (old board)[index].finished(stage) + added
+    }
+  }
+
+  // Only line art adds an episode, and nothing changes how many panels one has.
+  claim if succeeds and event is :line_art(_, episode) {
+    board == old board + [episode]
+  } else {
+    board.size == old board.size
+  }
+
+  claim every i, before in old board { board[i].panels == before.panels }
+
+  // An event is refused only if it's out of turn, or its episode hasn't the panels for it.
+  claim succeeds == match event {
+    :line_art(index, _) => index == old board.size
+    :finished(index, stage, count) =>
+      index < old board.size and count <= (old board)[index].ready_for(stage)
+    :sent_back(index, rework, _) =>
+      index < old board.size and rework.count <= (old board)[index].stopped_after(rework.reached)
+    :none_finished(_) | :held_up(_) => true
   }
 
   match event {
@@ -82,6 +104,13 @@ pub fn queue(board: [Episode], stage: Stage) -> Int {
 
 pub data Share { index: Size, count: Panels }
 
+spec fn has_all_ready(shares: [Share], board: [Episode], stage: Stage, index: Size) -> Bool {
+  require index < board.size
+
+  ready = board[index].ready_for(stage)
+  ready == 0 or shares.has(Share { index, count: ready })
+}
+
 // Shares a day's count among the episodes, oldest first, as far as they have panels ready.
 pub fn oldest_first(board: [Episode], stage: Stage, count: Size) -> List<Share> {
   claim result.sum(share => share.count) == min(count, queue(board, stage))
@@ -89,8 +118,24 @@ pub fn oldest_first(board: [Episode], stage: Stage, count: Size) -> List<Share> 
     share.index < board.size and 1 <= share.count <= board[share.index].ready_for(stage)
   }
 
+  // The shares are in order, so no episode has two.
+  claim every later in 0..result.size {
+    every earlier in 0..later { result[earlier].index < result[later].index }
+  }
+
+  // An episode gets a share only once every older one has got all that it has ready.
+  claim every share in result {
+    every older in 0..share.index { has_all_ready(result, board, stage, older) }
+  }
+
   var shares = List<Share>(), left = count
   for index, episode in board {
+    // While any of the count is left, no episode has been passed over.
+    invariant left == 0 or every older in 0..index { has_all_ready(shares, board, stage, older) }
+    invariant every share in shares {
+      every older in 0..share.index { has_all_ready(shares, board, stage, older) }
+    }
+
     taken = min(left, episode.ready_for(stage))
     if taken > 0 { shares.push(Share { index, count: taken }) }
     left -= taken
