@@ -3,6 +3,7 @@ import ./board { Event, Obstacle }
 import ./days { Day }
 import ./episode { Episode, Panels }
 import ./stage { Stage }
+import ./totals { is_board_of, is_in_order, is_playable }
 
 pub data Entry { day: Day, event: Event }
 
@@ -19,13 +20,20 @@ pub type Refusal =
 // The entries are in the order that they happened. A change is kept only if all of them can then be
 // played through, so that the rules hold for every day in the past as well as for today.
 pub type Journal { pub readonly entries: List<Entry> = [] }
+  claim is_in_order(@entries)
+  claim is_playable(@entries)
 
 // An entry at `position` can't be played.
 data Stuck { position: Size, obstacle: Obstacle }
 
 fn play(entries: [Entry]) -> List<Episode> {
+  claim succeeds == is_playable(entries)
+  claim if succeeds { is_board_of(result, entries) }
+
   var episodes = List<Episode>()
   for position, entry in entries {
+    invariant is_playable(entries[..position]) and is_board_of(episodes, entries[..position])
+
     board.apply(edit episodes, entry.event) catch obstacle { fail Stuck { position, obstacle } }
   }
 
@@ -35,6 +43,10 @@ fn play(entries: [Entry]) -> List<Episode> {
 pub fn Journal.new() -> Journal { Journal {} }
 
 pub fn Journal.board_on(self, evening: Int) -> List<Episode> {
+  claim is_board_of(result, @entries.filter(entry => entry.day <= evening))
+  claim never panics
+
+  proof totals.through_is_start(@entries, evening, @count_through(evening))
   play(@entries[..@count_through(evening)]) catch _ { panic("every change was played through") }
 }
 
@@ -43,6 +55,9 @@ pub fn Journal.line_art_position(self, index: Size) -> Size? {
 }
 
 fn Journal.count_through(self, day: Int) -> Size {
+  claim result <= @entries.size
+  claim every i, entry in @entries { (i < result) == (entry.day <= day) }
+
   @entries.find_where(entry => entry.day > day) else @entries.size
 }
 
@@ -82,7 +97,9 @@ pub fn Journal.is_held_up(self, day: Day, stage: Stage) -> Bool {
 
 pub fn Journal.set_held_up(edit self, day: Day, stage: Stage, is_held_up: Bool) {
   entry = Entry { day, event: :held_up(stage) }
+  proof totals.held_up_can_go(@entries, entry)
   @entries.retain(other => other != entry)
+  proof totals.held_up_can_come(@entries, entry, @count_through(day))
   if is_held_up { @entries.insert(@count_through(day), entry) }
 }
 
@@ -103,6 +120,10 @@ pub fn Journal.remove(edit self, position: Size, seen: Entry) {
 }
 
 fn Journal.adopt(edit self, take entries: List<Entry>, new_at: Size? = none) {
+  proved require is_in_order(entries)
+  claim succeeds == is_playable(entries)
+  claim if fails { identical(self, old self) } else { @entries == entries }
+
   _ = play(entries) catch stuck {
     if new_at == stuck.position { fail Refusal.impossible(stuck.obstacle) }
     fail Refusal.relied_on(entries[stuck.position])
@@ -116,6 +137,9 @@ pub Journal is StandIn {
   fn stand_in(self) -> List<Entry> { @entries }
 
   fn from_stand_in(take entries: List<Entry>) -> Journal? {
+    claim (result is not none) == (is_in_order(entries) and is_playable(entries))
+    claim if result is some(journal) { journal.entries == entries }
+
     for i in 1..entries.size {
       if entries[i - 1].day > entries[i].day { return none }
     }
