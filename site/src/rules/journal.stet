@@ -1,9 +1,9 @@
 // The log itself. Everything else about the team's work is worked out from it.
-import ./board { Event, Obstacle }
+import ./board { Event, Obstacle, Share }
 import ./days { Day }
 import ./episode { Episode, Panels }
 import ./stage { Stage }
-import ./totals { is_board_of, is_in_order, is_playable }
+import ./totals { after, finished_in, is_board_of, is_in_order, is_playable, through }
 
 pub data Entry { day: Day, event: Event }
 
@@ -43,10 +43,9 @@ fn play(entries: [Entry]) -> List<Episode> {
 pub fn Journal.new() -> Journal { Journal {} }
 
 pub fn Journal.board_on(self, evening: Int) -> List<Episode> {
-  claim is_board_of(result, @entries.filter(entry => entry.day <= evening))
+  claim is_board_of(result, through(@entries, evening))
   claim never panics
 
-  proof totals.through_is_start(@entries, evening, @count_through(evening))
   play(@entries[..@count_through(evening)]) catch _ { panic("every change was played through") }
 }
 
@@ -57,22 +56,48 @@ pub fn Journal.line_art_position(self, index: Size) -> Size? {
 fn Journal.count_through(self, day: Int) -> Size {
   claim result <= @entries.size
   claim every i, entry in @entries { (i < result) == (entry.day <= day) }
+  claim @entries[..result] == through(@entries, day) and @entries[result..] == after(@entries, day)
 
-  @entries.find_where(entry => entry.day > day) else @entries.size
+  count = @entries.find_where(entry => entry.day > day) else @entries.size
+  proof totals.splits_at_evening(@entries, day, count)
+  count
 }
 
 // Adds an entry at the end of its day.
 pub fn Journal.add(edit self, entry: Entry) {
-  claim if fails { identical(self, old self) }
+  spec wanted = through(old @entries, entry.day) + [entry] + after(old @entries, entry.day)
+  claim succeeds == is_playable(wanted)
+  claim if fails { identical(self, old self) } else { @entries == wanted }
 
   position = @count_through(entry.day)
   @adopt(@entries[..position] + [entry] + @entries[position..], new_at: position)
 }
 
+spec fn entries_for(shares: [Share], day: Day, stage: Stage) -> [Entry] {
+  shares.map(share => Entry { day, event: :finished(share.index, stage, share.count) })
+}
+
 // Logs a colorist's count on the episode at `only`, or else on the oldest ones that have work
 // ready.
 pub fn Journal.add_work(edit self, day: Day, stage: Stage, count: Panels, only: Size?) {
-  claim if fails { identical(self, old self) }
+  spec earlier = through(old @entries, day)
+  spec later = after(old @entries, day)
+  spec evening = (old self).board_on(day)
+  spec added = if count == 0 {
+    [Entry { day, event: :none_finished(stage) }]
+  } else if only is some(index) {
+    [Entry { day, event: :finished(index, stage, count) }]
+  } else {
+    entries_for(board.oldest_first(evening, stage, count), day, stage)
+  }
+
+  claim if fails { identical(self, old self) } else { @entries == earlier + added + later }
+
+  // All of a count is logged, or none of it.
+  claim if succeeds { added.sum(entry => finished_in(entry.event, stage)) == count }
+
+  // On the log's latest day, a count is taken exactly when that many panels are ready.
+  claim if later.size == 0 and only is none { succeeds == (count <= board.queue(evening, stage)) }
 
   if count == 0 { return @add(Entry { day, event: :none_finished(stage) }) }
   if only is some(index) {
@@ -84,7 +109,23 @@ pub fn Journal.add_work(edit self, day: Day, stage: Stage, count: Panels, only: 
   if count > available { fail Refusal.beyond_queue(stage, available) }
 
   var longer = copy self
-  for share in board.oldest_first(episodes, stage, count) {
+  shares = board.oldest_first(episodes, stage, count)
+  for i, share in shares {
+    invariant through(longer.entries, day) == earlier + entries_for(shares[..i], day, stage)
+    invariant after(longer.entries, day) == later
+    invariant longer.entries == earlier + entries_for(shares[..i], day, stage) + later
+
+    // No share takes any of the panels that the others need.
+    invariant if later.size == 0 {
+      totals.episode_count(longer.entries) == episodes.size and every j in i..shares.size {
+        shares[j].count <= totals.stopped_at(longer.entries, shares[j].index, stage.step - 1)
+      }
+    }
+
+    prove if later.size == 0 {
+      totals.can_follow(longer.entries, :finished(share.index, stage, share.count))
+    }
+
     longer.add(Entry { day, event: :finished(share.index, stage, share.count) })
   }
 
@@ -96,6 +137,10 @@ pub fn Journal.is_held_up(self, day: Day, stage: Stage) -> Bool {
 }
 
 pub fn Journal.set_held_up(edit self, day: Day, stage: Stage, is_held_up: Bool) {
+  spec mark = Entry { day, event: :held_up(stage) }
+  claim @entries.count(it => it == mark) == if is_held_up { 1 } else { 0 }
+  claim @entries.filter(it => it != mark) == (old @entries).filter(it => it != mark)
+
   entry = Entry { day, event: :held_up(stage) }
   proof totals.held_up_can_go(@entries, entry)
   @entries.retain(other => other != entry)
@@ -106,6 +151,13 @@ pub fn Journal.set_held_up(edit self, day: Day, stage: Stage, is_held_up: Bool) 
 // Puts another event in the place of the entry that was `seen` at `position`.
 pub fn Journal.correct(edit self, position: Size, seen: Entry, event: Event) {
   claim if fails { identical(self, old self) }
+  claim if (old @entries).get(position) == seen {
+    wanted =
+      (old @entries)[..position] + [Entry { day: seen.day, event }] + (old @entries)[position + 1..]
+    succeeds == is_playable(wanted) and (fails or @entries == wanted)
+  } else {
+    fails :out_of_date
+  }
 
   if @entries.get(position) != seen { fail Refusal.out_of_date }
   corrected = Entry { day: seen.day, event }
@@ -114,6 +166,12 @@ pub fn Journal.correct(edit self, position: Size, seen: Entry, event: Event) {
 
 pub fn Journal.remove(edit self, position: Size, seen: Entry) {
   claim if fails { identical(self, old self) }
+  claim if (old @entries).get(position) == seen {
+    wanted = (old @entries)[..position] + (old @entries)[position + 1..]
+    succeeds == is_playable(wanted) and (fails or @entries == wanted)
+  } else {
+    fails :out_of_date
+  }
 
   if @entries.get(position) != seen { fail Refusal.out_of_date }
   @adopt(@entries[..position] + @entries[position + 1..])

@@ -3,6 +3,19 @@
 import ./board { Event }
 import ./episode { Episode }
 import ./journal { Entry }
+import ./stage { Stage }
+
+pub spec fn through(entries: [Entry], evening: Int) -> [Entry] {
+  entries.filter(entry => entry.day <= evening)
+}
+
+pub spec fn after(entries: [Entry], evening: Int) -> [Entry] {
+  entries.filter(entry => entry.day > evening)
+}
+
+pub spec fn finished_in(event: Event, stage: Stage) -> Int {
+  if event is :finished(_, its, count) and its == stage { count } else { 0 }
+}
 
 // The steps are those of `Stage.step`, with 0 for the line art.
 spec fn reached_by(episode: Episode, step: Int) -> Int {
@@ -69,15 +82,19 @@ pub spec fn is_board_of(episodes: [Episode], entries: [Entry]) -> Bool {
     and every entry in entries { (entry.event.index() else -1) < episodes.size }
 }
 
-// The entries up to an evening are the start of a log that's in order.
-pub proof fn through_is_start(entries: [Entry], evening: Int, count: Size) {
+// A log that's in order has the entries up to an evening first, and then the rest.
+pub proof fn splits_at_evening(entries: [Entry], evening: Int, count: Size) {
   require count <= entries.size
   require every i, entry in entries { (i < count) == (entry.day <= evening) }
-  claim entries.filter(entry => entry.day <= evening) == entries[..count]
+  claim through(entries, evening) == entries[..count]
+    and after(entries, evening) == entries[count..]
 
   filter_all(entries[..count], entry => entry.day <= evening)
   filter_none(entries[count..], entry => entry.day <= evening)
   filter_join(entries[..count], entries[count..], entry => entry.day <= evening)
+  filter_none(entries[..count], entry => entry.day > evening)
+  filter_all(entries[count..], entry => entry.day > evening)
+  filter_join(entries[..count], entries[count..], entry => entry.day > evening)
 }
 
 // Having been held up moves no panels, so no other entry relies on it.
