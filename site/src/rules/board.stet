@@ -2,6 +2,7 @@
 // The rules know an episode by its index on the board, and only the page shows its number.
 import ./episode { Episode, Panels, Rework }
 import ./stage { Stage }
+import ./totals { queue_change }
 
 pub type Event =
   // Any stages that the episode already has were finished before the log began.
@@ -64,6 +65,13 @@ pub fn apply(edit board: List<Episode>, event: Event) {
   }
 
   claim every i, before in old board { board[i].panels == before.panels }
+
+  // Every panel that joins or leaves a queue is accounted for.
+  claim if succeeds {
+    every stage: Stage {
+      queue(board, stage) == queue(old board, stage) + queue_change(event, stage)
+    }
+  }
 
   // An event is refused only if it's out of turn, or its episode hasn't the panels for it.
   claim succeeds == match event {

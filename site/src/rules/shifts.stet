@@ -2,10 +2,11 @@
 // waiting for work.
 import ./board
 import ./episode { Episode }
-import ./journal { Journal }
+import ./journal { Entry, Journal }
 import ./pace { Pace, estimate, in_tenths, learn_from, learned, one_panel }
 import ./stage { Stage }
 import ./team { Team }
+import ./totals
 
 pub type Kind =
   // There was a day's work ready and it lasted, so the count shows what the colorist can do.
@@ -38,6 +39,16 @@ data Tally {
   lost: Size = 0,
   is_logged: Bool = false,
   is_held_up: Bool = false,
+}
+
+spec fn Tally.adds_up(self, earlier: [Entry], noted: [Entry], stage: Stage) -> Bool {
+  @in_hand
+      == totals.queue_after(earlier, stage)
+        - noted.sum(entry => totals.withdrawn_in(entry.event, stage))
+    and @finished == noted.sum(entry => totals.finished_in(entry.event, stage))
+    and @lost == noted.sum(entry => totals.lost_in(entry.event, stage))
+    and @is_logged == noted.any(entry => totals.is_logged_by(entry.event, stage))
+    and @is_held_up == noted.any(entry => entry.event == :held_up(stage))
 }
 
 fn Tally.note(edit self, event: board.Event, stage: Stage) {
@@ -79,9 +90,24 @@ fn Tally.kind(self, is_work_day: Bool, pace: Size) -> Kind {
   if @in_hand * 10 < pace { :waiting } else { :full }
 }
 
+// Whether the shift's figures are what the entries add up to on its day.
+pub spec fn is_from_log(shift: Shift, entries: [Entry], stage: Stage) -> Bool {
+  shift.in_hand == totals.in_hand_on(entries, stage, shift.day)
+    and shift.finished == totals.finished_on(entries, stage, shift.day)
+    and shift.lost == totals.lost_on(entries, stage, shift.day)
+    and shift.is_logged == totals.is_logged_on(entries, stage, shift.day)
+    and shift.is_held_up == totals.is_held_up_on(entries, stage, shift.day)
+}
+
 // One shift for each day from the journal's first through `today`.
 pub fn shifts_of(journal: Journal, team: Team, stage: Stage, today: Int) -> List<Shift> {
   spec guess = team.colorists.of(stage).guess
+
+  // No day is left out or counted twice, and each has the log's own queue and count.
+  spec first_day = journal.entries.first()?.day else today + 1
+  claim result.size == max(today + 1 - first_day, 0)
+  claim every i, shift in result { shift.day == first_day + i }
+  claim every shift in result { is_from_log(shift, journal.entries, stage) }
 
   // A day that began with less than a day's work ready never lowers a colorist's pace, and nor
   // does any other day of waiting.
@@ -107,13 +133,28 @@ pub fn shifts_of(journal: Journal, team: Team, stage: Stage, today: Int) -> List
     // Each day is judged by the same pace that `estimate` gives for the days before it.
     invariant pace == learned(guess * one_panel, shifts)
 
+    // The board is the morning's.
+    invariant 0 <= next <= journal.entries.size
+    invariant every i, entry in journal.entries { (i < next) == (entry.day < day) }
+    invariant totals.is_board_of(episodes, journal.entries[..next])
+    invariant board.queue(episodes, stage) == totals.queue_after(journal.entries[..next], stage)
+    invariant every shift in shifts { is_from_log(shift, journal.entries, stage) }
+
+    spec morning = next
     var tally = Tally { in_hand: board.queue(episodes, stage) }
     while journal.entries.get(next) is some(entry) and entry.day == day {
+      invariant morning <= next <= journal.entries.size
+      invariant every i in morning..next { journal.entries[i].day == day }
+      invariant totals.is_board_of(episodes, journal.entries[..next])
+      invariant board.queue(episodes, stage) == totals.queue_after(journal.entries[..next], stage)
+      invariant tally.adds_up(journal.entries[..morning], journal.entries[morning..next], stage)
+
       board.apply(edit episodes, entry.event) catch _ { panic("a journal can be played through") }
       tally.note(entry.event, stage)
       next += 1
     }
 
+    proof totals.day_is_run(journal.entries, day, morning, next)
     kind = tally.kind(team.works_on(stage, day), in_tenths(pace))
     shift = Shift {
       day,

@@ -13,8 +13,77 @@ pub spec fn after(entries: [Entry], evening: Int) -> [Entry] {
   entries.filter(entry => entry.day > evening)
 }
 
+pub spec fn on_day(entries: [Entry], day: Int) -> [Entry] {
+  entries.filter(entry => entry.day == day)
+}
+
 pub spec fn finished_in(event: Event, stage: Stage) -> Int {
   if event is :finished(_, its, count) and its == stage { count } else { 0 }
+}
+
+// Panels that were sent back to have this stage done again.
+pub spec fn lost_in(event: Event, stage: Stage) -> Int {
+  if event is :sent_back(_, rework, _) and rework.redo.step <= stage.step <= rework.reached.step {
+    rework.count
+  } else {
+    0
+  }
+}
+
+// Panels that were sent back while they were waiting for this stage.
+pub spec fn withdrawn_in(event: Event, stage: Stage) -> Int {
+  if event is :sent_back(_, rework, _) and rework.reached.step == stage.step - 1 {
+    rework.count
+  } else {
+    0
+  }
+}
+
+// Panels that joined this stage's queue.
+spec fn supplied_in(event: Event, stage: Stage) -> Int {
+  match event {
+    :line_art(_, episode) => reached_by(episode, stage.step - 1) - reached_by(episode, stage.step)
+    :finished(_, its, count) if its.step == stage.step - 1 => count
+    :sent_back(_, rework, _) if rework.redo == stage => rework.count
+    else => 0
+  }
+}
+
+pub spec fn queue_change(event: Event, stage: Stage) -> Int {
+  supplied_in(event, stage) - finished_in(event, stage) - withdrawn_in(event, stage)
+}
+
+pub spec fn queue_after(entries: [Entry], stage: Stage) -> Int {
+  entries.sum(entry => queue_change(entry.event, stage))
+}
+
+// The queue that a day began with, less any panels that were sent back out of it that day.
+pub spec fn in_hand_on(entries: [Entry], stage: Stage, day: Int) -> Int {
+  queue_after(through(entries, day - 1), stage)
+    - on_day(entries, day).sum(entry => withdrawn_in(entry.event, stage))
+}
+
+pub spec fn finished_on(entries: [Entry], stage: Stage, day: Int) -> Int {
+  on_day(entries, day).sum(entry => finished_in(entry.event, stage))
+}
+
+pub spec fn lost_on(entries: [Entry], stage: Stage, day: Int) -> Int {
+  on_day(entries, day).sum(entry => lost_in(entry.event, stage))
+}
+
+pub spec fn is_held_up_on(entries: [Entry], stage: Stage, day: Int) -> Bool {
+  on_day(entries, day).any(entry => entry.event == :held_up(stage))
+}
+
+pub spec fn is_logged_on(entries: [Entry], stage: Stage, day: Int) -> Bool {
+  on_day(entries, day).any(entry => is_logged_by(entry.event, stage))
+}
+
+pub spec fn is_logged_by(event: Event, stage: Stage) -> Bool {
+  match event {
+    :finished(_, its, _) | :none_finished(its) | :held_up(its) => its == stage
+    :line_art(_, _) | :sent_back(_, _, _) => false
+  }
 }
 
 // The steps are those of `Stage.step`, with 0 for the line art.
@@ -95,6 +164,23 @@ pub proof fn splits_at_evening(entries: [Entry], evening: Int, count: Size) {
   filter_none(entries[..count], entry => entry.day > evening)
   filter_all(entries[count..], entry => entry.day > evening)
   filter_join(entries[..count], entries[count..], entry => entry.day > evening)
+}
+
+// A day's entries are all together.
+pub proof fn day_is_run(entries: [Entry], day: Int, from: Size, to: Size) {
+  require from <= to <= entries.size
+  require every i, entry in entries {
+    (i < from) == (entry.day < day) and (i < to) == (entry.day <= day)
+  }
+
+  claim through(entries, day - 1) == entries[..from] and on_day(entries, day) == entries[from..to]
+
+  splits_at_evening(entries, day - 1, from)
+  filter_none(entries[..from], entry => entry.day == day)
+  filter_all(entries[from..to], entry => entry.day == day)
+  filter_none(entries[to..], entry => entry.day == day)
+  filter_join(entries[..from], entries[from..to], entry => entry.day == day)
+  filter_join(entries[..to], entries[to..], entry => entry.day == day)
 }
 
 // Having been held up moves no panels, so no other entry relies on it.
