@@ -1,14 +1,26 @@
 // What the log says about one stage.
+import ./days { Day }
 import ./journal { Journal }
 import ./pace { RedoPercent }
 import ./series { Series }
-import ./shifts { Shift, shifts_of }
+import ./shifts { Shift, are_days_of, are_judged, logged_pace, shifts_of }
 import ./stage { ByStage, Stage, by_stage }
+import ./totals { finished_on, in_hand_on, is_held_up_on, is_logged_on }
 
 // `pace` is in tenths of a panel a day.
 pub data Reading { shifts: List<Shift>, pace: Size, redo_percent: RedoPercent, days_a_week: Size }
 
 pub fn read_stages(series: Series, journal: Journal, today: Int) -> ByStage<Reading> {
+  // Each colorist gets their own stage's days, and the pace that those teach.
+  claim every stage: Stage {
+    reading = result.of(stage)
+    are_days_of(reading.shifts, journal.entries, stage, today)
+      and are_judged(reading.shifts, series.team, stage)
+      and reading.pace == (logged_pace(journal.entries, series.team, stage, today) + 50) / 100
+      and reading.redo_percent == pace.redo_percent(reading.shifts)
+      and reading.days_a_week == series.team.colorists.of(stage).work_days.size
+  }
+
   by_stage(stage => {
     colorist = series.team.colorists.of(stage)
     shifts = shifts_of(journal, series.team, stage, today)
@@ -19,6 +31,21 @@ pub fn read_stages(series: Series, journal: Journal, today: Int) -> ByStage<Read
       shifts,
     }
   })
+}
+
+// The pace on a card is never lower than the evening before, unless its colorist was at work, had
+// a day's work ready that never ran out, and logged less than their pace.
+pub proof fn only_a_slow_day_lowers(series: Series, journal: Journal, stage: Stage, day: Day) {
+  spec entries = journal.entries
+  claim if read_stages(series, journal, day - 1) returns yesterday
+      and read_stages(series, journal, day) returns tonight
+      and tonight.of(stage).pace < yesterday.of(stage).pace {
+    pace = yesterday.of(stage).pace
+    series.team.works_on(stage, day)
+      and is_logged_on(entries, stage, day)
+      and not is_held_up_on(entries, stage, day)
+      and finished_on(entries, stage, day) * 10 < pace <= in_hand_on(entries, stage, day) * 10
+  }
 }
 
 pub fn Reading.shift_on(self, day: Int) -> Shift? { @shifts.last_where(shift => shift.day == day) }

@@ -1,7 +1,8 @@
 // Reads the journal as a row of days for one colorist, and tells a slow day from one that was spent
 // waiting for work.
 import ./board
-import ./episode { Episode }
+import ./days
+import ./episode { Episode, max_panels }
 import ./journal { Entry, Journal }
 import ./pace { Pace, estimate, in_tenths, learn_from, learned, one_panel }
 import ./stage { Stage }
@@ -90,8 +91,15 @@ fn Tally.kind(self, is_work_day: Bool, pace: Size) -> Kind {
   if @in_hand * 10 < pace { :waiting } else { :full }
 }
 
-// Whether the shift's figures are what the entries add up to on its day.
-pub spec fn is_from_log(shift: Shift, entries: [Entry], stage: Stage) -> Bool {
+// No day is left out or counted twice, and each has the log's own queue and count.
+pub spec fn are_days_of(shifts: [Shift], entries: [Entry], stage: Stage, today: Int) -> Bool {
+  first_day = entries.first()?.day else today + 1
+  shifts.size == max(today + 1 - first_day, 0) and every i, shift in shifts {
+    shift.day == first_day + i and is_from_log(shift, entries, stage)
+  }
+}
+
+spec fn is_from_log(shift: Shift, entries: [Entry], stage: Stage) -> Bool {
   shift.in_hand == totals.in_hand_on(entries, stage, shift.day)
     and shift.finished == totals.finished_on(entries, stage, shift.day)
     and shift.lost == totals.lost_on(entries, stage, shift.day)
@@ -99,15 +107,55 @@ pub spec fn is_from_log(shift: Shift, entries: [Entry], stage: Stage) -> Bool {
     and shift.is_held_up == totals.is_held_up_on(entries, stage, shift.day)
 }
 
+// Each day is judged by the pace that the days before it taught.
+pub spec fn are_judged(shifts: [Shift], team: Team, stage: Stage) -> Bool {
+  guess = team.colorists.of(stage).guess
+  every i, shift in shifts {
+    is_judged(shift, team.works_on(stage, shift.day), estimate(guess, shifts[..i]))
+  }
+}
+
+spec fn is_judged(shift: Shift, is_work_day: Bool, pace: Size) -> Bool {
+  had_to_wait = shift.is_held_up
+    or shift.finished >= shift.in_hand
+    or (shift.is_logged and shift.in_hand * 10 < pace)
+  match shift.kind {
+    :full => is_work_day and not had_to_wait and shift.is_logged
+    :waiting => is_work_day and had_to_wait
+    :unlogged => is_work_day and not had_to_wait and not shift.is_logged
+    :extra => not is_work_day and shift.finished > 0
+    :off => not is_work_day and shift.finished == 0
+  }
+}
+
+// The pace on an evening, worked out from the entries alone. A day that's slower than the pace
+// counts only if it's a full one.
+pub spec fn logged_pace(entries: [Entry], team: Team, stage: Stage, day: Int) -> Pace {
+  decreases max(day + 1 - days.first_day, 0)
+
+  if day < (entries.first()?.day else day + 1) { return team.colorists.of(stage).guess * one_panel }
+  before = logged_pace(entries, team, stage, day - 1)
+  shown = totals.finished_on(entries, stage, day).clamp(0, max_panels) * one_panel
+  counts = shown > before or is_full_day(entries, team, stage, day, in_tenths(before))
+  if counts { (4 * before + shown + 2) / 5 } else { before }
+}
+
+// `pace` is in tenths of a panel.
+pub spec fn is_full_day(entries: [Entry], team: Team, stage: Stage, day: Int, pace: Int) -> Bool {
+  in_hand = totals.in_hand_on(entries, stage, day)
+  team.works_on(stage, day)
+    and totals.is_logged_on(entries, stage, day)
+    and not totals.is_held_up_on(entries, stage, day)
+    and totals.finished_on(entries, stage, day) < in_hand
+    and pace <= in_hand * 10
+}
+
 // One shift for each day from the journal's first through `today`.
 pub fn shifts_of(journal: Journal, team: Team, stage: Stage, today: Int) -> List<Shift> {
   spec guess = team.colorists.of(stage).guess
-
-  // No day is left out or counted twice, and each has the log's own queue and count.
-  spec first_day = journal.entries.first()?.day else today + 1
-  claim result.size == max(today + 1 - first_day, 0)
-  claim every i, shift in result { shift.day == first_day + i }
-  claim every shift in result { is_from_log(shift, journal.entries, stage) }
+  claim are_days_of(result, journal.entries, stage, today)
+  claim are_judged(result, team, stage)
+  claim learned(guess * one_panel, result) == logged_pace(journal.entries, team, stage, today)
 
   // A day that began with less than a day's work ready never lowers a colorist's pace, and nor
   // does any other day of waiting.
@@ -126,12 +174,16 @@ pub fn shifts_of(journal: Journal, team: Team, stage: Stage, today: Int) -> List
     }
   }
 
+  // Only a day's sum could be too large, in a log of trillions of entries.
+  claim never panics except [Tally.note]
+
   start = journal.entries.first()?.day else return []
   var shifts = List<Shift>(), episodes = List<Episode>(), next = 0
   var pace: Pace = team.colorists.of(stage).guess * one_panel
   for day in start..=today {
     // Each day is judged by the same pace that `estimate` gives for the days before it.
     invariant pace == learned(guess * one_panel, shifts)
+    invariant pace == logged_pace(journal.entries, team, stage, day - 1)
 
     // The board is the morning's.
     invariant 0 <= next <= journal.entries.size

@@ -15,6 +15,11 @@ pub data TimeOff { stage: Stage?, from: Day, through: Day } where from <= throug
 pub data Team { colorists: ByStage<Colorist>, time_off: List<TimeOff> = [] }
 
 pub fn Team.works_on(self, stage: Stage, day: Int) -> Bool {
+  claim result
+    == (@colorists.of(stage).work_days.has(weekday_of(day)) and every off in @time_off {
+      day < off.from or day > off.through or (off.stage is some(other) and other != stage)
+    })
+
   is_away = @time_off.any(off => (off.stage else stage) == stage and off.from <= day <= off.through)
   @colorists.of(stage).work_days.has(weekday_of(day)) and not is_away
 }
