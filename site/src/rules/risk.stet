@@ -4,8 +4,19 @@ import ./schedule { Schedule, Week, adds_break, break_holds_episodes, last_week 
 
 pub const max_break_weeks = 8
 
+// Whether the episode at `index` is complete by the evening that it's due, if it comes out in this
+// week. It spells out the dates and the comparison, so that a slip in the code's is caught.
+pub spec fn is_on_time(schedule: Schedule, forecast: Forecast, index: Size, week: Week) -> Bool {
+  due = schedule.first_release + 7 * week - schedule.lead_days
+  finish = forecast.finishes.get(index) else return false
+  finish == :already or (finish is :on(day) and day <= due)
+}
+
 // Whether an episode should come out in this week, and won't be complete by its deadline.
 pub fn is_missed(schedule: Schedule, forecast: Forecast, week: Week) -> Bool {
+  claim result
+    == not (schedule.breaks.has(week)
+      or is_on_time(schedule, forecast, schedule.next_index(week), week))
   claim never panics
 
   finish = forecast.finish_of(schedule.next_index(week))
@@ -26,6 +37,9 @@ pub fn first_at_risk(schedule: Schedule, forecast: Forecast, horizon: Week) -> W
 
 // Whether the episode of the week `at_risk` could come out in the week `resume` instead.
 pub fn can_resume(schedule: Schedule, forecast: Forecast, at_risk: Week, resume: Week) -> Bool {
+  claim result
+    == (not schedule.breaks.has(resume)
+      and is_on_time(schedule, forecast, schedule.next_index(at_risk), resume))
   claim never panics
 
   finish = forecast.finish_of(schedule.next_index(at_risk))
@@ -37,10 +51,10 @@ pub fn can_resume(schedule: Schedule, forecast: Forecast, at_risk: Week, resume:
 pub fn resume_week(schedule: Schedule, forecast: Forecast, at_risk: Week) -> Week? {
   require at_risk + max_break_weeks <= last_week
   claim if result is some(resume) {
-    resume > at_risk and can_resume(schedule, forecast, at_risk, resume)
+    at_risk < resume <= at_risk + 8 and can_resume(schedule, forecast, at_risk, resume)
   }
 
-  claim every sooner in at_risk + 1..(result else at_risk + max_break_weeks + 1) {
+  claim every sooner in at_risk + 1..(result else at_risk + 8 + 1) {
     not can_resume(schedule, forecast, at_risk, sooner)
   }
 

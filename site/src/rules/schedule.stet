@@ -51,13 +51,48 @@ pub fn Schedule.next_index(self, week: Week) -> Week {
   index
 }
 
+// The week in which the episode at `index` comes out.
 pub fn Schedule.week_of(self, index: Size) -> Int {
+  claim if result <= last_week { not @breaks.has(result) and @next_index(result) == index }
+
   var week = index
-  for skipped in @breaks.keys().sorted() {
+  in_order = @breaks.keys().sorted()
+  for i, skipped in in_order {
+    // The episode has been put off by the first `week - index` breaks, and comes before the others.
+    invariant index <= week <= index + i
+    invariant every j in 0..i {
+      if j < week - index { in_order[j] < week } else { in_order[j] > week }
+    }
+
     if skipped <= week { week += 1 }
   }
 
+  prove if week <= last_week { releases_before(@breaks, week) == index } by {
+    each_break_takes_a_week(@breaks, in_order, week, week - index)
+  }
+
   week
+}
+
+// `count` of the breaks come before this week.
+proof fn each_break_takes_a_week(breaks: Set<Week>, in_order: [Week], week: Week, count: Int) {
+  require every other: Week { breaks.has(other) == in_order.has(other) }
+  require every later in 0..in_order.size {
+    every earlier in 0..later { in_order[earlier] < in_order[later] }
+  }
+
+  require 0 <= count <= in_order.size
+    and every i, skipped in in_order { (i < count) == (skipped < week) }
+  claim releases_before(breaks, week) == week - count
+
+  if week > 0 {
+    each_break_takes_a_week(
+      breaks,
+      in_order,
+      week - 1,
+      if breaks.has(week - 1) { count - 1 } else { count },
+    )
+  }
 }
 
 // Whether `after` is `before` with a break in each week from `from` until it resumes.
