@@ -26,20 +26,52 @@ pub data Worker { rate: Size, first_day: Int }
 
 pub data Start { today: Int, episodes: List<Episode>, next_line_art: Int, workers: ByStage<Worker> }
 
+// Every episode on the board has a finish, and those that are complete already are just the
+// board's.
+pub spec fn is_true_to(finishes: [Finish], episodes: [Episode]) -> Bool {
+  finishes.size >= episodes.size and every i, finish in finishes {
+    (finish == :already) == (i < episodes.size and episodes[i].is_complete())
+  }
+}
+
 pub fn project(series: Series, start: Start, through: Int) -> Forecast {
+  claim is_true_to(result.finishes, start.episodes)
+
+  // Any other finish is on a day when effects are worked on, and that isn't in the log yet.
+  claim every finish in result.finishes {
+    if finish is :on(day) {
+      max(start.today, start.workers.effects.first_day) <= day <= through
+        and series.team.works_on(:effects, day)
+    }
+  }
+
   var episodes = copy start.episodes
   var finishes = episodes.map(it => if it.is_complete() { Finish.already } else { :out_of_sight })
   var part_done = by_stage(_ => 0), next_line_art = start.next_line_art
   for day in start.today..=through {
+    invariant is_true_to(finishes, start.episodes) and finishes.size == episodes.size
+    invariant every i, episode in start.episodes {
+      not episode.is_complete() or episodes[i].is_complete()
+    }
+
     // The last stage goes first, so that each has only the panels that were there in the morning.
     for stage in reverse Stage.all {
+      invariant is_true_to(finishes, start.episodes) and finishes.size == episodes.size
+      invariant every i, episode in start.episodes {
+        not episode.is_complete() or episodes[i].is_complete()
+      }
+
       worker = start.workers.of(stage)
       if day < worker.first_day or not series.team.works_on(stage, day) { continue }
 
       // Part of a panel carries over to the next day, but time spent waiting can't be saved up.
       effort = part_done.of(stage) + worker.rate
       part_done.of(stage) = effort % one_panel
-      for index in work(edit episodes, stage, effort / one_panel) { finishes[index] = :on(day) }
+      for index in work(edit episodes, stage, effort / one_panel) {
+        invariant is_true_to(finishes, start.episodes) and finishes.size == episodes.size
+
+        finishes[index] = :on(day)
+      }
     }
 
     if day == next_line_art {
@@ -54,8 +86,25 @@ pub fn project(series: Series, start: Start, through: Int) -> Forecast {
 
 // Finishes up to `count` panels, and returns the indexes of the episodes which that completes.
 fn work(edit episodes: List<Episode>, stage: Stage, count: Size) -> List<Size> {
+  claim episodes.size == old episodes.size
+  claim every i, before in old episodes { not before.is_complete() or episodes[i].is_complete() }
+  claim every index in result {
+    index < episodes.size
+      and episodes[index].is_complete()
+      and not (old episodes)[index].is_complete()
+  }
+
+  claim stage == :effects or result.is_empty()
+  claim never panics
+
   var completed = List<Size>()
-  for share in board.oldest_first(episodes, stage, count) {
+  shares = board.oldest_first(episodes, stage, count)
+  for i, share in shares {
+    // The episodes whose shares are still to come are as they were.
+    invariant every j in i..shares.size {
+      episodes[shares[j].index] == (old episodes)[shares[j].index]
+    }
+
     edit episode = episodes[share.index]
     if not episode.finish(stage, share.count) { panic("a share is of panels that are ready") }
     if episode.is_complete() { completed.push(share.index) }
