@@ -5,8 +5,8 @@ import ./episode { Episode }
 import ./forecast { Finish, Forecast, Start, Worker }
 import ./journal { Journal }
 import ./reading { Reading }
-import ./risk { first_at_risk, is_missed, max_break_weeks, resume_week }
-import ./schedule { Schedule, Week }
+import ./risk { can_resume, first_at_risk, is_missed, is_on_time, max_break_weeks, resume_week }
+import ./schedule { Schedule, Week, adds_break, last_week }
 import ./series { Series }
 import ./stage { ByStage, by_stage }
 
@@ -40,6 +40,38 @@ pub fn outlook(
   readings: ByStage<Reading>,
   today: Day,
 ) -> Outlook {
+  spec plan = series.schedule
+  spec this_week = plan.upcoming_week(today)
+  spec tonight = journal.board_on(today)
+
+  // The cushion starts with the next episode, and any complete one after it is stranded.
+  claim result.next_index == plan.next_index(this_week)
+  claim is_cushion_of(tonight, result.next_index, result.cushion)
+  claim result.stranded == tonight[min(result.next_index + result.cushion, tonight.size)..].count(
+    episode => episode.effects == episode.panels
+  )
+
+  claim forecast.is_true_to(result.forecast.finishes, tonight)
+  claim is_first_risk(result.risk?.week, plan, result.forecast, this_week + 26)
+  claim if result.risk is some(risk) {
+    is_well_advised(risk, plan, result.forecast, this_week + 26)
+  }
+
+  // No episode that's shown as in hand is also named as at risk.
+  claim if result.cushion > 0 and result.risk is some(risk) {
+    risk.index >= result.next_index + result.cushion
+  }
+
+  // The chart has the last four weeks and the next 26, and agrees with the answers above it.
+  spec first_week = max(this_week - 4, 0)
+  claim result.weeks.size == this_week + 26 - first_week
+  claim every i, shown in result.weeks {
+    shown.week == first_week + i
+      and shown.is_past == (shown.week < this_week)
+      and has_true_status(shown, plan, result.forecast)
+      and has_true_pile(shown, plan, journal, result.forecast)
+  }
+
   schedule = series.schedule
   upcoming = schedule.upcoming_week(today)
   horizon = upcoming + weeks_ahead
@@ -90,6 +122,10 @@ fn starting_point(
 }
 
 fn find_risk(schedule: Schedule, coming: Forecast, horizon: Week) -> Risk? {
+  proved require horizon + max_break_weeks <= last_week
+  claim is_first_risk(result?.week, schedule, coming, horizon)
+  claim if result is some(risk) { is_well_advised(risk, schedule, coming, horizon) }
+
   week = try first_at_risk(schedule, coming, horizon)
   index = schedule.next_index(week)
   rescue = resume_week(schedule, coming, week).map(resume => {
@@ -108,6 +144,10 @@ fn week_outlook(
   week: Week,
   is_past: Bool = false,
 ) -> WeekOutlook {
+  claim result.week == week and result.is_past == is_past
+  claim has_true_status(result, schedule, coming)
+    and has_true_pile(result, schedule, journal, coming)
+
   index = schedule.next_index(week)
   deadline = schedule.deadline(week)
   count = if is_past {
@@ -135,4 +175,84 @@ fn status_of(schedule: Schedule, coming: Forecast, week: Week, is_past: Bool) ->
 
   if is_past { return :released }
   if coming.finish_of(schedule.next_index(week)) == :already { :ready } else { :on_track }
+}
+
+// Whether `count` is the run of episodes from `next` on that are done, with none undone before it.
+spec fn is_run(size: Int, next: Size, count: Size, is_done: fn(Size) -> Bool) -> Bool {
+  (count == 0 or (next + count <= size and every i in 0..next + count { is_done(i) }))
+    and (next + count >= size or any i in 0..=next + count { not is_done(i) })
+}
+
+spec fn is_cushion_of(episodes: [Episode], next: Size, count: Size) -> Bool {
+  is_run(episodes.size, next, count, i => episodes.get(i) is some(it) and it.effects == it.panels)
+}
+
+spec fn is_first_risk(found: Week?, schedule: Schedule, coming: Forecast, horizon: Week) -> Bool {
+  (found is not some(week) or (week < horizon and is_missed(schedule, coming, week)))
+    and every earlier in 0..(found else horizon) { not is_missed(schedule, coming, earlier) }
+}
+
+// The risk names its week's episode, and has the shortest break that saves it, if eight weeks can.
+spec fn is_well_advised(risk: Risk, schedule: Schedule, coming: Forecast, horizon: Week) -> Bool {
+  require risk.week + 8 <= last_week
+
+  too_short = risk.rescue?.resume else risk.week + 8 + 1
+  risk.index == schedule.next_index(risk.week)
+    and risk.finish == coming.finish_of(risk.index)
+    and (risk.rescue is not some(rescue) or helps(rescue, risk.week, schedule, coming, horizon))
+    and every sooner in risk.week + 1..too_short {
+      not can_resume(schedule, coming, risk.week, sooner)
+    }
+}
+
+// Once the break is planned, the first risk is the one that was promised, and comes after it.
+spec fn helps(
+  rescue: Rescue,
+  from: Week,
+  schedule: Schedule,
+  coming: Forecast,
+  horizon: Week,
+) -> Bool {
+  from < rescue.resume <= from + 8
+    and can_resume(schedule, coming, from, rescue.resume)
+    and (rescue.next_risk is not some(next) or next > rescue.resume)
+    and every paused: Schedule {
+      not adds_break(schedule, paused, from, rescue.resume)
+        or is_first_risk(rescue.next_risk, paused, coming, horizon)
+    }
+}
+
+spec fn has_true_status(shown: WeekOutlook, schedule: Schedule, coming: Forecast) -> Bool {
+  is_break = schedule.breaks.has(shown.week)
+  is_safe = is_on_time(schedule, coming, shown.index, shown.week)
+  is_complete = coming.finish_of(shown.index) == :already
+  shown.index == schedule.next_index(shown.week) and match shown.status {
+    :on_break => is_break
+    :missed => not is_break and shown.is_past and not is_safe
+    :released => not is_break and shown.is_past and is_safe
+    :at_risk => not is_break and not shown.is_past and not is_safe
+    :on_track => not is_break and not shown.is_past and is_safe and not is_complete
+    :ready => not is_break and not shown.is_past and is_complete
+  }
+}
+
+// A past week's pile is from the log, and a coming one's is from the forecast.
+spec fn has_true_pile(
+  shown: WeekOutlook,
+  schedule: Schedule,
+  journal: Journal,
+  coming: Forecast,
+) -> Bool {
+  if not shown.is_past {
+    return is_run(
+      coming.finishes.size,
+      shown.index,
+      shown.cushion,
+      i => is_on_time(schedule, coming, i, shown.week),
+    )
+  }
+
+  due = schedule.deadline(shown.week)
+  evening = max(due, journal.entries.first()?.day else due)
+  is_cushion_of(journal.board_on(evening), shown.index, shown.cushion)
 }
