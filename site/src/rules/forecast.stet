@@ -66,7 +66,8 @@ pub fn project(series: Series, start: Start, through: Int) -> Forecast {
 
       // Part of a panel carries over to the next day, but time spent waiting can't be saved up.
       effort = part_done.of(stage) + worker.rate
-      part_done.of(stage) = effort % one_panel
+      runs_out = effort / one_panel >= board.queue(episodes, stage)
+      part_done.of(stage) = if runs_out { 0 } else { effort % one_panel }
       for index in work(edit episodes, stage, effort / one_panel) {
         invariant is_true_to(finishes, start.episodes) and finishes.size == episodes.size
 

@@ -45,6 +45,27 @@ test "a fast team can't get ahead of the line art, or save up the days that it w
   expect finishes(start, days: 14) == [:on(monday + 4), :on(monday + 11), :out_of_sight]
 }
 
+test "not even part of a panel is saved up while waiting" {
+  // Flats start on Tuesday, and three days at 16.5 fall half a panel short. So they end on Friday.
+  start = start_with([], [16_500, 50_000, 50_000], next_line_art: monday)
+  expect finishes(start)[0] == :on(monday + 8)
+}
+
+test "a faster pace never makes an episode later" {
+  stage = each(Stage.all)
+  var start = start_with([episode_with(50)], [30_000, 30_000, 30_000], next_line_art: monday + 6)
+  var slower = List<Finish>()
+  for tenths in 0..=300 {
+    start.workers.of(stage).rate = tenths * 100
+    faster = finishes(start)
+    for index, finish in slower {
+      if finish is :on(day) { expect faster[index].is_by(day) }
+    }
+
+    slower = faster
+  }
+}
+
 test "a stage that finishes nothing leaves every episode out of sight" {
   expect finishes(start_with([episode_with(20)], [10_000, 0, 10_000])) == [:out_of_sight]
 }
