@@ -1,5 +1,5 @@
 import ./helpers { complete, episode_with, friday_series, monday }
-import ./team { TimeOff }
+import ./team { TimeOff, Weekday }
 
 fn start_with(
   episodes: List<Episode>,
@@ -113,4 +113,84 @@ test "the forecast agrees with following each panel by itself" (
 
   start = start_with(episodes, [rates[0] * 1000, rates[1] * 1000, rates[2] * 1000])
   expect finishes(start) == model_finishes(episodes, rates.map(rate => Int(rate)))
+}
+
+type Few = Int where 0 <= it <= 6
+
+// A colorist has one weekday free besides Sunday, and `days_away` off from the day `leaves`.
+data Habits { tenths: u8, starts_tomorrow: Bool, free_weekday: Few, leaves: Rate, days_away: Few }
+
+// The same model, with all that the one above leaves out: parts of panels, line art that's still to
+// come, and each colorist's own days.
+fn model_with_habits(
+  team: ByStage<Habits>,
+  length: Int,
+  first_art: Int,
+  art_days: Int,
+) -> List<Finish> {
+  var panels = List<(Int, Int)>(), found = List<Finish>(), spare = by_stage(_ => 0)
+  for offset in 0..=30 {
+    morning = copy panels
+    for stage in Stage.all {
+      habits = team.of(stage)
+      if offset == 0 and habits.starts_tomorrow { continue }
+      if offset % 7 == 6 or offset % 7 == habits.free_weekday { continue }
+      if habits.leaves <= offset < habits.leaves + habits.days_away { continue }
+
+      var tenths = spare.of(stage) + habits.tenths, has_work_left = false
+      for i, (_, step) in morning {
+        if step != Int(stage) { continue }
+        if tenths < 10 {
+          has_work_left = true
+        } else {
+          tenths -= 10
+          panels[i].1 += 1
+        }
+      }
+
+      spare.of(stage) = if has_work_left { tenths } else { 0 }
+    }
+
+    for index in 0..found.size {
+      is_done = panels.all(panel => panel.0 != index or panel.1 == 3)
+      if is_done and found[index] == :out_of_sight { found[index] = :on(monday + offset) }
+    }
+
+    if offset >= first_art and (offset - first_art) % art_days == 0 {
+      panels.extend(List.filled(length, (Int(found.size), 0)))
+      found.push(:out_of_sight)
+    }
+  }
+
+  found
+}
+
+test "it agrees for any pace, work days, time off and line art too" (
+  team: ByStage<Habits>,
+  length: Rate,
+  first_art: Few,
+  art_days: Few,
+) {
+  var series = friday_series()
+  series.usual_panels = length + 1
+  series.line_art_days = art_days + 1
+  var start = start_with([], [0, 0, 0], next_line_art: monday + first_art)
+  for stage in Stage.all {
+    Habits { tenths, starts_tomorrow, free_weekday, leaves, days_away } = team.of(stage)
+    start.workers.of(stage) = Worker {
+      rate: Int(tenths) * 100,
+      first_day: if starts_tomorrow { monday + 1 } else { monday },
+    }
+
+    series.team.colorists.of(stage).work_days = Set.of<Weekday>(
+      [1, 2, 3, 4, 5, 6].filter(day => day != free_weekday + 1).map(day => Weekday(day))
+    )
+    if days_away > 0 {
+      from = monday + leaves
+      series.team.time_off.push(TimeOff { stage, from, through: from + days_away - 1 })
+    }
+  }
+
+  expect finishes(start, series: series)
+    == model_with_habits(team, length + 1, first_art, art_days + 1)
 }

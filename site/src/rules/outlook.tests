@@ -1,7 +1,9 @@
+import ./board { Event }
 import ./helpers {
   complete, entry, episode_with, journal_of, monday, sent_back, slipping_journal, slipping_series,
 }
 import ./reading { read_stages }
+import ./team { TimeOff }
 
 fn outlook_on(
   offset: Int,
@@ -84,4 +86,46 @@ test "a deadline from before the log began is judged by what the log began with"
   var series = slipping_series()
   series.schedule.lead_days = 14
   expect outlook_on(4, series: series).weeks[0].cushion == 2
+}
+
+test "an entry that's dated after today is left out until its day" {
+  // This happens when a device's clock is set back, or a backup comes from further east.
+  var journal = slipping_journal()
+  journal.add(entry(1, :line_art(4, complete(50))))
+  expect outlook_on(0, journal: journal) == outlook_on(0)
+}
+
+test "the forecast runs far enough to find the longest break for its last week" {
+  // 25 episodes are in hand, and the next is complete on the evening that it's due after 8 weeks.
+  var series = slipping_series()
+  series.team.time_off = [TimeOff { stage: :effects, from: monday, through: monday + 33 * 7 }]
+  in_hand = List.filled_by(25, index => (-1, Event.line_art(index, complete(50))))
+  journal =
+    journal_of(in_hand + [(-1, Event.line_art(25, episode_with(50, flats: 50, shading: 50)))])
+  expect outlook_on(0, journal: journal, series: series).risk == Risk {
+    week: 25,
+    index: 25,
+    finish: :on(monday + 33 * 7 + 3),
+    rescue: Rescue { resume: 33, next_risk: none },
+  }
+}
+
+type Few = Int where 0 <= it <= 12
+
+test "planning the advised break leaves just the risk that was promised, and a week later is too late" (
+  shader_guess: Few,
+  breaks: List<Few>,
+  offset: Few,
+) {
+  var series = slipping_series()
+  series.team.colorists.shading.guess = shader_guess + 1
+  for week in breaks { series.schedule.add_break(week, week + 1) }
+  risk = outlook_on(2 * offset, series: series).risk else return
+  rescue = risk.rescue else return
+
+  var advised = copy series, late = copy series
+  advised.schedule.add_break(risk.week, rescue.resume)
+  expect outlook_on(2 * offset, series: advised).risk?.week == rescue.next_risk
+  late.schedule.add_break(risk.week + 1, rescue.resume + 1)
+  expect outlook_on(2 * offset, series: late).risk?.week == risk.week
 }
