@@ -121,14 +121,15 @@ type Few = Int where 0 <= it <= 6
 data Habits { tenths: u8, starts_tomorrow: Bool, free_weekday: Few, leaves: Rate, days_away: Few }
 
 // The same model, with all that the one above leaves out: parts of panels, line art that's still to
-// come, and each colorist's own days.
+// come, and each colorist's own days. It begins with four panels in each queue.
 fn model_with_habits(
   team: ByStage<Habits>,
   length: Int,
   first_art: Int,
   art_days: Int,
 ) -> List<Finish> {
-  var panels = List<(Int, Int)>(), found = List<Finish>(), spare = by_stage(_ => 0)
+  var panels = List.filled(4, (0, 2)) + List.filled(4, (0, 1)) + List.filled(4, (0, 0))
+  var found: List<Finish> = [:out_of_sight], spare = by_stage(_ => 0)
   for offset in 0..=30 {
     morning = copy panels
     for stage in Stage.all {
@@ -174,7 +175,11 @@ test "it agrees for any pace, work days, time off and line art too" (
   var series = friday_series()
   series.usual_panels = length + 1
   series.line_art_days = art_days + 1
-  var start = start_with([], [0, 0, 0], next_line_art: monday + first_art)
+  var start = start_with(
+    [episode_with(12, flats: 8, shading: 4)],
+    [0, 0, 0],
+    next_line_art: monday + first_art,
+  )
   for stage in Stage.all {
     Habits { tenths, starts_tomorrow, free_weekday, leaves, days_away } = team.of(stage)
     start.workers.of(stage) = Worker {

@@ -63,6 +63,13 @@ test "logging today's work doesn't count it twice" {
   expect outlook_on(0, journal: journal).forecast == outlook_on(0).forecast
 }
 
+test "a 0 or a hold-up that's logged today ends that colorist's day too" {
+  var journal = journal_of([(-1, :line_art(0, episode_with(10, flats: 10, shading: 10)))])
+  expect outlook_on(0, journal: journal).forecast.finish_of(0) == :on(monday)
+  journal.add(entry(0, each(Event.none_finished(:effects), Event.held_up(:effects))))
+  expect outlook_on(0, journal: journal).forecast.finish_of(0) == :on(monday + 1)
+}
+
 test "an empty log has no cushion, and its first release is at risk" {
   found = outlook_on(0, journal: Journal())
   expect (found.cushion, found.risk?.week) == (0, some(0))
@@ -91,7 +98,7 @@ test "a deadline from before the log began is judged by what the log began with"
 test "an entry that's dated after today is left out until its day" {
   // This happens when a device's clock is set back, or a backup comes from further east.
   var journal = slipping_journal()
-  journal.add(entry(1, :line_art(4, complete(50))))
+  journal.add(entry(20, :line_art(4, complete(50))))
   expect outlook_on(0, journal: journal) == outlook_on(0)
 }
 

@@ -10,6 +10,11 @@ test "panels that come back don't count toward the week" {
   expect reading(120, redo_percent: 10).pace_needed(60) == 134
 }
 
+test "a week has as many days as the colorist works" {
+  part_time = Reading { ..reading(120), days_a_week: 3 }
+  expect (part_time.weekly_panels(), part_time.pace_needed(60)) == (36, 200)
+}
+
 test "the pace needed is enough, and no less would be" (
   percent: RedoPercent,
   panels: series.EpisodeLength,
@@ -24,6 +29,17 @@ test "the bottleneck is the slowest stage, unless the line art is slower" {
   expect bottleneck(friday_series(), readings) == Bottleneck { stage: :shading, weekly_panels: 45 }
   slow_art = Series { ..friday_series(), line_art_days: 10 }
   expect bottleneck(slow_art, readings) == Bottleneck { stage: none, weekly_panels: 35 }
+}
+
+test "of two stages that are as slow, the earlier is the bottleneck" {
+  readings = ByStage { flats: reading(120), shading: reading(90), effects: reading(90) }
+  expect bottleneck(friday_series(), readings).stage == :shading
+}
+
+test "a count for today ends the warning about an evening that was missed" {
+  missed = Shift { day: 1, kind: :unlogged, is_logged: false }
+  tonight = Shift { day: 2, kind: :full, finished: 9 }
+  expect not Reading { ..reading(100), shifts: [missed, tonight] }.has_fallen_silent(2)
 }
 
 test "a weekend doesn't hide that Friday has no count" {

@@ -11,12 +11,41 @@ test "saving the settings as they are changes nothing" {
   expect studio == before
 }
 
+test "every setting is saved, and comes back to the form as it was typed" {
+  setup = Setup {
+    title: "Tide",
+    first_number: 12,
+    first_release: date_of(monday + 9),
+    usual_panels: 40,
+    line_art_days: 10,
+    lead_days: 3,
+    notice_weeks: 5,
+    colorists: ByStage {
+      flats: ColoristSetup { name: "Ara", guess: 11, work_days: Set.of([1, 2]) },
+      shading: ColoristSetup { name: "Bom", guess: 12, work_days: Set.of([3]) },
+      effects: ColoristSetup { name: "Chan", guess: 13, work_days: Set.of([6, 7]) },
+    },
+  }
+
+  var studio = example_studio(monday)
+  setup.apply(edit studio, monday)
+  expect Setup.of(studio.series) == setup
+  expect setup.start(0, monday).series == studio.series
+}
+
+test "a new log's episodes are there on its first morning" {
+  setup = Setup { title: "Tide", first_release: date_of(monday + 1) }
+  expect setup.start(2, monday).journal.entries.map(entry => entry.day - monday) == [-1, -1, -1]
+}
+
 test "a new log needs a title, work days, and a release in the next two years" {
   setup = Setup { title: "Tide", first_release: date_of(monday + 1) }
   expect setup.start(2, monday).journal.board_on(monday).map(it => Int(it.effects)) == [65, 65, 0]
   expect Setup { ..setup, title: "\u{3000}" }.start(2, monday) fails :no_title
   expect setup.start(2, monday + 1) fails :release_has_passed
   expect setup.start(2, monday - 732) fails :release_too_far
+  expect setup.start(2, monday - 731) succeeds
+  expect Setup { ..setup, first_release: date_of(0) }.start(2, monday) fails :release_too_far
 
   var idle = copy setup
   idle.colorists.shading.work_days.clear()
