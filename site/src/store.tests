@@ -34,3 +34,18 @@ test "Undo can't erase what another tab has logged" {
   log_work(second, :flats, "7")
   expect first.is_disabled("Undo") and second.is_enabled("Undo")
 }
+
+test "a change that changes nothing leaves nothing to undo" {
+  tab = open_studio()
+  tab.click("Settings")
+  tab.click("Save")
+  expect tab.is_disabled("Undo")
+}
+
+test "Undo takes back the last 50 changes, and no more" {
+  set_time_limit(120s)
+  tab = open_studio()
+  for _ in 0..51 { tab.click("Flats held up, waiting for something else") }
+  for _ in 0..50 { tab.click("Undo") }
+  expect tab.is_disabled("Undo") and tab.is_checked("Flats held up, waiting for something else")
+}

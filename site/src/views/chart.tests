@@ -68,3 +68,29 @@ test "a high pile says how many more it has, and past weeks are kept" {
   expect tab.count(css(".week.past")) == 1 and tab.count(css("#week-1.next")) == 1
   expect answers(tab)[0] == "8 episodes"
 }
+
+test "canceling one break leaves the others" {
+  var series = slipping_series()
+  series.schedule.add_break(1, 4)
+  tab = open_studio(series: series)
+  tab.click("Fri, Mar 19: on break")
+  tab.click("Cancel this break")
+  expect tab.texts(css("[data-status=on_break] .day")) == ["12", "26"]
+}
+
+test "a week after a break is explained by the episode that it now has" {
+  var series = slipping_series()
+  series.schedule.add_break(0, 1)
+  tab = open_studio(series: series)
+  tab.click("Fri, Mar 26: episode 43 is on track")
+  expect detail(tab)
+    == "Fri, Mar 26: episode 43 is on track. Expected Mar 10, 15 days to spare. 2 episodes in hand at the deadline, Mar 25."
+}
+
+test "a past week says whether its episode came out or was missed" {
+  var series = slipping_series()
+  series.schedule.first_release = monday - 17
+  tab = open_studio(series: series)
+  expect [1, 2].map(week => tab.name_of(css("#week-{week} input")))
+    == ["Fri, Feb 19: episode 42 came out", "Fri, Feb 26: episode 43 was missed"]
+}

@@ -91,3 +91,34 @@ test "a late episode is marked, until a break gives it another week" {
     == ["Out Fri, Mar 12", "Expected Mar 11, on the day it’s due"]
   expect tab.count(css("#episode-41 .danger")) == 0
 }
+
+test "an earlier evening has the desk as it was then" {
+  tab = open_studio()
+  expect tab.texts(css("#episode-41 .progress")) == ["Complete"]
+  wait(24h * 4)
+  log_work(tab, :flats, "7")
+  expect titles(tab)[0] == "Episode 42"
+  tab.click("Day before")
+  expect titles(tab)[0] == "Episode 41"
+  expect tab.texts(css("#episode-44 .counts")) == ["Of 50: 0 flats, 0 shading, 0 effects"]
+}
+
+test "line art can't be added for a day before the last episode's" {
+  tab = open_studio(journal: journal_of([
+    (-1, :line_art(0, complete(50))), (0, :line_art(1, episode_with(50))),
+  ]))
+  tab.click("Day before")
+  tab.click("Add line art")
+  tab.click("Save")
+  expect alerts(tab) == ["Episode 43 can’t come in before the one ahead of it."]
+}
+
+test "correcting an episode's length keeps the work that it came with" {
+  tab = open_studio(journal: journal_of([
+    (-1, :line_art(0, episode_with(50, flats: 45, shading: 30, effects: 10))),
+  ]))
+  tab.click("Edit episode 41")
+  tab.type("Panels", "55")
+  tab.click("Save")
+  expect tab.texts(css("#episode-41 .counts")) == ["Of 55: 45 flats, 30 shading, 10 effects"]
+}

@@ -1,5 +1,5 @@
 import test_tabs { BrowserTab, css }
-import ../pages { alerts, answers, figures, open_studio }
+import ../pages { alerts, answers, figures, log_work, open_studio }
 import ../rules/helpers { complete, episode_with, journal_of }
 
 with test_tabs
@@ -50,4 +50,36 @@ test "more panels can't go back than had got that far" {
 
 test "an episode with no color yet has nothing to send back" {
   expect open_studio().is_disabled("Send back panels of episode 44")
+}
+
+test "every choice in the form costs just the stages that it says" {
+  (reached, redo, left) = each(
+    ("Flats done (15)", "The flats", "43 flats, 30 shading, 10 effects"),
+    ("Shading done (20)", "The flats", "43 flats, 28 shading, 10 effects"),
+    ("Shading done (20)", "The shading", "45 flats, 28 shading, 10 effects"),
+    ("Effects done (10)", "The flats", "43 flats, 28 shading, 8 effects"),
+    ("Effects done (10)", "The shading", "45 flats, 28 shading, 8 effects"),
+    ("Effects done (10)", "The effects", "45 flats, 30 shading, 8 effects"),
+  )
+
+  tab = open_form(42)
+  tab.type("How many?", "2")
+  tab.click(reached)
+  tab.click(redo)
+  tab.click("Send back")
+  expect tab.texts(css("article .counts"))
+    == ["Of 50: 50 flats, 50 shading, 50 effects", "Of 50: {left}"]
+}
+
+test "panels that came back on an earlier evening are logged on it, with their note" {
+  tab = open_studio()
+  log_work(tab, :flats, "5")
+  tab.click("Day before")
+  tab.click("Send back panels of episode 41")
+  tab.type("How many?", "2")
+  tab.type("Note", " Less glow ")
+  tab.click("Send back")
+  tab.click("Logbook")
+  expect tab.texts(css("tbody tr:nth-child(2) td"))[..5]
+    == ["Feb 28, 2027", "Sent back", "41", "2", "Redo effects. Less glow"]
 }

@@ -4,6 +4,10 @@ import ../rules/helpers { episode_with, journal_of }
 
 with test_tabs
 
+fn ticks(tab: BrowserTab) -> List<Bool> {
+  Stage.all.map(stage => tab.is_checked("{stage.label} held up, waiting for something else"))
+}
+
 fn remarks(tab: BrowserTab) -> List<Text> { tab.texts(css(".balloon")) }
 
 test "a count teaches the pace, moves the panels to the next queue, and is saved" {
@@ -107,4 +111,19 @@ test "two tabs share the log, and can't both finish the same panels" {
     == ["Only 20 panels are ready for shading. If there were more, log the flats first."]
   log_work(second, :flats, "7")
   expect figures(first, :shading)[1] == "27"
+}
+
+test "a hold-up on an earlier evening is that colorist's, and that evening's" {
+  tab = open_studio()
+  log_work(tab, :shading, "3")
+  wait(24h)
+  log_work(tab, :shading, "13")
+  tab.click("Day before")
+  tab.click("Shading held up, waiting for something else")
+  expect ticks(tab) == [false, true, false]
+
+  // Only the 13 counts now, against the guess of 8.
+  expect figures(tab, :shading)[0] == "9.0"
+  tab.click("Back to tonight")
+  expect ticks(tab) == [false, false, false]
 }

@@ -35,3 +35,13 @@ test "dates that are backward or in another century are refused" {
   add(tab, "Everyone", "1927-03-08", "2027-03-09")
   expect alerts(tab) == ["Check the year."] and tab.is_disabled("Undo")
 }
+
+test "a holiday for everyone stops each stage, and removing it leaves the others" {
+  tab = open_studio()
+  add(tab, "Everyone", "2027-03-01", "")
+  add(tab, "Everyone", "2027-03-08", "")
+  tab.click("Remove Everyone: Mon, Mar 8")
+  expect tab.texts(css("#time-off li")) == ["Everyone: Mon, Mar 1"]
+  tab.click("Tonight")
+  expect tab.texts(css(".balloon")) == ["Day off.", "Day off.", "Day off."]
+}

@@ -1,6 +1,8 @@
 import test_tabs { css, wait }
 import ../pages { answers, open_studio }
-import ../rules/helpers { complete, episode_with, journal_of, monday, slipping_series }
+import ../rules/helpers {
+  complete, episode_with, friday_series, journal_of, monday, slipping_series,
+}
 
 with test_tabs
 
@@ -81,4 +83,35 @@ test "a break of two weeks is planned whole" {
   expect tab.has_text(css("#latest-break"), "An emergency break of 2 weeks from Mar 5")
   tab.click("Take the break anyway")
   expect tab.texts(css("[data-status=on_break] .day")) == ["5", "12"]
+}
+
+test "after a release and a break, the answers still name the right episodes" {
+  // Episode 41 came out last Friday, and this Friday is a break, so the dates are as they were.
+  var series = slipping_series()
+  series.schedule.first_release = monday - 3
+  series.schedule.add_break(1, 2)
+  tab = open_studio(series: series)
+  expect tab.texts(css("#in-hand p"))
+    == ["1 episode", "Episode 42 is complete, and covers Fri, Mar 12."]
+  expect tab.texts(css("#first-risk p"))[..2]
+    == ["Fri, Apr 30", "Episode 49, due Apr 29. Expected Apr 30, 1 day late."]
+}
+
+test "a team that needs no notice still can't plan a break on the release day" {
+  var series = slipping_series()
+  series.schedule.first_release = monday + 1
+  series.schedule.notice_weeks = 0
+  tab = open_studio(series: series, journal: journal_of([(-1, :line_art(0, episode_with(50)))]))
+  expect answers(tab)[2] == "Week of Mar 2"
+  wait(24h)
+  expect answers(tab)[2] == "Too late to plan"
+}
+
+test "a break that's enough for good says so" {
+  // Each episode is complete on the Tuesday after it was due.
+  tab = open_studio(series: friday_series(), journal: journal_of([
+    (-1, :line_art(0, episode_with(50))),
+  ]))
+  expect tab.texts(css("#latest-break p"))[1]
+    == "Notice was due on Feb 19. An emergency break of 1 week from Mar 5 leaves no risk in sight."
 }

@@ -37,3 +37,10 @@ test "a what-if ends with its section, and isn't saved" {
   expect answers(tab)[1] == "Fri, Apr 30" and figures(tab, :shading)[0] == "8.0"
   expect tab.is_disabled("Undo")
 }
+
+test "each slider tries its own stage" {
+  tab = trying(100)
+  tab.type("Pace for effects", "60")
+  expect tab.texts(css(".slider output")) == ["20.0 a day", "10.0 a day", "6.0 a day"]
+  expect tab.is_visible("Effects is the bottleneck, at 30 of the 50 panels that a week needs.")
+}
