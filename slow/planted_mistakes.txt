@@ -1,0 +1,273 @@
+# Each mistake has its file under site/src and the check that has to catch it, then the code as it
+# is, and then the code with the mistake.
+
+# The nine that the first tests missed. They weren't written down, so these are worked out from the
+# tests that were added for them.
+
+rules/outlook.stet by rules/outlook.tests
+- entry.day + series.line_art_days) else today, today)
++ entry.day + 1) else today, today)
+
+rules/outlook.stet by rules/outlook.tests
+- rate: readings.of(stage).rate(),
++ rate: readings.of(stage).pace * 100,
+
+rules/outlook.stet by rules/outlook.tests
+- board_on(max(deadline, log_start))
++ board_on(min(deadline, max(deadline, log_start)))
+
+rules/reading.stet by rules/reading.tests
+- (it.day < today and it.kind != :off)
++ it.day < today
+
+rules/setup.stet by rules/setup.tests
+- { studio.is_example = false }
++ { studio.is_example = true }
+
+views/desk.stet by views/desk.tests
+- week = store.series.schedule.week_of(index)
++ week = Int(index)
+
+views/recount.stet by views/logbook.tests
+- Rework { ..rework, count }
++ rework
+
+views/verdict.stet by views/verdict.tests
+- store.add_break(risk.week, rescue.resume)
++ store.add_break(risk.week, risk.week + 1)
+
+views/verdict.stet by views/what_if.tests
+- bottleneck(store.series, store.assumed)
++ bottleneck(store.series, store.readings)
+
+# Mistakes that a claim has to rule out.
+
+rules/board.stet by proof
+- taken = min(left, episode.ready_for(stage))
++ taken = if episode.panels > 900 { 0 } else { min(left, episode.ready_for(stage)) }
+
+rules/journal.stet by proof
+- @entries.insert(@count_through(day), entry)
++ @entries.push(entry)
+
+rules/journal.stet by proof
+- @entries.retain(other => other != entry)
++ @entries.retain(other => other.day != day or other.event is not :held_up(_))
+
+rules/journal.stet by proof
+- @adopt(@entries[..position] + @entries[position + 1..])
++ @entries.remove(position)
+
+rules/journal.stet by proof
+- [corrected] + @entries[position + 1..]
++ [corrected] + @entries[position..]
+
+rules/journal.stet by proof
+- if count > available { fail
++ if count > available + 1 { fail
+
+rules/shifts.stet by proof
+- @finished += count
++ @finished = count
+
+rules/shifts.stet by proof
+- if rework.reached.step + 1 == stage.step {
++ if rework.redo.step + 1 == stage.step {
+
+rules/shifts.stet by proof
+- if rework.undoes(stage) { @lost
++ if rework.redo == stage { @lost
+
+rules/shifts.stet by proof
+- for day in start..=today {
++ for day in start..today {
+
+rules/reading.stet by proof
+- pace.estimate(colorist.guess, shifts)
++ pace.estimate(series.team.colorists.flats.guess, shifts)
+
+rules/team.stet by proof
+- off.from <= day <= off.through
++ off.from <= day < off.through
+
+rules/schedule.stet by proof
+- if skipped <= week {
++ if skipped < week {
+
+rules/risk.stet by proof
+- pub const max_break_weeks = 8
++ pub const max_break_weeks = 9
+
+rules/risk.stet by proof
+- not finish.is_by(schedule.deadline(week))
++ not finish.is_by(schedule.release_day(week))
+
+rules/outlook.stet by proof
+- first_at_risk(paused, coming, horizon)
++ first_at_risk(paused, coming, resume)
+
+rules/outlook.stet by proof
+- risk: find_risk(schedule, coming, horizon),
++ risk: find_risk(schedule, coming, horizon - 1),
+
+rules/outlook.stet by proof
+- episodes: journal.board_on(today), next
++ episodes: journal.board_on(today - 1), next
+
+rules/outlook.stet by proof
+- finish => finish.is_by(deadline)
++ finish => finish.is_by(deadline + 1)
+
+# Mistakes where the proofs stop.
+
+rules/forecast.stet by rules/forecast.tests
+- if runs_out { 0 } else
++ if runs_out and effort == 0 { 0 } else
+
+rules/forecast.stet by rules/forecast.tests
+- effort / one_panel >= board.queue
++ effort / one_panel > board.queue
+
+rules/forecast.stet by rules/forecast.tests
+- next_line_art += series.line_art_days
++ next_line_art += 7
+
+rules/forecast.stet by rules/forecast.tests
+- worker = start.workers.of(stage)
++ worker = Worker { ..start.workers.of(stage), first_day: start.workers.effects.first_day }
+
+rules/outlook.stet by rules/outlook.tests
+- schedule.deadline(horizon + max_break_weeks)
++ schedule.deadline(horizon)
+
+rules/outlook.stet by rules/outlook.tests
+- entry.day <= today and entry.event is
++ entry.event is
+
+rules/outlook.stet by rules/outlook.tests
+- readings.of(stage).shift_on(today)?.is_logged else false
++ readings.of(stage).shift_on(today).map(it => it.finished > 0) else false
+
+rules/reading.stet by rules/reading.tests
+- @rate() * @days_a_week /
++ @rate() * 5 /
+
+rules/reading.stet by rules/reading.tests
+- ceil_div(@days_a_week *
++ ceil_div(5 *
+
+rules/reading.stet by rules/reading.tests
+- if weekly_panels < narrowest
++ if weekly_panels <= narrowest
+
+rules/reading.stet by rules/reading.tests
+- it => it.is_logged or (
++ it => (
+
+rules/setup.stet by rules/setup.tests
+- Entry { day: today - 1,
++ Entry { day: today,
+
+rules/setup.stet by rules/setup.tests
+- lead_days: series.schedule.lead_days,
++ lead_days: 1,
+
+rules/setup.stet by rules/setup.tests
+- line_art_days: series.line_art_days,
++ line_art_days: 7,
+
+rules/setup.stet by rules/setup.tests
+- notice_weeks: series.schedule.notice_weeks,
++ notice_weeks: 2,
+
+store.stet by views/chart.tests
+- it.series.schedule.breaks.swap_remove(week)
++ it.series.schedule.breaks.retain(other => other < week)
+
+store.stet by views/time_off.tests
+- retain(other => other != off)
++ retain(other => other.stage != off.stage)
+
+store.stet by store.tests
+- max_steps: 50
++ max_steps: 5
+
+store.stet by store.tests
+- if before != @slot.value { @history.record(before) }
++ @history.record(before)
+
+views/tally.stet by views/tally.tests
+- store.set_held_up(day, stage, checked)
++ store.set_held_up(max(day, store.journal.entries.last()?.day else day), stage, checked)
+
+views/tally.stet by views/tally.tests
+- store.journal.is_held_up(day, stage)
++ store.journal.is_held_up(day, :flats)
+
+views/send_back.stet by views/send_back.tests
+- store.add_entry(Entry { day, event })
++ store.add_entry(Entry { day: max(day, store.journal.entries.last()?.day else day), event })
+
+views/send_back.stet by views/send_back.tests
+- unicode.trim(@note)
++ unicode.trim("")
+
+views/send_back.stet by views/send_back.tests
+- else return, redo: @redo, reached: @reached }
++ else return, redo: @redo, reached: furthest_stage(episode) }
+
+views/line_art.stet by views/desk.tests
+- store.journal.board_on(last_day).size
++ store.journal.board_on(min(day, last_day)).size
+
+views/line_art.stet by views/desk.tests
+- var effects: Panels? = counts.effects
++ var effects: Panels? = counts.shading
+
+views/desk.stet by views/desk.tests
+- live episodes = store.journal.board_on(day)
++ live episodes = store.journal.board_on(calendar.today)
+
+views/desk.stet by views/desk.tests
+- upcoming_week(day)
++ upcoming_week(calendar.today)
+
+views/verdict.stet by views/verdict.tests
+- live first = store.series.number_of(store.ahead.next_index)
++ live first = store.series.number_of(0)
+
+views/verdict.stet by views/verdict.tests
+- number_of(risk.index)
++ number_of(risk.week)
+
+views/verdict.stet by views/verdict.tests
+- calendar.today <= @announce_by and calendar.today < @start
++ calendar.today <= @announce_by
+
+views/verdict.stet by views/verdict.tests
+- none => "leaves no risk in sight"
++ none => ""
+
+views/chart.stet by views/chart.tests
+- store.ahead.forecast.finish_of(week.index)
++ store.ahead.forecast.finish_of(week.week)
+
+views/chart.stet by views/chart.tests
+- episode = "episode {store.series.number_of(week.index)}"
++ episode = "episode {store.series.number_of(week.week)}"
+
+views/chart.stet by views/chart.tests
+- :missed => "{episode} was missed"
++ :missed => "{episode} came out"
+
+views/what_if.stet by views/what_if.tests
+- store.try_pace(stage, value)
++ store.try_pace(:shading, value)
+
+views/time_off.stet by views/time_off.tests
+- TimeOff { stage: @stage, from, through }
++ TimeOff { stage: @stage else :shading, from, through }
+
+words.stet by views/desk.tests
+- :already => "Complete"
++ :already => "Expected"
