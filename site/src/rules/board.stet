@@ -140,9 +140,6 @@ pub fn oldest_first(board: [Episode], stage: Stage, count: Size) -> List<Share> 
   for index, episode in board {
     // While any of the count is left, no episode has been passed over.
     invariant left == 0 or every older in 0..index { has_all_ready(shares, board, stage, older) }
-    invariant every share in shares {
-      every older in 0..share.index { has_all_ready(shares, board, stage, older) }
-    }
 
     taken = min(left, episode.ready_for(stage))
     if taken > 0 { shares.push(Share { index, count: taken }) }

@@ -49,18 +49,13 @@ pub fn project(series: Series, start: Start, through: Int) -> Forecast {
   var finishes = episodes.map(it => if it.is_complete() { Finish.already } else { :out_of_sight })
   var part_done = by_stage(_ => 0), next_line_art = start.next_line_art
   for day in start.today..=through {
-    invariant is_true_to(finishes, start.episodes) and finishes.size == episodes.size
+    // Nothing is sent back in a forecast, so a complete episode stays so.
     invariant every i, episode in start.episodes {
       not episode.is_complete() or episodes[i].is_complete()
     }
 
     // The last stage goes first, so that each has only the panels that were there in the morning.
     for stage in reverse Stage.all {
-      invariant is_true_to(finishes, start.episodes) and finishes.size == episodes.size
-      invariant every i, episode in start.episodes {
-        not episode.is_complete() or episodes[i].is_complete()
-      }
-
       worker = start.workers.of(stage)
       if day < worker.first_day or not series.team.works_on(stage, day) { continue }
 
@@ -68,11 +63,7 @@ pub fn project(series: Series, start: Start, through: Int) -> Forecast {
       effort = part_done.of(stage) + worker.rate
       runs_out = effort / one_panel >= board.queue(episodes, stage)
       part_done.of(stage) = if runs_out { 0 } else { effort % one_panel }
-      for index in work(edit episodes, stage, effort / one_panel) {
-        invariant is_true_to(finishes, start.episodes) and finishes.size == episodes.size
-
-        finishes[index] = :on(day)
-      }
+      for index in work(edit episodes, stage, effort / one_panel) { finishes[index] = :on(day) }
     }
 
     if day == next_line_art {

@@ -122,10 +122,6 @@ pub fn Journal.add_work(edit self, day: Day, stage: Stage, count: Panels, only: 
       }
     }
 
-    prove if later.size == 0 {
-      totals.can_follow(longer.entries, :finished(share.index, stage, share.count))
-    }
-
     longer.add(Entry { day, event: :finished(share.index, stage, share.count) })
   }
 

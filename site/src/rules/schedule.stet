@@ -53,6 +53,7 @@ pub fn Schedule.next_index(self, week: Week) -> Week {
 
 // The week in which the episode at `index` comes out.
 pub fn Schedule.week_of(self, index: Size) -> Int {
+  claim result <= index + @breaks.size
   claim if result <= last_week { not @breaks.has(result) and @next_index(result) == index }
 
   var week = index

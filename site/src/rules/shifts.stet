@@ -150,6 +150,16 @@ pub spec fn is_full_day(entries: [Entry], team: Team, stage: Stage, day: Int, pa
     and pace <= in_hand * 10
 }
 
+// Learning from a day's shift gives the same pace as working it out from the entries.
+proof fn teaches_logged_pace(shift: Shift, entries: [Entry], team: Team, stage: Stage) {
+  spec before = logged_pace(entries, team, stage, shift.day - 1)
+
+  require entries.size > 0 and entries[0].day <= shift.day and is_from_log(shift, entries, stage)
+  require is_judged(shift, team.works_on(stage, shift.day), in_tenths(before))
+
+  claim learn_from(before, shift) == logged_pace(entries, team, stage, shift.day)
+}
+
 // One shift for each day from the journal's first through `today`.
 pub fn shifts_of(journal: Journal, team: Team, stage: Stage, today: Int) -> List<Shift> {
   spec guess = team.colorists.of(stage).guess
@@ -185,12 +195,17 @@ pub fn shifts_of(journal: Journal, team: Team, stage: Stage, today: Int) -> List
     invariant pace == learned(guess * one_panel, shifts)
     invariant pace == logged_pace(journal.entries, team, stage, day - 1)
 
+    // The days so far are the log's.
+    invariant shifts.size == day - start
+    invariant every i, shift in shifts {
+      shift.day == start + i and is_from_log(shift, journal.entries, stage)
+    }
+
     // The board is the morning's.
     invariant 0 <= next <= journal.entries.size
     invariant every i, entry in journal.entries { (i < next) == (entry.day < day) }
     invariant totals.is_board_of(episodes, journal.entries[..next])
     invariant board.queue(episodes, stage) == totals.queue_after(journal.entries[..next], stage)
-    invariant every shift in shifts { is_from_log(shift, journal.entries, stage) }
 
     spec morning = next
     var tally = Tally { in_hand: board.queue(episodes, stage) }
@@ -218,6 +233,7 @@ pub fn shifts_of(journal: Journal, team: Team, stage: Stage, today: Int) -> List
       is_held_up: tally.is_held_up,
     }
 
+    proof teaches_logged_pace(shift, journal.entries, team, stage)
     pace = learn_from(pace, shift)
     shifts.push(shift)
   }

@@ -176,6 +176,8 @@ pub proof fn day_is_run(entries: [Entry], day: Int, from: Size, to: Size) {
   claim through(entries, day - 1) == entries[..from] and on_day(entries, day) == entries[from..to]
 
   splits_at_evening(entries, day - 1, from)
+
+  // The day has none of the entries before the run, all of those in it, and none after it.
   filter_none(entries[..from], entry => entry.day == day)
   filter_all(entries[from..to], entry => entry.day == day)
   filter_none(entries[to..], entry => entry.day == day)
