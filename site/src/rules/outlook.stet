@@ -51,7 +51,9 @@ pub fn outlook(
     episode => episode.effects == episode.panels
   )
 
+  // The forecast starts from tonight's board, and the risk and the advice follow from it.
   claim forecast.is_true_to(result.forecast.finishes, tonight)
+  claim every finish in result.forecast.finishes { finish is not :on(day) or day >= today }
   claim is_first_risk(result.risk?.week, plan, result.forecast, this_week + 26)
   claim if result.risk is some(risk) {
     is_well_advised(risk, plan, result.forecast, this_week + 26)

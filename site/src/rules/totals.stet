@@ -1,5 +1,5 @@
-// What a log's entries add up to. Only claims use these, to judge the code that plays the log
-// through, so they don't call it.
+// What a log's entries add up to. Claims use these to judge the code that plays the log through,
+// so they mustn't call that code, or one slip would change both.
 import ./board { Event }
 import ./episode { Episode }
 import ./journal { Entry }
