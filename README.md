@@ -41,7 +41,8 @@ A first visit shows an example team to play with. **Start your own log** replace
   entry is left out, but a logged 0 counts. Past days are judged by the work days in today's settings.
 - **The forecast** looks 26 weeks ahead. It takes off each stage's share of returned panels, which is
   measured over the whole log, against at least 200 panels, and is at most 90%. Line art is expected
-  as often as the settings say, and tonight if it's overdue.
+  as often as the settings say, and tonight if it's overdue. Part of a panel carries over to a
+  colorist's next work day, unless their queue ran out.
 - **The cushion** stops at the first unfinished episode. A complete episode counts as out from its
   release day. One that's unfinished then is shown as missed, until it's done or given a break.
 - **In a break,** nothing comes out and coloring goes on. So the latest week that helps is the week of
@@ -53,27 +54,51 @@ A first visit shows an example team to play with. **Start your own log** replace
 
 | Rule | Proved | Only tested |
 |-|-|-|
-| A stage never has more panels finished than the stage before it. | No episode can be in such a state, whether it comes from the log, a file or the forecast. An episode takes a count exactly when that many of its panels are ready. | That an evening's board is the sum of the log up to then. The whole log is played through at each change to a count, and as it's loaded, and is refused if any day is impossible. |
-| Returned panels lose only the stages that must be redone. | They lose just the stages from the one to redo through the one that they'd reached. No other episode changes, and no other kind of entry takes a stage away. | That the form passes on what was chosen. |
-| Days spent waiting for work never lower a colorist's estimated pace. | A day that began with less than a day's work ready never lowers the pace, and nor does any other day of waiting. The pace is at least what it would be with every waiting day left out. For a given pace, a work day is a waiting day exactly when the count reaches the morning's queue, or the colorist was held up, or the day is logged and that queue is below the pace. | Adding up that count and that queue from the log. |
-| A slow day with a full day's work ready lowers the pace. | A logged work day whose count is below the pace, and whose queue isn't, lowers it unless the colorist was held up. The fall can be less than the tenth that the card shows. | The same adding up, and which days are work days. |
+| A stage never has more panels finished than the stage before it. | No episode can be in such a state, whether it comes from the log, a file or the forecast. Every log is in order of days, and each entry was possible when it came. An evening's board is the sum of the log up to then. | That the forms pass on what was typed, and the desk shows that board. |
+| Returned panels lose only the stages that must be redone. | They lose just the stages from the one to redo through the one that they'd reached. No other episode changes, and no other kind of entry takes a stage away. | That the form passes on what was chosen, for each of its six choices. |
+| Days spent waiting for work never lower a colorist's estimated pace. | The pace for a card is lower than the evening before only after a logged work day with no hold-up, whose count was below that pace and whose queue wasn't. It's at least what it would be with every waiting day left out. Each day of the log is judged once, as "Waiting" above says, by the queue and count that its entries add up to. | Which weekday a date is, and that the card prints that pace. |
+| A slow day with a full day's work ready lowers the pace. | A logged work day whose count is below the pace, and whose queue isn't, moves it a fifth of the way down unless the colorist was held up. The fall can be less than the tenth that the card shows. | The same. |
 
-These are proved too, for any forecast:
+These are proved of **changes to the log:**
 
-- The cushion counts no unfinished episode, or any behind one, and leaves none out.
-- The release that's named is missed in the forecast, and no earlier one is.
-- The advised break saves that episode, and leaves no earlier release missed. No shorter break from
-  that week would do, and no break that starts in a later week saves that release.
+- Adding, correcting or deleting an entry does just that, and a refusal changes nothing. It's refused
+  only if some entry would then be impossible, or if the entry has changed since it was shown.
+- A saved list of entries is loaded exactly when it's in order and possible.
+- A count is logged whole or not at all. Unless an episode is picked, it goes to the oldest ones that
+  have panels ready. On the log's latest day it's then taken exactly when that many are ready.
+- Ticking or unticking "Held up" changes no other entry.
+- The two panics for a log that can't be played through are never reached.
 
-The forecast itself is only tested, against dates that were worked out by hand and a model that
-follows each panel. So are the deadlines and the comparison of a finish with its deadline, which the
-proofs take as given, the code that joins these parts, and everything that the page shows. Page
-tests read back the figures and drawings, and try wrong input, two tabs, full storage and a phone.
+These are proved of **the answers that the page is given:**
+
+- The cushion counts no unfinished episode, or any behind one, and leaves none out. An episode in it
+  is never the one that's named as at risk.
+- The release that's named is missed in the forecast, and no earlier one is. If none is named, none is
+  missed in the next 26 weeks.
+- The advised break is eight weeks at most, not counting any that's already planned before it. It
+  saves that episode, and by the same forecast, the next risk is then the one that's promised. No
+  shorter break from that week would do, and no break that starts later saves that release.
+- Each week of the chart has the right episode, status and pile, for that log and forecast. The week
+  that the desk gives an episode is the one in which the chart has it.
+- The forecast calls an episode complete exactly when the log does, and dates no finish in the past.
+
+**The proofs stop at the forecast's dates.** Those are only tested, against dates that were worked
+out by hand and a model that follows each panel. So are the rates and days that the forecast starts
+from, the bottleneck, the last day for notice, the settings, saving, Undo, the wording of a refusal,
+and everything that the page draws. Page tests read back the figures and drawings, and try wrong
+input, two tabs, full storage and a phone.
+
+A proof is about calls that return. Any index or sum that isn't proved to be in range is checked at
+run time, and stops the change or the view that it's in.
+
+`slow/planted_mistakes.py` plants 66 mistakes, one at a time, and sees that a claim or a test catches
+each. It takes some minutes, so run it by hand after changing those checks.
 
 ## The code
 
 - `site/src/rules/` has the rules and their claims, with no vars or views. Start with `episode.stet`,
-  `shifts.stet`, `pace.stet` and `risk.stet`. `outlook.stet` puts them together.
+  `shifts.stet`, `pace.stet` and `risk.stet`. `outlook.stet` puts them together. `totals.stet` says
+  what a log adds up to, for the claims to judge the code by.
 - `site/src/store.stet` has the saved state and Undo, and `site/src/views/` has the page.
 
 It uses Stet's look, icons, dialogs, toasts, tabs, menus, tooltips, shortcuts, uploads, data table and
