@@ -108,6 +108,19 @@ test "panels that are sent back can leave a queue short" {
     == ("14.0", "4 done, and had to wait.", "Mon, Mar 1: 4 panels, waited for work")
 }
 
+test "panels that come and go back in one day take nothing from the morning's queue" {
+  tab = open_new_log(16)
+  tab.click("Add line art")
+  tab.click("Save")
+  tab.type("Episode for flats", "Ep. 5 (65 ready)")
+  log_work(tab, :flats, "14")
+  tab.click("Send back panels of episode 5")
+  tab.type("How many?", "5")
+  tab.click("Send back")
+  log_work(tab, :shading, "4")
+  expect shading(tab) == ("12.0", "4 panels done.", "Mon, Mar 1: 4 panels, a full day")
+}
+
 test "correcting an earlier day judges the later ones afresh" {
   friday = monday - 3
   studio = Setup { title: "Test", first_release: date_of(friday + 7) }.start(3, friday)
