@@ -57,10 +57,21 @@ pub spec fn queue_after(entries: [Entry], stage: Stage) -> Int {
   entries.sum(entry => queue_change(entry.event, stage))
 }
 
+// What's left of one episode's queue, once the `noted` entries have sent panels back out of it. A
+// return can't take more than the episode had there, since any others must have come later.
+pub spec fn kept_of(earlier: [Entry], noted: [Entry], stage: Stage, index: Int) -> Int {
+  withdrawn = noted.sum(entry => {
+    if (entry.event.index() else -1) == index { withdrawn_in(entry.event, stage) } else { 0 }
+  })
+
+  max(stopped_at(earlier, index, stage.step - 1) - withdrawn, 0)
+}
+
 // The queue that a day began with, less any panels that were sent back out of it that day.
 pub spec fn in_hand_on(entries: [Entry], stage: Stage, day: Int) -> Int {
-  queue_after(through(entries, day - 1), stage)
-    - on_day(entries, day).sum(entry => withdrawn_in(entry.event, stage))
+  earlier = through(entries, day - 1)
+  range_list(0, episode_count(earlier))
+    .sum(index => kept_of(earlier, on_day(entries, day), stage, index))
 }
 
 pub spec fn finished_on(entries: [Entry], stage: Stage, day: Int) -> Int {
