@@ -33,7 +33,8 @@ A first visit shows an example team to play with. **Start your own log** replace
   than their pace, however many panels they finished, even 0. So a slow day on a short queue is taken
   for waiting.
   - The queue is less any panels sent back out of it that day. It leaves out those that came during
-    the day, since an evening's log can't tell when they did.
+    the day, since an evening's log can't tell when they did. A return is taken to come out of what
+    its own episode had in the queue that morning, as far as that goes.
   - The pace is the one learned from the days before, to a tenth, as the card shows it. A queue equal
     to it is a full day's work. Correcting an earlier day, or the guess, judges the later days afresh.
 - **Pace** starts at the team's guess, and each full day moves it a fifth of the way to that day's

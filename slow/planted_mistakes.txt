@@ -71,8 +71,8 @@ rules/shifts.stet by proof
 + @finished = count
 
 rules/shifts.stet by proof
-- if rework.reached.step + 1 == stage.step {
-+ if rework.redo.step + 1 == stage.step {
+- if rework.reached.step + 1 == stage.step and
++ if rework.redo.step + 1 == stage.step and
 
 rules/shifts.stet by proof
 - if rework.undoes(stage) { @lost

@@ -110,6 +110,11 @@ pub fn queue(board: [Episode], stage: Stage) -> Int {
   board.sum(episode => episode.ready_for(stage))
 }
 
+// The same queue, as a count for each episode.
+pub fn ready_by_episode(board: [Episode], stage: Stage) -> List<Panels> {
+  board.map(episode => episode.ready_for(stage))
+}
+
 pub data Share { index: Size, count: Panels }
 
 spec fn has_all_ready(shares: [Share], board: [Episode], stage: Stage, index: Size) -> Bool {

@@ -2,7 +2,7 @@
 // waiting for work.
 import ./board
 import ./days
-import ./episode { Episode, max_panels }
+import ./episode { Episode, Panels, max_panels }
 import ./journal { Entry, Journal }
 import ./pace { Pace, estimate, in_tenths, learn_from, learned, one_panel }
 import ./stage { Stage }
@@ -21,7 +21,7 @@ pub type Kind =
   | unlogged
 
 // `lost` is how many panels were sent back that day to have this stage done again.
-// `in_hand` is the morning's queue, as a Tally counts it.
+// `in_hand` is the morning's queue, less any panels that were sent back out of it.
 pub data Shift {
   day: Int,
   kind: Kind,
@@ -32,21 +32,36 @@ pub data Shift {
   is_held_up: Bool = false,
 }
 
-// `in_hand` is the morning's queue, less any panels that were sent back out of it. What the stage
-// before finishes that day isn't counted, since an evening's log can't say how late it came.
-data Tally {
-  in_hand: Int,
-  finished: Size = 0,
-  lost: Size = 0,
-  is_logged: Bool = false,
-  is_held_up: Bool = false,
+// What each episode has left of the morning's queue, after the returns that were `noted` that day.
+// Panels that came during the day aren't counted, since an evening's log can't say how late.
+fn less_returns(morning: [Panels], noted: [Entry], stage: Stage) -> List<Panels> {
+  claim result.size == morning.size
+  claim every index, count in result {
+    count == max(morning[index] - totals.withdrawn_from(noted, stage, index), 0)
+  }
+
+  claim never panics
+
+  var left: List<Panels> = copy morning
+  for at, entry in noted {
+    invariant left.size == morning.size
+    invariant every index, count in left {
+      count == max(morning[index] - totals.withdrawn_from(noted[..at], stage, index), 0)
+    }
+
+    :sent_back(index, rework, _) = entry.event else continue
+    if rework.reached.step + 1 == stage.step and index < left.size {
+      left[index] = max(left[index] - rework.count, 0)
+    }
+  }
+
+  left
 }
 
-spec fn Tally.adds_up(self, earlier: [Entry], noted: [Entry], stage: Stage) -> Bool {
-  @in_hand
-      == totals.queue_after(earlier, stage)
-        - noted.sum(entry => totals.withdrawn_in(entry.event, stage))
-    and @finished == noted.sum(entry => totals.finished_in(entry.event, stage))
+data Tally { finished: Size = 0, lost: Size = 0, is_logged: Bool = false, is_held_up: Bool = false }
+
+spec fn Tally.adds_up(self, noted: [Entry], stage: Stage) -> Bool {
+  @finished == noted.sum(entry => totals.finished_in(entry.event, stage))
     and @lost == noted.sum(entry => totals.lost_in(entry.event, stage))
     and @is_logged == noted.any(entry => totals.is_logged_by(entry.event, stage))
     and @is_held_up == noted.any(entry => entry.event == :held_up(stage))
@@ -60,35 +75,32 @@ fn Tally.note(edit self, event: board.Event, stage: Stage) {
     }
     :none_finished(done) if done == stage => @is_logged = true
     :held_up(done) if done == stage => (@is_logged, @is_held_up) = (true, true)
-    :sent_back(_, rework, _) => {
-      if rework.undoes(stage) { @lost += rework.count }
-      if rework.reached.step + 1 == stage.step { @in_hand -= rework.count }
-    }
+    :sent_back(_, rework, _) => if rework.undoes(stage) { @lost += rework.count }
     else => {}
   }
 }
 
 // `pace` is what the days before have taught, in tenths of a panel as the card shows it.
-fn Tally.kind(self, is_work_day: Bool, pace: Size) -> Kind {
+fn Tally.kind(self, is_work_day: Bool, in_hand: Int, pace: Size) -> Kind {
   // A day is held against a colorist only if it began with a day's work, and some of that was still
   // there at night.
   claim (result == :full)
     == (is_work_day
       and @is_logged
       and not @is_held_up
-      and @finished < @in_hand
-      and pace <= @in_hand * 10)
+      and @finished < in_hand
+      and pace <= in_hand * 10)
   claim (result == :waiting)
     == (is_work_day
-      and (@is_held_up or @finished >= @in_hand or (@is_logged and @in_hand * 10 < pace)))
+      and (@is_held_up or @finished >= in_hand or (@is_logged and in_hand * 10 < pace)))
 
   if not is_work_day {
     return if @finished > 0 { :extra } else { :off }
   }
 
-  if @is_held_up or @finished >= @in_hand { return :waiting }
+  if @is_held_up or @finished >= in_hand { return :waiting }
   if not @is_logged { return :unlogged }
-  if @in_hand * 10 < pace { :waiting } else { :full }
+  if in_hand * 10 < pace { :waiting } else { :full }
 }
 
 // No day is left out or counted twice, and each has the log's own queue and count.
@@ -205,16 +217,15 @@ pub fn shifts_of(journal: Journal, team: Team, stage: Stage, today: Int) -> List
     invariant 0 <= next <= journal.entries.size
     invariant every i, entry in journal.entries { (i < next) == (entry.day < day) }
     invariant totals.is_board_of(episodes, journal.entries[..next])
-    invariant board.queue(episodes, stage) == totals.queue_after(journal.entries[..next], stage)
 
-    spec morning = next
-    var tally = Tally { in_hand: board.queue(episodes, stage) }
+    morning = next
+    ready = board.ready_by_episode(episodes, stage)
+    var tally = Tally {}
     while journal.entries.get(next) is some(entry) and entry.day == day {
       invariant morning <= next <= journal.entries.size
       invariant every i in morning..next { journal.entries[i].day == day }
       invariant totals.is_board_of(episodes, journal.entries[..next])
-      invariant board.queue(episodes, stage) == totals.queue_after(journal.entries[..next], stage)
-      invariant tally.adds_up(journal.entries[..morning], journal.entries[morning..next], stage)
+      invariant tally.adds_up(journal.entries[morning..next], stage)
 
       board.apply(edit episodes, entry.event) catch _ { panic("a journal can be played through") }
       tally.note(entry.event, stage)
@@ -222,11 +233,14 @@ pub fn shifts_of(journal: Journal, team: Team, stage: Stage, today: Int) -> List
     }
 
     proof totals.day_is_run(journal.entries, day, morning, next)
-    kind = tally.kind(team.works_on(stage, day), in_tenths(pace))
+    left = less_returns(ready, journal.entries[morning..next], stage)
+    proof totals.adds_up_to_in_hand(left, journal.entries, stage, day)
+    in_hand = left.sum(count => count)
+    kind = tally.kind(team.works_on(stage, day), in_hand, in_tenths(pace))
     shift = Shift {
       day,
       kind,
-      in_hand: tally.in_hand,
+      in_hand,
       finished: tally.finished,
       lost: tally.lost,
       is_logged: tally.is_logged,

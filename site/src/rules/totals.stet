@@ -1,7 +1,7 @@
 // What a log's entries add up to. Claims use these to judge the code that plays the log through,
 // so they mustn't call that code, or one slip would change both.
 import ./board { Event }
-import ./episode { Episode }
+import ./episode { Episode, Panels }
 import ./journal { Entry }
 import ./stage { Stage }
 
@@ -53,18 +53,16 @@ pub spec fn queue_change(event: Event, stage: Stage) -> Int {
   supplied_in(event, stage) - finished_in(event, stage) - withdrawn_in(event, stage)
 }
 
-pub spec fn queue_after(entries: [Entry], stage: Stage) -> Int {
-  entries.sum(entry => queue_change(entry.event, stage))
+pub spec fn withdrawn_from(entries: [Entry], stage: Stage, index: Int) -> Int {
+  entries.sum(entry => {
+    if (entry.event.index() else -1) == index { withdrawn_in(entry.event, stage) } else { 0 }
+  })
 }
 
 // What's left of one episode's queue, once the `noted` entries have sent panels back out of it. A
 // return can't take more than the episode had there, since any others must have come later.
 pub spec fn kept_of(earlier: [Entry], noted: [Entry], stage: Stage, index: Int) -> Int {
-  withdrawn = noted.sum(entry => {
-    if (entry.event.index() else -1) == index { withdrawn_in(entry.event, stage) } else { 0 }
-  })
-
-  max(stopped_at(earlier, index, stage.step - 1) - withdrawn, 0)
+  max(stopped_at(earlier, index, stage.step - 1) - withdrawn_from(noted, stage, index), 0)
 }
 
 // The queue that a day began with, less any panels that were sent back out of it that day.
@@ -194,6 +192,20 @@ pub proof fn day_is_run(entries: [Entry], day: Int, from: Size, to: Size) {
   filter_none(entries[to..], entry => entry.day == day)
   filter_join(entries[..from], entries[from..to], entry => entry.day == day)
   filter_join(entries[..to], entries[to..], entry => entry.day == day)
+}
+
+// What the episodes have left of their queues adds up to the day's.
+pub proof fn adds_up_to_in_hand(left: [Panels], entries: [Entry], stage: Stage, day: Int) {
+  spec earlier = through(entries, day - 1)
+  spec noted = on_day(entries, day)
+
+  require left.size == episode_count(earlier)
+  require every index, count in left { count == kept_of(earlier, noted, stage, index) }
+
+  claim left.sum(count => count) == in_hand_on(entries, stage, day)
+
+  prove left.map(count => Int(count))
+    == range_list(0, left.size).map(index => kept_of(earlier, noted, stage, index))
 }
 
 // Having been held up moves no panels, so no other entry relies on it.
