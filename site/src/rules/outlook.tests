@@ -63,6 +63,25 @@ test "logging today's work doesn't count it twice" {
   expect outlook_on(0, journal: journal).forecast == outlook_on(0).forecast
 }
 
+test "panels that are shaded today wait until tomorrow for their effects" {
+  var series = slipping_series()
+  series.schedule.first_release = monday + 1
+  var journal = journal_of([(-1, :line_art(0, episode_with(8, flats: 8)))])
+  expect outlook_on(0, journal: journal, series: series).risk?.finish == :on(monday + 1)
+  journal.add(entry(0, :finished(0, :shading, 8)))
+  expect outlook_on(0, journal: journal, series: series).risk?.finish == :on(monday + 1)
+}
+
+test "panels that come back today are redone from tomorrow, even with other work in hand" {
+  journal = journal_of([
+    (-1, :line_art(0, complete(50))),
+    (-1, :line_art(1, episode_with(10, flats: 10, shading: 10))),
+    (0, sent_back(0, 1, :effects, :effects)),
+  ])
+
+  expect outlook_on(0, journal: journal).forecast.finishes[..2] == [:on(monday + 1), :on(monday)]
+}
+
 test "a 0 or a hold-up that's logged today ends that colorist's day too" {
   var journal = journal_of([(-1, :line_art(0, episode_with(10, flats: 10, shading: 10)))])
   expect outlook_on(0, journal: journal).forecast.finish_of(0) == :on(monday)
