@@ -3,6 +3,7 @@ import ./helpers {
   complete, entry, episode_with, journal_of, monday, sent_back, slipping_journal, slipping_series,
 }
 import ./reading { read_stages }
+import ./stage { Stage }
 import ./team { TimeOff }
 
 fn outlook_on(
@@ -154,4 +155,35 @@ test "planning the advised break leaves just the risk that was promised, and a w
   expect outlook_on(2 * offset, series: advised).risk?.week == rescue.next_risk
   late.schedule.add_break(risk.week + 1, rescue.resume + 1)
   expect outlook_on(2 * offset, series: late).risk?.week == risk.week
+}
+
+// With no stage, a step is the line art, which is due tonight.
+test "logging what the forecast expects of today, in any order, moves no date" (
+  guesses: ByStage<Few>,
+  ready: ByStage<Few>,
+  length: Few,
+  steps: List<Stage?>,
+) {
+  var series = slipping_series()
+  series.usual_panels = length + 1
+  for stage in Stage.all {
+    series.team.colorists.of(stage).guess = guesses.of(stage) + 1
+  }
+
+  flats = ready.effects + ready.shading
+  opening = episode_with(flats + ready.flats + 1, flats: flats, shading: ready.effects)
+  var journal = journal_of([(-7, :line_art(0, opening))])
+  expected = outlook_on(0, journal: journal, series: series).forecast
+
+  for step in Set.of(steps) {
+    if step is some(stage) {
+      journal.add_work(monday, stage, min(guesses.of(stage) + 1, opening.ready_for(stage)), none)
+    } else {
+      journal.add(entry(0, :line_art(1, episode_with(length + 1))))
+    }
+
+    found = outlook_on(0, journal: journal, series: series).forecast
+    expect found.finishes.map(it => if it == :already { Finish.on(monday) } else { it })
+      == expected.finishes
+  }
 }
