@@ -43,8 +43,8 @@ views/verdict.stet by views/what_if.tests
 # Mistakes that a claim has to rule out.
 
 rules/board.stet by proof
-- taken = min(left, episode.ready_for(stage))
-+ taken = if episode.panels > 900 { 0 } else { min(left, episode.ready_for(stage)) }
+- taken = min(left, panels)
++ taken = if panels > 900 { 0 } else { min(left, panels) }
 
 rules/journal.stet by proof
 - @entries.insert(@count_through(day), entry)
@@ -125,8 +125,8 @@ rules/forecast.stet by rules/forecast.tests
 + if runs_out and effort == 0 { 0 } else
 
 rules/forecast.stet by rules/forecast.tests
-- effort / one_panel >= board.queue
-+ effort / one_panel > board.queue
+- effort / one_panel >= ready.sum
++ effort / one_panel > ready.sum
 
 rules/forecast.stet by rules/forecast.tests
 - next_line_art += series.line_art_days

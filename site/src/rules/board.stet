@@ -112,23 +112,24 @@ pub fn queue(board: [Episode], stage: Stage) -> Int {
 
 // The same queue, as a count for each episode.
 pub fn ready_by_episode(board: [Episode], stage: Stage) -> List<Panels> {
+  claim result.sum(panels => panels) == queue(board, stage)
+
   board.map(episode => episode.ready_for(stage))
 }
 
 pub data Share { index: Size, count: Panels }
 
-spec fn has_all_ready(shares: [Share], board: [Episode], stage: Stage, index: Size) -> Bool {
-  require index < board.size
+spec fn has_all_ready(shares: [Share], ready: [Panels], index: Size) -> Bool {
+  require index < ready.size
 
-  ready = board[index].ready_for(stage)
-  ready == 0 or shares.has(Share { index, count: ready })
+  ready[index] == 0 or shares.has(Share { index, count: ready[index] })
 }
 
-// Shares a day's count among the episodes, oldest first, as far as they have panels ready.
-pub fn oldest_first(board: [Episode], stage: Stage, count: Size) -> List<Share> {
-  claim result.sum(share => share.count) == min(count, queue(board, stage))
+// Shares a day's count among the episodes, oldest first, as far as they have panels `ready`.
+pub fn oldest_first(ready: [Panels], count: Size) -> List<Share> {
+  claim result.sum(share => share.count) == min(count, ready.sum(panels => panels))
   claim every share in result {
-    share.index < board.size and 1 <= share.count <= board[share.index].ready_for(stage)
+    share.index < ready.size and 1 <= share.count <= ready[share.index]
   }
 
   // The shares are in order, so no episode has two.
@@ -138,15 +139,18 @@ pub fn oldest_first(board: [Episode], stage: Stage, count: Size) -> List<Share> 
 
   // An episode gets a share only once every older one has got all that it has ready.
   claim every share in result {
-    every older in 0..share.index { has_all_ready(result, board, stage, older) }
+    every older in 0..share.index { has_all_ready(result, ready, older) }
   }
 
   var shares = List<Share>(), left = count
-  for index, episode in board {
-    // While any of the count is left, no episode has been passed over.
-    invariant left == 0 or every older in 0..index { has_all_ready(shares, board, stage, older) }
+  for index, panels in ready {
+    invariant left == max(count - ready[..index].sum(it => it), 0)
+    invariant shares.sum(share => share.count) == count - left
 
-    taken = min(left, episode.ready_for(stage))
+    // While any of the count is left, no episode has been passed over.
+    invariant left == 0 or every older in 0..index { has_all_ready(shares, ready, older) }
+
+    taken = min(left, panels)
     if taken > 0 { shares.push(Share { index, count: taken }) }
     left -= taken
   }

@@ -7,9 +7,9 @@ test "a day's count fills the oldest episode first, and skips one with nothing r
     episode_with(60),
     episode_with(60, flats: 30),
   ]
-  expect oldest_first(episodes, :shading, 15)
+  expect oldest_first(ready_by_episode(episodes, :shading), 15)
     == [Share { index: 1, count: 6 }, Share { index: 3, count: 9 }]
-  expect oldest_first(episodes, :effects, 15).is_empty()
+  expect oldest_first(ready_by_episode(episodes, :effects), 15).is_empty()
 }
 
 test "a refusal names the episode, and how many panels it does have" {

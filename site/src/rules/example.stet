@@ -25,7 +25,8 @@ pub fn example_studio(today: Day) -> Studio {
     for stage in reverse Stage.all {
       if not series.team.works_on(stage, day) { continue }
       count = usual_counts.of(stage) - 2 + rng.below(5)
-      for share in board.oldest_first(journal.board_on(day), stage, count) {
+      ready = board.ready_by_episode(journal.board_on(day), stage)
+      for share in board.oldest_first(ready, count) {
         log(edit journal, day, :finished(share.index, stage, share.count))
       }
     }

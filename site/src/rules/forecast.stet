@@ -1,6 +1,6 @@
 // Plays the coming days through, by the same rules as the log, to find when each episode is done.
 import ./board
-import ./episode { Episode }
+import ./episode { Episode, Panels }
 import ./pace { one_panel }
 import ./series { Series }
 import ./stage { ByStage, Stage, by_stage }
@@ -21,8 +21,14 @@ pub data Forecast { finishes: List<Finish> }
 pub fn Forecast.finish_of(self, index: Size) -> Finish { @finishes.get(index) else :out_of_sight }
 
 // `rate` is in thousandths of a panel a work day, after allowing for the panels that come back.
-// `first_day` is the first whose work isn't in the log yet.
-pub data Worker { rate: Size, first_day: Int }
+// `first_day` is the first whose work isn't in the log yet. `in_hand` is what each episode had
+// ready this morning, and has no item for one whose line art has come since.
+pub data Worker { rate: Size, first_day: Int, in_hand: List<Panels> }
+
+// Panels that came today are on the board already, but have to wait until tomorrow.
+fn Worker.ready_today(self, ready: [Panels]) -> List<Panels> {
+  List.filled_by(ready.size, index => min(ready[index], @in_hand.get(index) else 0))
+}
 
 pub data Start { today: Int, episodes: List<Episode>, next_line_art: Int, workers: ByStage<Worker> }
 
@@ -59,11 +65,16 @@ pub fn project(series: Series, start: Start, through: Int) -> Forecast {
       worker = start.workers.of(stage)
       if day < worker.first_day or not series.team.works_on(stage, day) { continue }
 
+      var ready = board.ready_by_episode(episodes, stage)
+      if day == start.today { ready = worker.ready_today(ready) }
+
       // Part of a panel carries over to the next day, but time spent waiting can't be saved up.
       effort = part_done.of(stage) + worker.rate
-      runs_out = effort / one_panel >= board.queue(episodes, stage)
+      runs_out = effort / one_panel >= ready.sum(panels => panels)
       part_done.of(stage) = if runs_out { 0 } else { effort % one_panel }
-      for index in work(edit episodes, stage, effort / one_panel) { finishes[index] = :on(day) }
+      for index in work(edit episodes, stage, ready, effort / one_panel) {
+        finishes[index] = :on(day)
+      }
     }
 
     if day == next_line_art {
@@ -76,8 +87,11 @@ pub fn project(series: Series, start: Start, through: Int) -> Forecast {
   Forecast { finishes }
 }
 
-// Finishes up to `count` panels, and returns the indexes of the episodes which that completes.
-fn work(edit episodes: List<Episode>, stage: Stage, count: Size) -> List<Size> {
+// Finishes up to `count` of the panels that are `ready`, and returns the indexes of the episodes
+// which that completes.
+fn work(edit episodes: List<Episode>, stage: Stage, ready: [Panels], count: Size) -> List<Size> {
+  proved require ready.size == episodes.size
+  proved require every i, panels in ready { panels <= episodes[i].ready_for(stage) }
   claim episodes.size == old episodes.size
   claim every i, before in old episodes { not before.is_complete() or episodes[i].is_complete() }
   claim every index in result {
@@ -90,7 +104,7 @@ fn work(edit episodes: List<Episode>, stage: Stage, count: Size) -> List<Size> {
   claim never panics
 
   var completed = List<Size>()
-  shares = board.oldest_first(episodes, stage, count)
+  shares = board.oldest_first(ready, count)
   for i, share in shares {
     // The episodes whose shares are still to come are as they were.
     invariant every j in i..shares.size {

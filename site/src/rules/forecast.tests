@@ -6,7 +6,12 @@ fn start_with(
   rates: [Int; 3],
   next_line_art: Int = monday + 999,
 ) -> Start {
-  workers = by_stage(stage => Worker { rate: rates[Int(stage)], first_day: monday })
+  workers = by_stage(stage => Worker {
+    rate: rates[Int(stage)],
+    first_day: monday,
+    in_hand: board.ready_by_episode(episodes, stage),
+  })
+
   Start { today: monday, episodes, next_line_art, workers }
 }
 
@@ -183,6 +188,7 @@ test "it agrees for any pace, work days, time off and line art too" (
   for stage in Stage.all {
     Habits { tenths, starts_tomorrow, free_weekday, leaves, days_away } = team.of(stage)
     start.workers.of(stage) = Worker {
+      ..start.workers.of(stage),
       rate: Int(tenths) * 100,
       first_day: if starts_tomorrow { monday + 1 } else { monday },
     }

@@ -88,7 +88,7 @@ pub fn Journal.add_work(edit self, day: Day, stage: Stage, count: Panels, only: 
   } else if only is some(index) {
     [Entry { day, event: :finished(index, stage, count) }]
   } else {
-    entries_for(board.oldest_first(evening, stage, count), day, stage)
+    entries_for(board.oldest_first(board.ready_by_episode(evening, stage), count), day, stage)
   }
 
   claim if fails { identical(self, old self) } else { @entries == earlier + added + later }
@@ -109,7 +109,7 @@ pub fn Journal.add_work(edit self, day: Day, stage: Stage, count: Panels, only: 
   if count > available { fail Refusal.beyond_queue(stage, available) }
 
   var longer = copy self
-  shares = board.oldest_first(episodes, stage, count)
+  shares = board.oldest_first(board.ready_by_episode(episodes, stage), count)
   for i, share in shares {
     invariant through(longer.entries, day) == earlier + entries_for(shares[..i], day, stage)
     invariant after(longer.entries, day) == later

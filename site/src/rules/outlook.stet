@@ -8,6 +8,7 @@ import ./reading { Reading }
 import ./risk { can_resume, first_at_risk, is_missed, is_on_time, max_break_weeks, resume_week }
 import ./schedule { Schedule, Week, adds_break, last_week }
 import ./series { Series }
+import ./shifts { in_hand_by_episode }
 import ./stage { ByStage, by_stage }
 
 pub const weeks_ahead = 26
@@ -113,6 +114,7 @@ fn starting_point(
     Worker {
       rate: readings.of(stage).rate(),
       first_day: if has_logged { today + 1 } else { today },
+      in_hand: in_hand_by_episode(journal, stage, today),
     }
   })
 

@@ -58,6 +58,12 @@ fn less_returns(morning: [Panels], noted: [Entry], stage: Stage) -> List<Panels>
   left
 }
 
+// A day's `in_hand`, as a count for each episode that was on the board that morning.
+pub fn in_hand_by_episode(journal: Journal, stage: Stage, day: Int) -> List<Panels> {
+  morning = board.ready_by_episode(journal.board_on(day - 1), stage)
+  less_returns(morning, journal.entries.filter(entry => entry.day == day), stage)
+}
+
 data Tally { finished: Size = 0, lost: Size = 0, is_logged: Bool = false, is_held_up: Bool = false }
 
 spec fn Tally.adds_up(self, noted: [Entry], stage: Stage) -> Bool {

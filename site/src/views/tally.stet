@@ -66,7 +66,8 @@ view TallyForm(stage: Stage, day: Day, episodes: List<Episode>) {
   var picked: Size? = none
   var problem: Text? = none
   live typed_count = words.read_panels(@typed)
-  live choices = board.oldest_first(episodes, stage, board.queue(episodes, stage))
+  live ready = board.ready_by_episode(episodes, stage)
+  live choices = board.oldest_first(@ready, board.queue(episodes, stage))
   live only = @choices.first_where(share => share.index == @picked)?.index
 
   fn submit() {
@@ -118,7 +119,7 @@ view TallyForm(stage: Stage, day: Day, episodes: List<Episode>) {
     } else if @typed_count is some(count)
         and @only is none
         and 0 < count <= board.queue(episodes, stage) {
-      <p class="hint muted">{split_in_words(board.oldest_first(episodes, stage, count))}</p>
+      <p class="hint muted">{split_in_words(board.oldest_first(@ready, count))}</p>
     }
   </form>
 }
