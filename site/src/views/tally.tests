@@ -91,6 +91,21 @@ test "an evening that was missed can be logged later" {
   expect remarks(tab)[0] == "Not logged yet." and figures(tab, :flats)[1] == "40"
 }
 
+test "a missed evening can be logged after the next one has taken its episode's panels" {
+  tab = open_studio(journal: journal_of([
+    (-1, :line_art(0, episode_with(50, flats: 40))),
+    (-1, :line_art(1, episode_with(50))),
+  ]))
+  wait(24h)
+  log_work(tab, :flats, "8")
+  tab.click("Day before")
+  log_work(tab, :flats, "14")
+  expect alerts(tab).is_empty()
+  tab.click("Back to tonight")
+  expect tab.texts(css("article .counts"))
+    == ["Of 50: 50 flats, 0 shading, 0 effects", "Of 50: 12 flats, 0 shading, 0 effects"]
+}
+
 test "the evening lasts until 4 a.m., in the person's own time zone" {
   tab = open_blank_tab()
   tab.set_time_zone("Asia/Seoul")
