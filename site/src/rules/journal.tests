@@ -93,3 +93,41 @@ test "whatever is added or removed, every evening's board is the sum of the log,
     }
   }
 }
+
+// Logs a count a panel at a time, each on the oldest of three episodes that will take it.
+fn add_by_hand(edit journal: Journal, offset: Int, stage: Stage, count: Int) -> Bool {
+  var left = count
+  for index in 0..3 {
+    while left > 0 {
+      journal.add(entry(offset, :finished(index, stage, 1))) catch _ { break }
+      left -= 1
+    }
+  }
+
+  left == 0
+}
+
+test "on any evening, a count is taken if picking its episodes by hand would do, and has the same effect" (
+  counts: List<(Few, Stage, Few)>,
+  returned: (Few, Stage, Few),
+) {
+  var journal = journal_of([
+    (0, :line_art(0, episode_with(6, flats: 4, shading: 2, effects: 1))),
+    (0, :line_art(1, episode_with(6, flats: 4, shading: 2))),
+    (2, :line_art(2, episode_with(20))),
+  ])
+
+  journal.add(entry(returned.0, sent_back(0, returned.2, :flats, returned.1))) catch _ {}
+  for (offset, stage, count) in counts {
+    var by_hand = copy journal
+    if not add_by_hand(edit by_hand, offset, stage, count) {
+      expect journal.add_work(monday + offset, stage, count, none) fails _
+      continue
+    }
+
+    expect journal.add_work(monday + offset, stage, count, none) succeeds
+    for evening in monday..=monday + 4 {
+      expect journal.board_on(evening) == by_hand.board_on(evening)
+    }
+  }
+}
