@@ -28,6 +28,8 @@ A first visit shows an example team to play with. **Start your own log** replace
 - **One colorist to a stage.** Two who share a stage log their sum.
 - **Stages are redone in order.** Panels that go back for flats lose any shading and effects that
   they had, since a later stage can't be ahead of an earlier one.
+- **A count for an earlier evening** changes no later entry. It goes to the oldest panels that those
+  haven't used, and is refused if there are too few.
 - **Waiting.** A colorist is taken to have waited if they cleared all that was ready that morning, or
   ticked "Held up". A logged work day is also a day of waiting if that morning's queue was smaller
   than their pace, however many panels they finished, even 0. So a slow day on a short queue is taken
@@ -67,9 +69,10 @@ These are proved of **changes to the log:**
   only if some entry would then be impossible, or if the entry has changed since it was shown.
 - A saved list of entries is loaded exactly when it's in order and possible.
 - A count is logged whole or not at all. Unless an episode is picked, it goes to the oldest ones that
-  have panels ready. On the log's latest day it's then taken exactly when that many are ready.
+  have panels ready which no later entry has used. On the log's latest day it's then taken exactly
+  when that many are ready. That an earlier day's is taken whenever that many are unused is only tested.
 - Ticking or unticking "Held up" changes no other entry.
-- The two panics for a log that can't be played through are never reached.
+- The three panics for a log that can't be played through are never reached.
 
 These are proved of **the answers that the page is given:**
 

@@ -63,8 +63,8 @@ rules/journal.stet by proof
 + [corrected] + @entries[position..]
 
 rules/journal.stet by proof
-- if count > available { fail
-+ if count > available + 1 { fail
+- if count > unused_count { fail
++ if count > unused_count + 1 { fail
 
 rules/shifts.stet by proof
 - @finished += count

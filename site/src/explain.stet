@@ -22,6 +22,7 @@ pub fn explain(series: Series, refusal: Refusal) -> Text {
     :impossible(obstacle) => explain_obstacle(series, obstacle)
     :beyond_queue(stage, available) =>
       "{only(available)} ready for {stage_name(stage)}. {log_first(stage)}"
+    :used_later(stage, available) => "{only(available)} left for {stage_name(stage)} that day, since later entries use the rest. Change those first, in the logbook."
     :relied_on(entry) => "An entry for {short_date(entry.day)} relies on that: {describe(series, entry.event)}. Change it first, in the logbook."
     :out_of_date => "That entry has just been changed in another tab."
   }

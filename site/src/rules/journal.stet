@@ -12,6 +12,8 @@ pub type Refusal =
   | impossible(obstacle: Obstacle)
   // A day's count is more than all the episodes together have ready.
   | beyond_queue(stage: Stage, available: Int)
+  // An earlier day's count is more than the later entries have left of its queue.
+  | used_later(stage: Stage, available: Int)
   // The change would leave another entry impossible.
   | relied_on(by: Entry)
   // The entry has changed since it was shown, as it may in another tab.
@@ -73,12 +75,41 @@ pub fn Journal.add(edit self, entry: Entry) {
   @adopt(@entries[..position] + [entry] + @entries[position..], new_at: position)
 }
 
+// How many of the panels that each episode had ready on an evening no later entry has used.
+pub fn Journal.unused_on(self, evening: Int, stage: Stage) -> List<Panels> {
+  spec from = through(@entries, evening).size
+  claim result.size == totals.episode_count(@entries[..from])
+  claim every index, count in result {
+    totals.is_least_ready(count, @entries, from, @entries.size, index, stage)
+  }
+
+  claim never panics
+
+  var episodes = @board_on(evening)
+  var unused = board.ready_by_episode(episodes, stage)
+  for position in @count_through(evening)..@entries.size {
+    invariant is_board_of(episodes, @entries[..position])
+    invariant unused.size == totals.episode_count(@entries[..from]) <= episodes.size
+    invariant every index, count in unused {
+      totals.is_least_ready(count, @entries, from, position, index, stage)
+    }
+
+    board.apply(edit episodes, @entries[position].event) catch _ {
+      panic("a journal can be played through")
+    }
+
+    unused = List.filled_by(unused.size, i => min(unused[i], episodes[i].ready_for(stage)))
+  }
+
+  unused
+}
+
 spec fn entries_for(shares: [Share], day: Day, stage: Stage) -> [Entry] {
   shares.map(share => Entry { day, event: :finished(share.index, stage, share.count) })
 }
 
 // Logs a colorist's count on the episode at `only`, or else on the oldest ones that have work
-// ready.
+// ready which no later entry has used.
 pub fn Journal.add_work(edit self, day: Day, stage: Stage, count: Panels, only: Size?) {
   spec earlier = through(old @entries, day)
   spec later = after(old @entries, day)
@@ -88,7 +119,7 @@ pub fn Journal.add_work(edit self, day: Day, stage: Stage, count: Panels, only: 
   } else if only is some(index) {
     [Entry { day, event: :finished(index, stage, count) }]
   } else {
-    entries_for(board.oldest_first(board.ready_by_episode(evening, stage), count), day, stage)
+    entries_for(board.oldest_first((old self).unused_on(day, stage), count), day, stage)
   }
 
   claim if fails { identical(self, old self) } else { @entries == earlier + added + later }
@@ -108,8 +139,12 @@ pub fn Journal.add_work(edit self, day: Day, stage: Stage, count: Panels, only: 
   available = board.queue(episodes, stage)
   if count > available { fail Refusal.beyond_queue(stage, available) }
 
+  unused = @unused_on(day, stage)
+  unused_count = unused.sum(panels => panels)
+  if count > unused_count { fail Refusal.used_later(stage, unused_count) }
+
   var longer = copy self
-  shares = board.oldest_first(board.ready_by_episode(episodes, stage), count)
+  shares = board.oldest_first(unused, count)
   for i, share in shares {
     invariant through(longer.entries, day) == earlier + entries_for(shares[..i], day, stage)
     invariant after(longer.entries, day) == later

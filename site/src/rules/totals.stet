@@ -130,6 +130,22 @@ pub spec fn stopped_at(entries: [Entry], index: Int, step: Int) -> Int {
   total(entries, index, step) - total(entries, index, step + 1)
 }
 
+// Whether `count` is the fewest panels that the episode has ready for the stage, at any point
+// between those two positions in the log.
+pub spec fn is_least_ready(
+  count: Int,
+  entries: [Entry],
+  from: Int,
+  to: Int,
+  index: Int,
+  stage: Stage,
+) -> Bool {
+  require 0 <= from <= to <= entries.size
+
+  (every at in from..=to { count <= stopped_at(entries[..at], index, stage.step - 1) })
+    and any at in from..=to { count == stopped_at(entries[..at], index, stage.step - 1) }
+}
+
 pub spec fn can_follow(entries: [Entry], event: Event) -> Bool {
   match event {
     :line_art(index, _) => index == episode_count(entries)

@@ -3,7 +3,7 @@ import widgets/toasts
 import ../explain { explain }
 import ../rules/board
 import ../rules/days { Day }
-import ../rules/episode { Episode, max_panels }
+import ../rules/episode { max_panels }
 import ../rules/shifts { Shift }
 import ../rules/stage { Stage }
 import ../store
@@ -14,8 +14,7 @@ import ./fortnight { Fortnight }
 pub view TallyCard(stage: Stage, day: Day) {
   live name = store.series.team.colorists.of(stage).name
   live reading = store.readings.of(stage)
-  live episodes = store.journal.board_on(day)
-  live queue = board.queue(@episodes, stage)
+  live queue = board.queue(store.journal.board_on(day), stage)
   live is_held_up = store.journal.is_held_up(day, stage)
 
   <section id="tally-{stage.name}" class="frame tally" data-stage={stage} aria-label={stage.label}>
@@ -31,7 +30,7 @@ pub view TallyCard(stage: Stage, day: Day) {
       <div><dt>"Sent back"</dt><dd>"{@reading.redo_percent}%"</dd></div>
     </dl>
     <Fortnight reading={@reading}/>
-    <TallyForm stage={stage} day={day} episodes={@episodes}/>
+    <TallyForm stage={stage} day={day}/>
     <label>
       <input
         type="checkbox"
@@ -61,13 +60,14 @@ fn remark(stage: Stage, shift: Shift?, queue: Int) -> Text {
   }
 }
 
-view TallyForm(stage: Stage, day: Day, episodes: List<Episode>) {
+view TallyForm(stage: Stage, day: Day) {
   var typed = ""
   var picked: Size? = none
   var problem: Text? = none
   live typed_count = words.read_panels(@typed)
-  live ready = board.ready_by_episode(episodes, stage)
-  live choices = board.oldest_first(@ready, board.queue(episodes, stage))
+  live unused = store.journal.unused_on(day, stage)
+  live unused_count = @unused.sum(panels => panels)
+  live choices = board.oldest_first(@unused, @unused_count)
   live only = @choices.first_where(share => share.index == @picked)?.index
 
   fn submit() {
@@ -90,7 +90,7 @@ view TallyForm(stage: Stage, day: Day, episodes: List<Episode>) {
 
   // A refusal is about one count on one board, so it goes when either of them changes.
   task clear_problem {
-    restart on @typed, @only, day, episodes
+    restart on @typed, @only, day, @unused
 
     @problem = none
   }
@@ -116,10 +116,8 @@ view TallyForm(stage: Stage, day: Day, episodes: List<Episode>) {
     </button>
     if @problem is some(message) {
       <p class="hint danger" role="alert">{message}</p>
-    } else if @typed_count is some(count)
-        and @only is none
-        and 0 < count <= board.queue(episodes, stage) {
-      <p class="hint muted">{split_in_words(board.oldest_first(@ready, count))}</p>
+    } else if @typed_count is some(count) and @only is none and 0 < count <= @unused_count {
+      <p class="hint muted">{split_in_words(board.oldest_first(@unused, count))}</p>
     }
   </form>
 }

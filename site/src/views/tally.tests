@@ -99,7 +99,13 @@ test "a missed evening can be logged after the next one has taken its episode's 
   wait(24h)
   log_work(tab, :flats, "8")
   tab.click("Day before")
-  log_work(tab, :flats, "14")
+  log_work(tab, :flats, "53")
+  expect alerts(tab) == [
+    "Only 52 panels are left for flats that day, since later entries use the rest. Change those first, in the logbook.",
+  ]
+  tab.type("Flats finished", "14")
+  expect tab.is_visible("2 on episode 41, then 12 on episode 42")
+  tab.click("Log flats")
   expect alerts(tab).is_empty()
   tab.click("Back to tonight")
   expect tab.texts(css("article .counts"))
