@@ -115,3 +115,13 @@ test "a break that's enough for good says so" {
   expect tab.texts(css("#latest-break p"))[1]
     == "Notice was due on Feb 19. An emergency break of 1 week from Mar 5 leaves no risk in sight."
 }
+
+test "a release just before a long hiatus is saved by starting that a week early" {
+  var series = slipping_series()
+  series.schedule.add_break(9, 17)
+  tab = open_studio(series: series)
+  expect answers(tab)[1..] == ["Fri, Apr 30", "Week of Apr 30"]
+  expect tab.has_text(css("#latest-break"), "A break of 1 week leaves no risk in sight.")
+  tab.click("Plan this break")
+  expect answers(tab)[1] == "None in sight"
+}
