@@ -5,7 +5,9 @@ import ./episode { Episode }
 import ./forecast { Finish, Forecast, Start, Worker }
 import ./journal { Journal }
 import ./reading { Reading }
-import ./risk { can_resume, first_at_risk, is_missed, is_on_time, max_break_weeks, resume_week }
+import ./risk {
+  can_resume, first_at_risk, is_missed, is_on_time, max_break_weeks, releases_lost, resume_week,
+}
 import ./schedule { Schedule, Week, adds_break, last_week }
 import ./series { Series }
 import ./shifts { in_hand_by_episode }
@@ -196,16 +198,16 @@ spec fn is_first_risk(found: Week?, schedule: Schedule, coming: Forecast, horizo
     and every earlier in 0..(found else horizon) { not is_missed(schedule, coming, earlier) }
 }
 
-// The risk names its week's episode, and has the shortest break that saves it, if eight weeks can.
+// The risk names its week's episode, and has the shortest break that saves it, if eight more weeks
+// off can.
 spec fn is_well_advised(risk: Risk, schedule: Schedule, coming: Forecast, horizon: Week) -> Bool {
-  require risk.week + 8 <= last_week
-
-  too_short = risk.rescue?.resume else risk.week + 8 + 1
+  too_short = risk.rescue?.resume else last_week + 1
   risk.index == schedule.next_index(risk.week)
     and risk.finish == coming.finish_of(risk.index)
     and (risk.rescue is not some(rescue) or helps(rescue, risk.week, schedule, coming, horizon))
     and every sooner in risk.week + 1..too_short {
-      not can_resume(schedule, coming, risk.week, sooner)
+      releases_lost(schedule, risk.week, sooner) > 8
+        or not can_resume(schedule, coming, risk.week, sooner)
     }
 }
 
@@ -217,7 +219,8 @@ spec fn helps(
   coming: Forecast,
   horizon: Week,
 ) -> Bool {
-  from < rescue.resume <= from + 8
+  from < rescue.resume
+    and releases_lost(schedule, from, rescue.resume) <= 8
     and can_resume(schedule, coming, from, rescue.resume)
     and (rescue.next_risk is not some(next) or next > rescue.resume)
     and every paused: Schedule {

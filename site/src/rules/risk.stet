@@ -46,16 +46,24 @@ pub fn can_resume(schedule: Schedule, forecast: Forecast, at_risk: Week, resume:
   not schedule.breaks.has(resume) and finish.is_by(schedule.deadline(resume))
 }
 
+// How many releases a break gives up. A week that's already a break costs nothing more.
+pub spec fn releases_lost(schedule: Schedule, from: Week, resume: Week) -> Int {
+  schedule.next_index(resume) - schedule.next_index(from)
+}
+
 // For the shortest break that starts in the week `at_risk` and saves its episode, returns the week
 // in which that comes out. It's none if the break would be longer than `max_break_weeks`.
 pub fn resume_week(schedule: Schedule, forecast: Forecast, at_risk: Week) -> Week? {
   require at_risk + max_break_weeks <= last_week
   claim if result is some(resume) {
-    at_risk < resume <= at_risk + 8 and can_resume(schedule, forecast, at_risk, resume)
+    at_risk < resume
+      and releases_lost(schedule, at_risk, resume) <= 8
+      and can_resume(schedule, forecast, at_risk, resume)
   }
 
-  claim every sooner in at_risk + 1..(result else at_risk + 8 + 1) {
-    not can_resume(schedule, forecast, at_risk, sooner)
+  claim every sooner in at_risk + 1..(result else last_week + 1) {
+    releases_lost(schedule, at_risk, sooner) > 8
+      or not can_resume(schedule, forecast, at_risk, sooner)
   }
 
   for resume in at_risk + 1..=at_risk + max_break_weeks {
