@@ -51,7 +51,7 @@ A first visit shows an example team to play with. **Start your own log** replace
   release day. One that's unfinished then is shown as missed, until it's done or given a break.
 - **In a break,** nothing comes out and coloring goes on. So the latest week that helps is the week of
   the release at risk, and the date that matters is the last day to give notice, which is shown too.
-  No break of over eight weeks is advised.
+  No advice gives up more than eight releases. Weeks that are already breaks don't count toward that.
 - **A day runs until 4 a.m.,** by the device's clock.
 
 ## The rules, and how they're checked
@@ -80,9 +80,9 @@ These are proved of **the answers that the page is given:**
   is never the one that's named as at risk.
 - The release that's named is missed in the forecast, and no earlier one is. If none is named, none is
   missed in the next 26 weeks.
-- The advised break is eight weeks at most, not counting any that's already planned before it. It
-  saves that episode, and by the same forecast, the next risk is then the one that's promised. No
-  shorter break from that week would do, and no break that starts later saves that release.
+- A break is advised exactly when eight more weeks off, or fewer, would save that episode. It does
+  save it, and by the same forecast, the next risk is then the one that's promised. No shorter break
+  from that week would do, and no break that starts later saves that release.
 - Each week of the chart has the right episode, status and pile, for that log and forecast. The week
   that the desk gives an episode is the one in which the chart has it.
 - The forecast calls an episode complete exactly when the log does, and dates no finish in the past.

@@ -137,8 +137,8 @@ rules/forecast.stet by rules/forecast.tests
 + worker = Worker { ..start.workers.of(stage), first_day: start.workers.effects.first_day }
 
 rules/outlook.stet by rules/outlook.tests
-- schedule.deadline(horizon + max_break_weeks)
-+ schedule.deadline(horizon)
+- schedule.week_of(schedule.next_index(horizon) + max_break_weeks)
++ horizon + max_break_weeks
 
 rules/outlook.stet by rules/outlook.tests
 - entry.day <= today and entry.event is

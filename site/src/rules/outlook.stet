@@ -81,7 +81,10 @@ pub fn outlook(
   upcoming = schedule.upcoming_week(today)
   horizon = upcoming + weeks_ahead
   start = starting_point(series, journal, readings, today)
-  coming = forecast.project(series, start, schedule.deadline(horizon + max_break_weeks))
+
+  // The forecast has to reach the end of the longest break that could be advised.
+  last_resume = min(schedule.week_of(schedule.next_index(horizon) + max_break_weeks), last_week)
+  coming = forecast.project(series, start, schedule.deadline(last_resume))
 
   var weeks = List<WeekOutlook>()
   for week in max(upcoming - weeks_behind, 0)..horizon {
@@ -128,7 +131,6 @@ fn starting_point(
 }
 
 fn find_risk(schedule: Schedule, coming: Forecast, horizon: Week) -> Risk? {
-  proved require horizon + max_break_weeks <= last_week
   claim is_first_risk(result?.week, schedule, coming, horizon)
   claim if result is some(risk) { is_well_advised(risk, schedule, coming, horizon) }
 

@@ -137,6 +137,16 @@ test "the forecast runs far enough to find the longest break for its last week" 
   }
 }
 
+test "it runs on through a hiatus that's planned after that week" {
+  var series = slipping_series()
+  series.schedule.add_break(26, 36)
+  series.team.time_off = [TimeOff { stage: :effects, from: monday, through: monday + 43 * 7 }]
+  in_hand = List.filled_by(25, index => (-1, Event.line_art(index, complete(50))))
+  journal =
+    journal_of(in_hand + [(-1, Event.line_art(25, episode_with(50, flats: 50, shading: 50)))])
+  expect outlook_on(0, journal: journal, series: series).risk?.rescue?.resume == 43
+}
+
 type Few = Int where 0 <= it <= 12
 
 test "planning the advised break leaves just the risk that was promised, and a week later is too late" (

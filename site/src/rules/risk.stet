@@ -1,6 +1,8 @@
 // Finds the first release that the forecast misses, and the break that would save it.
 import ./forecast { Forecast }
-import ./schedule { Schedule, Week, adds_break, break_holds_episodes, last_week }
+import ./schedule {
+  Schedule, Week, adds_break, break_holds_episodes, episodes_keep_order, last_week,
+}
 
 pub const max_break_weeks = 8
 
@@ -52,9 +54,8 @@ pub spec fn releases_lost(schedule: Schedule, from: Week, resume: Week) -> Int {
 }
 
 // For the shortest break that starts in the week `at_risk` and saves its episode, returns the week
-// in which that comes out. It's none if the break would be longer than `max_break_weeks`.
+// in which that comes out. It's none if that would give up more than `max_break_weeks` releases.
 pub fn resume_week(schedule: Schedule, forecast: Forecast, at_risk: Week) -> Week? {
-  require at_risk + max_break_weeks <= last_week
   claim if result is some(resume) {
     at_risk < resume
       and releases_lost(schedule, at_risk, resume) <= 8
@@ -66,7 +67,18 @@ pub fn resume_week(schedule: Schedule, forecast: Forecast, at_risk: Week) -> Wee
       or not can_resume(schedule, forecast, at_risk, sooner)
   }
 
-  for resume in at_risk + 1..=at_risk + max_break_weeks {
+  for resume in at_risk + 1..=last_week {
+    if schedule.next_index(resume) - schedule.next_index(at_risk) > max_break_weeks {
+      // A longer break gives up at least as many.
+      prove every later in resume..=last_week {
+        schedule.next_index(later) >= schedule.next_index(resume)
+      } by {
+        episodes_keep_order(schedule, resume, later)
+      }
+
+      return none
+    }
+
     if can_resume(schedule, forecast, at_risk, resume) { return resume }
   }
 

@@ -84,7 +84,7 @@ view LatestBreak() {
       } else {
         <p class="answer">"No break will do"</p>
         <p>
-          "Even {max_break_weeks} weeks off wouldn’t be enough. Check that the log is up to date."
+          "Even {max_break_weeks} more weeks off wouldn’t be enough. Check that the log is up to date."
         </p>
       }
     } else {
@@ -98,7 +98,8 @@ view Advice(risk: Risk, rescue: Rescue) {
   live schedule = store.series.schedule
   live start = @schedule.release_day(risk.week)
   live announce_by = @schedule.announce_by(risk.week)
-  live length = words.weeks(rescue.resume - risk.week)
+  live weeks_added = @schedule.next_index(rescue.resume) - risk.index
+  live length = words.weeks(@weeks_added)
   live effect = match rescue.next_risk {
     some(week) => "moves the first risk to {short_date(@schedule.release_day(week))}"
     none => "leaves no risk in sight"
