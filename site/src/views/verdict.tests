@@ -125,3 +125,14 @@ test "a release just before a long hiatus is saved by starting that a week early
   tab.click("Plan this break")
   expect answers(tab)[1] == "None in sight"
 }
+
+test "advice that joins a planned break says how long readers will wait in all" {
+  // At 1 a day, 70 panels are complete on Jun 8, which is in time for Jun 11.
+  var series = slipping_series()
+  series.team.colorists.shading.guess = 1
+  (from, resume, added) = each((0, 8, "6 weeks"), (2, 12, "4 weeks"))
+  series.schedule.add_break(from, resume)
+  tab = open_studio(series: series, journal: journal_of([(-1, :line_art(0, episode_with(70)))]))
+  expect tab.has_text(css("#latest-break"), "break of {added}")
+  expect tab.is_visible("With the weeks already off, that makes 14 weeks without a release.")
+}
