@@ -51,7 +51,8 @@ A first visit shows an example team to play with. **Start your own log** replace
   release day. One that's unfinished then is shown as missed, until it's done or given a break.
 - **In a break,** nothing comes out and coloring goes on. So the latest week that helps is the week of
   the release at risk, and the date that matters is the last day to give notice, which is shown too.
-  No advice gives up more than eight releases. Weeks that are already breaks don't count toward that.
+  No advice gives up more than eight releases. Weeks that are already breaks don't count toward that,
+  and if the advice joins them, the page says how long the whole gap is.
 - **A day runs until 4 a.m.,** by the device's clock.
 
 ## The rules, and how they're checked

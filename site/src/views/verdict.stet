@@ -100,6 +100,8 @@ view Advice(risk: Risk, rescue: Rescue) {
   live announce_by = @schedule.announce_by(risk.week)
   live weeks_added = @schedule.next_index(rescue.resume) - risk.index
   live length = words.weeks(@weeks_added)
+  live first_week_off = if risk.index == 0 { 0 } else { @schedule.week_of(risk.index - 1) + 1 }
+  live weeks_off = rescue.resume - @first_week_off
   live effect = match rescue.next_risk {
     some(week) => "moves the first risk to {short_date(@schedule.release_day(week))}"
     none => "leaves no risk in sight"
@@ -123,5 +125,8 @@ view Advice(risk: Risk, rescue: Rescue) {
       "An emergency break of {@length} from {short_date(@start)} {@effect}."
     </p>
     <button class="small" on.click={take_break(event.click_count)}>"Take the break anyway"</button>
+  }
+  if @weeks_off > @weeks_added {
+    <p>"With the weeks already off, that makes {words.weeks(@weeks_off)} without a release."</p>
   }
 }

@@ -136,3 +136,14 @@ test "advice that joins a planned break says how long readers will wait in all" 
   expect tab.has_text(css("#latest-break"), "break of {added}")
   expect tab.is_visible("With the weeks already off, that makes 14 weeks without a release.")
 }
+
+test "a break with a release between it and the advice isn't counted in the gap" {
+  // Episode 42 comes out on Apr 16, and at 1 a day, 43 is complete on May 10.
+  var series = slipping_series()
+  series.team.colorists.shading.guess = 1
+  series.schedule.add_break(1, 6)
+  series.schedule.add_break(7, 8)
+  tab = open_studio(series: series)
+  expect tab.has_text(css("#latest-break"), "A break of 2 weeks")
+  expect tab.is_visible("With the weeks already off, that makes 3 weeks without a release.")
+}
