@@ -103,6 +103,7 @@ test "a team that needs no notice still can't plan a break on the release day" {
   series.schedule.notice_weeks = 0
   tab = open_studio(series: series, journal: journal_of([(-1, :line_art(0, episode_with(50)))]))
   expect answers(tab)[2] == "Week of Mar 2"
+  expect tab.texts(css("#latest-break b")) == ["Mon, Mar 1"]
   wait(24h)
   expect answers(tab)[2] == "Too late to plan"
 }
