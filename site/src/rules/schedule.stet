@@ -22,7 +22,16 @@ pub fn Schedule.release_day(self, week: Week) -> Int { @first_release + 7 * week
 
 pub fn Schedule.deadline(self, week: Week) -> Int { @release_day(week) - @lead_days }
 
-pub fn Schedule.announce_by(self, week: Week) -> Int { @release_day(week) - 7 * @notice_weeks }
+// Whether a break that's announced on this day has its notice, and is for a release still to come.
+spec fn Schedule.is_in_time(self, week: Week, day: Int) -> Bool {
+  day + 7 * @notice_weeks <= @release_day(week) and day < @release_day(week)
+}
+
+pub fn Schedule.announce_by(self, week: Week) -> Int {
+  claim every day: Int { (day <= result) == @is_in_time(week, day) }
+
+  @release_day(week) - 7 * @notice_weeks
+}
 
 // The first week whose release day is still to come. On the day itself, an episode counts as out.
 pub fn Schedule.upcoming_week(self, today: Day) -> Week {
