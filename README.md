@@ -84,13 +84,15 @@ These are proved of **the answers that the page is given:**
 - A break is advised exactly when eight more weeks off, or fewer, would save that episode. It does
   save it, and by the same forecast, the next risk is then the one that's promised. No shorter break
   from that week would do, and no break that starts later saves that release.
+- The last day for notice is the latest that gives all the weeks in the settings, and is before the
+  release day.
 - Each week of the chart has the right episode, status and pile, for that log and forecast. The week
   that the desk gives an episode is the one in which the chart has it.
 - The forecast calls an episode complete exactly when the log does, and dates no finish in the past.
 
 **The proofs stop at the forecast's dates.** Those are only tested, against dates that were worked
 out by hand and a model that follows each panel. So are the rates and days that the forecast starts
-from, the bottleneck, the last day for notice, the settings, saving, Undo, the wording of a refusal,
+from, the bottleneck, the settings, saving, Undo, the wording of a refusal,
 and everything that the page draws. Page tests read back the figures and drawings, and try wrong
 input, two tabs, full storage and a phone.
 

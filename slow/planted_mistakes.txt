@@ -241,8 +241,8 @@ views/verdict.stet by views/verdict.tests
 + number_of(risk.week)
 
 views/verdict.stet by views/verdict.tests
-- calendar.today <= @announce_by and calendar.today < @start
-+ calendar.today <= @announce_by
+- calendar.today <= @announce_by
++ calendar.today <= @start
 
 views/verdict.stet by views/verdict.tests
 - none => "leaves no risk in sight"

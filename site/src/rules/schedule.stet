@@ -30,7 +30,7 @@ spec fn Schedule.is_in_time(self, week: Week, day: Int) -> Bool {
 pub fn Schedule.announce_by(self, week: Week) -> Int {
   claim every day: Int { (day <= result) == @is_in_time(week, day) }
 
-  @release_day(week) - 7 * @notice_weeks
+  @release_day(week) - max(7 * @notice_weeks, 1)
 }
 
 // The first week whose release day is still to come. On the day itself, an episode counts as out.

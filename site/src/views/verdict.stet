@@ -114,7 +114,7 @@ view Advice(risk: Risk, rescue: Rescue) {
     store.add_break(risk.week, rescue.resume)
   }
 
-  if calendar.today <= @announce_by and calendar.today < @start {
+  if calendar.today <= @announce_by {
     <p class="answer">"Week of {short_date(@start)}"</p>
     <p>"A break of {@length} {@effect}. Announce it by " <b>{long_date(@announce_by)}</b> "."</p>
     <button class="small" on.click={take_break(event.click_count)}>"Plan this break"</button>
