@@ -122,6 +122,22 @@ test "the evening lasts until 4 a.m., in the person's own time zone" {
   expect tab.is_visible("Evening of Tue, Mar 2")
 }
 
+test "it lasts until 4 a.m. on the nights that the clocks change too" {
+  // The test starts at 09:00 UTC on March 1, and it's 4 a.m. in that zone after so many hours.
+  (zone, hours, evening, next_evening) = each(
+    ("America/New_York", 13 * 24 - 1, "Sat, Mar 13", "Sun, Mar 14"),
+    ("Australia/Sydney", 33 * 24 + 9, "Sat, Apr 3", "Sun, Apr 4"),
+  )
+
+  tab = open_blank_tab()
+  tab.set_time_zone(zone)
+  tab.visit("/")
+  wait(1h * hours - 2m)
+  expect tab.texts(css("#tally-day")) == ["Evening of {evening}"]
+  wait(4m)
+  expect tab.texts(css("#tally-day")) == ["Evening of {next_evening}"]
+}
+
 test "two tabs share the log, and can't both finish the same panels" {
   (first, second) = (open_studio(), open_tab("/"))
   first.type("Shading finished", "30")
