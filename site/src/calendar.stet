@@ -1,5 +1,6 @@
 // The person's own date, which moves on if the page is left open overnight.
 import locale
+import time
 import ./rules/days { Day, day_of }
 
 // Colorists work late, so a count that's logged after midnight still belongs to the evening before.
@@ -8,7 +9,10 @@ pub const day_ends_at = 4
 pub var today = read_today()
 
 fn read_today() -> Day {
-  date = locale.local_date(Clock.now() - 1h * day_ends_at) else panic("the device has no time zone")
+  // The hours come off the time on the wall, since the clocks may have changed within them.
+  now = Clock.now()
+  offset = locale.utc_offset(now) else panic("the device has no time zone")
+  date = time.date(now + offset - 1h * day_ends_at)
   day_of(date) else panic("the device's date isn't in this century")
 }
 
