@@ -45,6 +45,17 @@ test "the deadline, the notice and the line art can be changed" {
   expect tab.is_visible("Line art is the bottleneck, at 25 of the 50 panels that a week needs.")
 }
 
+test "a form that was left open doesn't put back the settings that another tab has changed" {
+  (first, second) = (open_studio(), open_tab("/"))
+  first.click("Settings")
+  second.click("Settings")
+  second.click("Shading on Saturday")
+  second.click("Save")
+  first.type("Flats colorist", "Ara")
+  first.click("Save")
+  expect answers(second)[1] == "None in sight"
+}
+
 test "settings that are wrong or left half filled change nothing" {
   tab = open_studio()
   tab.click("Settings")
