@@ -1,0 +1,81 @@
+// Whatever one tab does, it mustn't lose what another has saved.
+import json
+import test_tabs { BrowserTab, open_tab }
+import ./pages { log_work, open_studio }
+import ./rules/helpers { complete, episode_with, journal_of }
+import ./rules/studio { Studio }
+
+with test_tabs
+
+// Every form that stays open while it's filled in, apart from those that replace the whole log.
+type Form = settings | add_episode | edit_episode | send_back | recount | count | time_off
+
+// Returns the button that saves it.
+fn fill_in(tab: BrowserTab, form: Form, number: Int) -> Text {
+  match form {
+    :settings => {
+      tab.click("Settings")
+      tab.type("Weeks of notice for a break", "{number}")
+    }
+    :add_episode => {
+      tab.click("Add line art")
+      tab.type("Panels", "{number}")
+    }
+    :edit_episode => {
+      tab.click("Edit episode 42")
+      tab.type("With flats", "{number}")
+    }
+    :send_back => {
+      tab.click("Send back panels of episode 41")
+      tab.type("How many?", "{number}")
+      return "Send back"
+    }
+    :recount => {
+      tab.click("Logbook")
+      tab.click("Correct flats on 1 panel of episode 42, Mar 1")
+      tab.type("The right count", "{number}")
+    }
+    :count => {
+      tab.type("Flats finished", "{number}")
+      return "Log flats"
+    }
+    :time_off => {
+      tab.click("Plan ahead")
+      tab.type("First day", "2027-04-0{number}")
+      return "Add time off"
+    }
+  }
+
+  "Save"
+}
+
+fn saved(tab: BrowserTab) -> Studio {
+  json.try_decode<Studio>(tab.stored(:local, "buffer-log") else "") else panic("a log is saved")
+}
+
+test "a form that was opened before another tab saved keeps all that it saved" {
+  set_time_limit(120s)
+  (left_open, other) = (each(Form.all), each(Form.all))
+  first = open_studio(journal: journal_of([
+    (-1, :line_art(0, complete(50))),
+    (-1, :line_art(1, episode_with(50))),
+    (0, :finished(1, :flats, 1)),
+  ]))
+
+  (second, before) = (open_tab("/"), saved(first))
+  button = fill_in(first, left_open, 3)
+  second.click(fill_in(second, other, 4))
+  theirs = saved(second)
+  expect theirs != before
+
+  first.click(button)
+  both = saved(second)
+  expect both != theirs or left_open == other
+  for entry in theirs.journal.entries {
+    expect before.journal.entries.has(entry) or both.journal.entries.has(entry)
+  }
+
+  expect theirs.series.team.time_off.all(off => both.series.team.time_off.has(off))
+  expect theirs.series.schedule == before.series.schedule
+    or both.series.schedule == theirs.series.schedule
+}
