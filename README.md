@@ -53,6 +53,8 @@ A first visit shows an example team to play with. **Start your own log** replace
   the release at risk, and the date that matters is the last day to give notice, which is shown too.
   No advice gives up more than eight releases. Weeks that are already breaks don't count toward that,
   and if the advice joins them, the page says how long the whole gap is.
+- **Two tabs** share the log. A correction, or the settings form, is refused if another tab has
+  changed the same entry or any setting since it was opened.
 - **A day runs until 4 a.m.,** by the device's clock.
 
 ## The rules, and how they're checked

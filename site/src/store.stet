@@ -80,9 +80,9 @@ pub fn redo() {
 
 pub fn replace(other: Studio) { change(it => it = copy other) }
 
-pub fn apply_setup(setup: Setup) {
+pub fn apply_setup(setup: Setup, seen: Setup) {
   today = calendar.today
-  change(it => setup.apply(edit it, today))
+  change(it => setup.apply(edit it, seen, today))
 }
 
 pub fn add_entry(entry: Entry) { change(it => it.journal.add(entry)) }

@@ -27,7 +27,12 @@ pub data Setup {
   colorists: ByStage<ColoristSetup> = by_stage(_ => ColoristSetup {}),
 }
 
-pub type Mistake = no_title | no_work_days(stage: Stage) | release_too_far | release_has_passed
+pub type Mistake =
+  | no_title
+  | no_work_days(stage: Stage)
+  | release_too_far
+  | release_has_passed
+  | out_of_date
 
 pub fn Setup.of(series: Series) -> Setup {
   Setup {
@@ -72,8 +77,10 @@ fn Setup.to_series(self, today: Day) -> Series {
   }
 }
 
-// Changes the settings, and keeps the log, the breaks and the time off.
-pub fn Setup.apply(self, edit studio: Studio, today: Day) {
+// Changes the settings, and keeps the log, the breaks and the time off. It's refused if they're no
+// longer those that were `seen` when the form opened, as when another tab has changed them.
+pub fn Setup.apply(self, edit studio: Studio, seen: Setup, today: Day) {
+  if Setup.of(studio.series) != seen { fail Mistake.out_of_date }
   var series = @to_series(today)
   series.schedule.breaks = copy studio.series.schedule.breaks
   series.team.time_off = copy studio.series.team.time_off

@@ -7,7 +7,8 @@ test "saving the settings as they are changes nothing" {
   studio.series.schedule.add_break(9, 10)
   studio.series.team.time_off.push(TimeOff { stage: none, from: monday, through: monday })
   before = copy studio
-  Setup.of(before.series).apply(edit studio, monday)
+  seen = Setup.of(before.series)
+  seen.apply(edit studio, seen, monday)
   expect studio == before
 }
 
@@ -28,7 +29,8 @@ test "every setting is saved, and comes back to the form as it was typed" {
   }
 
   var studio = example_studio(monday)
-  setup.apply(edit studio, monday)
+  seen = Setup.of(studio.series)
+  setup.apply(edit studio, seen, monday)
   expect Setup.of(studio.series) == setup
   expect setup.start(0, monday).series == studio.series
 }
@@ -54,6 +56,7 @@ test "a new log needs a title, work days, and a release in the next two years" {
 
 test "the example is a team's own once they rename it" {
   var studio = example_studio(monday)
-  Setup { ..Setup.of(studio.series), title: "Tide" }.apply(edit studio, monday)
+  seen = Setup.of(studio.series)
+  Setup { ..seen, title: "Tide" }.apply(edit studio, seen, monday)
   expect not studio.is_example
 }

@@ -48,11 +48,12 @@ pub view NewLog(on.close) {
 }
 
 pub view Settings(on.close) {
+  var seen = Setup.of(store.series)
   var setup = Setup.of(store.series)
   var problem: Text? = none
 
   fn submit() {
-    store.apply_setup(@setup) catch mistake {
+    store.apply_setup(@setup, @seen) catch mistake {
       @problem = explain(mistake)
       return
     }
@@ -160,5 +161,7 @@ fn explain(mistake: Mistake) -> Text {
     :no_work_days(stage) => "Pick at least one work day for {stage_name(stage)}."
     :release_too_far => "Check the year of the release day."
     :release_has_passed => "The next episode has to come out after today."
+    :out_of_date =>
+      "The settings have just been changed in another tab. Cancel, and open them again."
   }
 }

@@ -54,6 +54,13 @@ test "a form that was left open doesn't put back the settings that another tab h
   first.type("Flats colorist", "Ara")
   first.click("Save")
   expect answers(second)[1] == "None in sight"
+  expect alerts(first)
+    == ["The settings have just been changed in another tab. Cancel, and open them again."]
+  first.click("Cancel")
+  first.click("Settings")
+  first.type("Flats colorist", "Ara")
+  first.click("Save")
+  expect second.is_visible("Flats · Ara") and answers(second)[1] == "None in sight"
 }
 
 test "settings that are wrong or left half filled change nothing" {
