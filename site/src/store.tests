@@ -35,6 +35,17 @@ test "Undo can't erase what another tab has logged" {
   expect first.is_disabled("Undo") and second.is_enabled("Undo")
 }
 
+test "nor can it after this tab has failed to save" {
+  (first, second) = (open_studio(), open_tab("/"))
+  first.set_storage_full(true)
+  log_work(first, :shading, "13")
+  first.set_storage_full(false)
+  log_work(second, :flats, "7")
+  if first.is_enabled("Undo") { first.click("Undo") }
+  second.reload()
+  expect figures(second, :flats)[1] == "43"
+}
+
 test "a change that changes nothing leaves nothing to undo" {
   tab = open_studio()
   tab.click("Settings")
