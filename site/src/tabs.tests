@@ -2,7 +2,8 @@
 import json
 import test_tabs { BrowserTab, open_tab }
 import ./pages { log_work, open_studio }
-import ./rules/helpers { complete, episode_with, journal_of }
+import ./rules/helpers { complete, episode_with, journal_of, monday }
+import ./rules/stage { Stage }
 import ./rules/studio { Studio }
 
 with test_tabs
@@ -78,4 +79,34 @@ test "a form that was opened before another tab saved keeps all that it saved" {
   expect theirs.series.team.time_off.all(off => both.series.team.time_off.has(off))
   expect theirs.series.schedule == before.series.schedule
     or both.series.schedule == theirs.series.schedule
+}
+
+type Step = log | undo | redo | log_unsaved
+
+// The first tab only logs flats and the second only shading, so neither may change the other's.
+fn take_step(tab: BrowserTab, is_first: Bool, step: Step) {
+  (own, others) = if is_first { (Stage.flats, Stage.shading) } else { (Stage.shading, Stage.flats) }
+  before = saved(tab).journal.board_on(monday).sum(episode => episode.finished(others))
+  match step {
+    :log => log_work(tab, own, "1")
+    :undo => if tab.is_enabled("Undo") { tab.click("Undo") }
+    :redo => if tab.is_enabled("Redo") { tab.click("Redo") }
+    :log_unsaved => {
+      tab.set_storage_full(true)
+      log_work(tab, own, "1")
+      tab.set_storage_full(false)
+    }
+  }
+
+  expect saved(tab).journal.board_on(monday).sum(episode => episode.finished(others)) == before
+}
+
+test "no run of counts, Undo, Redo and failed saves changes what the other tab has saved" (
+  steps: [(Bool, Step); 12],
+) {
+  set_time_limit(120s)
+  (first, second) = (open_studio(), open_tab("/"))
+  for (is_first, step) in steps {
+    take_step(if is_first { first } else { second }, is_first, step)
+  }
 }
