@@ -66,16 +66,20 @@ fn change<E>(make_change: pure fn(edit Studio) fails E) fails E {
   if before != @slot.value { @history.record(before) }
 }
 
+// After a failed save, the slot hears nothing from other tabs. `set` would then write over their
+// work, and `change` doesn't.
+fn put_back(restored: Studio) { @slot.change(it => it = copy restored) }
+
 pub fn undo() {
   @slot.read_again()
   var restored = copy @slot.value
-  if @history.undo(edit restored) { @slot.set(restored) }
+  if @history.undo(edit restored) { put_back(restored) }
 }
 
 pub fn redo() {
   @slot.read_again()
   var restored = copy @slot.value
-  if @history.redo(edit restored) { @slot.set(restored) }
+  if @history.redo(edit restored) { put_back(restored) }
 }
 
 pub fn replace(other: Studio) { change(it => it = copy other) }

@@ -33,3 +33,15 @@ test "a change that can't be saved is kept on the page, and can be downloaded" {
   tab.click("Download the log")
   expect tab.downloads()[0].text().contains(`"shading",13`)
 }
+
+test "Undo works on changes that couldn't be saved, and saves the rest once there's room" {
+  tab = open_studio()
+  tab.set_storage_full(true)
+  for count in ["13", "2", "1"] { log_work(tab, :shading, count) }
+  tab.click("Undo")
+  expect figures(tab, :shading)[1] == "35" and tab.is_visible("Download the log")
+  tab.set_storage_full(false)
+  tab.click("Undo")
+  tab.reload()
+  expect figures(tab, :shading)[1] == "37"
+}
