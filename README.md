@@ -103,6 +103,7 @@ run time, and stops the change or the view that it's in.
 
 `slow/planted_mistakes.py` plants 66 mistakes, one at a time, and sees that a claim or a test catches
 each. It takes some minutes, so run it by hand after changing those checks.
+`slow/killed_browser.py` kills Chromium just after a count is logged, and sees that it's still there.
 
 ## The code
 

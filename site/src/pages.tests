@@ -12,7 +12,7 @@ pub fn open_studio(
   journal: Journal = slipping_journal(),
 ) -> BrowserTab {
   tab = open_tab("/")
-  tab.store(:local, "buffer-log", json.encode(Studio { series, journal }))
+  tab.store(:unsent, "buffer-log", json.encode(Studio { series, journal }))
   tab.reload()
   tab
 }

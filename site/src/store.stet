@@ -19,18 +19,25 @@ const storage_key = "buffer-log"
 
 var history = History<Studio>.new(max_steps: 50)
 
-// Undo puts back a whole studio, so it would erase whatever another tab had logged since.
+// Earlier versions saved in `:local`. A log that's there is shown until its first change.
+live earlier = storage.slot(storage_key, example_studio(calendar.today), shows_notice: false)
+
+// Only `:unsent` keeps the latest saves if the browser is killed. Undo puts back a whole studio, so
+// it would erase whatever another tab had logged since.
 live slot = storage.slot(
   storage_key,
-  example_studio(calendar.today),
+  @earlier.value,
+  area: :unsent,
   shows_notice: false,
   on.outside_change: @history.clear(),
 )
 
-pub live is_unreadable = @slot.is_unreadable
+pub live is_unreadable = @slot.is_unreadable or (@slot.found is none and @earlier.is_unreadable)
 pub live has_save_failed = @slot.has_failed
 
-pub fn saved_text() -> Text { Storage.get(:local, storage_key) else "" }
+pub fn saved_text() -> Text {
+  Storage.get(:unsent, storage_key) else Storage.get(:local, storage_key) else ""
+}
 
 pub live studio = @slot.value
 pub live series = @studio.series

@@ -1,5 +1,7 @@
+import json
 import test_tabs { open_tab }
 import ./pages { answers, figures, log_work, open_studio }
+import ./rules/helpers { slipping_journal, slipping_series }
 
 with test_tabs
 
@@ -59,4 +61,15 @@ test "Undo takes back the last 50 changes, and no more" {
   for _ in 0..51 { tab.click("Flats held up, waiting for something else") }
   for _ in 0..50 { tab.click("Undo") }
   expect tab.is_disabled("Undo") and tab.is_checked("Flats held up, waiting for something else")
+}
+
+test "a log that an earlier version saved goes on, and is then kept where a crash can't lose it" {
+  tab = open_tab("/")
+  saved = Studio { series: slipping_series(), journal: slipping_journal() }
+  tab.store(:local, "buffer-log", json.encode(saved))
+  tab.reload()
+  log_work(tab, :shading, "13")
+  tab.reload()
+  expect figures(tab, :shading) == ["9.0", "37", "0%"]
+  expect (tab.stored(:unsent, "buffer-log") else "").contains(`"shading",13`)
 }

@@ -51,7 +51,7 @@ fn fill_in(tab: BrowserTab, form: Form, number: Int) -> Text {
 }
 
 fn saved(tab: BrowserTab) -> Studio {
-  json.try_decode<Studio>(tab.stored(:local, "buffer-log") else "") else panic("a log is saved")
+  json.try_decode<Studio>(tab.stored(:unsent, "buffer-log") else "") else panic("a log is saved")
 }
 
 test "a form that was opened before another tab saved keeps all that it saved" {

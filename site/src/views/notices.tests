@@ -16,12 +16,22 @@ test "a missed evening is pointed out, but not for someone who had nothing to do
 
 test "a log that can't be read is offered for download, and isn't erased" {
   tab = open_tab("/")
+  tab.store(:unsent, "buffer-log", "\{broken")
+  tab.reload()
+  tab.click("Download it")
+  expect tab.downloads()[0].text() == "\{broken"
+  tab.click("Plan this break")
+  expect tab.stored(:unsent, "buffer-log.unread") == "\{broken"
+}
+
+test "so is one that an earlier version saved" {
+  tab = open_tab("/")
   tab.store(:local, "buffer-log", "\{broken")
   tab.reload()
   tab.click("Download it")
   expect tab.downloads()[0].text() == "\{broken"
   tab.click("Plan this break")
-  expect tab.stored(:local, "buffer-log.unread") == "\{broken"
+  expect tab.stored(:local, "buffer-log") == "\{broken" and not tab.is_visible("Download it")
 }
 
 test "a change that can't be saved is kept on the page, and can be downloaded" {
