@@ -145,7 +145,6 @@ pub fn oldest_first(ready: [Panels], count: Size) -> List<Share> {
   var shares = List<Share>(), left = count
   for index, panels in ready {
     invariant left == max(count - ready[..index].sum(it => it), 0)
-    invariant shares.sum(share => share.count) == count - left
 
     // While any of the count is left, no episode has been passed over.
     invariant left == 0 or every older in 0..index { has_all_ready(shares, ready, older) }

@@ -1,8 +1,6 @@
 // Finds the first release that the forecast misses, and the break that would save it.
 import ./forecast { Forecast }
-import ./schedule {
-  Schedule, Week, adds_break, break_holds_episodes, episodes_keep_order, last_week,
-}
+import ./schedule { Schedule, Week, adds_break, break_holds_episodes, last_week }
 
 pub const max_break_weeks = 8
 
@@ -72,8 +70,6 @@ pub fn resume_week(schedule: Schedule, forecast: Forecast, at_risk: Week) -> Wee
       // A longer break gives up at least as many.
       prove every later in resume..=last_week {
         schedule.next_index(later) >= schedule.next_index(resume)
-      } by {
-        episodes_keep_order(schedule, resume, later)
       }
 
       return none

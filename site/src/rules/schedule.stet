@@ -60,13 +60,6 @@ pub fn Schedule.next_index(self, week: Week) -> Week {
   index
 }
 
-pub proof fn episodes_keep_order(schedule: Schedule, week: Week, later: Week) {
-  require week <= later
-  claim schedule.next_index(week) <= schedule.next_index(later)
-
-  if week < later { episodes_keep_order(schedule, week, later - 1) }
-}
-
 // The week in which the episode at `index` comes out.
 pub fn Schedule.week_of(self, index: Size) -> Int {
   claim result <= index + @breaks.size

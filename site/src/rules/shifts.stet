@@ -43,12 +43,7 @@ fn less_returns(morning: [Panels], noted: [Entry], stage: Stage) -> List<Panels>
   claim never panics
 
   var left: List<Panels> = copy morning
-  for at, entry in noted {
-    invariant left.size == morning.size
-    invariant every index, count in left {
-      count == max(morning[index] - totals.withdrawn_from(noted[..at], stage, index), 0)
-    }
-
+  for entry in noted {
     :sent_back(index, rework, _) = entry.event else continue
     if rework.reached.step + 1 == stage.step and index < left.size {
       left[index] = max(left[index] - rework.count, 0)

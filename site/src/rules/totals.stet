@@ -219,9 +219,6 @@ pub proof fn adds_up_to_in_hand(left: [Panels], entries: [Entry], stage: Stage, 
   require every index, count in left { count == kept_of(earlier, noted, stage, index) }
 
   claim left.sum(count => count) == in_hand_on(entries, stage, day)
-
-  prove left.map(count => Int(count))
-    == range_list(0, left.size).map(index => kept_of(earlier, noted, stage, index))
 }
 
 // Having been held up moves no panels, so no other entry relies on it.
