@@ -98,6 +98,7 @@ view Advice(risk: Risk, rescue: Rescue) {
   live schedule = store.series.schedule
   live start = @schedule.release_day(risk.week)
   live announce_by = @schedule.announce_by(risk.week)
+  live is_in_time = calendar.today <= @announce_by
   live weeks_added = @schedule.next_index(rescue.resume) - risk.index
   live length = words.weeks(@weeks_added)
   live first_week_off = if risk.index == 0 { 0 } else { @schedule.week_of(risk.index - 1) + 1 }
@@ -114,19 +115,20 @@ view Advice(risk: Risk, rescue: Rescue) {
     store.add_break(risk.week, rescue.resume)
   }
 
-  if calendar.today <= @announce_by {
+  if @is_in_time {
     <p class="answer">"Week of {short_date(@start)}"</p>
     <p>"A break of {@length} {@effect}. Announce it by " <b>{long_date(@announce_by)}</b> "."</p>
-    <button class="small" on.click={take_break(event.click_count)}>"Plan this break"</button>
   } else {
     <p class="answer">"Too late to plan"</p>
     <p>
       "Notice was due on {short_date(@announce_by)}. "
       "An emergency break of {@length} from {short_date(@start)} {@effect}."
     </p>
-    <button class="small" on.click={take_break(event.click_count)}>"Take the break anyway"</button>
   }
   if @weeks_off > @weeks_added {
     <p>"With the weeks already off, that makes {words.weeks(@weeks_off)} without a release."</p>
   }
+  <button class="small" on.click={take_break(event.click_count)}>
+    if @is_in_time { "Plan this break" } else { "Take the break anyway" }
+  </button>
 }
