@@ -1,6 +1,7 @@
 import test_tabs { BrowserTab, css, wait }
 import ../pages { alerts, answers, figures, log_work, open_studio }
-import ../rules/helpers { complete, episode_with, journal_of }
+import ../rules/board { Event }
+import ../rules/helpers { complete, episode_with, friday_series, journal_of, monday }
 
 with test_tabs
 
@@ -90,6 +91,16 @@ test "a late episode is marked, until a break gives it another week" {
   expect tab.texts(css("#episode-41 :is(small, .progress)"))
     == ["Out Fri, Mar 12", "Expected Mar 11, on the day it’s due"]
   expect tab.count(css("#episode-41 .danger")) == 0
+}
+
+test "an episode that's due in nine months, and is on track, isn't marked as late" {
+  // Each of 40 episodes takes a week, and is complete on the Tuesday of the next.
+  var series = friday_series()
+  series.schedule.first_release = monday + 18
+  backlog = List.filled_by(40, index => (-1, Event.line_art(index, episode_with(50))))
+  tab = open_studio(series: series, journal: journal_of(backlog))
+  expect tab.texts(css("#episode-80 .progress")) == ["Expected Dec 7, 9 days to spare"]
+  expect tab.count(css("article .danger")) == 0
 }
 
 test "an earlier evening has the desk as it was then" {
