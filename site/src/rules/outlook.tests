@@ -197,3 +197,23 @@ test "logging what the forecast expects of today, in any order, moves no date" (
       == expected.finishes
   }
 }
+
+type Backlog = Int where 0 <= it <= 60
+
+test "an episode on the board is called late only if a forecast of five years agrees" (
+  backlog: Backlog,
+  shader_guess: Few,
+  breaks: List<Backlog>,
+) {
+  var series = slipping_series()
+  series.team.colorists.shading.guess = shader_guess + 1
+  for week in breaks { series.schedule.add_break(week, week + 1) }
+  journal = journal_of(List.filled_by(backlog, index => (-1, :line_art(index, episode_with(30)))))
+  start = starting_point(series, journal, read_stages(series, journal, monday), monday)
+  longer = forecast.project(series, start, monday + 5 * 365)
+  shown = outlook_on(0, journal: journal, series: series).forecast
+  for index in 0..backlog {
+    due = series.schedule.deadline(series.schedule.week_of(index))
+    expect shown.finish_of(index).is_by(due) == longer.finish_of(index).is_by(due)
+  }
+}
