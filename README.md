@@ -42,11 +42,12 @@ A first visit shows an example team to play with. **Start your own log** replace
 - **Pace** starts at the team's guess, and each full day moves it a fifth of the way to that day's
   count. A day of waiting, or work on a day off, counts only if it's above the pace. A day with no
   entry is left out, but a logged 0 counts. Past days are judged by the work days in today's settings.
-- **The forecast** looks 26 weeks ahead. It takes off each stage's share of returned panels, which is
-  measured over the whole log, against at least 200 panels, and is at most 90%. Line art is expected
-  as often as the settings say, and tonight if it's overdue. Part of a panel carries over to a
-  colorist's next work day, unless their queue ran out. Each works on the panels that are ready in the
-  morning, so whatever is logged tonight is passed on tomorrow.
+- **The forecast** looks 26 weeks ahead for a release at risk, and as far as it has to for the
+  episodes on the desk. It takes off each stage's share of returned panels, which is measured over
+  the whole log, against at least 200 panels, and is at most 90%. Line art is expected as often as
+  the settings say, and tonight if it's overdue. Part of a panel carries over to a colorist's next
+  work day, unless their queue ran out. Each works on the panels that are ready in the morning, so
+  whatever is logged tonight is passed on tomorrow.
 - **The cushion** stops at the first unfinished episode. A complete episode counts as out from its
   release day. One that's unfinished then is shown as missed, until it's done or given a break.
 - **In a break,** nothing comes out and coloring goes on. So the latest week that helps is the week of

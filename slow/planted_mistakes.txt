@@ -137,8 +137,8 @@ rules/forecast.stet by rules/forecast.tests
 + worker = Worker { ..start.workers.of(stage), first_day: start.workers.effects.first_day }
 
 rules/outlook.stet by rules/outlook.tests
-- schedule.week_of(schedule.next_index(horizon) + max_break_weeks)
-+ horizon + max_break_weeks
+- schedule.next_index(horizon) + max_break_weeks,
++ schedule.next_index(horizon),
 
 rules/outlook.stet by rules/outlook.tests
 - entry.day <= today and entry.event is
@@ -241,8 +241,8 @@ views/verdict.stet by views/verdict.tests
 + number_of(risk.week)
 
 views/verdict.stet by views/verdict.tests
-- calendar.today <= @announce_by
-+ calendar.today <= @start
+- is_in_time = calendar.today <= @announce_by
++ is_in_time = calendar.today <= @start
 
 views/verdict.stet by views/verdict.tests
 - none => "leaves no risk in sight"

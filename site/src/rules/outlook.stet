@@ -82,9 +82,11 @@ pub fn outlook(
   horizon = upcoming + weeks_ahead
   start = starting_point(series, journal, readings, today)
 
-  // The forecast has to reach the end of the longest break that could be advised.
-  last_resume = min(schedule.week_of(schedule.next_index(horizon) + max_break_weeks), last_week)
-  coming = forecast.project(series, start, schedule.deadline(last_resume))
+  // The forecast has to reach the end of the longest break that could be advised, and the deadline
+  // of every episode on the board.
+  last_index = max(schedule.next_index(horizon) + max_break_weeks, start.episodes.size - 1)
+  final_week = min(schedule.week_of(last_index), last_week)
+  coming = forecast.project(series, start, schedule.deadline(final_week))
 
   var weeks = List<WeekOutlook>()
   for week in max(upcoming - weeks_behind, 0)..horizon {
