@@ -101,12 +101,13 @@ fn take_step(tab: BrowserTab, is_first: Bool, step: Step) {
   expect saved(tab).journal.board_on(monday).sum(episode => episode.finished(others)) == before
 }
 
-test "no run of counts, Undo, Redo and failed saves changes what the other tab has saved" (
-  steps: [(Bool, Step); 12],
-) {
+test "no run of counts, Undo, Redo and failed saves changes what the other tab has saved" {
   set_time_limit(120s)
   (first, second) = (open_studio(), open_tab("/"))
-  for (is_first, step) in steps {
-    take_step(if is_first { first } else { second }, is_first, step)
-  }
+
+  // The first tab begins with something to undo, and something to redo.
+  for step in [Step.log, :log, :undo] { take_step(first, true, step) }
+  take_step(first, true, each(Step.all))
+  take_step(second, false, each(Step.all))
+  take_step(first, true, each(Step.all))
 }
