@@ -271,3 +271,41 @@ views/time_off.stet by views/time_off.tests
 words.stet by views/desk.tests
 - :already => "Complete"
 + :already => "Expected"
+
+# The morning's queue, earlier evenings, planned breaks and other tabs.
+
+rules/shifts.stet by proof
+- left[index] = max(left[index] - rework.count, 0)
++ left[0] = max(left[0] - rework.count, 0)
+
+rules/forecast.stet by rules/outlook.tests
+- if day == start.today { ready =
++ if day < start.today { ready =
+
+rules/shifts.stet by rules/outlook.tests
+- journal.entries.filter(entry => entry.day == day)
++ journal.entries.filter(entry => entry.day > day)
+
+rules/journal.stet by proof
+- min(unused[i], episodes[i].ready_for(stage))
++ episodes[i].ready_for(stage)
+
+rules/risk.stet by proof
+- if schedule.next_index(resume) - schedule.next_index(at_risk) > max_break_weeks {
++ if resume - at_risk > max_break_weeks {
+
+rules/outlook.stet by rules/outlook.tests
+- start.episodes.size - 1)
++ 0)
+
+rules/schedule.stet by proof
+- max(7 * @notice_weeks, 1)
++ 7 * @notice_weeks
+
+rules/setup.stet by tabs.tests
+- if Setup.of(studio.series) != seen {
++ if studio.series.title != seen.title {
+
+store.stet by tabs.tests
+- @slot.change(it => it = copy restored)
++ @slot.set(restored)

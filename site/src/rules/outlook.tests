@@ -83,6 +83,16 @@ test "panels that come back today are redone from tomorrow, even with other work
   expect outlook_on(0, journal: journal).forecast.finishes[..2] == [:on(monday + 1), :on(monday)]
 }
 
+test "panels that leave a queue and are back in it by tonight wait until tomorrow too" {
+  journal = journal_of([
+    (-1, :line_art(0, episode_with(5, flats: 5, shading: 5))),
+    (0, sent_back(0, 1, :shading, :shading)),
+    (0, :finished(0, :shading, 1)),
+  ])
+
+  expect outlook_on(0, journal: journal).forecast.finish_of(0) == :on(monday + 1)
+}
+
 test "a 0 or a hold-up that's logged today ends that colorist's day too" {
   var journal = journal_of([(-1, :line_art(0, episode_with(10, flats: 10, shading: 10)))])
   expect outlook_on(0, journal: journal).forecast.finish_of(0) == :on(monday)
