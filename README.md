@@ -11,6 +11,32 @@ It's written in Stet, whose pages are experimental. It has been tried only in Ch
     stet prove          # proves the claims
     stet release        # writes the site to site/dist
 
+## Open questions for the owner
+
+The brief doesn't settle these. The first two can let a real day of waiting lower a pace, since the
+proofs go by the queue in the log, so please answer them before a release.
+
+1. **Should panels that are added to an episode have their own date?** Editing an episode is taken
+   as a correction, so the panels count as having been there all along. If a flatter clears the last 3
+   and the episode later grows by 10, that day turns into a slow one, and 10.0 falls to 8.6. Ticking
+   "Held up" on it puts that right. The alternative is a new kind of entry.
+2. **Should a missed evening go on being pointed out?** The notice ends at the next count, and the
+   panels that were never logged stay in the queue. So someone who forgets Monday's 10, and clears the
+   last 3 on Tuesday, falls from 10.0 to 8.6. The alternative is to ask until each day has a count.
+3. **Should overdue line art be pointed out?** It's expected tonight, however late it is. With none
+   for 30 days, the page can still say that no release is at risk.
+4. **Should a missed release stay missed?** Once its episode is finished, the chart says that it came
+   out that week, and later releases keep their dates unless the week is marked as a break.
+5. **Should new work days apply to the past?** They do, so adding Saturdays makes full days of earlier
+   short Saturdays, and can lower a pace. The alternative is to keep each change with its date.
+6. **Should the limit of eight weeks cover the whole gap?** It's on the weeks that the advice adds, so
+   after eight planned weeks it can advise six more. The alternative is to give no advice then.
+7. **Should an earlier evening's count move later ones to other episodes?** It doesn't, so if those
+   have used all its panels, they have to be deleted and logged again.
+8. **Should the page keep what it replaces?** A log that can't be read is offered for download only
+   until the next change, though it stays in the browser's storage. An example that hasn't been renamed
+   is replaced without asking, whatever was logged in it, and only Undo brings it back.
+
 ## Using it
 
 A first visit shows an example team to play with. **Start your own log** replaces it.
@@ -84,9 +110,9 @@ These are proved of **the answers that the page is given:**
   is never the one that's named as at risk.
 - The release that's named is missed in the forecast, and no earlier one is. If none is named, none is
   missed in the next 26 weeks.
-- A break is advised exactly when eight more weeks off, or fewer, would save that episode. It does
-  save it, and by the same forecast, the next risk is then the one that's promised. No shorter break
-  from that week would do, and no break that starts later saves that release.
+- A break is advised exactly when, by the forecast, eight more weeks off or fewer would save that
+  episode. It does save it, and the next risk is then the one that's promised. No shorter break from
+  that week would do, and no break that starts later saves that release.
 - The last day for notice is the latest that gives all the weeks in the settings, and is before the
   release day.
 - Each week of the chart has the right episode, status and pile, for that log and forecast. The week
@@ -94,15 +120,15 @@ These are proved of **the answers that the page is given:**
 - The forecast calls an episode complete exactly when the log does, and dates no finish in the past.
 
 **The proofs stop at the forecast's dates.** Those are only tested, against dates that were worked
-out by hand and a model that follows each panel. So are the rates and days that the forecast starts
-from, the bottleneck, the settings, saving, Undo, the wording of a refusal,
+out by hand and a model that follows each panel. So are the rates, days and queues that the forecast
+starts from, how far it runs, the bottleneck, the settings, saving, Undo, the wording of a refusal,
 and everything that the page draws. Page tests read back the figures and drawings, and try wrong
 input, two tabs, full storage and a phone.
 
 A proof is about calls that return. Any index or sum that isn't proved to be in range is checked at
 run time, and stops the change or the view that it's in.
 
-`slow/planted_mistakes.py` plants 66 mistakes, one at a time, and sees that a claim or a test catches
+`slow/planted_mistakes.py` plants 75 mistakes, one at a time, and sees that a claim or a test catches
 each. It takes some minutes, so run it by hand after changing those checks.
 `slow/killed_browser.py` kills Chromium just after a count is logged, and sees that it's still there.
 
