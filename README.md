@@ -11,32 +11,6 @@ It's written in Stet, whose pages are experimental. It has been tried only in Ch
     stet prove          # proves the claims
     stet release        # writes the site to site/dist
 
-## Open questions for the owner
-
-The brief doesn't settle these. The first two can let a real day of waiting lower a pace, since the
-proofs go by the queue in the log, so please answer them before a release.
-
-1. **Should panels that are added to an episode have their own date?** Editing an episode is taken
-   as a correction, so the panels count as having been there all along. If a flatter clears the last 3
-   and the episode later grows by 10, that day turns into a slow one, and 10.0 falls to 8.6. Ticking
-   "Held up" on it puts that right. The alternative is a new kind of entry.
-2. **Should a missed evening go on being pointed out?** The notice ends at the next count, and the
-   panels that were never logged stay in the queue. So someone who forgets Monday's 10, and clears the
-   last 3 on Tuesday, falls from 10.0 to 8.6. The alternative is to ask until each day has a count.
-3. **Should overdue line art be pointed out?** It's expected tonight, however late it is. With none
-   for 30 days, the page can still say that no release is at risk.
-4. **Should a missed release stay missed?** Once its episode is finished, the chart says that it came
-   out that week, and later releases keep their dates unless the week is marked as a break.
-5. **Should new work days apply to the past?** They do, so adding Saturdays makes full days of earlier
-   short Saturdays, and can lower a pace. The alternative is to keep each change with its date.
-6. **Should the limit of eight weeks cover the whole gap?** It's on the weeks that the advice adds, so
-   after eight planned weeks it can advise six more. The alternative is to give no advice then.
-7. **Should an earlier evening's count move later ones to other episodes?** It doesn't, so if those
-   have used all its panels, they have to be deleted and logged again.
-8. **Should the page keep what it replaces?** A log that can't be read is offered for download only
-   until the next change, though it stays in the browser's storage. An example that hasn't been renamed
-   is replaced without asking, whatever was logged in it, and only Undo brings it back.
-
 ## Using it
 
 A first visit shows an example team to play with. **Start your own log** replaces it.
@@ -55,7 +29,8 @@ A first visit shows an example team to play with. **Start your own log** replace
 - **Stages are redone in order.** Panels that go back for flats lose any shading and effects that
   they had, since a later stage can't be ahead of an earlier one.
 - **A count for an earlier evening** changes no later entry. It goes to the oldest panels that those
-  haven't used, and is refused if there are too few.
+  haven't used, and is refused if there are too few. It never moves later counts to other episodes, so
+  if those have used all its panels, they have to be deleted and logged again.
 - **Waiting.** A colorist is taken to have waited if they cleared all that was ready that morning, or
   ticked "Held up". A logged work day is also a day of waiting if that morning's queue was smaller
   than their pace, however many panels they finished, even 0. So a slow day on a short queue is taken
@@ -68,6 +43,8 @@ A first visit shows an example team to play with. **Start your own log** replace
 - **Pace** starts at the team's guess, and each full day moves it a fifth of the way to that day's
   count. A day of waiting, or work on a day off, counts only if it's above the pace. A day with no
   entry is left out, but a logged 0 counts. Past days are judged by the work days in today's settings.
+  - A guess that's too high stays for as long as the queue is below it, since those are all days of
+    waiting. Lower it in the settings.
 - **The forecast** looks 26 weeks ahead for a release at risk, and as far as it has to for the
   episodes on the desk. It takes off each stage's share of returned panels, which is measured over
   the whole log, against at least 200 panels, and is at most 90%. Line art is expected as often as
@@ -76,12 +53,18 @@ A first visit shows an example team to play with. **Start your own log** replace
   whatever is logged tonight is passed on tomorrow.
 - **The cushion** stops at the first unfinished episode. A complete episode counts as out from its
   release day. One that's unfinished then is shown as missed, until it's done or given a break.
+  Once it's done, the chart says that it came out that week, and later releases keep their dates unless
+  the week is marked as a break.
 - **In a break,** nothing comes out and coloring goes on. So the latest week that helps is the week of
   the release at risk, and the date that matters is the last day to give notice, which is shown too.
-  No advice gives up more than eight releases. Weeks that are already breaks don't count toward that,
-  and if the advice joins them, the page says how long the whole gap is.
+  No advice gives up more than eight releases. The limit is on those, and not on the whole gap, so
+  after eight planned weeks it can advise six more. If the advice joins weeks that are already breaks,
+  the page says how long the whole gap is.
 - **Two tabs** share the log. A correction, or the settings form, is refused if another tab has
   changed the same entry or any setting since it was opened.
+- **The page keeps no copy of what it replaces.** A log that can't be read is offered for download
+  only until the next change, though it stays in the browser's storage. An example that hasn't been
+  renamed is replaced without asking, whatever was logged in it, and only Undo brings it back.
 - **A day runs until 4 a.m.,** by the device's clock.
 
 ## The rules, and how they're checked
