@@ -25,6 +25,12 @@ pub fn log_work(tab: BrowserTab, stage: Stage, typed: Str) {
   tab.click("Log {stage.name}")
 }
 
+pub fn add_panels(tab: BrowserTab, number: Int, typed: Str) {
+  tab.click("Add panels to episode {number}")
+  tab.type("How many?", typed)
+  tab.click("Add panels")
+}
+
 // A card's pace, its queue and the share that's sent back.
 pub fn figures(tab: BrowserTab, stage: Stage) -> List<Text> {
   tab.texts(css("#tally-{stage.name} dd"))

@@ -77,3 +77,12 @@ pub fn slipping_journal() -> Journal {
     (-1, :line_art(3, episode_with(50))),
   ])
 }
+
+// Episode 1 comes out on the Friday after `monday`.
+pub fn young_series() -> Series { Series { ..friday_series(), first_number: 1, usual_panels: 65 } }
+
+// Episodes 1 to 3 came complete, on the same evening as the line art for episode 4.
+pub fn young_journal(offset: Int, fourth: Episode, later: List<(Int, Event)>) -> Journal {
+  in_hand = List.filled_by(3, index => (offset, Event.line_art(index, complete(65))))
+  journal_of(in_hand + [(offset, Event.line_art(3, fourth))] + later)
+}
