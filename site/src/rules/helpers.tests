@@ -79,7 +79,9 @@ pub fn slipping_journal() -> Journal {
 }
 
 // Episode 1 comes out on the Friday after `monday`.
-pub fn young_series() -> Series { Series { ..friday_series(), first_number: 1, usual_panels: 65 } }
+pub fn young_series() -> Series {
+  Series { ..friday_series(), first_number: 1, usual_panels: 65 }
+}
 
 // Episodes 1 to 3 came complete, on the same evening as the line art for episode 4.
 pub fn young_journal(offset: Int, fourth: Episode, later: List<(Int, Event)>) -> Journal {

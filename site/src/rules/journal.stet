@@ -71,6 +71,9 @@ pub fn Journal.add(edit self, entry: Entry) {
   claim succeeds == is_playable(wanted)
   claim if fails { identical(self, old self) } else { @entries == wanted }
 
+  // The log up to the evening before is untouched, so `earlier_days_stand` applies.
+  claim through(@entries, entry.day - 1) == through(old @entries, entry.day - 1)
+
   position = @count_through(entry.day)
   @adopt(@entries[..position] + [entry] + @entries[position..], new_at: position)
 }

@@ -1,0 +1,104 @@
+// Whatever is dated to a day leaves the days before it as they were.
+import ./days { Day }
+import ./journal { Entry, Journal }
+import ./reading { read_stages }
+import ./series { Series }
+import ./shifts { Shift, are_days_of, are_judged }
+import ./stage { Stage }
+import ./team { Team }
+import ./totals { is_in_order, on_day, through }
+
+// However two logs and their work days differ from `date` on, each earlier day is judged the same
+// in both, and its evening has the same pace.
+pub proof fn earlier_days_stand(
+  series: Series,
+  journal: Journal,
+  new_series: Series,
+  new_journal: Journal,
+  stage: Stage,
+  date: Day,
+  today: Day,
+) {
+  require through(journal.entries, date - 1) == through(new_journal.entries, date - 1)
+  require is_alike_before(series.team, new_series.team, stage, date)
+
+  claim if read_stages(series, journal, today) returns was
+      and read_stages(new_series, new_journal, today) returns now {
+    (today >= date or now.of(stage).pace == was.of(stage).pace)
+      and every i, shift in was.of(stage).shifts {
+        shift.day >= date or now.of(stage).shifts.get(i) == shift
+      }
+  }
+
+  if read_stages(series, journal, today) returns was
+      and read_stages(new_series, new_journal, today) returns now {
+    start_alike(journal.entries, new_journal.entries, date - 1)
+    first = journal.entries.first()?.day else today + 1
+    count = max(min(date, today + 1) - first, 0)
+    are_judged_alike(
+      was.of(stage).shifts,
+      now.of(stage).shifts,
+      journal.entries,
+      new_journal.entries,
+      series.team,
+      new_series.team,
+      stage,
+      date,
+      today,
+      count,
+    )
+  }
+}
+
+// Whether a colorist has the same guess in both teams, and the same work days before `date`.
+spec fn is_alike_before(team: Team, new_team: Team, stage: Stage, date: Int) -> Bool {
+  team.colorists.of(stage).guess == new_team.colorists.of(stage).guess and every day: Int {
+    day >= date or team.works_on(stage, day) == new_team.works_on(stage, day)
+  }
+}
+
+// Two logs that agree up to an evening begin on the same day, unless both begin after it.
+proof fn start_alike(entries: [Entry], new_entries: [Entry], evening: Int) {
+  require is_in_order(entries) and is_in_order(new_entries)
+  require through(entries, evening) == through(new_entries, evening)
+
+  claim min(entries.first()?.day else evening + 1, evening + 1)
+    == min(new_entries.first()?.day else evening + 1, evening + 1)
+}
+
+proof fn day_is_within(entries: [Entry], day: Int, evening: Int) {
+  require day <= evening
+
+  claim on_day(through(entries, evening), day) == on_day(entries, day)
+  claim through(through(entries, evening), day - 1) == through(entries, day - 1)
+}
+
+proof fn are_judged_alike(
+  was: [Shift],
+  now: [Shift],
+  entries: [Entry],
+  new_entries: [Entry],
+  team: Team,
+  new_team: Team,
+  stage: Stage,
+  date: Int,
+  today: Int,
+  count: Int,
+) {
+  require through(entries, date - 1) == through(new_entries, date - 1)
+  require is_alike_before(team, new_team, stage, date)
+  require are_days_of(was, entries, stage, today) and are_judged(was, team, stage)
+  require are_days_of(now, new_entries, stage, today) and are_judged(now, new_team, stage)
+  require 0 <= count <= min(was.size, now.size)
+  require every i in 0..count { was[i].day == now[i].day < date }
+  decreases count
+
+  claim was[..count] == now[..count]
+
+  if count > 0 {
+    are_judged_alike(was, now, entries, new_entries, team, new_team, stage, date, today, count - 1)
+    day_is_within(entries, was[count - 1].day, date - 1)
+    day_is_within(new_entries, was[count - 1].day, date - 1)
+    prove was[count - 1] == now[count - 1]
+  }
+}
