@@ -16,7 +16,8 @@ It's written in Stet, whose pages are experimental. It has been tried only in Ch
 A first visit shows an example team to play with. **Start your own log** replaces it.
 
 - **Tonight.** Each colorist types how many panels they finished. The arrows go back to an evening
-  that was missed. On the desk, add an episode when its line art comes in, or send panels back.
+  that was missed. On the desk, add an episode when its line art comes in, add panels to one that has
+  grown, or send panels back.
 - **The chart** has the cushion at each week's deadline. Pick a week to plan or cancel a break.
 - **Plan ahead.** Try other paces, or add time off.
 - **Logbook.** Correct or delete any entry. Undo (Ctrl+Z) takes back the last 50 changes, until the
@@ -28,6 +29,10 @@ A first visit shows an example team to play with. **Start your own log** replace
 - **One colorist to a stage.** Two who share a stage log their sum.
 - **Stages are redone in order.** Panels that go back for flats lose any shading and effects that
   they had, since a later stage can't be ahead of an earlier one.
+- **Added panels** are uncolored, and dated to the evening that's shown. Like line art, they're first
+  counted in the next morning's queue for flats. A complete episode that gains some is unfinished
+  again. No episode can have more than 999 panels, and the next line art is expected on the same day.
+  **Edit** corrects what first came instead, so the days since then are judged afresh.
 - **A count for an earlier evening** changes no later entry. It goes to the oldest panels that those
   haven't used, and is refused if there are too few. It never moves later counts to other episodes, so
   if those have used all its panels, they have to be deleted and logged again.

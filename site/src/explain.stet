@@ -1,5 +1,6 @@
 // Puts the journal's entries and refusals into words.
 import ./rules/board { Event, Obstacle }
+import ./rules/episode { max_panels }
 import ./rules/journal { Refusal }
 import ./rules/series { Series }
 import ./rules/stage { Stage }
@@ -9,6 +10,8 @@ pub fn describe(series: Series, event: Event) -> Text {
   match event {
     :line_art(index, episode) =>
       "line art for episode {series.number_of(index)}, {words.panels(episode.panels)}"
+    :panels_added(index, count) =>
+      "{words.panels(count)} added to episode {series.number_of(index)}"
     :finished(index, stage, count) =>
       "{stage_name(stage)} on {words.panels(count)} of episode {series.number_of(index)}"
     :sent_back(index, rework, _) => "{words.panels(rework.count)} of episode {series.number_of(index)} sent back for {stage_name(rework.redo)}"
@@ -36,6 +39,7 @@ fn explain_obstacle(series: Series, obstacle: Obstacle) -> Text {
     :too_few_ready(index, stage, available) =>
       "{only(available)} ready for {stage_name(stage)} in episode {series.number_of(index)}."
     :too_few_to_send_back(index, reached, available) => "{only(available)} done as far as {stage_name(reached)}, and no further, in episode {series.number_of(index)}."
+    :too_many_panels(index, available) => "An episode can have {max_panels} panels, so episode {series.number_of(index)} has room for {available} more."
   }
 }
 

@@ -9,7 +9,15 @@ import ./rules/studio { Studio }
 with test_tabs
 
 // Every form that stays open while it's filled in, apart from those that replace the whole log.
-type Form = settings | add_episode | edit_episode | send_back | recount | count | time_off
+type Form =
+  | settings
+  | add_episode
+  | edit_episode
+  | add_panels
+  | send_back
+  | recount
+  | count
+  | time_off
 
 // Returns the button that saves it.
 fn fill_in(tab: BrowserTab, form: Form, number: Int) -> Text {
@@ -25,6 +33,11 @@ fn fill_in(tab: BrowserTab, form: Form, number: Int) -> Text {
     :edit_episode => {
       tab.click("Edit episode 42")
       tab.type("With flats", "{number}")
+    }
+    :add_panels => {
+      tab.click("Add panels to episode 42")
+      tab.type("How many?", "{number}")
+      return "Add panels"
     }
     :send_back => {
       tab.click("Send back panels of episode 41")

@@ -1,6 +1,6 @@
 // The board is every episode whose line art has come, oldest first. An event is a change to it.
 // The rules know an episode by its index on the board, and only the page shows its number.
-import ./episode { Episode, Panels, Rework }
+import ./episode { AddedPanels, Episode, Panels, Rework, max_panels }
 import ./stage { Stage }
 import ./totals { queue_change }
 
@@ -13,6 +13,8 @@ pub type Event =
   | none_finished(stage: Stage)
   // The colorist had to wait for something that the board can't show, such as the author's notes.
   | held_up(stage: Stage)
+  // Uncolored panels that came after the episode's line art.
+  | panels_added(index: Size, count: AddedPanels)
 
 // Why an event can't happen. `available` is how many panels it could have had.
 pub type Obstacle =
@@ -20,10 +22,12 @@ pub type Obstacle =
   | line_art_out_of_order(index: Size)
   | too_few_ready(index: Size, stage: Stage, available: Panels)
   | too_few_to_send_back(index: Size, reached: Stage, available: Panels)
+  | too_many_panels(index: Size, available: Panels)
 
 pub fn Event.index(self) -> Size? {
   match self {
-    :line_art(index, _) | :finished(index, _, _) | :sent_back(index, _, _) => index
+    :line_art(index, _) | :panels_added(index, _) => index
+    :finished(index, _, _) | :sent_back(index, _, _) => index
     :none_finished(_) | :held_up(_) => none
   }
 }
@@ -57,14 +61,22 @@ pub fn apply(edit board: List<Episode>, event: Event) {
     }
   }
 
-  // Only line art adds an episode, and nothing changes how many panels one has.
+  // Only line art adds an episode.
   claim if succeeds and event is :line_art(_, episode) {
     board == old board + [episode]
   } else {
     board.size == old board.size
   }
 
-  claim every i, before in old board { board[i].panels == before.panels }
+  // Only added panels change an episode's size, and they come with no stage finished.
+  claim every i, before in old board {
+    if succeeds and event is :panels_added(index, count) and index == i {
+      board[i].panels == before.panels + count
+        and every stage: Stage { board[i].finished(stage) == before.finished(stage) }
+    } else {
+      board[i].panels == before.panels
+    }
+  }
 
   // Every panel that joins or leaves a queue is accounted for.
   claim if succeeds {
@@ -73,9 +85,11 @@ pub fn apply(edit board: List<Episode>, event: Event) {
     }
   }
 
-  // An event is refused only if it's out of turn, or its episode hasn't the panels for it.
+  // An event is refused only if it's out of turn, or its episode hasn't the panels or the room.
   claim succeeds == match event {
     :line_art(index, _) => index == old board.size
+    :panels_added(index, count) =>
+      index < old board.size and (old board)[index].panels + count <= 999
     :finished(index, stage, count) =>
       index < old board.size and count <= (old board)[index].ready_for(stage)
     :sent_back(index, rework, _) =>
@@ -87,6 +101,12 @@ pub fn apply(edit board: List<Episode>, event: Event) {
     :line_art(index, episode) => {
       if index != board.size { fail Obstacle.line_art_out_of_order(index) }
       board.push(episode)
+    }
+    :panels_added(index, count) => {
+      if index >= board.size { fail Obstacle.no_line_art(index) }
+      if not board[index].add_panels(count) {
+        fail Obstacle.too_many_panels(index, max_panels - board[index].panels)
+      }
     }
     :finished(index, stage, count) => {
       if index >= board.size { fail Obstacle.no_line_art(index) }

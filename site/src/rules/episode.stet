@@ -4,6 +4,7 @@ import ./stage { Stage }
 pub const max_panels = 999
 
 pub type Panels = Int where 0 <= it <= max_panels
+pub type AddedPanels = Int where 1 <= it <= max_panels, "Give a whole number from 1 to 999."
 
 // Each stage's field counts the panels that have that stage finished.
 pub type Episode {
@@ -74,6 +75,20 @@ pub fn Episode.finish(edit self, stage: Stage, count: Panels) -> Bool {
     :effects => @effects += count
   }
 
+  true
+}
+
+// Returns false, and changes nothing, if the episode would have too many panels.
+pub fn Episode.add_panels(edit self, count: AddedPanels) -> Bool {
+  claim result == (old @panels + count <= 999)
+  claim @panels == old @panels + if result { count } else { 0 }
+
+  // The new panels are uncolored, so even a complete episode is unfinished again.
+  claim every stage: Stage { @finished(stage) == old @finished(stage) }
+  claim if result { not @is_complete() }
+
+  if @panels + count > max_panels { return false }
+  @panels += count
   true
 }
 

@@ -28,7 +28,7 @@ test "counts that are out of order aren't loaded" {
   expect Episode.from_stand_in(Counts { panels: 0 }) is none
 }
 
-type Step = finish(Stage, u8) | send_back(Rework)
+type Step = finish(Stage, u8) | send_back(Rework) | add_panels(AddedPanels)
 
 // The model has a number for each panel, which says how many stages it has been through.
 fn move_panels(edit panels: List<Int>, count: Int, from: Int, to: Int) -> Bool {
@@ -54,8 +54,14 @@ test "the counts agree with following each panel by itself" (steps: List<Step>) 
           move_panels(edit panels, rework.count, Int(rework.reached) + 1, Int(rework.redo))
         expect episode.send_back(rework) == was_moved
       }
+      :add_panels(count) => {
+        has_room = panels.size + count <= 999
+        if has_room { panels.grow_by(count, 0) }
+        expect episode.add_panels(count) == has_room
+      }
     }
 
+    expect episode.panels == panels.size
     expect counts(episode)
       == (panels.count(n => n >= 1), panels.count(n => n >= 2), panels.count(n => n == 3))
   }

@@ -179,6 +179,7 @@ pub fn Journal.set_held_up(edit self, day: Day, stage: Stage, is_held_up: Bool) 
   proof totals.held_up_can_go(@entries, entry)
   @entries.retain(other => other != entry)
   proof totals.held_up_can_come(@entries, entry, @count_through(day))
+  proof totals.insertion_is_filtered_out(@entries, entry, @count_through(day))
   if is_held_up { @entries.insert(@count_through(day), entry) }
 }
 

@@ -51,6 +51,16 @@ test "an episode can't arrive before the one ahead of it" {
   )
 }
 
+test "panels can't be added before their episode came, or take the room that later ones have" {
+  var journal = two_days()
+  expect journal.add(entry(-1, :panels_added(0, 1))) fails :impossible(:no_line_art(0))
+  journal.add(entry(2, :panels_added(0, 930)))
+  expect journal.add(entry(1, :panels_added(0, 10))) fails :relied_on(_)
+  journal.add(entry(1, :panels_added(0, 9)))
+  expect [0, 1, 2].map(day => Int(journal.board_on(monday + day)[0].panels)) == [60, 69, 999]
+  expect Journal.from_stand_in(journal.entries + [entry(2, :panels_added(0, 1))]) is none
+}
+
 test "a saved log that breaks a rule, or is out of order, isn't loaded" {
   entries = two_days().entries
   expect Journal.from_stand_in(entries) == two_days()

@@ -112,6 +112,13 @@ test "line art is expected a week after the last, or tonight if it's overdue" {
   expect outlook_on(7, journal: journal).forecast.finish_of(1) == :on(monday + 18)
 }
 
+test "added panels are colored from the next morning, and don't move the next line art" {
+  // The new panel has a day at each stage, and is done before episode 42 needs that stage.
+  journal = journal_of([(-5, :line_art(0, complete(50))), (0, :panels_added(0, 1))])
+  expect outlook_on(0, journal: journal).forecast.finishes[..2]
+    == [:on(monday + 3), :on(monday + 15)]
+}
+
 test "the forecast allows for the panels that get sent back" {
   // Losing 50 panels in 200 takes the shader from 8 a day to 6, so 50 panels take nine work days.
   journal =

@@ -53,11 +53,12 @@ test "a weekend doesn't hide that Friday has no count" {
 type Few = Int where 0 <= it <= 8
 
 // Panels are sent back for flats, from those that had `reached` a stage.
-data Evening { counts: ByStage<Few?>, returned: Few, reached: Stage, held_up: Stage? }
+data Evening { added: Few, counts: ByStage<Few?>, returned: Few, reached: Stage, held_up: Stage? }
 
 // Logs as much of the evening as the board allows, and returns how many panels went back.
 fn log_evening(edit journal: Journal, offset: Int, evening: Evening) -> Int {
   day = monday + offset
+  if evening.added > 0 { journal.add(entry(offset, :panels_added(0, evening.added))) }
   for stage in Stage.all {
     count = evening.counts.of(stage) else continue
     journal.add_work(day, stage, min(count, board.queue(journal.board_on(day), stage)), none)

@@ -43,6 +43,7 @@ pub spec fn withdrawn_in(event: Event, stage: Stage) -> Int {
 spec fn supplied_in(event: Event, stage: Stage) -> Int {
   match event {
     :line_art(_, episode) => reached_by(episode, stage.step - 1) - reached_by(episode, stage.step)
+    :panels_added(_, count) if stage == :flats => count
     :finished(_, its, count) if its.step == stage.step - 1 => count
     :sent_back(_, rework, _) if rework.redo == stage => rework.count
     else => 0
@@ -91,7 +92,7 @@ pub spec fn is_logged_on(entries: [Entry], stage: Stage, day: Int) -> Bool {
 pub spec fn is_logged_by(event: Event, stage: Stage) -> Bool {
   match event {
     :finished(_, its, _) | :none_finished(its) | :held_up(its) => its == stage
-    :line_art(_, _) | :sent_back(_, _, _) => false
+    :line_art(_, _) | :panels_added(_, _) | :sent_back(_, _, _) => false
   }
 }
 
@@ -110,6 +111,7 @@ spec fn reached_by(episode: Episode, step: Int) -> Int {
 pub spec fn gain(event: Event, index: Int, step: Int) -> Int {
   match event {
     :line_art(its, episode) if its == index => reached_by(episode, step)
+    :panels_added(its, count) if its == index and step == 0 => count
     :finished(its, stage, count) if its == index and stage.step == step => count
     :sent_back(its, rework, _)
       if its == index and rework.redo.step <= step <= rework.reached.step => -rework.count
@@ -149,6 +151,8 @@ pub spec fn is_least_ready(
 pub spec fn can_follow(entries: [Entry], event: Event) -> Bool {
   match event {
     :line_art(index, _) => index == episode_count(entries)
+    :panels_added(index, count) =>
+      index < episode_count(entries) and total(entries, index, 0) + count <= 999
     :finished(index, stage, count) =>
       index < episode_count(entries) and count <= stopped_at(entries, index, stage.step - 1)
     :sent_back(index, rework, _) => index < episode_count(entries)
@@ -248,4 +252,16 @@ pub proof fn held_up_can_come(entries: [Entry], held_up: Entry, position: Size) 
   if entries.size > position {
     held_up_can_come(entries[..entries.size - 1], held_up, position)
   }
+}
+
+// Putting an entry in leaves all the others as they were.
+pub proof fn insertion_is_filtered_out(entries: [Entry], entry: Entry, position: Size) {
+  require position <= entries.size
+
+  spec longer = entries[..position] + [entry] + entries[position..]
+  claim longer.filter(other => other != entry) == entries.filter(other => other != entry)
+
+  filter_join(entries[..position] + [entry], entries[position..], other => other != entry)
+  filter_join(entries[..position], [entry], other => other != entry)
+  filter_join(entries[..position], entries[position..], other => other != entry)
 }

@@ -61,7 +61,8 @@ p {
 
 footer {
   display: flex;
-  justify-content: space-between;
+  flex-wrap: wrap;
+  gap: 0.3rem;
   margin-block-start: auto;
 }
 

@@ -7,10 +7,15 @@ import ../rules/journal { Entry }
 import ../rules/stage { Stage }
 import ../store
 import ../words { long_date }
+import ./add_panels { AddPanels }
 import ./line_art { AddEpisode, EditEpisode }
 import ./send_back { SendBack }
 
-type Form = add | correct(position: Size, seen: Entry) | send_back(index: Size)
+type Form =
+  | add
+  | correct(position: Size, seen: Entry)
+  | send_back(index: Size)
+  | add_panels(index: Size)
 
 pub view Desk(day: Day) {
   var open: Form? = none
@@ -41,6 +46,7 @@ pub view Desk(day: Day) {
           is_today={day == calendar.today}
           on.edit={correct(index)}
           on.send_back={@open = :send_back(index)}
+          on.add_panels={@open = :add_panels(index)}
         />
       }
       <button class="plain add" on.click={@open = :add}>
@@ -57,12 +63,20 @@ pub view Desk(day: Day) {
       some(:send_back(index)) => if @episodes.get(index) is some(episode) {
         <SendBack day={day} index={index} episode={episode} on.close={@open = none}/>
       }
+      some(:add_panels(index)) => <AddPanels day={day} index={index} on.close={@open = none}/>
       none => {}
     }
   </section>
 }
 
-view EpisodeCard(index: Size, episode: Episode, is_today: Bool, on.edit, on.send_back) {
+view EpisodeCard(
+  index: Size,
+  episode: Episode,
+  is_today: Bool,
+  on.edit,
+  on.send_back,
+  on.add_panels,
+) {
   live number = store.series.number_of(index)
   live week = store.series.schedule.week_of(index)
   live deadline = store.series.schedule.deadline(@week)
@@ -97,6 +111,9 @@ view EpisodeCard(index: Size, episode: Episode, is_today: Bool, on.edit, on.send
         on.click={on.send_back()}
       >
         <Icon name={icons.corner_up_left}/>"Send back"
+      </button>
+      <button class="small" aria-label="Add panels to episode {@number}" on.click={on.add_panels()}>
+        <Icon name={icons.plus}/>"Add panels"
       </button>
       <button class="small ghost" aria-label="Edit episode {@number}" on.click={on.edit()}>
         <Icon name={icons.pencil}/>"Edit"

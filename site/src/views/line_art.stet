@@ -5,6 +5,7 @@ import ../rules/episode { Counts, Episode, Panels }
 import ../rules/journal { Entry }
 import ../rules/series { EpisodeLength }
 import ../store
+import ../words { long_date }
 import ./form_dialog { FormDialog }
 
 pub view AddEpisode(day: Day, on.close) {
@@ -45,6 +46,7 @@ pub view EditEpisode(position: Size, seen: Entry, on.close) {
   if seen.event is :line_art(index, episode) {
     <EpisodeForm
       title="Edit episode {store.series.number_of(index)}"
+      hint="This corrects what first came, on {long_date(seen.day)}, so the days since are judged afresh. For panels that came later, use “Add panels” on the desk."
       counts={episode.stand_in()}
       problem={edit @problem}
       on.save={save(index, value)}
@@ -53,7 +55,14 @@ pub view EditEpisode(position: Size, seen: Entry, on.close) {
   }
 }
 
-view EpisodeForm(title: Str, counts: Counts, edit problem: Text?, on.save: Episode, on.close) {
+view EpisodeForm(
+  title: Str,
+  counts: Counts,
+  edit problem: Text?,
+  hint: Text? = none,
+  on.save: Episode,
+  on.close,
+) {
   var panels = EpisodeLength.of(counts.panels)
   var flats: Panels? = counts.flats
   var shading: Panels? = counts.shading
@@ -76,6 +85,7 @@ view EpisodeForm(title: Str, counts: Counts, edit problem: Text?, on.save: Episo
     on.submit={submit()}
     on.close={on.close()}
   >
+    if hint is some(text) { <p>{text}</p> }
     <label>"Panels" <input inputmode="numeric" required autofocus value={edit @panels}/></label>
     <fieldset>
       <legend>"Already colored when it was added"</legend>

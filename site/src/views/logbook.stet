@@ -39,6 +39,7 @@ fn row_of(series: Series, position: Size, entry: Entry) -> Row {
 
       Row { ..row, work: "Line art", panels: art.panels, details }
     }
+    :panels_added(_, count) => Row { ..row, work: "Panels added", panels: count }
     :finished(_, stage, count) => Row { ..row, work: stage.label, panels: count }
     :sent_back(_, rework, note) => {
       lost = Stage.all.filter(stage => rework.undoes(stage)).map(stage_name).join(", ")

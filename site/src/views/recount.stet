@@ -1,4 +1,4 @@
-// The form that corrects how many panels were finished or sent back.
+// The form that corrects how many panels were added, finished or sent back.
 import ../explain { describe, explain }
 import ../rules/board { Event }
 import ../rules/episode { Rework }
@@ -38,6 +38,7 @@ pub view Recount(position: Size, seen: Entry, on.close) {
 
 fn with_count(event: Event, count: EpisodeLength) -> Event {
   match event {
+    :panels_added(index, _) => :panels_added(index, count)
     :finished(index, stage, _) => :finished(index, stage, count)
     :sent_back(index, rework, note) => :sent_back(index, Rework { ..rework, count }, note)
     else => panic("only an entry with a count is offered for correction")
