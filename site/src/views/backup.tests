@@ -1,5 +1,5 @@
-import test_tabs { BrowserTab, css, open_tab }
-import ../pages { alerts, figures, log_work, open_studio }
+import test_tabs { BrowserTab, css, open_tab, wait }
+import ../pages { alerts, figures, log_work, open_saturdays, open_studio, toggle_work_day }
 
 with test_tabs
 
@@ -29,6 +29,22 @@ test "a backup moves the log to another browser" {
   drop(phone, text)
   expect phone.is_visible("Restored Test.") and phone.count(css("dialog")) == 0
   expect figures(phone, :shading) == ["9.0", "37", "0%"]
+}
+
+test "a backup keeps the work days that each day had" {
+  set_time_limit(120s)
+  tab = open_saturdays()
+  toggle_work_day(tab, "Shading on Saturday")
+  wait(24h * 5)
+  log_work(tab, :shading, "2")
+  wait(24h * 2)
+  toggle_work_day(tab, "Shading on Saturday")
+  pick(tab, "Save a backup")
+
+  phone = open_tab("/", browser: "phone")
+  pick(phone, "Restore a backup…")
+  drop(phone, tab.downloads()[0].text())
+  expect figures(phone, :shading)[0] == "8.4"
 }
 
 test "a file that isn't a backup, or has shading ahead of flats, is refused" {

@@ -1,5 +1,5 @@
-import test_tabs { css, open_tab }
-import ../pages { alerts, answers, figures, log_work, open_studio }
+import test_tabs { css, open_tab, wait }
+import ../pages { alerts, answers, figures, log_work, open_saturdays, open_studio, toggle_work_day }
 
 with test_tabs
 
@@ -30,6 +30,34 @@ test "a sixth work day changes the forecast" {
   tab.click("Save")
   expect answers(tab)[1] == "None in sight"
   expect tab.is_visible("Shading is the bottleneck, at 48 of the 50 panels that a week needs.")
+}
+
+test "earlier Saturdays stay as they were when Saturday becomes a work day, and when it stops" {
+  tab = open_saturdays()
+  toggle_work_day(tab, "Shading on Saturday")
+  expect figures(tab, :shading)[0] == "10.0"
+  wait(24h * 5)
+  log_work(tab, :shading, "2")
+  expect figures(tab, :shading)[0] == "8.4"
+  wait(24h * 2)
+  toggle_work_day(tab, "Shading on Saturday")
+  tab.reload()
+  expect figures(tab, :shading)[0] == "8.4"
+  expect [5, 12].map(n => tab.name_of(css("#tally-shading .day:nth-child({n})")))
+    == ["Sat, Feb 27: 2 panels, on a day off", "Sat, Mar 6: 2 panels, a full day"]
+}
+
+test "new work days apply to today, and the last change of a day stands" {
+  tab = open_saturdays()
+  wait(24h * 5)
+  log_work(tab, :shading, "2")
+  for pace in ["8.4", "10.0", "8.4"] {
+    toggle_work_day(tab, "Shading on Saturday")
+    expect figures(tab, :shading)[0] == pace
+  }
+
+  tab.click("Undo")
+  expect figures(tab, :shading)[0] == "10.0"
 }
 
 test "the deadline, the notice and the line art can be changed" {
