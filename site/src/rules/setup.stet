@@ -80,6 +80,17 @@ fn Setup.to_series(self, today: Day) -> Series {
 // Changes the settings, and keeps the log, the breaks and the time off. It's refused if they're no
 // longer those that were `seen` when the form opened, as when another tab has changed them.
 pub fn Setup.apply(self, edit studio: Studio, seen: Setup, today: Day) {
+  claim studio.journal == old studio.journal
+
+  // No setting changes whether a day before today was a work day, so `earlier_days_stand` applies
+  // unless a guess is corrected too.
+  claim every stage: Stage {
+    every day: Int {
+      day >= today
+        or studio.series.team.works_on(stage, day) == (old studio).series.team.works_on(stage, day)
+    }
+  }
+
   if Setup.of(studio.series) != seen { fail Mistake.out_of_date }
   var series = @to_series(today)
   series.schedule.breaks = copy studio.series.schedule.breaks

@@ -35,6 +35,30 @@ test "every setting is saved, and comes back to the form as it was typed" {
   expect setup.start(0, monday).series == studio.series
 }
 
+type Few = Int where 0 <= it <= 9
+
+// The days can come in any order, as they do when a device's clock is set back.
+test "after any changes of work days, each day has those of the last one that was made by then" (
+  changes: List<(Few, Stage, Weekday)>,
+) {
+  var studio = Setup { title: "Tide", first_release: date_of(monday + 1) }.start(0, monday)
+  var is_work_day = by_stage(_ => List.filled_by(21, offset => offset % 7 < 5))
+  for (offset, stage, weekday) in changes {
+    seen = Setup.of(studio.series)
+    var setup = copy seen
+    edit work_days = setup.colorists.of(stage).work_days
+    if work_days.has(weekday) { work_days.swap_remove(weekday) } else { work_days.add(weekday) }
+    setup.apply(edit studio, seen, monday + offset) catch :no_work_days(_) { continue }
+
+    for later in offset..21 {
+      is_work_day.of(stage)[later] = setup.colorists.of(stage).work_days.has(later % 7 + 1)
+    }
+
+    expect by_stage(its => List.filled_by(21, i => studio.series.team.works_on(its, monday + i)))
+      == is_work_day
+  }
+}
+
 test "a new log's episodes are there on its first morning" {
   setup = Setup { title: "Tide", first_release: date_of(monday + 1) }
   expect setup.start(2, monday).journal.entries.map(entry => entry.day - monday) == [-1, -1, -1]
