@@ -47,9 +47,12 @@ A first visit shows an example team to play with. **Start your own log** replace
     to it is a full day's work. Correcting an earlier day, or the guess, judges the later days afresh.
 - **Pace** starts at the team's guess, and each full day moves it a fifth of the way to that day's
   count. A day of waiting, or work on a day off, counts only if it's above the pace. A day with no
-  entry is left out, but a logged 0 counts. Past days are judged by the work days in today's settings.
+  entry is left out, but a logged 0 counts.
   - A guess that's too high stays for as long as the queue is below it, since those are all days of
     waiting. Lower it in the settings.
+- **New work days** apply from today on, today included. Every earlier day keeps those that it had,
+  and of several changes in one day, the last stands. A log from before these changes were kept has
+  its present work days for all of its past.
 - **The forecast** looks 26 weeks ahead for a release at risk, and as far as it has to for the
   episodes on the desk. It takes off each stage's share of returned panels, which is measured over
   the whole log, against at least 200 panels, and is at most 90%. Line art is expected as often as

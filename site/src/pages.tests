@@ -2,7 +2,9 @@
 import json
 import test_tabs { BrowserTab, css, open_tab }
 import ./rules/board { Event }
-import ./rules/helpers { episode_with, slipping_journal, slipping_series, young_journal, young_series }
+import ./rules/helpers {
+  episode_with, slipping_journal, slipping_series, young_journal, young_series,
+}
 import ./rules/journal { Journal }
 import ./rules/series { Series }
 import ./rules/stage { Stage }

@@ -11,8 +11,8 @@ pub fn date_of(day: Int) -> time.Date { time.Date.from_day_number(day) }
 
 pub fn day_of(date: time.Date) -> Day? { Day.of(date.day_number()) }
 
-// From 1 for Monday to 7 for Sunday.
-pub fn weekday_of(day: Int) -> Int { (day + 3).floor_mod(7) + 1 }
+// From 1 for Monday to 7 for Sunday. No day makes it overflow, so a claim can try every one.
+pub fn weekday_of(day: Int) -> Int { (day.floor_mod(7) + 3) % 7 + 1 }
 
 expect "{date_of(first_day)} {date_of(last_day)}" == "2000-01-01 2099-12-31"
 

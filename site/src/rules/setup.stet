@@ -1,7 +1,7 @@
 // A series as it's being typed into the settings form, and what has to be true before it's saved.
 import time
 import unicode
-import ./days { Day, date_of, day_of }
+import ./days { Day, date_of, day_of, weekday_of }
 import ./episode { Episode }
 import ./journal { Entry, Journal }
 import ./schedule { LeadDays, NoticeWeeks, Schedule }
@@ -44,7 +44,7 @@ pub fn Setup.of(series: Series) -> Setup {
     lead_days: series.schedule.lead_days,
     notice_weeks: series.schedule.notice_weeks,
     colorists: by_stage(stage => {
-      Colorist { name, guess, work_days } = series.team.colorists.of(stage)
+      Colorist { name, guess, work_days, .. } = series.team.colorists.of(stage)
       ColoristSetup { name, guess, work_days }
     }),
   }
@@ -77,8 +77,9 @@ fn Setup.to_series(self, today: Day) -> Series {
   }
 }
 
-// Changes the settings, and keeps the log, the breaks and the time off. It's refused if they're no
-// longer those that were `seen` when the form opened, as when another tab has changed them.
+// Changes the settings, and keeps the log, the breaks, the time off and earlier days' work days.
+// It's refused if they're no longer those that were `seen` when the form opened, as when another
+// tab has changed them.
 pub fn Setup.apply(self, edit studio: Studio, seen: Setup, today: Day) {
   claim studio.journal == old studio.journal
 
@@ -91,10 +92,25 @@ pub fn Setup.apply(self, edit studio: Studio, seen: Setup, today: Day) {
     }
   }
 
+  // Work days that are changed apply from today on.
+  claim every stage: Stage {
+    wanted = @colorists.of(stage).work_days
+    fails or wanted == seen.colorists.of(stage).work_days or every day: Int {
+      day < today
+        or studio.series.team.colorists.of(stage).is_work_day(day) == wanted.has(weekday_of(day))
+    }
+  }
+
   if Setup.of(studio.series) != seen { fail Mistake.out_of_date }
   var series = @to_series(today)
   series.schedule.breaks = copy studio.series.schedule.breaks
   series.team.time_off = copy studio.series.team.time_off
+  series.team.colorists = by_stage(stage => {
+    Colorist { name, guess, work_days, .. } = series.team.colorists.of(stage)
+    var colorist = Colorist { ..studio.series.team.colorists.of(stage), name, guess }
+    colorist.change_work_days(work_days, today)
+    colorist
+  })
 
   // Someone who renames the example has made it their own.
   if series.title != studio.series.title { studio.is_example = false }

@@ -1,6 +1,6 @@
 import ./example { example_studio }
 import ./helpers { monday }
-import ./team { TimeOff }
+import ./team { FormerDays, TimeOff }
 
 test "saving the settings as they are changes nothing" {
   var studio = example_studio(monday)
@@ -32,7 +32,12 @@ test "every setting is saved, and comes back to the form as it was typed" {
   seen = Setup.of(studio.series)
   setup.apply(edit studio, seen, monday)
   expect Setup.of(studio.series) == setup
-  expect setup.start(0, monday).series == studio.series
+
+  // A new log is the same, but for the work days that the example had until today.
+  var fresh = setup.start(0, monday).series
+  weekdays = FormerDays { changed_on: monday, work_days: Set.of([1, 2, 3, 4, 5]) }
+  for stage in Stage.all { fresh.team.colorists.of(stage).former.push(weekdays) }
+  expect fresh == studio.series
 }
 
 type Few = Int where 0 <= it <= 9

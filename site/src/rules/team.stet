@@ -5,9 +5,54 @@ import ./stage { ByStage, Stage }
 pub type Weekday = Int where 1 <= it <= 7
 pub type DailyPanels = Int where 1 <= it <= 200, "Give a whole number from 1 to 200."
 
+// The work days that a colorist had, up to the day before they were changed.
+pub data FormerDays { changed_on: Day, work_days: Set<Weekday> }
+
 // `guess` is the pace that the page starts from, before it has any days to learn from.
-pub data Colorist { name: Text, guess: DailyPanels, work_days: Set<Weekday> }
-  where work_days.size >= 1
+// `work_days` cover every day that the `former` ones don't. Those are oldest first.
+pub data Colorist {
+  name: Text,
+  guess: DailyPanels,
+  work_days: Set<Weekday>,
+  former: List<FormerDays> = [],
+} where work_days.size >= 1
+
+// Whether the day is one of the work days that it had at the time, leaving time off aside.
+pub fn Colorist.is_work_day(self, day: Int) -> Bool {
+  // With no change since that day, as in a log from before changes were kept, it has today's.
+  claim if (every it in @former { it.changed_on <= day }) {
+    result == @work_days.has(weekday_of(day))
+  }
+
+  position =
+    @former.find_where(it => day < it.changed_on) else return @work_days.has(weekday_of(day))
+
+  @former[position].work_days.has(weekday_of(day))
+}
+
+pub fn Colorist.change_work_days(edit self, work_days: Set<Weekday>, today: Day) {
+  require work_days.size >= 1
+  claim @work_days == work_days and @name == old @name and @guess == old @guess
+
+  // New work days apply from today on, and every earlier day keeps those that it had.
+  claim every day: Int {
+    is_changed = day >= today and work_days != old @work_days
+    @is_work_day(day)
+      == if is_changed { work_days.has(weekday_of(day)) } else { (old self).is_work_day(day) }
+  }
+
+  if work_days == @work_days { return }
+
+  // A change can be dated after today if a device's clock was set back. This one takes its place.
+  @former = @former.map(it => FormerDays { ..it, changed_on: min(it.changed_on, today) })
+
+  // Work days that were both set and changed today never covered a day.
+  if not @former.any(it => it.changed_on == today) {
+    @former.push(FormerDays { changed_on: today, work_days: @work_days })
+  }
+
+  @work_days = work_days
+}
 
 // Time off with no stage is the whole team's.
 pub data TimeOff { stage: Stage?, from: Day, through: Day } where from <= through
@@ -16,10 +61,12 @@ pub data Team { colorists: ByStage<Colorist>, time_off: List<TimeOff> = [] }
 
 pub fn Team.works_on(self, stage: Stage, day: Int) -> Bool {
   claim result
-    == (@colorists.of(stage).work_days.has(weekday_of(day)) and every off in @time_off {
+    == (@colorists.of(stage).is_work_day(day) and every off in @time_off {
       day < off.from or day > off.through or (off.stage is some(other) and other != stage)
     })
 
+  claim never panics
+
   is_away = @time_off.any(off => (off.stage else stage) == stage and off.from <= day <= off.through)
-  @colorists.of(stage).work_days.has(weekday_of(day)) and not is_away
+  @colorists.of(stage).is_work_day(day) and not is_away
 }

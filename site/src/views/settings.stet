@@ -81,6 +81,7 @@ pub view Settings(on.close) {
       </label>
     </div>
     <SharedFields setup={edit @setup}/>
+    <small class="muted">"New work days apply from today on. Earlier days keep theirs."</small>
   </FormDialog>
 }
 
