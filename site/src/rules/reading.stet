@@ -56,6 +56,25 @@ pub fn Reading.has_fallen_silent(self, today: Int) -> Bool {
   latest?.kind == :unlogged
 }
 
+// Whatever has been logged since, a work day in the last 14 is pointed out if it had panels ready
+// and the log says nothing of it.
+pub proof fn no_evening_is_forgotten(
+  series: Series,
+  journal: Journal,
+  stage: Stage,
+  day: Day,
+  today: Day,
+) {
+  require today - 14 <= day < today
+
+  spec is_missing = series.team.works_on(stage, day)
+    and in_hand_on(journal.entries, stage, day) > 0
+    and not is_logged_on(journal.entries, stage, day)
+  claim if is_missing and read_stages(series, journal, today) returns readings {
+    readings.of(stage).has_fallen_silent(today)
+  }
+}
+
 // Thousandths of a panel a day that don't come back.
 pub fn Reading.rate(self) -> Size { @pace * (100 - @redo_percent) }
 
