@@ -50,6 +50,13 @@ A first visit shows an example team to play with. **Start your own log** replace
   entry is left out, but a logged 0 counts.
   - A guess that's too high stays for as long as the queue is below it, since those are all days of
     waiting. Lower it in the settings.
+- **A missing evening** is a work day before today that the card shows as not logged. A notice covers
+  each one in the last 14 days, and an older one if it's the latest work day and nothing has been logged
+  since. For each stage it gives the oldest, how many more there are, and a button that opens it. A
+  count (even 0), "Held up" or time off settles an evening.
+  - The pace goes by the log alone. Panels that were colored but never logged stay in the queue, so a
+    later day of waiting can pass for a slow one. Only logging the count puts that right. Someone who
+    forgets Thursday's 10, and clears the last 3 on Friday, falls from 10.0 to 8.6 until they do.
 - **New work days** apply from today on, today included. Every earlier day keeps those that it had,
   and of several changes in one day, the last stands. A log from before these changes were kept has
   its present work days for all of its past.

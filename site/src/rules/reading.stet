@@ -50,14 +50,29 @@ pub proof fn only_a_slow_day_lowers(series: Series, journal: Journal, stage: Sta
 
 pub fn Reading.shift_on(self, day: Int) -> Shift? { @shifts.last_where(shift => shift.day == day) }
 
-// Whether the latest work day before today had work to do, and nothing has been logged since.
-pub fn Reading.has_fallen_silent(self, today: Int) -> Bool {
+const days_pointed_out = 14
+
+// The evenings before today that weren't logged, oldest first. One that's over two weeks old is
+// left out, unless it's the latest work day and nothing has been logged since.
+pub fn Reading.missing_evenings(self, today: Day) -> List<Int> {
+  // Nobody is asked about a day off, a day of waiting, one that they've logged, or tonight.
+  claim every day in result {
+    day < today and any shift in @shifts { shift.day == day and shift.kind == :unlogged }
+  }
+
+  claim every shift in @shifts {
+    shift.kind != :unlogged or not (today - 14 <= shift.day < today) or result.has(shift.day)
+  }
+
   latest = @shifts.last_where(it => it.is_logged or (it.day < today and it.kind != :off))
-  latest?.kind == :unlogged
+  @shifts
+    .filter(it => it.kind == :unlogged and it.day < today)
+    .map(it => it.day)
+    .filter(day => day >= today - days_pointed_out or day == latest?.day)
 }
 
-// Whatever has been logged since, a work day in the last 14 is pointed out if it had panels ready
-// and the log says nothing of it.
+// Whatever has been logged since, a work day in the last 14 is pointed out exactly when it had
+// panels ready and the log says nothing of it.
 pub proof fn no_evening_is_forgotten(
   series: Series,
   journal: Journal,
@@ -70,8 +85,20 @@ pub proof fn no_evening_is_forgotten(
   spec is_missing = series.team.works_on(stage, day)
     and in_hand_on(journal.entries, stage, day) > 0
     and not is_logged_on(journal.entries, stage, day)
-  claim if is_missing and read_stages(series, journal, today) returns readings {
-    readings.of(stage).has_fallen_silent(today)
+  claim if read_stages(series, journal, today) returns readings {
+    readings.of(stage).missing_evenings(today).has(day) == is_missing
+  }
+
+  totals.silent_day_is_empty(journal.entries, stage, day)
+  first = journal.entries.first()?.day else today + 1
+  if read_stages(series, journal, today) returns readings {
+    if day < first {
+      totals.splits_at_evening(journal.entries, day - 1, 0)
+      prove not is_missing
+    } else {
+      prove readings.of(stage).shifts[day - first].day == day
+      prove (readings.of(stage).shifts[day - first].kind == :unlogged) == is_missing
+    }
   }
 }
 

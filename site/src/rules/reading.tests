@@ -36,17 +36,26 @@ test "of two stages that are as slow, the earlier is the bottleneck" {
   expect bottleneck(friday_series(), readings).stage == :shading
 }
 
-test "a count for today ends the warning about an evening that was missed" {
-  missed = Shift { day: 1, kind: :unlogged, is_logged: false }
-  tonight = Shift { day: 2, kind: :full, finished: 9 }
-  expect not Reading { ..reading(100), shifts: [missed, tonight] }.has_fallen_silent(2)
+// The days are counted from `monday`, which is today.
+fn missing(days: [(Int, shifts.Kind)]) -> List<Int> {
+  shifts =
+    days.map(((offset, kind)) => Shift { day: monday + offset, kind, is_logged: kind == :full })
+  Reading { ..reading(100), shifts }.missing_evenings(monday).map(day => day - monday)
+}
+
+test "a later count ends the warning only for an evening that's over 14 days old" {
+  expect missing([(-15, :unlogged), (-14, :unlogged), (-1, :unlogged), (0, :full)]) == [-14, -1]
+  expect missing([(-15, :unlogged), (0, :full)]).is_empty()
 }
 
 test "a weekend doesn't hide that Friday has no count" {
-  friday = Shift { day: 1, kind: :unlogged, is_logged: false }
-  saturday = Shift { day: 2, kind: :off, is_logged: false }
-  expect Reading { ..reading(100), shifts: [friday, saturday] }.has_fallen_silent(3)
-  expect not Reading { ..reading(100), shifts: [friday] }.has_fallen_silent(1)
+  expect missing([(-3, :unlogged), (-2, :off), (-1, :off)]) == [-3]
+  expect missing([(0, :unlogged)]).is_empty()
+}
+
+test "nor does a long leave hide that the last work day before it has none" {
+  expect missing([(-21, :unlogged), (-20, :unlogged), (-19, :off), (0, :unlogged)]) == [-20]
+  expect missing([(-20, :unlogged), (-19, :off), (-1, :waiting)]).is_empty()
 }
 
 // Queues, counts and paces are all of about this size, so that they often meet.

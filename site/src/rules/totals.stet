@@ -265,3 +265,9 @@ pub proof fn insertion_is_filtered_out(entries: [Entry], entry: Entry, position:
   filter_join(entries[..position], [entry], other => other != entry)
   filter_join(entries[..position], entries[position..], other => other != entry)
 }
+
+// A day with nothing logged for a stage has no count and no hold-up.
+pub proof fn silent_day_is_empty(entries: [Entry], stage: Stage, day: Int) {
+  claim is_logged_on(entries, stage, day)
+    or (finished_on(entries, stage, day) == 0 and not is_held_up_on(entries, stage, day))
+}

@@ -25,7 +25,7 @@ pub view Masthead() {
       <h1>{store.series.title}</h1>
     </hgroup>
     <div class="row">
-      <button aria-label="Log tonight" on.click={go_to_tally()}>
+      <button aria-label="Log tonight" on.click={go_to_tally(calendar.today)}>
         <Icon name={icons.notebook_pen}/><span class="wide-only">"Log tonight"</span>
       </button>
       <Tool label="Undo" disabled={not store.can_undo} on.click={store.undo()}>

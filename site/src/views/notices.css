@@ -15,6 +15,26 @@ p {
   margin: 0;
 }
 
+ul {
+  display: grid;
+  flex: 0 1 24rem;
+  gap: 0.3rem;
+  margin: 0;
+  padding: 0;
+}
+
+li {
+  display: flex;
+  align-items: center;
+  justify-content: space-between;
+  gap: 0.7rem;
+  margin: 0;
+}
+
+li button {
+  flex: none;
+}
+
 .urgent {
   border-color: var(--destructive);
   background: var(--risk-soft);

@@ -1,16 +1,14 @@
 // What the person should know before they rely on the figures.
-import locale
 import ../calendar
-import ../rules/stage { Stage }
+import ../rules/stage { Stage, by_stage }
 import ../store
-import ../words { stage_name }
+import ../words { long_date, short_date, stage_name }
 import ./backup { download, save_backup }
+import ./sections { go_to_tally }
 import ./settings { NewLog }
 
 pub view Notices() {
   var is_starting = false
-  live behind =
-    Stage.all.filter(stage => store.readings.of(stage).has_fallen_silent(calendar.today))
 
   if store.is_unreadable {
     <div class="notice urgent" role="alert">
@@ -39,13 +37,38 @@ pub view Notices() {
       <button class="primary small" on.click={@is_starting = true}>"Start your own log"</button>
     </div>
   }
-  if not @behind.is_empty() {
+  <MissingEvenings/>
+  if @is_starting { <NewLog on.close={@is_starting = false}/> }
+}
+
+view MissingEvenings() {
+  live missing = by_stage(stage => store.readings.of(stage).missing_evenings(calendar.today))
+
+  if Stage.all.any(stage => not @missing.of(stage).is_empty()) {
     <div id="behind" class="notice">
       <p>
-        <b>"The last work day has no count for {locale.list(@behind.map(stage_name))}."</b>
-        " Until it’s logged, the forecast takes it that nothing was done."
+        <b>"A work day has no count."</b>
+        " Until it’s logged, its panels stay in the queue. That sets the forecast back, and can lower a pace."
       </p>
+      <ul>
+        for stage in Stage.all {
+          oldest = @missing.of(stage).first() else continue
+          more = @missing.of(stage).size - 1
+          <li>
+            <span>
+              "{stage.label}: {long_date(oldest)}"
+              if more > 0 { " and {more} more" }
+            </span>
+            <button
+              class="small"
+              aria-label="Open {short_date(oldest)} for {stage_name(stage)}"
+              on.click={go_to_tally(oldest)}
+            >
+              "Open {short_date(oldest)}"
+            </button>
+          </li>
+        }
+      </ul>
     </div>
   }
-  if @is_starting { <NewLog on.close={@is_starting = false}/> }
 }

@@ -4,7 +4,7 @@ import ../store
 import ./guide { Guide }
 import ./logbook { Logbook }
 import ./time_off { TimeOffList }
-import ./tonight { Tonight, show_tonight }
+import ./tonight { Tonight, show_evening }
 import ./what_if { WhatIf }
 
 table Section | label: Str {
@@ -22,9 +22,9 @@ fn select(chosen: Section) {
   @section = chosen
 }
 
-pub fn go_to_tally() {
+pub fn go_to_tally(day: Int) {
   select(:tonight)
-  show_tonight()
+  show_evening(day)
   Window.scroll_to("workspace")
 }
 

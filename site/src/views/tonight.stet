@@ -12,15 +12,13 @@ import ./tally { TallyCard }
 // With no day picked, the cards follow the clock.
 var picked: Day? = none
 
-pub fn show_tonight() { @picked = none }
+pub fn show_evening(day: Int) {
+  @picked = if day < calendar.today { Day.of(day) } else { none }
+}
 
 pub view Tonight() {
   live earliest = min(store.journal.entries.first()?.day else calendar.today, calendar.today)
   live day = (@picked else calendar.today).clamp(@earliest, calendar.today)
-
-  fn pick(day: Int) {
-    @picked = if day < calendar.today { Day.of(day) } else { none }
-  }
 
   <div class="stack">
     <div class="row">
@@ -28,7 +26,7 @@ pub view Tonight() {
         class="icon"
         aria-label="Day before"
         disabled={@day == @earliest}
-        on.click={pick(@day - 1)}
+        on.click={show_evening(@day - 1)}
       >
         <Icon name={icons.chevron_left}/>
       </button>
@@ -37,12 +35,12 @@ pub view Tonight() {
         class="icon"
         aria-label="Day after"
         disabled={@day == calendar.today}
-        on.click={pick(@day + 1)}
+        on.click={show_evening(@day + 1)}
       >
         <Icon name={icons.chevron_right}/>
       </button>
       if @day < calendar.today {
-        <button on.click={show_tonight()}>"Back to tonight"</button>
+        <button on.click={show_evening(calendar.today)}>"Back to tonight"</button>
       } else {
         <small class="muted">"A day runs until {calendar.day_ends_at} a.m."</small>
       }
