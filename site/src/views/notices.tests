@@ -1,6 +1,9 @@
 import test_tabs { BrowserTab, css, open_tab, wait }
-import ../pages { figures, log_work, open_studio }
-import ../rules/helpers { episode_with, young_journal, young_series }
+import ../pages { add_panels, answers, figures, log_work, open_studio }
+import ../rules/board { Event }
+import ../rules/helpers { complete, episode_with, journal_of, monday, young_journal, young_series }
+import ../rules/journal { Journal }
+import ../rules/stage { Stage }
 
 with test_tabs
 
@@ -61,6 +64,49 @@ test "the notice gives each stage's oldest evening in the last 14 days, and coun
   expect tab.is_visible("Evening of Mon, Mar 1")
   wait(24h)
   expect missing(tab) == ["Flats: Mon, Mar 1 and 8 more", "Shading: Mon, Mar 1 and 8 more"]
+}
+
+fn overdue(tab: BrowserTab) -> List<Text> { tab.texts(css("#overdue b")) }
+
+// Episodes 1 to 8 came complete on January 18, and nothing has come since.
+fn open_without_line_art() -> BrowserTab {
+  var series = young_series()
+  series.schedule.first_release = monday - 38
+  for stage in Stage.all { series.team.colorists.of(stage).guess = 14 }
+  came = List.filled_by(8, index => (-42, Event.line_art(index, complete(65))))
+  open_studio(series: series, journal: journal_of(came))
+}
+
+const five_weeks_late = "Line art for episode 9 was expected on Mon, Jan 25, 35 days ago."
+
+test "overdue line art is pointed out until it comes, and the answers stay the same" {
+  tab = open_without_line_art()
+  expect overdue(tab) == [five_weeks_late]
+  expect tab.has_text(css("#overdue"), "The forecast assumes that it comes tonight.")
+  expect answers(tab) == ["2 episodes", "None in sight", "None needed"]
+  tab.click("Add line art")
+  tab.click("Save")
+  expect overdue(tab).is_empty()
+}
+
+test "added panels put that notice off while the flatter has them, and don't move its day" {
+  tab = open_without_line_art()
+  add_panels(tab, 8, "4")
+  expect overdue(tab).is_empty()
+  log_work(tab, :flats, "4")
+  expect overdue(tab) == [five_weeks_late]
+}
+
+test "line art isn't overdue on the day that it's expected, but is on the next" {
+  tab = open_studio(series: young_series(), journal: young_journal(-7, complete(65), []))
+  expect overdue(tab).is_empty()
+  wait(24h)
+  expect overdue(tab) == ["Line art for episode 5 was expected on Mon, Mar 1, 1 day ago."]
+}
+
+test "a log with no line art has none that's overdue" {
+  tab = open_studio(journal: each(Journal(), journal_of([(-30, :held_up(:flats))])))
+  expect overdue(tab).is_empty()
 }
 
 test "a log that can't be read is offered for download, and isn't erased" {
