@@ -1,7 +1,9 @@
 import test_tabs { BrowserTab, css, open_tab, wait }
 import ../pages { add_panels, answers, figures, log_work, open_studio }
 import ../rules/board { Event }
-import ../rules/helpers { complete, episode_with, journal_of, monday, young_journal, young_series }
+import ../rules/helpers {
+  complete, episode_with, friday_series, journal_of, monday, young_journal, young_series,
+}
 import ../rules/journal { Journal }
 import ../rules/stage { Stage }
 
@@ -102,6 +104,22 @@ test "line art isn't overdue on the day that it's expected, but is on the next" 
   expect overdue(tab).is_empty()
   wait(24h)
   expect overdue(tab) == ["Line art for episode 5 was expected on Mon, Mar 1, 1 day ago."]
+}
+
+test "line art is pointed out exactly when it's late and flats has nothing left" {
+  (days_apart, days_late, queue) = (each(1, 28), each(-1, 0, 3), each(0, 1))
+  var series = friday_series()
+  series.line_art_days = days_apart
+
+  // Neither an older episode nor one that's dated after today sets the day.
+  tab = open_studio(series: series, journal: journal_of([
+    (-60, :line_art(0, episode_with(50, flats: 50 - queue))),
+    (-days_late - days_apart, :line_art(1, episode_with(50, flats: 50))),
+    (2, :line_art(2, episode_with(50))),
+  ]))
+
+  warning = "Line art for episode 43 was expected on Fri, Feb 26, 3 days ago."
+  expect overdue(tab) == if days_late > 0 and queue == 0 { [warning] } else { [] }
 }
 
 test "a log with no line art has none that's overdue" {
