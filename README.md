@@ -66,6 +66,8 @@ A first visit shows an example team to play with. **Start your own log** replace
   the settings say, and tonight if it's overdue. Part of a panel carries over to a colorist's next
   work day, unless their queue ran out. Each works on the panels that are ready in the morning, so
   whatever is logged tonight is passed on tomorrow.
+- **Overdue line art** gets a notice if it was expected before today and the queue for flats is empty.
+  That gives the episode, the day and how long ago it was. A log with no line art has no such notice.
 - **The cushion** stops at the first unfinished episode. A complete episode counts as out from its
   release day. One that's unfinished then is shown as missed, until it's done or given a break.
   Once it's done, the chart says that it came out that week, and later releases keep their dates unless

@@ -1,4 +1,5 @@
 // Puts the log, the paces and the schedule together into the answers that the page gives.
+import ./board
 import ./cushion { cushion }
 import ./days { Day }
 import ./episode { Episode }
@@ -126,10 +127,26 @@ fn starting_point(
   })
 
   // Line art that's overdue is expected this evening.
+  next_line_art = max(line_art_due(series, journal, today) else today, today)
+  Start { today, episodes: journal.board_on(today), next_line_art, workers }
+}
+
+// The day on which the next line art is expected, or none if there hasn't been any to go by.
+fn line_art_due(series: Series, journal: Journal, today: Day) -> Int? {
   latest =
     journal.entries.last_where(entry => entry.day <= today and entry.event is :line_art(_, _))
-  next_line_art = max(latest.map(entry => entry.day + series.line_art_days) else today, today)
-  Start { today, episodes: journal.board_on(today), next_line_art, workers }
+  latest.map(entry => entry.day + series.line_art_days)
+}
+
+pub data Overdue { index: Size, due: Int }
+
+// Line art that was expected before today, if the flatter has nothing else to go on with.
+pub fn overdue_line_art(series: Series, journal: Journal, today: Day) -> Overdue? {
+  due = try line_art_due(series, journal, today)
+  if due >= today { return none }
+  episodes = journal.board_on(today)
+  if board.queue(episodes, :flats) > 0 { return none }
+  Overdue { index: episodes.size, due }
 }
 
 fn find_risk(schedule: Schedule, coming: Forecast, horizon: Week) -> Risk? {

@@ -1,5 +1,6 @@
 // What the person should know before they rely on the figures.
 import ../calendar
+import ../rules/outlook { overdue_line_art }
 import ../rules/stage { Stage, by_stage }
 import ../store
 import ../words { long_date, short_date, stage_name }
@@ -9,6 +10,7 @@ import ./settings { NewLog }
 
 pub view Notices() {
   var is_starting = false
+  live overdue = overdue_line_art(store.series, store.journal, calendar.today)
 
   if store.is_unreadable {
     <div class="notice urgent" role="alert">
@@ -38,6 +40,17 @@ pub view Notices() {
     </div>
   }
   <MissingEvenings/>
+  if @overdue is some(art) {
+    <div id="overdue" class="notice">
+      <p>
+        <b>
+          "Line art for episode {store.series.number_of(art.index)} was expected on "
+          "{long_date(art.due)}, {words.days(calendar.today - art.due)} ago."
+        </b>
+        " The forecast assumes that it comes tonight."
+      </p>
+    </div>
+  }
   if @is_starting { <NewLog on.close={@is_starting = false}/> }
 }
 
