@@ -73,7 +73,7 @@ view MissingEvenings() {
               if more > 0 { " and {more} more" }
             </span>
             <button
-              class="small"
+              class="primary small"
               aria-label="Open {short_date(oldest)} for {stage_name(stage)}"
               on.click={go_to_tally(oldest)}
             >
