@@ -144,6 +144,8 @@ pub fn Journal.add_work(edit self, day: Day, stage: Stage, count: Panels, only: 
 
   unused = @unused_on(day, stage)
   unused_count = unused.sum(panels => panels)
+  prove later.size > 0 or unused == board.ready_by_episode(episodes, stage)
+  prove later.size > 0 or unused_count == available
   if count > unused_count { fail Refusal.used_later(stage, unused_count) }
 
   var longer = copy self
@@ -160,7 +162,12 @@ pub fn Journal.add_work(edit self, day: Day, stage: Stage, count: Panels, only: 
       }
     }
 
-    longer.add(Entry { day, event: :finished(share.index, stage, share.count) })
+    spec before = longer.entries
+    entry = Entry { day, event: :finished(share.index, stage, share.count) }
+    prove later.size > 0 or is_playable(before + [entry])
+    longer.add(entry)
+    prove later.size > 0 or longer.entries == before + [entry]
+    proof totals.other_episodes_stay(before, entry)
   }
 
   self = longer

@@ -66,6 +66,7 @@ proof fn start_alike(entries: [Entry], new_entries: [Entry], evening: Int) {
     == min(new_entries.first()?.day else evening + 1, evening + 1)
 }
 
+// Whatever comes after an evening has no part in an earlier day, or in its morning.
 proof fn day_is_within(entries: [Entry], day: Int, evening: Int) {
   require day <= evening
 
@@ -73,6 +74,7 @@ proof fn day_is_within(entries: [Entry], day: Int, evening: Int) {
   claim through(through(entries, evening), day - 1) == through(entries, day - 1)
 }
 
+// The first `count` days are the same in both, since each is judged only by those before it.
 proof fn are_judged_alike(
   was: [Shift],
   now: [Shift],
@@ -97,8 +99,15 @@ proof fn are_judged_alike(
 
   if count > 0 {
     are_judged_alike(was, now, entries, new_entries, team, new_team, stage, date, today, count - 1)
-    day_is_within(entries, was[count - 1].day, date - 1)
-    day_is_within(new_entries, was[count - 1].day, date - 1)
+
+    // The last of these days has the same entries in both logs, and the same pace before it.
+    day = was[count - 1].day
+    day_is_within(entries, day, date - 1)
+    day_is_within(new_entries, day, date - 1)
+    prove on_day(entries, day) == on_day(new_entries, day)
+    prove through(entries, day - 1) == through(new_entries, day - 1)
+    prove totals.in_hand_on(entries, stage, day) == totals.in_hand_on(new_entries, stage, day)
+    prove team.works_on(stage, day) == new_team.works_on(stage, day)
     prove was[count - 1] == now[count - 1]
   }
 }

@@ -89,12 +89,12 @@ pub proof fn no_evening_is_forgotten(
     readings.of(stage).missing_evenings(today).has(day) == is_missing
   }
 
+  // A day before the log began has no queue, and any other has a shift.
   totals.silent_day_is_empty(journal.entries, stage, day)
   first = journal.entries.first()?.day else today + 1
   if read_stages(series, journal, today) returns readings {
     if day < first {
       totals.splits_at_evening(journal.entries, day - 1, 0)
-      prove not is_missing
     } else {
       prove readings.of(stage).shifts[day - first].day == day
       prove (readings.of(stage).shifts[day - first].kind == :unlogged) == is_missing

@@ -225,6 +225,16 @@ pub proof fn adds_up_to_in_hand(left: [Panels], entries: [Entry], stage: Stage, 
   claim left.sum(count => count) == in_hand_on(entries, stage, day)
 }
 
+// An entry changes no episode but its own.
+pub proof fn other_episodes_stay(entries: [Entry], entry: Entry) {
+  claim every index: Int {
+    every step: Int {
+      (entry.event.index() else -1) == index
+        or stopped_at(entries + [entry], index, step) == stopped_at(entries, index, step)
+    }
+  }
+}
+
 // Having been held up moves no panels, so no other entry relies on it.
 pub proof fn held_up_can_go(entries: [Entry], held_up: Entry) {
   require held_up.event is :held_up(_) and is_playable(entries)
@@ -260,10 +270,6 @@ pub proof fn insertion_is_filtered_out(entries: [Entry], entry: Entry, position:
 
   spec longer = entries[..position] + [entry] + entries[position..]
   claim longer.filter(other => other != entry) == entries.filter(other => other != entry)
-
-  filter_join(entries[..position] + [entry], entries[position..], other => other != entry)
-  filter_join(entries[..position], [entry], other => other != entry)
-  filter_join(entries[..position], entries[position..], other => other != entry)
 }
 
 // A day with nothing logged for a stage has no count and no hold-up.
