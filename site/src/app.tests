@@ -1,8 +1,9 @@
 import test_tabs { css, open_tab }
-import ./pages { answers, figures, log_work, open_studio }
+import ./pages { add_panels, answers, figures, log_work, open_studio }
 import ./rules/helpers { entry, episode_with, friday_series, monday }
 import ./rules/journal { Entry, Journal }
 import ./rules/stage { Stage }
+import ./rules/team { Weekday }
 
 with test_tabs
 
@@ -65,4 +66,30 @@ test "a log of five years still works" {
   expect tab.is_visible("Episodes 299–300 are complete, and cover you through Fri, Mar 12.")
   log_work(tab, :flats, "5")
   expect figures(tab, :flats) == ["9.0", "45", "0%"]
+}
+
+test "so does one with panels added and work days changed in every week" {
+  set_time_limit(120s)
+  var series = friday_series()
+  series.schedule.first_release = monday - 7 * 260 + 18
+  var entries = List<Entry>()
+  for logged in years_of_work(5).entries {
+    if logged.event is :line_art(index, _) {
+      entries.push(Entry { ..logged, event: :line_art(index, episode_with(45)) })
+      entries.push(Entry { ..logged, event: :panels_added(index, 5) })
+      for stage in Stage.all {
+        work_days = Set.of<Weekday>([1, 2, 3, 4, 5, 6 + index % 2])
+        series.team.colorists.of(stage).change_work_days(work_days, logged.day)
+      }
+    } else {
+      entries.push(logged)
+    }
+  }
+
+  journal = Journal.from_stand_in(entries) else panic("the entries are in order")
+  tab = open_studio(series: series, journal: journal)
+  expect tab.is_visible("Episodes 299–300 are complete, and cover you through Fri, Mar 12.")
+  log_work(tab, :flats, "5")
+  add_panels(tab, 301, "949")
+  expect figures(tab, :flats) == ["9.0", "994", "0%"]
 }
