@@ -5,8 +5,8 @@
 # tests that were added for them.
 
 rules/outlook.stet by rules/outlook.tests
-- entry.day + series.line_art_days) else today, today)
-+ entry.day + 1) else today, today)
+- entry.day + series.line_art_days)
++ entry.day + 1)
 
 rules/outlook.stet by rules/outlook.tests
 - rate: readings.of(stage).rate(),
@@ -309,3 +309,53 @@ rules/setup.stet by tabs.tests
 store.stet by tabs.tests
 - @slot.change(it => it = copy restored)
 + @slot.set(restored)
+
+# Added panels, dated work days, and the notices of what the log lacks.
+
+views/add_panels.stet by views/add_panels.tests
+- Entry { day, event }
++ Entry { day: min(day, store.journal.entries.last()?.day else day), event }
+
+views/desk.stet by views/add_panels.tests
+- <AddPanels day={day}
++ <AddPanels day={calendar.today}
+
+rules/outlook.stet by rules/outlook.tests
+- entry.event is :line_art(_, _))
++ entry.event is :line_art(_, _) | :panels_added(_, _))
+
+rules/team.stet by proof
+- it => day < it.changed_on
++ it => day <= it.changed_on
+
+rules/team.stet by proof
+- min(it.changed_on, today)
++ it.changed_on
+
+rules/setup.stet by proof
+- colorist.change_work_days(work_days, today)
++ colorist.work_days = copy work_days
+
+rules/reading.stet by proof
+- const days_pointed_out = 14
++ const days_pointed_out = 13
+
+rules/reading.stet by rules/reading.tests
+- const days_pointed_out = 14
++ const days_pointed_out = 15
+
+rules/reading.stet by rules/reading.tests
+- or day == latest?.day
++ or latest?.kind == :unlogged
+
+views/notices.stet by views/notices.tests
+- @missing.of(stage).first()
++ @missing.of(stage).last()
+
+rules/outlook.stet by views/notices.tests
+- if due >= today {
++ if due > today {
+
+rules/outlook.stet by views/notices.tests
+- board.queue(episodes, :flats) > 0
++ board.queue(episodes, :flats) > 1
