@@ -93,6 +93,17 @@ A first visit shows an example team to play with. **Start your own log** replace
 | Days spent waiting for work never lower a colorist's estimated pace. | The pace for a card is lower than the evening before only after a logged work day with no hold-up, whose count was below that pace and whose queue wasn't. It's at least what it would be with every waiting day left out. Each day of the log is judged once, as "Waiting" above says, by the queue and count that its entries add up to. | Which weekday a date is, and that the card prints that pace. |
 | A slow day with a full day's work ready lowers the pace. | A logged work day whose count is below the pace, and whose queue isn't, moves it a fifth of the way down unless the colorist was held up. The fall can be less than the tenth that the card shows. | The same. |
 
+Those proofs cover every log, including one with added panels and changed work days.
+
+These are proved of **earlier days:**
+
+- Two logs that have the same entries and work days before a date, and the same guess, judge each
+  earlier day the same, and give its evening the same pace.
+- Adding an entry, such as added panels, changes none before its date. Saving the settings changes no
+  entry, and no earlier day's work days. Work days that it changes apply from today on.
+- That the forms pass on the right day, that a guess which isn't touched stays, and that former work
+  days outlast a reload or a backup, are only tested.
+
 These are proved of **changes to the log:**
 
 - Adding, correcting or deleting an entry does just that, and a refusal changes nothing. It's refused
@@ -101,6 +112,8 @@ These are proved of **changes to the log:**
 - A count is logged whole or not at all. Unless an episode is picked, it goes to the oldest ones that
   have panels ready which no later entry has used. On the log's latest day it's then taken exactly
   when that many are ready. That an earlier day's is taken whenever that many are unused is only tested.
+- Added panels make just their own episode larger, by that many, with no stage finished on them. They
+  join only the queue for flats, and no episode ever has more than 999.
 - Ticking or unticking "Held up" changes no other entry.
 - The three panics for a log that can't be played through are never reached.
 
@@ -118,6 +131,9 @@ These are proved of **the answers that the page is given:**
 - Each week of the chart has the right episode, status and pile, for that log and forecast. The week
   that the desk gives an episode is the one in which the chart has it.
 - The forecast calls an episode complete exactly when the log does, and dates no finish in the past.
+- A day in the last 14 before today is among a stage's missing evenings exactly when it's a work day
+  that had panels ready, and has no count or hold-up. Which older one is included is only tested, and
+  so is the notice of overdue line art.
 
 **The proofs stop at the forecast's dates.** Those are only tested, against dates that were worked
 out by hand and a model that follows each panel. So are the rates, days and queues that the forecast
@@ -128,7 +144,7 @@ input, two tabs, full storage and a phone.
 A proof is about calls that return. Any index or sum that isn't proved to be in range is checked at
 run time, and stops the change or the view that it's in.
 
-`slow/planted_mistakes.py` plants 75 mistakes, one at a time, and sees that a claim or a test catches
+`slow/planted_mistakes.py` plants 87 mistakes, one at a time, and sees that a claim or a test catches
 each. It takes some minutes, so run it by hand after changing those checks.
 `slow/killed_browser.py` kills Chromium just after a count is logged, and sees that it's still there.
 
@@ -136,7 +152,8 @@ each. It takes some minutes, so run it by hand after changing those checks.
 
 - `site/src/rules/` has the rules and their claims, with no vars or views. Start with `episode.stet`,
   `shifts.stet`, `pace.stet` and `risk.stet`. `outlook.stet` puts them together. `totals.stet` says
-  what a log adds up to, for the claims to judge the code by.
+  what a log adds up to, for the claims to judge the code by, and `past.stet` proves that earlier days
+  stay as they were.
 - `site/src/store.stet` has the saved state and Undo, and `site/src/views/` has the page.
 
 It uses Stet's look, icons, dialogs, toasts, tabs, menus, tooltips, shortcuts, uploads, data table and
