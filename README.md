@@ -55,8 +55,9 @@ A first visit shows an example team to play with. **Start your own log** replace
   since. For each stage it gives the oldest, how many more there are, and a button that opens it. A
   count (even 0), "Held up" or time off settles an evening.
   - The pace goes by the log alone. Panels that were colored but never logged stay in the queue, so a
-    later day of waiting can pass for a slow one. Only logging the count puts that right. Someone who
-    forgets Thursday's 10, and clears the last 3 on Friday, falls from 10.0 to 8.6 until they do.
+    later day of waiting can pass for a slow one. Someone who forgets Thursday's 10, and clears the
+    last 3 on Friday, falls from 10.0 to 8.6 until the 10 are logged. Settling Thursday with "Held up"
+    or time off ends the notice, but doesn't bring the pace back.
 - **New work days** apply from today on, today included. Every earlier day keeps those that it had,
   and of several changes in one day, the last stands. A log from before these changes were kept has
   its present work days for all of its past.
@@ -79,7 +80,7 @@ A first visit shows an example team to play with. **Start your own log** replace
   the page says how long the whole gap is.
 - **Two tabs** share the log. A correction, or the settings form, is refused if another tab has
   changed the same entry or any setting since it was opened.
-- **The page keeps no copy of what it replaces.** A log that can't be read is offered for download
+- **What's replaced isn't offered again.** A log that can't be read is offered for download
   only until the next change, though it stays in the browser's storage. An example that hasn't been
   renamed is replaced without asking, whatever was logged in it, and only Undo brings it back.
 - **A day runs until 4 a.m.,** by the device's clock.
