@@ -19,14 +19,41 @@ A first visit shows an example team to play with. **Start your own log** replace
   that was missed. On the desk, add an episode when its line art comes in, add panels to one that has
   grown, or send panels back.
 - **The chart** has the cushion at each week's deadline. Pick a week to plan or cancel a break.
-- **Plan ahead.** Try other paces, or add time off.
+- **Plan ahead.** Try other paces, add time off, or book a helper.
 - **Logbook.** Correct or delete any entry. Undo (Ctrl+Z) takes back the last 50 changes, until the
   page is reloaded or another tab saves.
 - **The ⋯ menu** saves and restores a backup, which is also how to move the log to another device.
 
+## Helpers
+
+A helper is a freelancer who joins one stage for a while.
+
+- **A booking** has a name, a stage, a first and a last day, its own weekdays and a guess of 1 to 200
+  panels a day. The dates may be past. A stage has one helper at a time.
+  - The name, guess and last day can be changed, and the booking removed, unless that would leave one
+    of its entries outside it. A 0 and "Held up" are entries too.
+  - The whole team's time off applies to a helper, and the colorist's own leave doesn't.
+- **Logging.** On each evening of the booking, the stage's card has a place for the helper too. Both
+  people draw on the one queue. The helper's Logbook rows carry their name.
+- **Pace.** Each booking has its own, which starts at its guess and is learned as a colorist's is.
+  Each person's day is judged by their own count, pace, work days and "Held up". Their queue is the
+  morning's, less what the other finished that day, and never below 0. "Sent back" is one share for
+  the stage, measured against both people's panels.
+- **Missing evenings** go by that queue too, and each booking has its own line in the notice. So if a
+  booking's last work day has no count, it's pointed out until it's settled or the booking is shortened.
+- **The forecast** has each stage work at the sum of the paces of whoever works that day, less its share
+  sent back. Today, someone who hasn't logged works on what the other has left of the morning's queue.
+  There, as with a return, a count comes out of what its own episode had that morning.
+  - The chart marks a week if a helper has a work day in the seven days that end on its release day.
+  - The sliders and the bottleneck are about the regular colorists.
+- **How long they're needed.** A new booking's form gives the fewest whole weeks, from 1 to 26, that
+  leave no release at risk, or says that no number will do, or that none is at risk anyway. One week
+  ends six days after the first day. It goes by the real paces, even while a slider is moved, and stops
+  short of the stage's next booking.
+
 ## Where the brief was silent
 
-- **One colorist to a stage.** Two who share a stage log their sum.
+- **One regular colorist to a stage.** Two who share a stage for good log their sum.
 - **Stages are redone in order.** Panels that go back for flats lose any shading and effects that
   they had, since a later stage can't be ahead of an earlier one.
 - **Added panels** are uncolored, and dated to the evening that's shown. Like line art, they're first
@@ -78,8 +105,8 @@ A first visit shows an example team to play with. **Start your own log** replace
   No advice gives up more than eight releases. The limit is on those, and not on the whole gap, so
   after eight planned weeks it can advise six more. If the advice joins weeks that are already breaks,
   the page says how long the whole gap is.
-- **Two tabs** share the log. A correction, or the settings form, is refused if another tab has
-  changed the same entry or any setting since it was opened.
+- **Two tabs** share the log. A correction, a change to a booking, or the settings form, is refused if
+  another tab has changed the same entry, the same booking or any setting since it was opened.
 - **What's replaced isn't offered again.** A log that can't be read is offered for download
   only until the next change, though it stays in the browser's storage. An example that hasn't been
   renamed is replaced without asking, whatever was logged in it, and only Undo brings it back.
