@@ -1,6 +1,7 @@
+/* A card is wide enough for its three buttons, unless the screen itself is narrower. */
 .episodes {
   display: grid;
-  grid-template-columns: repeat(auto-fill, minmax(15.5rem, 1fr));
+  grid-template-columns: repeat(auto-fill, minmax(min(22rem, 100%), 1fr));
   gap: 0.7rem;
   margin-block-start: 0.3rem;
 }

@@ -85,7 +85,7 @@ view EpisodeCard(
   <article id="episode-{@number}" class.complete={episode.is_complete()}>
     <header>
       <h3>"Episode {@number}"</h3>
-      <small>"Out {long_date(store.series.schedule.release_day(@week))}"</small>
+      <small>"Comes out {long_date(store.series.schedule.release_day(@week))}"</small>
     </header>
     <div class="tiles" aria-hidden="true">
       for panel in 0..episode.panels {

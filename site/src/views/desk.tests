@@ -15,7 +15,7 @@ test "an episode shows its release, its counts, a tile for each panel, and its f
 
   // Shading needs three more days, and effects the day after.
   expect tab.texts(css("#episode-42 :is(small, p)")) == [
-    "Out Fri, Mar 12",
+    "Comes out Fri, Mar 12",
     "Of 50: 45 flats, 30 shading, 10 effects",
     "Expected Mar 4, 7 days to spare",
   ]
@@ -89,7 +89,7 @@ test "a late episode is marked, until a break gives it another week" {
   expect tab.texts(css("#episode-41 .danger")) == ["Expected Mar 11, 7 days late"]
   tab.click("Take the break anyway")
   expect tab.texts(css("#episode-41 :is(small, .progress)"))
-    == ["Out Fri, Mar 12", "Expected Mar 11, on the day it’s due"]
+    == ["Comes out Fri, Mar 12", "Expected Mar 11, on the day it’s due"]
   expect tab.count(css("#episode-41 .danger")) == 0
 }
 
@@ -132,4 +132,16 @@ test "correcting an episode's length keeps the work that it came with" {
   tab.type("Panels", "55")
   tab.click("Save")
   expect tab.texts(css("#episode-41 .counts")) == ["Of 55: 45 flats, 30 shading, 10 effects"]
+}
+
+test "an episode's three buttons are on one line, at any desktop width" {
+  set_time_limit(120s)
+  tab = open_studio()
+  for width in [800, 1024, 1100, 1280, 1920] {
+    tab.resize(width, 900)
+    first = tab.bounding_box("Send back panels of episode 41")
+    for label in ["Add panels to episode 41", "Edit episode 41"] {
+      expect tab.bounding_box(label).y == first.y
+    }
+  }
 }
