@@ -4,7 +4,7 @@ import ./journal { Entry, Journal }
 import ./schedule { Schedule }
 import ./series { Series }
 import ./stage { Stage, by_stage }
-import ./team { Colorist, Team }
+import ./team { Booking, Colorist, Team }
 
 // March 1, 2027, which is also where a page test's clock starts.
 pub const monday = 20_878
@@ -87,4 +87,32 @@ pub fn young_series() -> Series {
 pub fn young_journal(offset: Int, fourth: Episode, later: List<(Int, Event)>) -> Journal {
   in_hand = List.filled_by(3, index => (offset, Event.line_art(index, complete(65))))
   journal_of(in_hand + [(offset, Event.line_art(3, fourth))] + later)
+}
+
+// Jiwoo helps with shading on Monday to Friday. The days are counted from `monday`.
+pub fn jiwoo(from: Int = 0, through: Int = 18) -> Booking {
+  Booking {
+    name: "Jiwoo",
+    stage: :shading,
+    from: monday + from,
+    through: monday + through,
+    work_days: Set.of([1, 2, 3, 4, 5]),
+    guess: 6,
+  }
+}
+
+// The shader does 50 of the 65 panels that a week needs.
+pub fn behind_series(bookings: List<Booking>) -> Series {
+  var series = young_series()
+  series.team.colorists.flats.guess = 15
+  series.team.colorists.effects.guess = 16
+  for booking in bookings { series.team.bookings.push(booking) }
+  series
+}
+
+// Episodes 1 to 5 all came on the Sunday before `monday`, and the last was uncolored.
+pub fn behind_journal(
+  fourth: Episode = episode_with(65, flats: 65, shading: 20, effects: 10),
+) -> Journal {
+  young_journal(-1, fourth, [(-1, :line_art(4, episode_with(65)))])
 }

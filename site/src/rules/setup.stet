@@ -77,11 +77,12 @@ fn Setup.to_series(self, today: Day) -> Series {
   }
 }
 
-// Changes the settings, and keeps the log, the breaks, the time off and earlier days' work days.
-// It's refused if they're no longer those that were `seen` when the form opened, as when another
-// tab has changed them.
+// Changes the settings, and keeps the log, the breaks, the time off, the bookings and earlier days'
+// work days. It's refused if they're no longer those that were `seen` when the form opened, as when
+// another tab has changed them.
 pub fn Setup.apply(self, edit studio: Studio, seen: Setup, today: Day) {
   claim studio.journal == old studio.journal
+  claim studio.series.team.bookings == old studio.series.team.bookings
 
   // No setting changes whether a day before today was a work day, so `earlier_days_stand` applies
   // unless a guess is corrected too.
@@ -105,6 +106,7 @@ pub fn Setup.apply(self, edit studio: Studio, seen: Setup, today: Day) {
   var series = @to_series(today)
   series.schedule.breaks = copy studio.series.schedule.breaks
   series.team.time_off = copy studio.series.team.time_off
+  series.team.bookings = copy studio.series.team.bookings
   series.team.colorists = by_stage(stage => {
     Colorist { name, guess, work_days, .. } = series.team.colorists.of(stage)
     var colorist = Colorist { ..studio.series.team.colorists.of(stage), name, guess }

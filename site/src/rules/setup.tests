@@ -1,11 +1,12 @@
 import ./example { example_studio }
-import ./helpers { monday }
+import ./helpers { jiwoo, monday }
 import ./team { FormerDays, TimeOff }
 
 test "saving the settings as they are changes nothing" {
   var studio = example_studio(monday)
   studio.series.schedule.add_break(9, 10)
   studio.series.team.time_off.push(TimeOff { stage: none, from: monday, through: monday })
+  studio.book(jiwoo())
   before = copy studio
   seen = Setup.of(before.series)
   seen.apply(edit studio, seen, monday)

@@ -57,7 +57,38 @@ pub fn Colorist.change_work_days(edit self, work_days: Set<Weekday>, today: Day)
 // Time off with no stage is the whole team's.
 pub data TimeOff { stage: Stage?, from: Day, through: Day } where from <= through
 
-pub data Team { colorists: ByStage<Colorist>, time_off: List<TimeOff> = [] }
+// A helper's time on one stage. `guess` is the pace that this booking starts from.
+pub data Booking {
+  name: Text,
+  stage: Stage,
+  from: Day,
+  through: Day,
+  work_days: Set<Weekday>,
+  guess: DailyPanels,
+} where from <= through and work_days.size >= 1
+
+pub fn Booking.covers(self, stage: Stage, day: Int) -> Bool {
+  @stage == stage and @from <= day <= @through
+}
+
+pub fn Booking.overlaps(self, other: Booking) -> Bool {
+  claim result == any day: Int { @covers(@stage, day) and other.covers(@stage, day) }
+
+  @stage == other.stage and @from <= other.through and other.from <= @through
+}
+
+pub data Team {
+  colorists: ByStage<Colorist>,
+  time_off: List<TimeOff> = [],
+  bookings: List<Booking> = [],
+} where are_apart(bookings)
+
+// A stage has one helper at a time.
+fn are_apart(bookings: [Booking]) -> Bool {
+  every later, booking in bookings {
+    every earlier in 0..later { not bookings[earlier].overlaps(booking) }
+  }
+}
 
 pub fn Team.works_on(self, stage: Stage, day: Int) -> Bool {
   claim result
