@@ -4,7 +4,8 @@ import ./rules/episode { max_panels }
 import ./rules/journal { Refusal }
 import ./rules/series { Series }
 import ./rules/stage { Stage }
-import ./words { short_date, stage_name }
+import ./rules/studio { Conflict }
+import ./words { short_date, span, stage_name }
 
 pub fn describe(series: Series, event: Event) -> Text {
   match event {
@@ -28,6 +29,13 @@ pub fn explain(series: Series, refusal: Refusal) -> Text {
     :used_later(stage, available) => "{only(available)} left for {stage_name(stage)} that day, since later entries use the rest. Change those first, in the logbook."
     :relied_on(entry) => "An entry for {short_date(entry.day)} relies on that: {describe(series, entry.event)}. Change it first, in the logbook."
     :out_of_date => "That entry has just been changed in another tab."
+  }
+}
+
+pub fn explain_conflict(conflict: Conflict) -> Text {
+  match conflict {
+    :overlaps(other) => "{other.name} is booked for {stage_name(other.stage)} ({span(other.from, other.through)}), and a stage has one helper at a time."
+    :out_of_date => "That booking has just been changed in another tab."
   }
 }
 

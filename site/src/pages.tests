@@ -3,12 +3,13 @@ import json
 import test_tabs { BrowserTab, css, open_tab }
 import ./rules/board { Event }
 import ./rules/helpers {
-  episode_with, slipping_journal, slipping_series, young_journal, young_series,
+  behind_journal, behind_series, episode_with, jiwoo, slipping_journal, slipping_series, young_journal, young_series,
 }
 import ./rules/journal { Journal }
 import ./rules/series { Series }
 import ./rules/stage { Stage }
 import ./rules/studio { Studio }
+import ./rules/team { Booking }
 
 pub fn open_studio(
   series: Series = slipping_series(),
@@ -26,6 +27,38 @@ pub fn open_saturdays() -> BrowserTab {
   shaded = counts.map(((offset, count)) => (offset, Event.finished(3, :shading, count)))
   journal = young_journal(-10, episode_with(200, flats: 200), shaded)
   open_studio(series: young_series(), journal: journal)
+}
+
+// The shader is too slow for the schedule, and Jiwoo is booked to help until March 19.
+pub fn open_behind(
+  bookings: List<Booking> = [jiwoo()],
+  journal: Journal = behind_journal(),
+) -> BrowserTab {
+  open_studio(series: behind_series(bookings), journal: journal)
+}
+
+// Fills in all of a new booking but its last day.
+pub fn start_booking(tab: BrowserTab, stage: Stage, first: Str) {
+  tab.click("Plan ahead")
+  tab.click("Book a helper")
+  tab.type("Name", "Jiwoo")
+  tab.type("Stage", stage.label)
+  tab.type("Guess, in panels a day", "6")
+  tab.type("Helper’s first day", first)
+}
+
+pub fn book(tab: BrowserTab, stage: Stage, first: Str, last: Str) {
+  start_booking(tab, stage, first)
+  tab.type("Helper’s last day", last)
+  tab.click("Book")
+}
+
+// Changes the last day of Jiwoo's booking for shading from March 1.
+pub fn end_booking(tab: BrowserTab, last: Str) {
+  tab.click("Plan ahead")
+  tab.click("Change Jiwoo’s shading from Mar 1")
+  tab.type("Helper’s last day", last)
+  tab.click("Save")
 }
 
 // The three answers at the top of the page.

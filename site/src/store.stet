@@ -13,7 +13,7 @@ import ./rules/schedule { Week }
 import ./rules/setup { Setup }
 import ./rules/stage { Stage, by_stage }
 import ./rules/studio { Studio }
-import ./rules/team { TimeOff }
+import ./rules/team { Booking, DailyPanels, TimeOff }
 
 const storage_key = "buffer-log"
 
@@ -127,3 +127,11 @@ pub fn add_time_off(off: TimeOff) {
 pub fn remove_time_off(off: TimeOff) {
   change(it => it.series.team.time_off.retain(other => other != off))
 }
+
+pub fn book(booking: Booking) { change(it => it.book(booking)) }
+
+pub fn rebook(seen: Booking, name: Str, guess: DailyPanels, through: Day) {
+  change(it => it.rebook(seen, name, guess, through))
+}
+
+pub fn unbook(seen: Booking) { change(it => it.unbook(seen)) }

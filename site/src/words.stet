@@ -14,6 +14,10 @@ pub fn long_date(day: Int) -> Text {
   "{locale.date(date_of(day), :short_weekday)}, {short_date(day)}"
 }
 
+pub fn span(from: Int, through: Int) -> Text {
+  if from == through { long_date(from) } else { "{long_date(from)} to {long_date(through)}" }
+}
+
 pub fn panels(count: Int) -> Text { count.with_noun("panel", "panels") }
 
 pub fn episodes(count: Int) -> Text { count.with_noun("episode", "episodes") }

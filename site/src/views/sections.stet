@@ -1,6 +1,7 @@
 // The tabs under the forecast.
 import widgets/tabs
 import ../store
+import ./bookings { Helpers }
 import ./guide { Guide }
 import ./logbook { Logbook }
 import ./time_off { TimeOffList }
@@ -42,7 +43,10 @@ pub view Sections() {
     <tabs.Panel id="sections">
       match @section {
         :tonight => <Tonight/>
-        :plan => <div class="side-by-side"><WhatIf/><TimeOffList/></div>
+        :plan => <div class="stack">
+          <div class="side-by-side"><WhatIf/><TimeOffList/></div>
+          <Helpers/>
+        </div>
         :logbook => <Logbook/>
         :guide => <Guide/>
       }

@@ -20,31 +20,12 @@ b {
   font-size: 0.85rem;
 }
 
-.weekdays {
-  display: grid;
-  grid-template-columns: repeat(7, minmax(0, 1fr));
-  gap: 2px;
-}
-
-.weekdays button {
-  min-width: 0;
-  padding-inline: 0;
-  color: var(--muted-foreground);
-  font-size: 0.75rem;
-}
-
-.weekdays [aria-pressed="true"] {
-  background: var(--stage);
-  color: var(--on-color);
-  font-weight: 700;
-}
-
 @media (width < 38rem) {
   .colorist {
     grid-template-columns: minmax(0, 1fr) 5.2rem;
   }
 
-  .weekdays {
+  .days {
     grid-column: 1 / -1;
     margin-block-end: 0.5rem;
   }

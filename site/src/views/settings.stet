@@ -1,5 +1,4 @@
 // The forms that start a new log, and that change the settings of this one.
-import locale
 import ../calendar
 import ../rules/days { date_of }
 import ../rules/setup { ColoristSetup, InHand, Mistake, Setup }
@@ -7,6 +6,7 @@ import ../rules/stage { Stage }
 import ../store
 import ../words { stage_name }
 import ./form_dialog { FormDialog }
+import ./weekdays { Weekdays }
 
 pub view NewLog(on.close) {
   var setup = Setup { first_release: date_of(calendar.today + 7) }
@@ -134,25 +134,7 @@ view ColoristFields(stage: Stage, edit colorist: ColoristSetup) {
       required
       value={edit @colorist.guess}
     />
-    <div class="weekdays">
-      for weekday in 1..=7 {
-        is_on = @colorist.work_days.has(weekday)
-        <button
-          type="button"
-          aria-label="{stage.label} on {locale.weekday_name(weekday)}"
-          aria-pressed={is_on}
-          on.click={
-            if is_on {
-              @colorist.work_days.swap_remove(weekday)
-            } else {
-              @colorist.work_days.add(weekday)
-            }
-          }
-        >
-          {locale.weekday_name(weekday, short: true)}
-        </button>
-      }
-    </div>
+    <div class="days"><Weekdays who={stage.label} work_days={edit @colorist.work_days}/></div>
   </div>
 }
 

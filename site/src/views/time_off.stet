@@ -6,7 +6,7 @@ import ../rules/days { day_of }
 import ../rules/stage { Stage }
 import ../rules/team { TimeOff }
 import ../store
-import ../words { long_date }
+import ../words { span }
 
 pub view TimeOffList() {
   live listed = store.series.team.time_off.sorted_by(off => -off.from)
@@ -22,10 +22,10 @@ pub view TimeOffList() {
       <ul class="list" tabindex="-1">
         for i, off in @listed key i {
           <li class.muted={off.through < calendar.today}>
-            <div>"{who(off.stage)}: {span(off)}"</div>
+            <div>"{who(off.stage)}: {span(off.from, off.through)}"</div>
             <button
               class="ghost icon small"
-              aria-label="Remove {who(off.stage)}: {span(off)}"
+              aria-label="Remove {who(off.stage)}: {span(off.from, off.through)}"
               on.click={if event.click_count <= 1 { store.remove_time_off(off) }}
             >
               <Icon name={icons.trash_2}/>
@@ -78,9 +78,4 @@ fn who(stage: Stage?) -> Text {
   away = stage else return "Everyone"
   name = store.series.team.colorists.of(away).name
   if name.is_empty() { away.label } else { name }
-}
-
-fn span(off: TimeOff) -> Text {
-  if off.from == off.through { return long_date(off.from) }
-  "{long_date(off.from)} to {long_date(off.through)}"
 }

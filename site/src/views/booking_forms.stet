@@ -1,0 +1,133 @@
+// The forms that book a helper, and that change a booking afterward.
+import time
+import unicode
+import ../calendar
+import ../explain { explain_conflict }
+import ../rules/days { Day, date_of, day_of }
+import ../rules/stage { Stage }
+import ../rules/team { Booking, DailyPanels, Weekday }
+import ../store
+import ../words { long_date, stage_name }
+import ./form_dialog { FormDialog }
+import ./weekdays { Weekdays }
+
+// A booking as it's being typed.
+data Draft {
+  name: Text = "",
+  stage: Stage = :flats,
+  first: time.Date?,
+  last: time.Date? = none,
+  work_days: Set<Weekday> = Set.of([1, 2, 3, 4, 5]),
+  guess: DailyPanels? = none,
+}
+
+type Mistake = no_name | no_guess | no_work_days | wrong_year | ends_too_soon
+
+fn Draft.of(booking: Booking) -> Draft {
+  Booking { name, stage, from, through, work_days, guess } = booking
+  Draft { name, stage, first: date_of(from), last: date_of(through), work_days, guess }
+}
+
+fn read_day(date: time.Date?) -> Day {
+  day_of(date else fail Mistake.wrong_year) else fail Mistake.wrong_year
+}
+
+fn Draft.to_booking(self) -> Booking {
+  name = unicode.trim(@name)
+  if name.is_empty() { fail Mistake.no_name }
+  guess = @guess else fail Mistake.no_guess
+  if @work_days.is_empty() { fail Mistake.no_work_days }
+  (from, through) = (read_day(@first), read_day(@last))
+  if through < from { fail Mistake.ends_too_soon }
+  Booking { name, stage: @stage, from, through, work_days: @work_days, guess }
+}
+
+pub view BookHelper(on.close) {
+  var draft = Draft { first: date_of(calendar.today) }
+  var problem: Text? = none
+
+  fn submit() {
+    booking = @draft.to_booking() catch mistake {
+      @problem = explain(mistake)
+      return
+    }
+
+    store.book(booking) catch conflict {
+      @problem = explain_conflict(conflict)
+      return
+    }
+
+    on.close()
+  }
+
+  <FormDialog
+    title="Book a helper"
+    accept="Book"
+    problem={@problem}
+    on.submit={submit()}
+    on.close={on.close()}
+  >
+    <div class="fields">
+      <label>"Name" <input autofocus value={edit @draft.name}/></label>
+      <label>
+        "Stage"
+        <select value={edit @draft.stage}>
+          for choice in Stage.all { <option value={choice.name}>{choice.label}</option> }
+        </select>
+      </label>
+      <label>"Guess, in panels a day" <input inputmode="numeric" required value={edit @draft.guess}/></label>
+    </div>
+    <fieldset data-stage={@draft.stage}>
+      <legend>"Work days"</legend>
+      <Weekdays who="Helper" work_days={edit @draft.work_days}/>
+    </fieldset>
+    <div class="fields">
+      <label>"Helper’s first day" <input type="date" required value={edit @draft.first}/></label>
+      <label>"Helper’s last day" <input type="date" required value={edit @draft.last}/></label>
+    </div>
+  </FormDialog>
+}
+
+pub view ChangeBooking(seen: Booking, on.close) {
+  var draft = Draft.of(seen)
+  var problem: Text? = none
+
+  fn submit() {
+    changed = @draft.to_booking() catch mistake {
+      @problem = explain(mistake)
+      return
+    }
+
+    store.rebook(seen, changed.name, changed.guess, changed.through) catch conflict {
+      @problem = explain_conflict(conflict)
+      return
+    }
+
+    on.close()
+  }
+
+  <FormDialog
+    title="Change a booking"
+    accept="Save"
+    problem={@problem}
+    on.submit={submit()}
+    on.close={on.close()}
+  >
+    <p>"It’s for {stage_name(seen.stage)}, from {long_date(seen.from)}."</p>
+    <label>"Name" <input autofocus value={edit @draft.name}/></label>
+    <div class="fields">
+      <label>"Guess, in panels a day" <input inputmode="numeric" required value={edit @draft.guess}/></label>
+      <label>"Helper’s last day" <input type="date" required value={edit @draft.last}/></label>
+    </div>
+  </FormDialog>
+}
+
+fn explain(mistake: Mistake) -> Text {
+  match mistake {
+    :no_name => "Give the helper’s name."
+    :no_guess => "Give a guess of 1 to 200 panels a day."
+    :no_work_days => "Pick at least one work day."
+    :wrong_year => "Check the year."
+    :ends_too_soon => "The last day can’t be before the first."
+  }
+}

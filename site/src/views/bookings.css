@@ -1,0 +1,8 @@
+.list {
+  max-height: 18rem;
+  overflow-y: auto;
+}
+
+li div {
+  overflow-wrap: anywhere;
+}
