@@ -29,12 +29,14 @@ pub fn explain(series: Series, refusal: Refusal) -> Text {
     :used_later(stage, available) => "{only(available)} left for {stage_name(stage)} that day, since later entries use the rest. Change those first, in the logbook."
     :relied_on(entry) => "An entry for {short_date(entry.day)} relies on that: {describe(series, entry.event)}. Change it first, in the logbook."
     :out_of_date => "That entry has just been changed in another tab."
+    :not_booked => explain_conflict(:out_of_date)
   }
 }
 
 pub fn explain_conflict(conflict: Conflict) -> Text {
   match conflict {
     :overlaps(other) => "{other.name} is booked for {stage_name(other.stage)} ({span(other.from, other.through)}), and a stage has one helper at a time."
+    :leaves_out(booking, entry) => "{booking.name} has an entry for {short_date(entry.day)}, which would be outside the booking. Delete it first, in the logbook."
     :out_of_date => "That booking has just been changed in another tab."
   }
 }

@@ -3,7 +3,8 @@ import json
 import test_tabs { BrowserTab, css, open_tab }
 import ./rules/board { Event }
 import ./rules/helpers {
-  behind_journal, behind_series, episode_with, jiwoo, slipping_journal, slipping_series, young_journal, young_series,
+  behind_journal, behind_series, episode_with, jiwoo, slipping_journal, slipping_series,
+  young_journal, young_series,
 }
 import ./rules/journal { Journal }
 import ./rules/series { Series }

@@ -32,6 +32,14 @@ pub fn Event.index(self) -> Size? {
   }
 }
 
+// The stage whose count or hold-up this is.
+pub fn Event.logged_stage(self) -> Stage? {
+  match self {
+    :finished(_, stage, _) | :none_finished(stage) | :held_up(stage) => stage
+    :line_art(_, _) | :panels_added(_, _) | :sent_back(_, _, _) => none
+  }
+}
+
 pub fn apply(edit board: List<Episode>, event: Event) {
   claim if fails { identical(board, old board) }
   claim board.size >= old board.size

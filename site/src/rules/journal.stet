@@ -1,11 +1,20 @@
 // The log itself. Everything else about the team's work is worked out from it.
+import json { Json }
 import ./board { Event, Obstacle, Share }
 import ./days { Day }
 import ./episode { Episode, Panels }
 import ./stage { Stage }
+import ./team { Booking, Role }
 import ./totals { after, finished_in, is_board_of, is_in_order, is_playable, through }
 
-pub data Entry { day: Day, event: Event }
+// A stage has one helper at a time, so the day and the stage say whose a helper's entry is.
+pub data Entry { day: Day, event: Event, by: Role = :colorist }
+
+pub Entry is Json { omits_defaults = true }
+
+pub fn Entry.belongs_to(self, booking: Booking) -> Bool {
+  @by == :helper and @event.logged_stage() is some(stage) and booking.covers(stage, @day)
+}
 
 pub type Refusal =
   // The entry can't happen on its day.
@@ -18,6 +27,8 @@ pub type Refusal =
   | relied_on(by: Entry)
   // The entry has changed since it was shown, as it may in another tab.
   | out_of_date
+  // The helper isn't booked for that day, as when another tab has just changed the booking.
+  | not_booked
 
 // The entries are in the order that they happened. A change is kept only if all of them can then be
 // played through, so that the rules hold for every day in the past as well as for today.
@@ -107,22 +118,29 @@ pub fn Journal.unused_on(self, evening: Int, stage: Stage) -> List<Panels> {
   unused
 }
 
-spec fn entries_for(shares: [Share], day: Day, stage: Stage) -> [Entry] {
-  shares.map(share => Entry { day, event: :finished(share.index, stage, share.count) })
+spec fn entries_for(shares: [Share], day: Day, stage: Stage, by: Role) -> [Entry] {
+  shares.map(share => Entry { day, event: :finished(share.index, stage, share.count), by })
 }
 
-// Logs a colorist's count on the episode at `only`, or else on the oldest ones that have work
+// Logs someone's count on the episode at `only`, or else on the oldest ones that have work
 // ready which no later entry has used.
-pub fn Journal.add_work(edit self, day: Day, stage: Stage, count: Panels, only: Size?) {
+pub fn Journal.add_work(
+  edit self,
+  day: Day,
+  stage: Stage,
+  count: Panels,
+  only: Size?,
+  by: Role = :colorist,
+) {
   spec earlier = through(old @entries, day)
   spec later = after(old @entries, day)
   spec evening = (old self).board_on(day)
   spec added = if count == 0 {
-    [Entry { day, event: :none_finished(stage) }]
+    [Entry { day, event: :none_finished(stage), by }]
   } else if only is some(index) {
-    [Entry { day, event: :finished(index, stage, count) }]
+    [Entry { day, event: :finished(index, stage, count), by }]
   } else {
-    entries_for(board.oldest_first((old self).unused_on(day, stage), count), day, stage)
+    entries_for(board.oldest_first((old self).unused_on(day, stage), count), day, stage, by)
   }
 
   claim if fails { identical(self, old self) } else { @entries == earlier + added + later }
@@ -133,9 +151,9 @@ pub fn Journal.add_work(edit self, day: Day, stage: Stage, count: Panels, only: 
   // On the log's latest day, a count is taken exactly when that many panels are ready.
   claim if later.size == 0 and only is none { succeeds == (count <= board.queue(evening, stage)) }
 
-  if count == 0 { return @add(Entry { day, event: :none_finished(stage) }) }
+  if count == 0 { return @add(Entry { day, event: :none_finished(stage), by }) }
   if only is some(index) {
-    return @add(Entry { day, event: :finished(index, stage, count) })
+    return @add(Entry { day, event: :finished(index, stage, count), by })
   }
 
   episodes = @board_on(day)
@@ -151,9 +169,9 @@ pub fn Journal.add_work(edit self, day: Day, stage: Stage, count: Panels, only: 
   var longer = copy self
   shares = board.oldest_first(unused, count)
   for i, share in shares {
-    invariant through(longer.entries, day) == earlier + entries_for(shares[..i], day, stage)
+    invariant through(longer.entries, day) == earlier + entries_for(shares[..i], day, stage, by)
     invariant after(longer.entries, day) == later
-    invariant longer.entries == earlier + entries_for(shares[..i], day, stage) + later
+    invariant longer.entries == earlier + entries_for(shares[..i], day, stage, by) + later
 
     // No share takes any of the panels that the others need.
     invariant if later.size == 0 {
@@ -163,7 +181,7 @@ pub fn Journal.add_work(edit self, day: Day, stage: Stage, count: Panels, only: 
     }
 
     spec before = longer.entries
-    entry = Entry { day, event: :finished(share.index, stage, share.count) }
+    entry = Entry { day, event: :finished(share.index, stage, share.count), by }
     prove later.size > 0 or is_playable(before + [entry])
     longer.add(entry)
     prove later.size > 0 or longer.entries == before + [entry]
@@ -173,16 +191,22 @@ pub fn Journal.add_work(edit self, day: Day, stage: Stage, count: Panels, only: 
   self = longer
 }
 
-pub fn Journal.is_held_up(self, day: Day, stage: Stage) -> Bool {
-  @entries.has(Entry { day, event: :held_up(stage) })
+pub fn Journal.is_held_up(self, day: Day, stage: Stage, by: Role) -> Bool {
+  @entries.has(Entry { day, event: :held_up(stage), by })
 }
 
-pub fn Journal.set_held_up(edit self, day: Day, stage: Stage, is_held_up: Bool) {
-  spec mark = Entry { day, event: :held_up(stage) }
+pub fn Journal.set_held_up(
+  edit self,
+  day: Day,
+  stage: Stage,
+  is_held_up: Bool,
+  by: Role = :colorist,
+) {
+  spec mark = Entry { day, event: :held_up(stage), by }
   claim @entries.count(it => it == mark) == if is_held_up { 1 } else { 0 }
   claim @entries.filter(it => it != mark) == (old @entries).filter(it => it != mark)
 
-  entry = Entry { day, event: :held_up(stage) }
+  entry = Entry { day, event: :held_up(stage), by }
   proof totals.held_up_can_go(@entries, entry)
   @entries.retain(other => other != entry)
   proof totals.held_up_can_come(@entries, entry, @count_through(day))
@@ -194,15 +218,14 @@ pub fn Journal.set_held_up(edit self, day: Day, stage: Stage, is_held_up: Bool) 
 pub fn Journal.correct(edit self, position: Size, seen: Entry, event: Event) {
   claim if fails { identical(self, old self) }
   claim if (old @entries).get(position) == seen {
-    wanted =
-      (old @entries)[..position] + [Entry { day: seen.day, event }] + (old @entries)[position + 1..]
+    wanted = (old @entries)[..position] + [Entry { ..seen, event }] + (old @entries)[position + 1..]
     succeeds == is_playable(wanted) and (fails or @entries == wanted)
   } else {
     fails :out_of_date
   }
 
   if @entries.get(position) != seen { fail Refusal.out_of_date }
-  corrected = Entry { day: seen.day, event }
+  corrected = Entry { ..seen, event }
   @adopt(@entries[..position] + [corrected] + @entries[position + 1..], new_at: position)
 }
 

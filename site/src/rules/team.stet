@@ -77,6 +77,23 @@ pub fn Booking.overlaps(self, other: Booking) -> Bool {
   @stage == other.stage and @from <= other.through and other.from <= @through
 }
 
+// Which of the two people on a stage an entry is from.
+pub type Role = colorist | helper
+
+// Someone who has a count and a pace of their own. A helper who's booked twice is two of these.
+pub type Person = colorist(stage: Stage) | helper(booking: Booking)
+
+pub fn Person.stage(self) -> Stage {
+  match self {
+    :colorist(stage) => stage
+    :helper(booking) => booking.stage
+  }
+}
+
+pub fn Person.role(self) -> Role {
+  if self is :colorist(_) { :colorist } else { :helper }
+}
+
 pub data Team {
   colorists: ByStage<Colorist>,
   time_off: List<TimeOff> = [],

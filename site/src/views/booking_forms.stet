@@ -75,7 +75,9 @@ pub view BookHelper(on.close) {
           for choice in Stage.all { <option value={choice.name}>{choice.label}</option> }
         </select>
       </label>
-      <label>"Guess, in panels a day" <input inputmode="numeric" required value={edit @draft.guess}/></label>
+      <label>
+        "Guess, in panels a day" <input inputmode="numeric" required value={edit @draft.guess}/>
+      </label>
     </div>
     <fieldset data-stage={@draft.stage}>
       <legend>"Work days"</legend>
@@ -116,7 +118,9 @@ pub view ChangeBooking(seen: Booking, on.close) {
     <p>"It’s for {stage_name(seen.stage)}, from {long_date(seen.from)}."</p>
     <label>"Name" <input autofocus value={edit @draft.name}/></label>
     <div class="fields">
-      <label>"Guess, in panels a day" <input inputmode="numeric" required value={edit @draft.guess}/></label>
+      <label>
+        "Guess, in panels a day" <input inputmode="numeric" required value={edit @draft.guess}/>
+      </label>
       <label>"Helper’s last day" <input type="date" required value={edit @draft.last}/></label>
     </div>
   </FormDialog>

@@ -15,7 +15,7 @@ pub view TallyCard(stage: Stage, day: Day) {
   live name = store.series.team.colorists.of(stage).name
   live reading = store.readings.of(stage)
   live queue = board.queue(store.journal.board_on(day), stage)
-  live is_held_up = store.journal.is_held_up(day, stage)
+  live is_held_up = store.journal.is_held_up(day, stage, :colorist)
 
   <section id="tally-{stage.name}" class="frame tally" data-stage={stage} aria-label={stage.label}>
     <div class="picture"><SamplePanel stage={stage}/></div>
