@@ -8,7 +8,7 @@ import ./rules/episode { Panels }
 import ./rules/example { example_studio }
 import ./rules/journal { Entry }
 import ./rules/outlook
-import ./rules/reading { Reading, read_stages }
+import ./rules/reading { Reading, Record, read_stages }
 import ./rules/schedule { Week }
 import ./rules/setup { Setup }
 import ./rules/stage { Stage, by_stage }
@@ -48,12 +48,13 @@ pub live readings = read_stages(@series, @journal, calendar.today)
 // The forecast goes by the real paces, apart from any that the person is trying out.
 var trial_paces = Map<Stage, Size>()
 
-pub live assumed = by_stage(stage => Reading {
-  ..@readings.of(stage),
-  pace: @trial_paces.get(stage) else @readings.of(stage).pace,
+pub live assumed = by_stage(stage => {
+  real = @readings.of(stage)
+  pace = @trial_paces.get(stage) else real.colorist.pace
+  Reading { ..real, colorist: Record { ..real.colorist, pace } }
 })
 
-pub live is_trying = @trial_paces.any((stage, pace) => pace != @readings.of(stage).pace)
+pub live is_trying = @trial_paces.any((stage, pace) => pace != @readings.of(stage).colorist.pace)
 pub live ahead = outlook.outlook(@series, @journal, @assumed, calendar.today)
 
 pub fn try_pace(stage: Stage, pace: Size) { @trial_paces[stage] = pace }

@@ -23,7 +23,7 @@ pub fn example_studio(today: Day) -> Studio {
   for offset in 0..days_logged {
     day = start + offset
     for stage in reverse Stage.all {
-      if not series.team.works_on(stage, day) { continue }
+      if not series.team.works_on(:colorist(stage), day) { continue }
       count = usual_counts.of(stage) - 2 + rng.below(5)
       ready = board.ready_by_episode(journal.board_on(day), stage)
       for share in board.oldest_first(ready, count) {

@@ -10,7 +10,7 @@ test "on any day of the week, the example has a cushion, some waiting, and time 
   found = outlook(series, journal, readings, today)
   expect found.cushion >= 2
   expect bottleneck(series, readings).stage == :shading
-  expect readings.effects.shifts.any(shift => shift.kind == :waiting)
+  expect readings.effects.colorist.shifts.any(shift => shift.kind == :waiting)
   expect found.risk is some(risk)
     and risk.rescue is not none
     and series.schedule.announce_by(risk.week) > today

@@ -47,7 +47,7 @@ pub fn project(series: Series, start: Start, through: Int) -> Forecast {
   claim every finish in result.finishes {
     if finish is :on(day) {
       max(start.today, start.workers.effects.first_day) <= day <= through
-        and series.team.works_on(:effects, day)
+        and series.team.works_on(:colorist(:effects), day)
     }
   }
 
@@ -63,7 +63,7 @@ pub fn project(series: Series, start: Start, through: Int) -> Forecast {
     // The last stage goes first, so that each has only the panels that were there in the morning.
     for stage in reverse Stage.all {
       worker = start.workers.of(stage)
-      if day < worker.first_day or not series.team.works_on(stage, day) { continue }
+      if day < worker.first_day or not series.team.works_on(:colorist(stage), day) { continue }
 
       var ready = board.ready_by_episode(episodes, stage)
       if day == start.today { ready = worker.ready_today(ready) }

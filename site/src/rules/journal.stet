@@ -66,7 +66,7 @@ pub fn Journal.line_art_position(self, index: Size) -> Size? {
   @entries.find_where(entry => entry.event is :line_art(_, _) and entry.event.index() == index)
 }
 
-fn Journal.count_through(self, day: Int) -> Size {
+pub fn Journal.count_through(self, day: Int) -> Size {
   claim result <= @entries.size
   claim every i, entry in @entries { (i < result) == (entry.day <= day) }
   claim @entries[..result] == through(@entries, day) and @entries[result..] == after(@entries, day)

@@ -118,9 +118,9 @@ fn starting_point(
   today: Day,
 ) -> Start {
   workers = by_stage(stage => {
-    has_logged = readings.of(stage).shift_on(today)?.is_logged else false
+    has_logged = readings.of(stage).colorist.shift_on(today)?.is_logged else false
     Worker {
-      rate: readings.of(stage).rate(),
+      rate: readings.of(stage).rate_of(readings.of(stage).colorist),
       first_day: if has_logged { today + 1 } else { today },
       in_hand: in_hand_by_episode(journal, stage, today),
     }

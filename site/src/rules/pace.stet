@@ -71,13 +71,13 @@ const max_redo_percent = 90
 pub type RedoPercent = Int where 0 <= it <= max_redo_percent
 
 // How much of a stage's work has to be done again. The pace counts redone panels like any others,
-// so the forecast takes this share off it.
+// so the forecast takes this share off it. It's measured against both people's panels.
 pub fn redo_percent(shifts: [Shift]) -> RedoPercent {
-  spec sample = max(shifts.sum(shift => shift.finished), 200)
+  spec sample = max(shifts.sum(shift => shift.finished + shift.by_other), 200)
   spec error = result * sample - 100 * shifts.sum(shift => shift.lost)
   claim 2 * error.abs() <= sample or (result == 90 and error < 0)
 
-  finished = max(shifts.sum(shift => shift.finished), least_sample)
+  finished = max(shifts.sum(shift => shift.finished + shift.by_other), least_sample)
   lost = shifts.sum(shift => shift.lost)
   min((lost * 100 + finished / 2) / finished, max_redo_percent)
 }

@@ -26,5 +26,6 @@ test "the share that's redone is measured against at least 200 panels" {
   expect redo_percent([]) == 0
   expect redo_percent([Shift { day: 0, kind: :full, finished: 10, lost: 8 }]) == 4
   expect redo_percent([Shift { day: 0, kind: :full, finished: 400, lost: 30 }]) == 8
+  expect redo_percent([Shift { day: 0, kind: :off, by_other: 400, lost: 30 }]) == 8
   expect redo_percent([Shift { day: 0, kind: :full, finished: 10, lost: 900 }]) == 90
 }

@@ -1,59 +1,47 @@
 // Whatever is dated to a day leaves the days before it as they were.
 import ./days { Day }
 import ./journal { Entry, Journal }
-import ./reading { read_stages }
-import ./series { Series }
+import ./reading { read_person }
 import ./shifts { Shift, are_days_of, are_judged }
-import ./stage { Stage }
-import ./team { Team }
+import ./team { Person, Team }
 import ./totals { is_in_order, on_day, through }
 
 // However two logs and their work days differ from `date` on, each earlier day is judged the same
 // in both, and its evening has the same pace.
 pub proof fn earlier_days_stand(
-  series: Series,
+  team: Team,
   journal: Journal,
-  new_series: Series,
+  new_team: Team,
   new_journal: Journal,
-  stage: Stage,
+  person: Person,
   date: Day,
   today: Day,
 ) {
   require through(journal.entries, date - 1) == through(new_journal.entries, date - 1)
-  require is_alike_before(series.team, new_series.team, stage, date)
+  require is_alike_before(team, new_team, person, date)
 
-  claim if read_stages(series, journal, today) returns was
-      and read_stages(new_series, new_journal, today) returns now {
-    (today >= date or now.of(stage).pace == was.of(stage).pace)
-      and every i, shift in was.of(stage).shifts {
-        shift.day >= date or now.of(stage).shifts.get(i) == shift
-      }
+  claim if read_person(team, journal, person, today) returns was
+      and read_person(new_team, new_journal, person, today) returns now {
+    (today >= date or now.pace == was.pace)
+      and every i, shift in was.shifts { shift.day >= date or now.shifts.get(i) == shift }
   }
 
-  if read_stages(series, journal, today) returns was
-      and read_stages(new_series, new_journal, today) returns now {
+  if read_person(team, journal, person, today) returns was
+      and read_person(new_team, new_journal, person, today) returns now {
     start_alike(journal.entries, new_journal.entries, date - 1)
-    first = journal.entries.first()?.day else today + 1
-    count = max(min(date, today + 1) - first, 0)
+    first = person.first_from(journal.entries.first()?.day else today + 1)
+    count = max(min(date, person.last_by(today) + 1) - first, 0)
     are_judged_alike(
-      was.of(stage).shifts,
-      now.of(stage).shifts,
-      journal.entries,
-      new_journal.entries,
-      series.team,
-      new_series.team,
-      stage,
-      date,
-      today,
-      count,
+      was.shifts, now.shifts, journal.entries, new_journal.entries, team, new_team, person, date,
+      today, count,
     )
   }
 }
 
-// Whether a colorist has the same guess in both teams, and the same work days before `date`.
-spec fn is_alike_before(team: Team, new_team: Team, stage: Stage, date: Int) -> Bool {
-  team.colorists.of(stage).guess == new_team.colorists.of(stage).guess and every day: Int {
-    day >= date or team.works_on(stage, day) == new_team.works_on(stage, day)
+// Whether someone has the same guess in both teams, and the same work days before `date`.
+spec fn is_alike_before(team: Team, new_team: Team, person: Person, date: Int) -> Bool {
+  team.guess_of(person) == new_team.guess_of(person) and every day: Int {
+    day >= date or team.works_on(person, day) == new_team.works_on(person, day)
   }
 }
 
@@ -82,15 +70,15 @@ proof fn are_judged_alike(
   new_entries: [Entry],
   team: Team,
   new_team: Team,
-  stage: Stage,
+  person: Person,
   date: Int,
   today: Int,
   count: Int,
 ) {
   require through(entries, date - 1) == through(new_entries, date - 1)
-  require is_alike_before(team, new_team, stage, date)
-  require are_days_of(was, entries, stage, today) and are_judged(was, team, stage)
-  require are_days_of(now, new_entries, stage, today) and are_judged(now, new_team, stage)
+  require is_alike_before(team, new_team, person, date)
+  require are_days_of(was, entries, person, today) and are_judged(was, team, person)
+  require are_days_of(now, new_entries, person, today) and are_judged(now, new_team, person)
   require 0 <= count <= min(was.size, now.size)
   require every i in 0..count { was[i].day == now[i].day < date }
   decreases count
@@ -98,7 +86,7 @@ proof fn are_judged_alike(
   claim was[..count] == now[..count]
 
   if count > 0 {
-    are_judged_alike(was, now, entries, new_entries, team, new_team, stage, date, today, count - 1)
+    are_judged_alike(was, now, entries, new_entries, team, new_team, person, date, today, count - 1)
 
     // The last of these days has the same entries in both logs, and the same pace before it.
     day = was[count - 1].day
@@ -106,8 +94,9 @@ proof fn are_judged_alike(
     day_is_within(new_entries, day, date - 1)
     prove on_day(entries, day) == on_day(new_entries, day)
     prove through(entries, day - 1) == through(new_entries, day - 1)
-    prove totals.in_hand_on(entries, stage, day) == totals.in_hand_on(new_entries, stage, day)
-    prove team.works_on(stage, day) == new_team.works_on(stage, day)
+    prove totals.in_hand_on(entries, person.stage(), day)
+      == totals.in_hand_on(new_entries, person.stage(), day)
+    prove team.works_on(person, day) == new_team.works_on(person, day)
     prove was[count - 1] == now[count - 1]
   }
 }

@@ -1,60 +1,95 @@
 // What the log says about one stage.
 import ./days { Day }
-import ./journal { Journal }
+import ./journal { Entry, Journal }
 import ./pace { RedoPercent }
 import ./series { Series }
 import ./shifts { Shift, are_days_of, are_judged, logged_pace, shifts_of }
 import ./stage { ByStage, Stage, by_stage }
-import ./totals { finished_on, in_hand_on, is_held_up_on, is_logged_on }
+import ./team { Person, Team }
+import ./totals { finished_on, is_held_up_on, is_logged_on, queue_on }
 
-// `pace` is in tenths of a panel a day.
-pub data Reading { shifts: List<Shift>, pace: Size, redo_percent: RedoPercent, days_a_week: Size }
+// What it says about one person. `pace` is in tenths of a panel a day.
+pub data Record { person: Person, shifts: List<Shift>, pace: Size }
+
+// `helpers` has a record for each of the stage's bookings. `days_a_week` are the colorist's.
+pub data Reading {
+  colorist: Record,
+  helpers: List<Record> = [],
+  redo_percent: RedoPercent,
+  days_a_week: Size,
+}
+
+// Whether the record has its own person's days, and the pace that those teach.
+pub spec fn Record.is_true_to(self, entries: [Entry], team: Team, today: Int) -> Bool {
+  are_days_of(@shifts, entries, @person, today)
+    and are_judged(@shifts, team, @person)
+    and @pace == (logged_pace(entries, team, @person, today) + 50) / 100
+}
+
+pub fn read_person(team: Team, journal: Journal, person: Person, today: Int) -> Record {
+  claim result.person == person and result.is_true_to(journal.entries, team, today)
+
+  shifts = shifts_of(journal, team, person, today)
+  Record { person, pace: pace.estimate(team.guess_of(person), shifts), shifts }
+}
 
 pub fn read_stages(series: Series, journal: Journal, today: Int) -> ByStage<Reading> {
-  // Each colorist gets their own stage's days, and the pace that those teach.
+  // Each stage gets its own colorist and helpers, so what's proved of `read_person` holds of them.
   claim every stage: Stage {
     reading = result.of(stage)
-    are_days_of(reading.shifts, journal.entries, stage, today)
-      and are_judged(reading.shifts, series.team, stage)
-      and reading.pace == (logged_pace(journal.entries, series.team, stage, today) + 50) / 100
-      and reading.redo_percent == pace.redo_percent(reading.shifts)
+    booked = series.team.bookings.filter(booking => booking.stage == stage)
+    reading.colorist == read_person(series.team, journal, :colorist(stage), today)
+      and reading.helpers == booked.map(it => read_person(series.team, journal, :helper(it), today))
+      and reading.redo_percent == pace.redo_percent(reading.colorist.shifts)
       and reading.days_a_week == series.team.colorists.of(stage).work_days.size
   }
 
   by_stage(stage => {
-    colorist = series.team.colorists.of(stage)
-    shifts = shifts_of(journal, series.team, stage, today)
+    colorist = read_person(series.team, journal, :colorist(stage), today)
+    booked = series.team.bookings.filter(booking => booking.stage == stage)
     Reading {
-      pace: pace.estimate(colorist.guess, shifts),
-      redo_percent: pace.redo_percent(shifts),
-      days_a_week: colorist.work_days.size,
-      shifts,
+      helpers: booked.map(it => read_person(series.team, journal, :helper(it), today)),
+      redo_percent: pace.redo_percent(colorist.shifts),
+      days_a_week: series.team.colorists.of(stage).work_days.size,
+      colorist,
     }
   })
 }
 
-// The pace on a card is never lower than the evening before, unless its colorist was at work, had
-// a day's work ready that never ran out, and logged less than their pace.
-pub proof fn only_a_slow_day_lowers(series: Series, journal: Journal, stage: Stage, day: Day) {
+// The pace on a card is never lower than the evening before, unless that person was at work, had a
+// day's work left to them that never ran out, and logged less than their pace.
+pub proof fn only_a_slow_day_lowers(team: Team, journal: Journal, person: Person, day: Day) {
   spec entries = journal.entries
-  claim if read_stages(series, journal, day - 1) returns yesterday
-      and read_stages(series, journal, day) returns tonight
-      and tonight.of(stage).pace < yesterday.of(stage).pace {
-    pace = yesterday.of(stage).pace
-    series.team.works_on(stage, day)
-      and is_logged_on(entries, stage, day)
-      and not is_held_up_on(entries, stage, day)
-      and finished_on(entries, stage, day) * 10 < pace <= in_hand_on(entries, stage, day) * 10
+  claim if read_person(team, journal, person, day - 1) returns yesterday
+      and read_person(team, journal, person, day) returns tonight
+      and tonight.pace < yesterday.pace {
+    team.works_on(person, day)
+      and is_logged_on(entries, person, day)
+      and not is_held_up_on(entries, person, day)
+      and finished_on(entries, person, day) * 10
+        < yesterday.pace
+        <= queue_on(entries, person, day) * 10
   }
 }
 
-pub fn Reading.shift_on(self, day: Int) -> Shift? { @shifts.last_where(shift => shift.day == day) }
+// Nobody is credited with another's panels. A pace rises only on a day when that person's own count
+// was above it, and a helper's only within their own booking.
+pub proof fn only_own_count_raises(team: Team, journal: Journal, person: Person, day: Day) {
+  claim if read_person(team, journal, person, day - 1) returns yesterday
+      and read_person(team, journal, person, day) returns tonight
+      and tonight.pace > yesterday.pace {
+    finished_on(journal.entries, person, day) * 10 > yesterday.pace
+      and (person is not :helper(booking) or booking.from <= day <= booking.through)
+  }
+}
+
+pub fn Record.shift_on(self, day: Int) -> Shift? { @shifts.last_where(shift => shift.day == day) }
 
 const days_pointed_out = 14
 
 // The evenings before today that weren't logged, oldest first. One that's over two weeks old is
 // left out, unless it's the latest work day and nothing has been logged since.
-pub fn Reading.missing_evenings(self, today: Day) -> List<Int> {
+pub fn Record.missing_evenings(self, today: Day) -> List<Int> {
   // Nobody is asked about a day off, a day of waiting, one that they've logged, or tonight.
   claim every day in result {
     day < today and any shift in @shifts { shift.day == day and shift.kind == :unlogged }
@@ -71,44 +106,45 @@ pub fn Reading.missing_evenings(self, today: Day) -> List<Int> {
     .filter(day => day >= today - days_pointed_out or day == latest?.day)
 }
 
-// Whatever has been logged since, a work day in the last 14 is pointed out exactly when it had
-// panels ready and the log says nothing of it.
+// Whatever has been logged since, a work day in the last 14 is pointed out exactly when it left
+// that person panels to do, and they logged nothing for it.
 pub proof fn no_evening_is_forgotten(
-  series: Series,
+  team: Team,
   journal: Journal,
-  stage: Stage,
+  person: Person,
   day: Day,
   today: Day,
 ) {
   require today - 14 <= day < today
 
-  spec is_missing = series.team.works_on(stage, day)
-    and in_hand_on(journal.entries, stage, day) > 0
-    and not is_logged_on(journal.entries, stage, day)
-  claim if read_stages(series, journal, today) returns readings {
-    readings.of(stage).missing_evenings(today).has(day) == is_missing
+  spec is_missing = team.works_on(person, day)
+    and queue_on(journal.entries, person, day) > 0
+    and not is_logged_on(journal.entries, person, day)
+  claim if read_person(team, journal, person, today) returns record {
+    record.missing_evenings(today).has(day) == is_missing
   }
 
-  // A day before the log began has no queue, and any other has a shift.
-  totals.silent_day_is_empty(journal.entries, stage, day)
-  first = journal.entries.first()?.day else today + 1
-  if read_stages(series, journal, today) returns readings {
-    if day < first {
+  // A day before the log began has no queue, and any other of theirs has a shift.
+  totals.silent_day_is_empty(journal.entries, person, day)
+  log_start = journal.entries.first()?.day else today + 1
+  first = person.first_from(log_start)
+  if read_person(team, journal, person, today) returns record {
+    if day < log_start {
       totals.splits_at_evening(journal.entries, day - 1, 0)
-    } else {
-      prove readings.of(stage).shifts[day - first].day == day
-      prove (readings.of(stage).shifts[day - first].kind == :unlogged) == is_missing
+    } else if first <= day <= person.last_by(today) {
+      prove record.shifts[day - first].day == day
+      prove (record.shifts[day - first].kind == :unlogged) == is_missing
     }
   }
 }
 
 // Thousandths of a panel a day that don't come back.
-pub fn Reading.rate(self) -> Size { @pace * (100 - @redo_percent) }
+pub fn Reading.rate_of(self, record: Record) -> Size { record.pace * (100 - @redo_percent) }
 
-// Whole panels a week that don't come back.
-pub fn Reading.weekly_panels(self) -> Size { @rate() * @days_a_week / pace.one_panel }
+// The colorist's whole panels a week that don't come back.
+pub fn Reading.weekly_panels(self) -> Size { @rate_of(@colorist) * @days_a_week / pace.one_panel }
 
-// The least pace, in tenths, at which this stage would get through `panels` every week.
+// The least pace, in tenths, at which the colorist would get through `panels` every week.
 pub fn Reading.pace_needed(self, panels: Size) -> Size {
   (panels * pace.one_panel).ceil_div(@days_a_week * (100 - @redo_percent))
 }

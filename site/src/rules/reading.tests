@@ -1,8 +1,17 @@
 import ./board
-import ./helpers { entry, episode_with, friday_series, journal_of, monday, sent_back }
+import ./helpers {
+  behind_journal, behind_series, entry, jiwoo, episode_with, friday_series, journal_of, monday,
+  sent_back,
+}
+import ./episode
+import ./team { Booking, Role, TimeOff, Weekday }
 
 fn reading(tenths: Size, redo_percent: RedoPercent = 0) -> Reading {
-  Reading { shifts: [], pace: tenths, redo_percent, days_a_week: 5 }
+  Reading {
+    colorist: Record { person: :colorist(:flats), shifts: [], pace: tenths },
+    redo_percent,
+    days_a_week: 5,
+  }
 }
 
 test "panels that come back don't count toward the week" {
@@ -40,7 +49,7 @@ test "of two stages that are as slow, the earlier is the bottleneck" {
 fn missing(days: [(Int, shifts.Kind)]) -> List<Int> {
   shifts =
     days.map(((offset, kind)) => Shift { day: monday + offset, kind, is_logged: kind == :full })
-  Reading { ..reading(100), shifts }.missing_evenings(monday).map(day => day - monday)
+  Record { ..reading(100).colorist, shifts }.missing_evenings(monday).map(day => day - monday)
 }
 
 test "a later count ends the warning only for an evening that's over 14 days old" {
@@ -97,7 +106,7 @@ test "a pace falls only on a slow day with a full day's work ready, and then by 
     returned = log_evening(edit journal, offset, evening)
     paces_after = read_stages(series, journal, day)
     for stage in Stage.all {
-      (before, after) = (paces_before.of(stage).pace, paces_after.of(stage).pace)
+      (before, after) = (paces_before.of(stage).colorist.pace, paces_after.of(stage).colorist.pace)
       taken_away = if evening.reached.step + 1 == stage.step { returned } else { 0 }
       had_a_days_work = 10 * (morning.ready_for(stage) - taken_away) >= before
       was_at_work = offset % 7 < 5 and evening.held_up != stage
@@ -112,4 +121,116 @@ test "a pace falls only on a slow day with a full day's work ready, and then by 
       }
     }
   }
+}
+
+// Each count is for shading, on that many days after `monday`.
+fn read_shading(
+  counts: [(Int, Role, episode.Panels)],
+  fourth: episode.Episode,
+  bookings: List<Booking> = [jiwoo()],
+) -> Reading {
+  var journal = behind_journal(fourth: fourth)
+  for (offset, by, count) in counts {
+    journal.add_work(monday + offset, :shading, count, none, by: by)
+  }
+
+  read_stages(behind_series(bookings), journal, monday + 9).shading
+}
+
+fn paces(reading: Reading) -> List<Size> {
+  [reading.colorist.pace] + reading.helpers.map(helper => helper.pace)
+}
+
+test "each person's queue is less what the other finished, whoever logs first" {
+  (shader, helper, expected) = each((7, 6, [100, 60]), (7, 5, [94, 58]), (10, 4, [100, 60]))
+  counts: List<(Int, Role, episode.Panels)> = [(0, :colorist, shader), (0, :helper, helper)]
+  fourth = episode_with(65, flats: 35, shading: 20, effects: 10)
+  expect paces(read_shading(counts, fourth)) == expected
+  expect paces(read_shading(counts.reversed(), fourth)) == expected
+}
+
+test "each booking has its own pace, even for the same person" {
+  found = read_shading(
+    [(0, :helper, 11), (1, :helper, 1), (2, :helper, 16)],
+    episode_with(65, flats: 65),
+    bookings: [
+      jiwoo(through: 0),
+      jiwoo(from: 1, through: 1),
+      jiwoo(from: 2),
+      jiwoo(from: 19, through: 19),
+    ],
+  )
+
+  expect paces(found) == [100, 70, 50, 80, 60]
+}
+
+// What one of the two people on shading has to say of an evening.
+data Report { count: Few?, is_held_up: Bool }
+
+// `flats` come during the day, and `is_helper_first` is the order of logging.
+data SharedEvening { flats: Few, reports: [Report; 2], is_helper_first: Bool }
+
+test "two people on one queue have the paces and missing evenings of a plain model" (
+  guesses: [Few; 2],
+  ready: Few,
+  from: Few,
+  length: Few,
+  free_weekday: Few,
+  leave: (Few, Bool),
+  evenings: [SharedEvening; 10],
+) {
+  var booking = Booking { ..jiwoo(from: from - 2, through: from + length), guess: guesses[1] + 1 }
+  booking.work_days = Set.of<Weekday>([1, 2, 3, 4, 5, 6, 7])
+  booking.work_days.retain(weekday => weekday != free_weekday)
+  var series = behind_series([booking])
+  series.team.colorists.shading.guess = guesses[0] + 1
+  (day_off, is_everyones) = leave
+  away: Stage? = if is_everyones { none } else { :shading }
+  series.team.time_off.push(TimeOff {
+    stage: away,
+    from: monday + day_off,
+    through: monday + day_off,
+  })
+
+  var journal = journal_of([(-1, :line_art(0, episode_with(999, flats: 3 * ready)))])
+  var queue = 3 * ready, thousandths = guesses.map(guess => (guess + 1) * 1000)
+  var unlogged = List.filled(2, List<Int>())
+  for offset, evening in evenings {
+    (day, morning) = (monday + offset, queue)
+    is_booked = from - 2 <= offset <= from + length
+    journal.add_work(day, :flats, evening.flats, none)
+    queue += evening.flats
+
+    var counts = [0, 0]
+    for who in if evening.is_helper_first { [1, 0] } else { [0, 1] } {
+      if who == 1 and not is_booked { continue }
+      (by, report) = (Role.all[who], evening.reports[who])
+      journal.set_held_up(day, :shading, report.is_held_up, by: by)
+      counts[who] = min(report.count else continue, queue)
+      journal.add_work(day, :shading, counts[who], none, by: by)
+      queue -= counts[who]
+    }
+
+    at_work = [
+      offset % 7 < 5 and offset != day_off,
+      is_booked and offset % 7 + 1 != free_weekday and not (is_everyones and offset == day_off),
+    ]
+
+    for who, report in evening.reports {
+      (own_queue, pace) = (max(morning - counts[1 - who], 0), thousandths[who])
+      had_work = at_work[who] and not report.is_held_up and counts[who] < own_queue
+      is_full = had_work and report.count is not none and own_queue * 10 >= (pace + 50) / 100
+      if is_full or counts[who] * 1000 > pace {
+        thousandths[who] = (4 * pace + counts[who] * 1000 + 2) / 5
+      }
+
+      if had_work and report.count is none { unlogged[who].push(day) }
+    }
+
+    found = read_stages(series, journal, day).shading
+    expect paces(found) == thousandths.map(pace => (pace + 50) / 100)
+  }
+
+  found = read_stages(series, journal, monday + 10).shading
+  expect [found.colorist, found.helpers[0]].map(it => it.missing_evenings(monday + 10)) == unlogged
 }

@@ -8,7 +8,7 @@ import ./schedule { LeadDays, NoticeWeeks, Schedule }
 import ./series { EpisodeLength, EpisodeNumber, LineArtDays, Series }
 import ./stage { ByStage, Stage, by_stage }
 import ./studio { Studio }
-import ./team { Colorist, DailyPanels, Team, Weekday }
+import ./team { Colorist, DailyPanels, Person, Team, Weekday }
 
 pub data ColoristSetup {
   name: Text = "",
@@ -86,10 +86,11 @@ pub fn Setup.apply(self, edit studio: Studio, seen: Setup, today: Day) {
 
   // No setting changes whether a day before today was a work day, so `earlier_days_stand` applies
   // unless a guess is corrected too.
-  claim every stage: Stage {
+  claim every person: Person {
     every day: Int {
       day >= today
-        or studio.series.team.works_on(stage, day) == (old studio).series.team.works_on(stage, day)
+        or studio.series.team.works_on(person, day)
+          == (old studio).series.team.works_on(person, day)
     }
   }
 

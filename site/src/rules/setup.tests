@@ -60,8 +60,9 @@ test "after any changes of work days, each day has those of the last one that wa
       is_work_day.of(stage)[later] = setup.colorists.of(stage).work_days.has(later % 7 + 1)
     }
 
-    expect by_stage(its => List.filled_by(21, i => studio.series.team.works_on(its, monday + i)))
-      == is_work_day
+    expect by_stage(
+      its => List.filled_by(21, i => studio.series.team.works_on(:colorist(its), monday + i))
+    ) == is_work_day
   }
 }
 

@@ -1,12 +1,12 @@
-// Reads the journal as a row of days for one colorist, and tells a slow day from one that was spent
+// Reads the journal as a row of days for one person, and tells a slow day from one that was spent
 // waiting for work.
 import ./board
 import ./days
-import ./episode { Episode, Panels, max_panels }
+import ./episode { Panels, max_panels }
 import ./journal { Entry, Journal }
 import ./pace { Pace, estimate, in_tenths, learn_from, learned, one_panel }
 import ./stage { Stage }
-import ./team { Team }
+import ./team { Person, Team }
 import ./totals
 
 pub type Kind =
@@ -21,12 +21,14 @@ pub type Kind =
   | unlogged
 
 // `lost` is how many panels were sent back that day to have this stage done again.
-// `in_hand` is the morning's queue, less any panels that were sent back out of it.
+// `by_other` is what the stage's other person finished. `in_hand` is the morning's queue, less that
+// and any panels that were sent back out of it.
 pub data Shift {
   day: Int,
   kind: Kind,
   in_hand: Int = 0,
   finished: Size = 0,
+  by_other: Size = 0,
   lost: Size = 0,
   is_logged: Bool = true,
   is_held_up: Bool = false,
@@ -59,23 +61,32 @@ pub fn in_hand_by_episode(journal: Journal, stage: Stage, day: Int) -> List<Pane
   less_returns(morning, journal.entries.filter(entry => entry.day == day), stage)
 }
 
-data Tally { finished: Size = 0, lost: Size = 0, is_logged: Bool = false, is_held_up: Bool = false }
-
-spec fn Tally.adds_up(self, noted: [Entry], stage: Stage) -> Bool {
-  @finished == noted.sum(entry => totals.finished_in(entry.event, stage))
-    and @lost == noted.sum(entry => totals.lost_in(entry.event, stage))
-    and @is_logged == noted.any(entry => totals.is_logged_by(entry.event, stage))
-    and @is_held_up == noted.any(entry => entry.event == :held_up(stage))
+data Tally {
+  finished: Size = 0,
+  by_other: Size = 0,
+  lost: Size = 0,
+  is_logged: Bool = false,
+  is_held_up: Bool = false,
 }
 
-fn Tally.note(edit self, event: board.Event, stage: Stage) {
-  match event {
-    :finished(_, done, count) if done == stage => {
+spec fn Tally.adds_up(self, noted: [Entry], person: Person) -> Bool {
+  @finished == noted.sum(entry => totals.finished_by(entry, person))
+    and @by_other == noted.sum(entry => totals.finished_beside(entry, person))
+    and @lost == noted.sum(entry => totals.lost_in(entry.event, person.stage()))
+    and @is_logged == noted.any(entry => totals.is_logged_by(entry, person))
+    and @is_held_up == noted.any(entry => totals.is_hold_up_of(entry, person))
+}
+
+fn Tally.note(edit self, entry: Entry, person: Person) {
+  (stage, is_own) = (person.stage(), entry.by == person.role())
+  match entry.event {
+    :finished(_, done, count) if done == stage and is_own => {
       @finished += count
       @is_logged = true
     }
-    :none_finished(done) if done == stage => @is_logged = true
-    :held_up(done) if done == stage => (@is_logged, @is_held_up) = (true, true)
+    :finished(_, done, count) if done == stage => @by_other += count
+    :none_finished(done) if done == stage and is_own => @is_logged = true
+    :held_up(done) if done == stage and is_own => (@is_logged, @is_held_up) = (true, true)
     :sent_back(_, rework, _) => if rework.undoes(stage) { @lost += rework.count }
     else => {}
   }
@@ -105,26 +116,27 @@ fn Tally.kind(self, is_work_day: Bool, in_hand: Int, pace: Size) -> Kind {
 }
 
 // No day is left out or counted twice, and each has the log's own queue and count.
-pub spec fn are_days_of(shifts: [Shift], entries: [Entry], stage: Stage, today: Int) -> Bool {
-  first_day = entries.first()?.day else today + 1
-  shifts.size == max(today + 1 - first_day, 0) and every i, shift in shifts {
-    shift.day == first_day + i and is_from_log(shift, entries, stage)
+pub spec fn are_days_of(shifts: [Shift], entries: [Entry], person: Person, today: Int) -> Bool {
+  first_day = person.first_from(entries.first()?.day else today + 1)
+  shifts.size == max(person.last_by(today) + 1 - first_day, 0) and every i, shift in shifts {
+    shift.day == first_day + i and is_from_log(shift, entries, person)
   }
 }
 
-spec fn is_from_log(shift: Shift, entries: [Entry], stage: Stage) -> Bool {
-  shift.in_hand == totals.in_hand_on(entries, stage, shift.day)
-    and shift.finished == totals.finished_on(entries, stage, shift.day)
-    and shift.lost == totals.lost_on(entries, stage, shift.day)
-    and shift.is_logged == totals.is_logged_on(entries, stage, shift.day)
-    and shift.is_held_up == totals.is_held_up_on(entries, stage, shift.day)
+spec fn is_from_log(shift: Shift, entries: [Entry], person: Person) -> Bool {
+  shift.in_hand == totals.queue_on(entries, person, shift.day)
+    and shift.finished == totals.finished_on(entries, person, shift.day)
+    and shift.by_other == totals.finished_beside_on(entries, person, shift.day)
+    and shift.lost == totals.lost_on(entries, person.stage(), shift.day)
+    and shift.is_logged == totals.is_logged_on(entries, person, shift.day)
+    and shift.is_held_up == totals.is_held_up_on(entries, person, shift.day)
 }
 
 // Each day is judged by the pace that the days before it taught.
-pub spec fn are_judged(shifts: [Shift], team: Team, stage: Stage) -> Bool {
-  guess = team.colorists.of(stage).guess
+pub spec fn are_judged(shifts: [Shift], team: Team, person: Person) -> Bool {
+  guess = team.guess_of(person)
   every i, shift in shifts {
-    is_judged(shift, team.works_on(stage, shift.day), estimate(guess, shifts[..i]))
+    is_judged(shift, team.works_on(person, shift.day), estimate(guess, shifts[..i]))
   }
 }
 
@@ -143,44 +155,47 @@ spec fn is_judged(shift: Shift, is_work_day: Bool, pace: Size) -> Bool {
 
 // The pace on an evening, worked out from the entries alone. A day that's slower than the pace
 // counts only if it's a full one.
-pub spec fn logged_pace(entries: [Entry], team: Team, stage: Stage, day: Int) -> Pace {
+pub spec fn logged_pace(entries: [Entry], team: Team, person: Person, day: Int) -> Pace {
   decreases max(day + 1 - days.first_day, 0)
 
-  if day < (entries.first()?.day else day + 1) { return team.colorists.of(stage).guess * one_panel }
-  before = logged_pace(entries, team, stage, day - 1)
-  shown = totals.finished_on(entries, stage, day).clamp(0, max_panels) * one_panel
-  counts = shown > before or is_full_day(entries, team, stage, day, in_tenths(before))
+  if day < (entries.first()?.day else day + 1) { return team.guess_of(person) * one_panel }
+  before = logged_pace(entries, team, person, day - 1)
+  if person is :helper(booking) and not (booking.from <= day <= booking.through) { return before }
+  shown = totals.finished_on(entries, person, day).clamp(0, max_panels) * one_panel
+  counts = shown > before or is_full_day(entries, team, person, day, in_tenths(before))
   if counts { (4 * before + shown + 2) / 5 } else { before }
 }
 
 // `pace` is in tenths of a panel.
-pub spec fn is_full_day(entries: [Entry], team: Team, stage: Stage, day: Int, pace: Int) -> Bool {
-  in_hand = totals.in_hand_on(entries, stage, day)
-  team.works_on(stage, day)
-    and totals.is_logged_on(entries, stage, day)
-    and not totals.is_held_up_on(entries, stage, day)
-    and totals.finished_on(entries, stage, day) < in_hand
+pub spec fn is_full_day(entries: [Entry], team: Team, person: Person, day: Int, pace: Int) -> Bool {
+  in_hand = totals.queue_on(entries, person, day)
+  team.works_on(person, day)
+    and totals.is_logged_on(entries, person, day)
+    and not totals.is_held_up_on(entries, person, day)
+    and totals.finished_on(entries, person, day) < in_hand
     and pace <= in_hand * 10
 }
 
 // Learning from a day's shift gives the same pace as working it out from the entries.
-proof fn teaches_logged_pace(shift: Shift, entries: [Entry], team: Team, stage: Stage) {
-  spec before = logged_pace(entries, team, stage, shift.day - 1)
+proof fn teaches_logged_pace(shift: Shift, entries: [Entry], team: Team, person: Person) {
+  spec before = logged_pace(entries, team, person, shift.day - 1)
 
-  require entries.size > 0 and entries[0].day <= shift.day and is_from_log(shift, entries, stage)
-  require is_judged(shift, team.works_on(stage, shift.day), in_tenths(before))
+  require entries.size > 0 and entries[0].day <= shift.day and is_from_log(shift, entries, person)
+  require person.first_from(shift.day) == person.last_by(shift.day)
+  require is_judged(shift, team.works_on(person, shift.day), in_tenths(before))
 
-  claim learn_from(before, shift) == logged_pace(entries, team, stage, shift.day)
+  claim learn_from(before, shift) == logged_pace(entries, team, person, shift.day)
 }
 
-// One shift for each day from the journal's first through `today`.
-pub fn shifts_of(journal: Journal, team: Team, stage: Stage, today: Int) -> List<Shift> {
-  spec guess = team.colorists.of(stage).guess
-  claim are_days_of(result, journal.entries, stage, today)
-  claim are_judged(result, team, stage)
-  claim learned(guess * one_panel, result) == logged_pace(journal.entries, team, stage, today)
+// One shift for each day from the journal's first through `today`. A helper has only those that
+// are in their booking.
+pub fn shifts_of(journal: Journal, team: Team, person: Person, today: Int) -> List<Shift> {
+  spec guess = team.guess_of(person)
+  claim are_days_of(result, journal.entries, person, today)
+  claim are_judged(result, team, person)
+  claim learned(guess * one_panel, result) == logged_pace(journal.entries, team, person, today)
 
-  // A day that began with less than a day's work ready never lowers a colorist's pace, and nor
+  // A day that began with less than a day's work ready never lowers anyone's pace, and nor
   // does any other day of waiting.
   claim every i, shift in result {
     before = estimate(guess, result[..i])
@@ -189,9 +204,9 @@ pub fn shifts_of(journal: Journal, team: Team, stage: Stage, today: Int) -> List
     }
   }
 
-  // A slow logged work day with a full day's work ready does, unless the colorist was held up.
+  // A slow logged work day with a full day's work ready does, unless they were held up.
   claim every i, shift in result {
-    was_at_work = team.works_on(stage, shift.day) and shift.is_logged and not shift.is_held_up
+    was_at_work = team.works_on(person, shift.day) and shift.is_logged and not shift.is_held_up
     if was_at_work and shift.finished * 10 < estimate(guess, result[..i]) <= shift.in_hand * 10 {
       learned(guess * one_panel, result[..i + 1]) < learned(guess * one_panel, result[..i])
     }
@@ -200,18 +215,19 @@ pub fn shifts_of(journal: Journal, team: Team, stage: Stage, today: Int) -> List
   // Only a day's sum could be too large, in a log of trillions of entries.
   claim never panics except [Tally.note]
 
-  start = journal.entries.first()?.day else return []
-  var shifts = List<Shift>(), episodes = List<Episode>(), next = 0
-  var pace: Pace = team.colorists.of(stage).guess * one_panel
-  for day in start..=today {
+  start = person.first_from(journal.entries.first()?.day else return [])
+  var shifts = List<Shift>()
+  var episodes = journal.board_on(start - 1), next: Int = journal.count_through(start - 1)
+  var pace: Pace = team.guess_of(person) * one_panel
+  for day in start..=person.last_by(today) {
     // Each day is judged by the same pace that `estimate` gives for the days before it.
     invariant pace == learned(guess * one_panel, shifts)
-    invariant pace == logged_pace(journal.entries, team, stage, day - 1)
+    invariant pace == logged_pace(journal.entries, team, person, day - 1)
 
     // The days so far are the log's.
     invariant shifts.size == day - start
     invariant every i, shift in shifts {
-      shift.day == start + i and is_from_log(shift, journal.entries, stage)
+      shift.day == start + i and is_from_log(shift, journal.entries, person)
     }
 
     // The board is the morning's.
@@ -220,35 +236,36 @@ pub fn shifts_of(journal: Journal, team: Team, stage: Stage, today: Int) -> List
     invariant totals.is_board_of(episodes, journal.entries[..next])
 
     morning = next
-    ready = board.ready_by_episode(episodes, stage)
+    ready = board.ready_by_episode(episodes, person.stage())
     var tally = Tally {}
     while journal.entries.get(next) is some(entry) and entry.day == day {
       invariant morning <= next <= journal.entries.size
       invariant every i in morning..next { journal.entries[i].day == day }
       invariant totals.is_board_of(episodes, journal.entries[..next])
-      invariant tally.adds_up(journal.entries[morning..next], stage)
+      invariant tally.adds_up(journal.entries[morning..next], person)
 
       board.apply(edit episodes, entry.event) catch _ { panic("a journal can be played through") }
-      tally.note(entry.event, stage)
+      tally.note(entry, person)
       next += 1
     }
 
     proof totals.day_is_run(journal.entries, day, morning, next)
-    left = less_returns(ready, journal.entries[morning..next], stage)
-    proof totals.adds_up_to_in_hand(left, journal.entries, stage, day)
-    in_hand = left.sum(count => count)
-    kind = tally.kind(team.works_on(stage, day), in_hand, in_tenths(pace))
+    left = less_returns(ready, journal.entries[morning..next], person.stage())
+    proof totals.adds_up_to_in_hand(left, journal.entries, person.stage(), day)
+    in_hand = max(left.sum(count => count) - tally.by_other, 0)
+    kind = tally.kind(team.works_on(person, day), in_hand, in_tenths(pace))
     shift = Shift {
       day,
       kind,
       in_hand,
       finished: tally.finished,
+      by_other: tally.by_other,
       lost: tally.lost,
       is_logged: tally.is_logged,
       is_held_up: tally.is_held_up,
     }
 
-    proof teaches_logged_pace(shift, journal.entries, team, stage)
+    proof teaches_logged_pace(shift, journal.entries, team, person)
     pace = learn_from(pace, shift)
     shifts.push(shift)
   }

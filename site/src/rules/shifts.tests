@@ -9,7 +9,7 @@ fn shading_kinds(
   team: Team = weekday_team(),
 ) -> List<Kind> {
   journal = journal_of([(-1, Event.line_art(0, episode_with(60, flats: 20)))] + events)
-  shifts_of(journal, team, :shading, monday + through)[1..].map(shift => shift.kind)
+  shifts_of(journal, team, :colorist(:shading), monday + through)[1..].map(shift => shift.kind)
 }
 
 test "a day with a day's work ready is full while some of it is left" {
@@ -85,7 +85,7 @@ test "a shift adds up every episode, and what was lost to each stage" {
     (0, sent_back(0, 2, :shading, :shading)),
   ])
 
-  tallies = Stage.all.map(stage => shifts_of(journal, weekday_team(), stage, monday)[0])
+  tallies = Stage.all.map(stage => shifts_of(journal, weekday_team(), :colorist(stage), monday)[0])
   expect tallies.map(shift => (shift.finished, shift.lost)) == [(0, 0), (13, 2), (0, 0)]
 }
 
@@ -101,7 +101,7 @@ test "nobody who ends the day with an empty queue has had a full day" (
   }
 
   for stage in Stage.all {
-    for shift in shifts_of(journal, weekday_team(), stage, monday + 4) {
+    for shift in shifts_of(journal, weekday_team(), :colorist(stage), monday + 4) {
       expect board.queue(journal.board_on(shift.day), stage) > 0 or shift.kind != :full
     }
   }

@@ -94,6 +94,15 @@ pub fn Person.role(self) -> Role {
   if self is :colorist(_) { :colorist } else { :helper }
 }
 
+// The first of their days that isn't before `day`, and the last that isn't after it.
+pub fn Person.first_from(self, day: Int) -> Int {
+  if self is :helper(booking) { max(day, booking.from) } else { day }
+}
+
+pub fn Person.last_by(self, day: Int) -> Int {
+  if self is :helper(booking) { min(day, booking.through) } else { day }
+}
+
 pub data Team {
   colorists: ByStage<Colorist>,
   time_off: List<TimeOff> = [],
@@ -107,14 +116,41 @@ fn are_apart(bookings: [Booking]) -> Bool {
   }
 }
 
-pub fn Team.works_on(self, stage: Stage, day: Int) -> Bool {
-  claim result
-    == (@colorists.of(stage).is_work_day(day) and every off in @time_off {
-      day < off.from or day > off.through or (off.stage is some(other) and other != stage)
-    })
+pub fn Team.guess_of(self, person: Person) -> DailyPanels {
+  match person {
+    :colorist(stage) => @colorists.of(stage).guess
+    :helper(booking) => booking.guess
+  }
+}
+
+pub fn Team.works_on(self, person: Person, day: Int) -> Bool {
+  claim if person is :colorist(stage) {
+    result
+      == (@colorists.of(stage).is_work_day(day) and every off in @time_off {
+        day < off.from or day > off.through or (off.stage is some(other) and other != stage)
+      })
+  }
+
+  // The whole team's time off applies to a helper, and a colorist's own leave doesn't.
+  claim if person is :helper(booking) {
+    is_booked = booking.from <= day <= booking.through and booking.work_days.has(weekday_of(day))
+    result
+      == (is_booked
+        and every off in @time_off { day < off.from or day > off.through or off.stage is not none })
+  }
 
   claim never panics
 
-  is_away = @time_off.any(off => (off.stage else stage) == stage and off.from <= day <= off.through)
-  @colorists.of(stage).is_work_day(day) and not is_away
+  is_work_day = match person {
+    :colorist(stage) => @colorists.of(stage).is_work_day(day)
+    :helper(booking) =>
+      booking.covers(booking.stage, day) and booking.work_days.has(weekday_of(day))
+  }
+
+  is_work_day
+    and not @time_off.any(off => off.applies_to(person) and off.from <= day <= off.through)
+}
+
+fn TimeOff.applies_to(self, person: Person) -> Bool {
+  @stage is not some(away) or (person is :colorist(stage) and stage == away)
 }

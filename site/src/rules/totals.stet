@@ -4,6 +4,7 @@ import ./board { Event }
 import ./episode { Episode, Panels }
 import ./journal { Entry }
 import ./stage { Stage }
+import ./team { Person }
 
 pub spec fn through(entries: [Entry], evening: Int) -> [Entry] {
   entries.filter(entry => entry.day <= evening)
@@ -73,25 +74,47 @@ pub spec fn in_hand_on(entries: [Entry], stage: Stage, day: Int) -> Int {
     .sum(index => kept_of(earlier, on_day(entries, day), stage, index))
 }
 
-pub spec fn finished_on(entries: [Entry], stage: Stage, day: Int) -> Int {
-  on_day(entries, day).sum(entry => finished_in(entry.event, stage))
+pub spec fn finished_by(entry: Entry, person: Person) -> Int {
+  if entry.by == person.role() { finished_in(entry.event, person.stage()) } else { 0 }
+}
+
+// What the other person on their stage finished.
+pub spec fn finished_beside(entry: Entry, person: Person) -> Int {
+  if entry.by == person.role() { 0 } else { finished_in(entry.event, person.stage()) }
+}
+
+pub spec fn finished_on(entries: [Entry], person: Person, day: Int) -> Int {
+  on_day(entries, day).sum(entry => finished_by(entry, person))
+}
+
+pub spec fn finished_beside_on(entries: [Entry], person: Person, day: Int) -> Int {
+  on_day(entries, day).sum(entry => finished_beside(entry, person))
+}
+
+// One person's queue is their stage's, less what the other finished that day.
+pub spec fn queue_on(entries: [Entry], person: Person, day: Int) -> Int {
+  max(in_hand_on(entries, person.stage(), day) - finished_beside_on(entries, person, day), 0)
 }
 
 pub spec fn lost_on(entries: [Entry], stage: Stage, day: Int) -> Int {
   on_day(entries, day).sum(entry => lost_in(entry.event, stage))
 }
 
-pub spec fn is_held_up_on(entries: [Entry], stage: Stage, day: Int) -> Bool {
-  on_day(entries, day).any(entry => entry.event == :held_up(stage))
+pub spec fn is_held_up_on(entries: [Entry], person: Person, day: Int) -> Bool {
+  on_day(entries, day).any(entry => is_hold_up_of(entry, person))
 }
 
-pub spec fn is_logged_on(entries: [Entry], stage: Stage, day: Int) -> Bool {
-  on_day(entries, day).any(entry => is_logged_by(entry.event, stage))
+pub spec fn is_hold_up_of(entry: Entry, person: Person) -> Bool {
+  entry.by == person.role() and entry.event == :held_up(person.stage())
 }
 
-pub spec fn is_logged_by(event: Event, stage: Stage) -> Bool {
-  match event {
-    :finished(_, its, _) | :none_finished(its) | :held_up(its) => its == stage
+pub spec fn is_logged_on(entries: [Entry], person: Person, day: Int) -> Bool {
+  on_day(entries, day).any(entry => is_logged_by(entry, person))
+}
+
+pub spec fn is_logged_by(entry: Entry, person: Person) -> Bool {
+  entry.by == person.role() and match entry.event {
+    :finished(_, its, _) | :none_finished(its) | :held_up(its) => its == person.stage()
     :line_art(_, _) | :panels_added(_, _) | :sent_back(_, _, _) => false
   }
 }
@@ -272,8 +295,8 @@ pub proof fn insertion_is_filtered_out(entries: [Entry], entry: Entry, position:
   claim longer.filter(other => other != entry) == entries.filter(other => other != entry)
 }
 
-// A day with nothing logged for a stage has no count and no hold-up.
-pub proof fn silent_day_is_empty(entries: [Entry], stage: Stage, day: Int) {
-  claim is_logged_on(entries, stage, day)
-    or (finished_on(entries, stage, day) == 0 and not is_held_up_on(entries, stage, day))
+// A day on which someone logged nothing has no count and no hold-up of theirs.
+pub proof fn silent_day_is_empty(entries: [Entry], person: Person, day: Int) {
+  claim is_logged_on(entries, person, day)
+    or (finished_on(entries, person, day) == 0 and not is_held_up_on(entries, person, day))
 }

@@ -2,23 +2,23 @@
 import locale
 import ../calendar
 import ../rules/days { date_of }
-import ../rules/reading { Reading }
+import ../rules/reading { Record }
 import ../rules/shifts { Shift }
 import ../words { long_date }
 
 const days_shown = 14
 
-pub view Fortnight(reading: Reading) {
+pub view Fortnight(record: Record) {
   live first_day = calendar.today - days_shown + 1
   live busiest =
-    reading.shifts.filter(it => it.day >= @first_day).map(it => it.finished).max() else 0
+    record.shifts.filter(it => it.day >= @first_day).map(it => it.finished).max() else 0
 
   // The top of the drawing, in tenths of a panel, as the pace is.
-  live top = max(max(@busiest * 10, reading.pace), 1)
+  live top = max(max(@busiest * 10, record.pace), 1)
 
   <div class="fortnight">
     for day in @first_day..=calendar.today {
-      shift = shown_shift(reading, day)
+      shift = shown_shift(record, day)
       summary = "{long_date(day)}: {shift.map(it => describe(it)) else "before the log began"}"
       <div class="day" role="img" aria-label={summary} data-tip={summary} data-kind={shift?.kind}>
         <div class="track">
@@ -29,14 +29,14 @@ pub view Fortnight(reading: Reading) {
         <span>{locale.date(date_of(day), :short_weekday)}</span>
       </div>
     }
-    <div class="overlay"><div class="pace" style.bottom="{reading.pace * 100 / @top}%"></div></div>
+    <div class="overlay"><div class="pace" style.bottom="{record.pace * 100 / @top}%"></div></div>
   </div>
 }
 
 // The log's first day only records what the team began with, so nobody was waiting on it.
-fn shown_shift(reading: Reading, day: Int) -> Shift? {
-  shift = try reading.shift_on(day)
-  if shift == reading.shifts.first() and not shift.is_logged { none } else { shift }
+fn shown_shift(record: Record, day: Int) -> Shift? {
+  shift = try record.shift_on(day)
+  if shift == record.shifts.first() and not shift.is_logged { none } else { shift }
 }
 
 fn describe(shift: Shift) -> Text {

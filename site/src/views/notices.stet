@@ -55,7 +55,8 @@ pub view Notices() {
 }
 
 view MissingEvenings() {
-  live missing = by_stage(stage => store.readings.of(stage).missing_evenings(calendar.today))
+  live missing =
+    by_stage(stage => store.readings.of(stage).colorist.missing_evenings(calendar.today))
 
   if Stage.all.any(stage => not @missing.of(stage).is_empty()) {
     <div id="behind" class="notice">

@@ -23,13 +23,13 @@ pub view TallyCard(stage: Stage, day: Day) {
       {stage.label}
       if not @name.is_empty() { " · {@name}" }
     </h3>
-    <p class="balloon" role="status">{remark(stage, @reading.shift_on(day), @queue)}</p>
+    <p class="balloon" role="status">{remark(stage, @reading.colorist.shift_on(day), @queue)}</p>
     <dl class="figures">
-      <div><dt>"Panels a day"</dt><dd>{words.tenths(@reading.pace)}</dd></div>
+      <div><dt>"Panels a day"</dt><dd>{words.tenths(@reading.colorist.pace)}</dd></div>
       <div><dt>"In the queue"</dt><dd>"{@queue}"</dd></div>
       <div><dt>"Sent back"</dt><dd>"{@reading.redo_percent}%"</dd></div>
     </dl>
-    <Fortnight reading={@reading}/>
+    <Fortnight record={@reading.colorist}/>
     <TallyForm stage={stage} day={day}/>
     <label>
       <input

@@ -35,14 +35,14 @@ view PaceSlider(stage: Stage) {
     <input
       type="range"
       aria-label="Pace for {stage_name(stage)}"
-      aria-valuetext="{tenths(@tried.pace)} panels a day"
+      aria-valuetext="{tenths(@tried.colorist.pace)} panels a day"
       min="0"
-      max={2 * max(@real.pace, @needed)}
-      value={@tried.pace}
+      max={2 * max(@real.colorist.pace, @needed)}
+      value={@tried.colorist.pace}
       on.input={store.try_pace(stage, value)}
     />
-    <output>"{tenths(@tried.pace)} a day"</output>
-    <small class={if @tried.pace < @needed { "danger" } else { "muted" }}>
+    <output>"{tenths(@tried.colorist.pace)} a day"</output>
+    <small class={if @tried.colorist.pace < @needed { "danger" } else { "muted" }}>
       "{@tried.weekly_panels()} a week after changes. It takes {tenths(@needed)} a day to keep up."
     </small>
   </div>
