@@ -1,7 +1,7 @@
 // Puts the journal's entries and refusals into words.
 import ./rules/board { Event, Obstacle }
 import ./rules/episode { max_panels }
-import ./rules/journal { Refusal }
+import ./rules/journal { Entry, Refusal }
 import ./rules/series { Series }
 import ./rules/stage { Stage }
 import ./rules/studio { Conflict }
@@ -21,13 +21,22 @@ pub fn describe(series: Series, event: Event) -> Text {
   }
 }
 
+pub fn helper_name(series: Series, entry: Entry) -> Text? {
+  series.team.bookings.first_where(booking => entry.belongs_to(booking))?.name
+}
+
+pub fn describe_entry(series: Series, entry: Entry) -> Text {
+  name = helper_name(series, entry) else return describe(series, entry.event)
+  "{describe(series, entry.event)} ({name})"
+}
+
 pub fn explain(series: Series, refusal: Refusal) -> Text {
   match refusal {
     :impossible(obstacle) => explain_obstacle(series, obstacle)
     :beyond_queue(stage, available) =>
       "{only(available)} ready for {stage_name(stage)}. {log_first(stage)}"
     :used_later(stage, available) => "{only(available)} left for {stage_name(stage)} that day, since later entries use the rest. Change those first, in the logbook."
-    :relied_on(entry) => "An entry for {short_date(entry.day)} relies on that: {describe(series, entry.event)}. Change it first, in the logbook."
+    :relied_on(entry) => "An entry for {short_date(entry.day)} relies on that: {describe_entry(series, entry)}. Change it first, in the logbook."
     :out_of_date => "That entry has just been changed in another tab."
     :not_booked => explain_conflict(:out_of_date)
   }

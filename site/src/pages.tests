@@ -70,6 +70,11 @@ pub fn log_work(tab: BrowserTab, stage: Stage, typed: Str) {
   tab.click("Log {stage.name}")
 }
 
+pub fn log_jiwoo(tab: BrowserTab, typed: Str) {
+  tab.type("Jiwoo’s shading finished", typed)
+  tab.click("Log Jiwoo’s shading")
+}
+
 pub fn add_panels(tab: BrowserTab, number: Int, typed: Str) {
   tab.click("Add panels to episode {number}")
   tab.type("How many?", typed)
@@ -82,7 +87,7 @@ pub fn toggle_work_day(tab: BrowserTab, label: Str) {
   tab.click("Save")
 }
 
-// A card's pace, its queue and the share that's sent back.
+// A card's pace, its queue and the share that's sent back, and then any helper's pace.
 pub fn figures(tab: BrowserTab, stage: Stage) -> List<Text> {
   tab.texts(css("#tally-{stage.name} dd"))
 }

@@ -13,7 +13,7 @@ import ./rules/schedule { Week }
 import ./rules/setup { Setup }
 import ./rules/stage { Stage, by_stage }
 import ./rules/studio { Studio }
-import ./rules/team { Booking, DailyPanels, TimeOff }
+import ./rules/team { Booking, DailyPanels, Person, TimeOff }
 
 const storage_key = "buffer-log"
 
@@ -105,12 +105,12 @@ pub fn correct_entry(position: Size, seen: Entry, event: Event) {
 
 pub fn remove_entry(position: Size, seen: Entry) { change(it => it.journal.remove(position, seen)) }
 
-pub fn add_work(day: Day, stage: Stage, count: Panels, only: Size?) {
-  change(it => it.journal.add_work(day, stage, count, only))
+pub fn add_work(day: Day, person: Person, count: Panels, only: Size?) {
+  change(it => it.add_work(day, person, count, only))
 }
 
-pub fn set_held_up(day: Day, stage: Stage, is_held_up: Bool) {
-  change(it => it.journal.set_held_up(day, stage, is_held_up))
+pub fn set_held_up(day: Day, person: Person, is_held_up: Bool) {
+  change(it => it.set_held_up(day, person, is_held_up))
 }
 
 pub fn add_break(from: Week, resume: Week) {

@@ -5,6 +5,7 @@ import ./rules/days { date_of }
 import ./rules/episode { Panels }
 import ./rules/forecast { Finish }
 import ./rules/stage { Stage }
+import ./rules/team { Person }
 
 // As in "Mar 5".
 pub fn short_date(day: Int) -> Text { locale.date(date_of(day), :month_and_day) }
@@ -31,6 +32,19 @@ pub fn tenths(count: Int) -> Text { "{count / 10}.{count % 10}" }
 pub fn read_panels(typed: Str) -> Panels? { Panels.of(try unicode.trim(typed).to_int()) }
 
 pub fn stage_name(stage: Stage) -> Text { unicode.lower(stage.label) }
+
+// As in "shading", or "Jiwoo’s shading" for a helper.
+pub fn work_name(person: Person) -> Text {
+  match person {
+    :colorist(stage) => stage_name(stage)
+    :helper(booking) => "{booking.name}’s {stage_name(booking.stage)}"
+  }
+}
+
+// The same, to begin a line with.
+pub fn work_label(person: Person) -> Text {
+  if person is :colorist(stage) { stage.label } else { work_name(person) }
+}
 
 // Says when an episode should be complete, and how that compares with its deadline.
 pub fn progress(finish: Finish, deadline: Int) -> Text {

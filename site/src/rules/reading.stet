@@ -138,6 +138,10 @@ pub proof fn no_evening_is_forgotten(
   }
 }
 
+pub fn Reading.helper_on(self, day: Int) -> Record? {
+  @helpers.first_where(it => it.person is :helper(booking) and booking.from <= day <= booking.through)
+}
+
 // Thousandths of a panel a day that don't come back.
 pub fn Reading.rate_of(self, record: Record) -> Size { record.pace * (100 - @redo_percent) }
 

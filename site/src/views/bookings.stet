@@ -6,7 +6,7 @@ import ../calendar
 import ../explain { explain_conflict }
 import ../rules/team { Booking }
 import ../store
-import ../words { long_date, short_date, span, stage_name }
+import ../words { short_date, span, stage_name, work_name }
 import ./booking_forms { BookHelper, ChangeBooking }
 
 type Form = book | change(seen: Booking)
@@ -38,7 +38,7 @@ pub view Helpers() {
 }
 
 view Row(booking: Booking, on.change) {
-  live name = "{booking.name}’s {stage_name(booking.stage)} from {short_date(booking.from)}"
+  live name = "{work_name(:helper(booking))} from {short_date(booking.from)}"
   live weekdays = booking.work_days.keys().sorted().map(it => locale.weekday_name(it, short: true))
 
   fn remove() {

@@ -5,7 +5,7 @@ import locale
 import time
 import extra/data_table { DataTable, column }
 import widgets/toasts
-import ../explain { describe, explain }
+import ../explain { describe_entry, explain, helper_name }
 import ../rules/days { date_of }
 import ../rules/journal { Entry }
 import ../rules/series { Series }
@@ -28,7 +28,8 @@ pub Row is fields.Fields
 
 fn row_of(series: Series, position: Size, entry: Entry) -> Row {
   episode = entry.event.index().map(index => series.number_of(index))
-  row = Row { position, date: date_of(entry.day), work: "", episode }
+  helper = helper_name(series, entry).map(name => "{name}, helper") else ""
+  row = Row { position, date: date_of(entry.day), work: "", episode, details: helper }
   match entry.event {
     :line_art(_, art) => {
       details = if art.flats == 0 {
@@ -45,9 +46,18 @@ fn row_of(series: Series, position: Size, entry: Entry) -> Row {
       lost = Stage.all.filter(stage => rework.undoes(stage)).map(stage_name).join(", ")
       Row { ..row, work: "Sent back", panels: rework.count, details: "Redo {lost}. {note}".trim() }
     }
-    :none_finished(stage) => Row { ..row, work: stage.label, panels: 0, details: "None finished" }
-    :held_up(stage) => Row { ..row, work: stage.label, details: "Held up" }
+    :none_finished(stage) => Row {
+      ..row,
+      work: stage.label,
+      panels: 0,
+      details: noting(helper, "None finished"),
+    }
+    :held_up(stage) => Row { ..row, work: stage.label, details: noting(helper, "Held up") }
   }
+}
+
+fn noting(helper: Str, note: Str) -> Text {
+  if helper.is_empty() { note } else { "{helper}. {note}" }
 }
 
 pub view Logbook() {
@@ -96,7 +106,7 @@ pub view Logbook() {
 }
 
 view Actions(position: Size, entry: Entry, on.edit) {
-  live name = "{describe(store.series, entry.event)}, {short_date(entry.day)}"
+  live name = "{describe_entry(store.series, entry)}, {short_date(entry.day)}"
 
   fn remove() {
     removed = copy @name

@@ -1,5 +1,5 @@
 // The form that corrects how many panels were added, finished or sent back.
-import ../explain { describe, explain }
+import ../explain { describe_entry, explain }
 import ../rules/board { Event }
 import ../rules/episode { Rework }
 import ../rules/journal { Entry }
@@ -29,7 +29,7 @@ pub view Recount(position: Size, seen: Entry, on.close) {
     on.submit={submit()}
     on.close={on.close()}
   >
-    <p>"The entry for {long_date(seen.day)} has {describe(store.series, seen.event)}."</p>
+    <p>"The entry for {long_date(seen.day)} has {describe_entry(store.series, seen)}."</p>
     <label>
       "The right count" <input inputmode="numeric" required autofocus value={edit @count}/>
     </label>

@@ -89,3 +89,28 @@ label {
   font-size: 0.85rem;
   font-weight: 400;
 }
+
+.helper {
+  display: grid;
+  gap: 0.8rem;
+  padding-block-start: 0.8rem;
+  border-block-start: 2px dashed var(--stage);
+}
+
+.who {
+  display: flex;
+  align-items: center;
+  justify-content: space-between;
+  gap: 0.5rem;
+}
+
+.who h4 {
+  margin: 0;
+  font-weight: 800;
+  overflow-wrap: anywhere;
+}
+
+.who .figures {
+  display: block;
+  flex: none;
+}

@@ -1,13 +1,15 @@
-// One colorist's card, where they log the panels that they finished.
+// One stage's card, where its colorist and any helper log the panels that they finished.
 import widgets/toasts
 import ../explain { explain }
 import ../rules/board
 import ../rules/days { Day }
 import ../rules/episode { max_panels }
+import ../rules/reading { Record }
 import ../rules/shifts { Shift }
 import ../rules/stage { Stage }
+import ../rules/team { Person }
 import ../store
-import ../words { short_date, stage_name }
+import ../words { short_date, work_label, work_name }
 import ./art { SamplePanel }
 import ./fortnight { Fortnight }
 
@@ -15,7 +17,6 @@ pub view TallyCard(stage: Stage, day: Day) {
   live name = store.series.team.colorists.of(stage).name
   live reading = store.readings.of(stage)
   live queue = board.queue(store.journal.board_on(day), stage)
-  live is_held_up = store.journal.is_held_up(day, stage, :colorist)
 
   <section id="tally-{stage.name}" class="frame tally" data-stage={stage} aria-label={stage.label}>
     <div class="picture"><SamplePanel stage={stage}/></div>
@@ -30,20 +31,52 @@ pub view TallyCard(stage: Stage, day: Day) {
       <div><dt>"Sent back"</dt><dd>"{@reading.redo_percent}%"</dd></div>
     </dl>
     <Fortnight record={@reading.colorist}/>
-    <TallyForm stage={stage} day={day}/>
-    <label>
-      <input
-        type="checkbox"
-        aria-label="{stage.label} held up, waiting for something else"
-        checked={@is_held_up}
-        on.change={store.set_held_up(day, stage, checked)}
-      />
-      "Held up, waiting for something else"
-    </label>
+    <TallyForm person={:colorist(stage)} day={day}/>
+    <HeldUp person={:colorist(stage)} day={day}/>
+    if @reading.helper_on(day) is some(record) {
+      <HelperTally record={record} day={day} queue={@queue}/>
+    }
   </section>
 }
 
-// What the colorist would say about the day.
+view HelperTally(record: Record, day: Day, queue: Int) {
+  if record.person is :helper(booking) {
+    // A count that was typed for one helper mustn't be logged for the next.
+    <div id="helper-{booking.stage.name}" class="helper" key={booking.from}>
+      <div class="who">
+        <div>
+          <h4>{booking.name} " " <span class="badge">"Helper"</span></h4>
+          <p role="status">{remark(booking.stage, record.shift_on(day), queue)}</p>
+        </div>
+        <dl class="figures">
+          <div><dt>"Panels a day"</dt><dd>{words.tenths(record.pace)}</dd></div>
+        </dl>
+      </div>
+      <TallyForm person={record.person} day={day}/>
+      <HeldUp person={record.person} day={day}/>
+    </div>
+  }
+}
+
+view HeldUp(person: Person, day: Day) {
+  fn set(is_held_up: Bool) {
+    store.set_held_up(day, person, is_held_up) catch refusal {
+      toasts.show(explain(store.series, refusal), kind: :error, duration: 10s)
+    }
+  }
+
+  <label>
+    <input
+      type="checkbox"
+      aria-label="{work_label(person)} held up, waiting for something else"
+      checked={store.journal.is_held_up(day, person.stage(), person.role())}
+      on.change={set(checked)}
+    />
+    "Held up, waiting for something else"
+  </label>
+}
+
+// What the person would say about the day.
 fn remark(stage: Stage, shift: Shift?, queue: Int) -> Text {
   Shift { kind, in_hand, finished, is_held_up, .. } =
     shift else return "Waiting for {stage.source}…"
@@ -60,12 +93,12 @@ fn remark(stage: Stage, shift: Shift?, queue: Int) -> Text {
   }
 }
 
-view TallyForm(stage: Stage, day: Day) {
+view TallyForm(person: Person, day: Day) {
   var typed = ""
   var picked: Size? = none
   var problem: Text? = none
   live typed_count = words.read_panels(@typed)
-  live unused = store.journal.unused_on(day, stage)
+  live unused = store.journal.unused_on(day, person.stage())
   live unused_count = @unused.sum(panels => panels)
   live choices = board.oldest_first(@unused, @unused_count)
   live only = @choices.first_where(share => share.index == @picked)?.index
@@ -76,13 +109,13 @@ view TallyForm(stage: Stage, day: Day) {
       return
     }
 
-    store.add_work(day, stage, count, @only) catch refusal {
+    store.add_work(day, person, count, @only) catch refusal {
       @problem = explain(store.series, refusal)
       return
     }
 
     toasts.show(
-      "Logged {stage_name(stage)} on {words.panels(count)} for {short_date(day)}.",
+      "Logged {work_name(person)} on {words.panels(count)} for {short_date(day)}.",
       kind: :success,
     )
     (@typed, @picked) = ("", none)
@@ -97,13 +130,13 @@ view TallyForm(stage: Stage, day: Day) {
 
   <form on.submit={submit()}>
     <input
-      aria-label="{stage.label} finished"
+      aria-label="{work_label(person)} finished"
       placeholder="Panels"
       inputmode="numeric"
       autocomplete="off"
       value={edit @typed}
     />
-    <select aria-label="Episode for {stage_name(stage)}" value={@only} on.change={@picked = value}>
+    <select aria-label="Episode for {work_name(person)}" value={@only} on.change={@picked = value}>
       <option value="">"Oldest first"</option>
       for share in @choices key share.index {
         <option value="{share.index}">
@@ -111,7 +144,7 @@ view TallyForm(stage: Stage, day: Day) {
         </option>
       }
     </select>
-    <button class="primary" aria-label="Log {stage_name(stage)}" disabled={@typed.is_blank()}>
+    <button class="primary" aria-label="Log {work_name(person)}" disabled={@typed.is_blank()}>
       "Log"
     </button>
     if @problem is some(message) {
