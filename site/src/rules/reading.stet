@@ -138,6 +138,8 @@ pub proof fn no_evening_is_forgotten(
   }
 }
 
+pub fn Reading.people(self) -> List<Record> { [@colorist] + @helpers }
+
 pub fn Reading.helper_on(self, day: Int) -> Record? {
   @helpers.first_where(it => it.person is :helper(booking) and booking.from <= day <= booking.through)
 }

@@ -1,9 +1,9 @@
 // What the person should know before they rely on the figures.
 import ../calendar
 import ../rules/outlook { overdue_line_art }
-import ../rules/stage { Stage, by_stage }
+import ../rules/stage { Stage }
 import ../store
-import ../words { long_date, short_date, stage_name }
+import ../words { long_date, short_date, work_label, work_name }
 import ./backup { download, save_backup }
 import ./sections { go_to_tally }
 import ./settings { NewLog }
@@ -55,27 +55,28 @@ pub view Notices() {
 }
 
 view MissingEvenings() {
-  live missing =
-    by_stage(stage => store.readings.of(stage).colorist.missing_evenings(calendar.today))
+  live missing = Stage.all
+    .flat_map(stage => store.readings.of(stage).people())
+    .map(record => (record.person, record.missing_evenings(calendar.today)))
 
-  if Stage.all.any(stage => not @missing.of(stage).is_empty()) {
+  if @missing.any(((_, evenings)) => not evenings.is_empty()) {
     <div id="behind" class="notice">
       <p>
         <b>"A work day has no count."</b>
         " Until it’s logged, its panels stay in the queue. That sets the forecast back, and can lower a pace."
       </p>
       <ul>
-        for stage in Stage.all {
-          oldest = @missing.of(stage).first() else continue
-          more = @missing.of(stage).size - 1
+        for i, (person, evenings) in @missing key i {
+          oldest = evenings.first() else continue
+          more = evenings.size - 1
           <li>
             <span>
-              "{stage.label}: {long_date(oldest)}"
+              "{work_label(person)}: {long_date(oldest)}"
               if more > 0 { " and {more} more" }
             </span>
             <button
               class="primary small"
-              aria-label="Open {short_date(oldest)} for {stage_name(stage)}"
+              aria-label="Open {short_date(oldest)} for {work_name(person)}"
               on.click={go_to_tally(oldest)}
             >
               "Open {short_date(oldest)}"

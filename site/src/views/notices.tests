@@ -1,8 +1,11 @@
 import test_tabs { BrowserTab, css, open_tab, wait }
-import ../pages { add_panels, answers, figures, log_work, open_studio }
+import ../pages {
+  add_panels, answers, end_booking, figures, log_jiwoo, log_work, open_behind, open_studio,
+}
 import ../rules/board { Event }
 import ../rules/helpers {
-  complete, episode_with, friday_series, journal_of, monday, young_journal, young_series,
+  behind_journal, complete, episode_with, friday_series, jiwoo, journal_of, monday, young_journal,
+  young_series,
 }
 import ../rules/journal { Journal }
 import ../rules/stage { Stage }
@@ -66,6 +69,39 @@ test "the notice gives each stage's oldest evening in the last 14 days, and coun
   expect tab.is_visible("Evening of Mon, Mar 1")
   wait(24h)
   expect missing(tab) == ["Flats: Mon, Mar 1 and 8 more", "Shading: Mon, Mar 1 and 8 more"]
+}
+
+test "a helper has their own line, which the colorist's count doesn't settle" {
+  tab = open_behind()
+  for _ in 0..2 {
+    log_work(tab, :shading, "10")
+    wait(24h)
+  }
+
+  expect missing(tab)
+    == ["Flats", "Jiwoo’s shading", "Effects"].map(who => "{who}: Mon, Mar 1 and 1 more")
+  tab.click("Open Mar 1 for Jiwoo’s shading")
+  log_jiwoo(tab, "6")
+  expect missing(tab)[1] == "Jiwoo’s shading: Tue, Mar 2"
+}
+
+test "nobody is asked about an evening when the other person took all the work" {
+  tab = open_behind(
+    journal: behind_journal(fourth: episode_with(65, flats: 35, shading: 20, effects: 10))
+  )
+  log_jiwoo(tab, "15")
+  wait(24h)
+  expect figures(tab, :shading) == ["10.0", "0", "0%", "7.8"]
+  expect missing(tab) == ["Flats: Mon, Mar 1", "Effects: Mon, Mar 1"]
+}
+
+test "a booking's last work day is pointed out after it has ended, until it's settled" {
+  tab = open_behind(bookings: [jiwoo(through: 1)])
+  log_jiwoo(tab, "6")
+  wait(24h * 20)
+  expect missing(tab).has("Jiwoo’s shading: Tue, Mar 2")
+  end_booking(tab, "2027-03-01")
+  expect missing(tab).size == 3
 }
 
 fn overdue(tab: BrowserTab) -> List<Text> { tab.texts(css("#overdue b")) }
