@@ -1,6 +1,6 @@
 // A stage with two people on it, from the cards through to the answers.
 import test_tabs { BrowserTab, css, wait }
-import ./pages { alerts, end_booking, figures, log_jiwoo, log_work, open_behind }
+import ./pages { alerts, answers, book, end_booking, figures, log_jiwoo, log_work, open_behind }
 import ./rules/helpers { behind_journal, episode_with, jiwoo }
 import ./rules/team { Booking }
 
@@ -17,10 +17,52 @@ fn open_with_15_ready() -> BrowserTab {
 
 fn newest_row(tab: BrowserTab) -> List<Text> { tab.texts(css("tbody tr:first-child td"))[1..5] }
 
+fn risk(tab: BrowserTab) -> Text { answers(tab)[1] }
+
+test "a booking puts the risk off, and leaves the colorist's pace and the bottleneck as they were" {
+  tab = open_behind(bookings: [])
+  expect risk(tab) == "Fri, Jun 4"
+  expect tab.texts(css("#episode-4 .progress")) == ["Expected Mar 8, 17 days to spare"]
+  book(tab, :shading, "2027-03-01", "2027-03-19")
+  expect risk(tab) == "Fri, Jul 9"
+  expect tab.is_visible("Shading is the bottleneck, at 50 of the 65 panels that a week needs.")
+  expect tab.texts(css("#trial-shading output")) == ["10.0 a day"]
+  tab.click("Tonight")
+  expect paces(tab) == ["10.0", "6.0"]
+  expect tab.texts(css("#episode-4 .progress")) == ["Expected Mar 4, 21 days to spare"]
+
+  end_booking(tab, "2027-03-12")
+  expect risk(tab) == "Fri, Jul 2"
+  for _ in 0..2 { tab.click("Undo") }
+  expect risk(tab) == "Fri, Jun 4"
+}
+
+test "a helper works through the colorist's leave, but not through the whole team's" {
+  (who, helped) = each(("Shading", "Fri, May 7"), ("Everyone", "Fri, Mar 26"))
+  tab = open_behind()
+  tab.click("Plan ahead")
+  tab.type("Who", who)
+  tab.type("First day", "2027-03-01")
+  tab.type("Last day", "2027-03-19")
+  tab.click("Add time off")
+  expect risk(tab) == helped
+  tab.click("Remove Jiwoo’s shading from Mar 1")
+  expect risk(tab) == "Fri, Mar 26"
+}
+
+test "a slider tries the colorist's pace, and the helper goes on at theirs" {
+  // With the shader at 0, Jiwoo's 6 a day finish episode 4's shading, and not episode 5's.
+  tab = open_behind()
+  tab.click("Plan ahead")
+  tab.type("Pace for shading", "0")
+  expect risk(tab) == "Fri, Apr 2"
+}
+
 test "a helper's count has its own pace and Logbook row, and is corrected like any other" {
   tab = open_behind()
   expect tab.texts(css("#helper-shading :is(h4, p)")) == ["Jiwoo Helper", "Not logged yet."]
   log_work(tab, :shading, "10")
+  expect risk(tab) == "Fri, Jul 9"
   log_jiwoo(tab, "11")
   expect figures(tab, :shading) == ["10.0", "24", "0%", "7.0"]
   expect tab.texts(css("#tally-shading [role=status]")) == ["10 panels done.", "11 panels done."]
@@ -31,7 +73,7 @@ test "a helper's count has its own pace and Logbook row, and is corrected like a
   tab.type("The right count", "1")
   tab.click("Save")
   tab.reload()
-  expect figures(tab, :shading) == ["10.0", "34", "0%", "5.0"]
+  expect figures(tab, :shading) == ["10.0", "34", "0%", "5.0"] and risk(tab) == "Fri, Jul 2"
 
   tab.click("Logbook")
   tab.click("Delete shading on 1 panel of episode 4 (Jiwoo), Mar 1")

@@ -4,6 +4,7 @@ import ./episode { Episode, Panels }
 import ./pace { one_panel }
 import ./series { Series }
 import ./stage { ByStage, Stage, by_stage }
+import ./team { Person, Team }
 
 pub type Finish = already | on(day: Int) | out_of_sight
 
@@ -21,16 +22,29 @@ pub data Forecast { finishes: List<Finish> }
 pub fn Forecast.finish_of(self, index: Size) -> Finish { @finishes.get(index) else :out_of_sight }
 
 // `rate` is in thousandths of a panel a work day, after allowing for the panels that come back.
-// `first_day` is the first whose work isn't in the log yet. `in_hand` is what each episode had
-// ready this morning, and has no item for one whose line art has come since.
-pub data Worker { rate: Size, first_day: Int, in_hand: List<Panels> }
+// `first_day` is the first whose work isn't in the log yet.
+pub data Worker { person: Person, rate: Size, first_day: Int }
+
+fn Worker.works_on(self, team: Team, day: Int) -> Bool {
+  day >= @first_day and team.works_on(@person, day)
+}
+
+// Everyone on one stage. `in_hand` is what each episode has left of this morning's queue, and has
+// no item for one whose line art has come since.
+pub data Crew { workers: List<Worker>, in_hand: List<Panels> }
+
+// The sum of the rates of whoever works that day, or none if nobody does.
+fn Crew.rate_on(self, team: Team, day: Int) -> Size? {
+  at_work = @workers.filter(worker => worker.works_on(team, day))
+  if at_work.is_empty() { none } else { at_work.sum(worker => worker.rate) }
+}
 
 // Panels that came today are on the board already, but have to wait until tomorrow.
-fn Worker.ready_today(self, ready: [Panels]) -> List<Panels> {
+fn Crew.ready_today(self, ready: [Panels]) -> List<Panels> {
   List.filled_by(ready.size, index => min(ready[index], @in_hand.get(index) else 0))
 }
 
-pub data Start { today: Int, episodes: List<Episode>, next_line_art: Int, workers: ByStage<Worker> }
+pub data Start { today: Int, episodes: List<Episode>, next_line_art: Int, crews: ByStage<Crew> }
 
 // Every episode on the board has a finish, and those that are complete already are just the
 // board's.
@@ -43,11 +57,12 @@ pub spec fn is_true_to(finishes: [Finish], episodes: [Episode]) -> Bool {
 pub fn project(series: Series, start: Start, through: Int) -> Forecast {
   claim is_true_to(result.finishes, start.episodes)
 
-  // Any other finish is on a day when effects are worked on, and that isn't in the log yet.
+  // Any other finish is on a day when someone works on effects, and hasn't logged it yet.
   claim every finish in result.finishes {
     if finish is :on(day) {
-      max(start.today, start.workers.effects.first_day) <= day <= through
-        and series.team.works_on(:colorist(:effects), day)
+      start.today <= day <= through and any worker in start.crews.effects.workers {
+        worker.first_day <= day and series.team.works_on(worker.person, day)
+      }
     }
   }
 
@@ -62,14 +77,14 @@ pub fn project(series: Series, start: Start, through: Int) -> Forecast {
 
     // The last stage goes first, so that each has only the panels that were there in the morning.
     for stage in reverse Stage.all {
-      worker = start.workers.of(stage)
-      if day < worker.first_day or not series.team.works_on(:colorist(stage), day) { continue }
+      crew = start.crews.of(stage)
+      rate = crew.rate_on(series.team, day) else continue
 
       var ready = board.ready_by_episode(episodes, stage)
-      if day == start.today { ready = worker.ready_today(ready) }
+      if day == start.today { ready = crew.ready_today(ready) }
 
       // Part of a panel carries over to the next day, but time spent waiting can't be saved up.
-      effort = part_done.of(stage) + worker.rate
+      effort = part_done.of(stage) + rate
       runs_out = effort / one_panel >= ready.sum(panels => panels)
       part_done.of(stage) = if runs_out { 0 } else { effort % one_panel }
       for index in work(edit episodes, stage, ready, effort / one_panel) {

@@ -1,18 +1,17 @@
-import ./helpers { complete, episode_with, friday_series, monday }
-import ./team { TimeOff, Weekday }
+import ./helpers { complete, episode_with, friday_series, jiwoo, monday }
+import ./team { Booking, TimeOff, Weekday }
 
 fn start_with(
   episodes: List<Episode>,
   rates: [Int; 3],
   next_line_art: Int = monday + 999,
 ) -> Start {
-  workers = by_stage(stage => Worker {
-    rate: rates[Int(stage)],
-    first_day: monday,
+  crews = by_stage(stage => Crew {
+    workers: [Worker { person: :colorist(stage), rate: rates[Int(stage)], first_day: monday }],
     in_hand: board.ready_by_episode(episodes, stage),
   })
 
-  Start { today: monday, episodes, next_line_art, workers }
+  Start { today: monday, episodes, next_line_art, crews }
 }
 
 fn finishes(start: Start, series: Series = friday_series(), days: Int = 30) -> List<Finish> {
@@ -34,7 +33,7 @@ test "the slowest stage sets the date, and parts of panels add up" {
 test "a day that's in the log already isn't worked again" {
   var start = start_with([episode_with(20, flats: 20, shading: 20)], [10_000, 10_000, 10_000])
   expect finishes(start) == [:on(monday + 1)]
-  start.workers.effects.first_day = monday + 1
+  start.crews.effects.workers[0].first_day = monday + 1
   expect finishes(start) == [:on(monday + 2)]
 }
 
@@ -61,7 +60,7 @@ test "a faster pace never makes an episode later" {
   var start = start_with([episode_with(50)], [30_000, 30_000, 30_000], next_line_art: monday + 6)
   var slower = List<Finish>()
   for tenths in 0..=300 {
-    start.workers.of(stage).rate = tenths * 100
+    start.crews.of(stage).workers[0].rate = tenths * 100
     faster = finishes(start)
     for index, finish in slower {
       if finish is :on(day) { expect faster[index].is_by(day) }
@@ -125,10 +124,15 @@ type Few = Int where 0 <= it <= 6
 // A colorist has one weekday free besides Sunday, and `days_away` off from the day `leaves`.
 data Habits { tenths: u8, starts_tomorrow: Bool, free_weekday: Few, leaves: Rate, days_away: Few }
 
+// A helper is booked from the day `from`, for `more_days` after it, and has one weekday free.
+data Help { tenths: u8, starts_tomorrow: Bool, free_weekday: Few, from: Few, more_days: Rate }
+
 // The same model, with all that the one above leaves out: parts of panels, line art that's still to
-// come, and each colorist's own days. It begins with four panels in each queue.
+// come, each person's own days, and the team's `holiday`. It begins with four panels in each queue.
 fn model_with_habits(
   team: ByStage<Habits>,
+  helpers: ByStage<Help?>,
+  holiday: Rate?,
   length: Int,
   first_art: Int,
   art_days: Int,
@@ -139,11 +143,21 @@ fn model_with_habits(
     morning = copy panels
     for stage in Stage.all {
       habits = team.of(stage)
-      if offset == 0 and habits.starts_tomorrow { continue }
-      if offset % 7 == 6 or offset % 7 == habits.free_weekday { continue }
-      if habits.leaves <= offset < habits.leaves + habits.days_away { continue }
+      is_out = (offset == 0 and habits.starts_tomorrow)
+        or offset % 7 == 6
+        or offset % 7 == habits.free_weekday
+        or habits.leaves <= offset < habits.leaves + habits.days_away
+      var paces: List<Int> = if is_out { [] } else { [habits.tenths] }
+      if helpers.of(stage) is some(help)
+          and help.from <= offset <= help.from + help.more_days
+          and offset % 7 != help.free_weekday
+          and not (offset == 0 and help.starts_tomorrow) {
+        paces.push(help.tenths)
+      }
 
-      var tenths = spare.of(stage) + habits.tenths, has_work_left = false
+      if paces.is_empty() or holiday == offset { continue }
+
+      var tenths = spare.of(stage) + paces.sum(), has_work_left = false
       for i, (_, step) in morning {
         if step != Int(stage) { continue }
         if tenths < 10 {
@@ -171,8 +185,10 @@ fn model_with_habits(
   found
 }
 
-test "it agrees for any pace, work days, time off and line art too" (
+test "it agrees for any pace, work days, time off, helpers and line art too" (
   team: ByStage<Habits>,
+  helpers: ByStage<Help?>,
+  holiday: Rate?,
   length: Rate,
   first_art: Few,
   art_days: Few,
@@ -187,8 +203,8 @@ test "it agrees for any pace, work days, time off and line art too" (
   )
   for stage in Stage.all {
     Habits { tenths, starts_tomorrow, free_weekday, leaves, days_away } = team.of(stage)
-    start.workers.of(stage) = Worker {
-      ..start.workers.of(stage),
+    start.crews.of(stage).workers[0] = Worker {
+      person: :colorist(stage),
       rate: Int(tenths) * 100,
       first_day: if starts_tomorrow { monday + 1 } else { monday },
     }
@@ -200,8 +216,26 @@ test "it agrees for any pace, work days, time off and line art too" (
       from = monday + leaves
       series.team.time_off.push(TimeOff { stage, from, through: from + days_away - 1 })
     }
+
+    help = helpers.of(stage) else continue
+    var booking = Booking { ..jiwoo(from: help.from, through: help.from + help.more_days), stage }
+    booking.work_days = Set.of<Weekday>([1, 2, 3, 4, 5, 6, 7])
+    booking.work_days.swap_remove(help.free_weekday + 1)
+    start.crews.of(stage).workers.push(Worker {
+      person: :helper(booking),
+      rate: Int(help.tenths) * 100,
+      first_day: if help.starts_tomorrow { monday + 1 } else { monday },
+    })
+  }
+
+  if holiday is some(offset) {
+    series.team.time_off.push(TimeOff {
+      stage: none,
+      from: monday + offset,
+      through: monday + offset,
+    })
   }
 
   expect finishes(start, series: series)
-    == model_with_habits(team, length + 1, first_art, art_days + 1)
+    == model_with_habits(team, helpers, holiday, length + 1, first_art, art_days + 1)
 }

@@ -3,7 +3,7 @@ import ./board
 import ./cushion { cushion }
 import ./days { Day }
 import ./episode { Episode }
-import ./forecast { Finish, Forecast, Start, Worker }
+import ./forecast { Crew, Finish, Forecast, Start, Worker }
 import ./journal { Journal }
 import ./reading { Reading }
 import ./risk {
@@ -11,7 +11,7 @@ import ./risk {
 }
 import ./schedule { Schedule, Week, adds_break, last_week }
 import ./series { Series }
-import ./shifts { in_hand_by_episode }
+import ./shifts { left_by_episode }
 import ./stage { ByStage, by_stage }
 
 pub const weeks_ahead = 26
@@ -117,18 +117,23 @@ fn starting_point(
   readings: ByStage<Reading>,
   today: Day,
 ) -> Start {
-  workers = by_stage(stage => {
-    has_logged = readings.of(stage).colorist.shift_on(today)?.is_logged else false
-    Worker {
-      rate: readings.of(stage).rate_of(readings.of(stage).colorist),
-      first_day: if has_logged { today + 1 } else { today },
-      in_hand: in_hand_by_episode(journal, stage, today),
-    }
+  crews = by_stage(stage => {
+    reading = readings.of(stage)
+    workers = reading.people().map(record => {
+      has_logged = record.shift_on(today)?.is_logged else false
+      Worker {
+        person: record.person,
+        rate: reading.rate_of(record),
+        first_day: if has_logged { today + 1 } else { today },
+      }
+    })
+
+    Crew { workers, in_hand: left_by_episode(journal, stage, today) }
   })
 
   // Line art that's overdue is expected this evening.
   next_line_art = max(line_art_due(series, journal, today) else today, today)
-  Start { today, episodes: journal.board_on(today), next_line_art, workers }
+  Start { today, episodes: journal.board_on(today), next_line_art, crews }
 }
 
 // The day on which the next line art is expected, or none if there hasn't been any to go by.

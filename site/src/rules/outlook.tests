@@ -1,10 +1,11 @@
 import ./board { Event }
 import ./helpers {
-  complete, entry, episode_with, journal_of, monday, sent_back, slipping_journal, slipping_series,
+  complete, entry, episode_with, jiwoo, journal_of, monday, sent_back, slipping_journal,
+  slipping_series,
 }
 import ./reading { read_stages }
 import ./stage { Stage }
-import ./team { TimeOff }
+import ./team { Booking, Role, TimeOff }
 
 fn outlook_on(
   offset: Int,
@@ -98,6 +99,44 @@ test "a 0 or a hold-up that's logged today ends that colorist's day too" {
   expect outlook_on(0, journal: journal).forecast.finish_of(0) == :on(monday)
   journal.add(entry(0, each(Event.none_finished(:effects), Event.held_up(:effects))))
   expect outlook_on(0, journal: journal).forecast.finish_of(0) == :on(monday + 1)
+}
+
+// The colorist does 20 effects a day, and Jiwoo 6.
+fn helped_with_effects() -> Series {
+  var series = slipping_series()
+  series.team.bookings.push(Booking { ..jiwoo(), stage: :effects })
+  series
+}
+
+test "today, someone who hasn't logged has only what the other has left of the morning's queue" {
+  // Ten are ready in the morning, and the episode's last two come during the day.
+  var journal = journal_of([
+    (-1, :line_art(0, episode_with(12, flats: 12, shading: 10))),
+    (0, :finished(0, :shading, 2)),
+  ])
+
+  journal.add_work(monday, :effects, 6, none, by: each(Role.all))
+  expect outlook_on(0, journal: journal, series: helped_with_effects()).forecast.finish_of(0)
+    == :on(monday + 1)
+}
+
+test "a count on panels that came today leaves the other episodes' queues to the other person" {
+  var journal = journal_of([
+    (-1, :line_art(0, episode_with(10, flats: 10, shading: 10))),
+    (0, :line_art(1, episode_with(50, flats: 50, shading: 50))),
+  ])
+
+  journal.add_work(monday, :effects, 6, 1, by: :helper)
+  expect outlook_on(0, journal: journal, series: helped_with_effects()).forecast.finish_of(0)
+    == :on(monday)
+}
+
+test "the share that's sent back comes off a helper's pace too" {
+  // Losing 100 panels in 200 takes the two from 26 a day to 13, so those take eight work days.
+  journal =
+    journal_of([(-1, :line_art(0, complete(100))), (-1, sent_back(0, 100, :effects, :effects))])
+  expect outlook_on(0, journal: journal, series: helped_with_effects()).forecast.finish_of(0)
+    == :on(monday + 9)
 }
 
 test "an empty log has no cushion, and its first release is at risk" {
@@ -212,6 +251,32 @@ test "logging what the forecast expects of today, in any order, moves no date" (
     found = outlook_on(0, journal: journal, series: series).forecast
     expect found.finishes.map(it => if it == :already { Finish.on(monday) } else { it })
       == expected.finishes
+  }
+}
+
+test "nor does it with a helper on each stage, when they share a queue that may run out" (
+  guesses: ByStage<[Few; 2]>,
+  ready: ByStage<Few>,
+  steps: List<(Stage, Role)>,
+) {
+  var series = slipping_series()
+  series.usual_panels = 12
+  for stage in Stage.all {
+    series.team.colorists.of(stage).guess = guesses.of(stage)[0] + 1
+    series.team.bookings.push(Booking { ..jiwoo(), stage, guess: guesses.of(stage)[1] + 1 })
+  }
+
+  flats = ready.effects + ready.shading
+  opening = episode_with(flats + ready.flats + 1, flats: flats, shading: ready.effects)
+  var journal = journal_of([(-7, :line_art(0, opening))])
+  expected = outlook_on(0, journal: journal, series: series).forecast
+
+  var left = by_stage(stage => Int(opening.ready_for(stage)))
+  for (stage, by) in Set.of(steps) {
+    count = min(guesses.of(stage)[Int(by)] + 1, left.of(stage))
+    journal.add_work(monday, stage, count, none, by: by)
+    left.of(stage) -= count
+    expect outlook_on(0, journal: journal, series: series).forecast == expected
   }
 }
 

@@ -141,7 +141,9 @@ pub proof fn no_evening_is_forgotten(
 pub fn Reading.people(self) -> List<Record> { [@colorist] + @helpers }
 
 pub fn Reading.helper_on(self, day: Int) -> Record? {
-  @helpers.first_where(it => it.person is :helper(booking) and booking.from <= day <= booking.through)
+  @helpers.first_where(
+    it => it.person is :helper(booking) and booking.from <= day <= booking.through
+  )
 }
 
 // Thousandths of a panel a day that don't come back.

@@ -55,10 +55,18 @@ fn less_returns(morning: [Panels], noted: [Entry], stage: Stage) -> List<Panels>
   left
 }
 
-// A day's `in_hand`, as a count for each episode that was on the board that morning.
-pub fn in_hand_by_episode(journal: Journal, stage: Stage, day: Int) -> List<Panels> {
+// What each episode that was on the board that morning has left of its queue, after the day's
+// returns and counts.
+pub fn left_by_episode(journal: Journal, stage: Stage, day: Int) -> List<Panels> {
   morning = board.ready_by_episode(journal.board_on(day - 1), stage)
-  less_returns(morning, journal.entries.filter(entry => entry.day == day), stage)
+  noted = journal.entries.filter(entry => entry.day == day)
+  var left = less_returns(morning, noted, stage)
+  for entry in noted {
+    :finished(index, done, count) = entry.event else continue
+    if done == stage and index < left.size { left[index] = max(left[index] - count, 0) }
+  }
+
+  left
 }
 
 data Tally {

@@ -1,5 +1,8 @@
 import test_tabs { BrowserTab, css, open_tab, wait }
-import ../pages { alerts, figures, log_work, open_saturdays, open_studio, toggle_work_day }
+import ../pages {
+  alerts, answers, figures, log_jiwoo, log_work, open_behind, open_saturdays, open_studio,
+  toggle_work_day,
+}
 
 with test_tabs
 
@@ -45,6 +48,20 @@ test "a backup keeps the work days that each day had" {
   pick(phone, "Restore a backup…")
   drop(phone, tab.downloads()[0].text())
   expect figures(phone, :shading)[0] == "8.4"
+}
+
+test "a backup keeps the bookings, and whose each count was" {
+  set_time_limit(120s)
+  tab = open_behind()
+  log_work(tab, :shading, "10")
+  log_jiwoo(tab, "1")
+  pick(tab, "Save a backup")
+
+  phone = open_tab("/", browser: "phone")
+  pick(phone, "Restore a backup…")
+  drop(phone, tab.downloads()[0].text())
+  expect figures(phone, :shading) == ["10.0", "34", "0%", "5.0"]
+  expect answers(phone)[1] == "Fri, Jul 2"
 }
 
 test "a file that isn't a backup, or has shading ahead of flats, is refused" {
