@@ -7,7 +7,7 @@
 .week {
   position: relative;
   display: grid;
-  grid-template: 1fr auto 1.2rem / minmax(0, 1fr);
+  grid-template: 1fr 0.45rem auto 1.2rem / minmax(0, 1fr);
   align-items: stretch;
   gap: 0;
   border-radius: 6px;
@@ -49,7 +49,7 @@
 .next::before {
   content: "Now";
   position: absolute;
-  inset: 0 auto 2.4rem -1px;
+  inset: 0 auto 2.85rem -1px;
   padding-inline-start: 0.3rem;
   border-inline-start: 2px dashed var(--ink);
   font-size: 0.7rem;
@@ -107,8 +107,23 @@
   order: 1;
 }
 
+/* A band under a week has the color of each stage that has a helper then. */
+.helpers {
+  display: grid;
+}
+
+.helpers span {
+  background: var(--stage);
+}
+
+.swatch.help {
+  height: 0.45rem;
+  border: 0;
+  border-radius: 0;
+  background: linear-gradient(90deg, var(--flats) 33%, var(--shading) 0 67%, var(--effects) 0);
+}
+
 .day {
-  padding-block-start: 0.2rem;
   color: var(--muted-foreground);
   font-variant-numeric: tabular-nums;
 }
@@ -129,6 +144,7 @@
 
 .detail p {
   flex: 1 1 20rem;
+  overflow-wrap: anywhere;
 }
 
 /* A narrow screen has room for all the weeks, but not for their numbers. */
@@ -153,7 +169,7 @@
   }
 
   .next::before {
-    inset-block-end: 1.4rem;
+    inset-block-end: 1.85rem;
   }
 
   .month,

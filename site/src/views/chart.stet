@@ -4,8 +4,10 @@ import locale
 import ../rules/days { date_of }
 import ../rules/outlook { WeekOutlook }
 import ../rules/schedule { Week }
+import ../rules/stage { Stage }
+import ../rules/team { Booking }
 import ../store
-import ../words { long_date, short_date }
+import ../words { long_date, short_date, stage_name }
 import ./caption { ForecastCaption }
 
 // A pile that's higher than this is cut short, and says how many more it has.
@@ -25,6 +27,9 @@ pub view Chart() {
       <li><span class="swatch complete"></span>"Complete"</li>
       <li><span class="swatch"></span>"Expected"</li>
       <li><span class="swatch late"></span>"Late"</li>
+      if not store.series.team.bookings.is_empty() {
+        <li><span class="swatch help"></span>"Helper"</li>
+      }
     </ul>
     <div class="weeks" role="radiogroup" aria-label="Release weeks">
       for i, week in @weeks {
@@ -45,6 +50,7 @@ view Column(week: WeekOutlook, previous: WeekOutlook?, is_shown: Bool, on.pick) 
   live date = date_of(@day)
   live starts_month = previous is none or @date.day <= 7
   live is_next = not week.is_past and (previous?.is_past else true)
+  live helpers = store.series.helpers_in(week.week)
 
   <label
     id="week-{week.week}"
@@ -56,11 +62,16 @@ view Column(week: WeekOutlook, previous: WeekOutlook?, is_shown: Bool, on.pick) 
     <input
       type="radio"
       name="week"
-      aria-label="{long_date(@day)}: {headline(week)}"
+      aria-label="{long_date(@day)}: {headline(week)}{with_help(@helpers)}"
       checked={is_shown}
       on.change={on.pick()}
     />
     <Pile week={week}/>
+    <span class="helpers">
+      for stage in Stage.all {
+        if @helpers.any(booking => booking.stage == stage) { <span data-stage={stage}></span> }
+      }
+    </span>
     <span class="day">"{@date.day}"</span>
     <span class="month">
       if @starts_month { {locale.date(@date, :short_month)} }
@@ -84,6 +95,8 @@ view Pile(week: WeekOutlook) {
 }
 
 view Detail(week: WeekOutlook, on.pick: Week) {
+  live helpers = store.series.helpers_in(week.week)
+
   // The week stays picked, though the risk that it was shown for may move.
   fn toggle_break() {
     on.pick(week.week)
@@ -96,7 +109,9 @@ view Detail(week: WeekOutlook, on.pick: Week) {
 
   <div class="detail">
     <p id="week-detail" aria-live="polite">
-      <b>"{long_date(store.series.schedule.release_day(week.week))}: {headline(week)}."</b>
+      <b>
+        "{long_date(store.series.schedule.release_day(week.week))}: {headline(week)}{with_help(@helpers)}."
+      </b>
       " {explanation(week)}"
     </p>
     <button class="small" on.click={if event.click_count <= 1 { toggle_break() }}>
@@ -141,6 +156,11 @@ fn headline(week: WeekOutlook) -> Text {
     :at_risk => "{episode} is at risk"
     :on_break => "on break"
   }
+}
+
+fn with_help(helpers: [Booking]) -> Text {
+  if helpers.is_empty() { return "" }
+  ", with {locale.list(helpers.map(it => "{it.name} on {stage_name(it.stage)}"))}"
 }
 
 fn explanation(week: WeekOutlook) -> Text {

@@ -1,6 +1,8 @@
 import test_tabs { BrowserTab, css }
-import ../pages { answers, open_studio }
-import ../rules/helpers { complete, journal_of, monday, slipping_series }
+import ../pages { answers, open_behind, open_studio }
+import ../rules/helpers { complete, jiwoo, journal_of, monday, slipping_series }
+import ../rules/stage { Stage }
+import ../rules/team { Booking }
 
 with test_tabs
 
@@ -93,4 +95,21 @@ test "a past week says whether its episode came out or was missed" {
   tab = open_studio(series: series)
   expect [1, 2].map(week => tab.name_of(css("#week-{week} input")))
     == ["Fri, Feb 19: episode 42 came out", "Fri, Feb 26: episode 43 was missed"]
+}
+
+fn helped_weeks(tab: BrowserTab, stage: Stage) -> List<Int> {
+  List
+    .filled_by(6, week => Int(week))
+    .filter(week => tab.count(css("#week-{week} .helpers [data-stage={stage.name}]")) > 0)
+}
+
+test "a week is marked if a helper has a work day in the seven that end on its release day" {
+  // Kim's booking ends on a Sunday, which is after that week's release and isn't a work day.
+  kim = Booking { ..jiwoo(from: 18, through: 27), name: "Kim", stage: :flats }
+  tab = open_behind(bookings: [jiwoo(), kim])
+  expect Stage.all.map(stage => helped_weeks(tab, stage)) == [[2, 3], [0, 1, 2], []]
+  expect tab.count(css(".helpers span")) == 5 and tab.count(css(".key .help")) == 1
+  tab.click("Fri, Mar 19: episode 3 is ready, with Jiwoo on shading and Kim on flats")
+  expect detail(tab)
+    .starts_with("Fri, Mar 19: episode 3 is ready, with Jiwoo on shading and Kim on flats.")
 }
