@@ -1,7 +1,7 @@
 // What the team has told the page about their series, apart from the daily log.
 import ./episode { max_panels }
 import ./schedule { Schedule, Week }
-import ./team { Booking, Team }
+import ./team { Booking, Person, Team }
 
 pub type EpisodeNumber = Int where 0 <= it <= 9999, "Give a whole number from 0 to 9999."
 pub type EpisodeLength = Int where 1 <= it <= max_panels, "Give a whole number from 1 to 999."
@@ -24,9 +24,13 @@ pub fn Series.helpers_in(self, week: Week) -> List<Booking> {
   spec last = @schedule.first_release + 7 * week
   claim every booking: Booking {
     result.has(booking)
-      == (@team.bookings.has(booking) and any day in last - 6..=last { @team.works_on(:helper(booking), day) })
+      == (@team.bookings.has(booking)
+        and any day in last - 6..=last { @team.works_on(:helper(booking), day) })
   }
 
   days = List.filled_by(7, i => @schedule.release_day(week) - i)
-  @team.bookings.filter(booking => days.any(day => @team.works_on(:helper(booking), day)))
+  @team.bookings.filter(booking => {
+    helper = Person.helper(booking)
+    days.any(day => @team.works_on(helper, day))
+  })
 }

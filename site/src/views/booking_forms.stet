@@ -4,10 +4,11 @@ import unicode
 import ../calendar
 import ../explain { explain_conflict }
 import ../rules/days { Day, date_of, day_of }
+import ../rules/hiring { Offer, max_weeks, weeks_needed }
 import ../rules/stage { Stage }
 import ../rules/team { Booking, DailyPanels, Weekday }
 import ../store
-import ../words { long_date, stage_name }
+import ../words { long_date, short_date, stage_name }
 import ./form_dialog { FormDialog }
 import ./weekdays { Weekdays }
 
@@ -42,9 +43,15 @@ fn Draft.to_booking(self) -> Booking {
   Booking { name, stage: @stage, from, through, work_days: @work_days, guess }
 }
 
+fn Draft.to_offer(self) -> Offer? {
+  if @work_days.is_empty() { return none }
+  Offer { stage: @stage, from: try day_of(try @first), work_days: @work_days, guess: try @guess }
+}
+
 pub view BookHelper(on.close) {
   var draft = Draft { first: date_of(calendar.today) }
   var problem: Text? = none
+  live offered = @draft.to_offer()
 
   fn submit() {
     booking = @draft.to_booking() catch mistake {
@@ -87,7 +94,36 @@ pub view BookHelper(on.close) {
       <label>"Helper’s first day" <input type="date" required value={edit @draft.first}/></label>
       <label>"Helper’s last day" <input type="date" required value={edit @draft.last}/></label>
     </div>
+    <div id="need" class="alert" role="status">
+      <b>"How long do we need them?"</b>
+      if @offered is some(offer) {
+        <Suggestion offer={offer} on.accept={@draft.last = date_of(value)}/>
+      } else {
+        <p>"Give the first day, the work days and a guess to find out."</p>
+      }
+    </div>
   </FormDialog>
+}
+
+view Suggestion(offer: Offer, on.accept: Day) {
+  live need = weeks_needed(store.studio, offer, calendar.today)
+
+  match @need {
+    :not_needed => <p>"No release is at risk anyway."</p>
+    :weeks(count, through) => {
+      <p>"For {words.weeks(count)}, to {long_date(through)}. That leaves no release at risk."</p>
+      <button type="button" class="small" on.click={on.accept(through)}>
+        "End on {short_date(through)}"
+      </button>
+    }
+    :none_will_do(in_the_way) => <p>
+      "No number of weeks from 1 to {max_weeks} will do."
+      if in_the_way is some(other) { " {explain_conflict(:overlaps(other))}" }
+    </p>
+  }
+  if store.is_trying {
+    <small>"This goes by the real paces, and not the sliders."</small>
+  }
 }
 
 pub view ChangeBooking(seen: Booking, on.close) {
