@@ -1,9 +1,9 @@
-import test_tabs { css, open_tab }
-import ./pages { add_panels, answers, figures, log_work, open_studio }
-import ./rules/helpers { entry, episode_with, friday_series, monday }
+import test_tabs { css, open_tab, wait }
+import ./pages { add_panels, answers, figures, log_work, open_behind, open_studio, start_booking }
+import ./rules/helpers { entry, episode_with, friday_series, jiwoo, monday }
 import ./rules/journal { Entry, Journal }
 import ./rules/stage { Stage }
-import ./rules/team { Weekday }
+import ./rules/team { Booking, Weekday }
 
 with test_tabs
 
@@ -33,6 +33,20 @@ test "every section fits a phone, where the chart has arrows" {
 
   tab.click("Week before")
   expect tab.has_text(css("#week-detail"), "Thu, May 20: episode 53 is on track.")
+}
+
+test "so does a helper with a long name, on their card and in the forms" {
+  set_time_limit(120s)
+  tab = open_behind(bookings: [Booking { ..jiwoo(), name: "W".repeat(60) }])
+  tab.resize(360, 740)
+  wait(24h)
+  for section in ["Tonight", "Plan ahead"] {
+    tab.click(section)
+    expect not tab.overflows_horizontally(css("html"))
+  }
+
+  start_booking(tab, :shading, "2027-03-02")
+  expect not tab.overflows_horizontally(css("dialog"))
 }
 
 test "a run of random clicks, typing and reloads doesn't break the page" {

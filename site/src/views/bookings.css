@@ -6,3 +6,7 @@
 li div {
   overflow-wrap: anywhere;
 }
+
+small {
+  white-space: normal;
+}

@@ -29,6 +29,7 @@ li {
   justify-content: space-between;
   gap: 0.7rem;
   margin: 0;
+  overflow-wrap: anywhere;
 }
 
 li button {
