@@ -49,6 +49,12 @@ test "so does a helper with a long name, on their card and in the forms" {
   expect not tab.overflows_horizontally(css("dialog"))
 }
 
+test "the Guide explains helpers" {
+  tab = open_tab("/")
+  tab.click("Guide")
+  expect tab.is_visible("Helpers") and tab.is_visible("How long to book a helper")
+}
+
 test "a run of random clicks, typing and reloads doesn't break the page" {
   set_time_limit(180s)
   open_tab("/").run_random_steps(80)

@@ -1,4 +1,5 @@
 // How the page gets its figures, for anyone who wonders whether to trust them.
+import ../rules/hiring { max_weeks }
 import ../rules/outlook { weeks_ahead }
 
 pub view Guide() {
@@ -24,6 +25,18 @@ pub view Guide() {
       "In a break nothing comes out, but coloring goes on, so each later episode gains a week. "
       "The last week that helps is that of the release at risk, and it has to be announced ahead. "
       "If the team will rest too, add that as time off."
+    </Topic>
+    <Topic title="Helpers">
+      "Book a freelancer in Plan ahead. A stage has one helper at a time, who logs their own count on "
+      "its card and has their own pace, so don’t log the two people’s sum. Each one’s queue for the day "
+      "is the morning’s, less what the other finished. So nobody’s pace falls because the other took "
+      "the work. The whole team’s time off applies to a helper, and the colorist’s own leave doesn’t."
+    </Topic>
+    <Topic title="How long to book a helper">
+      "The forecast adds a helper’s pace on the days that they work, and the chart marks those weeks. "
+      "A new booking’s form tries 1 to {max_weeks} whole weeks at the real paces, and gives the fewest "
+      "that leave no release at risk. That covers only the next {weeks_ahead} weeks, so a stage that’s "
+      "too slow will fall behind again. The sliders and the bottleneck are about the regular colorists."
     </Topic>
   </div>
 }
