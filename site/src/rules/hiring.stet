@@ -27,18 +27,42 @@ fn Offer.for_weeks(self, weeks: Int) -> Booking? {
   Booking { name: "", stage: @stage, from: @from, through, work_days: @work_days, guess: @guess }
 }
 
+fn with_booking(studio: Studio, booking: Booking) -> Studio {
+  var booked = copy studio
+  booked.book(booking)
+  booked
+}
+
 // Whether the page would say "None in sight", at the real paces.
 fn is_safe(studio: Studio, today: Day) -> Bool {
   readings = read_stages(studio.series, studio.journal, today)
   outlook(studio.series, studio.journal, readings, today).risk is none
 }
 
+// Whether a booking of that many weeks would be taken, and would leave no release at risk.
+spec fn would_do(studio: Studio, offer: Offer, weeks: Int, today: Day) -> Bool {
+  1 <= weeks <= 26
+    and offer.for_weeks(weeks) is some(booking)
+    and with_booking(studio, booking) returns booked
+    and is_safe(booked, today)
+}
+
 pub fn weeks_needed(studio: Studio, offer: Offer, today: Day) -> Need {
+  claim (result == :not_needed) == is_safe(studio, today)
+  claim if result is :weeks(count, through) {
+    through == offer.from + 7 * count - 1
+      and would_do(studio, offer, count, today)
+      and every fewer in 1..count { not would_do(studio, offer, fewer, today) }
+  }
+
+  claim if result is :none_will_do(_) {
+    every count in 1..=26 { not would_do(studio, offer, count, today) }
+  }
+
   if is_safe(studio, today) { return :not_needed }
   for weeks in 1..=max_weeks {
     booking = offer.for_weeks(weeks) else break
-    var booked = copy studio
-    booked.book(booking) catch conflict {
+    booked = with_booking(studio, booking) catch conflict {
       :overlaps(other) = conflict else panic("a new booking can only overlap another")
       return :none_will_do(other)
     }

@@ -2,7 +2,7 @@
 // waiting for work.
 import ./board
 import ./days
-import ./episode { Panels, max_panels }
+import ./episode { Episode, Panels, max_panels }
 import ./journal { Entry, Journal }
 import ./pace { Pace, estimate, in_tenths, learn_from, learned, one_panel }
 import ./stage { Stage }
@@ -100,6 +100,19 @@ fn Tally.note(edit self, entry: Entry, person: Person) {
   }
 }
 
+fn Tally.of(noted: [Entry], person: Person) -> Tally {
+  claim result.adds_up(noted, person)
+
+  var tally = Tally {}
+  for i, entry in noted {
+    invariant tally.adds_up(noted[..i], person)
+
+    tally.note(entry, person)
+  }
+
+  tally
+}
+
 // `pace` is what the days before have taught, in tenths of a panel as the card shows it.
 fn Tally.kind(self, is_work_day: Bool, in_hand: Int, pace: Size) -> Kind {
   // A day is held against a colorist only if it began with a day's work, and some of that was still
@@ -125,7 +138,8 @@ fn Tally.kind(self, is_work_day: Bool, in_hand: Int, pace: Size) -> Kind {
 
 // No day is left out or counted twice, and each has the log's own queue and count.
 pub spec fn are_days_of(shifts: [Shift], entries: [Entry], person: Person, today: Int) -> Bool {
-  first_day = person.first_from(entries.first()?.day else today + 1)
+  first = entries.first() else return shifts.size == 0
+  first_day = person.first_from(first.day)
   shifts.size == max(person.last_by(today) + 1 - first_day, 0) and every i, shift in shifts {
     shift.day == first_day + i and is_from_log(shift, entries, person)
   }
@@ -166,9 +180,14 @@ spec fn is_judged(shift: Shift, is_work_day: Bool, pace: Size) -> Bool {
 pub spec fn logged_pace(entries: [Entry], team: Team, person: Person, day: Int) -> Pace {
   decreases max(day + 1 - days.first_day, 0)
 
-  if day < (entries.first()?.day else day + 1) { return team.guess_of(person) * one_panel }
+  guess = team.guess_of(person) * one_panel
+  first = entries.first() else return guess
+  if day < person.first_from(first.day) { return guess }
+  if person is :helper(booking) and day > booking.through {
+    return logged_pace(entries, team, person, booking.through)
+  }
+
   before = logged_pace(entries, team, person, day - 1)
-  if person is :helper(booking) and not (booking.from <= day <= booking.through) { return before }
   shown = totals.finished_on(entries, person, day).clamp(0, max_panels) * one_panel
   counts = shown > before or is_full_day(entries, team, person, day, in_tenths(before))
   if counts { (4 * before + shown + 2) / 5 } else { before }
@@ -193,6 +212,29 @@ proof fn teaches_logged_pace(shift: Shift, entries: [Entry], team: Team, person:
   require is_judged(shift, team.works_on(person, shift.day), in_tenths(before))
 
   claim learn_from(before, shift) == logged_pace(entries, team, person, shift.day)
+}
+
+// Plays the day's entries, which begin at `morning`, and returns the position after them.
+fn play_day(journal: Journal, edit episodes: List<Episode>, morning: Size, day: Int) -> Size {
+  proved require morning <= journal.entries.size
+  proved require every i, entry in journal.entries { (i < morning) == (entry.day < day) }
+  proved require totals.is_board_of(episodes, journal.entries[..morning])
+  claim morning <= result <= journal.entries.size
+  claim every i, entry in journal.entries { (i < result) == (entry.day <= day) }
+  claim totals.is_board_of(episodes, journal.entries[..result])
+  claim never panics
+
+  var next = morning
+  while journal.entries.get(next) is some(entry) and entry.day == day {
+    invariant morning <= next <= journal.entries.size
+    invariant every i in morning..next { journal.entries[i].day == day }
+    invariant totals.is_board_of(episodes, journal.entries[..next])
+
+    board.apply(edit episodes, entry.event) catch _ { panic("a journal can be played through") }
+    next += 1
+  }
+
+  next
 }
 
 // One shift for each day from the journal's first through `today`. A helper has only those that
@@ -225,7 +267,7 @@ pub fn shifts_of(journal: Journal, team: Team, person: Person, today: Int) -> Li
 
   start = person.first_from(journal.entries.first()?.day else return [])
   var shifts = List<Shift>()
-  var episodes = journal.board_on(start - 1), next: Int = journal.count_through(start - 1)
+  var episodes = journal.board_on(start - 1), next = journal.count_through(start - 1)
   var pace: Pace = team.guess_of(person) * one_panel
   for day in start..=person.last_by(today) {
     // Each day is judged by the same pace that `estimate` gives for the days before it.
@@ -245,19 +287,9 @@ pub fn shifts_of(journal: Journal, team: Team, person: Person, today: Int) -> Li
 
     morning = next
     ready = board.ready_by_episode(episodes, person.stage())
-    var tally = Tally {}
-    while journal.entries.get(next) is some(entry) and entry.day == day {
-      invariant morning <= next <= journal.entries.size
-      invariant every i in morning..next { journal.entries[i].day == day }
-      invariant totals.is_board_of(episodes, journal.entries[..next])
-      invariant tally.adds_up(journal.entries[morning..next], person)
-
-      board.apply(edit episodes, entry.event) catch _ { panic("a journal can be played through") }
-      tally.note(entry, person)
-      next += 1
-    }
-
+    next = play_day(journal, edit episodes, morning, day)
     proof totals.day_is_run(journal.entries, day, morning, next)
+    tally = Tally.of(journal.entries[morning..next], person)
     left = less_returns(ready, journal.entries[morning..next], person.stage())
     proof totals.adds_up_to_in_hand(left, journal.entries, person.stage(), day)
     in_hand = max(left.sum(count => count) - tally.by_other, 0)
