@@ -22,6 +22,12 @@ pub type Need =
 // One week ends six days after the first day. It's none if that day can't be saved.
 fn Offer.for_weeks(self, weeks: Int) -> Booking? {
   require 1 <= weeks <= max_weeks
+  claim (result is none) == (@from + 7 * weeks - 1 > days.last_day)
+  claim if result is some(it) {
+    (it.stage, it.from, it.through) == (@stage, @from, @from + 7 * weeks - 1)
+      and it.work_days == @work_days
+      and it.guess == @guess
+  }
 
   through = try Day.of(@from + 7 * weeks - 1)
   Booking { name: "", stage: @stage, from: @from, through, work_days: @work_days, guess: @guess }

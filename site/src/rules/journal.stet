@@ -13,6 +13,11 @@ pub data Entry { day: Day, event: Event, by: Role = :colorist }
 pub Entry is Json { omits_defaults = true }
 
 pub fn Entry.belongs_to(self, booking: Booking) -> Bool {
+  claim result
+    == (@by == :helper
+      and @event.logged_stage() == booking.stage
+      and booking.from <= @day <= booking.through)
+
   @by == :helper and @event.logged_stage() is some(stage) and booking.covers(stage, @day)
 }
 

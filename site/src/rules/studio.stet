@@ -99,13 +99,30 @@ fn Studio.last_entry_of(self, booking: Booking) -> Entry? {
 }
 
 pub fn Studio.add_work(edit self, day: Day, person: Person, count: Panels, only: Size?) {
+  claim if fails { identical(self, old self) }
+  claim @adds_only_for(old self, person, day)
+
   if not @can_log(person, day) { fail Refusal.not_booked }
   @journal.add_work(day, person.stage(), count, only, by: person.role())
 }
 
 pub fn Studio.set_held_up(edit self, day: Day, person: Person, is_held_up: Bool) {
+  claim if fails { identical(self, old self) }
+  claim @adds_only_for(old self, person, day)
+
   if not @can_log(person, day) { fail Refusal.not_booked }
   @journal.set_held_up(day, person.stage(), is_held_up, by: person.role())
+}
+
+// Any entry that wasn't there `before` is that person's, for that evening.
+spec fn Studio.adds_only_for(self, before: Studio, person: Person, day: Day) -> Bool {
+  every entry in @journal.entries {
+    before.journal.entries.has(entry)
+      or (entry.day == day and match person {
+        :colorist(stage) => entry.by == :colorist and entry.event.logged_stage() == stage
+        :helper(booking) => entry.belongs_to(booking) and @series.team.bookings.has(booking)
+      })
+  }
 }
 
 fn Studio.can_log(self, person: Person, day: Day) -> Bool {
