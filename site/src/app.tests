@@ -1,5 +1,7 @@
 import test_tabs { css, open_tab, wait }
-import ./pages { add_panels, answers, figures, log_work, open_behind, open_studio, start_booking }
+import ./pages {
+  add_panels, answers, figures, log_jiwoo, log_work, open_behind, open_studio, start_booking,
+}
 import ./rules/helpers { entry, episode_with, friday_series, jiwoo, monday }
 import ./rules/journal { Entry, Journal }
 import ./rules/stage { Stage }
@@ -112,4 +114,30 @@ test "so does one with panels added and work days changed in every week" {
   log_work(tab, :flats, "5")
   add_panels(tab, 301, "949")
   expect figures(tab, :flats) == ["9.0", "994", "0%"]
+}
+
+test "so does one with a new helper on every stage in every fourth week" {
+  set_time_limit(120s)
+  var series = friday_series()
+  series.schedule.first_release = monday - 7 * 260 + 18
+  for week in 0..=260 by 4 {
+    from = 7 * (week - 260)
+    for stage in Stage.all {
+      series.team.bookings.push(Booking { ..jiwoo(from: from, through: from + 6), stage })
+    }
+  }
+
+  // The helper has each Friday to themselves, and does all of its 10 panels.
+  entries = years_of_work(5).entries.map(logged => {
+    if (logged.day - monday).floor_mod(28) == 4 { Entry { ..logged, by: :helper } } else { logged }
+  })
+
+  journal = Journal.from_stand_in(entries) else panic("the entries are in order")
+  tab = open_studio(series: series, journal: journal)
+  expect tab.is_visible("Episodes 299–300 are complete, and cover you through Fri, Mar 12.")
+  log_work(tab, :flats, "20")
+  log_jiwoo(tab, "11")
+  expect figures(tab, :shading) == ["10.0", "9", "0%", "7.0"]
+  start_booking(tab, :shading, "2027-03-08")
+  expect tab.texts(css("#need p")) == ["No release is at risk anyway."]
 }

@@ -1,8 +1,8 @@
 // Whatever one tab does, it mustn't lose what another has saved.
 import json
 import test_tabs { BrowserTab, open_tab }
-import ./pages { log_work, open_studio }
-import ./rules/helpers { complete, episode_with, journal_of, monday }
+import ./pages { alerts, log_jiwoo, log_work, open_behind, open_studio, start_booking }
+import ./rules/helpers { complete, episode_with, jiwoo, journal_of, monday }
 import ./rules/stage { Stage }
 import ./rules/studio { Studio }
 
@@ -18,6 +18,7 @@ type Form =
   | recount
   | count
   | time_off
+  | booking
 
 // Returns the button that saves it.
 fn fill_in(tab: BrowserTab, form: Form, number: Int) -> Text {
@@ -58,6 +59,11 @@ fn fill_in(tab: BrowserTab, form: Form, number: Int) -> Text {
       tab.type("First day", "2027-04-0{number}")
       return "Add time off"
     }
+    :booking => {
+      start_booking(tab, :shading, "2027-04-0{number}")
+      tab.type("Helper’s last day", "2027-04-0{number}")
+      return "Book"
+    }
   }
 
   "Save"
@@ -90,8 +96,45 @@ test "a form that was opened before another tab saved keeps all that it saved" {
   }
 
   expect theirs.series.team.time_off.all(off => both.series.team.time_off.has(off))
+  expect theirs.series.team.bookings.all(booking => both.series.team.bookings.has(booking))
   expect theirs.series.schedule == before.series.schedule
     or both.series.schedule == theirs.series.schedule
+}
+
+test "the colorist and the helper log in their own tabs, and draw on the one queue" {
+  (first, second) = (open_behind(), open_tab("/"))
+  first.type("Shading finished", "40")
+  log_jiwoo(second, "6")
+  first.click("Log shading")
+  expect alerts(first)[0].starts_with("Only 39 panels are ready for shading.")
+  log_work(first, :shading, "39")
+  expect saved(second).journal.entries[5..].map(entry => entry.by) == [:helper, :colorist]
+}
+
+fn remove_jiwoo(tab: BrowserTab) {
+  tab.click("Plan ahead")
+  tab.click("Remove Jiwoo’s shading from Mar 1")
+}
+
+test "a tab that has failed to save can't part a helper's count from their booking" {
+  (first, second) = (open_behind(), open_tab("/"))
+  first.set_storage_full(true)
+  log_work(first, :flats, "1")
+  first.set_storage_full(false)
+
+  // The first tab doesn't hear of the second's change, whichever of the two that is.
+  is_kept = each(true, false)
+  if is_kept {
+    log_jiwoo(second, "6")
+    remove_jiwoo(first)
+  } else {
+    remove_jiwoo(second)
+    log_jiwoo(first, "6")
+  }
+
+  both = saved(second)
+  expect both.journal.entries.any(entry => entry.by == :helper) == is_kept
+  expect both.series.team.bookings.has(jiwoo()) == is_kept
 }
 
 type Step = log | undo | redo | log_unsaved
