@@ -9,8 +9,8 @@ rules/outlook.stet by rules/outlook.tests
 + entry.day + 1)
 
 rules/outlook.stet by rules/outlook.tests
-- rate: readings.of(stage).rate(),
-+ rate: readings.of(stage).pace * 100,
+- rate: reading.rate_of(record),
++ rate: record.pace * 100,
 
 rules/outlook.stet by rules/outlook.tests
 - board_on(max(deadline, log_start))
@@ -79,12 +79,12 @@ rules/shifts.stet by proof
 + if rework.redo == stage { @lost
 
 rules/shifts.stet by proof
-- for day in start..=today {
-+ for day in start..today {
+- for day in start..=person.last_by(today) {
++ for day in start..person.last_by(today) {
 
 rules/reading.stet by proof
-- pace.estimate(colorist.guess, shifts)
-+ pace.estimate(series.team.colorists.flats.guess, shifts)
+- pace.estimate(team.guess_of(person), shifts)
++ pace.estimate(team.colorists.flats.guess, shifts)
 
 rules/team.stet by proof
 - off.from <= day <= off.through
@@ -133,8 +133,8 @@ rules/forecast.stet by rules/forecast.tests
 + next_line_art += 7
 
 rules/forecast.stet by rules/forecast.tests
-- worker = start.workers.of(stage)
-+ worker = Worker { ..start.workers.of(stage), first_day: start.workers.effects.first_day }
+- day >= @first_day and
++ (day >= @first_day or @person.stage() != :effects) and
 
 rules/outlook.stet by rules/outlook.tests
 - schedule.next_index(horizon) + max_break_weeks,
@@ -145,12 +145,12 @@ rules/outlook.stet by rules/outlook.tests
 + entry.event is
 
 rules/outlook.stet by rules/outlook.tests
-- readings.of(stage).shift_on(today)?.is_logged else false
-+ readings.of(stage).shift_on(today).map(it => it.finished > 0) else false
+- record.shift_on(today)?.is_logged else false
++ record.shift_on(today).map(it => it.finished > 0) else false
 
 rules/reading.stet by rules/reading.tests
-- @rate() * @days_a_week /
-+ @rate() * 5 /
+- @rate_of(@colorist) * @days_a_week /
++ @rate_of(@colorist) * 5 /
 
 rules/reading.stet by rules/reading.tests
 - ceil_div(@days_a_week *
@@ -197,12 +197,12 @@ store.stet by store.tests
 + @history.record(before)
 
 views/tally.stet by views/tally.tests
-- store.set_held_up(day, stage, checked)
-+ store.set_held_up(max(day, store.journal.entries.last()?.day else day), stage, checked)
+- store.set_held_up(day, person, is_held_up)
++ store.set_held_up(max(day, store.journal.entries.last()?.day else day), person, is_held_up)
 
 views/tally.stet by views/tally.tests
-- store.journal.is_held_up(day, stage)
-+ store.journal.is_held_up(day, :flats)
+- store.journal.is_held_up(day, person.stage(),
++ store.journal.is_held_up(day, :flats,
 
 views/send_back.stet by views/send_back.tests
 - store.add_entry(Entry { day, event })
@@ -349,8 +349,8 @@ rules/reading.stet by rules/reading.tests
 + or latest?.kind == :unlogged
 
 views/notices.stet by views/notices.tests
-- @missing.of(stage).first()
-+ @missing.of(stage).last()
+- evenings.first()
++ evenings.last()
 
 rules/outlook.stet by views/notices.tests
 - if due >= today {
@@ -359,3 +359,69 @@ rules/outlook.stet by views/notices.tests
 rules/outlook.stet by views/notices.tests
 - board.queue(episodes, :flats) > 0
 + board.queue(episodes, :flats) > 1
+
+# Helpers.
+
+rules/shifts.stet by proof
+- left.sum(count => count) - tally.by_other, 0)
++ left.sum(count => count), 0)
+
+rules/shifts.stet by proof
+- :held_up(done) if done == stage and is_own
++ :held_up(done) if done == stage
+
+rules/team.stet by proof
+- { min(day, booking.through) }
++ { min(day, booking.through + 1) }
+
+rules/team.stet by proof
+- (person is :colorist(stage) and stage == away)
++ person.stage() == away
+
+rules/studio.stet by proof
+- it != seen and it.overlaps(changed)
++ it != seen and it.overlaps(seen)
+
+rules/studio.stet by proof
+- and entry.day > through {
++ and entry.day > through + 1 {
+
+rules/studio.stet by proof
+- count, only, by: person.role())
++ count, only)
+
+rules/journal.stet by proof
+- corrected = Entry { ..seen, event }
++ corrected = Entry { day: seen.day, event }
+
+rules/hiring.stet by proof
+- pub const max_weeks = 26
++ pub const max_weeks = 25
+
+rules/team.stet by rules/reading.tests
+- :helper(booking) => booking.guess
++ :helper(booking) => @colorists.of(booking.stage).guess
+
+rules/shifts.stet by rules/outlook.tests
+- if done == stage and index < left.size {
++ if done == stage and index > left.size {
+
+rules/forecast.stet by rules/forecast.tests
+- at_work.sum(worker => worker.rate)
++ at_work[0].rate
+
+views/tally.stet by helping.tests
+-  key={booking.from}
++  key={booking.stage}
+
+views/tally.stet by helping.tests
+- person.stage(), person.role())
++ person.stage(), :colorist)
+
+views/booking_forms.stet by views/booking_forms.tests
+- @draft.last = date_of(value)
++ @draft.last = date_of(value + 1)
+
+views/chart.stet by views/chart.tests
+- booking => booking.stage == stage
++ booking => booking.stage.step <= stage.step

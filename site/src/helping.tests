@@ -115,6 +115,7 @@ test "each person is held up by themselves" {
   log_jiwoo(tab, "1")
   tab.click("Jiwoo’s shading held up, waiting for something else")
   expect paces(tab) == ["9.0", "6.0"]
+  expect tab.is_checked("Jiwoo’s shading held up, waiting for something else")
   expect not tab.is_checked("Shading held up, waiting for something else")
   tab.click("Logbook")
   expect newest_row(tab)[3] == "Jiwoo, helper. Held up"

@@ -96,10 +96,18 @@ pub fn Person.role(self) -> Role {
 
 // The first of their days that isn't before `day`, and the last that isn't after it.
 pub fn Person.first_from(self, day: Int) -> Int {
+  claim every other: Int {
+    (other >= result) == (other >= day and (self is not :helper(it) or other >= it.from))
+  }
+
   if self is :helper(booking) { max(day, booking.from) } else { day }
 }
 
 pub fn Person.last_by(self, day: Int) -> Int {
+  claim every other: Int {
+    (other <= result) == (other <= day and (self is not :helper(it) or other <= it.through))
+  }
+
   if self is :helper(booking) { min(day, booking.through) } else { day }
 }
 
