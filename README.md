@@ -15,7 +15,7 @@ It's written in Stet, whose pages are experimental. It has been tried only in Ch
 
 A first visit shows an example team to play with. **Start your own log** replaces it.
 
-- **Tonight.** Each colorist types how many panels they finished. The arrows go back to an evening
+- **Tonight.** Each colorist or helper types how many panels they finished. The arrows go back to an evening
   that was missed. On the desk, add an episode when its line art comes in, add panels to one that has
   grown, or send panels back.
 - **The chart** has the cushion at each week's deadline. Pick a week to plan or cancel a break.
@@ -79,7 +79,7 @@ A helper is a freelancer who joins one stage for a while.
     waiting. Lower it in the settings.
 - **A missing evening** is a work day before today that the card shows as not logged. A notice covers
   each one in the last 14 days, and an older one if it's the latest work day and nothing has been logged
-  since. For each stage it gives the oldest, how many more there are, and a button that opens it. A
+  since. For each person it gives the oldest, how many more there are, and a button that opens it. A
   count (even 0), "Held up" or time off settles an evening.
   - The pace goes by the log alone. Panels that were colored but never logged stay in the queue, so a
     later day of waiting can pass for a slow one. Someone who forgets Thursday's 10, and clears the
@@ -91,8 +91,8 @@ A helper is a freelancer who joins one stage for a while.
 - **The forecast** looks 26 weeks ahead for a release at risk, and as far as it has to for the
   episodes on the desk. It takes off each stage's share of returned panels, which is measured over
   the whole log, against at least 200 panels, and is at most 90%. Line art is expected as often as
-  the settings say, and tonight if it's overdue. Part of a panel carries over to a colorist's next
-  work day, unless their queue ran out. Each works on the panels that are ready in the morning, so
+  the settings say, and tonight if it's overdue. Part of a panel carries over to a stage's next
+  work day, unless its queue ran out. Each works on the panels that are ready in the morning, so
   whatever is logged tonight is passed on tomorrow.
 - **Overdue line art** gets a notice if it was expected before today and the queue for flats is empty.
   That gives the episode, the day and how long ago it was. A log with no line art has no such notice.
@@ -121,7 +121,28 @@ A helper is a freelancer who joins one stage for a while.
 | Days spent waiting for work never lower a colorist's estimated pace. | The pace for a card is lower than the evening before only after a logged work day with no hold-up, whose count was below that pace and whose queue wasn't. It's at least what it would be with every waiting day left out. Each day of the log is judged once, as "Waiting" above says, by the queue and count that its entries add up to. | Which weekday a date is, and that the card prints that pace. |
 | A slow day with a full day's work ready lowers the pace. | A logged work day whose count is below the pace, and whose queue isn't, moves it a fifth of the way down unless the colorist was held up. The fall can be less than the tenth that the card shows. | The same. |
 
-Those proofs cover every log, including one with added panels and changed work days.
+Those proofs cover every log, including one with added panels, changed work days and helpers. The two
+about pace hold of a helper as of a colorist, and each goes by that person's own queue. So waiting
+never lowers a pace, even when it's the other person who took the work.
+
+These are proved of **helpers:**
+
+- A pace rises only on a day when that person's own count was above it, and a helper's only within
+  their booking. A count or "Held up" is logged for just the person and evening that it's given for,
+  and a correction leaves it theirs. That the card passes on the right person is only tested.
+- A booking is taken exactly when its stage has no other on those days. A change or a removal is
+  taken exactly when the booking is still as it was shown, overlaps no other, and leaves none of its
+  entries outside. A refusal changes nothing, and saving the settings keeps every booking.
+- A helper's work days are their booking's weekdays, less the whole team's time off and no other.
+- A booking for the suggested weeks would be taken, and leaves no release at risk in the forecast. No
+  shorter one would do both. "No number" means that none from 1 to 26 would, and "No release is at
+  risk anyway" is given exactly when that's so. That the form passes on what was typed, and that
+  booking it under a name then shows "None in sight", are only tested.
+- The weeks that the chart is given to mark are those that "Helpers" above describes.
+
+That no two bookings overlap, and that every entry of a helper's is within one, are also checked on
+every change and whenever a log is loaded. How the forecast adds up two paces, and what it takes to be
+left of today's queue, are only tested. So is that a log from before helpers has the same answers.
 
 These are proved of **earlier days:**
 
@@ -159,9 +180,9 @@ These are proved of **the answers that the page is given:**
 - Each week of the chart has the right episode, status and pile, for that log and forecast. The week
   that the desk gives an episode is the one in which the chart has it.
 - The forecast calls an episode complete exactly when the log does, and dates no finish in the past.
-- A day in the last 14 before today is among a stage's missing evenings exactly when it's a work day
-  that had panels ready, and has no count or hold-up. Which older one is included is only tested, and
-  so is the notice of overdue line art.
+- A day in the last 14 before today is among a person's missing evenings exactly when it's their work
+  day, left them panels to do, and has no count or hold-up of theirs. Which older one is included is
+  only tested, and so is the notice of overdue line art.
 
 **The proofs stop at the forecast's dates.** Those are only tested, against dates that were worked
 out by hand and a model that follows each panel. So are the rates, days and queues that the forecast
@@ -172,7 +193,7 @@ input, two tabs, full storage and a phone.
 A proof is about calls that return. Any index or sum that isn't proved to be in range is checked at
 run time, and stops the change or the view that it's in.
 
-`slow/planted_mistakes.py` plants 87 mistakes, one at a time, and sees that a claim or a test catches
+`slow/planted_mistakes.py` plants 103 mistakes, one at a time, and sees that a claim or a test catches
 each. It takes some minutes, so run it by hand after changing those checks.
 `slow/killed_browser.py` kills Chromium just after a count is logged, and sees that it's still there.
 
@@ -181,7 +202,7 @@ each. It takes some minutes, so run it by hand after changing those checks.
 - `site/src/rules/` has the rules and their claims, with no vars or views. Start with `episode.stet`,
   `shifts.stet`, `pace.stet` and `risk.stet`. `outlook.stet` puts them together. `totals.stet` says
   what a log adds up to, for the claims to judge the code by, and `past.stet` proves that earlier days
-  stay as they were.
+  stay as they were. `studio.stet` changes the bookings, and `hiring.stet` finds how long one is needed.
 - `site/src/store.stet` has the saved state and Undo, and `site/src/views/` has the page.
 
 It uses Stet's look, icons, dialogs, toasts, tabs, menus, tooltips, shortcuts, uploads, data table and
