@@ -1,3 +1,4 @@
+import ./board
 import ./helpers { behind_journal, behind_series, jiwoo, monday }
 import ./team { TimeOff }
 
@@ -60,7 +61,8 @@ test "the suggestion is the first that ends the risk, when each length is booked
   booking = Booking { ..jiwoo(from: 9 * other.1, through: 9 * other.1 + other.2), stage: other.0 }
   var studio = behind([booking])
   studio.series.team.colorists.shading.guess = 8 + shader / 2
-  studio.add_work(monday, :helper(booking), others_count, none) catch :not_booked {}
+  ready = board.queue(studio.journal.board_on(monday), booking.stage)
+  studio.add_work(monday, :helper(booking), min(others_count, ready), none) catch :not_booked {}
   if break_week is some(week) { studio.series.schedule.add_break(week, week + 1) }
   studio.series.team.time_off.push(TimeOff {
     stage: time_off.0,
