@@ -51,6 +51,25 @@ A helper is a freelancer who joins one stage for a while.
   ends six days after the first day. It goes by the real paces, even while a slider is moved, and stops
   short of the stage's next booking.
 
+## If we're slow
+
+- **The cautious pace** is under each person's usual one, as "8.3 if slow". It's the average count of
+  their three slowest full days in the last 14 days, today included, to the nearest tenth. With fewer
+  than three it's their usual pace, and it's never above that. Each booking has its own.
+  - A day with no entry is left out, and so is work on a day off. A logged 0 counts.
+  - **Days of waiting are left out too,** including any with "Held up". The ticket doesn't say so, but
+    the brief's rule is that they never lower an estimated pace, and counting one could only lower
+    this one. So someone who mostly waits has the same figure twice.
+- **The cautious date** is the last line of "First release at risk", as "If we're slow: Fri, May 7".
+  It's the first release that the same forecast misses with everyone at their cautious pace, in the
+  same 26 weeks, or "none in sight". It's shown even when it's the same as the answer above it, and is
+  hidden while a slider is away from the real pace.
+  - It's never later than the first release at risk. Parts of panels carry over from day to day, so a
+    slightly slower pace can, by luck, have a whole panel more on the day that an episode is due. The
+    line then gives the first release at risk.
+- Neither is saved. The three answers, the chart, the desk and the suggested weeks for a helper go by
+  the usual paces.
+
 ## Where the brief was silent
 
 - **One regular colorist to a stage.** Two who share a stage for good log their sum.
