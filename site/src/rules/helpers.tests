@@ -4,7 +4,7 @@ import ./journal { Entry, Journal }
 import ./schedule { Schedule }
 import ./series { Series }
 import ./stage { Stage, by_stage }
-import ./team { Booking, Colorist, Team }
+import ./team { Booking, Colorist, Role, Team }
 
 // March 1, 2027, which is also where a page test's clock starts.
 pub const monday = 20_878
@@ -115,4 +115,30 @@ pub fn behind_journal(
   fourth: Episode = episode_with(65, flats: 65, shading: 20, effects: 10),
 ) -> Journal {
   young_journal(-1, fourth, [(-1, :line_art(4, episode_with(65)))])
+}
+
+// The shader's counts from Monday to Friday of the week before `monday`.
+pub const uneven_week: List<(Int, Panels)> = [(-7, 12), (-6, 6), (-5, 11), (-4, 8), (-3, 13)]
+
+// Episodes 1 to 6 all came 15 days before `monday`. Three were complete, two had just their flats,
+// and the last was uncolored. The `counts` are the shader's, and those `helped` are their helper's.
+pub fn uneven_journal(
+  counts: List<(Int, Panels)> = uneven_week,
+  helped: List<(Int, Panels)> = [],
+) -> Journal {
+  flatted = episode_with(65, flats: 65)
+  var journal = young_journal(-15, flatted, [
+    (-15, :line_art(4, flatted)),
+    (-15, :line_art(5, episode_with(65))),
+  ])
+
+  for (by, shaded) in [(Role.colorist, counts), (Role.helper, helped)] {
+    for (offset, count) in shaded {
+      journal.add_work(monday + offset, :shading, count, none, by: by) catch _ {
+        panic("the test's log breaks a rule")
+      }
+    }
+  }
+
+  journal
 }

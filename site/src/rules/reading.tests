@@ -1,4 +1,5 @@
 import ./board
+import ./caution { cautious_pace }
 import ./helpers {
   behind_journal, behind_series, entry, jiwoo, episode_with, friday_series, journal_of, monday,
   sent_back,
@@ -170,6 +171,22 @@ data Report { count: Few?, is_held_up: Bool }
 // `flats` come during the day, and `is_helper_first` is the order of logging.
 data SharedEvening { flats: Few, reports: [Report; 2], is_helper_first: Bool }
 
+// Tries every three of the `full_days`, each of which is a day and its count.
+fn model_cautious_pace(usual: Int, full_days: [(Int, Int)], today: Int) -> Int {
+  counts = full_days.filter(it => today - 13 <= it.0).map(it => it.1)
+  var least = usual
+  for i in 0..counts.size {
+    for j in 0..i {
+      for k in 0..j {
+        average = F64(counts[i] + counts[j] + counts[k]) / 3.0
+        least = min(least, (average * 10.0).round().to_int() else panic("the counts are small"))
+      }
+    }
+  }
+
+  least
+}
+
 test "two people on one queue have the paces and missing evenings of a plain model" (
   guesses: [Few; 2],
   ready: Few,
@@ -194,7 +211,7 @@ test "two people on one queue have the paces and missing evenings of a plain mod
 
   var journal = journal_of([(-1, :line_art(0, episode_with(999, flats: 3 * ready)))])
   var queue = 3 * ready, thousandths = guesses.map(guess => (guess + 1) * 1000)
-  var unlogged = List.filled(2, List<Int>())
+  var unlogged = List.filled(2, List<Int>()), full_days = List.filled(2, List<(Int, Int)>())
   for offset, evening in evenings {
     (day, morning) = (monday + offset, queue)
     is_booked = from - 2 <= offset <= from + length
@@ -224,6 +241,7 @@ test "two people on one queue have the paces and missing evenings of a plain mod
         thousandths[who] = (4 * pace + counts[who] * 1000 + 2) / 5
       }
 
+      if is_full { full_days[who].push((day, counts[who])) }
       if had_work and report.count is none { unlogged[who].push(day) }
     }
 
@@ -233,4 +251,11 @@ test "two people on one queue have the paces and missing evenings of a plain mod
 
   found = read_stages(series, journal, monday + 10).shading
   expect [found.colorist, found.helpers[0]].map(it => it.missing_evenings(monday + 10)) == unlogged
+
+  // The cautious paces follow the days out of the last 14.
+  for today in monday + 9..=monday + 21 by 2 {
+    for who, record in read_stages(series, journal, today).shading.people() {
+      expect cautious_pace(record, today) == model_cautious_pace(record.pace, full_days[who], today)
+    }
+  }
 }
