@@ -89,7 +89,7 @@ pub fn toggle_work_day(tab: BrowserTab, label: Str) {
 
 // A card's pace, its queue and the share that's sent back, and then any helper's pace.
 pub fn figures(tab: BrowserTab, stage: Stage) -> List<Text> {
-  tab.texts(css("#tally-{stage.name} dd"))
+  tab.texts(css("#tally-{stage.name} dd:not(.if-slow)"))
 }
 
 pub fn alerts(tab: BrowserTab) -> List<Text> { tab.texts(css("p[role=alert]")) }

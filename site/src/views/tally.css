@@ -73,6 +73,13 @@ dd {
   font-weight: 800;
 }
 
+/* The column is reversed, so this comes last. */
+.if-slow {
+  order: -1;
+  font-size: 0.8rem;
+  font-weight: 700;
+}
+
 form {
   display: grid;
   grid-template-columns: 4.7rem minmax(0, 1fr) auto;

@@ -1,7 +1,9 @@
 // One stage's card, where its colorist and any helper log the panels that they finished.
 import widgets/toasts
+import ../calendar
 import ../explain { explain }
 import ../rules/board
+import ../rules/caution { cautious_pace }
 import ../rules/days { Day }
 import ../rules/episode { max_panels }
 import ../rules/reading { Record }
@@ -26,7 +28,7 @@ pub view TallyCard(stage: Stage, day: Day) {
     </h3>
     <p class="balloon" role="status">{remark(stage, @reading.colorist.shift_on(day), @queue)}</p>
     <dl class="figures">
-      <div><dt>"Panels a day"</dt><dd>{words.tenths(@reading.colorist.pace)}</dd></div>
+      <Paces record={@reading.colorist}/>
       <div><dt>"In the queue"</dt><dd>"{@queue}"</dd></div>
       <div><dt>"Sent back"</dt><dd>"{@reading.redo_percent}%"</dd></div>
     </dl>
@@ -49,13 +51,22 @@ view HelperTally(record: Record, day: Day, queue: Int) {
           <p role="status">{remark(booking.stage, record.shift_on(day), queue)}</p>
         </div>
         <dl class="figures">
-          <div><dt>"Panels a day"</dt><dd>{words.tenths(record.pace)}</dd></div>
+          <Paces record={record}/>
         </dl>
       </div>
       <TallyForm person={record.person} day={day}/>
       <HeldUp person={record.person} day={day}/>
     </div>
   }
+}
+
+// Both paces are today's, whichever evening is shown.
+view Paces(record: Record) {
+  <div>
+    <dt>"Panels a day"</dt>
+    <dd>{words.tenths(record.pace)}</dd>
+    <dd class="if-slow">"{words.tenths(cautious_pace(record, calendar.today))} if slow"</dd>
+  </div>
 }
 
 view HeldUp(person: Person, day: Day) {
