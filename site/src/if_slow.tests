@@ -1,8 +1,8 @@
 // The cautious paces and date, beside the usual ones.
 import test_tabs { BrowserTab, css, wait }
-import ./pages { log_work, open_behind }
+import ./pages { answers, log_work, open_behind, open_studio, start_booking }
 import ./rules/episode { Panels }
-import ./rules/helpers { jiwoo, uneven_journal, uneven_week }
+import ./rules/helpers { behind_series, jiwoo, uneven_journal, uneven_week }
 import ./rules/stage { Stage }
 
 with test_tabs
@@ -16,35 +16,71 @@ fn paces(tab: BrowserTab, stage: Stage = :shading) -> List<Text> {
   tab.texts(css("#tally-{stage.name} .figures div:first-child dd"))
 }
 
-test "each card has a cautious pace under the usual one" {
+fn expect_dates(tab: BrowserTab, usual: Str, cautious: Str) {
+  expect answers(tab)[1] == usual
+  expect tab.texts(css("#first-risk #if-slow")) == ["If we're slow: {cautious}"]
+}
+
+test "each card has a cautious pace, and the first release at risk has a cautious date" {
   tab = open_uneven()
   expect Stage.all.map(stage => paces(tab, stage: stage))
     == [["15.0", "15.0 if slow"], ["10.2", "8.3 if slow"], ["16.0", "16.0 if slow"]]
+  expect_dates(tab, "Fri, Jun 25", "Fri, May 7")
+}
+
+test "the cautious date is hidden while a slider is moved" {
+  tab = open_uneven()
+  tab.click("Plan ahead")
+  tab.type("Pace for {each(Stage.all).name}", "50")
+  expect tab.count(css("#if-slow")) == 0
+  tab.click("Use the real paces")
+  expect_dates(tab, "Fri, Jun 25", "Fri, May 7")
+}
+
+test "the sliders stay where they are when it goes" {
+  set_time_limit(120s)
+  tab = open_uneven()
+  tab.resize(1280, 1400)
+  tab.click("Plan ahead")
+  before = tab.bounding_box(css(".verdict"))
+  tab.type("Pace for shading", "101")
+  expect tab.bounding_box(css(".verdict")) == before
 }
 
 test "tonight's count is one of the days, even a 0, until it's undone" {
-  (count, usual, cautious) = each(("4", "8.9", "6.0"), ("0", "8.1", "4.7"))
+  (count, usual, cautious, risk, cautious_risk) =
+    each(("4", "8.9", "6.0", "May 14", "Apr 16"), ("0", "8.1", "4.7", "May 7", "Apr 9"))
   tab = open_uneven()
   log_work(tab, :shading, count)
   expect paces(tab) == [usual, "{cautious} if slow"]
+  expect_dates(tab, "Fri, {risk}", "Fri, {cautious_risk}")
   tab.click("Undo")
   expect paces(tab) == ["10.2", "8.3 if slow"]
+  expect_dates(tab, "Fri, Jun 25", "Fri, May 7")
 }
 
 test "with fewer than three days, it's the usual pace" {
   tab = open_uneven(counts: [(-7, 12), (-6, 6)])
   expect paces(tab) == ["9.5", "9.5 if slow"]
+  expect_dates(tab, "Fri, May 21", "Fri, May 21")
 }
 
 test "it's never above the usual pace" {
   tab = open_uneven(counts: [(-7, 14), (-6, 14), (-5, 14)])
   expect paces(tab) == ["12.0", "12.0 if slow"]
+  expect_dates(tab, "None in sight", "none in sight")
 }
 
 test "a slow day counts if it's in the last 14, and wasn't a day off" {
-  (offset, usual, cautious) = each((-14, "9.6", "8.3"), (-13, "9.6", "5.3"), (-2, "10.2", "8.3"))
+  (offset, usual, cautious, risk, cautious_risk) = each(
+    (-14, "9.6", "8.3", "Jun 4", "May 7"),
+    (-13, "9.6", "5.3", "Jun 4", "Apr 16"),
+    (-2, "10.2", "8.3", "Jun 25", "May 7"),
+  )
+
   tab = open_uneven(counts: uneven_week + [(offset, 2)])
   expect paces(tab) == [usual, "{cautious} if slow"]
+  expect_dates(tab, "Fri, {risk}", "Fri, {cautious_risk}")
 }
 
 test "the 14 days move on overnight, and not with the evening that's shown" {
@@ -59,6 +95,7 @@ test "a helper has their own" {
   journal = uneven_journal(helped: [(-7, 7), (-6, 3), (-5, 5)])
   tab = open_behind(bookings: [jiwoo(from: -7)], journal: journal)
   expect paces(tab) == ["10.2", "8.3 if slow", "5.4", "5.0 if slow"]
+  expect_dates(tab, "Fri, Aug 6", "Fri, Jun 4")
 }
 
 test "a slow day that turns out to be a hold-up lowers neither pace" {
@@ -66,4 +103,16 @@ test "a slow day that turns out to be a hold-up lowers neither pace" {
   log_work(tab, :shading, "4")
   tab.click("Shading held up, waiting for something else")
   expect paces(tab) == ["10.2", "8.3 if slow"]
+}
+
+test "the break and a helper's weeks still go by the usual paces" {
+  var series = behind_series([])
+  series.team.colorists.shading.guess = 14
+  journal = uneven_journal(counts: [(-7, 16), (-6, 8), (-5, 15), (-4, 9), (-3, 17)])
+  tab = open_studio(series: series, journal: journal)
+  expect paces(tab) == ["13.5", "10.7 if slow"]
+  expect_dates(tab, "None in sight", "Fri, Jul 23")
+  expect answers(tab)[2] == "None needed" and tab.count(css("[data-status=at_risk]")) == 0
+  start_booking(tab, :shading, "2027-03-01")
+  expect tab.texts(css("#need p")) == ["No release is at risk anyway."]
 }

@@ -3,6 +3,7 @@ import storage
 import extra/undo { History }
 import ./calendar
 import ./rules/board { Event }
+import ./rules/caution
 import ./rules/days { Day }
 import ./rules/episode { Panels }
 import ./rules/example { example_studio }
@@ -56,6 +57,10 @@ pub live assumed = by_stage(stage => {
 
 pub live is_trying = @trial_paces.any((stage, pace) => pace != @readings.of(stage).colorist.pace)
 pub live ahead = outlook.outlook(@series, @journal, @assumed, calendar.today)
+
+// This is only for when no pace is being tried, so that `ahead` has the real first risk.
+pub live cautious_risk =
+  caution.cautious_risk(@series, @journal, @readings, @ahead.risk?.week, calendar.today)
 
 pub fn try_pace(stage: Stage, pace: Size) { @trial_paces[stage] = pace }
 

@@ -1,7 +1,9 @@
 import ./episode { Panels }
-import ./helpers { behind_series, jiwoo, monday, uneven_journal, uneven_week }
-import ./journal { Journal }
-import ./reading { read_person }
+import ./helpers {
+  behind_series, complete, episode_with, friday_series, jiwoo, journal_of, monday, uneven_journal,
+  uneven_week,
+}
+import ./reading { read_person, read_stages }
 import ./team { Person, TimeOff }
 
 // Their usual pace and their cautious one, that many days after `monday`.
@@ -56,4 +58,32 @@ test "a day of waiting doesn't make up the three, even if it was a fast one" {
   expect paces(journal) == (94, 80)
   journal.set_held_up(monday - 5, :shading, true)
   expect paces(journal) == (94, 94)
+}
+
+test "a slower pace that saves a release by luck doesn't put the cautious date later" {
+  // Ten panels that are added tonight are ready for effects on Thursday, when they're due. After
+  // three days on the next episode, a pace of 9.4 has 0.2 over and does 9, but 9.3 has 0.9 and
+  // does 10.
+  var series = friday_series()
+  series.team.colorists.effects.guess = 9
+  series.usual_panels = each(20, 50)
+  journal = journal_of([
+    (-8, :line_art(0, complete(50))),
+    (-8, :line_art(1, episode_with(80, flats: 80, shading: 80))),
+    (-7, :finished(1, :effects, 9)),
+    (-6, :finished(1, :effects, 9)),
+    (-5, :finished(1, :effects, 10)),
+    (-4, :finished(1, :effects, 10)),
+    (0, :panels_added(0, 10)),
+  ])
+
+  readings = read_stages(series, journal, monday)
+  slow = at_cautious_paces(readings, monday)
+  expect (readings.effects.colorist.pace, slow.effects.colorist.pace) == (94, 93)
+  expect outlook(series, journal, readings, monday).risk?.week == 0
+
+  // By itself, the slower forecast has no risk with short episodes, and a later one with long ones.
+  lucky = outlook(series, journal, slow, monday).risk?.week
+  expect if series.usual_panels == 20 { lucky is none } else { lucky is some(week) and week > 0 }
+  expect cautious_risk(series, journal, readings, 0, monday) == 0
 }

@@ -2,7 +2,7 @@
   display: grid;
   grid-template-columns: 1.15fr 1fr 1fr;
   gap: var(--gutter);
-  min-height: 12.3rem;
+  min-height: 14.2rem;
 }
 
 section {

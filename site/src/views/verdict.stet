@@ -60,6 +60,7 @@ view FirstRisk() {
       <p>"At this pace, every release for the next {weeks_ahead} weeks is on time."</p>
     }
     <Cause/>
+    if not store.is_trying { <CautiousDate/> }
   </section>
 }
 
@@ -73,6 +74,12 @@ view Cause() {
       "of the {words.panels(@needed)} that a week needs."
     </p>
   }
+}
+
+view CautiousDate() {
+  live date = store.cautious_risk.map(week => long_date(store.series.schedule.release_day(week)))
+
+  <p id="if-slow">"If we're slow: " <b>{@date else "none in sight"}</b></p>
 }
 
 view LatestBreak() {

@@ -15,6 +15,7 @@ test "the page gives the cushion, the first release at risk and the latest break
     "Fri, Apr 30",
     "Episode 49, due Apr 29. Expected Apr 30, 1 day late.",
     "Shading is the bottleneck, at 40 of the 50 panels that a week needs.",
+    "If we're slow: Fri, Apr 30",
   ]
   expect tab.texts(css("#latest-break p")) == [
     "Week of Apr 30",
@@ -27,7 +28,7 @@ test "a team that keeps up needs no break" {
   series.team.colorists.shading.guess = 10
   tab = open_studio(series: series)
   expect answers(tab) == ["2 episodes", "None in sight", "None needed"]
-  expect tab.count(css("#first-risk p")) == 2
+  expect tab.texts(css("#first-risk p"))[2..] == ["If we're slow: none in sight"]
 }
 
 test "a complete episode behind an unfinished one isn't counted" {
