@@ -116,3 +116,9 @@ test "the break and a helper's weeks still go by the usual paces" {
   start_booking(tab, :shading, "2027-03-01")
   expect tab.texts(css("#need p")) == ["No release is at risk anyway."]
 }
+
+test "the Guide explains both figures" {
+  tab = open_uneven()
+  tab.click("Guide")
+  expect tab.is_visible("The cautious pace") and tab.is_visible("The cautious date")
+}

@@ -26,6 +26,18 @@ pub view Guide() {
       "The last week that helps is that of the release at risk, and it has to be announced ahead. "
       "If the team will rest too, add that as time off."
     </Topic>
+    <Topic title="The cautious pace">
+      "The figure marked “if slow” is the average of that person’s three slowest full days in the last 14 "
+      "days, today included. Days of waiting are left out, since they never lower a pace. So are days "
+      "with no entry, and work on a day off. With fewer than three days to go by, it’s their usual pace, "
+      "and it’s never above that."
+    </Topic>
+    <Topic title="The cautious date">
+      "“If we're slow” is the first release that the same forecast would miss with everyone at their "
+      "cautious pace, helpers too. It’s never later than the first release at risk, and is hidden while "
+      "a slider is moved. Everything else goes by the usual paces, so if this date is near, think about "
+      "announcing a break while there’s time."
+    </Topic>
     <Topic title="Helpers">
       "Book a freelancer in Plan ahead. A stage has one helper at a time, who logs their own count on "
       "its card and has their own pace, so don’t log the two people’s sum. Each one’s queue for the day "
