@@ -51,6 +51,8 @@ pub proof fn only_a_full_day_lowers(team: Team, journal: Journal, person: Person
       and read_person(team, journal, person, day) returns tonight
       and not is_full_day(journal.entries, team, person, day, yesterday.pace) {
     keeps_earlier_days(yesterday, tonight, journal, team, day, yesterday.shifts.size)
+
+    // The usual pace hasn't fallen, and tonight adds no count to the recent ones.
     prove tonight.pace >= yesterday.pace
     prove recent_counts(tonight.shifts, day) == recent_counts(yesterday.shifts, day)
     dropping_days_never_lowers(yesterday, tonight, day)
@@ -86,6 +88,7 @@ proof fn keeps_earlier_days(
   }
 }
 
+// When a day drops out of the 14, none of the three slowest gets any slower.
 proof fn dropping_days_never_lowers(yesterday: Record, tonight: Record, day: Day) {
   spec was = recent_counts(yesterday.shifts, day - 1)
   spec now = recent_counts(tonight.shifts, day)
@@ -110,17 +113,15 @@ proof fn place_in_order(counts: [Size], place: Size, limit: Size) {
   claim (counts.sorted()[place] <= limit) == (counts.count(it => it <= limit) > place)
 
   in_order = counts.sorted()
-  prove in_order.count(it => it <= limit) == counts.count(it => it <= limit)
   if in_order[place] <= limit {
     filter_all(in_order[..place + 1], it => it <= limit)
-    count_join(in_order[..place + 1], in_order[place + 1..], it => it <= limit)
   } else {
     filter_none(in_order[place..], it => it <= limit)
-    count_join(in_order[..place], in_order[place..], it => it <= limit)
   }
 }
 
 fn at_cautious_paces(readings: ByStage<Reading>, today: Day) -> ByStage<Reading> {
+  // Every colorist and helper gets their own cautious pace, and nothing else changes.
   claim every stage: Stage {
     (was, now) = (readings.of(stage), result.of(stage))
     now == Reading { ..was, colorist: now.colorist, helpers: now.helpers }
