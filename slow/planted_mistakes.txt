@@ -425,3 +425,37 @@ views/booking_forms.stet by views/booking_forms.tests
 views/chart.stet by views/chart.tests
 - booking => booking.stage == stage
 + booking => booking.stage.step <= stage.step
+
+# The cautious pace and date.
+
+rules/caution.stet by proof
+- shift.kind == :full and shift.day > today - days_looked_at
++ (shift.kind == :full or shift.kind == :waiting) and shift.day > today - days_looked_at
+
+rules/caution.stet by if_slow.tests
+- const days_looked_at = 14
++ const days_looked_at = 15
+
+rules/caution.stet by rules/reading.tests
+- (10 * total + slowest_days / 2)
++ (10 * total)
+
+rules/caution.stet by proof
+- helper.pace = cautious_pace(helper, today)
++ helper.pace = max(helper.pace, cautious_pace(helper, today))
+
+rules/caution.stet by rules/caution.tests
+- min(slow.week, usual else slow.week)
++ max(slow.week, usual else slow.week)
+
+store.stet by if_slow.tests
+- @readings, @ahead.risk?.week, calendar.today)
++ @readings, none, calendar.today)
+
+views/verdict.stet by if_slow.tests
+- if not store.is_trying { <CautiousDate/> }
++ <CautiousDate/>
+
+views/verdict.css by if_slow.tests
+- min-height: 14.2rem
++ min-height: 12.3rem

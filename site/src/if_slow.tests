@@ -2,7 +2,9 @@
 import test_tabs { BrowserTab, css, wait }
 import ./pages { answers, log_work, open_behind, open_studio, start_booking }
 import ./rules/episode { Panels }
-import ./rules/helpers { behind_series, jiwoo, uneven_journal, uneven_week }
+import ./rules/helpers {
+  behind_series, jiwoo, lucky_journal, lucky_series, uneven_journal, uneven_week,
+}
 import ./rules/stage { Stage }
 
 with test_tabs
@@ -115,6 +117,12 @@ test "the break and a helper's weeks still go by the usual paces" {
   expect answers(tab)[2] == "None needed" and tab.count(css("[data-status=at_risk]")) == 0
   start_booking(tab, :shading, "2027-03-01")
   expect tab.texts(css("#need p")) == ["No release is at risk anyway."]
+}
+
+test "the cautious date is never the later one, even when the slower pace is lucky" {
+  tab = open_studio(series: lucky_series(each(20, 50)), journal: lucky_journal())
+  expect paces(tab, stage: :effects) == ["9.4", "9.3 if slow"]
+  expect_dates(tab, "Fri, Mar 5", "Fri, Mar 5")
 }
 
 test "the Guide explains both figures" {

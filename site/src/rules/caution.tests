@@ -1,7 +1,6 @@
 import ./episode { Panels }
 import ./helpers {
-  behind_series, complete, episode_with, friday_series, jiwoo, journal_of, monday, uneven_journal,
-  uneven_week,
+  behind_series, jiwoo, lucky_journal, lucky_series, monday, uneven_journal, uneven_week,
 }
 import ./reading { read_person, read_stages }
 import ./team { Person, TimeOff }
@@ -61,22 +60,7 @@ test "a day of waiting doesn't make up the three, even if it was a fast one" {
 }
 
 test "a slower pace that saves a release by luck doesn't put the cautious date later" {
-  // Ten panels that are added tonight are ready for effects on Thursday, when they're due. After
-  // three days on the next episode, a pace of 9.4 has 0.2 over and does 9, but 9.3 has 0.9 and
-  // does 10.
-  var series = friday_series()
-  series.team.colorists.effects.guess = 9
-  series.usual_panels = each(20, 50)
-  journal = journal_of([
-    (-8, :line_art(0, complete(50))),
-    (-8, :line_art(1, episode_with(80, flats: 80, shading: 80))),
-    (-7, :finished(1, :effects, 9)),
-    (-6, :finished(1, :effects, 9)),
-    (-5, :finished(1, :effects, 10)),
-    (-4, :finished(1, :effects, 10)),
-    (0, :panels_added(0, 10)),
-  ])
-
+  (series, journal) = (lucky_series(each(20, 50)), lucky_journal())
   readings = read_stages(series, journal, monday)
   slow = at_cautious_paces(readings, monday)
   expect (readings.effects.colorist.pace, slow.effects.colorist.pace) == (94, 93)

@@ -2,7 +2,7 @@ import ./board { Event }
 import ./episode { Episode, Panels, Rework }
 import ./journal { Entry, Journal }
 import ./schedule { Schedule }
-import ./series { Series }
+import ./series { EpisodeLength, Series }
 import ./stage { Stage, by_stage }
 import ./team { Booking, Colorist, Role, Team }
 
@@ -141,4 +141,24 @@ pub fn uneven_journal(
   }
 
   journal
+}
+
+pub fn lucky_series(usual_panels: EpisodeLength) -> Series {
+  var series = Series { ..friday_series(), usual_panels }
+  series.team.colorists.effects.guess = 9
+  series
+}
+
+// Ten panels that are added on `monday` are ready for effects on Thursday, when they're due. After
+// three days on the next episode, a pace of 9.4 has 0.2 over and does 9, but 9.3 has 0.9 and does 10.
+pub fn lucky_journal() -> Journal {
+  journal_of([
+    (-8, :line_art(0, complete(50))),
+    (-8, :line_art(1, episode_with(80, flats: 80, shading: 80))),
+    (-7, :finished(1, :effects, 9)),
+    (-6, :finished(1, :effects, 9)),
+    (-5, :finished(1, :effects, 10)),
+    (-4, :finished(1, :effects, 10)),
+    (0, :panels_added(0, 10)),
+  ])
 }
