@@ -163,6 +163,18 @@ That no two bookings overlap, and that every entry of a helper's is within one, 
 every change and whenever a log is loaded. How the forecast adds up two paces, and what it takes to be
 left of today's queue, are only tested. So is that a log from before helpers has the same answers.
 
+These are proved of **the cautious pace and date:**
+
+- Waiting never lowers a cautious pace either, a colorist's or a helper's. It's lower than the evening
+  before only after a logged work day with no hold-up, and a day's work ready that never ran out.
+- It's the average of the three slowest full days in the last 14, to the nearest tenth, or the usual
+  pace if that's lower or there are fewer than three.
+- The cautious date is the earlier of two: the first release at risk that it's given, and the first
+  that the same forecast misses when every pace is the cautious one and nothing else differs. So it's
+  never later, and is "none in sight" only when both are.
+- That the page passes on today and the first release at risk, prints both figures, and hides the line
+  while a slider is moved, are only tested.
+
 These are proved of **earlier days:**
 
 - Two logs that have the same entries and work days before a date, and the same guess, judge each
@@ -212,7 +224,7 @@ input, two tabs, full storage and a phone.
 A proof is about calls that return. Any index or sum that isn't proved to be in range is checked at
 run time, and stops the change or the view that it's in.
 
-`slow/planted_mistakes.py` plants 103 mistakes, one at a time, and sees that a claim or a test catches
+`slow/planted_mistakes.py` plants 111 mistakes, one at a time, and sees that a claim or a test catches
 each. It takes some minutes, so run it by hand after changing those checks.
 `slow/killed_browser.py` kills Chromium just after a count is logged, and sees that it's still there.
 
@@ -222,6 +234,7 @@ each. It takes some minutes, so run it by hand after changing those checks.
   `shifts.stet`, `pace.stet` and `risk.stet`. `outlook.stet` puts them together. `totals.stet` says
   what a log adds up to, for the claims to judge the code by, and `past.stet` proves that earlier days
   stay as they were. `studio.stet` changes the bookings, and `hiring.stet` finds how long one is needed.
+  `caution.stet` has the cautious pace and date.
 - `site/src/store.stet` has the saved state and Undo, and `site/src/views/` has the page.
 
 It uses Stet's look, icons, dialogs, toasts, tabs, menus, tooltips, shortcuts, uploads, data table and
