@@ -150,7 +150,8 @@ pub fn lucky_series(usual_panels: EpisodeLength) -> Series {
 }
 
 // Ten panels that are added on `monday` are ready for effects on Thursday, when they're due. After
-// three days on the next episode, a pace of 9.4 has 0.2 over and does 9, but 9.3 has 0.9 and does 10.
+// three days on the next episode, a pace of 9.4 has 0.2 over and does 9, but 9.3 has 0.9 and
+// does 10.
 pub fn lucky_journal() -> Journal {
   journal_of([
     (-8, :line_art(0, complete(50))),
