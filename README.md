@@ -133,96 +133,108 @@ A helper is a freelancer who joins one stage for a while.
 
 ## The rules, and how they're checked
 
-| Rule | Proved | Only tested |
-|-|-|-|
-| A stage never has more panels finished than the stage before it. | No episode can be in such a state, whether it comes from the log, a file or the forecast. Every log is in order of days, and each entry was possible when it came. An evening's board is the sum of the log up to then. | That the forms pass on what was typed, and the desk shows that board. |
-| Returned panels lose only the stages that must be redone. | They lose just the stages from the one to redo through the one that they'd reached. No other episode changes, and no other kind of entry takes a stage away. | That the form passes on what was chosen, for each of its six choices. |
-| Days spent waiting for work never lower a colorist's estimated pace. | The pace for a card is lower than the evening before only after a logged work day with no hold-up, whose count was below that pace and whose queue wasn't. It's at least what it would be with every waiting day left out. Each day of the log is judged once, as "Waiting" above says, by the queue and count that its entries add up to. | Which weekday a date is, and that the card prints that pace. |
-| A slow day with a full day's work ready lowers the pace. | A logged work day whose count is below the pace, and whose queue isn't, moves it a fifth of the way down unless the colorist was held up. The fall can be less than the tenth that the card shows. | The same. |
+The rules below are proved for every log, including one with added panels, changed work days and
+helpers. Two things that they all depend on are only tested:
 
-Those proofs cover every log, including one with added panels, changed work days and helpers. The two
-about pace hold of a helper as of a colorist, and each goes by that person's own queue. So waiting
-never lowers a pace, even when it's the other person who took the work.
+- **The page around the rules.** That's every form passing on what was typed, for the right person and
+  day, and every figure, date and drawing that's shown. So are saving, backups and Undo.
+- **The forecast's dates.** What's proved of a release at risk, a break or a helper's weeks is that it
+  follows from the day on which the forecast has each episode finished. Those days, and the paces,
+  queues and line art that go into them, are tested against dates that were worked out by hand and a
+  model that follows each panel. So is how far ahead the forecast runs.
 
-These are proved of **helpers:**
+| The brief's rule | What's proved |
+|-|-|
+| A stage never has more panels finished than the stage before it. | No episode can be in such a state, whether it comes from the log, a file or the forecast. Every log is in order of days, and each entry was possible when it came. An evening's counts are the sum of the log up to then. |
+| Returned panels lose only the stages that must be redone. | They lose just the stages from the one to redo through the one that they'd reached. No other episode changes, and no other kind of entry takes a stage away. |
+| Days spent waiting for work never lower a colorist's estimated pace. | A pace is lower than the evening before only after a logged work day with no hold-up, whose count was below that pace and whose queue wasn't. Each day is judged once, as "Waiting" above says. |
 
+**Pace,** a colorist's or a helper's:
+
+- Each person is judged by their own queue, so waiting never lowers a pace even when the other person
+  took the work. That's the queue in the log, so a forgotten evening can still make a later day of
+  waiting look slow, as "A missing evening" above says.
+- A slow day with a full day's work ready moves the pace a fifth of the way down to its count, unless
+  they were held up. The fall can be less than the tenth that the card shows.
 - A pace rises only on a day when that person's own count was above it, and a helper's only within
-  their booking. A count or "Held up" is logged for just the person and evening that it's given for,
-  and a correction leaves it theirs. That the card passes on the right person is only tested.
-- A booking is taken exactly when its stage has no other on those days. A change or a removal is
-  taken exactly when the booking is still as it was shown, overlaps no other, and leaves none of its
-  entries outside. A refusal changes nothing, and saving the settings keeps every booking.
+  their booking.
+- Only tested: that a pace starts from that person's own guess, and which weekday a date is.
+
+**The cautious pace and date:**
+
+- The cautious pace is the average of the three slowest full days in the last 14, to the nearest tenth.
+  It's the usual pace if that's lower, or if there are fewer than three.
+- Waiting never lowers it. It's lower than the evening before only after a logged work day with no
+  hold-up, and a day's work ready that never ran out.
+- The cautious date is the first release that the same forecast misses at the cautious paces, or the
+  first release at risk if that's earlier. So it's never later, and is "none in sight" only when both are.
+
+**Helpers:**
+
+- A booking is taken exactly when its stage has no other on those days.
+- A change or a removal is taken exactly when the booking is still as it was shown, overlaps no other,
+  and leaves none of its entries outside. A refusal changes nothing.
+- Saving the settings keeps every booking.
 - A helper's work days are their booking's weekdays, less the whole team's time off and no other.
-- A booking for the suggested weeks would be taken, and leaves no release at risk in the forecast. No
-  shorter one would do both. "No number" means that none from 1 to 26 would, and "No release is at
-  risk anyway" is given exactly when that's so. That the form passes on what was typed, and that
-  booking it under a name then shows "None in sight", are only tested.
-- The weeks that the chart is given to mark are those that "Helpers" above describes.
+- The weeks to mark on the chart are those that "Helpers" above describes.
+- The suggested weeks are the fewest, from 1 to 26, whose trial booking is taken and leaves no release
+  at risk. "No number" means that none does. "No release is at risk anyway" is given exactly when a
+  trial with no new booking finds none.
+- Only tested: that these trials agree with the page, so that booking those weeks gives "None in
+  sight", and that a log from before helpers has the same answers.
+- Checked on every change, and whenever a log is loaded: no two bookings on a stage overlap, and every
+  entry of a helper's is within one.
 
-That no two bookings overlap, and that every entry of a helper's is within one, are also checked on
-every change and whenever a log is loaded. How the forecast adds up two paces, and what it takes to be
-left of today's queue, are only tested. So is that a log from before helpers has the same answers.
-
-These are proved of **the cautious pace and date:**
-
-- Waiting never lowers a cautious pace either, a colorist's or a helper's. It's lower than the evening
-  before only after a logged work day with no hold-up, and a day's work ready that never ran out.
-- It's the average of the three slowest full days in the last 14, to the nearest tenth, or the usual
-  pace if that's lower or there are fewer than three.
-- The cautious date is the earlier of two: the first release at risk that it's given, and the first
-  that the same forecast misses when every pace is the cautious one and nothing else differs. So it's
-  never later, and is "none in sight" only when both are.
-- That the page passes on today and the first release at risk, prints both figures, and hides the line
-  while a slider is moved, are only tested.
-
-These are proved of **earlier days:**
-
-- Two logs that have the same entries and work days before a date, and the same guess, judge each
-  earlier day the same, and give its evening the same pace.
-- Adding an entry, such as added panels, changes none before its date. Saving the settings changes no
-  entry, and no earlier day's work days. Work days that it changes apply from today on.
-- That the forms pass on the right day, that a guess which isn't touched stays, and that former work
-  days outlast a reload or a backup, are only tested.
-
-These are proved of **changes to the log:**
+**Changes to the log:**
 
 - Adding, correcting or deleting an entry does just that, and a refusal changes nothing. It's refused
   only if some entry would then be impossible, or if the entry has changed since it was shown.
-- A saved list of entries is loaded exactly when it's in order and possible.
-- A count is logged whole or not at all. Unless an episode is picked, it goes to the oldest ones that
-  have panels ready which no later entry has used. On the log's latest day it's then taken exactly
-  when that many are ready. That an earlier day's is taken whenever that many are unused is only tested.
+- A count or "Held up" is never logged for another person or evening, and a correction leaves it theirs.
+- The log takes a count whole or not at all. Unless an episode is picked, it goes to the oldest ones
+  that have panels ready which no later entry has used. On the log's latest day, it's then taken
+  exactly when that many are ready.
+- Ticking or unticking "Held up" changes no other entry.
 - Added panels make just their own episode larger, by that many, with no stage finished on them. They
   join only the queue for flats, and no episode ever has more than 999.
-- Ticking or unticking "Held up" changes no other entry.
-- The three panics for a log that can't be played through are never reached.
+- Saved entries are accepted exactly when they're in order and possible. Once they're accepted, any
+  evening's counts can be worked out from them.
+- Only tested: that a count or "Held up" gets past the check on a helper's booking, and reaches the log
+  as it was given, and that an earlier evening's count is taken whenever that many panels are unused.
 
-These are proved of **the answers that the page is given:**
+**Earlier days:**
+
+- How a day is judged, and that evening's pace, depend only on the guess, and on the entries and work
+  days up to then.
+- Adding an entry, such as added panels, changes none before its date.
+- Saving the settings changes no entry, and no earlier day's work days. New ones apply from today on.
+- Only tested: that the other settings are saved as typed, and that the breaks, coming time off and a
+  guess that wasn't touched all stay.
+
+**The answers:**
 
 - The cushion counts no unfinished episode, or any behind one, and leaves none out. An episode in it
   is never the one that's named as at risk.
 - The release that's named is missed in the forecast, and no earlier one is. If none is named, none is
-  missed in the next 26 weeks.
-- A break is advised exactly when, by the forecast, eight more weeks off or fewer would save that
-  episode. It does save it, and the next risk is then the one that's promised. No shorter break from
-  that week would do, and no break that starts later saves that release.
+  missed in the next 26 weeks. An episode that's complete now counts as on time, however late it was.
+- A break is advised exactly when eight more weeks off or fewer would save that episode. It does save
+  it, and the next risk is then the one that's promised. No shorter break from that week would do, and
+  no break that starts later saves that release.
 - The last day for notice is the latest that gives all the weeks in the settings, and is before the
   release day.
-- Each week of the chart has the right episode, status and pile, for that log and forecast. The week
-  that the desk gives an episode is the one in which the chart has it.
+- Each week of the chart has the right episode and status, and the desk gives that episode the same week.
+- A past week's pile on the chart is the log's cushion at its deadline, and a coming week's is the
+  forecast's. That counts every episode that's complete now, so it can be too high for a coming release
+  whose deadline has already passed (bug 1 in REVIEWS.md).
 - The forecast calls an episode complete exactly when the log does, and dates no finish in the past.
 - A day in the last 14 before today is among a person's missing evenings exactly when it's their work
-  day, left them panels to do, and has no count or hold-up of theirs. Which older one is included is
-  only tested, and so is the notice of overdue line art.
+  day, left them panels to do, and has no count or hold-up of theirs.
+- Only tested: which older missing evening is included, the notice of overdue line art, the bottleneck,
+  and the wording of a refusal.
 
-**The proofs stop at the forecast's dates.** Those are only tested, against dates that were worked
-out by hand and a model that follows each panel. So are the rates, days and queues that the forecast
-starts from, how far it runs, the bottleneck, the settings, saving, Undo, the wording of a refusal,
-and everything that the page draws. Page tests read back the figures and drawings, and try wrong
-input, two tabs, full storage and a phone.
+The proofs don't rule out every crash. An index or a sum that isn't proved to be in range is checked as
+the page runs, and a failure stops that change, or that part of the page.
 
-A proof is about calls that return. Any index or sum that isn't proved to be in range is checked at
-run time, and stops the change or the view that it's in.
+Page tests read back the figures and drawings, and try wrong input, two tabs, full storage and a phone.
 
 `slow/planted_mistakes.py` plants 111 mistakes, one at a time, and sees that a claim or a test catches
 each. It takes some minutes, so run it by hand after changing those checks.
