@@ -1,17 +1,12 @@
 // The cautious paces and date, beside the usual ones.
 import test_tabs { BrowserTab, css, wait }
-import ./pages { answers, log_work, open_behind, open_studio, start_booking }
-import ./rules/episode { Panels }
+import ./pages { answers, log_work, open_behind, open_studio, open_uneven, start_booking }
 import ./rules/helpers {
   behind_series, jiwoo, lucky_journal, lucky_series, uneven_journal, uneven_week,
 }
 import ./rules/stage { Stage }
 
 with test_tabs
-
-fn open_uneven(counts: List<(Int, Panels)> = uneven_week) -> BrowserTab {
-  open_behind(bookings: [], journal: uneven_journal(counts: counts))
-}
 
 // The colorist's two paces, and then any helper's.
 fn paces(tab: BrowserTab, stage: Stage = :shading) -> List<Text> {

@@ -2,9 +2,10 @@
 import json
 import test_tabs { BrowserTab, css, open_tab }
 import ./rules/board { Event }
+import ./rules/episode { Panels }
 import ./rules/helpers {
   behind_journal, behind_series, episode_with, jiwoo, slipping_journal, slipping_series,
-  young_journal, young_series,
+  uneven_journal, uneven_week, young_journal, young_series,
 }
 import ./rules/journal { Journal }
 import ./rules/series { Series }
@@ -36,6 +37,11 @@ pub fn open_behind(
   journal: Journal = behind_journal(),
 ) -> BrowserTab {
   open_studio(series: behind_series(bookings), journal: journal)
+}
+
+// The shader shows 10.2, the first release at risk is Jun 25, and the cautious date is May 7.
+pub fn open_uneven(counts: List<(Int, Panels)> = uneven_week) -> BrowserTab {
+  open_behind(bookings: [], journal: uneven_journal(counts: counts))
 }
 
 // Fills in all of a new booking but its last day.
@@ -93,3 +99,6 @@ pub fn figures(tab: BrowserTab, stage: Stage) -> List<Text> {
 }
 
 pub fn alerts(tab: BrowserTab) -> List<Text> { tab.texts(css("p[role=alert]")) }
+
+// The messages that show for a few seconds, oldest first.
+pub fn messages(tab: BrowserTab) -> List<Text> { tab.texts(css(".toast")).map(text => text.replace(" ×", "")) }

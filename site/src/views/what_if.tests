@@ -1,5 +1,5 @@
 import test_tabs { BrowserTab, css }
-import ../pages { answers, figures, open_studio }
+import ../pages { answers, figures, log_work, messages, open_studio, open_uneven }
 
 with test_tabs
 
@@ -43,4 +43,23 @@ test "each slider tries its own stage" {
   tab.type("Pace for effects", "60")
   expect tab.texts(css(".slider output")) == ["20.0 a day", "10.0 a day", "6.0 a day"]
   expect tab.is_visible("Effects is the bottleneck, at 30 of the 50 panels that a week needs.")
+}
+
+test "Ctrl+Z on a slider leaves the log alone, and elsewhere says what it did" {
+  tab = open_uneven()
+  log_work(tab, :shading, "4")
+  tab.click("Plan ahead")
+  tab.type("Pace for shading", "120")
+  tab.press_in("Pace for shading", "ctrl+z")
+  expect tab.texts(css("#trial-shading output")) == ["12.0 a day"]
+  expect messages(tab) == ["Logged shading on 4 panels for Mar 1."]
+  tab.click("Tonight")
+  expect figures(tab, :shading)[0] == "8.9" and tab.is_visible("4 panels done.")
+
+  tab.press("ctrl+z")
+  expect figures(tab, :shading)[0] == "10.2"
+  expect messages(tab).last() == "Undid the last change to the log."
+  tab.press("ctrl+shift+z")
+  expect figures(tab, :shading)[0] == "8.9"
+  expect messages(tab).last() == "Redid the last change to the log."
 }
