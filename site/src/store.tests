@@ -1,7 +1,8 @@
 import json
-import test_tabs { open_tab }
-import ./pages { answers, figures, log_work, open_studio }
+import test_tabs { BrowserTab, css, open_tab, wait }
+import ./pages { answers, figures, log_work, messages, open_studio }
 import ./rules/helpers { slipping_journal, slipping_series }
+import ./rules/stage { Stage }
 
 with test_tabs
 
@@ -28,6 +29,58 @@ test "the keyboard undoes and redoes too" {
   expect answers(tab)[1] == "Fri, Apr 30"
   tab.press("ctrl+shift+z")
   expect answers(tab)[1] == "Fri, Jun 4"
+}
+
+// Presses a key, and returns whether the saved log changed, and the messages that it brought.
+fn effect_of(tab: BrowserTab, control: Str, key: Str) -> (Bool, List<Text>) {
+  wait(10s)
+  before = tab.stored(:unsent, "buffer-log")
+  tab.press_in(control, key)
+  (tab.stored(:unsent, "buffer-log") != before, messages(tab))
+}
+
+// There's one change to undo, and one to redo.
+fn open_midway(section: Str) -> BrowserTab {
+  tab = open_studio()
+  for count in ["5", "6"] { log_work(tab, :shading, count) }
+  tab.click("Undo")
+  tab.click(section)
+  tab
+}
+
+test "no key on any slider changes the log, whether or not it has been moved" {
+  tab = open_midway("Plan ahead")
+  slider = "Pace for {each(Stage.all).name}"
+  for key in [
+    "ctrl+z", "ctrl+shift+z", "right", "ctrl+z", "ctrl+shift+z", "home", "delete", "enter",
+  ] {
+    expect effect_of(tab, slider, key) == (false, [])
+  }
+}
+
+test "on any other kind of control, the keys give a message exactly when they change the log" {
+  (section, control, is_text_field) = each(
+    ("Tonight", "Day before", false),
+    ("Tonight", "Flats held up, waiting for something else", false),
+    ("Tonight", "Episode for flats", false),
+    ("Tonight", "Flats finished", true),
+    ("Plan ahead", "Plan ahead", false),
+    ("Plan ahead", "Book a helper", false),
+    ("Plan ahead", "First day", true),
+    ("Logbook", css("#week-0 input"), false),
+  )
+
+  tab = open_midway(section)
+  for (key, steps, message) in [
+    ("ctrl+z", 1, "Undid the last change to the log."),
+    ("ctrl+shift+z", 2, "Redid the last change to the log."),
+  ] {
+    // The last press has nothing left to undo or redo.
+    for press in 0..=steps {
+      expected: List<Text> = if press < steps and not is_text_field { [message] } else { [] }
+      expect effect_of(tab, control, key) == (not expected.is_empty(), expected)
+    }
+  }
 }
 
 test "Undo can't erase what another tab has logged" {
