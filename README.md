@@ -21,7 +21,8 @@ A first visit shows an example team to play with. **Start your own log** replace
 - **The chart** has the cushion at each week's deadline. Pick a week to plan or cancel a break.
 - **Plan ahead.** Try other paces, add time off, or book a helper.
 - **Logbook.** Correct or delete any entry. Undo (Ctrl+Z) takes back the last 50 changes, until the
-  page is reloaded or another tab saves.
+  page is reloaded or another tab saves. Ctrl+Z and Ctrl+Shift+Z give a message when they change the
+  log, and do nothing while a slider has the focus.
 - **The ⋯ menu** saves and restores a backup, which is also how to move the log to another device.
 
 ## Helpers

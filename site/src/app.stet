@@ -21,8 +21,8 @@ view Page() {
   fn press(key: KeyEvent) {
     shortcut = @listener.press(key, @commands) else return
     match shortcut {
-      :undo => store.undo()
-      :redo => store.redo()
+      :undo => if store.undo() { toasts.show("Undid the last change to the log.") }
+      :redo => if store.redo() { toasts.show("Redid the last change to the log.") }
     }
   }
 

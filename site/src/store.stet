@@ -83,16 +83,22 @@ fn change<E>(make_change: pure fn(edit Studio) fails E) fails E {
 // work, and `change` doesn't.
 fn put_back(restored: Studio) { @slot.change(it => it = copy restored) }
 
-pub fn undo() {
+// Returns false if there was nothing to undo.
+pub fn undo() -> ignorable Bool {
   @slot.read_again()
   var restored = copy @slot.value
-  if @history.undo(edit restored) { put_back(restored) }
+  if not @history.undo(edit restored) { return false }
+  put_back(restored)
+  true
 }
 
-pub fn redo() {
+// Returns false if there was nothing to redo.
+pub fn redo() -> ignorable Bool {
   @slot.read_again()
   var restored = copy @slot.value
-  if @history.redo(edit restored) { put_back(restored) }
+  if not @history.redo(edit restored) { return false }
+  put_back(restored)
+  true
 }
 
 pub fn replace(other: Studio) { change(it => it = copy other) }

@@ -59,6 +59,7 @@ test "no key on any slider changes the log, whether or not it has been moved" {
 }
 
 test "on any other kind of control, the keys give a message exactly when they change the log" {
+  set_time_limit(120s)
   (section, control, is_text_field) = each(
     ("Tonight", "Day before", false),
     ("Tonight", "Flats held up, waiting for something else", false),

@@ -40,10 +40,17 @@ view PaceSlider(stage: Stage) {
       max={2 * max(@real.colorist.pace, @needed)}
       value={@tried.colorist.pace}
       on.input={store.try_pace(stage, value)}
+      on.keydown={keep_shortcuts(event)}
     />
     <output>"{tenths(@tried.colorist.pace)} a day"</output>
     <small class={if @tried.colorist.pace < @needed { "danger" } else { "muted" }}>
       "{@tried.weekly_panels()} a week after changes. It takes {tenths(@needed)} a day to keep up."
     </small>
   </div>
+}
+
+// Ctrl+Z on a slider is meant for the slider, so it mustn't reach the page, which would undo a
+// change to the log.
+fn keep_shortcuts(key: KeyEvent) {
+  if key.ctrl or key.meta { key.stop_propagation() }
 }

@@ -58,8 +58,8 @@ test "Ctrl+Z on a slider leaves the log alone, and elsewhere says what it did" {
 
   tab.press("ctrl+z")
   expect figures(tab, :shading)[0] == "10.2"
-  expect messages(tab).last() == "Undid the last change to the log."
+  expect messages(tab).first() == "Undid the last change to the log."
   tab.press("ctrl+shift+z")
   expect figures(tab, :shading)[0] == "8.9"
-  expect messages(tab).last() == "Redid the last change to the log."
+  expect messages(tab).first() == "Redid the last change to the log."
 }
