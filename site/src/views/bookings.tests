@@ -1,5 +1,7 @@
 import test_tabs { BrowserTab, css, open_tab }
-import ../pages { alerts, book, end_booking, open_behind, start_booking, toggle_work_day }
+import ../pages {
+  alerts, answers, book, end_booking, open_behind, open_uneven, start_booking, toggle_work_day,
+}
 
 with test_tabs
 
@@ -100,4 +102,19 @@ test "a form that was left open can't undo another tab's change, or book over it
   book(second, :flats, "2027-03-05", "2027-03-12")
   first.click("Book")
   expect alerts(first).size == 1 and listed(second).size == 2
+}
+
+test "a wrong year shows in the list, and in the refusal of a second helper" {
+  tab = open_uneven()
+  book(tab, :shading, "2027-03-01", "2028-03-05")
+  expect listed(tab)[0].starts_with("Jiwoo, shading: Mon, Mar 1, 2027 to Sun, Mar 5, 2028 Mon,")
+  book(tab, :shading, "2027-04-01", "2027-04-30")
+  expect alerts(tab) == [
+    "Jiwoo is booked for shading (Mon, Mar 1, 2027 to Sun, Mar 5, 2028), and a stage has one helper at a time.",
+  ]
+
+  tab.click("Cancel")
+  end_booking(tab, "2027-03-05")
+  expect listed(tab)[0].starts_with("Jiwoo, shading: Mon, Mar 1 to Fri, Mar 5 Mon,")
+  expect answers(tab)[1] == "Fri, Jul 9"
 }

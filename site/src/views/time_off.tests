@@ -45,3 +45,15 @@ test "a holiday for everyone stops each stage, and removing it leaves the others
   tab.click("Tonight")
   expect tab.texts(css(".balloon")) == ["Day off.", "Day off.", "Day off."]
 }
+
+test "time off has its years if either date isn't in this one" {
+  tab = open_studio()
+  add(tab, "Everyone", "2026-03-15", "2027-03-19")
+  add(tab, "Everyone", "2028-03-06", "")
+  add(tab, "Everyone", "2027-03-08", "")
+  expect tab.texts(css("#time-off li")) == [
+    "Everyone: Mon, Mar 6, 2028",
+    "Everyone: Mon, Mar 8",
+    "Everyone: Sun, Mar 15, 2026 to Fri, Mar 19, 2027",
+  ]
+}
