@@ -1,6 +1,7 @@
 // How the page writes days and numbers.
 import locale
 import unicode
+import ./calendar
 import ./rules/days { date_of }
 import ./rules/episode { Panels }
 import ./rules/forecast { Finish }
@@ -15,8 +16,16 @@ pub fn long_date(day: Int) -> Text {
   "{locale.date(date_of(day), :short_weekday)}, {short_date(day)}"
 }
 
+// As in "Fri, Mar 5, 2027".
+fn full_date(day: Int) -> Text {
+  "{locale.date(date_of(day), :short_weekday)}, {locale.date(date_of(day))}"
+}
+
+// Both dates have their years if either isn't in today's, so that a slip in one can be seen.
 pub fn span(from: Int, through: Int) -> Text {
-  if from == through { long_date(from) } else { "{long_date(from)} to {long_date(through)}" }
+  ends: List<Int> = if from == through { [from] } else { [from, through] }
+  is_this_year = ends.all(day => date_of(day).year == date_of(calendar.today).year)
+  ends.map(day => if is_this_year { long_date(day) } else { full_date(day) }).join(" to ")
 }
 
 pub fn panels(count: Int) -> Text { count.with_noun("panel", "panels") }

@@ -1,5 +1,5 @@
 // Wherever the page gives the days of a booking or of time off, a reader can tell their years.
-import test_tabs { BrowserTab, css, wait }
+import test_tabs { BrowserTab, css, open_blank_tab, wait }
 import ./pages { alerts, book, open_studio }
 import ./rules/days { Day, date_of }
 import ./rules/helpers { behind_series, jiwoo, monday }
@@ -51,6 +51,8 @@ test "the dates have their years unless they're all in this one" {
 }
 
 test "which year that is moves on with the page's own date" {
+  // This starts the browser's clock, and has no timers to make the wait slow.
+  _ = open_blank_tab()
   wait(24h * 305)
   tab = open_with(monday + 306, monday + 307)
   expect_everywhere(tab, "Sat, Jan 1, 2028 to Sun, Jan 2, 2028")
