@@ -1,6 +1,6 @@
 // The cautious paces and date, beside the usual ones.
 import test_tabs { BrowserTab, css, wait }
-import ./pages { answers, log_work, open_behind, open_studio, open_uneven, start_booking }
+import ./pages { answers, expect_dates, log_work, open_behind, open_studio, open_uneven, start_booking }
 import ./rules/helpers {
   behind_series, jiwoo, lucky_journal, lucky_series, uneven_journal, uneven_week,
 }
@@ -11,11 +11,6 @@ with test_tabs
 // The colorist's two paces, and then any helper's.
 fn paces(tab: BrowserTab, stage: Stage = :shading) -> List<Text> {
   tab.texts(css("#tally-{stage.name} .figures div:first-child dd"))
-}
-
-fn expect_dates(tab: BrowserTab, usual: Str, cautious: Str) {
-  expect answers(tab)[1] == usual
-  expect tab.texts(css("#first-risk #if-slow")) == ["If we're slow: {cautious}"]
 }
 
 test "each card has a cautious pace, and the first release at risk has a cautious date" {

@@ -71,6 +71,11 @@ pub fn end_booking(tab: BrowserTab, last: Str) {
 // The three answers at the top of the page.
 pub fn answers(tab: BrowserTab) -> List<Text> { tab.texts(css(".answer")) }
 
+pub fn expect_dates(tab: BrowserTab, usual: Str, cautious: Str) {
+  expect answers(tab)[1] == usual
+  expect tab.texts(css("#first-risk #if-slow")) == ["If we're slow: {cautious}"]
+}
+
 pub fn log_work(tab: BrowserTab, stage: Stage, typed: Str) {
   tab.type("{stage.label} finished", typed)
   tab.click("Log {stage.name}")

@@ -1,5 +1,5 @@
-import test_tabs { BrowserTab, css }
-import ../pages { answers, figures, log_work, messages, open_studio, open_uneven }
+import test_tabs { BrowserTab, css, open_tab }
+import ../pages { answers, expect_dates, figures, log_work, messages, open_studio, open_uneven }
 
 with test_tabs
 
@@ -62,4 +62,54 @@ test "Ctrl+Z on a slider leaves the log alone, and elsewhere says what it did" {
   tab.press("ctrl+shift+z")
   expect figures(tab, :shading)[0] == "8.9"
   expect messages(tab).first() == "Redid the last change to the log."
+}
+
+// The real pace for shading is 10.2, and the slider is moved to each of these in turn.
+fn moved_to(paces: [Int]) -> BrowserTab {
+  tab = open_uneven()
+  tab.click("Plan ahead")
+  for pace in paces { tab.type("Pace for shading", "{pace}") }
+  tab
+}
+
+// This leaves out the shader's slowest day, which makes their pace 10.6.
+fn add_day_off(tab: BrowserTab) {
+  tab.type("Who", "Shading")
+  tab.type("First day", "2027-02-23")
+  tab.click("Add time off")
+}
+
+fn expect_slider(tab: BrowserTab, pace: Int, is_what_if: Bool) {
+  expect tab.value("Pace for shading") == "{pace}"
+  expect tab.texts(css("#trial-shading output")) == ["{pace / 10}.{pace % 10} a day"]
+  expect tab.has_text(css("#first-risk"), "What if") == is_what_if
+}
+
+test "a slider that's put back follows the real pace" {
+  tab = moved_to([103, 102])
+  add_day_off(tab)
+  expect_slider(tab, 106, false)
+  expect_dates(tab, "Fri, Jul 9", "Fri, Jun 25")
+}
+
+test "it follows another tab's count too" {
+  tab = moved_to([103, 102])
+  log_work(open_tab("/"), :shading, "4")
+  expect_slider(tab, 89, false)
+  expect_dates(tab, "Fri, May 14", "Fri, Apr 16")
+}
+
+test "a slider that's away from the real pace stays where it was put" {
+  tab = moved_to([90])
+  add_day_off(tab)
+  expect_slider(tab, 90, true)
+  expect answers(tab)[1] == "Fri, May 21"
+}
+
+test "once the real pace has come to it, it follows that again" {
+  tab = moved_to([106])
+  add_day_off(tab)
+  tab.click("Undo")
+  expect_slider(tab, 102, false)
+  expect_dates(tab, "Fri, Jun 25", "Fri, May 7")
 }
