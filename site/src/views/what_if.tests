@@ -1,5 +1,7 @@
+import random
 import test_tabs { BrowserTab, css, open_tab }
 import ../pages { answers, expect_dates, figures, log_work, messages, open_studio, open_uneven }
+import ../rules/stage { Stage }
 
 with test_tabs
 
@@ -112,4 +114,48 @@ test "once the real pace has come to it, it follows that again" {
   tab.click("Undo")
   expect_slider(tab, 102, false)
   expect_dates(tab, "Fri, Jun 25", "Fri, May 7")
+}
+
+fn real_pace(tab: BrowserTab, stage: Stage) -> Int {
+  figures(tab, stage)[0].replace(".", "").to_int() else panic("a card shows its pace")
+}
+
+// This log has no counts, so a guess is the real pace.
+fn set_guess(tab: BrowserTab, stage: Stage, guess: Int) {
+  tab.click("Settings")
+  tab.type("{stage.label} panels a day", "{guess}")
+  tab.click("Save")
+}
+
+test "however the sliders and the real paces move, each slider is where it was put until the two meet" {
+  set_time_limit(120s)
+  var draws = random.new(each(1, 2, 3))
+  (tab, other) = (open_studio(), open_tab("/"))
+  tab.click("Plan ahead")
+  var held = Map<Stage, Int>()
+  for _ in 0..30 {
+    // There are few paces, so that they often meet, and one is off the scale of the others.
+    (stage, pace) = (Stage.all[draws.below(2)], [8, 10, 25][draws.below(3)])
+    slider = "Pace for {stage.name}"
+    match draws.below(5) {
+      0 => set_guess(tab, stage, pace)
+      1 => {
+        tab.hide()
+        set_guess(other, stage, pace)
+        tab.show()
+      }
+      2 => if tab.is_enabled("Undo") { tab.click("Undo") }
+      else => {
+        end = tab.attribute(slider, "max")?.to_int() else panic("a slider has an end")
+        moved = min(10 * pace, end)
+        tab.type(slider, "{moved}")
+        held[stage] = moved
+      }
+    }
+
+    held.retain((its, put) => put != real_pace(other, its))
+    expect Stage.all.map(it => tab.value("Pace for {it.name}"))
+      == Stage.all.map(it => "{held.get(it) else real_pace(other, it)}")
+    expect tab.has_text(css("#first-risk"), "What if") == not held.is_empty()
+  }
 }
