@@ -19,8 +19,10 @@ A first visit shows an example team to play with. **Start your own log** replace
   that was missed. On the desk, add an episode when its line art comes in, add panels to one that has
   grown, or send panels back.
 - **The chart** has the cushion at each week's deadline. Pick a week to plan or cancel a break.
-- **Plan ahead.** Try other paces, add time off, or book a helper. If either date of a booking or of time
-  off isn't in today's year, both are given with their years.
+- **Plan ahead.** Try other paces, add time off, or book a helper.
+  - Only moving a slider starts a "What if". One that's away from the real pace stays where it was put.
+    Once the two meet, whichever of them moved, it follows the real pace until it's moved again.
+  - If either date of a booking or of time off isn't in today's year, both are given with their years.
 - **Logbook.** Correct or delete any entry. Undo (Ctrl+Z) takes back the last 50 changes, until the
   page is reloaded or another tab saves. Ctrl+Z and Ctrl+Shift+Z give a message when they change the
   log, and do nothing while a slider has the focus.

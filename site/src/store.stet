@@ -48,6 +48,14 @@ pub live readings = read_stages(@series, @journal, calendar.today)
 
 // The forecast goes by the real paces, apart from any that the person is trying out.
 var trial_paces = Map<Stage, Size>()
+live real_paces = by_stage(stage => @readings.of(stage).colorist.pace)
+
+// A trial is over once it meets the real pace, whichever of the two has moved.
+task end_trials {
+  restart on @trial_paces, @real_paces
+
+  @trial_paces.retain((stage, pace) => pace != @real_paces.of(stage))
+}
 
 pub live assumed = by_stage(stage => {
   real = @readings.of(stage)
@@ -55,7 +63,7 @@ pub live assumed = by_stage(stage => {
   Reading { ..real, colorist: Record { ..real.colorist, pace } }
 })
 
-pub live is_trying = @trial_paces.any((stage, pace) => pace != @readings.of(stage).colorist.pace)
+pub live is_trying = @trial_paces.any((stage, pace) => pace != @real_paces.of(stage))
 pub live ahead = outlook.outlook(@series, @journal, @assumed, calendar.today)
 
 // This is only for when no pace is being tried, so that `ahead` has the real first risk.

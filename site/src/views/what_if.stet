@@ -30,6 +30,9 @@ view PaceSlider(stage: Stage) {
   live tried = store.assumed.of(stage)
   live needed = @real.pace_needed(store.series.usual_panels)
 
+  // The scale shrinks with the real pace, and mustn't take a slider that's been moved with it.
+  live end = max(2 * max(@real.colorist.pace, @needed), @tried.colorist.pace)
+
   <div id="trial-{stage.name}" class="slider" data-stage={stage}>
     <b>{stage.label}</b>
     <input
@@ -37,7 +40,7 @@ view PaceSlider(stage: Stage) {
       aria-label="Pace for {stage_name(stage)}"
       aria-valuetext="{tenths(@tried.colorist.pace)} panels a day"
       min="0"
-      max={2 * max(@real.colorist.pace, @needed)}
+      max={@end}
       value={@tried.colorist.pace}
       on.input={store.try_pace(stage, value)}
       on.keydown={keep_shortcuts(event)}

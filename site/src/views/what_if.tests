@@ -127,6 +127,13 @@ fn set_guess(tab: BrowserTab, stage: Stage, guess: Int) {
   tab.click("Save")
 }
 
+test "a slider stays where it was put when the real pace falls to under half of that" {
+  tab = trying(80)
+  tab.type("Pace for flats", "400")
+  set_guess(tab, :flats, 8)
+  expect tab.value("Pace for flats") == "400"
+}
+
 test "however the sliders and the real paces move, each slider is where it was put until the two meet" {
   set_time_limit(120s)
   var draws = random.new(each(1, 2, 3))
