@@ -23,6 +23,14 @@ pub fn open_studio(
   tab
 }
 
+// Opens the form for a new log, and gives it a title.
+pub fn open_new_log() -> BrowserTab {
+  tab = open_tab("/")
+  tab.click("Start your own log")
+  tab.type("Title", "Test")
+  tab
+}
+
 // The shader did 10 a day last week, and 2 on the Saturdays off before and after it.
 pub fn open_saturdays() -> BrowserTab {
   counts = [(-9, 2), (-7, 10), (-6, 10), (-5, 10), (-4, 10), (-3, 10), (-2, 2)]

@@ -1,5 +1,5 @@
 import test_tabs { BrowserTab, css, open_tab }
-import ../pages { alerts, figures, open_studio }
+import ../pages { alerts, figures, log_work, open_new_log, open_studio }
 import ../rules/episode { Rework }
 import ../rules/helpers { episode_with, journal_of }
 import ../rules/journal { Journal }
@@ -70,4 +70,46 @@ test "a correction doesn't land on another entry when a second tab has moved the
   first.type("The right count", "2")
   first.click("Save")
   expect alerts(first) == ["That entry has just been changed in another tab."]
+}
+
+// Episode 4 came with 5 flats, and tonight's first count is 5 for shading.
+fn open_after_shading() -> BrowserTab {
+  tab = open_new_log()
+  tab.click("Start")
+  tab.click("Edit episode 4")
+  tab.type("With flats", "5")
+  tab.click("Save")
+  log_work(tab, :shading, "5")
+  tab
+}
+
+fn correct_shading(tab: BrowserTab, count: Str) {
+  tab.click("Logbook")
+  tab.click("Correct shading on 5 panels of episode 4, Mar 1")
+  tab.type("The right count", count)
+  tab.click("Save")
+}
+
+fn counts(tab: BrowserTab) -> List<Text> {
+  tab.click("Tonight")
+  tab.texts(css("#episode-4 .counts"))
+}
+
+test "a count can be raised to use flats that were typed after it" {
+  tab = open_after_shading()
+  log_work(tab, :effects, "5")
+  log_work(tab, :flats, "15")
+  correct_shading(tab, "21")
+  expect alerts(tab) == ["Only 20 panels are ready for shading in episode 4."]
+  tab.type("The right count", "8")
+  tab.click("Save")
+  expect cells(tab, 2)[..4] == ["Effects", "Shading", "Flats", "Line art"]
+  expect cells(tab, 4)[..3] == ["5", "8", "15"]
+  expect counts(tab) == ["Of 65: 20 flats, 8 shading, 5 effects"]
+
+  tab.click("Undo")
+  expect counts(tab) == ["Of 65: 20 flats, 5 shading, 5 effects"]
+  tab.click("Redo")
+  tab.reload()
+  expect counts(tab) == ["Of 65: 20 flats, 8 shading, 5 effects"]
 }
