@@ -229,6 +229,17 @@ pub fn Journal.correct(edit self, position: Size, seen: Entry, event: Event) {
     fails :out_of_date
   }
 
+  // A count can be raised by just what its card has ready, whatever order the evening was typed in.
+  claim if (old @entries).get(position) == seen
+      and seen.event is :finished(index, stage, was)
+      and event is :finished(its, done, count)
+      and (its, done) == (index, stage)
+      and count > was {
+    most = was + (old self).unused_on(seen.day, stage)[index]
+    succeeds == (count <= most)
+      and if fails :impossible(obstacle) { obstacle == :too_few_ready(index, stage, most) }
+  }
+
   if @entries.get(position) != seen { fail Refusal.out_of_date }
   corrected = Entry { ..seen, event }
   @adopt(@entries[..position] + [corrected] + @entries[position + 1..], new_at: position)
