@@ -86,6 +86,14 @@ A helper is a freelancer who joins one stage for a while.
 - **A count for an earlier evening** changes no later entry. It goes to the oldest panels that those
   haven't used, and is refused if there are too few. It never moves later counts to other episodes, so
   if those have used all its panels, they have to be deleted and logged again.
+- **Raising a count** is taken whenever the card would take the extra panels for that person, episode and
+  evening. If it needs panels that were typed after it, it moves after them in the Logbook, with any
+  entries that rely on it.
+  - Where one of that evening's returns leaves no place for it, as when the extra panels are its own that
+    were sent back and redone, they get a row of their own, and a message says so.
+  - A refusal gives the most that the count could be. If only a later day's entry is in the way, it
+    names that too.
+  - Any other correction, and a deletion, is judged at the entry's own place in its evening.
 - **Waiting.** A colorist is taken to have waited if they cleared all that was ready that morning, or
   ticked "Held up". A logged work day is also a day of waiting if that morning's queue was smaller
   than their pace, however many panels they finished, even 0. So a slow day on a short queue is taken
@@ -193,6 +201,10 @@ helpers. Two things that they all depend on are only tested:
 
 - Adding, correcting or deleting an entry does just that, and a refusal changes nothing. It's refused
   only if some entry would then be impossible, or if the entry has changed since it was shown.
+- Raising a count is taken exactly when its episode has the extra panels ready that evening, and no later
+  entry has used them. A refusal gives the most that it could be. If the count can't grow where it is,
+  either the entries change places or the extra panels get one of their own. No other entry's number,
+  episode, person or evening changes.
 - A count or "Held up" is never logged for another person or evening, and a correction leaves it theirs.
 - The log takes a count whole or not at all. Unless an episode is picked, it goes to the oldest ones
   that have panels ready which no later entry has used. On the log's latest day, it's then taken
@@ -203,7 +215,8 @@ helpers. Two things that they all depend on are only tested:
 - Saved entries are accepted exactly when they're in order and possible. Once they're accepted, any
   evening's counts can be worked out from them.
 - Only tested: that a count or "Held up" gets past the check on a helper's booking, and reaches the log
-  as it was given, and that an earlier evening's count is taken whenever that many panels are unused.
+  as it was given, that an earlier evening's count is taken whenever that many panels are unused, and
+  that a raised count gets a second row only on an evening when some of its episode was sent back.
 
 **Earlier days:**
 

@@ -36,7 +36,8 @@ pub fn explain(series: Series, refusal: Refusal) -> Text {
     :beyond_queue(stage, available) =>
       "{only(available)} ready for {stage_name(stage)}. {log_first(stage)}"
     :used_later(stage, available) => "{only(available)} left for {stage_name(stage)} that day, since later entries use the rest. Change those first, in the logbook."
-    :relied_on(entry) => "An entry for {short_date(entry.day)} relies on that: {describe_entry(series, entry)}. Change it first, in the logbook."
+    :relied_on(entry) => relies(series, entry)
+    :needed_later(obstacle, entry) => "{explain_obstacle(series, obstacle)} {relies(series, entry)}"
     :out_of_date => "That entry has just been changed in another tab."
     :not_booked => explain_conflict(:out_of_date)
   }
@@ -60,6 +61,10 @@ fn explain_obstacle(series: Series, obstacle: Obstacle) -> Text {
     :too_few_to_send_back(index, reached, available) => "{only(available)} done as far as {stage_name(reached)}, and no further, in episode {series.number_of(index)}."
     :too_many_panels(index, available) => "An episode can have {max_panels} panels, so episode {series.number_of(index)} has room for {available} more."
   }
+}
+
+fn relies(series: Series, entry: Entry) -> Text {
+  "An entry for {short_date(entry.day)} relies on that: {describe_entry(series, entry)}. Change it first, in the logbook."
 }
 
 fn only(count: Int) -> Text {

@@ -1,6 +1,8 @@
 // The cautious paces and date, beside the usual ones.
 import test_tabs { BrowserTab, css, wait }
-import ./pages { answers, expect_dates, log_work, open_behind, open_studio, open_uneven, start_booking }
+import ./pages {
+  answers, expect_dates, log_work, open_behind, open_studio, open_uneven, start_booking,
+}
 import ./rules/helpers {
   behind_series, jiwoo, lucky_journal, lucky_series, uneven_journal, uneven_week,
 }

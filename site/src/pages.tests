@@ -114,4 +114,6 @@ pub fn figures(tab: BrowserTab, stage: Stage) -> List<Text> {
 pub fn alerts(tab: BrowserTab) -> List<Text> { tab.texts(css("p[role=alert]")) }
 
 // The messages that show for a few seconds, newest first.
-pub fn messages(tab: BrowserTab) -> List<Text> { tab.texts(css(".toast")).map(text => text.replace(" ×", "")) }
+pub fn messages(tab: BrowserTab) -> List<Text> {
+  tab.texts(css(".toast")).map(text => text.replace(" ×", ""))
+}

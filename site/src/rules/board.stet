@@ -40,6 +40,21 @@ pub fn Event.logged_stage(self) -> Stage? {
   }
 }
 
+// The count of the extra panels, if `other` is this same count with more.
+pub fn Event.raised_to(self, other: Event) -> Event? {
+  claim if result is some(extra) {
+    self is :finished(index, stage, was)
+      and other is :finished(_, _, count)
+      and count > was
+      and other == :finished(index, stage, count)
+      and extra == :finished(index, stage, count - was)
+  }
+
+  (:finished(index, stage, was), :finished(its, done, count)) = (self, other) else return none
+  if (its, done) != (index, stage) or count <= was { return none }
+  :finished(index, stage, count - was)
+}
+
 pub fn apply(edit board: List<Episode>, event: Event) {
   claim if fails { identical(board, old board) }
   claim board.size >= old board.size

@@ -30,6 +30,8 @@ pub type Refusal =
   | used_later(stage: Stage, available: Int)
   // The change would leave another entry impossible.
   | relied_on(by: Entry)
+  // A raised count would take panels that a later day's entry has used.
+  | needed_later(obstacle: Obstacle, by: Entry)
   // The entry has changed since it was shown, as it may in another tab.
   | out_of_date
   // The helper isn't booked for that day, as when another tab has just changed the booking.
@@ -224,7 +226,15 @@ pub fn Journal.correct(edit self, position: Size, seen: Entry, event: Event) {
   claim if fails { identical(self, old self) }
   claim if (old @entries).get(position) == seen {
     wanted = (old @entries)[..position] + [Entry { ..seen, event }] + (old @entries)[position + 1..]
-    succeeds == is_playable(wanted) and (fails or @entries == wanted)
+    if is_playable(wanted) {
+      succeeds and @entries == wanted
+    } else {
+      // Only a raised count can move, or have its extra panels logged as its card would log them.
+      fails
+        or (seen.event.raised_to(event) is some(extra)
+          and (is_permutation(@entries, wanted)
+            or @entries == with_entry(old @entries, Entry { ..seen, event: extra })))
+    }
   } else {
     fails :out_of_date
   }
@@ -235,14 +245,109 @@ pub fn Journal.correct(edit self, position: Size, seen: Entry, event: Event) {
       and event is :finished(its, done, count)
       and (its, done) == (index, stage)
       and count > was {
-    most = was + (old self).unused_on(seen.day, stage)[index]
-    succeeds == (count <= most)
-      and if fails :impossible(obstacle) { obstacle == :too_few_ready(index, stage, most) }
+    succeeds == has_unused(old @entries, seen.day, index, stage, count - was)
+      and if fails refusal { refusal.gives_most(old @entries, seen) }
   }
 
   if @entries.get(position) != seen { fail Refusal.out_of_date }
   corrected = Entry { ..seen, event }
-  @adopt(@entries[..position] + [corrected] + @entries[position + 1..], new_at: position)
+  proof totals.raise_needs_panels(@entries, position, corrected)
+  wanted = @entries[..position] + [corrected] + @entries[position + 1..]
+  proof is_within_evening(self, position)
+  @adopt(wanted, new_at: position) catch refusal {
+    extra = seen.event.raised_to(event) else fail refusal
+    @raise(seen, extra, wanted)
+  }
+}
+
+// Raises a count that can't grow where it is. An evening's log can't tell when panels came, so the
+// count may wait for some that were typed after it. If even that won't do, as when the extra panels
+// are its own that were sent back, they get an entry of their own.
+fn Journal.raise(edit self, seen: Entry, extra: Event, wanted: [Entry]) {
+  proved require wanted.size == @entries.size
+    and every i, entry in wanted { entry.day == @entries[i].day }
+  proved require seen.event is :finished(index, stage, _)
+    and extra is :finished(its, done, _)
+    and (its, done) == (index, stage)
+    and index < totals.episode_count(@entries[..through(@entries, seen.day).size])
+
+  claim if fails { identical(self, old self) }
+  claim fails
+    or is_permutation(@entries, wanted)
+    or @entries == with_entry(old @entries, Entry { ..seen, event: extra })
+  claim if extra is :finished(index, stage, count) {
+    succeeds == has_unused(old @entries, seen.day, index, stage, count)
+  }
+
+  claim if fails refusal { refusal.gives_most(old @entries, seen) }
+
+  :finished(index, stage, was) = seen.event else panic("only a count is raised")
+  var longer = copy self
+  proof totals.count_fits(@entries, @count_through(seen.day), Entry { ..seen, event: extra })
+  longer.add(Entry { ..seen, event: extra }) catch refusal {
+    too_few = Obstacle.too_few_ready(index, stage, was + @unused_on(seen.day, stage)[index])
+    if refusal is :relied_on(later) { fail Refusal.needed_later(too_few, later) }
+    fail Refusal.impossible(too_few)
+  }
+
+  (from, to) = (@count_through(seen.day - 1), @count_through(seen.day))
+  evening = in_turn(@board_on(seen.day - 1), wanted[from..to])
+  @adopt(wanted[..from] + evening + wanted[to..]) catch _ { self = longer }
+}
+
+// An entry comes before the end of its evening, and so does its episode's line art.
+proof fn is_within_evening(journal: Journal, position: Size) {
+  require position < journal.entries.size
+
+  spec entry = journal.entries[position]
+  spec end = through(journal.entries, entry.day).size
+  claim position < end <= journal.entries.size
+  claim if entry.event is :finished(index, _, _) {
+    index < totals.episode_count(journal.entries[..end])
+  }
+
+  prove end == journal.count_through(entry.day)
+}
+
+spec fn with_entry(entries: [Entry], entry: Entry) -> [Entry] {
+  through(entries, entry.day) + [entry] + after(entries, entry.day)
+}
+
+// Whether an episode had that many panels ready on an evening, which no later entry has used.
+spec fn has_unused(entries: [Entry], evening: Int, index: Int, stage: Stage, count: Int) -> Bool {
+  every at in through(entries, evening).size..=entries.size {
+    count <= totals.stopped_at(entries[..at], index, stage.step - 1)
+  }
+}
+
+// Whether it gives a number that this count could be raised to, and one more would be too many.
+spec fn Refusal.gives_most(self, entries: [Entry], seen: Entry) -> Bool {
+  seen.event is :finished(index, stage, was)
+    and self is :impossible(obstacle) | :needed_later(obstacle, _)
+    and obstacle is :too_few_ready(its, done, most)
+    and (its, done) == (index, stage)
+    and has_unused(entries, seen.day, index, stage, most - was)
+    and not has_unused(entries, seen.day, index, stage, most - was + 1)
+}
+
+// Puts off each entry until it can be played. Any that never can are left at the end.
+fn in_turn(take episodes: List<Episode>, entries: [Entry]) -> List<Entry> {
+  claim is_permutation(result, entries)
+
+  var played = List<Entry>(), waiting: List<Entry> = copy entries
+  while play_one(edit episodes, waiting) is some(position) { played.push(waiting.remove(position)) }
+
+  played + waiting
+}
+
+// Plays the first of the entries that can be played, and returns its position.
+fn play_one(edit episodes: List<Episode>, entries: [Entry]) -> Size? {
+  for position, entry in entries {
+    board.apply(edit episodes, entry.event) catch _ { continue }
+    return position
+  }
+
+  none
 }
 
 pub fn Journal.remove(edit self, position: Size, seen: Entry) {

@@ -194,7 +194,9 @@ test "raising any count does what its card would, and changes no other entry" (
 
     too_few = Obstacle.too_few_ready(index, stage, was + room)
     expect refusal_of(journal, position, :finished(index, stage, 999)) == :impossible(too_few)
-    expect refusal_of(journal, position, :finished(index, stage, was + room + 1)) is not none
+    expect refusal_of(journal, position, :finished(index, stage, was + room + 1))
+        is some(:impossible(obstacle) | :needed_later(obstacle, _))
+      and obstacle == too_few
 
     for extra in 1..=room {
       corrected = Entry { ..seen, event: :finished(index, stage, was + extra) }

@@ -1,5 +1,5 @@
-import test_tabs { BrowserTab, css, open_tab }
-import ../pages { alerts, figures, log_work, open_new_log, open_studio }
+import test_tabs { BrowserTab, css, open_tab, wait }
+import ../pages { alerts, figures, log_work, messages, open_new_log, open_studio }
 import ../rules/episode { Rework }
 import ../rules/helpers { episode_with, journal_of }
 import ../rules/journal { Journal }
@@ -112,4 +112,40 @@ test "a count can be raised to use flats that were typed after it" {
   tab.click("Redo")
   tab.reload()
   expect counts(tab) == ["Of 65: 20 flats, 8 shading, 5 effects"]
+}
+
+test "a count that's raised to redo its own panels gets a second row" {
+  tab = open_after_shading()
+  tab.click("Send back panels of episode 4")
+  tab.type("How many?", "3")
+  tab.click("Send back")
+  correct_shading(tab, "9")
+  expect alerts(tab) == ["Only 8 panels are ready for shading in episode 4."]
+  tab.type("The right count", "7")
+  tab.click("Save")
+  expect cells(tab, 2)[..3] == ["Shading", "Sent back", "Shading"]
+  expect cells(tab, 4)[..3] == ["2", "3", "5"]
+  expect messages(tab).first()
+    == "Logged the extra panels in a row of their own, after that evening’s return."
+  expect counts(tab) == ["Of 65: 5 flats, 4 shading, 0 effects"]
+  tab.click("Undo")
+  expect counts(tab) == ["Of 65: 5 flats, 2 shading, 0 effects"]
+}
+
+test "the most that a count could be leaves out the panels that a later day has used" {
+  tab = open_after_shading()
+  log_work(tab, :flats, "15")
+  wait(24h)
+  log_work(tab, :shading, "12")
+  correct_shading(tab, "9")
+  expect alerts(tab) == [
+    "Only 8 panels are ready for shading in episode 4. An entry for Mar 2 relies on that: shading on 12 panels of episode 4. Change it first, in the logbook.",
+  ]
+
+  tab.type("The right count", "21")
+  tab.click("Save")
+  expect alerts(tab) == ["Only 8 panels are ready for shading in episode 4."]
+  tab.type("The right count", "8")
+  tab.click("Save")
+  expect counts(tab) == ["Of 65: 20 flats, 20 shading, 0 effects"]
 }
