@@ -78,6 +78,12 @@ pub fn outlook(
       and has_true_pile(shown, plan, journal, result.forecast)
   }
 
+  // What was in hand at a deadline that has passed is the log's to say, whatever has happened
+  // since.
+  claim every shown in result.weeks {
+    plan.deadline(shown.week) >= today or has_logged_pile(shown, plan, journal)
+  }
+
   schedule = series.schedule
   upcoming = schedule.upcoming_week(today)
   horizon = upcoming + weeks_ahead
@@ -285,6 +291,10 @@ spec fn has_true_pile(
     )
   }
 
+  has_logged_pile(shown, schedule, journal)
+}
+
+spec fn has_logged_pile(shown: WeekOutlook, schedule: Schedule, journal: Journal) -> Bool {
   due = schedule.deadline(shown.week)
   evening = max(due, journal.entries.first()?.day else due)
   is_cushion_of(journal.board_on(evening), shown.index, shown.cushion)

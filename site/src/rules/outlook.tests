@@ -4,6 +4,7 @@ import ./helpers {
   slipping_series,
 }
 import ./reading { read_stages }
+import ./schedule { LeadDays }
 import ./stage { Stage }
 import ./team { Booking, Role, TimeOff }
 
@@ -297,5 +298,29 @@ test "an episode on the board is called late only if a forecast of five years ag
   for index in 0..backlog {
     due = series.schedule.deadline(series.schedule.week_of(index))
     expect shown.finish_of(index).is_by(due) == longer.finish_of(index).is_by(due)
+  }
+}
+
+test "a week's pile is the same on every day after its deadline, whatever is logged on them" (
+  lead_days: LeadDays,
+  evenings: [(Few, Bool); 12],
+) {
+  var series = slipping_series()
+  series.schedule.lead_days = lead_days
+  var journal = journal_of(List.filled_by(4, index => (-1, :line_art(index, complete(50)))))
+  var settled = Map<Week, Size>()
+  for offset, (episode, is_returned) in evenings {
+    index = episode % 4
+    event = if is_returned {
+      sent_back(index, 1, :effects, :effects)
+    } else {
+      :finished(index, :effects, 1)
+    }
+
+    journal.add(entry(offset, event)) catch _ {}
+    for shown in outlook_on(offset, journal: journal, series: series).weeks {
+      if series.schedule.deadline(shown.week) >= monday + offset { break }
+      expect shown.cushion == settled.get_or_insert(shown.week, shown.cushion)
+    }
   }
 }
