@@ -131,6 +131,10 @@ A helper is a freelancer who joins one stage for a while.
   release day. One that's unfinished then is shown as missed, until it's done or given a break.
   Once it's done, the chart says that it came out that week, and later releases keep their dates unless
   the week is marked as a break.
+- **A deadline that has passed** has the pile that the log had then, or that it began with if that's
+  later. The week's "ready", "at risk" or "came out" goes by the log as it is now. So an episode that
+  was finished late can be ready with 0 in hand, and one that has been sent back since can be at risk
+  with 1. Both are drawn as late.
 - **In a break,** nothing comes out and coloring goes on. So the latest week that helps is the week of
   the release at risk, and the date that matters is the last day to give notice, which is shown too.
   No advice gives up more than eight releases. The limit is on those, and not on the whole gap, so
@@ -239,9 +243,8 @@ helpers. Two things that they all depend on are only tested:
 - The last day for notice is the latest that gives all the weeks in the settings, and is before the
   release day.
 - Each week of the chart has the right episode and status, and the desk gives that episode the same week.
-- A past week's pile on the chart is the log's cushion at its deadline, and a coming week's is the
-  forecast's. That counts every episode that's complete now, so it can be too high for a coming release
-  whose deadline has already passed (bug 1 in REVIEWS.md).
+- Once a week's deadline is before today, its pile on the chart is the log's cushion at that deadline,
+  both before and after its release day. Until then it's the forecast's.
 - The forecast calls an episode complete exactly when the log does, and dates no finish in the past.
 - A day in the last 14 before today is among a person's missing evenings exactly when it's their work
   day, left them panels to do, and has no count or hold-up of theirs.

@@ -75,13 +75,7 @@ pub fn outlook(
     shown.week == first_week + i
       and shown.is_past == (shown.week < this_week)
       and has_true_status(shown, plan, result.forecast)
-      and has_true_pile(shown, plan, journal, result.forecast)
-  }
-
-  // What was in hand at a deadline that has passed is the log's to say, whatever has happened
-  // since.
-  claim every shown in result.weeks {
-    plan.deadline(shown.week) >= today or has_logged_pile(shown, plan, journal)
+      and has_true_pile(shown, plan, journal, result.forecast, today)
   }
 
   schedule = series.schedule
@@ -97,7 +91,7 @@ pub fn outlook(
 
   var weeks = List<WeekOutlook>()
   for week in max(upcoming - weeks_behind, 0)..horizon {
-    weeks.push(week_outlook(schedule, journal, coming, week, is_past: week < upcoming))
+    weeks.push(week_outlook(schedule, journal, coming, week, today, is_past: week < upcoming))
   }
 
   next_index = schedule.next_index(upcoming)
@@ -180,15 +174,16 @@ fn week_outlook(
   journal: Journal,
   coming: Forecast,
   week: Week,
+  today: Day,
   is_past: Bool = false,
 ) -> WeekOutlook {
   claim result.week == week and result.is_past == is_past
   claim has_true_status(result, schedule, coming)
-    and has_true_pile(result, schedule, journal, coming)
+    and has_true_pile(result, schedule, journal, coming, today)
 
   index = schedule.next_index(week)
   deadline = schedule.deadline(week)
-  count = if is_past {
+  count = if deadline < today {
     // A deadline from before the log began is judged by what the log began with.
     log_start = journal.entries.first()?.day else deadline
     cushion_of(journal.board_on(max(deadline, log_start)), index)
@@ -275,14 +270,17 @@ spec fn has_true_status(shown: WeekOutlook, schedule: Schedule, coming: Forecast
   }
 }
 
-// A past week's pile is from the log, and a coming one's is from the forecast.
+// The pile for a deadline that has passed is the log's, whatever has happened since. A coming one's
+// is from the forecast.
 spec fn has_true_pile(
   shown: WeekOutlook,
   schedule: Schedule,
   journal: Journal,
   coming: Forecast,
+  today: Day,
 ) -> Bool {
-  if not shown.is_past {
+  due = schedule.first_release + 7 * shown.week - schedule.lead_days
+  if due >= today {
     return is_run(
       coming.finishes.size,
       shown.index,
@@ -291,11 +289,6 @@ spec fn has_true_pile(
     )
   }
 
-  has_logged_pile(shown, schedule, journal)
-}
-
-spec fn has_logged_pile(shown: WeekOutlook, schedule: Schedule, journal: Journal) -> Bool {
-  due = schedule.deadline(shown.week)
   evening = max(due, journal.entries.first()?.day else due)
   is_cushion_of(journal.board_on(evening), shown.index, shown.cushion)
 }

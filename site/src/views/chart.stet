@@ -80,13 +80,20 @@ view Column(week: WeekOutlook, previous: WeekOutlook?, is_shown: Bool, on.pick) 
 }
 
 view Pile(week: WeekOutlook) {
+  // An episode can be in its week's pile and still be late, if it was sent back after its deadline.
+  live is_late = week.status is :at_risk | :missed
+
   <span class="pile">
     if week.status == :on_break { <Icon name={icons.coffee}/> }
     if week.cushion == 0 and week.status != :on_break {
       <span class="block late">"{store.series.number_of(week.index)}"</span>
     }
     for index in week.index..week.index + min(week.cushion, max_pile) {
-      <span class="block" class.complete={store.ahead.forecast.finish_of(index) == :already}>
+      <span
+        class="block"
+        class.complete={store.ahead.forecast.finish_of(index) == :already}
+        class.late={index == week.index and @is_late}
+      >
         "{store.series.number_of(index)}"
       </span>
     }

@@ -1,6 +1,6 @@
 import test_tabs { BrowserTab, css, wait }
 import ../pages { answers, log_work, open_behind, open_new_log, open_studio }
-import ../rules/helpers { complete, jiwoo, journal_of, monday, slipping_series }
+import ../rules/helpers { complete, jiwoo, journal_of, monday, sent_back, slipping_series }
 import ../rules/stage { Stage }
 import ../rules/team { Booking }
 
@@ -156,4 +156,21 @@ test "one that's sent back after its deadline was in hand then, and is drawn as 
     == "Fri, Mar 12: episode 2 is at risk. Expected Mar 9, 4 days late. 1 episode in hand at the deadline, Mar 5."
   expect pile(tab, 1) == ["2"] and pile(tab, 1, kind: ".late") == ["2"]
   expect answers(tab)[0] == "0 episodes"
+}
+
+test "only that episode is drawn as late, and it still is once its release is missed" {
+  var series = slipping_series()
+  series.schedule.lead_days = 7
+  journal = journal_of([
+    (-9, :line_art(0, complete(50))),
+    (-9, :line_art(1, complete(50))),
+    (0, sent_back(0, 1, :effects, :effects)),
+  ])
+
+  tab = open_studio(series: series, journal: journal)
+  for status in ["at_risk", "missed"] {
+    expect tab.attribute(css("#week-0"), "data-status") == status
+    expect pile(tab, 0) == ["41", "42"] and pile(tab, 0, kind: ".late") == ["41"]
+    wait(24h * 4)
+  }
 }
