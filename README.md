@@ -256,7 +256,7 @@ the page runs, and a failure stops that change, or that part of the page.
 
 Page tests read back the figures and drawings, and try wrong input, two tabs, full storage and a phone.
 
-`slow/planted_mistakes.py` plants 111 mistakes, one at a time, and sees that a claim or a test catches
+`slow/planted_mistakes.py` plants 120 mistakes, one at a time, and sees that a claim or a test catches
 each. It takes some minutes, so run it by hand after changing those checks.
 `slow/killed_browser.py` kills Chromium just after a count is logged, and sees that it's still there.
 

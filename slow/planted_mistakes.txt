@@ -353,8 +353,8 @@ views/notices.stet by views/notices.tests
 + evenings.last()
 
 rules/outlook.stet by views/notices.tests
-- if due >= today {
-+ if due > today {
+- if due >= today { return none }
++ if due > today { return none }
 
 rules/outlook.stet by views/notices.tests
 - board.queue(episodes, :flats) > 0
@@ -459,3 +459,41 @@ views/verdict.stet by if_slow.tests
 views/verdict.css by if_slow.tests
 - min-height: 14.2rem
 + min-height: 12.3rem
+
+# The shortcuts, years, sliders, raised counts and deadlines that have passed.
+
+views/what_if.stet by store.tests
+- if key.ctrl or key.meta {
++ if (key.ctrl or key.meta) and not key.shift {
+
+store.stet by store.tests
+- if not @history.redo(edit restored) { return false }
++ if not @history.redo(edit restored) { return true }
+
+words.stet by years.tests
+- is_this_year = ends.all(
++ is_this_year = ends.any(
+
+store.stet by views/what_if.tests
+- restart on @trial_paces, @real_paces
++ restart on @trial_paces
+
+rules/journal.stet by proof
+- was + @unused_on(seen.day, stage)[index])
++ was + @board_on(seen.day)[index].ready_for(stage))
+
+rules/journal.stet by proof
+- catch _ { self = longer }
++ catch _ {}
+
+rules/journal.stet by rules/journal.tests
+- in_turn(@board_on(seen.day - 1),
++ in_turn(@board_on(seen.day),
+
+rules/outlook.stet by proof
+- count = if deadline < today {
++ count = if deadline <= today {
+
+views/chart.stet by views/chart.tests
+- week.status is :at_risk | :missed
++ week.status is :at_risk
