@@ -89,8 +89,8 @@ A helper is a freelancer who joins one stage for a while.
 - **Raising a count** is taken whenever the card would take the extra panels for that person, episode and
   evening. If it needs panels that were typed after it, it moves after them in the Logbook, with any
   entries that rely on it.
-  - Where one of that evening's returns leaves no place for it, as when the extra panels are its own that
-    were sent back and redone, they get a row of their own, and a message says so.
+  - If some of that episode was sent back that evening, moving it may not do, as when the extra panels
+    are its own that were redone. They then get a row of their own, and a message says so.
   - A refusal gives the most that the count could be. If only a later day's entry is in the way, it
     names that too.
   - Any other correction, and a deletion, is judged at the entry's own place in its evening.
@@ -205,10 +205,10 @@ helpers. Two things that they all depend on are only tested:
 
 - Adding, correcting or deleting an entry does just that, and a refusal changes nothing. It's refused
   only if some entry would then be impossible, or if the entry has changed since it was shown.
-- Raising a count is taken exactly when its episode has the extra panels ready that evening, and no later
-  entry has used them. A refusal gives the most that it could be. If the count can't grow where it is,
-  either the entries change places or the extra panels get one of their own. No other entry's number,
-  episode, person or evening changes.
+- The one exception is a raised count that can't grow where it is. Either the entries change places, or
+  the extra panels get one of their own. No other entry's number, episode, person or evening changes.
+- Raising a count that's still as it was shown is taken exactly when its episode has the extra panels
+  ready that evening, and no later entry has used them. Otherwise the refusal has the most that it could be.
 - A count or "Held up" is never logged for another person or evening, and a correction leaves it theirs.
 - The log takes a count whole or not at all. Unless an episode is picked, it goes to the oldest ones
   that have panels ready which no later entry has used. On the log's latest day, it's then taken
@@ -244,7 +244,8 @@ helpers. Two things that they all depend on are only tested:
   release day.
 - Each week of the chart has the right episode and status, and the desk gives that episode the same week.
 - Once a week's deadline is before today, its pile on the chart is the log's cushion at that deadline,
-  both before and after its release day. Until then it's the forecast's.
+  or on the log's first evening if that's later. That holds both before and after its release day. Until
+  the deadline has passed, it's the forecast's.
 - The forecast calls an episode complete exactly when the log does, and dates no finish in the past.
 - A day in the last 14 before today is among a person's missing evenings exactly when it's their work
   day, left them panels to do, and has no count or hold-up of theirs.
@@ -255,6 +256,7 @@ The proofs don't rule out every crash. An index or a sum that isn't proved to be
 the page runs, and a failure stops that change, or that part of the page.
 
 Page tests read back the figures and drawings, and try wrong input, two tabs, full storage and a phone.
+The shortcuts, the sliders and the years that are shown are only tested, the sliders against a model.
 
 `slow/planted_mistakes.py` plants 120 mistakes, one at a time, and sees that a claim or a test catches
 each. It takes some minutes, so run it by hand after changing those checks.
