@@ -147,6 +147,21 @@ A helper is a freelancer who joins one stage for a while.
   renamed is replaced without asking, whatever was logged in it, and only Undo brings it back.
 - **A day runs until 4 a.m.,** by the device's clock.
 
+## Known limits
+
+- "Oldest first" takes panels that were sent back before the evening's count was typed as redone.
+  Pick the episode if they weren't.
+- A break more than four weeks ago can't be marked or canceled, since the chart goes back no further.
+- A later episode reads "came out" while an earlier one is still missed.
+- One large return in a young log slows the whole forecast.
+- A new release weekday moves past releases too.
+- A new log can open on the evening that was being shown, so check the heading before you log.
+- A 0 can't be corrected, and a count can't be corrected to 0. Delete the entry and log it again.
+- On an earlier evening, a card's refusal can give that evening's whole queue, though later entries
+  use some of it.
+- A tab whose save failed stops saving once another tab has saved, until it's reloaded.
+- Two tabs can add the same line art twice, and of two saves at the same instant, one can be lost.
+
 ## The rules, and how they're checked
 
 The rules below are proved for every log, including one with added panels, changed work days and
