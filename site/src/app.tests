@@ -2,7 +2,7 @@ import test_tabs { css, open_tab, wait }
 import ./pages {
   add_panels, answers, figures, log_jiwoo, log_work, open_behind, open_studio, start_booking,
 }
-import ./rules/helpers { entry, episode_with, friday_series, jiwoo, monday }
+import ./rules/fixtures { entry, episode_with, friday_series, jiwoo, monday }
 import ./rules/journal { Entry, Journal }
 import ./rules/stage { Stage }
 import ./rules/team { Booking, Weekday }

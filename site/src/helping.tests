@@ -1,7 +1,7 @@
 // A stage with two people on it, from the cards through to the answers.
 import test_tabs { BrowserTab, css, wait }
 import ./pages { alerts, answers, book, end_booking, figures, log_jiwoo, log_work, open_behind }
-import ./rules/helpers { behind_journal, episode_with, jiwoo }
+import ./rules/fixtures { behind_journal, episode_with, jiwoo }
 import ./rules/team { Booking }
 
 with test_tabs

@@ -3,7 +3,7 @@ import test_tabs { BrowserTab, css, wait }
 import ./pages {
   answers, expect_dates, log_work, open_behind, open_studio, open_uneven, start_booking,
 }
-import ./rules/helpers {
+import ./rules/fixtures {
   behind_series, jiwoo, lucky_journal, lucky_series, uneven_journal, uneven_week,
 }
 import ./rules/stage { Stage }

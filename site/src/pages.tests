@@ -3,7 +3,7 @@ import json
 import test_tabs { BrowserTab, css, open_tab }
 import ./rules/board { Event }
 import ./rules/episode { Panels }
-import ./rules/helpers {
+import ./rules/fixtures {
   behind_journal, behind_series, episode_with, jiwoo, slipping_journal, slipping_series,
   uneven_journal, uneven_week, young_journal, young_series,
 }

@@ -1,7 +1,7 @@
 import json
 import test_tabs { BrowserTab, css, open_tab, wait }
 import ./pages { answers, figures, log_work, messages, open_studio }
-import ./rules/helpers { slipping_journal, slipping_series }
+import ./rules/fixtures { slipping_journal, slipping_series }
 import ./rules/stage { Stage }
 
 with test_tabs

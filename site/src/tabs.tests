@@ -2,7 +2,7 @@
 import json
 import test_tabs { BrowserTab, open_tab }
 import ./pages { alerts, log_jiwoo, log_work, open_behind, open_studio, start_booking }
-import ./rules/helpers { complete, episode_with, jiwoo, journal_of, monday }
+import ./rules/fixtures { complete, episode_with, jiwoo, journal_of, monday }
 import ./rules/stage { Stage }
 import ./rules/studio { Studio }
 

@@ -3,7 +3,7 @@
 import test_tabs { BrowserTab, css, open_tab }
 import ./pages { answers, figures, log_work, open_studio }
 import ./rules/days { date_of }
-import ./rules/helpers { monday }
+import ./rules/fixtures { monday }
 import ./rules/setup { Setup }
 
 with test_tabs

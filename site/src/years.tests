@@ -2,7 +2,7 @@
 import test_tabs { BrowserTab, css, open_blank_tab, wait }
 import ./pages { alerts, book, open_studio }
 import ./rules/days { Day, date_of }
-import ./rules/helpers { behind_series, jiwoo, monday }
+import ./rules/fixtures { behind_series, jiwoo, monday }
 import ./rules/team { Booking, TimeOff }
 
 with test_tabs

@@ -1,4 +1,4 @@
-import ./helpers { complete, episode_with, sent_back }
+import ./fixtures { complete, episode_with, sent_back }
 
 test "a day's count fills the oldest episode first, and skips one with nothing ready" {
   episodes = [

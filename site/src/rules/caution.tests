@@ -1,5 +1,5 @@
 import ./episode { Panels }
-import ./helpers {
+import ./fixtures {
   behind_series, jiwoo, lucky_journal, lucky_series, monday, uneven_journal, uneven_week,
 }
 import ./reading { read_person, read_stages }

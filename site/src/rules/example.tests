@@ -1,5 +1,5 @@
 import json
-import ./helpers { monday }
+import ./fixtures { monday }
 import ./outlook { outlook }
 import ./reading { bottleneck, read_stages }
 

@@ -1,4 +1,4 @@
-import ./helpers { complete, episode_with, friday_series, jiwoo, monday }
+import ./fixtures { complete, episode_with, friday_series, jiwoo, monday }
 import ./team { Booking, TimeOff, Weekday }
 
 fn start_with(

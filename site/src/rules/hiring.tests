@@ -1,5 +1,5 @@
 import ./board
-import ./helpers { behind_journal, behind_series, jiwoo, monday }
+import ./fixtures { behind_journal, behind_series, jiwoo, monday }
 import ./team { TimeOff }
 
 fn behind(bookings: List<Booking>) -> Studio {

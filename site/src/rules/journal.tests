@@ -1,5 +1,5 @@
 import json
-import ./helpers { entry, episode_with, journal_of, monday, sent_back }
+import ./fixtures { entry, episode_with, journal_of, monday, sent_back }
 import ./stage { Stage }
 
 fn two_days() -> Journal {

@@ -1,5 +1,5 @@
 import ./board { Event }
-import ./helpers {
+import ./fixtures {
   complete, entry, episode_with, jiwoo, journal_of, monday, sent_back, slipping_journal,
   slipping_series,
 }

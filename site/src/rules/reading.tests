@@ -1,6 +1,6 @@
 import ./board
 import ./caution { cautious_pace }
-import ./helpers {
+import ./fixtures {
   behind_journal, behind_series, entry, jiwoo, episode_with, friday_series, journal_of, monday,
   sent_back,
 }

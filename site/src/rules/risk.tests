@@ -1,4 +1,4 @@
-import ./helpers { friday_series, monday }
+import ./fixtures { friday_series, monday }
 
 // The deadlines are 3, 10, 17 and 24 days after `monday`.
 fn fridays(breaks: List<Week> = []) -> Schedule {

@@ -1,4 +1,4 @@
-import ./helpers { monday }
+import ./fixtures { monday }
 
 fn fridays(breaks: List<Week> = []) -> Schedule {
   Schedule { first_release: monday + 4, lead_days: 2, notice_weeks: 3, breaks: Set.of(breaks) }

@@ -1,5 +1,5 @@
 import ./example { example_studio }
-import ./helpers { jiwoo, monday }
+import ./fixtures { jiwoo, monday }
 import ./team { FormerDays, TimeOff }
 
 test "saving the settings as they are changes nothing" {

@@ -1,5 +1,5 @@
 import ./board { Event }
-import ./helpers { episode_with, journal_of, monday, sent_back, weekday_team }
+import ./fixtures { entry, episode_with, journal_of, monday, sent_back, weekday_team }
 import ./team { TimeOff }
 
 // On Monday morning, 20 panels are ready for shading.
@@ -97,7 +97,7 @@ test "nobody who ends the day with an empty queue has had a full day" (
   var journal = journal_of([(-1, :line_art(0, episode_with(12, flats: 6, shading: 3)))])
   for (offset, stage, count, is_return) in steps {
     event = if is_return { sent_back(0, count, :flats, stage) } else { :finished(0, stage, count) }
-    journal.add(helpers.entry(offset, event)) catch _ {}
+    journal.add(entry(offset, event)) catch _ {}
   }
 
   for stage in Stage.all {

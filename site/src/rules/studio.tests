@@ -1,4 +1,4 @@
-import ./helpers { behind_journal, behind_series, jiwoo, monday }
+import ./fixtures { behind_journal, behind_series, jiwoo, monday }
 
 fn with_jiwoo() -> Studio {
   Studio { series: behind_series([jiwoo()]), journal: behind_journal() }

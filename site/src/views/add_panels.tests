@@ -1,6 +1,6 @@
 import test_tabs { BrowserTab, css }
 import ../pages { add_panels, alerts, answers, figures, log_work, open_studio }
-import ../rules/helpers { episode_with, young_journal, young_series }
+import ../rules/fixtures { episode_with, young_journal, young_series }
 
 with test_tabs
 

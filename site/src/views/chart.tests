@@ -1,6 +1,6 @@
 import test_tabs { BrowserTab, css, wait }
 import ../pages { answers, log_work, open_behind, open_new_log, open_studio }
-import ../rules/helpers { complete, jiwoo, journal_of, monday, sent_back, slipping_series }
+import ../rules/fixtures { complete, jiwoo, journal_of, monday, sent_back, slipping_series }
 import ../rules/stage { Stage }
 import ../rules/team { Booking }
 

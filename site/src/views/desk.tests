@@ -1,7 +1,7 @@
 import test_tabs { BrowserTab, css, wait }
 import ../pages { alerts, answers, figures, log_work, open_studio }
 import ../rules/board { Event }
-import ../rules/helpers { complete, episode_with, friday_series, journal_of, monday }
+import ../rules/fixtures { complete, episode_with, friday_series, journal_of, monday }
 
 with test_tabs
 

@@ -1,6 +1,6 @@
 import test_tabs { css }
 import ../pages { open_studio }
-import ../rules/helpers { episode_with, journal_of }
+import ../rules/fixtures { episode_with, journal_of }
 
 test "each day is drawn by its kind, with bars and the pace on one scale" with test_tabs {
   tab = open_studio(journal: journal_of([

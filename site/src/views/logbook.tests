@@ -1,7 +1,7 @@
 import test_tabs { BrowserTab, css, open_tab, wait }
 import ../pages { alerts, figures, log_work, messages, open_new_log, open_studio }
 import ../rules/episode { Rework }
-import ../rules/helpers { episode_with, journal_of }
+import ../rules/fixtures { episode_with, journal_of }
 import ../rules/journal { Journal }
 
 with test_tabs

@@ -3,7 +3,7 @@ import ../pages {
   add_panels, answers, end_booking, figures, log_jiwoo, log_work, open_behind, open_studio,
 }
 import ../rules/board { Event }
-import ../rules/helpers {
+import ../rules/fixtures {
   behind_journal, complete, episode_with, friday_series, jiwoo, journal_of, monday, young_journal,
   young_series,
 }

@@ -1,6 +1,6 @@
 import test_tabs { BrowserTab, css }
 import ../pages { alerts, answers, figures, log_work, open_studio }
-import ../rules/helpers { complete, episode_with, journal_of }
+import ../rules/fixtures { complete, episode_with, journal_of }
 
 with test_tabs
 

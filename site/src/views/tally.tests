@@ -1,6 +1,6 @@
 import test_tabs { BrowserTab, css, open_blank_tab, open_tab, wait }
 import ../pages { alerts, figures, log_work, open_studio }
-import ../rules/helpers { episode_with, journal_of }
+import ../rules/fixtures { episode_with, journal_of }
 
 with test_tabs
 

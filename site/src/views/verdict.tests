@@ -1,6 +1,6 @@
 import test_tabs { css, wait }
 import ../pages { answers, open_studio }
-import ../rules/helpers {
+import ../rules/fixtures {
   complete, episode_with, friday_series, journal_of, monday, slipping_series,
 }
 

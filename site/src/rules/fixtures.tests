@@ -1,3 +1,4 @@
+// The series, logs and bookings that the tests start from.
 import ./board { Event }
 import ./episode { Episode, Panels, Rework }
 import ./journal { Entry, Journal }
