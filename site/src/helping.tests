@@ -1,6 +1,9 @@
 // A stage with two people on it, from the cards through to the answers.
 import test_tabs { BrowserTab, css, wait }
-import ./pages { alerts, answers, book, end_booking, figures, log_jiwoo, log_work, open_behind }
+import ./pages {
+  add_time_off, alerts, answers, book, correct_count, end_booking, figures, log_jiwoo, log_work,
+  open_behind, send_back,
+}
 import ./rules/fixtures { behind_journal, episode_with, jiwoo }
 import ./rules/team { Booking }
 
@@ -40,11 +43,7 @@ test "a booking puts the risk off, and leaves the colorist's pace and the bottle
 test "a helper works through the colorist's leave, but not through the whole team's" {
   (who, helped) = each(("Shading", "Fri, May 7"), ("Everyone", "Fri, Mar 26"))
   tab = open_behind()
-  tab.click("Plan ahead")
-  tab.type("Who", who)
-  tab.type("First day", "2027-03-01")
-  tab.type("Last day", "2027-03-19")
-  tab.click("Add time off")
+  add_time_off(tab, who, "2027-03-01", last: "2027-03-19")
   expect risk(tab) == helped
   tab.click("Remove Jiwoo’s shading from Mar 1")
   expect risk(tab) == "Fri, Mar 26"
@@ -69,9 +68,7 @@ test "a helper's count has its own pace and Logbook row, and is corrected like a
 
   tab.click("Logbook")
   expect newest_row(tab) == ["Shading", "4", "11", "Jiwoo, helper"]
-  tab.click("Correct shading on 11 panels of episode 4 (Jiwoo), Mar 1")
-  tab.type("The right count", "1")
-  tab.click("Save")
+  correct_count(tab, "shading on 11 panels of episode 4 (Jiwoo), Mar 1", "1")
   tab.reload()
   expect figures(tab, :shading) == ["10.0", "34", "0%", "5.0"] and risk(tab) == "Fri, Jul 2"
 
@@ -130,9 +127,7 @@ test "the share that's sent back is measured against both people's panels" {
   tab = open_behind(journal: behind_journal(fourth: episode_with(400, flats: 400)))
   log_work(tab, :shading, "150")
   log_jiwoo(tab, "150")
-  tab.click("Send back panels of episode 4")
-  tab.type("How many?", "30")
-  tab.click("Send back")
+  send_back(tab, 4, "30")
   expect figures(tab, :shading) == ["38.0", "130", "10%", "34.8"]
 }
 

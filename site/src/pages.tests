@@ -24,10 +24,18 @@ pub fn open_studio(
 }
 
 // Opens the form for a new log, and gives it a title.
-pub fn open_new_log() -> BrowserTab {
+pub fn open_new_log_form() -> BrowserTab {
   tab = open_tab("/")
   tab.click("Start your own log")
   tab.type("Title", "Test")
+  tab
+}
+
+// A new log with the default settings, in which episode 4 has that many panels ready for shading.
+pub fn open_new_log(ready: Int) -> BrowserTab {
+  tab = open_new_log_form()
+  tab.click("Start")
+  edit_episode(tab, 4, "With flats", "{ready}")
   tab
 }
 
@@ -52,7 +60,7 @@ pub fn open_uneven(counts: List<(Int, Panels)> = uneven_week) -> BrowserTab {
   open_behind(bookings: [], journal: uneven_journal(counts: counts))
 }
 
-// Fills in all of a new booking but its last day.
+// Each `start_…` fills in a form, and leaves it unsaved. This one leaves out the last day.
 pub fn start_booking(tab: BrowserTab, stage: Stage, first: Str) {
   tab.click("Plan ahead")
   tab.click("Book a helper")
@@ -98,6 +106,54 @@ pub fn add_panels(tab: BrowserTab, number: Int, typed: Str) {
   tab.click("Add panels to episode {number}")
   tab.type("How many?", typed)
   tab.click("Add panels")
+}
+
+pub fn edit_episode(tab: BrowserTab, number: Int, field: Str, typed: Str) {
+  tab.click("Edit episode {number}")
+  tab.type(field, typed)
+  tab.click("Save")
+}
+
+pub fn start_sending_back(tab: BrowserTab, number: Int, typed: Str) {
+  tab.click("Send back panels of episode {number}")
+  tab.type("How many?", typed)
+}
+
+// The panels go back for the furthest stage that the episode has reached.
+pub fn send_back(tab: BrowserTab, number: Int, typed: Str) {
+  start_sending_back(tab, number, typed)
+  tab.click("Send back")
+}
+
+// `entry` is as the Logbook's buttons name it, such as "flats on 5 panels of episode 4, Mar 1".
+pub fn start_correction(tab: BrowserTab, entry: Str, typed: Str) {
+  tab.click("Logbook")
+  tab.click("Correct {entry}")
+  tab.type("The right count", typed)
+}
+
+pub fn correct_count(tab: BrowserTab, entry: Str, typed: Str) {
+  start_correction(tab, entry, typed)
+  tab.click("Save")
+}
+
+// Tries another count in the form, which a refusal has left open.
+pub fn correct_again(tab: BrowserTab, typed: Str) {
+  tab.type("The right count", typed)
+  tab.click("Save")
+}
+
+pub fn start_time_off(tab: BrowserTab, who: Str, first: Str, last: Str = "") {
+  // Choosing a section puts the sliders back, so this one isn't chosen again.
+  if not tab.is_visible("Add time off") { tab.click("Plan ahead") }
+  tab.type("Who", who)
+  tab.type("First day", first)
+  tab.type("Last day", last)
+}
+
+pub fn add_time_off(tab: BrowserTab, who: Str, first: Str, last: Str = "") {
+  start_time_off(tab, who, first, last: last)
+  tab.click("Add time off")
 }
 
 pub fn toggle_work_day(tab: BrowserTab, label: Str) {

@@ -1,7 +1,10 @@
 // Whatever one tab does, it mustn't lose what another has saved.
 import json
 import test_tabs { BrowserTab, open_tab }
-import ./pages { alerts, log_jiwoo, log_work, open_behind, open_studio, start_booking }
+import ./pages {
+  alerts, log_jiwoo, log_work, open_behind, open_studio, start_booking, start_correction,
+  start_sending_back, start_time_off,
+}
 import ./rules/fixtures { complete, episode_with, jiwoo, journal_of, monday }
 import ./rules/stage { Stage }
 import ./rules/studio { Studio }
@@ -41,22 +44,16 @@ fn fill_in(tab: BrowserTab, form: Form, number: Int) -> Text {
       return "Add panels"
     }
     :send_back => {
-      tab.click("Send back panels of episode 41")
-      tab.type("How many?", "{number}")
+      start_sending_back(tab, 41, "{number}")
       return "Send back"
     }
-    :recount => {
-      tab.click("Logbook")
-      tab.click("Correct flats on 1 panel of episode 42, Mar 1")
-      tab.type("The right count", "{number}")
-    }
+    :recount => start_correction(tab, "flats on 1 panel of episode 42, Mar 1", "{number}")
     :count => {
       tab.type("Flats finished", "{number}")
       return "Log flats"
     }
     :time_off => {
-      tab.click("Plan ahead")
-      tab.type("First day", "2027-04-0{number}")
+      start_time_off(tab, "Everyone", "2027-04-0{number}")
       return "Add time off"
     }
     :booking => {

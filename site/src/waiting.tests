@@ -1,28 +1,14 @@
 // Days with less than a day's work ready, from a new log with the default settings, in which
 // everyone is guessed to do 14 panels a day.
 import test_tabs { BrowserTab, css, open_tab }
-import ./pages { answers, figures, log_work, open_studio }
+import ./pages {
+  answers, correct_count, edit_episode, figures, log_work, open_new_log, open_studio, send_back,
+}
 import ./rules/days { date_of }
 import ./rules/fixtures { monday }
 import ./rules/setup { Setup }
 
 with test_tabs
-
-fn make_ready(tab: BrowserTab, ready: Int) {
-  tab.click("Edit episode 4")
-  tab.type("With flats", "{ready}")
-  tab.click("Save")
-}
-
-// On Monday morning, that many panels are ready for shading.
-fn open_new_log(ready: Int) -> BrowserTab {
-  tab = open_tab("/")
-  tab.click("Start your own log")
-  tab.type("Title", "Test")
-  tab.click("Start")
-  make_ready(tab, ready)
-  tab
-}
 
 // The shader's pace, what they say on their card, and how the fortnight names Monday.
 fn shading(tab: BrowserTab) -> (Text, Text, Text) {
@@ -100,9 +86,7 @@ test "a day that begins with a short queue can raise the pace" {
 
 test "panels that are sent back can leave a queue short" {
   tab = open_new_log(20)
-  tab.click("Send back panels of episode 4")
-  tab.type("How many?", "15")
-  tab.click("Send back")
+  send_back(tab, 4, "15")
   log_work(tab, :shading, "4")
   expect shading(tab)
     == ("14.0", "4 done, and had to wait.", "Mon, Mar 1: 4 panels, waited for work")
@@ -114,9 +98,7 @@ test "panels that come and go back in one day take nothing from the morning's qu
   tab.click("Save")
   tab.type("Episode for flats", "Ep. 5 (65 ready)")
   log_work(tab, :flats, "14")
-  tab.click("Send back panels of episode 5")
-  tab.type("How many?", "5")
-  tab.click("Send back")
+  send_back(tab, 5, "5")
   log_work(tab, :shading, "4")
   expect shading(tab) == ("12.0", "4 panels done.", "Mon, Mar 1: 4 panels, a full day")
 }
@@ -125,7 +107,7 @@ test "correcting an earlier day judges the later ones afresh" {
   friday = monday - 3
   studio = Setup { title: "Test", first_release: date_of(friday + 7) }.start(3, friday)
   tab = open_studio(series: studio.series, journal: studio.journal)
-  make_ready(tab, 17)
+  edit_episode(tab, 4, "With flats", "17")
   for _ in 0..3 { tab.click("Day before") }
   log_work(tab, :shading, "4")
   tab.click("Back to tonight")
@@ -133,10 +115,7 @@ test "correcting an earlier day judges the later ones afresh" {
   log_work(tab, :shading, "7")
   expect shading(tab) == ("11.0", "7 panels done.", "Mon, Mar 1: 7 panels, a full day")
 
-  tab.click("Logbook")
-  tab.click("Correct shading on 4 panels of episode 4, Feb 26")
-  tab.type("The right count", "9")
-  tab.click("Save")
+  correct_count(tab, "shading on 4 panels of episode 4, Feb 26", "9")
   tab.click("Tonight")
   expect shading(tab)
     == ("13.0", "7 done, and had to wait.", "Mon, Mar 1: 7 panels, waited for work")

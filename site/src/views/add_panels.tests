@@ -1,5 +1,8 @@
 import test_tabs { BrowserTab, css }
-import ../pages { add_panels, alerts, answers, figures, log_work, open_studio }
+import ../pages {
+  add_panels, alerts, answers, correct_again, correct_count, edit_episode, figures, log_work,
+  open_studio,
+}
 import ../rules/fixtures { episode_with, young_journal, young_series }
 
 with test_tabs
@@ -49,13 +52,10 @@ test "an addition can be corrected or deleted, but not below the panels that hav
   tab.click("Logbook")
   tab.click("Delete 10 panels added to episode 4, Mar 1")
   expect tab.has_text(css(".toast"), refusal)
-  tab.click("Correct 10 panels added to episode 4, Mar 1")
-  tab.type("The right count", "3")
-  tab.click("Save")
+  correct_count(tab, "10 panels added to episode 4, Mar 1", "3")
   expect alerts(tab) == ["{refusal} Change it first, in the logbook."] and tab.is_disabled("Undo")
 
-  tab.type("The right count", "4")
-  tab.click("Save")
+  correct_again(tab, "4")
   tab.click("Tonight")
   expect figures(tab, :flats)[..2] == ["10.0", "0"]
 
@@ -88,9 +88,7 @@ test "an episode takes at least 1 panel, and no more than it has room for" {
   expect counts(tab, 2) == "Of 999: 65 flats, 65 shading, 65 effects"
 
   // Nor can a correction of what first came take it over the limit.
-  tab.click("Edit episode 2")
-  tab.type("Panels", "66")
-  tab.click("Save")
+  edit_episode(tab, 2, "Panels", "66")
   expect alerts(tab) == [
     "An entry for Mar 1 relies on that: 934 panels added to episode 2. Change it first, in the logbook.",
   ]

@@ -1,5 +1,5 @@
 import test_tabs { BrowserTab, css, wait }
-import ../pages { answers, log_work, open_behind, open_new_log, open_studio }
+import ../pages { answers, log_work, open_behind, open_new_log_form, open_studio, send_back }
 import ../rules/fixtures { complete, jiwoo, journal_of, monday, sent_back, slipping_series }
 import ../rules/stage { Stage }
 import ../rules/team { Booking }
@@ -116,7 +116,7 @@ test "a week is marked if a helper has a work day in the seven that end on its r
 
 // Episodes 1 and 2 are in hand, and are due a week before they come out on Mar 5 and Mar 12.
 fn open_with_early_deadlines() -> BrowserTab {
-  tab = open_new_log()
+  tab = open_new_log_form()
   tab.type("Comes out on", "2027-03-05")
   tab.type("Episodes in hand", "2")
   tab.type("Days it’s due before release", "7")
@@ -124,15 +124,9 @@ fn open_with_early_deadlines() -> BrowserTab {
   tab
 }
 
-fn send_back_effects(tab: BrowserTab) {
-  tab.click("Send back panels of episode 2")
-  tab.type("How many?", "5")
-  tab.click("Send back")
-}
-
 test "an episode that's finished after its deadline wasn't in hand then" {
   tab = open_with_early_deadlines()
-  send_back_effects(tab)
+  send_back(tab, 2, "5")
   wait(24h * 7)
   log_work(tab, :effects, "5")
   tab.click("Fri, Mar 12: episode 2 is ready")
@@ -150,7 +144,7 @@ test "one that's sent back after its deadline was in hand then, and is drawn as 
   expect detail(tab)
     == "Fri, Mar 5: episode 1 is ready. 2 episodes in hand at the deadline, Feb 26."
   wait(24h * 7)
-  send_back_effects(tab)
+  send_back(tab, 2, "5")
   tab.click("Fri, Mar 12: episode 2 is at risk")
   expect detail(tab)
     == "Fri, Mar 12: episode 2 is at risk. Expected Mar 9, 4 days late. 1 episode in hand at the deadline, Mar 5."

@@ -1,5 +1,5 @@
 import test_tabs { BrowserTab, css, wait }
-import ../pages { alerts, answers, figures, log_work, open_studio }
+import ../pages { alerts, answers, edit_episode, figures, log_work, open_studio }
 import ../rules/board { Event }
 import ../rules/fixtures { complete, episode_with, friday_series, journal_of, monday }
 
@@ -71,16 +71,12 @@ test "a form that's blank, wrong or canceled adds nothing" {
 test "an episode can grow, but can't shrink below the panels that are done" {
   tab = open_studio()
   log_work(tab, :flats, "30")
-  tab.click("Edit episode 44")
-  tab.type("Panels", "29")
-  tab.click("Save")
+  edit_episode(tab, 44, "Panels", "29")
   expect alerts(tab) == [
     "An entry for Mar 1 relies on that: flats on 30 panels of episode 44. Change it first, in the logbook.",
   ]
   tab.press("escape")
-  tab.click("Edit episode 42")
-  tab.type("Panels", "51")
-  tab.click("Save")
+  edit_episode(tab, 42, "Panels", "51")
   expect answers(tab)[0] == "1 episode"
 }
 
@@ -128,9 +124,7 @@ test "correcting an episode's length keeps the work that it came with" {
   tab = open_studio(journal: journal_of([
     (-1, :line_art(0, episode_with(50, flats: 45, shading: 30, effects: 10))),
   ]))
-  tab.click("Edit episode 41")
-  tab.type("Panels", "55")
-  tab.click("Save")
+  edit_episode(tab, 41, "Panels", "55")
   expect tab.texts(css("#episode-41 .counts")) == ["Of 55: 45 flats, 30 shading, 10 effects"]
 }
 

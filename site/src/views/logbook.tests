@@ -1,5 +1,8 @@
 import test_tabs { BrowserTab, css, open_tab, wait }
-import ../pages { alerts, figures, log_work, messages, open_new_log, open_studio }
+import ../pages {
+  alerts, correct_again, correct_count, figures, log_work, messages, open_new_log, open_studio,
+  send_back, start_correction,
+}
 import ../rules/episode { Rework }
 import ../rules/fixtures { episode_with, journal_of }
 import ../rules/journal { Journal }
@@ -50,45 +53,30 @@ test "an entry can be deleted, unless a later one relies on it" {
 
 test "a count can be corrected, as far as the stages on either side allow" {
   tab = open_logbook()
-  tab.click("Correct shading on 18 panels of episode 41, Mar 1")
-  tab.type("The right count", "26")
-  tab.click("Save")
+  correct_count(tab, "shading on 18 panels of episode 41, Mar 1", "26")
   expect alerts(tab) == ["Only 25 panels are ready for shading in episode 41."]
-  tab.type("The right count", "13")
-  tab.click("Save")
-  tab.click("Correct 3 panels of episode 41 sent back for flats, Mar 1")
-  tab.type("The right count", "4")
-  tab.click("Save")
+  correct_again(tab, "13")
+  correct_count(tab, "3 panels of episode 41 sent back for flats, Mar 1", "4")
   expect cells(tab, 4)[1..] == ["4", "13", "20", "50"]
 }
 
 test "a correction doesn't land on another entry when a second tab has moved them" {
   (first, second) = (open_logbook(), open_tab("/"))
-  first.click("Correct 3 panels of episode 41 sent back for flats, Mar 1")
+  start_correction(first, "3 panels of episode 41 sent back for flats, Mar 1", "2")
   second.click("Day before")
   second.click("Flats held up, waiting for something else")
-  first.type("The right count", "2")
   first.click("Save")
   expect alerts(first) == ["That entry has just been changed in another tab."]
 }
 
 // Episode 4 came with 5 flats, and tonight's first count is 5 for shading.
 fn open_after_shading() -> BrowserTab {
-  tab = open_new_log()
-  tab.click("Start")
-  tab.click("Edit episode 4")
-  tab.type("With flats", "5")
-  tab.click("Save")
+  tab = open_new_log(5)
   log_work(tab, :shading, "5")
   tab
 }
 
-fn correct_shading(tab: BrowserTab, count: Str) {
-  tab.click("Logbook")
-  tab.click("Correct shading on 5 panels of episode 4, Mar 1")
-  tab.type("The right count", count)
-  tab.click("Save")
-}
+const first_shading = "shading on 5 panels of episode 4, Mar 1"
 
 fn counts(tab: BrowserTab) -> List<Text> {
   tab.click("Tonight")
@@ -99,10 +87,9 @@ test "a count can be raised to use flats that were typed after it" {
   tab = open_after_shading()
   log_work(tab, :effects, "5")
   log_work(tab, :flats, "15")
-  correct_shading(tab, "21")
+  correct_count(tab, first_shading, "21")
   expect alerts(tab) == ["Only 20 panels are ready for shading in episode 4."]
-  tab.type("The right count", "8")
-  tab.click("Save")
+  correct_again(tab, "8")
   expect cells(tab, 2)[..4] == ["Effects", "Shading", "Flats", "Line art"]
   expect cells(tab, 4)[..3] == ["5", "8", "15"]
   expect counts(tab) == ["Of 65: 20 flats, 8 shading, 5 effects"]
@@ -116,13 +103,10 @@ test "a count can be raised to use flats that were typed after it" {
 
 test "a count that's raised to redo its own panels gets a second row" {
   tab = open_after_shading()
-  tab.click("Send back panels of episode 4")
-  tab.type("How many?", "3")
-  tab.click("Send back")
-  correct_shading(tab, "9")
+  send_back(tab, 4, "3")
+  correct_count(tab, first_shading, "9")
   expect alerts(tab) == ["Only 8 panels are ready for shading in episode 4."]
-  tab.type("The right count", "7")
-  tab.click("Save")
+  correct_again(tab, "7")
   expect cells(tab, 2)[..3] == ["Shading", "Sent back", "Shading"]
   expect cells(tab, 4)[..3] == ["2", "3", "5"]
   expect messages(tab).first()
@@ -137,15 +121,13 @@ test "the most that a count could be leaves out the panels that a later day has 
   log_work(tab, :flats, "15")
   wait(24h)
   log_work(tab, :shading, "12")
-  correct_shading(tab, "9")
+  correct_count(tab, first_shading, "9")
   expect alerts(tab) == [
     "Only 8 panels are ready for shading in episode 4. An entry for Mar 2 relies on that: shading on 12 panels of episode 4. Change it first, in the logbook.",
   ]
 
-  tab.type("The right count", "21")
-  tab.click("Save")
+  correct_again(tab, "21")
   expect alerts(tab) == ["Only 8 panels are ready for shading in episode 4."]
-  tab.type("The right count", "8")
-  tab.click("Save")
+  correct_again(tab, "8")
   expect counts(tab) == ["Of 65: 20 flats, 20 shading, 0 effects"]
 }

@@ -1,6 +1,7 @@
 import test_tabs { BrowserTab, css, open_tab, wait }
 import ../pages {
-  add_panels, answers, end_booking, figures, log_jiwoo, log_work, open_behind, open_studio,
+  add_panels, add_time_off, answers, end_booking, figures, log_jiwoo, log_work, open_behind,
+  open_studio,
 }
 import ../rules/board { Event }
 import ../rules/fixtures {
@@ -53,10 +54,7 @@ test "a 0, a hold-up or time off settles an evening, and the pace still goes by 
   expect tab.count(css("#behind")) == 0 and figures(tab, :flats)[0] == "7.0"
 
   tab.click("Undo")
-  tab.click("Plan ahead")
-  tab.type("Who", "Flats")
-  tab.type("First day", "2027-02-25")
-  tab.click("Add time off")
+  add_time_off(tab, "Flats", "2027-02-25")
   tab.click("Tonight")
   expect tab.count(css("#behind")) == 0 and figures(tab, :flats)[0] == "8.6"
 }

@@ -1,22 +1,19 @@
 import test_tabs { BrowserTab, css }
-import ../pages { alerts, answers, figures, log_work, open_studio }
+import ../pages { alerts, answers, figures, log_work, open_studio, send_back, start_sending_back }
 import ../rules/fixtures { complete, episode_with, journal_of }
 
 with test_tabs
 
-fn open_form(number: Int) -> BrowserTab {
-  tab = open_studio(journal: journal_of([
+fn open_two_episodes() -> BrowserTab {
+  open_studio(journal: journal_of([
     (-1, :line_art(0, complete(50))),
     (-1, :line_art(1, episode_with(50, flats: 45, shading: 30, effects: 10))),
   ]))
-
-  tab.click("Send back panels of episode {number}")
-  tab
 }
 
 test "finished panels that go back for shading keep their flats, and cost the cushion" {
-  tab = open_form(41)
-  tab.type("How many?", "6")
+  tab = open_two_episodes()
+  start_sending_back(tab, 41, "6")
   tab.click("The shading")
   expect tab.texts(css("#consequence"))
     == ["They keep their line art and flats, and need shading and effects again."]
@@ -27,8 +24,8 @@ test "finished panels that go back for shading keep their flats, and cost the cu
 }
 
 test "shaded panels that go back for flats take no effects from the others" {
-  tab = open_form(42)
-  tab.type("How many?", "4")
+  tab = open_two_episodes()
+  start_sending_back(tab, 42, "4")
   tab.click("Shading done (20)")
   expect tab.is_checked("The shading") and tab.is_disabled("The effects")
   tab.click("The flats")
@@ -39,9 +36,8 @@ test "shaded panels that go back for flats take no effects from the others" {
 }
 
 test "more panels can't go back than had got that far" {
-  tab = open_form(42)
-  tab.type("How many?", "11")
-  tab.click("Send back")
+  tab = open_two_episodes()
+  send_back(tab, 42, "11")
   expect alerts(tab)
     == ["Only 10 panels are done as far as effects, and no further, in episode 42."]
   tab.click("Cancel")
@@ -62,8 +58,8 @@ test "every choice in the form costs just the stages that it says" {
     ("Effects done (10)", "The effects", "45 flats, 30 shading, 8 effects"),
   )
 
-  tab = open_form(42)
-  tab.type("How many?", "2")
+  tab = open_two_episodes()
+  start_sending_back(tab, 42, "2")
   tab.click(reached)
   tab.click(redo)
   tab.click("Send back")
@@ -75,8 +71,7 @@ test "panels that came back on an earlier evening are logged on it, with their n
   tab = open_studio()
   log_work(tab, :flats, "5")
   tab.click("Day before")
-  tab.click("Send back panels of episode 41")
-  tab.type("How many?", "2")
+  start_sending_back(tab, 41, "2")
   tab.type("Note", " Less glow ")
   tab.click("Send back")
   tab.click("Logbook")

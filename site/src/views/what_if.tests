@@ -1,6 +1,8 @@
 import random
 import test_tabs { BrowserTab, css, open_tab }
-import ../pages { answers, expect_dates, figures, log_work, messages, open_studio, open_uneven }
+import ../pages {
+  add_time_off, answers, expect_dates, figures, log_work, messages, open_studio, open_uneven,
+}
 import ../rules/stage { Stage }
 
 with test_tabs
@@ -75,11 +77,7 @@ fn moved_to(paces: [Int]) -> BrowserTab {
 }
 
 // This leaves out the shader's slowest day, which makes their pace 10.6.
-fn add_day_off(tab: BrowserTab) {
-  tab.type("Who", "Shading")
-  tab.type("First day", "2027-02-23")
-  tab.click("Add time off")
-}
+fn add_day_off(tab: BrowserTab) { add_time_off(tab, "Shading", "2027-02-23") }
 
 fn expect_slider(tab: BrowserTab, pace: Int, is_what_if: Bool) {
   expect tab.value("Pace for shading") == "{pace}"
