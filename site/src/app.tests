@@ -1,11 +1,12 @@
-import test_tabs { css, open_tab, wait }
+import test_tabs { BrowserTab, css, open_tab, wait }
 import ./pages {
   add_panels, answers, figures, log_jiwoo, log_work, open_behind, open_studio, start_booking,
 }
-import ./rules/fixtures { entry, episode_with, friday_series, jiwoo, monday }
+import ./rules/fixtures { entry, episode_with, friday_series, jiwoo, monday, weekday_team }
 import ./rules/journal { Entry, Journal }
+import ./rules/series { Series }
 import ./rules/stage { Stage }
-import ./rules/team { Booking, Weekday }
+import ./rules/team { Booking, Team, Weekday }
 
 with test_tabs
 
@@ -62,12 +63,13 @@ test "a run of random clicks, typing and reloads doesn't break the page" {
   open_tab("/").run_random_steps(80)
 }
 
+const weeks_logged = 5 * 52
+
 // Every work day has a count for each stage, and every episode is colored in a week.
-fn years_of_work(years: Int) -> Journal {
-  weeks = years * 52
-  var entries: List<Entry> = [entry(-7 * weeks - 1, :line_art(0, episode_with(50)))]
-  for week in 0..weeks {
-    start = 7 * (week - weeks)
+fn five_years_of_entries() -> List<Entry> {
+  var entries: List<Entry> = [entry(-7 * weeks_logged - 1, :line_art(0, episode_with(50)))]
+  for week in 0..weeks_logged {
+    start = 7 * (week - weeks_logged)
     for offset in 0..5 {
       for stage in Stage.all {
         entries.push(entry(start + offset, :finished(week, stage, 10)))
@@ -77,40 +79,43 @@ fn years_of_work(years: Int) -> Journal {
     entries.push(entry(start + 6, :line_art(week + 1, episode_with(50))))
   }
 
-  Journal.from_stand_in(entries) else panic("the entries are in order")
+  entries
+}
+
+// Whatever else the entries and the team have, the last two episodes that were colored are in hand.
+fn open_five_years(entries: List<Entry>, team: Team = weekday_team()) -> BrowserTab {
+  var series = Series { ..friday_series(), team }
+  series.schedule.first_release = monday - 7 * weeks_logged + 18
+  journal = Journal.from_stand_in(entries) else panic("the entries are in order")
+  tab = open_studio(series: series, journal: journal)
+  expect tab.is_visible("Episodes 299–300 are complete, and cover you through Fri, Mar 12.")
+  tab
 }
 
 test "a log of five years still works" {
   set_time_limit(120s)
-  var series = friday_series()
-  series.schedule.first_release = monday - 7 * 260 + 18
-  tab = open_studio(series: series, journal: years_of_work(5))
-  expect tab.is_visible("Episodes 299–300 are complete, and cover you through Fri, Mar 12.")
+  tab = open_five_years(five_years_of_entries())
   log_work(tab, :flats, "5")
   expect figures(tab, :flats) == ["9.0", "45", "0%"]
 }
 
 test "so does one with panels added and work days changed in every week" {
   set_time_limit(120s)
-  var series = friday_series()
-  series.schedule.first_release = monday - 7 * 260 + 18
-  var entries = List<Entry>()
-  for logged in years_of_work(5).entries {
+  var team = weekday_team(), entries = List<Entry>()
+  for logged in five_years_of_entries() {
     if logged.event is :line_art(index, _) {
       entries.push(Entry { ..logged, event: :line_art(index, episode_with(45)) })
       entries.push(Entry { ..logged, event: :panels_added(index, 5) })
       for stage in Stage.all {
         work_days = Set.of<Weekday>([1, 2, 3, 4, 5, 6 + index % 2])
-        series.team.colorists.of(stage).change_work_days(work_days, logged.day)
+        team.colorists.of(stage).change_work_days(work_days, logged.day)
       }
     } else {
       entries.push(logged)
     }
   }
 
-  journal = Journal.from_stand_in(entries) else panic("the entries are in order")
-  tab = open_studio(series: series, journal: journal)
-  expect tab.is_visible("Episodes 299–300 are complete, and cover you through Fri, Mar 12.")
+  tab = open_five_years(entries, team: team)
   log_work(tab, :flats, "5")
   add_panels(tab, 301, "949")
   expect figures(tab, :flats) == ["9.0", "994", "0%"]
@@ -118,23 +123,20 @@ test "so does one with panels added and work days changed in every week" {
 
 test "so does one with a new helper on every stage in every fourth week" {
   set_time_limit(120s)
-  var series = friday_series()
-  series.schedule.first_release = monday - 7 * 260 + 18
-  for week in 0..=260 by 4 {
-    from = 7 * (week - 260)
+  var team = weekday_team()
+  for week in 0..=weeks_logged by 4 {
+    from = 7 * (week - weeks_logged)
     for stage in Stage.all {
-      series.team.bookings.push(Booking { ..jiwoo(from: from, through: from + 6), stage })
+      team.bookings.push(Booking { ..jiwoo(from: from, through: from + 6), stage })
     }
   }
 
   // The helper has each Friday to themselves, and does all of its 10 panels.
-  entries = years_of_work(5).entries.map(logged => {
+  entries = five_years_of_entries().map(logged => {
     if (logged.day - monday).floor_mod(28) == 4 { Entry { ..logged, by: :helper } } else { logged }
   })
 
-  journal = Journal.from_stand_in(entries) else panic("the entries are in order")
-  tab = open_studio(series: series, journal: journal)
-  expect tab.is_visible("Episodes 299–300 are complete, and cover you through Fri, Mar 12.")
+  tab = open_five_years(entries, team: team)
   log_work(tab, :flats, "20")
   log_jiwoo(tab, "11")
   expect figures(tab, :shading) == ["10.0", "9", "0%", "7.0"]

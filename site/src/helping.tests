@@ -2,23 +2,18 @@
 import test_tabs { BrowserTab, css, wait }
 import ./pages {
   add_time_off, alerts, answers, book, correct_count, end_booking, figures, log_jiwoo, log_work,
-  open_behind, send_back,
+  newest_row, open_behind, send_back, usual_paces,
 }
 import ./rules/fixtures { behind_journal, episode_with, jiwoo }
 import ./rules/team { Booking }
 
 with test_tabs
 
-// The shader's pace and Jiwoo's.
-fn paces(tab: BrowserTab) -> List<Text> { [figures(tab, :shading)[0], figures(tab, :shading)[3]] }
-
 fn open_with_15_ready() -> BrowserTab {
   open_behind(
     journal: behind_journal(fourth: episode_with(65, flats: 35, shading: 20, effects: 10))
   )
 }
-
-fn newest_row(tab: BrowserTab) -> List<Text> { tab.texts(css("tbody tr:first-child td"))[1..5] }
 
 fn risk(tab: BrowserTab) -> Text { answers(tab)[1] }
 
@@ -31,7 +26,7 @@ test "a booking puts the risk off, and leaves the colorist's pace and the bottle
   expect tab.is_visible("Shading is the bottleneck, at 50 of the 65 panels that a week needs.")
   expect tab.texts(css("#trial-shading output")) == ["10.0 a day"]
   tab.click("Tonight")
-  expect paces(tab) == ["10.0", "6.0"]
+  expect usual_paces(tab) == ["10.0", "6.0"]
   expect tab.texts(css("#episode-4 .progress")) == ["Expected Mar 4, 21 days to spare"]
 
   end_booking(tab, "2027-03-12")
@@ -67,7 +62,7 @@ test "a helper's count has its own pace and Logbook row, and is corrected like a
   expect tab.texts(css("#tally-shading [role=status]")) == ["10 panels done.", "11 panels done."]
 
   tab.click("Logbook")
-  expect newest_row(tab) == ["Shading", "4", "11", "Jiwoo, helper"]
+  expect newest_row(tab) == ["Mar 1, 2027", "Shading", "4", "11", "Jiwoo, helper"]
   correct_count(tab, "shading on 11 panels of episode 4 (Jiwoo), Mar 1", "1")
   tab.reload()
   expect figures(tab, :shading) == ["10.0", "34", "0%", "5.0"] and risk(tab) == "Fri, Jul 2"
@@ -81,14 +76,14 @@ test "a helper's count has its own pace and Logbook row, and is corrected like a
 test "nobody's pace falls because the other took the work, whoever logs first" {
   tab = open_with_15_ready()
   log_work(tab, :shading, "7")
-  expect paces(tab) == ["9.4", "6.0"]
+  expect usual_paces(tab) == ["9.4", "6.0"]
   log_jiwoo(tab, "6")
-  expect paces(tab) == ["10.0", "6.0"]
+  expect usual_paces(tab) == ["10.0", "6.0"]
 
   for _ in 0..2 { tab.click("Undo") }
   log_jiwoo(tab, "6")
   log_work(tab, :shading, "7")
-  expect paces(tab) == ["10.0", "6.0"]
+  expect usual_paces(tab) == ["10.0", "6.0"]
 }
 
 test "a slow day still counts if a day's work was left, and the two can't log more than the queue" {
@@ -98,12 +93,12 @@ test "a slow day still counts if a day's work was left, and the two can't log mo
   expect alerts(tab)
     == ["Only 8 panels are ready for shading. If there were more, log the flats first."]
   log_jiwoo(tab, "5")
-  expect paces(tab) == ["9.4", "5.8"]
+  expect usual_paces(tab) == ["9.4", "5.8"]
 
   for _ in 0..2 { tab.click("Undo") }
   log_work(tab, :shading, "10")
   log_jiwoo(tab, "4")
-  expect paces(tab) == ["10.0", "6.0"]
+  expect usual_paces(tab) == ["10.0", "6.0"]
 }
 
 test "each person is held up by themselves" {
@@ -111,16 +106,16 @@ test "each person is held up by themselves" {
   log_work(tab, :shading, "5")
   log_jiwoo(tab, "1")
   tab.click("Jiwoo’s shading held up, waiting for something else")
-  expect paces(tab) == ["9.0", "6.0"]
+  expect usual_paces(tab) == ["9.0", "6.0"]
   expect tab.is_checked("Jiwoo’s shading held up, waiting for something else")
   expect not tab.is_checked("Shading held up, waiting for something else")
   tab.click("Logbook")
-  expect newest_row(tab)[3] == "Jiwoo, helper. Held up"
+  expect newest_row(tab)[4] == "Jiwoo, helper. Held up"
 
   tab.click("Tonight")
   tab.click("Shading held up, waiting for something else")
   tab.click("Jiwoo’s shading held up, waiting for something else")
-  expect paces(tab) == ["10.0", "5.0"]
+  expect usual_paces(tab) == ["10.0", "5.0"]
 }
 
 test "the share that's sent back is measured against both people's panels" {
@@ -170,7 +165,7 @@ test "a new name goes on the helper's rows, and a new guess judges their days af
   tab.type("Guess, in panels a day", "16")
   tab.click("Save")
   tab.click("Logbook")
-  expect newest_row(tab)[3] == "Kim, helper"
+  expect newest_row(tab)[4] == "Kim, helper"
   tab.click("Tonight")
-  expect paces(tab) == ["10.0", "15.0"]
+  expect usual_paces(tab) == ["10.0", "15.0"]
 }

@@ -167,6 +167,32 @@ pub fn figures(tab: BrowserTab, stage: Stage) -> List<Text> {
   tab.texts(css("#tally-{stage.name} dd:not(.if-slow)"))
 }
 
+// The colorist's usual pace, and then any helper's.
+pub fn usual_paces(tab: BrowserTab, stage: Stage = :shading) -> List<Text> {
+  tab.texts(css("#tally-{stage.name} .figures div:first-child dd:not(.if-slow)"))
+}
+
+// The same, with each person's cautious pace after their usual one.
+pub fn usual_and_cautious_paces(tab: BrowserTab, stage: Stage = :shading) -> List<Text> {
+  tab.texts(css("#tally-{stage.name} .figures div:first-child dd"))
+}
+
+// What the desk says of an episode, as in "Of 65: 20 flats, 8 shading, 5 effects".
+pub fn desk_counts(tab: BrowserTab, number: Int) -> Text {
+  found = tab.texts(css("#episode-{number} .counts"))
+  expect found.size == 1
+  found[0]
+}
+
+// The date, work, episode, panels and details of the Logbook's first row.
+pub fn newest_row(tab: BrowserTab) -> List<Text> { tab.texts(css("tbody tr:first-child td"))[..5] }
+
+pub type LogbookColumn = date | work | episode | panels | details
+
+pub fn logbook_column(tab: BrowserTab, column: LogbookColumn) -> List<Text> {
+  tab.texts(css("tbody td:nth-child({Int(column) + 1})"))
+}
+
 pub fn alerts(tab: BrowserTab) -> List<Text> { tab.texts(css("p[role=alert]")) }
 
 // The messages that show for a few seconds, newest first.

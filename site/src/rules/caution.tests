@@ -5,8 +5,8 @@ import ./fixtures {
 import ./reading { read_person, read_stages }
 import ./team { Person, TimeOff }
 
-// Their usual pace and their cautious one, that many days after `monday`.
-fn paces(
+// One person's, that many days after `monday`.
+fn usual_and_cautious_paces(
   journal: Journal,
   offset: Int = 0,
   person: Person = :colorist(:shading),
@@ -19,44 +19,49 @@ fn paces(
 }
 
 test "it's the average of the three slowest days, to the nearest tenth, and a 0 counts" {
-  expect paces(uneven_journal()) == (102, 83)
-  expect paces(uneven_journal(counts: uneven_week + [(0, 0)])) == (81, 47)
-  expect paces(uneven_journal(counts: [(-7, 6), (-6, 6), (-5, 6), (-4, 7)])).1 == 60
+  expect usual_and_cautious_paces(uneven_journal()) == (102, 83)
+  expect usual_and_cautious_paces(uneven_journal(counts: uneven_week + [(0, 0)])) == (81, 47)
+  expect usual_and_cautious_paces(uneven_journal(counts: [(-7, 6), (-6, 6), (-5, 6), (-4, 7)])).1
+    == 60
 }
 
 test "a slow day drops out after 14 days" {
-  expect [7, 8, 9].map(offset => paces(uneven_journal(), offset: offset).1) == [83, 102, 102]
+  expect [7, 8, 9].map(offset => usual_and_cautious_paces(uneven_journal(), offset: offset).1)
+    == [83, 102, 102]
 }
 
 test "a day that's made time off no longer counts" {
   off = TimeOff { stage: :shading, from: monday - 6, through: monday - 6 }
-  expect paces(uneven_journal(), time_off: [off]) == (106, 103)
+  expect usual_and_cautious_paces(uneven_journal(), time_off: [off]) == (106, 103)
 }
 
 test "a helper's 14 days end today, and not with their booking" {
   helper = Person.helper(jiwoo(from: -7, through: -5))
   journal = uneven_journal(helped: [(-7, 7), (-6, 3), (-5, 5)])
-  expect [6, 7].map(offset => paces(journal, offset: offset, person: helper).1) == [50, 54]
+  expect [6, 7].map(offset => usual_and_cautious_paces(journal, offset: offset, person: helper).1)
+    == [50, 54]
 }
 
 test "a day of being held up isn't a slow day, with a count or without" {
   counts: List<(Int, Panels)> = each([], [(0, 0)], [(0, 2)])
   var journal = uneven_journal(counts: uneven_week + counts)
   journal.set_held_up(monday, :shading, true)
-  expect paces(journal) == (102, 83)
+  expect usual_and_cautious_paces(journal) == (102, 83)
 }
 
 test "nor is a day with a short queue, even if it's the helper who took the work" {
   // Jiwoo leaves 3 of the 80 panels that are ready.
   count: Panels = each(0, 2, 3)
-  expect paces(uneven_journal(counts: uneven_week + [(0, count)], helped: [(0, 77)])) == (102, 83)
+  expect usual_and_cautious_paces(uneven_journal(counts: uneven_week + [(0, count)], helped: [
+    (0, 77),
+  ])) == (102, 83)
 }
 
 test "a day of waiting doesn't make up the three, even if it was a fast one" {
   var journal = uneven_journal(counts: [(-7, 4), (-6, 6), (-5, 14)])
-  expect paces(journal) == (94, 80)
+  expect usual_and_cautious_paces(journal) == (94, 80)
   journal.set_held_up(monday - 5, :shading, true)
-  expect paces(journal) == (94, 94)
+  expect usual_and_cautious_paces(journal) == (94, 94)
 }
 
 test "a slower pace that saves a release by luck doesn't put the cautious date later" {

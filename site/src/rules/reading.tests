@@ -138,7 +138,7 @@ fn read_shading(
   read_stages(behind_series(bookings), journal, monday + 9).shading
 }
 
-fn paces(reading: Reading) -> List<Size> {
+fn usual_paces(reading: Reading) -> List<Size> {
   [reading.colorist.pace] + reading.helpers.map(helper => helper.pace)
 }
 
@@ -146,8 +146,8 @@ test "each person's queue is less what the other finished, whoever logs first" {
   (shader, helper, expected) = each((7, 6, [100, 60]), (7, 5, [94, 58]), (10, 4, [100, 60]))
   counts: List<(Int, Role, episode.Panels)> = [(0, :colorist, shader), (0, :helper, helper)]
   fourth = episode_with(65, flats: 35, shading: 20, effects: 10)
-  expect paces(read_shading(counts, fourth)) == expected
-  expect paces(read_shading(counts.reversed(), fourth)) == expected
+  expect usual_paces(read_shading(counts, fourth)) == expected
+  expect usual_paces(read_shading(counts.reversed(), fourth)) == expected
 }
 
 test "each booking has its own pace, even for the same person" {
@@ -162,7 +162,7 @@ test "each booking has its own pace, even for the same person" {
     ],
   )
 
-  expect paces(found) == [100, 70, 50, 80, 60]
+  expect usual_paces(found) == [100, 70, 50, 80, 60]
 }
 
 // What one of the two people on shading has to say of an evening.
@@ -246,7 +246,7 @@ test "two people on one queue have the paces and missing evenings of a plain mod
     }
 
     found = read_stages(series, journal, day).shading
-    expect paces(found) == thousandths.map(pace => (pace + 50) / 100)
+    expect usual_paces(found) == thousandths.map(pace => (pace + 50) / 100)
   }
 
   found = read_stages(series, journal, monday + 10).shading

@@ -1,7 +1,7 @@
 import test_tabs { BrowserTab, css }
 import ../pages {
-  add_panels, alerts, answers, correct_again, correct_count, edit_episode, figures, log_work,
-  open_studio,
+  add_panels, alerts, answers, correct_again, correct_count, desk_counts, edit_episode, figures,
+  log_work, newest_row, open_studio,
 }
 import ../rules/fixtures { episode_with, young_journal, young_series }
 
@@ -13,22 +13,18 @@ fn open_cleared() -> BrowserTab {
   open_studio(series: young_series(), journal: journal)
 }
 
-fn counts(tab: BrowserTab, number: Int) -> Text { tab.texts(css("#episode-{number} .counts"))[0] }
-
-fn newest_row(tab: BrowserTab) -> List<Text> { tab.texts(css("tbody tr:first-child td"))[..4] }
-
 test "panels that are added today leave Friday a day of waiting" {
   tab = open_cleared()
   add_panels(tab, 4, "10")
   expect figures(tab, :flats)[..2] == ["10.0", "10"]
-  expect counts(tab, 4) == "Of 40: 30 flats, 0 shading, 0 effects"
+  expect desk_counts(tab, 4) == "Of 40: 30 flats, 0 shading, 0 effects"
   tab.click("Logbook")
-  expect newest_row(tab) == ["Mar 1, 2027", "Panels added", "4", "10"]
+  expect newest_row(tab) == ["Mar 1, 2027", "Panels added", "4", "10", ""]
 
   tab.click("Undo")
   tab.click("Tonight")
   expect figures(tab, :flats)[..2] == ["10.0", "0"]
-  expect counts(tab, 4) == "Of 30: 30 flats, 0 shading, 0 effects"
+  expect desk_counts(tab, 4) == "Of 30: 30 flats, 0 shading, 0 effects"
 }
 
 test "Edit corrects what first came, and its form says so" {
@@ -62,7 +58,7 @@ test "an addition can be corrected or deleted, but not below the panels that hav
   tab.click("Logbook")
   tab.click("Delete flats on 4 panels of episode 4, Mar 1")
   tab.click("Delete 4 panels added to episode 4, Mar 1")
-  expect newest_row(tab) == ["Feb 26, 2027", "Flats", "4", "3"]
+  expect newest_row(tab) == ["Feb 26, 2027", "Flats", "4", "3", ""]
 }
 
 test "a complete episode that gains panels is unfinished again" {
@@ -70,7 +66,7 @@ test "a complete episode that gains panels is unfinished again" {
   expect answers(tab)[0] == "3 episodes"
   add_panels(tab, 2, "5")
   expect answers(tab)[0] == "1 episode"
-  expect counts(tab, 2) == "Of 70: 65 flats, 65 shading, 65 effects"
+  expect desk_counts(tab, 2) == "Of 70: 65 flats, 65 shading, 65 effects"
 }
 
 test "an episode takes at least 1 panel, and no more than it has room for" {
@@ -85,7 +81,7 @@ test "an episode takes at least 1 panel, and no more than it has room for" {
 
   tab.type("How many?", "934")
   tab.click("Add panels")
-  expect counts(tab, 2) == "Of 999: 65 flats, 65 shading, 65 effects"
+  expect desk_counts(tab, 2) == "Of 999: 65 flats, 65 shading, 65 effects"
 
   // Nor can a correction of what first came take it over the limit.
   edit_episode(tab, 2, "Panels", "66")
@@ -100,7 +96,7 @@ test "panels are dated to the evening that's shown, and are in the next morning'
   add_panels(tab, 4, "10")
   expect tab.texts(css("#tally-flats .balloon")) == ["3 done, and had to wait."]
   tab.click("Day before")
-  expect counts(tab, 4) == "Of 30: 27 flats, 0 shading, 0 effects"
+  expect desk_counts(tab, 4) == "Of 30: 27 flats, 0 shading, 0 effects"
   tab.click("Back to tonight")
   log_work(tab, :flats, "4")
   expect figures(tab, :flats)[..2] == ["8.8", "6"]

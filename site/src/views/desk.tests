@@ -1,5 +1,5 @@
 import test_tabs { BrowserTab, css, wait }
-import ../pages { alerts, answers, edit_episode, figures, log_work, open_studio }
+import ../pages { alerts, answers, desk_counts, edit_episode, figures, log_work, open_studio }
 import ../rules/board { Event }
 import ../rules/fixtures { complete, episode_with, friday_series, journal_of, monday }
 
@@ -107,7 +107,7 @@ test "an earlier evening has the desk as it was then" {
   expect titles(tab)[0] == "Episode 42"
   tab.click("Day before")
   expect titles(tab)[0] == "Episode 41"
-  expect tab.texts(css("#episode-44 .counts")) == ["Of 50: 0 flats, 0 shading, 0 effects"]
+  expect desk_counts(tab, 44) == "Of 50: 0 flats, 0 shading, 0 effects"
 }
 
 test "line art can't be added for a day before the last episode's" {
@@ -125,7 +125,7 @@ test "correcting an episode's length keeps the work that it came with" {
     (-1, :line_art(0, episode_with(50, flats: 45, shading: 30, effects: 10))),
   ]))
   edit_episode(tab, 41, "Panels", "55")
-  expect tab.texts(css("#episode-41 .counts")) == ["Of 55: 45 flats, 30 shading, 10 effects"]
+  expect desk_counts(tab, 41) == "Of 55: 45 flats, 30 shading, 10 effects"
 }
 
 test "an episode's three buttons are on one line, at any desktop width" {

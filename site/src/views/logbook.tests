@@ -1,7 +1,7 @@
 import test_tabs { BrowserTab, css, open_tab, wait }
 import ../pages {
-  alerts, correct_again, correct_count, figures, log_work, messages, open_new_log, open_studio,
-  send_back, start_correction,
+  alerts, correct_again, correct_count, desk_counts, figures, log_work, logbook_column, messages,
+  open_new_log, open_studio, send_back, start_correction,
 }
 import ../rules/episode { Rework }
 import ../rules/fixtures { episode_with, journal_of }
@@ -22,17 +22,13 @@ fn open_logbook() -> BrowserTab {
   tab
 }
 
-fn cells(tab: BrowserTab, position: Int) -> List<Text> {
-  tab.texts(css("tbody td:nth-child({position})"))
-}
-
 test "the logbook lists every entry, newest first" {
   tab = open_logbook()
-  expect cells(tab, 1)[2..] == ["Mar 1, 2027", "Feb 26, 2027", "Feb 25, 2027"]
-  expect cells(tab, 2) == ["Effects", "Sent back", "Shading", "Flats", "Line art"]
-  expect cells(tab, 3)[1..] == ["41", "41", "41", "41"]
-  expect cells(tab, 4)[1..] == ["3", "18", "20", "50"]
-  expect cells(tab, 5)[..2] == ["Held up", "Redo flats, shading. Red scarf"]
+  expect logbook_column(tab, :date)[2..] == ["Mar 1, 2027", "Feb 26, 2027", "Feb 25, 2027"]
+  expect logbook_column(tab, :work) == ["Effects", "Sent back", "Shading", "Flats", "Line art"]
+  expect logbook_column(tab, :episode)[1..] == ["41", "41", "41", "41"]
+  expect logbook_column(tab, :panels)[1..] == ["3", "18", "20", "50"]
+  expect logbook_column(tab, :details)[..2] == ["Held up", "Redo flats, shading. Red scarf"]
 }
 
 test "an empty logbook says so" {
@@ -46,7 +42,7 @@ test "an entry can be deleted, unless a later one relies on it" {
   tab.click("Delete flats on 20 panels of episode 41, Feb 26")
   expect tab.has_text(css(".toast"), "An entry for Mar 1 relies on that: shading on 18 panels")
   tab.click("Delete 3 panels of episode 41 sent back for flats, Mar 1")
-  expect cells(tab, 2) == ["Effects", "Shading", "Flats", "Line art"]
+  expect logbook_column(tab, :work) == ["Effects", "Shading", "Flats", "Line art"]
   tab.click("Tonight")
   expect figures(tab, :effects)[1..] == ["18", "0%"]
 }
@@ -57,7 +53,7 @@ test "a count can be corrected, as far as the stages on either side allow" {
   expect alerts(tab) == ["Only 25 panels are ready for shading in episode 41."]
   correct_again(tab, "13")
   correct_count(tab, "3 panels of episode 41 sent back for flats, Mar 1", "4")
-  expect cells(tab, 4)[1..] == ["4", "13", "20", "50"]
+  expect logbook_column(tab, :panels)[1..] == ["4", "13", "20", "50"]
 }
 
 test "a correction doesn't land on another entry when a second tab has moved them" {
@@ -78,11 +74,6 @@ fn open_after_shading() -> BrowserTab {
 
 const first_shading = "shading on 5 panels of episode 4, Mar 1"
 
-fn counts(tab: BrowserTab) -> List<Text> {
-  tab.click("Tonight")
-  tab.texts(css("#episode-4 .counts"))
-}
-
 test "a count can be raised to use flats that were typed after it" {
   tab = open_after_shading()
   log_work(tab, :effects, "5")
@@ -90,15 +81,16 @@ test "a count can be raised to use flats that were typed after it" {
   correct_count(tab, first_shading, "21")
   expect alerts(tab) == ["Only 20 panels are ready for shading in episode 4."]
   correct_again(tab, "8")
-  expect cells(tab, 2)[..4] == ["Effects", "Shading", "Flats", "Line art"]
-  expect cells(tab, 4)[..3] == ["5", "8", "15"]
-  expect counts(tab) == ["Of 65: 20 flats, 8 shading, 5 effects"]
+  expect logbook_column(tab, :work)[..4] == ["Effects", "Shading", "Flats", "Line art"]
+  expect logbook_column(tab, :panels)[..3] == ["5", "8", "15"]
+  tab.click("Tonight")
+  expect desk_counts(tab, 4) == "Of 65: 20 flats, 8 shading, 5 effects"
 
   tab.click("Undo")
-  expect counts(tab) == ["Of 65: 20 flats, 5 shading, 5 effects"]
+  expect desk_counts(tab, 4) == "Of 65: 20 flats, 5 shading, 5 effects"
   tab.click("Redo")
   tab.reload()
-  expect counts(tab) == ["Of 65: 20 flats, 8 shading, 5 effects"]
+  expect desk_counts(tab, 4) == "Of 65: 20 flats, 8 shading, 5 effects"
 }
 
 test "a count that's raised to redo its own panels gets a second row" {
@@ -107,13 +99,14 @@ test "a count that's raised to redo its own panels gets a second row" {
   correct_count(tab, first_shading, "9")
   expect alerts(tab) == ["Only 8 panels are ready for shading in episode 4."]
   correct_again(tab, "7")
-  expect cells(tab, 2)[..3] == ["Shading", "Sent back", "Shading"]
-  expect cells(tab, 4)[..3] == ["2", "3", "5"]
+  expect logbook_column(tab, :work)[..3] == ["Shading", "Sent back", "Shading"]
+  expect logbook_column(tab, :panels)[..3] == ["2", "3", "5"]
   expect messages(tab).first()
     == "Logged the extra panels in a row of their own, after that evening’s return."
-  expect counts(tab) == ["Of 65: 5 flats, 4 shading, 0 effects"]
+  tab.click("Tonight")
+  expect desk_counts(tab, 4) == "Of 65: 5 flats, 4 shading, 0 effects"
   tab.click("Undo")
-  expect counts(tab) == ["Of 65: 5 flats, 2 shading, 0 effects"]
+  expect desk_counts(tab, 4) == "Of 65: 5 flats, 2 shading, 0 effects"
 }
 
 test "the most that a count could be leaves out the panels that a later day has used" {
@@ -129,5 +122,6 @@ test "the most that a count could be leaves out the panels that a later day has 
   correct_again(tab, "21")
   expect alerts(tab) == ["Only 8 panels are ready for shading in episode 4."]
   correct_again(tab, "8")
-  expect counts(tab) == ["Of 65: 20 flats, 20 shading, 0 effects"]
+  tab.click("Tonight")
+  expect desk_counts(tab, 4) == "Of 65: 20 flats, 20 shading, 0 effects"
 }

@@ -1,5 +1,7 @@
 import test_tabs { BrowserTab, css }
-import ../pages { alerts, answers, figures, log_work, open_studio, send_back, start_sending_back }
+import ../pages {
+  alerts, answers, desk_counts, figures, log_work, open_studio, send_back, start_sending_back,
+}
 import ../rules/fixtures { complete, episode_with, journal_of }
 
 with test_tabs
@@ -18,7 +20,7 @@ test "finished panels that go back for shading keep their flats, and cost the cu
   expect tab.texts(css("#consequence"))
     == ["They keep their line art and flats, and need shading and effects again."]
   tab.click("Send back")
-  expect tab.texts(css("#episode-41 .counts")) == ["Of 50: 50 flats, 44 shading, 44 effects"]
+  expect desk_counts(tab, 41) == "Of 50: 50 flats, 44 shading, 44 effects"
   expect Stage.all.map(stage => figures(tab, stage)[1..].join(" ")) == ["5 0%", "21 3%", "20 3%"]
   expect answers(tab)[0] == "0 episodes"
 }
@@ -32,7 +34,7 @@ test "shaded panels that go back for flats take no effects from the others" {
   expect tab.texts(css("#consequence"))
     == ["They keep their line art, and need flats and shading again."]
   tab.click("Send back")
-  expect tab.texts(css("#episode-42 .counts")) == ["Of 50: 41 flats, 26 shading, 10 effects"]
+  expect desk_counts(tab, 42) == "Of 50: 41 flats, 26 shading, 10 effects"
 }
 
 test "more panels can't go back than had got that far" {
