@@ -38,7 +38,7 @@ test "every section fits a phone, where the chart has arrows" {
   expect tab.has_text(css("#week-detail"), "Thu, May 20: episode 53 is on track.")
 }
 
-test "so does a helper with a long name, on their card and in the forms" {
+test "a helper with a long name fits a phone, on their card and in the forms" {
   set_time_limit(120s)
   tab = open_behind(bookings: [Booking { ..jiwoo(), name: "W".repeat(60) }])
   tab.resize(360, 740)
@@ -99,7 +99,7 @@ test "a log of five years still works" {
   expect figures(tab, :flats) == ["9.0", "45", "0%"]
 }
 
-test "so does one with panels added and work days changed in every week" {
+test "a log of five years works with panels added and work days changed in every week" {
   set_time_limit(120s)
   var team = weekday_team(), entries = List<Entry>()
   for logged in five_years_of_entries() {
@@ -121,7 +121,7 @@ test "so does one with panels added and work days changed in every week" {
   expect figures(tab, :flats) == ["9.0", "994", "0%"]
 }
 
-test "so does one with a new helper on every stage in every fourth week" {
+test "a log of five years works with a new helper on every stage in every fourth week" {
   set_time_limit(120s)
   var team = weekday_team()
   for week in 0..=weeks_logged by 4 {

@@ -27,7 +27,7 @@ test "the cautious date is hidden while a slider is moved" {
   expect_dates(tab, "Fri, Jun 25", "Fri, May 7")
 }
 
-test "the sliders stay where they are when it goes" {
+test "the sliders don't shift on the screen when the cautious date is hidden" {
   set_time_limit(120s)
   tab = open_uneven()
   tab.resize(1280, 1400)
@@ -37,7 +37,7 @@ test "the sliders stay where they are when it goes" {
   expect tab.bounding_box(css(".verdict")) == before
 }
 
-test "tonight's count is one of the days, even a 0, until it's undone" {
+test "tonight's count is part of the cautious pace, even a 0, until it's undone" {
   (count, usual, cautious, risk, cautious_risk) =
     each(("4", "8.9", "6.0", "May 14", "Apr 16"), ("0", "8.1", "4.7", "May 7", "Apr 9"))
   tab = open_uneven()
@@ -49,19 +49,19 @@ test "tonight's count is one of the days, even a 0, until it's undone" {
   expect_dates(tab, "Fri, Jun 25", "Fri, May 7")
 }
 
-test "with fewer than three days, it's the usual pace" {
+test "with fewer than three full days, the cautious pace is the usual one" {
   tab = open_uneven(counts: [(-7, 12), (-6, 6)])
   expect usual_and_cautious_paces(tab) == ["9.5", "9.5 if slow"]
   expect_dates(tab, "Fri, May 21", "Fri, May 21")
 }
 
-test "it's never above the usual pace" {
+test "the cautious pace is never above the usual one" {
   tab = open_uneven(counts: [(-7, 14), (-6, 14), (-5, 14)])
   expect usual_and_cautious_paces(tab) == ["12.0", "12.0 if slow"]
   expect_dates(tab, "None in sight", "none in sight")
 }
 
-test "a slow day counts if it's in the last 14, and wasn't a day off" {
+test "a slow day lowers the cautious pace if it's in the last 14, and wasn't a day off" {
   (offset, usual, cautious, risk, cautious_risk) = each(
     (-14, "9.6", "8.3", "Jun 4", "May 7"),
     (-13, "9.6", "5.3", "Jun 4", "Apr 16"),
@@ -73,7 +73,7 @@ test "a slow day counts if it's in the last 14, and wasn't a day off" {
   expect_dates(tab, "Fri, {risk}", "Fri, {cautious_risk}")
 }
 
-test "the 14 days move on overnight, and not with the evening that's shown" {
+test "the cautious pace's 14 days move on overnight, and not with the evening that's shown" {
   tab = open_uneven(counts: uneven_week + [(-13, 2)])
   wait(24h)
   expect usual_and_cautious_paces(tab) == ["9.6", "8.3 if slow"]
@@ -81,7 +81,7 @@ test "the 14 days move on overnight, and not with the evening that's shown" {
   expect usual_and_cautious_paces(tab) == ["9.6", "8.3 if slow"]
 }
 
-test "a helper has their own" {
+test "a helper has their own cautious pace" {
   journal = uneven_journal(helped: [(-7, 7), (-6, 3), (-5, 5)])
   tab = open_behind(bookings: [jiwoo(from: -7)], journal: journal)
   expect usual_and_cautious_paces(tab) == ["10.2", "8.3 if slow", "5.4", "5.0 if slow"]
@@ -113,7 +113,7 @@ test "the cautious date is never the later one, even when the slower pace is luc
   expect_dates(tab, "Fri, Mar 5", "Fri, Mar 5")
 }
 
-test "the Guide explains both figures" {
+test "the Guide explains the cautious pace and date" {
   tab = open_uneven()
   tab.click("Guide")
   expect tab.is_visible("The cautious pace") and tab.is_visible("The cautious date")

@@ -22,7 +22,7 @@ test "Undo takes back one change at a time, and Redo makes it again" {
   expect figures(tab, :shading)[1] == "37"
 }
 
-test "the keyboard undoes and redoes too" {
+test "Ctrl+Z undoes a change, and Ctrl+Shift+Z redoes it" {
   tab = open_studio()
   tab.click("Plan this break")
   tab.press("ctrl+z")
@@ -58,7 +58,7 @@ test "no key on any slider changes the log, whether or not it has been moved" {
   }
 }
 
-test "on any other kind of control, the keys give a message exactly when they change the log" {
+test "away from the sliders, the keys for Undo and Redo give a message exactly when they change the log" {
   set_time_limit(120s)
   (section, control, is_text_field) = each(
     ("Tonight", "Day before", false),
@@ -91,7 +91,7 @@ test "Undo can't erase what another tab has logged" {
   expect first.is_disabled("Undo") and second.is_enabled("Undo")
 }
 
-test "nor can it after this tab has failed to save" {
+test "Undo can't erase what another tab has logged after this one failed to save" {
   (first, second) = (open_studio(), open_tab("/"))
   first.set_storage_full(true)
   log_work(first, :shading, "13")

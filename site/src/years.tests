@@ -33,7 +33,7 @@ fn expect_everywhere(tab: BrowserTab, days: Str) {
   expect tab.texts(css("#time-off li")) == ["Everyone: {days}"]
 }
 
-test "the dates have their years unless they're all in this one" {
+test "a booking and time off have their years unless all their dates are in this one" {
   first = each(0..edges.size)
   last = each(first..edges.size)
   shown: List<(Day, Text)> = if first == last {
@@ -50,7 +50,7 @@ test "the dates have their years unless they're all in this one" {
   expect_everywhere(open_with(edges[first].0, edges[last].0), dates.join(" to "))
 }
 
-test "which year that is moves on with the page's own date" {
+test "the year that's left off dates moves on with the page's own date" {
   // This starts the browser's clock, and has no timers to make the wait slow.
   _ = open_blank_tab()
   wait(24h * 305)

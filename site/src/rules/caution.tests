@@ -18,7 +18,7 @@ fn usual_and_cautious_paces(
   (record.pace, cautious_pace(record, monday + offset))
 }
 
-test "it's the average of the three slowest days, to the nearest tenth, and a 0 counts" {
+test "the cautious pace is the average of the three slowest days, to the nearest tenth, and a 0 counts" {
   expect usual_and_cautious_paces(uneven_journal()) == (102, 83)
   expect usual_and_cautious_paces(uneven_journal(counts: uneven_week + [(0, 0)])) == (81, 47)
   expect usual_and_cautious_paces(uneven_journal(counts: [(-7, 6), (-6, 6), (-5, 6), (-4, 7)])).1
@@ -49,7 +49,7 @@ test "a day of being held up isn't a slow day, with a count or without" {
   expect usual_and_cautious_paces(journal) == (102, 83)
 }
 
-test "nor is a day with a short queue, even if it's the helper who took the work" {
+test "a day with a short queue isn't a slow day, even if it's the helper who took the work" {
   // Jiwoo leaves 3 of the 80 panels that are ready.
   count: Panels = each(0, 2, 3)
   expect usual_and_cautious_paces(uneven_journal(counts: uneven_week + [(0, count)], helped: [
@@ -57,7 +57,7 @@ test "nor is a day with a short queue, even if it's the helper who took the work
   ])) == (102, 83)
 }
 
-test "a day of waiting doesn't make up the three, even if it was a fast one" {
+test "a day of waiting isn't one of the cautious pace's three, even if it was a fast one" {
   var journal = uneven_journal(counts: [(-7, 4), (-6, 6), (-5, 14)])
   expect usual_and_cautious_paces(journal) == (94, 80)
   journal.set_held_up(monday - 5, :shading, true)

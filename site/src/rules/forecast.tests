@@ -185,7 +185,7 @@ fn model_with_habits(
   found
 }
 
-test "it agrees for any pace, work days, time off, helpers and line art too" (
+test "the forecast agrees with following each panel for any pace, work days, time off, helpers and line art" (
   team: ByStage<Habits>,
   helpers: ByStage<Help?>,
   holiday: Rate?,

@@ -194,7 +194,7 @@ test "the forecast runs far enough to find the longest break for its last week" 
   }
 }
 
-test "it runs on through a hiatus that's planned after that week" {
+test "the forecast runs on through a hiatus that's planned after its last week" {
   var series = slipping_series()
   series.schedule.add_break(26, 36)
   series.team.time_off = [TimeOff { stage: :effects, from: monday, through: monday + 43 * 7 }]
@@ -255,7 +255,7 @@ test "logging what the forecast expects of today, in any order, moves no date" (
   }
 }
 
-test "nor does it with a helper on each stage, when they share a queue that may run out" (
+test "logging what the forecast expects of today moves no date when helpers share queues that may run out" (
   guesses: ByStage<[Few; 2]>,
   ready: ByStage<Few>,
   steps: List<(Stage, Role)>,

@@ -63,7 +63,7 @@ test "a weekend doesn't hide that Friday has no count" {
   expect missing([(0, :unlogged)]).is_empty()
 }
 
-test "nor does a long leave hide that the last work day before it has none" {
+test "a long leave doesn't hide that the last work day before it has no count" {
   expect missing([(-21, :unlogged), (-20, :unlogged), (-19, :off), (0, :unlogged)]) == [-20]
   expect missing([(-20, :unlogged), (-19, :off), (-1, :waiting)]).is_empty()
 }

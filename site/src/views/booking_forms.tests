@@ -22,7 +22,7 @@ test "the form gives the fewest weeks, and its button fills in the last day with
   expect answers(tab)[1] == "Fri, Aug 27"
 }
 
-test "it follows the first day and the stage, and says when no number will do" {
+test "the suggested weeks follow the first day and the stage, and say when no number will do" {
   tab = open_behind(bookings: [])
   start_booking(tab, :shading, "2027-04-05")
   expect need(tab) == "For 7 weeks, to Sun, May 23. That leaves no release at risk."
@@ -34,7 +34,7 @@ test "it follows the first day and the stage, and says when no number will do" {
   expect tab.count(css("#need button")) == 0
 }
 
-test "it needs a first day, a work day and a guess, but no name" {
+test "the suggested weeks need a first day, a work day and a guess, but no name" {
   tab = open_behind(bookings: [])
   start_booking(tab, :shading, "2027-03-01")
   tab.type("Name", "")
@@ -50,7 +50,7 @@ test "it needs a first day, a work day and a guess, but no name" {
   expect need(tab) == "Give the first day, the work days and a guess to find out."
 }
 
-test "it counts another booking, and names one that's in the way" {
+test "the suggested weeks count another booking, and name one that's in the way" {
   tab = open_behind()
   start_booking(tab, :shading, "2027-03-22")
   expect need(tab) == "For 8 weeks, to Sun, May 16. That leaves no release at risk."
@@ -59,7 +59,7 @@ test "it counts another booking, and names one that's in the way" {
     .starts_with("No number of weeks from 1 to 26 will do. Jiwoo is booked for shading")
 }
 
-test "it goes by the real paces while a slider is moved" {
+test "the suggested weeks go by the real paces while a slider is moved" {
   tab = open_behind(bookings: [])
   tab.click("Plan ahead")
   tab.type("Pace for shading", "200")

@@ -19,7 +19,7 @@ test "a booking is listed, and outlasts new settings and a reload" {
   expect listed(tab) == [three_weeks]
 }
 
-test "it can be in the past, and have its own weekdays" {
+test "a booking can be in the past, and have its own weekdays" {
   tab = open_behind(bookings: [])
   start_booking(tab, :effects, "2027-02-06")
   for day in ["Saturday", "Monday", "Tuesday"] { tab.click("Helper on {day}") }
@@ -71,7 +71,7 @@ test "a booking needs a name, a work day, a guess from 1 to 200, and dates that 
   expect listed(tab).is_empty() and tab.is_disabled("Undo")
 }
 
-test "its name, guess and last day can be changed, and it can be removed, until Undo" {
+test "a booking's name, guess and last day can be changed, and it can be removed, until Undo" {
   tab = open_behind()
   end_booking(tab, "2027-02-28")
   expect alerts(tab) == ["The last day can’t be before the first."]

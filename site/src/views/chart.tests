@@ -138,7 +138,7 @@ test "an episode that's finished after its deadline wasn't in hand then" {
     == "Fri, Mar 12: episode 2 came out. 0 episodes in hand at the deadline, Mar 5."
 }
 
-test "one that's sent back after its deadline was in hand then, and is drawn as late" {
+test "an episode that's sent back after its deadline was in hand then, and is drawn as late" {
   tab = open_with_early_deadlines()
   tab.click("Fri, Mar 5: episode 1 is ready")
   expect detail(tab)
@@ -152,7 +152,7 @@ test "one that's sent back after its deadline was in hand then, and is drawn as 
   expect answers(tab)[0] == "0 episodes"
 }
 
-test "only that episode is drawn as late, and it still is once its release is missed" {
+test "only the week's own episode is drawn as late, and it still is once its release is missed" {
   var series = slipping_series()
   series.schedule.lead_days = 7
   journal = journal_of([

@@ -125,7 +125,7 @@ test "overdue line art is pointed out until it comes, and the answers stay the s
   expect overdue(tab).is_empty()
 }
 
-test "added panels put that notice off while the flatter has them, and don't move its day" {
+test "added panels put off the notice of overdue line art while the flatter has them, and don't move its day" {
   tab = open_without_line_art()
   add_panels(tab, 8, "4")
   expect overdue(tab).is_empty()
@@ -171,7 +171,7 @@ test "a log that can't be read is offered for download, and isn't erased" {
   expect tab.stored(:unsent, "buffer-log.unread") == "\{broken"
 }
 
-test "so is one that an earlier version saved" {
+test "an earlier version's log that can't be read is offered for download, and isn't erased" {
   tab = open_tab("/")
   tab.store(:local, "buffer-log", "\{broken")
   tab.reload()

@@ -122,7 +122,7 @@ test "the evening lasts until 4 a.m., in the person's own time zone" {
   expect tab.is_visible("Evening of Tue, Mar 2")
 }
 
-test "it lasts until 4 a.m. on the nights that the clocks change too" {
+test "the evening lasts until 4 a.m. on the nights that the clocks change" {
   // The test starts at 09:00 UTC on March 1, and it's 4 a.m. in that zone after so many hours.
   (zone, hours, evening, next_evening) = each(
     ("America/New_York", 13 * 24 - 1, "Sat, Mar 13", "Sun, Mar 14"),

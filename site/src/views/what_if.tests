@@ -92,7 +92,7 @@ test "a slider that's put back follows the real pace" {
   expect_dates(tab, "Fri, Jul 9", "Fri, Jun 25")
 }
 
-test "it follows another tab's count too" {
+test "a slider that's put back follows another tab's count" {
   tab = moved_to([103, 102])
   log_work(open_tab("/"), :shading, "4")
   expect_slider(tab, 89, false)
@@ -106,7 +106,7 @@ test "a slider that's away from the real pace stays where it was put" {
   expect answers(tab)[1] == "Fri, May 21"
 }
 
-test "once the real pace has come to it, it follows that again" {
+test "a slider follows the real pace again once that has come to it" {
   tab = moved_to([106])
   add_day_off(tab)
   tab.click("Undo")
