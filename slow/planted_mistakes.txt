@@ -478,17 +478,25 @@ store.stet by views/what_if.tests
 - restart on @trial_paces, @real_paces
 + restart on @trial_paces
 
-rules/journal.stet by proof
-- was + @unused_on(seen.day, stage)[index])
-+ was + @board_on(seen.day)[index].ready_for(stage))
+rules/raising.stet by proof
+- was + journal.unused_on(seen.day, stage)[index])
++ was + journal.board_on(seen.day)[index].ready_for(stage))
 
-rules/journal.stet by proof
-- catch _ { self = longer }
-+ catch _ {}
+rules/raising.stet by proof
+- journal = longer
++ _ = longer
 
-rules/journal.stet by rules/journal.tests
-- in_turn(@board_on(seen.day - 1),
-+ in_turn(@board_on(seen.day),
+rules/raising.stet by rules/raising.tests
+- in_turn(journal.board_on(day - 1),
++ in_turn(journal.board_on(day),
+
+rules/raising.stet by proof
+- corrected = Entry { ..seen, event: raised }
++ corrected = Entry { day: seen.day, event: raised }
+
+rules/raising.stet by proof
+- return :moved
++ return :second_row
 
 rules/outlook.stet by proof
 - count = if deadline < today {

@@ -9,6 +9,7 @@ import ./rules/episode { Panels }
 import ./rules/example { example_studio }
 import ./rules/journal { Entry }
 import ./rules/outlook
+import ./rules/raising { Placement }
 import ./rules/reading { Reading, Record, read_stages }
 import ./rules/schedule { Week }
 import ./rules/setup { Setup }
@@ -77,14 +78,14 @@ pub fn stop_trying() { @trial_paces.clear() }
 pub live can_undo = @history.can_undo()
 pub live can_redo = @history.can_redo()
 
-fn change<E>(make_change: pure fn(edit Studio) fails E) fails E {
-  before = @slot.change(it => {
+fn change<R: Owned, E>(make_change: pure fn(edit Studio) -> R fails E) -> R fails E {
+  (before, outcome) = @slot.change(it => {
     unchanged = copy it
-    make_change(edit it)
-    unchanged
+    (unchanged, make_change(edit it))
   })
 
   if before != @slot.value { @history.record(before) }
+  outcome
 }
 
 // After a failed save, the slot hears nothing from other tabs. `set` would then write over their
@@ -118,7 +119,7 @@ pub fn apply_setup(setup: Setup, seen: Setup) {
 
 pub fn add_entry(entry: Entry) { change(it => it.journal.add(entry)) }
 
-pub fn correct_entry(position: Size, seen: Entry, event: Event) {
+pub fn correct_entry(position: Size, seen: Entry, event: Event) -> ignorable Placement {
   change(it => it.journal.correct(position, seen, event))
 }
 
@@ -137,7 +138,7 @@ pub fn add_break(from: Week, resume: Week) {
 }
 
 pub fn cancel_break(week: Week) {
-  change(it => { it.series.schedule.breaks.swap_remove(week) })
+  change(it => { _ = it.series.schedule.breaks.swap_remove(week) })
 }
 
 pub fn add_time_off(off: TimeOff) {

@@ -3,9 +3,13 @@ import json { Json }
 import ./board { Event, Obstacle, Share }
 import ./days { Day }
 import ./episode { Episode, Panels }
+import ./raising { Placement, gives_most, raise }
 import ./stage { Stage }
 import ./team { Booking, Role }
-import ./totals { after, finished_in, is_board_of, is_in_order, is_playable, through }
+import ./totals {
+  after, finished_in, has_unused, is_board_of, is_in_order, is_playable, through, with_entry,
+  with_event,
+}
 
 // A stage has one helper at a time, so the day and the stage say whose a helper's entry is.
 pub data Entry { day: Day, event: Event, by: Role = :colorist }
@@ -85,7 +89,7 @@ pub fn Journal.count_through(self, day: Int) -> Size {
 
 // Adds an entry at the end of its day.
 pub fn Journal.add(edit self, entry: Entry) {
-  spec wanted = through(old @entries, entry.day) + [entry] + after(old @entries, entry.day)
+  spec wanted = with_entry(old @entries, entry)
   claim succeeds == is_playable(wanted)
   claim if fails { identical(self, old self) } else { @entries == wanted }
 
@@ -222,18 +226,25 @@ pub fn Journal.set_held_up(
 }
 
 // Puts another event in the place of the entry that was `seen` at `position`.
-pub fn Journal.correct(edit self, position: Size, seen: Entry, event: Event) {
+pub fn Journal.correct(
+  edit self,
+  position: Size,
+  seen: Entry,
+  event: Event,
+) -> ignorable Placement {
   claim if fails { identical(self, old self) }
   claim if (old @entries).get(position) == seen {
-    wanted = (old @entries)[..position] + [Entry { ..seen, event }] + (old @entries)[position + 1..]
+    wanted = with_event(old @entries, position, event)
     if is_playable(wanted) {
-      succeeds and @entries == wanted
+      succeeds and result == :in_place and @entries == wanted
     } else {
       // Only a raised count can move, or have its extra panels logged as its card would log them.
       fails
-        or (seen.event.raised_to(event) is some(extra)
-          and (is_permutation(@entries, wanted)
-            or @entries == with_entry(old @entries, Entry { ..seen, event: extra })))
+        or (seen.event.raised_to(event) is some(extra) and match result {
+          :in_place => false
+          :moved => is_permutation(@entries, wanted)
+          :second_row => @entries == with_entry(old @entries, Entry { ..seen, event: extra })
+        })
     }
   } else {
     fails :out_of_date
@@ -246,108 +257,14 @@ pub fn Journal.correct(edit self, position: Size, seen: Entry, event: Event) {
       and (its, done) == (index, stage)
       and count > was {
     succeeds == has_unused(old @entries, seen.day, index, stage, count - was)
-      and if fails refusal { refusal.gives_most(old @entries, seen) }
+      and if fails refusal { gives_most(refusal, old @entries, seen) }
   }
 
   if @entries.get(position) != seen { fail Refusal.out_of_date }
+  if seen.event.raised_to(event) is some(extra) { return raise(edit self, position, event, extra) }
   corrected = Entry { ..seen, event }
-  proof totals.raise_needs_panels(@entries, position, corrected)
-  wanted = @entries[..position] + [corrected] + @entries[position + 1..]
-  proof is_within_evening(self, position)
-  @adopt(wanted, new_at: position) catch refusal {
-    extra = seen.event.raised_to(event) else fail refusal
-    @raise(seen, extra, wanted)
-  }
-}
-
-// Raises a count that can't grow where it is. An evening's log can't tell when panels came, so the
-// count may wait for some that were typed after it. If even that won't do, as when the extra panels
-// are its own that were sent back, they get an entry of their own.
-fn Journal.raise(edit self, seen: Entry, extra: Event, wanted: [Entry]) {
-  proved require wanted.size == @entries.size
-    and every i, entry in wanted { entry.day == @entries[i].day }
-  proved require seen.event is :finished(index, stage, _)
-    and extra is :finished(its, done, _)
-    and (its, done) == (index, stage)
-    and index < totals.episode_count(@entries[..through(@entries, seen.day).size])
-
-  claim if fails { identical(self, old self) }
-  claim fails
-    or is_permutation(@entries, wanted)
-    or @entries == with_entry(old @entries, Entry { ..seen, event: extra })
-  claim if extra is :finished(index, stage, count) {
-    succeeds == has_unused(old @entries, seen.day, index, stage, count)
-  }
-
-  claim if fails refusal { refusal.gives_most(old @entries, seen) }
-
-  :finished(index, stage, was) = seen.event else panic("only a count is raised")
-  var longer = copy self
-  proof totals.count_fits(@entries, @count_through(seen.day), Entry { ..seen, event: extra })
-  longer.add(Entry { ..seen, event: extra }) catch refusal {
-    too_few = Obstacle.too_few_ready(index, stage, was + @unused_on(seen.day, stage)[index])
-    if refusal is :relied_on(later) { fail Refusal.needed_later(too_few, later) }
-    fail Refusal.impossible(too_few)
-  }
-
-  (from, to) = (@count_through(seen.day - 1), @count_through(seen.day))
-  evening = in_turn(@board_on(seen.day - 1), wanted[from..to])
-  @adopt(wanted[..from] + evening + wanted[to..]) catch _ { self = longer }
-}
-
-// An entry comes before the end of its evening, and so does its episode's line art.
-proof fn is_within_evening(journal: Journal, position: Size) {
-  require position < journal.entries.size
-
-  spec entry = journal.entries[position]
-  spec end = through(journal.entries, entry.day).size
-  claim position < end <= journal.entries.size
-  claim if entry.event is :finished(index, _, _) {
-    index < totals.episode_count(journal.entries[..end])
-  }
-
-  prove end == journal.count_through(entry.day)
-}
-
-spec fn with_entry(entries: [Entry], entry: Entry) -> [Entry] {
-  through(entries, entry.day) + [entry] + after(entries, entry.day)
-}
-
-// Whether an episode had that many panels ready on an evening, which no later entry has used.
-spec fn has_unused(entries: [Entry], evening: Int, index: Int, stage: Stage, count: Int) -> Bool {
-  every at in through(entries, evening).size..=entries.size {
-    count <= totals.stopped_at(entries[..at], index, stage.step - 1)
-  }
-}
-
-// Whether it gives a number that this count could be raised to, and one more would be too many.
-spec fn Refusal.gives_most(self, entries: [Entry], seen: Entry) -> Bool {
-  seen.event is :finished(index, stage, was)
-    and self is :impossible(obstacle) | :needed_later(obstacle, _)
-    and obstacle is :too_few_ready(its, done, most)
-    and (its, done) == (index, stage)
-    and has_unused(entries, seen.day, index, stage, most - was)
-    and not has_unused(entries, seen.day, index, stage, most - was + 1)
-}
-
-// Puts off each entry until it can be played. Any that never can are left at the end.
-fn in_turn(take episodes: List<Episode>, entries: [Entry]) -> List<Entry> {
-  claim is_permutation(result, entries)
-
-  var played = List<Entry>(), waiting: List<Entry> = copy entries
-  while play_one(edit episodes, waiting) is some(position) { played.push(waiting.remove(position)) }
-
-  played + waiting
-}
-
-// Plays the first of the entries that can be played, and returns its position.
-fn play_one(edit episodes: List<Episode>, entries: [Entry]) -> Size? {
-  for position, entry in entries {
-    board.apply(edit episodes, entry.event) catch _ { continue }
-    return position
-  }
-
-  none
+  @adopt(@entries[..position] + [corrected] + @entries[position + 1..], new_at: position)
+  :in_place
 }
 
 pub fn Journal.remove(edit self, position: Size, seen: Entry) {
@@ -374,6 +291,16 @@ fn Journal.adopt(edit self, take entries: List<Entry>, new_at: Size? = none) {
   }
 
   @entries = entries
+}
+
+// Returns false, and changes nothing, if the entries can't all be played.
+pub fn Journal.try_adopt(edit self, take entries: List<Entry>) -> Bool {
+  proved require is_in_order(entries)
+  claim result == is_playable(entries)
+  claim if result { @entries == entries } else { identical(self, old self) }
+
+  @adopt(entries) catch _ { return false }
+  true
 }
 
 // A saved log is played through as it's loaded, so one that breaks a rule isn't read.

@@ -18,6 +18,18 @@ pub spec fn on_day(entries: [Entry], day: Int) -> [Entry] {
   entries.filter(entry => entry.day == day)
 }
 
+// The log with one more entry, at the end of its day.
+pub spec fn with_entry(entries: [Entry], entry: Entry) -> [Entry] {
+  through(entries, entry.day) + [entry] + after(entries, entry.day)
+}
+
+// The log with another event for the entry at `position`, which keeps its day and its person.
+pub spec fn with_event(entries: [Entry], position: Size, event: Event) -> [Entry] {
+  require position < entries.size
+
+  entries[..position] + [Entry { ..entries[position], event }] + entries[position + 1..]
+}
+
 pub spec fn finished_in(event: Event, stage: Stage) -> Int {
   if event is :finished(_, its, count) and its == stage { count } else { 0 }
 }
@@ -169,6 +181,19 @@ pub spec fn is_least_ready(
 
   (every at in from..=to { count <= stopped_at(entries[..at], index, stage.step - 1) })
     and any at in from..=to { count == stopped_at(entries[..at], index, stage.step - 1) }
+}
+
+// Whether an episode had that many panels ready on an evening, which no later entry has used.
+pub spec fn has_unused(
+  entries: [Entry],
+  evening: Int,
+  index: Int,
+  stage: Stage,
+  count: Int,
+) -> Bool {
+  every at in through(entries, evening).size..=entries.size {
+    count <= stopped_at(entries[..at], index, stage.step - 1)
+  }
 }
 
 pub spec fn can_follow(entries: [Entry], event: Event) -> Bool {

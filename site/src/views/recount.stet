@@ -15,14 +15,13 @@ pub view Recount(position: Size, seen: Entry, on.close) {
 
   fn submit() {
     event = with_count(seen.event, @count else return)
-    entry_count = store.journal.entries.size
-    store.correct_entry(position, seen, event) catch refusal {
+    placement = store.correct_entry(position, seen, event) catch refusal {
       @problem = explain(store.series, refusal)
       return
     }
 
     // The row that was corrected still has its old count, so say where the rest went.
-    if store.journal.entries.size > entry_count {
+    if placement == :second_row {
       toasts.show("Logged the extra panels in a row of their own, after that evening’s return.")
     }
 
