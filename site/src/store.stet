@@ -9,6 +9,7 @@ import ./rules/episode { Panels }
 import ./rules/example { example_studio }
 import ./rules/journal { Entry }
 import ./rules/outlook
+import ./rules/pace { PaceInTenths }
 import ./rules/raising { Placement }
 import ./rules/reading { Reading, Record, read_stages }
 import ./rules/schedule { Week }
@@ -48,7 +49,7 @@ pub live is_example = @studio.is_example
 pub live readings = read_stages(@series, @journal, calendar.today)
 
 // The forecast goes by the real paces, apart from any that the person is trying out.
-var trial_paces = Map<Stage, Size>()
+var trial_paces = Map<Stage, PaceInTenths>()
 live real_paces = by_stage(stage => @readings.of(stage).colorist.pace)
 
 // A trial is over once it meets the real pace, whichever of the two has moved.
@@ -71,7 +72,7 @@ pub live ahead = outlook.outlook(@series, @journal, @assumed, calendar.today)
 pub live cautious_risk =
   caution.cautious_risk(@series, @journal, @readings, @ahead.risk?.week, calendar.today)
 
-pub fn try_pace(stage: Stage, pace: Size) { @trial_paces[stage] = pace }
+pub fn try_pace(stage: Stage, pace: PaceInTenths) { @trial_paces[stage] = pace }
 
 pub fn stop_trying() { @trial_paces.clear() }
 

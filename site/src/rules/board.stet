@@ -9,9 +9,9 @@ pub type Event =
   | line_art(index: Size, episode: Episode)
   | finished(index: Size, stage: Stage, count: Panels)
   | sent_back(index: Size, rework: Rework, note: Text)
-  // The colorist worked, and no panel was ready by the evening.
+  // Someone worked, and no panel was ready by the evening.
   | none_finished(stage: Stage)
-  // The colorist had to wait for something that the board can't show, such as the author's notes.
+  // Someone had to wait for something that the board can't show, such as the author's notes.
   | held_up(stage: Stage)
   // Uncolored panels that came after the episode's line art.
   | panels_added(index: Size, count: AddedPanels)

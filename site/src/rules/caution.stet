@@ -2,6 +2,7 @@
 import ./days { Day }
 import ./journal { Journal }
 import ./outlook { outlook }
+import ./pace { PaceInTenths }
 import ./reading { Reading, Record, read_person }
 import ./schedule { Week }
 import ./series { Series }
@@ -18,8 +19,8 @@ spec fn recent_counts(shifts: [Shift], today: Int) -> [Size] {
     .map(shift => shift.finished)
 }
 
-// In tenths of a panel a day. Only full days count, since waiting for work never lowers a pace.
-pub fn cautious_pace(record: Record, today: Int) -> Size {
+// Only full days count, since waiting for work never lowers a pace.
+pub fn cautious_pace(record: Record, today: Int) -> PaceInTenths {
   spec recent = recent_counts(record.shifts, today)
   claim result <= record.pace
   claim if recent.size < 3 {

@@ -108,7 +108,7 @@ pub fn Episode.send_back(edit self, rework: Rework) -> Bool {
     @finished(stage) == old @finished(stage) - if is_lost { rework.count } else { 0 }
   }
 
-  // Nobody but the colorist who redoes them finds more work in their queue, and that one gets all.
+  // Only the stage that redoes them finds more work in its queue, and that one gets them all.
   claim every stage: Stage {
     if result and stage == rework.redo {
       @ready_for(stage) == old @ready_for(stage) + rework.count

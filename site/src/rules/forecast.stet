@@ -29,9 +29,9 @@ fn Worker.works_on(self, team: Team, day: Int) -> Bool {
   day >= @first_day and team.works_on(@person, day)
 }
 
-// Everyone on one stage. `in_hand` is what each episode has left of this morning's queue, and has
-// no item for one whose line art has come since.
-pub data Crew { workers: List<Worker>, in_hand: List<Panels> }
+// Everyone on one stage. `queue_left` is what each episode has left of this morning's queue, and
+// has no item for one whose line art has come since.
+pub data Crew { workers: List<Worker>, queue_left: List<Panels> }
 
 // The sum of the rates of whoever works that day, or none if nobody does.
 fn Crew.rate_on(self, team: Team, day: Int) -> Size? {
@@ -41,7 +41,7 @@ fn Crew.rate_on(self, team: Team, day: Int) -> Size? {
 
 // Panels that came today are on the board already, but have to wait until tomorrow.
 fn Crew.ready_today(self, ready: [Panels]) -> List<Panels> {
-  List.filled_by(ready.size, index => min(ready[index], @in_hand.get(index) else 0))
+  List.filled_by(ready.size, index => min(ready[index], @queue_left.get(index) else 0))
 }
 
 pub data Start { today: Int, episodes: List<Episode>, next_line_art: Int, crews: ByStage<Crew> }

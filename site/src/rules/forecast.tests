@@ -8,7 +8,7 @@ fn start_with(
 ) -> Start {
   crews = by_stage(stage => Crew {
     workers: [Worker { person: :colorist(stage), rate: rates[Int(stage)], first_day: monday }],
-    in_hand: board.ready_by_episode(episodes, stage),
+    queue_left: board.ready_by_episode(episodes, stage),
   })
 
   Start { today: monday, episodes, next_line_art, crews }

@@ -128,7 +128,7 @@ fn starting_point(
       }
     })
 
-    Crew { workers, in_hand: left_by_episode(journal, stage, today) }
+    Crew { workers, queue_left: left_by_episode(journal, stage, today) }
   })
 
   // Line art that's overdue is expected this evening.

@@ -75,7 +75,7 @@ test "panels that are shaded today wait until tomorrow for their effects" {
   expect outlook_on(0, journal: journal, series: series).risk?.finish == :on(monday + 1)
 }
 
-test "panels that come back today are redone from tomorrow, even with other work in hand" {
+test "panels that come back today are redone from tomorrow, even with other work in the queue" {
   journal = journal_of([
     (-1, :line_art(0, complete(50))),
     (-1, :line_art(1, episode_with(10, flats: 10, shading: 10))),

@@ -1,21 +1,25 @@
-// Learns how many panels a colorist finishes in a full day. The third rule is kept here.
+// Learns how many panels a colorist or a helper finishes in a full day. The third rule is kept
+// here.
 import ./episode { max_panels }
 import ./shifts { Shift }
 import ./team { DailyPanels }
 
-// A pace is kept in thousandths of a panel, so that rounding doesn't build up from day to day.
 pub const one_panel = 1000
 
-pub type Pace = Int where 0 <= it <= max_panels * one_panel
+// A pace is learned in thousandths of a panel a day, so that rounding doesn't build up.
+pub type PaceInThousandths = Int where 0 <= it <= max_panels * one_panel
 
-pub fn in_tenths(pace: Pace) -> Size { (pace + 50) / 100 }
+// The page shows it in tenths, and that's what judges a day and goes into the forecast.
+pub type PaceInTenths = Size
+
+pub fn in_tenths(pace: PaceInThousandths) -> PaceInTenths { (pace + 50) / 100 }
 
 // Nobody colors more in a day than the longest episode has, so a higher count is taken as that.
-fn pace_shown_by(shift: Shift) -> Pace { min(shift.finished, max_panels) * one_panel }
+fn pace_shown_by(shift: Shift) -> PaceInThousandths { min(shift.finished, max_panels) * one_panel }
 
 // A full day moves the pace a fifth of the way to that day's count. A day that was cut short only
-// shows the least that the colorist can do, so it counts only if it's above their pace.
-pub fn learn_from(pace: Pace, shift: Shift) -> Pace {
+// shows the least that the person can do, so it counts only if it's above their pace.
+pub fn learn_from(pace: PaceInThousandths, shift: Shift) -> PaceInThousandths {
   claim if shift.kind != :full { result >= pace }
   claim if shift.kind == :full {
     (5 * (result - pace) - (pace_shown_by(shift) - pace)).abs() <= 2
@@ -32,23 +36,22 @@ pub fn learn_from(pace: Pace, shift: Shift) -> Pace {
   }
 }
 
-pub spec fn learned(start: Pace, shifts: [Shift]) -> Pace {
+pub spec fn learned(start: PaceInThousandths, shifts: [Shift]) -> PaceInThousandths {
   last = shifts.last() else return start
   learn_from(learned(start, shifts[..shifts.size - 1]), last)
 }
 
-// In tenths of a panel a day, which is what the page shows and what the forecast uses.
-pub fn estimate(guess: DailyPanels, shifts: [Shift]) -> Size {
+pub fn estimate(guess: DailyPanels, shifts: [Shift]) -> PaceInTenths {
   claim result == (learned(guess * one_panel, shifts) + 50) / 100
   claim never panics
 
-  var pace: Pace = guess * one_panel
+  var pace: PaceInThousandths = guess * one_panel
   for shift in shifts { pace = learn_from(pace, shift) }
 
   in_tenths(pace)
 }
 
-// Days spent waiting for work never lower a colorist's estimated pace, wherever they come in the
+// Days spent waiting for work never lower anyone's estimated pace, wherever they come in the
 // log and however many there are.
 pub proof fn waiting_never_lowers(guess: DailyPanels, shifts: [Shift]) {
   claim estimate(guess, shifts) >= estimate(guess, shifts.filter(shift => shift.kind != :waiting))
@@ -56,7 +59,7 @@ pub proof fn waiting_never_lowers(guess: DailyPanels, shifts: [Shift]) {
   learned_without_waiting(guess * one_panel, shifts)
 }
 
-proof fn learned_without_waiting(start: Pace, shifts: [Shift]) {
+proof fn learned_without_waiting(start: PaceInThousandths, shifts: [Shift]) {
   claim learned(start, shifts) >= learned(start, shifts.filter(shift => shift.kind != :waiting))
 
   if shifts.size > 0 { learned_without_waiting(start, shifts[..shifts.size - 1]) }

@@ -1,15 +1,15 @@
 // What the log says about one stage.
 import ./days { Day }
 import ./journal { Entry, Journal }
-import ./pace { RedoPercent }
+import ./pace { PaceInTenths, RedoPercent }
 import ./series { Series }
 import ./shifts { Shift, are_days_of, are_judged, logged_pace, shifts_of }
 import ./stage { ByStage, Stage, by_stage }
 import ./team { Person, Team }
 import ./totals { finished_on, is_held_up_on, is_logged_on, queue_on }
 
-// What it says about one person. `pace` is in tenths of a panel a day.
-pub data Record { person: Person, shifts: List<Shift>, pace: Size }
+// What it says about one person.
+pub data Record { person: Person, shifts: List<Shift>, pace: PaceInTenths }
 
 // `helpers` has a record for each of the stage's bookings. `days_a_week` are the colorist's.
 pub data Reading {
@@ -152,8 +152,8 @@ pub fn Reading.rate_of(self, record: Record) -> Size { record.pace * (100 - @red
 // The colorist's whole panels a week that don't come back.
 pub fn Reading.weekly_panels(self) -> Size { @rate_of(@colorist) * @days_a_week / pace.one_panel }
 
-// The least pace, in tenths, at which the colorist would get through `panels` every week.
-pub fn Reading.pace_needed(self, panels: Size) -> Size {
+// The least pace at which the colorist would get through `panels` every week.
+pub fn Reading.pace_needed(self, panels: Size) -> PaceInTenths {
   (panels * pace.one_panel).ceil_div(@days_a_week * (100 - @redo_percent))
 }
 

@@ -7,7 +7,7 @@ import ./fixtures {
 import ./episode
 import ./team { Booking, Role, TimeOff, Weekday }
 
-fn reading(tenths: Size, redo_percent: RedoPercent = 0) -> Reading {
+fn reading(tenths: PaceInTenths, redo_percent: RedoPercent = 0) -> Reading {
   Reading {
     colorist: Record { person: :colorist(:flats), shifts: [], pace: tenths },
     redo_percent,
@@ -138,7 +138,7 @@ fn read_shading(
   read_stages(behind_series(bookings), journal, monday + 9).shading
 }
 
-fn usual_paces(reading: Reading) -> List<Size> {
+fn usual_paces(reading: Reading) -> List<PaceInTenths> {
   [reading.colorist.pace] + reading.helpers.map(helper => helper.pace)
 }
 

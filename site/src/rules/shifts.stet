@@ -4,15 +4,17 @@ import ./board
 import ./days
 import ./episode { Episode, Panels, max_panels }
 import ./journal { Entry, Journal }
-import ./pace { Pace, estimate, in_tenths, learn_from, learned, one_panel }
+import ./pace {
+  PaceInTenths, PaceInThousandths, estimate, in_tenths, learn_from, learned, one_panel,
+}
 import ./stage { Stage }
 import ./team { Person, Team }
 import ./totals
 
 pub type Kind =
-  // There was a day's work ready and it lasted, so the count shows what the colorist can do.
+  // There was a day's work ready and it lasted, so the count shows what the person can do.
   | full
-  // There was less than a day's work ready, or it ran out, or the colorist was held up.
+  // There was less than a day's work ready, or it ran out, or the person was held up.
   | waiting
   // Some work was done on a day off.
   | extra
@@ -21,12 +23,12 @@ pub type Kind =
   | unlogged
 
 // `lost` is how many panels were sent back that day to have this stage done again.
-// `by_other` is what the stage's other person finished. `in_hand` is the morning's queue, less that
+// `by_other` is what the stage's other person finished. `queue` is the morning's queue, less that
 // and any panels that were sent back out of it.
 pub data Shift {
   day: Int,
   kind: Kind,
-  in_hand: Int = 0,
+  queue: Int = 0,
   finished: Size = 0,
   by_other: Size = 0,
   lost: Size = 0,
@@ -113,27 +115,22 @@ fn Tally.of(noted: [Entry], person: Person) -> Tally {
   tally
 }
 
-// `pace` is what the days before have taught, in tenths of a panel as the card shows it.
-fn Tally.kind(self, is_work_day: Bool, in_hand: Int, pace: Size) -> Kind {
-  // A day is held against a colorist only if it began with a day's work, and some of that was still
+// `pace` is what the days before have taught, as the card shows it.
+fn Tally.kind(self, is_work_day: Bool, queue: Int, pace: PaceInTenths) -> Kind {
+  // A day is held against someone only if it began with a day's work, and some of that was still
   // there at night.
   claim (result == :full)
-    == (is_work_day
-      and @is_logged
-      and not @is_held_up
-      and @finished < in_hand
-      and pace <= in_hand * 10)
+    == (is_work_day and @is_logged and not @is_held_up and @finished < queue and pace <= queue * 10)
   claim (result == :waiting)
-    == (is_work_day
-      and (@is_held_up or @finished >= in_hand or (@is_logged and in_hand * 10 < pace)))
+    == (is_work_day and (@is_held_up or @finished >= queue or (@is_logged and queue * 10 < pace)))
 
   if not is_work_day {
     return if @finished > 0 { :extra } else { :off }
   }
 
-  if @is_held_up or @finished >= in_hand { return :waiting }
+  if @is_held_up or @finished >= queue { return :waiting }
   if not @is_logged { return :unlogged }
-  if in_hand * 10 < pace { :waiting } else { :full }
+  if queue * 10 < pace { :waiting } else { :full }
 }
 
 // No day is left out or counted twice, and each has the log's own queue and count.
@@ -146,7 +143,7 @@ pub spec fn are_days_of(shifts: [Shift], entries: [Entry], person: Person, today
 }
 
 spec fn is_from_log(shift: Shift, entries: [Entry], person: Person) -> Bool {
-  shift.in_hand == totals.queue_on(entries, person, shift.day)
+  shift.queue == totals.queue_on(entries, person, shift.day)
     and shift.finished == totals.finished_on(entries, person, shift.day)
     and shift.by_other == totals.finished_beside_on(entries, person, shift.day)
     and shift.lost == totals.lost_on(entries, person.stage(), shift.day)
@@ -162,10 +159,10 @@ pub spec fn are_judged(shifts: [Shift], team: Team, person: Person) -> Bool {
   }
 }
 
-spec fn is_judged(shift: Shift, is_work_day: Bool, pace: Size) -> Bool {
+spec fn is_judged(shift: Shift, is_work_day: Bool, pace: PaceInTenths) -> Bool {
   had_to_wait = shift.is_held_up
-    or shift.finished >= shift.in_hand
-    or (shift.is_logged and shift.in_hand * 10 < pace)
+    or shift.finished >= shift.queue
+    or (shift.is_logged and shift.queue * 10 < pace)
   match shift.kind {
     :full => is_work_day and not had_to_wait and shift.is_logged
     :waiting => is_work_day and had_to_wait
@@ -177,7 +174,12 @@ spec fn is_judged(shift: Shift, is_work_day: Bool, pace: Size) -> Bool {
 
 // The pace on an evening, worked out from the entries alone. A day that's slower than the pace
 // counts only if it's a full one.
-pub spec fn logged_pace(entries: [Entry], team: Team, person: Person, day: Int) -> Pace {
+pub spec fn logged_pace(
+  entries: [Entry],
+  team: Team,
+  person: Person,
+  day: Int,
+) -> PaceInThousandths {
   decreases max(day + 1 - days.first_day, 0)
 
   guess = team.guess_of(person) * one_panel
@@ -193,14 +195,19 @@ pub spec fn logged_pace(entries: [Entry], team: Team, person: Person, day: Int) 
   if counts { (4 * before + shown + 2) / 5 } else { before }
 }
 
-// `pace` is in tenths of a panel.
-pub spec fn is_full_day(entries: [Entry], team: Team, person: Person, day: Int, pace: Int) -> Bool {
-  in_hand = totals.queue_on(entries, person, day)
+pub spec fn is_full_day(
+  entries: [Entry],
+  team: Team,
+  person: Person,
+  day: Int,
+  pace: PaceInTenths,
+) -> Bool {
+  queue = totals.queue_on(entries, person, day)
   team.works_on(person, day)
     and totals.is_logged_on(entries, person, day)
     and not totals.is_held_up_on(entries, person, day)
-    and totals.finished_on(entries, person, day) < in_hand
-    and pace <= in_hand * 10
+    and totals.finished_on(entries, person, day) < queue
+    and pace <= queue * 10
 }
 
 // Learning from a day's shift gives the same pace as working it out from the entries.
@@ -249,7 +256,7 @@ pub fn shifts_of(journal: Journal, team: Team, person: Person, today: Int) -> Li
   // does any other day of waiting.
   claim every i, shift in result {
     before = estimate(guess, result[..i])
-    if shift.in_hand * 10 < before or shift.kind == :waiting {
+    if shift.queue * 10 < before or shift.kind == :waiting {
       estimate(guess, result[..i + 1]) >= before
     }
   }
@@ -257,7 +264,7 @@ pub fn shifts_of(journal: Journal, team: Team, person: Person, today: Int) -> Li
   // A slow logged work day with a full day's work ready does, unless they were held up.
   claim every i, shift in result {
     was_at_work = team.works_on(person, shift.day) and shift.is_logged and not shift.is_held_up
-    if was_at_work and shift.finished * 10 < estimate(guess, result[..i]) <= shift.in_hand * 10 {
+    if was_at_work and shift.finished * 10 < estimate(guess, result[..i]) <= shift.queue * 10 {
       learned(guess * one_panel, result[..i + 1]) < learned(guess * one_panel, result[..i])
     }
   }
@@ -268,7 +275,7 @@ pub fn shifts_of(journal: Journal, team: Team, person: Person, today: Int) -> Li
   start = person.first_from(journal.entries.first()?.day else return [])
   var shifts = List<Shift>()
   var episodes = journal.board_on(start - 1), next = journal.count_through(start - 1)
-  var pace: Pace = team.guess_of(person) * one_panel
+  var pace: PaceInThousandths = team.guess_of(person) * one_panel
   for day in start..=person.last_by(today) {
     // Each day is judged by the same pace that `estimate` gives for the days before it.
     invariant pace == learned(guess * one_panel, shifts)
@@ -291,13 +298,13 @@ pub fn shifts_of(journal: Journal, team: Team, person: Person, today: Int) -> Li
     proof totals.day_is_run(journal.entries, day, morning, next)
     tally = Tally.of(journal.entries[morning..next], person)
     left = less_returns(ready, journal.entries[morning..next], person.stage())
-    proof totals.adds_up_to_in_hand(left, journal.entries, person.stage(), day)
-    in_hand = max(left.sum(count => count) - tally.by_other, 0)
-    kind = tally.kind(team.works_on(person, day), in_hand, in_tenths(pace))
+    proof totals.adds_up_to_morning_queue(left, journal.entries, person.stage(), day)
+    queue = max(left.sum(count => count) - tally.by_other, 0)
+    kind = tally.kind(team.works_on(person, day), queue, in_tenths(pace))
     shift = Shift {
       day,
       kind,
-      in_hand,
+      queue,
       finished: tally.finished,
       by_other: tally.by_other,
       lost: tally.lost,

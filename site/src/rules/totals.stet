@@ -80,7 +80,7 @@ pub spec fn kept_of(earlier: [Entry], noted: [Entry], stage: Stage, index: Int) 
 }
 
 // The queue that a day began with, less any panels that were sent back out of it that day.
-pub spec fn in_hand_on(entries: [Entry], stage: Stage, day: Int) -> Int {
+pub spec fn morning_queue_on(entries: [Entry], stage: Stage, day: Int) -> Int {
   earlier = through(entries, day - 1)
   range_list(0, episode_count(earlier))
     .sum(index => kept_of(earlier, on_day(entries, day), stage, index))
@@ -105,7 +105,7 @@ pub spec fn finished_beside_on(entries: [Entry], person: Person, day: Int) -> In
 
 // One person's queue is their stage's, less what the other finished that day.
 pub spec fn queue_on(entries: [Entry], person: Person, day: Int) -> Int {
-  max(in_hand_on(entries, person.stage(), day) - finished_beside_on(entries, person, day), 0)
+  max(morning_queue_on(entries, person.stage(), day) - finished_beside_on(entries, person, day), 0)
 }
 
 pub spec fn lost_on(entries: [Entry], stage: Stage, day: Int) -> Int {
@@ -263,14 +263,14 @@ pub proof fn day_is_run(entries: [Entry], day: Int, from: Size, to: Size) {
 }
 
 // What the episodes have left of their queues adds up to the day's.
-pub proof fn adds_up_to_in_hand(left: [Panels], entries: [Entry], stage: Stage, day: Int) {
+pub proof fn adds_up_to_morning_queue(left: [Panels], entries: [Entry], stage: Stage, day: Int) {
   spec earlier = through(entries, day - 1)
   spec noted = on_day(entries, day)
 
   require left.size == episode_count(earlier)
   require every index, count in left { count == kept_of(earlier, noted, stage, index) }
 
-  claim left.sum(count => count) == in_hand_on(entries, stage, day)
+  claim left.sum(count => count) == morning_queue_on(entries, stage, day)
 }
 
 // An entry changes no episode but its own.

@@ -87,16 +87,15 @@ view HeldUp(person: Person, day: Day) {
   </label>
 }
 
-// What the person would say about the day.
-fn remark(stage: Stage, shift: Shift?, queue: Int) -> Text {
-  Shift { kind, in_hand, finished, is_held_up, .. } =
-    shift else return "Waiting for {stage.source}…"
+// What the person would say about the day. `ready_tonight` includes the panels that came during it.
+fn remark(stage: Stage, shift: Shift?, ready_tonight: Int) -> Text {
+  Shift { kind, queue, finished, is_held_up, .. } = shift else return "Waiting for {stage.source}…"
   match kind {
     :full => "{words.panels(finished)} done."
     :waiting if finished > 0 => "{finished} done, and had to wait."
     :waiting if is_held_up => "Held up…"
-    :waiting if in_hand > 0 => "0 done, and had to wait."
-    :waiting if queue > 0 => "Work has just come in."
+    :waiting if queue > 0 => "0 done, and had to wait."
+    :waiting if ready_tonight > 0 => "Work has just come in."
     :waiting => "Waiting for {stage.source}…"
     :extra => "{finished} done, on a day off."
     :off => "Day off."
