@@ -145,8 +145,8 @@ rules/outlook.stet by rules/outlook.tests
 + entry.event is
 
 rules/outlook.stet by rules/outlook.tests
-- record.shift_on(today)?.is_logged else false
-+ record.shift_on(today).map(it => it.finished > 0) else false
+- record.shift_on(today)?.tally.is_logged else false
++ record.shift_on(today).map(it => it.tally.finished > 0) else false
 
 rules/reading.stet by rules/reading.tests
 - @rate_of(@colorist) * @days_a_week /
@@ -161,7 +161,7 @@ rules/reading.stet by rules/reading.tests
 + if weekly_panels <= narrowest
 
 rules/reading.stet by rules/reading.tests
-- it => it.is_logged or (
+- it => it.tally.is_logged or (
 + it => (
 
 rules/setup.stet by rules/setup.tests

@@ -16,7 +16,7 @@ const slowest_days = 3
 spec fn recent_counts(shifts: [Shift], today: Int) -> [Size] {
   shifts
     .filter(shift => shift.kind == :full and shift.day >= today - 13)
-    .map(shift => shift.finished)
+    .map(shift => shift.tally.finished)
 }
 
 // Only full days count, since waiting for work never lowers a pace.
@@ -33,7 +33,7 @@ pub fn cautious_pace(record: Record, today: Int) -> PaceInTenths {
 
   counts = record.shifts
     .filter(shift => shift.kind == :full and shift.day > today - days_looked_at)
-    .map(shift => shift.finished)
+    .map(shift => shift.tally.finished)
   if counts.size < slowest_days { return record.pace }
   total = counts.sorted()[..slowest_days].sum()
   min((10 * total + slowest_days / 2) / slowest_days, record.pace)

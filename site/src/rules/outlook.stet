@@ -120,7 +120,7 @@ fn starting_point(
   crews = by_stage(stage => {
     reading = readings.of(stage)
     workers = reading.people().map(record => {
-      has_logged = record.shift_on(today)?.is_logged else false
+      has_logged = record.shift_on(today)?.tally.is_logged else false
       Worker {
         person: record.person,
         rate: reading.rate_of(record),

@@ -1,5 +1,4 @@
-// Learns how many panels a colorist or a helper finishes in a full day. The third rule is kept
-// here.
+// Learns how many panels someone finishes in a full day. The brief's third rule is kept here.
 import ./episode { max_panels }
 import ./shifts { Shift }
 import ./team { DailyPanels }
@@ -15,7 +14,9 @@ pub type PaceInTenths = Size
 pub fn in_tenths(pace: PaceInThousandths) -> PaceInTenths { (pace + 50) / 100 }
 
 // Nobody colors more in a day than the longest episode has, so a higher count is taken as that.
-fn pace_shown_by(shift: Shift) -> PaceInThousandths { min(shift.finished, max_panels) * one_panel }
+fn pace_shown_by(shift: Shift) -> PaceInThousandths {
+  min(shift.tally.finished, max_panels) * one_panel
+}
 
 // A full day moves the pace a fifth of the way to that day's count. A day that was cut short only
 // shows the least that the person can do, so it counts only if it's above their pace.
@@ -76,11 +77,11 @@ pub type RedoPercent = Int where 0 <= it <= max_redo_percent
 // How much of a stage's work has to be done again. The pace counts redone panels like any others,
 // so the forecast takes this share off it. It's measured against both people's panels.
 pub fn redo_percent(shifts: [Shift]) -> RedoPercent {
-  spec sample = max(shifts.sum(shift => shift.finished + shift.by_other), 200)
-  spec error = result * sample - 100 * shifts.sum(shift => shift.lost)
+  spec sample = max(shifts.sum(shift => shift.tally.finished + shift.tally.by_other), 200)
+  spec error = result * sample - 100 * shifts.sum(shift => shift.tally.lost)
   claim 2 * error.abs() <= sample or (result == 90 and error < 0)
 
-  finished = max(shifts.sum(shift => shift.finished + shift.by_other), least_sample)
-  lost = shifts.sum(shift => shift.lost)
+  finished = max(shifts.sum(shift => shift.tally.finished + shift.tally.by_other), least_sample)
+  lost = shifts.sum(shift => shift.tally.lost)
   min((lost * 100 + finished / 2) / finished, max_redo_percent)
 }

@@ -1,7 +1,9 @@
-import ./shifts { Kind }
+import ./shifts { Kind, Tally }
+
+fn shift_of(kind: Kind, tally: Tally) -> Shift { Shift { day: 0, kind, tally } }
 
 fn row(days: [(Kind, Size)]) -> List<Shift> {
-  days.map(((kind, finished)) => Shift { day: 0, kind, finished })
+  days.map(((kind, finished)) => shift_of(kind, Tally { finished }))
 }
 
 test "the pace starts at the guess, and each full day moves it a fifth of the way" {
@@ -13,7 +15,7 @@ test "the pace starts at the guess, and each full day moves it a fifth of the wa
 
 test "a steady colorist's pace is learned exactly, from above or below" {
   guess = each(1, 200)
-  expect estimate(guess, List.filled(60, Shift { day: 0, kind: :full, finished: 13 })) == 130
+  expect estimate(guess, List.filled(60, shift_of(:full, Tally { finished: 13 }))) == 130
 }
 
 test "a short day is left out, unless it beats the pace" {
@@ -24,8 +26,8 @@ test "a short day is left out, unless it beats the pace" {
 
 test "the share that's redone is measured against at least 200 panels" {
   expect redo_percent([]) == 0
-  expect redo_percent([Shift { day: 0, kind: :full, finished: 10, lost: 8 }]) == 4
-  expect redo_percent([Shift { day: 0, kind: :full, finished: 400, lost: 30 }]) == 8
-  expect redo_percent([Shift { day: 0, kind: :off, by_other: 400, lost: 30 }]) == 8
-  expect redo_percent([Shift { day: 0, kind: :full, finished: 10, lost: 900 }]) == 90
+  expect redo_percent([shift_of(:full, Tally { finished: 10, lost: 8 })]) == 4
+  expect redo_percent([shift_of(:full, Tally { finished: 400, lost: 30 })]) == 8
+  expect redo_percent([shift_of(:off, Tally { by_other: 400, lost: 30 })]) == 8
+  expect redo_percent([shift_of(:full, Tally { finished: 10, lost: 900 })]) == 90
 }

@@ -99,7 +99,7 @@ pub fn Record.missing_evenings(self, today: Day) -> List<Int> {
     shift.kind != :unlogged or not (today - 14 <= shift.day < today) or result.has(shift.day)
   }
 
-  latest = @shifts.last_where(it => it.is_logged or (it.day < today and it.kind != :off))
+  latest = @shifts.last_where(it => it.tally.is_logged or (it.day < today and it.kind != :off))
   @shifts
     .filter(it => it.kind == :unlogged and it.day < today)
     .map(it => it.day)

@@ -5,6 +5,7 @@ import ./fixtures {
   sent_back,
 }
 import ./episode
+import ./shifts { Tally }
 import ./team { Booking, Role, TimeOff, Weekday }
 
 fn reading(tenths: PaceInTenths, redo_percent: RedoPercent = 0) -> Reading {
@@ -48,8 +49,12 @@ test "of two stages that are as slow, the earlier is the bottleneck" {
 
 // The days are counted from `monday`, which is today.
 fn missing(days: [(Int, shifts.Kind)]) -> List<Int> {
-  shifts =
-    days.map(((offset, kind)) => Shift { day: monday + offset, kind, is_logged: kind == :full })
+  shifts = days.map(((offset, kind)) => Shift {
+    day: monday + offset,
+    kind,
+    tally: Tally { is_logged: kind == :full },
+  })
+
   Record { ..reading(100).colorist, shifts }.missing_evenings(monday).map(day => day - monday)
 }
 

@@ -22,19 +22,19 @@ pub type Kind =
   // There was work to do, and the log says nothing.
   | unlogged
 
-// `lost` is how many panels were sent back that day to have this stage done again.
-// `by_other` is what the stage's other person finished. `queue` is the morning's queue, less that
-// and any panels that were sent back out of it.
-pub data Shift {
-  day: Int,
-  kind: Kind,
-  queue: Int = 0,
+// What one day's entries add up to for one person. `by_other` is what the stage's other person
+// finished, and `lost` is how many panels were sent back to have this stage done again.
+pub data Tally {
   finished: Size = 0,
   by_other: Size = 0,
   lost: Size = 0,
-  is_logged: Bool = true,
+  is_logged: Bool = false,
   is_held_up: Bool = false,
 }
+
+// `queue` is the morning's, less what the other person finished and any panels that were sent back
+// out of it.
+pub data Shift { day: Int, kind: Kind, queue: Int = 0, tally: Tally }
 
 // What each episode has left of the morning's queue, after the returns that were `noted` that day.
 // Panels that came during the day aren't counted, since an evening's log can't say how late.
@@ -69,14 +69,6 @@ pub fn left_by_episode(journal: Journal, stage: Stage, day: Int) -> List<Panels>
   }
 
   left
-}
-
-data Tally {
-  finished: Size = 0,
-  by_other: Size = 0,
-  lost: Size = 0,
-  is_logged: Bool = false,
-  is_held_up: Bool = false,
 }
 
 spec fn Tally.adds_up(self, noted: [Entry], person: Person) -> Bool {
@@ -144,11 +136,11 @@ pub spec fn are_days_of(shifts: [Shift], entries: [Entry], person: Person, today
 
 spec fn is_from_log(shift: Shift, entries: [Entry], person: Person) -> Bool {
   shift.queue == totals.queue_on(entries, person, shift.day)
-    and shift.finished == totals.finished_on(entries, person, shift.day)
-    and shift.by_other == totals.finished_beside_on(entries, person, shift.day)
-    and shift.lost == totals.lost_on(entries, person.stage(), shift.day)
-    and shift.is_logged == totals.is_logged_on(entries, person, shift.day)
-    and shift.is_held_up == totals.is_held_up_on(entries, person, shift.day)
+    and shift.tally.finished == totals.finished_on(entries, person, shift.day)
+    and shift.tally.by_other == totals.finished_beside_on(entries, person, shift.day)
+    and shift.tally.lost == totals.lost_on(entries, person.stage(), shift.day)
+    and shift.tally.is_logged == totals.is_logged_on(entries, person, shift.day)
+    and shift.tally.is_held_up == totals.is_held_up_on(entries, person, shift.day)
 }
 
 // Each day is judged by the pace that the days before it taught.
@@ -160,15 +152,15 @@ pub spec fn are_judged(shifts: [Shift], team: Team, person: Person) -> Bool {
 }
 
 spec fn is_judged(shift: Shift, is_work_day: Bool, pace: PaceInTenths) -> Bool {
-  had_to_wait = shift.is_held_up
-    or shift.finished >= shift.queue
-    or (shift.is_logged and shift.queue * 10 < pace)
+  had_to_wait = shift.tally.is_held_up
+    or shift.tally.finished >= shift.queue
+    or (shift.tally.is_logged and shift.queue * 10 < pace)
   match shift.kind {
-    :full => is_work_day and not had_to_wait and shift.is_logged
+    :full => is_work_day and not had_to_wait and shift.tally.is_logged
     :waiting => is_work_day and had_to_wait
-    :unlogged => is_work_day and not had_to_wait and not shift.is_logged
-    :extra => not is_work_day and shift.finished > 0
-    :off => not is_work_day and shift.finished == 0
+    :unlogged => is_work_day and not had_to_wait and not shift.tally.is_logged
+    :extra => not is_work_day and shift.tally.finished > 0
+    :off => not is_work_day and shift.tally.finished == 0
   }
 }
 
@@ -263,8 +255,10 @@ pub fn shifts_of(journal: Journal, team: Team, person: Person, today: Int) -> Li
 
   // A slow logged work day with a full day's work ready does, unless they were held up.
   claim every i, shift in result {
-    was_at_work = team.works_on(person, shift.day) and shift.is_logged and not shift.is_held_up
-    if was_at_work and shift.finished * 10 < estimate(guess, result[..i]) <= shift.queue * 10 {
+    was_at_work =
+      team.works_on(person, shift.day) and shift.tally.is_logged and not shift.tally.is_held_up
+    if was_at_work
+        and shift.tally.finished * 10 < estimate(guess, result[..i]) <= shift.queue * 10 {
       learned(guess * one_panel, result[..i + 1]) < learned(guess * one_panel, result[..i])
     }
   }
@@ -301,17 +295,7 @@ pub fn shifts_of(journal: Journal, team: Team, person: Person, today: Int) -> Li
     proof totals.adds_up_to_morning_queue(left, journal.entries, person.stage(), day)
     queue = max(left.sum(count => count) - tally.by_other, 0)
     kind = tally.kind(team.works_on(person, day), queue, in_tenths(pace))
-    shift = Shift {
-      day,
-      kind,
-      queue,
-      finished: tally.finished,
-      by_other: tally.by_other,
-      lost: tally.lost,
-      is_logged: tally.is_logged,
-      is_held_up: tally.is_held_up,
-    }
-
+    shift = Shift { day, kind, queue, tally }
     proof teaches_logged_pace(shift, journal.entries, team, person)
     pace = learn_from(pace, shift)
     shifts.push(shift)

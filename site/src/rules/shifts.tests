@@ -86,7 +86,7 @@ test "a shift adds up every episode, and what was lost to each stage" {
   ])
 
   tallies = Stage.all.map(stage => shifts_of(journal, weekday_team(), :colorist(stage), monday)[0])
-  expect tallies.map(shift => (shift.finished, shift.lost)) == [(0, 0), (13, 2), (0, 0)]
+  expect tallies.map(shift => (shift.tally.finished, shift.tally.lost)) == [(0, 0), (13, 2), (0, 0)]
 }
 
 type Few = Int where 0 <= it <= 4

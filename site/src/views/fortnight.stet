@@ -11,7 +11,7 @@ const days_shown = 14
 pub view Fortnight(record: Record) {
   live first_day = calendar.today - days_shown + 1
   live busiest =
-    record.shifts.filter(it => it.day >= @first_day).map(it => it.finished).max() else 0
+    record.shifts.filter(it => it.day >= @first_day).map(it => it.tally.finished).max() else 0
 
   // The top of the drawing, in tenths of a panel, as the pace is.
   live top = max(max(@busiest * 10, record.pace), 1)
@@ -22,8 +22,10 @@ pub view Fortnight(record: Record) {
       summary = "{long_date(day)}: {shift.map(it => describe(it)) else "before the log began"}"
       <div class="day" role="img" aria-label={summary} data-tip={summary} data-kind={shift?.kind}>
         <div class="track">
-          if shift is some(it) and it.finished > 0 {
-            <div class="bar" style.height="{it.finished * 1000 / @top}%">"{it.finished}"</div>
+          if shift is some(it) and it.tally.finished > 0 {
+            <div class="bar" style.height="{it.tally.finished * 1000 / @top}%">
+              "{it.tally.finished}"
+            </div>
           }
         </div>
         <span>{locale.date(date_of(day), :short_weekday)}</span>
@@ -36,11 +38,11 @@ pub view Fortnight(record: Record) {
 // The log's first day only records what the team began with, so nobody was waiting on it.
 fn shown_shift(record: Record, day: Int) -> Shift? {
   shift = try record.shift_on(day)
-  if shift == record.shifts.first() and not shift.is_logged { none } else { shift }
+  if shift == record.shifts.first() and not shift.tally.is_logged { none } else { shift }
 }
 
 fn describe(shift: Shift) -> Text {
-  count = words.panels(shift.finished)
+  count = words.panels(shift.tally.finished)
   match shift.kind {
     :full => "{count}, a full day"
     :waiting => "{count}, waited for work"

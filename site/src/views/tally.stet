@@ -89,11 +89,12 @@ view HeldUp(person: Person, day: Day) {
 
 // What the person would say about the day. `ready_tonight` includes the panels that came during it.
 fn remark(stage: Stage, shift: Shift?, ready_tonight: Int) -> Text {
-  Shift { kind, queue, finished, is_held_up, .. } = shift else return "Waiting for {stage.source}…"
+  Shift { kind, queue, tally, .. } = shift else return "Waiting for {stage.source}…"
+  finished = tally.finished
   match kind {
     :full => "{words.panels(finished)} done."
     :waiting if finished > 0 => "{finished} done, and had to wait."
-    :waiting if is_held_up => "Held up…"
+    :waiting if tally.is_held_up => "Held up…"
     :waiting if queue > 0 => "0 done, and had to wait."
     :waiting if ready_tonight > 0 => "Work has just come in."
     :waiting => "Waiting for {stage.source}…"
