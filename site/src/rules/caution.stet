@@ -3,6 +3,7 @@ import ./days { Day }
 import ./journal { Journal }
 import ./outlook { outlook }
 import ./pace { PaceInTenths }
+import ./past { are_judged_alike }
 import ./reading { Reading, Record, read_person }
 import ./schedule { Week }
 import ./series { Series }
@@ -51,41 +52,16 @@ pub proof fn only_a_full_day_lowers(team: Team, journal: Journal, person: Person
   if read_person(team, journal, person, day - 1) returns yesterday
       and read_person(team, journal, person, day) returns tonight
       and not is_full_day(journal.entries, team, person, day, yesterday.pace) {
-    keeps_earlier_days(yesterday, tonight, journal, team, day, yesterday.shifts.size)
+    // Tonight's record begins with all of yesterday's days.
+    (entries, count) = (journal.entries, yesterday.shifts.size)
+    are_judged_alike(
+      yesterday.shifts, tonight.shifts, entries, entries, team, team, person, day, count,
+    )
 
     // The usual pace hasn't fallen, and tonight adds no count to the recent ones.
     prove tonight.pace >= yesterday.pace
     prove recent_counts(tonight.shifts, day) == recent_counts(yesterday.shifts, day)
     dropping_days_never_lowers(yesterday, tonight, day)
-  }
-}
-
-// Tonight's record begins with the same `count` days as yesterday's.
-proof fn keeps_earlier_days(
-  yesterday: Record,
-  tonight: Record,
-  journal: Journal,
-  team: Team,
-  day: Day,
-  count: Size,
-) {
-  require yesterday.person == tonight.person
-  require yesterday.is_true_to(journal.entries, team, day - 1)
-  require tonight.is_true_to(journal.entries, team, day)
-  require count <= yesterday.shifts.size <= tonight.shifts.size
-  decreases count
-
-  claim yesterday.shifts[..count] == tonight.shifts[..count]
-
-  if count > 0 {
-    keeps_earlier_days(yesterday, tonight, journal, team, day, count - 1)
-
-    // The last of these days has the same entries in both, and the same pace before it.
-    (was, now) = (yesterday.shifts[count - 1], tonight.shifts[count - 1])
-    prove was.day == now.day
-    prove was == Shift { ..now, kind: was.kind }
-    prove was.kind == now.kind
-    prove was == now
   }
 }
 

@@ -2,7 +2,7 @@
 import ./days { Day }
 import ./journal { Entry, Journal }
 import ./reading { read_person }
-import ./shifts { Shift, are_days_of, are_judged }
+import ./shifts { Shift, are_judged, is_from_log }
 import ./team { Person, Team }
 import ./totals { is_in_order, on_day, through }
 
@@ -33,7 +33,7 @@ pub proof fn earlier_days_stand(
     count = max(min(date, person.last_by(today) + 1) - first, 0)
     are_judged_alike(
       was.shifts, now.shifts, journal.entries, new_journal.entries, team, new_team, person, date,
-      today, count,
+      count,
     )
   }
 }
@@ -63,7 +63,7 @@ proof fn day_is_within(entries: [Entry], day: Int, evening: Int) {
 }
 
 // The first `count` days are the same in both, since each is judged only by those before it.
-proof fn are_judged_alike(
+pub proof fn are_judged_alike(
   was: [Shift],
   now: [Shift],
   entries: [Entry],
@@ -72,13 +72,14 @@ proof fn are_judged_alike(
   new_team: Team,
   person: Person,
   date: Int,
-  today: Int,
   count: Int,
 ) {
   require through(entries, date - 1) == through(new_entries, date - 1)
   require is_alike_before(team, new_team, person, date)
-  require are_days_of(was, entries, person, today) and are_judged(was, team, person)
-  require are_days_of(now, new_entries, person, today) and are_judged(now, new_team, person)
+  require (every shift in was { is_from_log(shift, entries, person) })
+    and are_judged(was, team, person)
+  require (every shift in now { is_from_log(shift, new_entries, person) })
+    and are_judged(now, new_team, person)
   require 0 <= count <= min(was.size, now.size)
   require every i in 0..count { was[i].day == now[i].day < date }
   decreases count
@@ -86,7 +87,7 @@ proof fn are_judged_alike(
   claim was[..count] == now[..count]
 
   if count > 0 {
-    are_judged_alike(was, now, entries, new_entries, team, new_team, person, date, today, count - 1)
+    are_judged_alike(was, now, entries, new_entries, team, new_team, person, date, count - 1)
 
     // The last of these days has the same entries in both logs, and the same pace before it.
     day = was[count - 1].day
@@ -97,6 +98,7 @@ proof fn are_judged_alike(
     prove totals.morning_queue_on(entries, person.stage(), day)
       == totals.morning_queue_on(new_entries, person.stage(), day)
     prove team.works_on(person, day) == new_team.works_on(person, day)
+    prove was[count - 1].tally == now[count - 1].tally
     prove was[count - 1] == now[count - 1]
   }
 }

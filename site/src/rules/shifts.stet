@@ -134,7 +134,7 @@ pub spec fn are_days_of(shifts: [Shift], entries: [Entry], person: Person, today
   }
 }
 
-spec fn is_from_log(shift: Shift, entries: [Entry], person: Person) -> Bool {
+pub spec fn is_from_log(shift: Shift, entries: [Entry], person: Person) -> Bool {
   shift.queue == totals.queue_on(entries, person, shift.day)
     and shift.tally.finished == totals.finished_on(entries, person, shift.day)
     and shift.tally.by_other == totals.finished_beside_on(entries, person, shift.day)
