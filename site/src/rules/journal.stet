@@ -3,6 +3,9 @@ import json { Json }
 import ./board { Event, Obstacle, Share }
 import ./days { Day }
 import ./episode { Episode, Panels }
+import ./lemmas/counts { other_episodes_stay }
+import ./lemmas/evenings { splits_at_evening }
+import ./lemmas/hold_ups { held_up_can_come, held_up_can_go, insertion_is_filtered_out }
 import ./raising { Placement, gives_most, raise }
 import ./stage { Stage }
 import ./team { Booking, Role }
@@ -83,7 +86,7 @@ pub fn Journal.count_through(self, day: Int) -> Size {
   claim @entries[..result] == through(@entries, day) and @entries[result..] == after(@entries, day)
 
   count = @entries.find_where(entry => entry.day > day) else @entries.size
-  proof totals.splits_at_evening(@entries, day, count)
+  proof splits_at_evening(@entries, day, count)
   count
 }
 
@@ -196,7 +199,7 @@ pub fn Journal.add_work(
     prove later.size > 0 or is_playable(before + [entry])
     longer.add(entry)
     prove later.size > 0 or longer.entries == before + [entry]
-    proof totals.other_episodes_stay(before, entry)
+    proof other_episodes_stay(before, entry)
   }
 
   self = longer
@@ -218,10 +221,10 @@ pub fn Journal.set_held_up(
   claim @entries.filter(it => it != mark) == (old @entries).filter(it => it != mark)
 
   entry = Entry { day, event: :held_up(stage), by }
-  proof totals.held_up_can_go(@entries, entry)
+  proof held_up_can_go(@entries, entry)
   @entries.retain(other => other != entry)
-  proof totals.held_up_can_come(@entries, entry, @count_through(day))
-  proof totals.insertion_is_filtered_out(@entries, entry, @count_through(day))
+  proof held_up_can_come(@entries, entry, @count_through(day))
+  proof insertion_is_filtered_out(@entries, entry, @count_through(day))
   if is_held_up { @entries.insert(@count_through(day), entry) }
 }
 

@@ -1,6 +1,7 @@
 // Whatever is dated to a day leaves the days before it as they were.
 import ./days { Day }
 import ./journal { Entry, Journal }
+import ./lemmas/evenings { day_is_within }
 import ./reading { read_person }
 import ./shifts { Shift, are_judged, is_from_log }
 import ./team { Person, Team }
@@ -52,14 +53,6 @@ proof fn start_alike(entries: [Entry], new_entries: [Entry], evening: Int) {
 
   claim min(entries.first()?.day else evening + 1, evening + 1)
     == min(new_entries.first()?.day else evening + 1, evening + 1)
-}
-
-// Whatever comes after an evening has no part in an earlier day, or in its morning.
-proof fn day_is_within(entries: [Entry], day: Int, evening: Int) {
-  require day <= evening
-
-  claim on_day(through(entries, evening), day) == on_day(entries, day)
-  claim through(through(entries, evening), day - 1) == through(entries, day - 1)
 }
 
 // The first `count` days are the same in both, since each is judged only by those before it.

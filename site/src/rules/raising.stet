@@ -3,6 +3,8 @@
 import ./board { Event, Obstacle }
 import ./episode { Episode }
 import ./journal { Entry, Journal, Refusal }
+import ./lemmas/counts { count_fits, raise_needs_panels }
+import ./lemmas/evenings { is_within_evening }
 import ./totals { has_unused, is_playable, through, with_entry, with_event }
 
 // Where a corrected count ends up. It gets the first of these that will do.
@@ -40,7 +42,7 @@ pub fn raise(edit journal: Journal, position: Size, raised: Event, extra: Event)
 
   seen = journal.entries[position]
   corrected = Entry { ..seen, event: raised }
-  proof totals.raise_needs_panels(journal.entries, position, corrected)
+  proof raise_needs_panels(journal.entries, position, corrected)
   proof is_within_evening(journal, position)
   entries = journal.entries[..position] + [corrected] + journal.entries[position + 1..]
   if journal.try_adopt(entries) { return :in_place }
@@ -69,7 +71,7 @@ fn with_second_row(journal: Journal, seen: Entry, extra: Event) -> Journal {
 
   :finished(index, stage, was) = seen.event else panic("only a count is raised")
   row = Entry { ..seen, event: extra }
-  proof totals.count_fits(journal.entries, journal.count_through(seen.day), row)
+  proof count_fits(journal.entries, journal.count_through(seen.day), row)
   var longer = copy journal
   longer.add(row) catch refusal {
     too_few = Obstacle.too_few_ready(index, stage, was + journal.unused_on(seen.day, stage)[index])
@@ -119,18 +121,4 @@ fn play_one(edit episodes: List<Episode>, entries: [Entry]) -> Size? {
   }
 
   none
-}
-
-// An entry comes before the end of its evening, and so does its episode's line art.
-proof fn is_within_evening(journal: Journal, position: Size) {
-  require position < journal.entries.size
-
-  spec entry = journal.entries[position]
-  spec end = through(journal.entries, entry.day).size
-  claim position < end <= journal.entries.size
-  claim if entry.event is :finished(index, _, _) {
-    index < totals.episode_count(journal.entries[..end])
-  }
-
-  prove end == journal.count_through(entry.day)
 }

@@ -1,6 +1,7 @@
 // What the log says about one stage.
 import ./days { Day }
 import ./journal { Entry, Journal }
+import ./lemmas/evenings { silent_day_is_empty, splits_at_evening }
 import ./pace { PaceInTenths, RedoPercent }
 import ./series { Series }
 import ./shifts { Shift, are_days_of, are_judged, logged_pace, shifts_of }
@@ -125,12 +126,12 @@ pub proof fn no_evening_is_forgotten(
   }
 
   // A day before the log began has no queue, and any other of theirs has a shift.
-  totals.silent_day_is_empty(journal.entries, person, day)
+  silent_day_is_empty(journal.entries, person, day)
   log_start = journal.entries.first()?.day else today + 1
   first = person.first_from(log_start)
   if read_person(team, journal, person, today) returns record {
     if day < log_start {
-      totals.splits_at_evening(journal.entries, day - 1, 0)
+      splits_at_evening(journal.entries, day - 1, 0)
     } else if first <= day <= person.last_by(today) {
       prove record.shifts[day - first].day == day
       prove (record.shifts[day - first].kind == :unlogged) == is_missing

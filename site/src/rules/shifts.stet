@@ -4,6 +4,7 @@ import ./board
 import ./days
 import ./episode { Episode, Panels, max_panels }
 import ./journal { Entry, Journal }
+import ./lemmas/evenings { adds_up_to_morning_queue, day_is_run }
 import ./pace {
   PaceInTenths, PaceInThousandths, estimate, in_tenths, learn_from, learned, one_panel,
 }
@@ -289,10 +290,10 @@ pub fn shifts_of(journal: Journal, team: Team, person: Person, today: Int) -> Li
     morning = next
     ready = board.ready_by_episode(episodes, person.stage())
     next = play_day(journal, edit episodes, morning, day)
-    proof totals.day_is_run(journal.entries, day, morning, next)
+    proof day_is_run(journal.entries, day, morning, next)
     tally = Tally.of(journal.entries[morning..next], person)
     left = less_returns(ready, journal.entries[morning..next], person.stage())
-    proof totals.adds_up_to_morning_queue(left, journal.entries, person.stage(), day)
+    proof adds_up_to_morning_queue(left, journal.entries, person.stage(), day)
     queue = max(left.sum(count => count) - tally.by_other, 0)
     kind = tally.kind(team.works_on(person, day), queue, in_tenths(pace))
     shift = Shift { day, kind, queue, tally }

@@ -1,7 +1,8 @@
 // What a log's entries add up to. Claims use these to judge the code that plays the log through,
-// so they mustn't call that code, or one slip would change both.
+// so they mustn't call that code, or one slip would change both. The lemmas about these are
+// in lemmas/.
 import ./board { Event }
-import ./episode { Episode, Panels }
+import ./episode { Episode }
 import ./journal { Entry }
 import ./stage { Stage }
 import ./team { Person }
@@ -226,183 +227,4 @@ pub spec fn is_board_of(episodes: [Episode], entries: [Entry]) -> Bool {
       every step in 0..=4 { reached_by(episode, step) == total(entries, index, step) }
     })
     and every entry in entries { (entry.event.index() else -1) < episodes.size }
-}
-
-// A log that's in order has the entries up to an evening first, and then the rest.
-pub proof fn splits_at_evening(entries: [Entry], evening: Int, count: Size) {
-  require count <= entries.size
-  require every i, entry in entries { (i < count) == (entry.day <= evening) }
-  claim through(entries, evening) == entries[..count]
-    and after(entries, evening) == entries[count..]
-
-  filter_all(entries[..count], entry => entry.day <= evening)
-  filter_none(entries[count..], entry => entry.day <= evening)
-  filter_join(entries[..count], entries[count..], entry => entry.day <= evening)
-  filter_none(entries[..count], entry => entry.day > evening)
-  filter_all(entries[count..], entry => entry.day > evening)
-  filter_join(entries[..count], entries[count..], entry => entry.day > evening)
-}
-
-// A day's entries are all together.
-pub proof fn day_is_run(entries: [Entry], day: Int, from: Size, to: Size) {
-  require from <= to <= entries.size
-  require every i, entry in entries {
-    (i < from) == (entry.day < day) and (i < to) == (entry.day <= day)
-  }
-
-  claim through(entries, day - 1) == entries[..from] and on_day(entries, day) == entries[from..to]
-
-  splits_at_evening(entries, day - 1, from)
-
-  // The day has none of the entries before the run, all of those in it, and none after it.
-  filter_none(entries[..from], entry => entry.day == day)
-  filter_all(entries[from..to], entry => entry.day == day)
-  filter_none(entries[to..], entry => entry.day == day)
-  filter_join(entries[..from], entries[from..to], entry => entry.day == day)
-  filter_join(entries[..to], entries[to..], entry => entry.day == day)
-}
-
-// What the episodes have left of their queues adds up to the day's.
-pub proof fn adds_up_to_morning_queue(left: [Panels], entries: [Entry], stage: Stage, day: Int) {
-  spec earlier = through(entries, day - 1)
-  spec noted = on_day(entries, day)
-
-  require left.size == episode_count(earlier)
-  require every index, count in left { count == kept_of(earlier, noted, stage, index) }
-
-  claim left.sum(count => count) == morning_queue_on(entries, stage, day)
-}
-
-// An entry changes no episode but its own.
-pub proof fn other_episodes_stay(entries: [Entry], entry: Entry) {
-  claim every index: Int {
-    every step: Int {
-      (entry.event.index() else -1) == index
-        or stopped_at(entries + [entry], index, step) == stopped_at(entries, index, step)
-    }
-  }
-}
-
-// No stage is ahead of the one before it, and only an episode that has come has any panels.
-proof fn stages_are_in_order(entries: [Entry], index: Int) {
-  require is_playable(entries)
-
-  claim every step in 0..=3 { stopped_at(entries, index, step) >= 0 }
-  claim index < episode_count(entries) or every step in 0..=4 { total(entries, index, step) == 0 }
-
-  if entries.size > 0 { stages_are_in_order(entries[..entries.size - 1], index) }
-}
-
-proof fn insertion_adds_its_gain(entries: [Entry], position: Size, entry: Entry) {
-  require position <= entries.size
-
-  spec longer = entries[..position] + [entry] + entries[position..]
-  claim every index: Int {
-    every step: Int {
-      total(longer, index, step) == total(entries, index, step) + gain(entry.event, index, step)
-    }
-  }
-
-  if entries.size > position {
-    insertion_adds_its_gain(entries[..entries.size - 1], position, entry)
-  }
-}
-
-// A count can be put in exactly when its episode has that many ready from there on.
-pub proof fn count_fits(entries: [Entry], position: Size, entry: Entry) {
-  require is_playable(entries) and position <= entries.size
-
-  spec longer = entries[..position] + [entry] + entries[position..]
-  claim if entry.event is :finished(index, stage, count) {
-    is_playable(longer)
-      == (index < episode_count(entries[..position]) and every at in position..=entries.size {
-        count <= stopped_at(entries[..at], index, stage.step - 1)
-      })
-  }
-
-  if entries.size > position and entry.event is :finished(index, stage, count) {
-    (earlier, last) = (entries[..entries.size - 1], entries[entries.size - 1])
-    count_fits(earlier, position, entry)
-    stages_are_in_order(earlier, index)
-
-    // The last entry can still follow exactly when it leaves that many ready.
-    before_last = earlier[..position] + [entry] + earlier[position..]
-    prove longer == before_last + [last]
-    prove entries == earlier + [last]
-    prove is_playable(longer) == (is_playable(before_last) and can_follow(before_last, last.event))
-    prove episode_count(before_last) == episode_count(earlier)
-    insertion_adds_its_gain(earlier, position, entry)
-    prove can_follow(earlier, last.event)
-    prove if count <= stopped_at(earlier, index, stage.step - 1) {
-      can_follow(before_last, last.event) == (count <= stopped_at(entries, index, stage.step - 1))
-    }
-
-    prove every at in position..entries.size { entries[..at] == earlier[..at] }
-  }
-}
-
-// A count can grow where it is only if its episode has the extra panels ready from there on.
-pub proof fn raise_needs_panels(entries: [Entry], position: Size, raised: Entry) {
-  require position < entries.size
-
-  spec changed = entries[..position] + [raised] + entries[position + 1..]
-  claim if is_playable(changed)
-      and entries[position].event is :finished(index, stage, was)
-      and raised.event is :finished(its, done, count)
-      and (its, done) == (index, stage) {
-    every at in position + 1..=entries.size {
-      count - was <= stopped_at(entries[..at], index, stage.step - 1)
-    }
-  }
-
-  if is_playable(changed) and raised.event is :finished(index, _, _) {
-    stages_are_in_order(changed, index)
-  }
-
-  if entries.size > position + 1 {
-    raise_needs_panels(entries[..entries.size - 1], position, raised)
-  }
-}
-
-// Having been held up moves no panels, so no other entry relies on it.
-pub proof fn held_up_can_go(entries: [Entry], held_up: Entry) {
-  require held_up.event is :held_up(_) and is_playable(entries)
-
-  spec rest = entries.filter(other => other != held_up)
-  claim is_playable(rest)
-  claim episode_count(rest) == episode_count(entries)
-  claim every index: Int {
-    every step in 0..=4 { total(rest, index, step) == total(entries, index, step) }
-  }
-
-  if entries.size > 0 { held_up_can_go(entries[..entries.size - 1], held_up) }
-}
-
-pub proof fn held_up_can_come(entries: [Entry], held_up: Entry, position: Size) {
-  require held_up.event is :held_up(_) and is_playable(entries) and position <= entries.size
-
-  spec longer = entries[..position] + [held_up] + entries[position..]
-  claim is_playable(longer)
-  claim episode_count(longer) == episode_count(entries)
-  claim every index: Int {
-    every step in 0..=4 { total(longer, index, step) == total(entries, index, step) }
-  }
-
-  if entries.size > position {
-    held_up_can_come(entries[..entries.size - 1], held_up, position)
-  }
-}
-
-// Putting an entry in leaves all the others as they were.
-pub proof fn insertion_is_filtered_out(entries: [Entry], entry: Entry, position: Size) {
-  require position <= entries.size
-
-  spec longer = entries[..position] + [entry] + entries[position..]
-  claim longer.filter(other => other != entry) == entries.filter(other => other != entry)
-}
-
-// A day on which someone logged nothing has no count and no hold-up of theirs.
-pub proof fn silent_day_is_empty(entries: [Entry], person: Person, day: Int) {
-  claim is_logged_on(entries, person, day)
-    or (finished_on(entries, person, day) == 0 and not is_held_up_on(entries, person, day))
 }
