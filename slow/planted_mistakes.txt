@@ -37,8 +37,8 @@ views/verdict.stet by views/verdict.tests
 + store.add_break(risk.week, risk.week + 1)
 
 views/verdict.stet by views/what_if.tests
-- bottleneck(store.series, store.assumed)
-+ bottleneck(store.series, store.readings)
+- bottleneck(store.series, trials.readings)
++ bottleneck(store.series, findings.readings)
 
 # Mistakes that a claim has to rule out.
 
@@ -233,7 +233,7 @@ views/desk.stet by views/desk.tests
 + upcoming_week(calendar.today)
 
 views/verdict.stet by views/verdict.tests
-- live first = store.series.number_of(store.ahead.next_index)
+- live first = store.series.number_of(trials.ahead.next_index)
 + live first = store.series.number_of(0)
 
 views/verdict.stet by views/verdict.tests
@@ -249,8 +249,8 @@ views/verdict.stet by views/verdict.tests
 + none => ""
 
 views/chart.stet by views/chart.tests
-- store.ahead.forecast.finish_of(week.index)
-+ store.ahead.forecast.finish_of(week.week)
+- trials.ahead.forecast.finish_of(week.index)
++ trials.ahead.forecast.finish_of(week.week)
 
 views/chart.stet by views/chart.tests
 - episode = "episode {store.series.number_of(week.index)}"
@@ -261,8 +261,8 @@ views/chart.stet by views/chart.tests
 + :missed => "{episode} came out"
 
 views/what_if.stet by views/what_if.tests
-- store.try_pace(stage, value)
-+ store.try_pace(:shading, value)
+- trials.try_pace(stage, value)
++ trials.try_pace(:shading, value)
 
 views/time_off.stet by views/time_off.tests
 - TimeOff { stage: @stage, from, through }
@@ -448,12 +448,12 @@ rules/caution.stet by rules/caution.tests
 - min(slow.week, usual else slow.week)
 + max(slow.week, usual else slow.week)
 
-store.stet by if_slow.tests
+findings.stet by if_slow.tests
 - @readings, @ahead.risk?.week, calendar.today)
 + @readings, none, calendar.today)
 
 views/verdict.stet by if_slow.tests
-- if not store.is_trying { <CautiousDate/> }
+- if not trials.is_trying { <CautiousDate/> }
 + <CautiousDate/>
 
 views/verdict.css by if_slow.tests
@@ -467,16 +467,16 @@ views/what_if.stet by store.tests
 + if (key.ctrl or key.meta) and not key.shift {
 
 store.stet by store.tests
-- if not @history.redo(edit restored) { return false }
-+ if not @history.redo(edit restored) { return true }
+- if not step(edit restored) { return false }
++ if not step(edit restored) { return true }
 
 words.stet by years.tests
 - is_this_year = ends.all(
 + is_this_year = ends.any(
 
-store.stet by views/what_if.tests
-- restart on @trial_paces, @real_paces
-+ restart on @trial_paces
+trials.stet by views/what_if.tests
+- restart on @put_at, @tried
++ restart on @put_at
 
 rules/raising.stet by proof
 - was + journal.unused_on(seen.day, stage)[index])

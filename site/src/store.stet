@@ -1,20 +1,15 @@
-// The studio that's saved in this browser, and what follows from it.
+// The studio that's saved in this browser, and every change to it, with Undo.
 import storage
 import extra/undo { History }
 import ./calendar
 import ./rules/board { Event }
-import ./rules/caution
 import ./rules/days { Day }
 import ./rules/episode { Panels }
 import ./rules/example { example_studio }
 import ./rules/journal { Entry }
-import ./rules/outlook
-import ./rules/pace { PaceInTenths }
 import ./rules/raising { Placement }
-import ./rules/reading { Reading, Record, read_stages }
 import ./rules/schedule { Week }
 import ./rules/setup { Setup }
-import ./rules/stage { Stage, by_stage }
 import ./rules/studio { Studio }
 import ./rules/team { Booking, DailyPanels, Person, TimeOff }
 
@@ -46,35 +41,6 @@ pub live studio = @slot.value
 pub live series = @studio.series
 pub live journal = @studio.journal
 pub live is_example = @studio.is_example
-pub live readings = read_stages(@series, @journal, calendar.today)
-
-// The forecast goes by the real paces, apart from any that the person is trying out.
-var trial_paces = Map<Stage, PaceInTenths>()
-live real_paces = by_stage(stage => @readings.of(stage).colorist.pace)
-
-// A trial is over once it meets the real pace, whichever of the two has moved.
-task end_trials {
-  restart on @trial_paces, @real_paces
-
-  @trial_paces.retain((stage, pace) => pace != @real_paces.of(stage))
-}
-
-pub live assumed = by_stage(stage => {
-  real = @readings.of(stage)
-  pace = @trial_paces.get(stage) else real.colorist.pace
-  Reading { ..real, colorist: Record { ..real.colorist, pace } }
-})
-
-pub live is_trying = @trial_paces.any((stage, pace) => pace != @real_paces.of(stage))
-pub live ahead = outlook.outlook(@series, @journal, @assumed, calendar.today)
-
-// This is only for when no pace is being tried, so that `ahead` has the real first risk.
-pub live cautious_risk =
-  caution.cautious_risk(@series, @journal, @readings, @ahead.risk?.week, calendar.today)
-
-pub fn try_pace(stage: Stage, pace: PaceInTenths) { @trial_paces[stage] = pace }
-
-pub fn stop_trying() { @trial_paces.clear() }
 
 pub live can_undo = @history.can_undo()
 pub live can_redo = @history.can_redo()
@@ -89,25 +55,19 @@ fn change<R: Owned, E>(make_change: pure fn(edit Studio) -> R fails E) -> R fail
   outcome
 }
 
-// After a failed save, the slot hears nothing from other tabs. `set` would then write over their
-// work, and `change` doesn't.
-fn put_back(restored: Studio) { @slot.change(it => it = copy restored) }
+// Each returns false if there was no step to take.
+pub fn undo() -> ignorable Bool { take_step(it => @history.undo(edit it)) }
 
-// Returns false if there was nothing to undo.
-pub fn undo() -> ignorable Bool {
+pub fn redo() -> ignorable Bool { take_step(it => @history.redo(edit it)) }
+
+fn take_step(step: fn(edit Studio) -> Bool) -> Bool {
   @slot.read_again()
   var restored = copy @slot.value
-  if not @history.undo(edit restored) { return false }
-  put_back(restored)
-  true
-}
+  if not step(edit restored) { return false }
 
-// Returns false if there was nothing to redo.
-pub fn redo() -> ignorable Bool {
-  @slot.read_again()
-  var restored = copy @slot.value
-  if not @history.redo(edit restored) { return false }
-  put_back(restored)
+  // After a failed save, the slot hears nothing from other tabs. `set` would then write over their
+  // work, and `change` doesn't.
+  @slot.change(it => it = copy restored)
   true
 }
 

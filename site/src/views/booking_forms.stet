@@ -8,6 +8,7 @@ import ../rules/hiring { Offer, max_weeks, weeks_needed }
 import ../rules/stage { Stage }
 import ../rules/team { Booking, DailyPanels, Weekday }
 import ../store
+import ../trials
 import ../words { long_date, short_date, stage_name }
 import ./form_dialog { FormDialog }
 import ./weekdays { Weekdays }
@@ -121,7 +122,7 @@ view Suggestion(offer: Offer, on.accept: Day) {
       if in_the_way is some(other) { " {explain_conflict(:overlaps(other))}" }
     </p>
   }
-  if store.is_trying {
+  if trials.is_trying {
     <small>"This goes by the real paces, and not the sliders."</small>
   }
 }

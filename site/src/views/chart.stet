@@ -7,6 +7,7 @@ import ../rules/schedule { Week }
 import ../rules/stage { Stage }
 import ../rules/team { Booking }
 import ../store
+import ../trials
 import ../words { long_date, short_date, stage_name }
 import ./caption { ForecastCaption }
 
@@ -15,9 +16,9 @@ const max_pile = 6
 
 pub view Chart() {
   var picked: Week? = none
-  live weeks = store.ahead.weeks
+  live weeks = trials.ahead.weeks
   live shown = @weeks.first_where(it => it.week == @picked)
-    else @weeks.first_where(it => it.week == store.ahead.risk?.week)
+    else @weeks.first_where(it => it.week == trials.ahead.risk?.week)
     else @weeks.first_where(it => not it.is_past)
     else panic("the outlook has weeks to come")
 
@@ -91,7 +92,7 @@ view Pile(week: WeekOutlook) {
     for index in week.index..week.index + min(week.cushion, max_pile) {
       <span
         class="block"
-        class.complete={store.ahead.forecast.finish_of(index) == :already}
+        class.complete={trials.ahead.forecast.finish_of(index) == :already}
         class.late={index == week.index and @is_late}
       >
         "{store.series.number_of(index)}"
@@ -136,7 +137,7 @@ view Detail(week: WeekOutlook, on.pick: Week) {
       <button
         class="icon"
         aria-label="Week before"
-        disabled={week == store.ahead.weeks.first()}
+        disabled={week == trials.ahead.weeks.first()}
         on.click={on.pick(week.week - 1)}
       >
         <Icon name={icons.chevron_left}/>
@@ -144,7 +145,7 @@ view Detail(week: WeekOutlook, on.pick: Week) {
       <button
         class="icon"
         aria-label="Week after"
-        disabled={week == store.ahead.weeks.last()}
+        disabled={week == trials.ahead.weeks.last()}
         on.click={on.pick(week.week + 1)}
       >
         <Icon name={icons.chevron_right}/>
@@ -172,7 +173,7 @@ fn with_help(helpers: [Booking]) -> Text {
 
 fn explanation(week: WeekOutlook) -> Text {
   deadline = store.series.schedule.deadline(week.week)
-  finish = store.ahead.forecast.finish_of(week.index)
+  finish = trials.ahead.forecast.finish_of(week.index)
   pile = "{words.episodes(week.cushion)} in hand at the deadline, {short_date(deadline)}."
   if week.status == :on_break { return "Nothing comes out, and coloring goes on. {pile}" }
   if finish == :already { pile } else { "{words.progress(finish, deadline)}. {pile}" }

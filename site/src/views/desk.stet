@@ -6,6 +6,7 @@ import ../rules/episode { Episode }
 import ../rules/journal { Entry }
 import ../rules/stage { Stage }
 import ../store
+import ../trials
 import ../words { long_date }
 import ./add_panels { AddPanels }
 import ./line_art { AddEpisode, EditEpisode }
@@ -80,7 +81,7 @@ view EpisodeCard(
   live number = store.series.number_of(index)
   live week = store.series.schedule.week_of(index)
   live deadline = store.series.schedule.deadline(@week)
-  live finish = store.ahead.forecast.finish_of(index)
+  live finish = trials.ahead.forecast.finish_of(index)
 
   <article id="episode-{@number}" class.complete={episode.is_complete()}>
     <header>

@@ -1,5 +1,6 @@
 // What the person should know before they rely on the figures.
 import ../calendar
+import ../findings
 import ../rules/outlook { overdue_line_art }
 import ../rules/stage { Stage }
 import ../store
@@ -56,7 +57,7 @@ pub view Notices() {
 
 view MissingEvenings() {
   live missing = Stage.all
-    .flat_map(stage => store.readings.of(stage).people())
+    .flat_map(stage => findings.readings.of(stage).people())
     .map(record => (record.person, record.missing_evenings(calendar.today)))
 
   if @missing.any(((_, evenings)) => not evenings.is_empty()) {

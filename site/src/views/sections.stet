@@ -1,6 +1,6 @@
 // The tabs under the forecast.
 import widgets/tabs
-import ../store
+import ../trials
 import ./bookings { Helpers }
 import ./guide { Guide }
 import ./logbook { Logbook }
@@ -19,7 +19,7 @@ var section = Section.tonight
 
 // A pace that's being tried mustn't outlast its slider, or it would pass for the real one.
 fn select(chosen: Section) {
-  store.stop_trying()
+  trials.stop_trying()
   @section = chosen
 }
 

@@ -2,6 +2,7 @@
 import widgets/toasts
 import ../calendar
 import ../explain { explain }
+import ../findings
 import ../rules/board
 import ../rules/caution { cautious_pace }
 import ../rules/days { Day }
@@ -17,7 +18,7 @@ import ./fortnight { Fortnight }
 
 pub view TallyCard(stage: Stage, day: Day) {
   live name = store.series.team.colorists.of(stage).name
-  live reading = store.readings.of(stage)
+  live reading = findings.readings.of(stage)
   live queue = board.queue(store.journal.board_on(day), stage)
 
   <section id="tally-{stage.name}" class="frame tally" data-stage={stage} aria-label={stage.label}>

@@ -1,10 +1,12 @@
 // The page's three answers, as a strip of three comic panels.
 import widgets/toasts
 import ../calendar
+import ../findings
 import ../rules/outlook { Rescue, Risk, weeks_ahead }
 import ../rules/reading { bottleneck }
 import ../rules/risk { max_break_weeks }
 import ../store
+import ../trials
 import ../words { long_date, short_date }
 import ./art { CatOnCushions }
 import ./caption { ForecastCaption }
@@ -18,11 +20,11 @@ pub view Verdict() {
 }
 
 view InHand() {
-  live count = store.ahead.cushion
-  live first = store.series.number_of(store.ahead.next_index)
-  live last_week = store.series.schedule.week_of(store.ahead.next_index + max(@count - 1, 0))
+  live count = trials.ahead.cushion
+  live first = store.series.number_of(trials.ahead.next_index)
+  live last_week = store.series.schedule.week_of(trials.ahead.next_index + max(@count - 1, 0))
   live last_release = long_date(store.series.schedule.release_day(@last_week))
-  live stranded = store.ahead.stranded
+  live stranded = trials.ahead.stranded
 
   <section id="in-hand" class="frame in-hand" class.at-risk={@count == 0}>
     <h2 class="caption">"In hand"</h2>
@@ -44,9 +46,9 @@ view InHand() {
 view FirstRisk() {
   live schedule = store.series.schedule
 
-  <section id="first-risk" class="frame" class.at-risk={store.ahead.risk is not none}>
+  <section id="first-risk" class="frame" class.at-risk={trials.ahead.risk is not none}>
     <ForecastCaption text="First release at risk"/>
-    if store.ahead.risk is some(risk) {
+    if trials.ahead.risk is some(risk) {
       <p class="answer">{long_date(@schedule.release_day(risk.week))}</p>
       <p>
         "Episode {store.series.number_of(risk.index)}, due {short_date(@schedule.deadline(risk.week))}. "
@@ -60,12 +62,12 @@ view FirstRisk() {
       <p>"At this pace, every release for the next {weeks_ahead} weeks is on time."</p>
     }
     <Cause/>
-    if not store.is_trying { <CautiousDate/> }
+    if not trials.is_trying { <CautiousDate/> }
   </section>
 }
 
 view Cause() {
-  live narrowest = bottleneck(store.series, store.assumed)
+  live narrowest = bottleneck(store.series, trials.readings)
   live needed = store.series.usual_panels
 
   if @narrowest.weekly_panels < @needed {
@@ -77,7 +79,7 @@ view Cause() {
 }
 
 view CautiousDate() {
-  live date = store.cautious_risk.map(week => long_date(store.series.schedule.release_day(week)))
+  live date = findings.cautious_risk.map(week => long_date(store.series.schedule.release_day(week)))
 
   <p id="if-slow">"If we're slow: " <b>{@date else "none in sight"}</b></p>
 }
@@ -85,7 +87,7 @@ view CautiousDate() {
 view LatestBreak() {
   <section id="latest-break" class="frame latest-break">
     <ForecastCaption text="Latest break that helps"/>
-    if store.ahead.risk is some(risk) {
+    if trials.ahead.risk is some(risk) {
       if risk.rescue is some(rescue) {
         <Advice risk={risk} rescue={rescue}/>
       } else {

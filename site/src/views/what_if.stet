@@ -1,7 +1,9 @@
 // Sliders to try other paces with. Nothing here is saved.
+import ../findings
 import ../rules/outlook { weeks_ahead }
 import ../rules/stage { Stage }
 import ../store
+import ../trials
 import ../words { long_date, stage_name, tenths }
 
 pub view WhatIf() {
@@ -10,15 +12,15 @@ pub view WhatIf() {
     for stage in Stage.all { <PaceSlider stage={stage}/> }
     <div class="row">
       <p id="trial-result" role="status">
-        if not store.is_trying {
+        if not trials.is_trying {
           "Move a slider, and the forecast above follows. Nothing is saved."
-        } else if store.ahead.risk is some(risk) {
+        } else if trials.ahead.risk is some(risk) {
           "At these paces, the first release at risk is {long_date(store.series.schedule.release_day(risk.week))}."
         } else {
           "At these paces, no release is at risk for {weeks_ahead} weeks."
         }
       </p>
-      <button class="small end" disabled={not store.is_trying} on.click={store.stop_trying()}>
+      <button class="small end" disabled={not trials.is_trying} on.click={trials.stop_trying()}>
         "Use the real paces"
       </button>
     </div>
@@ -26,8 +28,8 @@ pub view WhatIf() {
 }
 
 view PaceSlider(stage: Stage) {
-  live real = store.readings.of(stage)
-  live tried = store.assumed.of(stage)
+  live real = findings.readings.of(stage)
+  live tried = trials.readings.of(stage)
   live needed = @real.pace_needed(store.series.usual_panels)
 
   // The scale shrinks with the real pace, and mustn't take a slider that's been moved with it.
@@ -42,7 +44,7 @@ view PaceSlider(stage: Stage) {
       min="0"
       max={@end}
       value={@tried.colorist.pace}
-      on.input={store.try_pace(stage, value)}
+      on.input={trials.try_pace(stage, value)}
       on.keydown={keep_shortcuts(event)}
     />
     <output>"{tenths(@tried.colorist.pace)} a day"</output>
