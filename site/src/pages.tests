@@ -144,8 +144,7 @@ pub fn correct_again(tab: BrowserTab, typed: Str) {
 }
 
 pub fn start_time_off(tab: BrowserTab, who: Str, first: Str, last: Str = "") {
-  // Choosing a section puts the sliders back, so this one isn't chosen again.
-  if not tab.is_visible("Add time off") { tab.click("Plan ahead") }
+  tab.click("Plan ahead")
   tab.type("Who", who)
   tab.type("First day", first)
   tab.type("Last day", last)
