@@ -505,3 +505,13 @@ rules/outlook.stet by proof
 views/chart.stet by views/chart.tests
 - week.status is :at_risk | :missed
 + week.status is :at_risk
+
+# What the views share.
+
+views/single_click.stet by journeys.tests
+- event.click_count <= 1
++ event.click_count <= 2
+
+views/refusal.stet by views/logbook.tests
+- , duration: 10s)
++ , duration: 5s)

@@ -1,13 +1,14 @@
 // The helpers who are booked, and the buttons that book, change and remove one.
 import icons { Icon }
 import locale
-import widgets/toasts
 import ../calendar
 import ../explain { explain_conflict }
 import ../rules/team { Booking }
 import ../store
 import ../words { short_date, span, stage_name, work_name }
 import ./booking_forms { BookHelper, ChangeBooking }
+import ./refusal { show_refusal }
+import ./single_click { SingleClickButton }
 
 type Form = book | change(seen: Booking)
 
@@ -42,9 +43,7 @@ view Row(booking: Booking, on.change) {
   live weekdays = booking.work_days.keys().sorted().map(it => locale.weekday_name(it, short: true))
 
   fn remove() {
-    store.unbook(booking) catch conflict {
-      toasts.show(explain_conflict(conflict), kind: :error, duration: 10s)
-    }
+    store.unbook(booking) catch conflict { show_refusal(explain_conflict(conflict)) }
   }
 
   <li class.muted={booking.through < calendar.today}>
@@ -60,15 +59,13 @@ view Row(booking: Booking, on.change) {
     >
       <Icon name={icons.pencil}/>
     </button>
-
-    // The next row moves under the pointer, so a double click mustn't remove that too.
-    <button
+    <SingleClickButton
       class="ghost icon small"
       aria-label="Remove {@name}"
       data-tip="Remove"
-      on.click={if event.click_count <= 1 { remove() }}
+      on.press={remove()}
     >
       <Icon name={icons.trash_2}/>
-    </button>
+    </SingleClickButton>
   </li>
 }

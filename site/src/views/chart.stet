@@ -10,6 +10,7 @@ import ../store
 import ../trials
 import ../words { long_date, short_date, stage_name }
 import ./caption { ForecastCaption }
+import ./single_click { SingleClickButton }
 
 // A pile that's higher than this is cut short, and says how many more it has.
 const max_pile = 6
@@ -122,7 +123,7 @@ view Detail(week: WeekOutlook, on.pick: Week) {
       </b>
       " {explanation(week)}"
     </p>
-    <button class="small" on.click={if event.click_count <= 1 { toggle_break() }}>
+    <SingleClickButton class="small" on.press={toggle_break()}>
       <Icon name={icons.coffee}/>
       if week.status == :on_break {
         "Cancel this break"
@@ -131,7 +132,7 @@ view Detail(week: WeekOutlook, on.pick: Week) {
       } else {
         "Skip this release"
       }
-    </button>
+    </SingleClickButton>
     // On a phone, the columns are too narrow to be sure of hitting one.
     <div class="row narrow-only">
       <button

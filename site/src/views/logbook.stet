@@ -12,8 +12,10 @@ import ../rules/series { Series }
 import ../rules/stage { Stage }
 import ../store
 import ../words { short_date, stage_name }
-import ./recount { Recount }
 import ./line_art { EditEpisode }
+import ./recount { Recount }
+import ./refusal { show_refusal }
+import ./single_click { SingleClickButton }
 
 pub data Row {
   position: Size,
@@ -111,7 +113,7 @@ view Actions(position: Size, entry: Entry, on.edit) {
   fn remove() {
     removed = copy @name
     store.remove_entry(position, entry) catch refusal {
-      return toasts.show(explain(store.series, refusal), kind: :error, duration: 10s)
+      return show_refusal(explain(store.series, refusal))
     }
 
     toasts.show("Deleted {removed}.")
@@ -128,15 +130,13 @@ view Actions(position: Size, entry: Entry, on.edit) {
         <Icon name={icons.pencil}/>
       </button>
     }
-
-    // The next row moves under the pointer, so a double click mustn't delete that too.
-    <button
+    <SingleClickButton
       class="ghost icon small"
       aria-label="Delete {@name}"
       data-tip="Delete"
-      on.click={if event.click_count <= 1 { remove() }}
+      on.press={remove()}
     >
       <Icon name={icons.trash_2}/>
-    </button>
+    </SingleClickButton>
   </div>
 }

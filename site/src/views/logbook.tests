@@ -47,6 +47,15 @@ test "an entry can be deleted, unless a later one relies on it" {
   expect figures(tab, :effects)[1..] == ["18", "0%"]
 }
 
+test "a refusal that has no form to show it stays for ten seconds" {
+  tab = open_logbook()
+  tab.click("Delete flats on 20 panels of episode 41, Feb 26")
+  wait(9s)
+  expect messages(tab).size == 1
+  wait(2s)
+  expect messages(tab).is_empty()
+}
+
 test "a count can be corrected, as far as the stages on either side allow" {
   tab = open_logbook()
   correct_count(tab, "shading on 18 panels of episode 41, Mar 1", "26")

@@ -15,6 +15,7 @@ import ../store
 import ../words { short_date, work_label, work_name }
 import ./art { SamplePanel }
 import ./fortnight { Fortnight }
+import ./refusal { show_refusal }
 
 pub view TallyCard(stage: Stage, day: Day) {
   live name = store.series.team.colorists.of(stage).name
@@ -73,7 +74,7 @@ view Paces(record: Record) {
 view HeldUp(person: Person, day: Day) {
   fn set(is_held_up: Bool) {
     store.set_held_up(day, person, is_held_up) catch refusal {
-      toasts.show(explain(store.series, refusal), kind: :error, duration: 10s)
+      show_refusal(explain(store.series, refusal))
     }
   }
 

@@ -7,6 +7,7 @@ import ../rules/stage { Stage }
 import ../rules/team { TimeOff }
 import ../store
 import ../words { span }
+import ./single_click { SingleClickButton }
 
 pub view TimeOffList() {
   live listed = store.series.team.time_off.sorted_by(off => -off.from)
@@ -23,13 +24,13 @@ pub view TimeOffList() {
         for i, off in @listed key i {
           <li class.muted={off.through < calendar.today}>
             <div>"{who(off.stage)}: {span(off.from, off.through)}"</div>
-            <button
+            <SingleClickButton
               class="ghost icon small"
               aria-label="Remove {who(off.stage)}: {span(off.from, off.through)}"
-              on.click={if event.click_count <= 1 { store.remove_time_off(off) }}
+              on.press={store.remove_time_off(off)}
             >
               <Icon name={icons.trash_2}/>
-            </button>
+            </SingleClickButton>
           </li>
         }
       </ul>

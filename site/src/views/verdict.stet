@@ -10,6 +10,7 @@ import ../trials
 import ../words { long_date, short_date }
 import ./art { CatOnCushions }
 import ./caption { ForecastCaption }
+import ./single_click { SingleClickButton }
 
 pub view Verdict() {
   <div class="verdict">
@@ -117,9 +118,7 @@ view Advice(risk: Risk, rescue: Rescue) {
     none => "leaves no risk in sight"
   }
 
-  // The next risk's advice takes this one's place at once, so a double click mustn't take both.
-  fn take_break(click_count: Int) {
-    if click_count > 1 { return }
+  fn take_break() {
     toasts.show("Planned a break of {@length} from {short_date(@start)}.", kind: :success)
     store.add_break(risk.week, rescue.resume)
   }
@@ -137,7 +136,7 @@ view Advice(risk: Risk, rescue: Rescue) {
   if @weeks_off > @weeks_added {
     <p>"With the weeks already off, that makes {words.weeks(@weeks_off)} without a release."</p>
   }
-  <button class="small" on.click={take_break(event.click_count)}>
+  <SingleClickButton class="small" on.press={take_break()}>
     if @is_in_time { "Plan this break" } else { "Take the break anyway" }
-  </button>
+  </SingleClickButton>
 }
