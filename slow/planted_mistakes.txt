@@ -515,3 +515,7 @@ views/single_click.stet by journeys.tests
 views/refusal.stet by views/logbook.tests
 - , duration: 10s)
 + , duration: 5s)
+
+views/date_span.stet by views/time_off.tests
+- if through < from {
++ if through <= from {

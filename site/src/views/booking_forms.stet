@@ -10,6 +10,7 @@ import ../rules/team { Booking, DailyPanels, Weekday }
 import ../store
 import ../trials
 import ../words { long_date, short_date, stage_name }
+import ./date_span { SpanMistake, explain_span, read_span }
 import ./form_dialog { FormDialog }
 import ./weekdays { Weekdays }
 
@@ -23,15 +24,11 @@ data Draft {
   guess: DailyPanels? = none,
 }
 
-type Mistake = no_name | no_guess | no_work_days | wrong_year | ends_too_soon
+type Mistake = no_name | no_guess | no_work_days | wrong_dates(SpanMistake)
 
 fn Draft.of(booking: Booking) -> Draft {
   Booking { name, stage, from, through, work_days, guess } = booking
   Draft { name, stage, first: date_of(from), last: date_of(through), work_days, guess }
-}
-
-fn read_day(date: time.Date?) -> Day {
-  day_of(date else fail Mistake.wrong_year) else fail Mistake.wrong_year
 }
 
 fn Draft.to_booking(self) -> Booking {
@@ -39,8 +36,7 @@ fn Draft.to_booking(self) -> Booking {
   if name.is_empty() { fail Mistake.no_name }
   guess = @guess else fail Mistake.no_guess
   if @work_days.is_empty() { fail Mistake.no_work_days }
-  (from, through) = (read_day(@first), read_day(@last))
-  if through < from { fail Mistake.ends_too_soon }
+  (from, through) = read_span(@first, @last) catch mistake { fail Mistake.wrong_dates(mistake) }
   Booking { name, stage: @stage, from, through, work_days: @work_days, guess }
 }
 
@@ -168,7 +164,6 @@ fn explain(mistake: Mistake) -> Text {
     :no_name => "Give the helper’s name."
     :no_guess => "Give a guess of 1 to 200 panels a day."
     :no_work_days => "Pick at least one work day."
-    :wrong_year => "Check the year."
-    :ends_too_soon => "The last day can’t be before the first."
+    :wrong_dates(in_span) => explain_span(in_span)
   }
 }

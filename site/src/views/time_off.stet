@@ -2,11 +2,11 @@
 import icons { Icon }
 import time
 import ../calendar
-import ../rules/days { day_of }
 import ../rules/stage { Stage }
 import ../rules/team { TimeOff }
 import ../store
 import ../words { span }
+import ./date_span { explain_span, read_span }
 import ./single_click { SingleClickButton }
 
 pub view TimeOffList() {
@@ -46,13 +46,8 @@ view TimeOffForm() {
 
   fn submit() {
     start = @first else return
-    (some(from), some(through)) = (day_of(start), day_of(@last else start)) else {
-      @problem = "Check the year."
-      return
-    }
-
-    if through < from {
-      @problem = "The last day can’t be before the first."
+    (from, through) = read_span(start, @last else start) catch mistake {
+      @problem = explain_span(mistake)
       return
     }
 
