@@ -1,6 +1,6 @@
 // The board is every episode whose line art has come, oldest first. An event is a change to it.
 // The rules know an episode by its index on the board, and only the page shows its number.
-import ./episode { AddedPanels, Episode, Panels, Rework, max_panels }
+import ./episode { Episode, Panels, PositivePanels, Rework, max_panels }
 import ./stage { Stage }
 import ./totals { queue_change }
 
@@ -14,7 +14,7 @@ pub type Event =
   // Someone had to wait for something that the board can't show, such as the author's notes.
   | held_up(stage: Stage)
   // Uncolored panels that came after the episode's line art.
-  | panels_added(index: Size, count: AddedPanels)
+  | panels_added(index: Size, count: PositivePanels)
 
 // Why an event can't happen. `available` is how many panels it could have had.
 pub type Obstacle =

@@ -4,7 +4,9 @@ import ./stage { Stage }
 pub const max_panels = 999
 
 pub type Panels = Int where 0 <= it <= max_panels
-pub type AddedPanels = Int where 1 <= it <= max_panels, "Give a whole number from 1 to 999."
+
+// A count that can't be 0, as of the panels that are added or sent back, or in a correction.
+pub type PositivePanels = Int where 1 <= it <= max_panels, "Give a whole number from 1 to 999."
 
 // Each stage's field counts the panels that have that stage finished.
 pub type Episode {
@@ -79,7 +81,7 @@ pub fn Episode.finish(edit self, stage: Stage, count: Panels) -> Bool {
 }
 
 // Returns false, and changes nothing, if the episode would have too many panels.
-pub fn Episode.add_panels(edit self, count: AddedPanels) -> Bool {
+pub fn Episode.add_panels(edit self, count: PositivePanels) -> Bool {
   claim result == (old @panels + count <= 999)
   claim @panels == old @panels + if result { count } else { 0 }
 

@@ -28,7 +28,7 @@ test "counts that are out of order aren't loaded" {
   expect Episode.from_stand_in(Counts { panels: 0 }) is none
 }
 
-type Step = finish(Stage, u8) | send_back(Rework) | add_panels(AddedPanels)
+type Step = finish(Stage, u8) | send_back(Rework) | add_panels(PositivePanels)
 
 // The model has a number for each panel, which says how many stages it has been through.
 fn move_panels(edit panels: List<Int>, count: Int, from: Int, to: Int) -> Bool {

@@ -3,14 +3,14 @@ import widgets/toasts
 import ../explain { describe, explain }
 import ../rules/board { Event }
 import ../rules/days { Day }
-import ../rules/episode { AddedPanels }
+import ../rules/episode { PositivePanels }
 import ../rules/journal { Entry }
 import ../store
 import ../words { long_date }
 import ./form_dialog { FormDialog }
 
 pub view AddPanels(day: Day, index: Size, on.close) {
-  var count: AddedPanels? = none
+  var count: PositivePanels? = none
   var problem: Text? = none
 
   fn submit() {

@@ -2,15 +2,14 @@
 import widgets/toasts
 import ../explain { describe_entry, explain }
 import ../rules/board { Event }
-import ../rules/episode { Rework }
+import ../rules/episode { PositivePanels, Rework }
 import ../rules/journal { Entry }
-import ../rules/series { EpisodeLength }
 import ../store
 import ../words { long_date }
 import ./form_dialog { FormDialog }
 
 pub view Recount(position: Size, seen: Entry, on.close) {
-  var count: EpisodeLength? = none
+  var count: PositivePanels? = none
   var problem: Text? = none
 
   fn submit() {
@@ -42,7 +41,7 @@ pub view Recount(position: Size, seen: Entry, on.close) {
   </FormDialog>
 }
 
-fn with_count(event: Event, count: EpisodeLength) -> Event {
+fn with_count(event: Event, count: PositivePanels) -> Event {
   match event {
     :panels_added(index, _) => :panels_added(index, count)
     :finished(index, stage, _) => :finished(index, stage, count)

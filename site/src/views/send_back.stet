@@ -5,16 +5,15 @@ import widgets/toasts
 import ../explain { describe, explain }
 import ../rules/board { Event }
 import ../rules/days { Day }
-import ../rules/episode { Episode, Rework }
+import ../rules/episode { Episode, PositivePanels, Rework }
 import ../rules/journal { Entry }
-import ../rules/series { EpisodeLength }
 import ../rules/stage { Stage }
 import ../store
 import ../words { stage_name }
 import ./form_dialog { FormDialog }
 
 pub view SendBack(day: Day, index: Size, episode: Episode, on.close) {
-  var count: EpisodeLength? = none
+  var count: PositivePanels? = none
   var reached = furthest_stage(episode)
   var redo = furthest_stage(episode)
   var note = ""
