@@ -82,19 +82,22 @@ view Column(week: WeekOutlook, previous: WeekOutlook?, is_shown: Bool, on.pick) 
 }
 
 view Pile(week: WeekOutlook) {
-  // An episode can be in its week's pile and still be late, if it was sent back after its deadline.
-  live is_late = week.status is :at_risk | :missed
+  // The week's own episode is late if it isn't in the pile. It can also be there and still be late,
+  // if it was sent back after its deadline.
+  live is_late =
+    week.status != :on_break and (week.cushion == 0 or week.status is :at_risk | :missed)
+
+  // A late episode is always drawn.
+  live height = week.cushion.clamp(if @is_late { 1 } else { 0 }, max_pile)
 
   <span class="pile">
     if week.status == :on_break { <Icon name={icons.coffee}/> }
-    if week.cushion == 0 and week.status != :on_break {
-      <span class="block late">"{store.series.number_of(week.index)}"</span>
-    }
-    for index in week.index..week.index + min(week.cushion, max_pile) {
+    for index in week.index..week.index + @height {
+      is_late_one = @is_late and index == week.index
       <span
         class="block"
-        class.complete={trials.ahead.forecast.finish_of(index) == :already}
-        class.late={index == week.index and @is_late}
+        class.complete={not is_late_one and trials.ahead.forecast.finish_of(index) == :already}
+        class.late={is_late_one}
       >
         "{store.series.number_of(index)}"
       </span>

@@ -80,6 +80,13 @@ test "canceling one break leaves the others" {
   expect tab.texts(css("[data-status=on_break] .day")) == ["12", "26"]
 }
 
+test "no episode is drawn as late in a break, even if its pile is empty" {
+  var series = slipping_series()
+  series.schedule.add_break(8, 9)
+  tab = open_studio(series: series)
+  expect tab.attribute(css("#week-8"), "data-status") == "on_break" and pile(tab, 8).is_empty()
+}
+
 test "a week after a break is explained by the episode that it now has" {
   var series = slipping_series()
   series.schedule.add_break(0, 1)
@@ -133,6 +140,7 @@ test "an episode that's finished after its deadline wasn't in hand then" {
   expect detail(tab)
     == "Fri, Mar 12: episode 2 is ready. 0 episodes in hand at the deadline, Mar 5."
   expect answers(tab)[0] == "1 episode"
+  expect pile(tab, 1, kind: ".late") == ["2"] and pile(tab, 1, kind: ".complete").is_empty()
   wait(24h * 4)
   expect detail(tab)
     == "Fri, Mar 12: episode 2 came out. 0 episodes in hand at the deadline, Mar 5."
