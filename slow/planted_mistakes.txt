@@ -519,3 +519,11 @@ views/refusal.stet by views/logbook.tests
 views/date_span.stet by views/time_off.tests
 - if through < from {
 + if through <= from {
+
+views/chart.stet by views/chart.tests
+- not is_late_one and trials
++ trials
+
+views/logbook.stet by views/logbook.tests
+- stage: entry.event.logged_stage(),
++ stage: none,

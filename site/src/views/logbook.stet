@@ -21,6 +21,7 @@ pub data Row {
   position: Size,
   date: time.Date,
   work: Text,
+  stage: Stage?,
   episode: Int? = none,
   panels: Int? = none,
   details: Text = "",
@@ -31,7 +32,15 @@ pub Row is fields.Fields
 fn row_of(series: Series, position: Size, entry: Entry) -> Row {
   episode = entry.event.index().map(index => series.number_of(index))
   helper = helper_name(series, entry).map(name => "{name}, helper") else ""
-  row = Row { position, date: date_of(entry.day), work: "", episode, details: helper }
+  row = Row {
+    position,
+    date: date_of(entry.day),
+    work: "",
+    stage: entry.event.logged_stage(),
+    episode,
+    details: helper,
+  }
+
   match entry.event {
     :line_art(_, art) => {
       details = if art.flats == 0 {
@@ -83,9 +92,7 @@ pub view Logbook() {
         if field == "date" {
           {locale.date(row.date)}
         } else if field == "work" {
-          <span class="work" data-stage={Stage.all.first_where(stage => stage.label == row.work)}>
-            {row.work}
-          </span>
+          <span class="work" data-stage={row.stage}>{row.work}</span>
         } else if field != "actions" {
           "{@table.cell_text(row, field)}"
         } else if @entries.get(row.position) is some(entry) {

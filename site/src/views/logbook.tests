@@ -31,6 +31,13 @@ test "the logbook lists every entry, newest first" {
   expect logbook_column(tab, :details)[..2] == ["Held up", "Redo flats, shading. Red scarf"]
 }
 
+test "a count or a hold-up has its stage's color in the logbook, and no other entry has one" {
+  tab = open_logbook()
+  expect Stage.all.map(stage => tab.texts(css(".work[data-stage={stage.name}]")))
+    == [["Flats"], ["Shading"], ["Effects"]]
+  expect tab.count(css(".work[data-stage]")) == 3
+}
+
 test "an empty logbook says so" {
   tab = open_studio(journal: Journal())
   tab.click("Logbook")
