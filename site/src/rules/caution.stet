@@ -58,8 +58,10 @@ pub proof fn only_a_full_day_lowers(team: Team, journal: Journal, person: Person
       yesterday.shifts, tonight.shifts, entries, entries, team, team, person, day, count,
     )
 
-    // The usual pace hasn't fallen, and tonight adds no count to the recent ones.
+    // The usual pace hasn't fallen.
     prove tonight.pace >= yesterday.pace
+
+    // Tonight adds no count to the recent ones.
     prove recent_counts(tonight.shifts, day) == recent_counts(yesterday.shifts, day)
     dropping_days_never_lowers(yesterday, tonight, day)
   }

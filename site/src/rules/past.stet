@@ -86,12 +86,7 @@ pub proof fn are_judged_alike(
     day = was[count - 1].day
     day_is_within(entries, day, date - 1)
     day_is_within(new_entries, day, date - 1)
-    prove on_day(entries, day) == on_day(new_entries, day)
-    prove through(entries, day - 1) == through(new_entries, day - 1)
     prove totals.morning_queue_on(entries, person.stage(), day)
       == totals.morning_queue_on(new_entries, person.stage(), day)
-    prove team.works_on(person, day) == new_team.works_on(person, day)
-    prove was[count - 1].tally == now[count - 1].tally
-    prove was[count - 1] == now[count - 1]
   }
 }

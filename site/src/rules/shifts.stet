@@ -226,8 +226,6 @@ fn play_day(journal: Journal, edit episodes: List<Episode>, morning: Size, day: 
 
   var next = morning
   while journal.entries.get(next) is some(entry) and entry.day == day {
-    invariant morning <= next <= journal.entries.size
-    invariant every i in morning..next { journal.entries[i].day == day }
     invariant totals.is_board_of(episodes, journal.entries[..next])
 
     board.apply(edit episodes, entry.event) catch _ { panic("a journal can be played through") }

@@ -15,9 +15,12 @@ pub proof fn splits_at_evening(entries: [Entry], evening: Int, count: Size) {
   claim through(entries, evening) == entries[..count]
     and after(entries, evening) == entries[count..]
 
+  // Up to the evening, there's all of the first part and none of the second.
   filter_all(entries[..count], entry => entry.day <= evening)
   filter_none(entries[count..], entry => entry.day <= evening)
   filter_join(entries[..count], entries[count..], entry => entry.day <= evening)
+
+  // After it, it's the other way round.
   filter_none(entries[..count], entry => entry.day > evening)
   filter_all(entries[count..], entry => entry.day > evening)
   filter_join(entries[..count], entries[count..], entry => entry.day > evening)
@@ -38,8 +41,6 @@ pub proof fn day_is_run(entries: [Entry], day: Int, from: Size, to: Size) {
   filter_none(entries[..from], entry => entry.day == day)
   filter_all(entries[from..to], entry => entry.day == day)
   filter_none(entries[to..], entry => entry.day == day)
-  filter_join(entries[..from], entries[from..to], entry => entry.day == day)
-  filter_join(entries[..to], entries[to..], entry => entry.day == day)
 }
 
 // Whatever comes after an evening has no part in an earlier day, or in its morning.
