@@ -271,6 +271,7 @@ pub fn shifts_of(journal: Journal, team: Team, person: Person, today: Int) -> Li
   var pace: PaceInThousandths = team.guess_of(person) * one_panel
   for day in start..=person.last_by(today) {
     // Each day is judged by the same pace that `estimate` gives for the days before it.
+    invariant are_judged(shifts, team, person)
     invariant pace == learned(guess * one_panel, shifts)
     invariant pace == logged_pace(journal.entries, team, person, day - 1)
 
