@@ -2,7 +2,7 @@ import test_tabs { BrowserTab, css, open_tab, wait }
 import ./pages {
   add_panels, answers, figures, log_jiwoo, log_work, open_behind, open_studio, start_booking,
 }
-import ./rules/fixtures { entry, episode_with, friday_series, jiwoo, monday, weekday_team }
+import ./rules/fixtures { episode_with, friday_series, jiwoo, monday, steady_entries, weekday_team }
 import ./rules/journal { Entry, Journal }
 import ./rules/series { Series }
 import ./rules/stage { Stage }
@@ -65,23 +65,6 @@ test "a run of random clicks, typing and reloads doesn't break the page" {
 
 const weeks_logged = 5 * 52
 
-// Every work day has a count for each stage, and every episode is colored in a week.
-fn five_years_of_entries() -> List<Entry> {
-  var entries: List<Entry> = [entry(-7 * weeks_logged - 1, :line_art(0, episode_with(50)))]
-  for week in 0..weeks_logged {
-    start = 7 * (week - weeks_logged)
-    for offset in 0..5 {
-      for stage in Stage.all {
-        entries.push(entry(start + offset, :finished(week, stage, 10)))
-      }
-    }
-
-    entries.push(entry(start + 6, :line_art(week + 1, episode_with(50))))
-  }
-
-  entries
-}
-
 // Whatever else the entries and the team have, the last two episodes that were colored are in hand.
 fn open_five_years(entries: List<Entry>, team: Team = weekday_team()) -> BrowserTab {
   var series = Series { ..friday_series(), team }
@@ -94,7 +77,7 @@ fn open_five_years(entries: List<Entry>, team: Team = weekday_team()) -> Browser
 
 test "a log of five years still works" {
   set_time_limit(120s)
-  tab = open_five_years(five_years_of_entries())
+  tab = open_five_years(steady_entries(weeks_logged))
   log_work(tab, :flats, "5")
   expect figures(tab, :flats) == ["9.0", "45", "0%"]
 }
@@ -102,7 +85,7 @@ test "a log of five years still works" {
 test "a log of five years works with panels added and work days changed in every week" {
   set_time_limit(120s)
   var team = weekday_team(), entries = List<Entry>()
-  for logged in five_years_of_entries() {
+  for logged in steady_entries(weeks_logged) {
     if logged.event is :line_art(index, _) {
       entries.push(Entry { ..logged, event: :line_art(index, episode_with(45)) })
       entries.push(Entry { ..logged, event: :panels_added(index, 5) })
@@ -132,7 +115,7 @@ test "a log of five years works with a new helper on every stage in every fourth
   }
 
   // The helper has each Friday to themselves, and does all of its 10 panels.
-  entries = five_years_of_entries().map(logged => {
+  entries = steady_entries(weeks_logged).map(logged => {
     if (logged.day - monday).floor_mod(28) == 4 { Entry { ..logged, by: :helper } } else { logged }
   })
 

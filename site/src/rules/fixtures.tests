@@ -164,3 +164,21 @@ pub fn lucky_journal() -> Journal {
     (0, :panels_added(0, 10)),
   ])
 }
+
+// That many weeks up to `monday`. Every work day has a count for each stage, and every episode is
+// colored in a week.
+pub fn steady_entries(weeks: Size) -> List<Entry> {
+  var entries: List<Entry> = [entry(-7 * weeks - 1, :line_art(0, episode_with(50)))]
+  for week in 0..weeks {
+    start = 7 * (week - weeks)
+    for offset in 0..5 {
+      for stage in Stage.all {
+        entries.push(entry(start + offset, :finished(week, stage, 10)))
+      }
+    }
+
+    entries.push(entry(start + 6, :line_art(week + 1, episode_with(50))))
+  }
+
+  entries
+}
