@@ -3,64 +3,22 @@
 
 Run it from the project's top. A page test can't kill its browser, so this drives one by itself.
 """
-import functools
-import http.server
-import json
-import os
-import signal
 import subprocess
 import sys
 import tempfile
-import threading
 import time
 
-
-class QuietHandler(http.server.SimpleHTTPRequestHandler):
-    def log_message(self, *_):
-        pass
+sys.path.append("test")
+from support.chromium import Browser, serve
 
 
-class Browser:
-    """Has the page open, and is killed at the end of its `with`."""
-
-    def __init__(self, profile, address):
-        commands, self.commands = os.pipe()
-        self.replies, replies = os.pipe()
-        chromium = os.environ.get("CHROME_PATH", "chromium")
-        flags = f"--headless --no-sandbox --remote-debugging-pipe --user-data-dir={profile}"
-        self.process = subprocess.Popen(
-            ["bash", "-c", f"exec {chromium} {flags} 3<&{commands} 4>&{replies}"],
-            pass_fds=(commands, replies),
-            start_new_session=True,
-            stderr=subprocess.DEVNULL,
-        )
-        os.close(commands)
-        os.close(replies)
-        self.address, self.unread, self.session = address, b"", {}
-
-    def __enter__(self):
-        target = self.call("Target.createTarget", url=self.address)
-        self.session = self.call("Target.attachToTarget", flatten=True, **target)
+class Tally(Browser):
+    def visit(self, address):
+        self.call("Page.navigate", url=address)
         time.sleep(3)
-        return self
-
-    def __exit__(self, *_):
-        os.killpg(self.process.pid, signal.SIGKILL)
-        self.process.wait()
-
-    def call(self, method, **params):
-        command = {"id": 1, "method": method, "params": params, **self.session}
-        os.write(self.commands, json.dumps(command).encode() + b"\0")
-        while True:
-            while b"\0" not in self.unread:
-                self.unread += os.read(self.replies, 65536) or sys.exit("Chromium has stopped.")
-            message, self.unread = self.unread.split(b"\0", 1)
-            if "id" in (reply := json.loads(message)):
-                return reply["result"]
 
     def on_card(self, selector, script):
-        expression = f"document.querySelector('#tally-flats {selector}').{script}"
-        return self.call("Runtime.evaluate", expression=expression)["result"].get("value")
+        return self.run(f"document.querySelector('#tally-flats {selector}').{script}")
 
     def queue(self):
         return int(self.on_card("dl div:nth-child(2) dd", "textContent"))
@@ -74,13 +32,11 @@ class Browser:
 
 def main():
     subprocess.run(["stet", "build"], check=True)
-    handler = functools.partial(QuietHandler, directory="site/tmp/site")
-    server = http.server.ThreadingHTTPServer(("127.0.0.1", 0), handler)
-    threading.Thread(target=server.serve_forever, daemon=True).start()
-    address = f"http://127.0.0.1:{server.server_port}/"
+    address = serve("site/tmp/site")
 
     with tempfile.TemporaryDirectory(ignore_cleanup_errors=True) as profile:
-        with Browser(profile, address) as browser:
+        with Tally(profile) as browser:
+            browser.visit(address)
             expected = browser.queue() - 3
 
             # Chromium writes the first save to disk within seconds, and puts off the next.
@@ -89,7 +45,8 @@ def main():
             browser.log(2)
             time.sleep(2)
 
-        with Browser(profile, address) as browser:
+        with Tally(profile) as browser:
+            browser.visit(address)
             found = browser.queue()
 
     print(f"The queue for flats should have {expected} panels, and has {found}.")
