@@ -71,7 +71,7 @@ class Page(Browser):
 
 
 @contextlib.contextmanager
-def open_log(address, log):
+def open_log(address, log, before_loading=lambda page: None):
     with tempfile.TemporaryDirectory(ignore_cleanup_errors=True) as profile, Page(profile) as page:
         setup = f"""
             Date.now = () => Date.UTC(2027, 2, 1, 9) + Math.floor(performance.now());
@@ -80,6 +80,7 @@ def open_log(address, log):
         page.call("Emulation.setTimezoneOverride", timezoneId="UTC")
         page.call("Page.enable")
         page.call("Page.addScriptToEvaluateOnNewDocument", source=setup)
+        before_loading(page)
         page.call("Page.navigate", url=address)
         page.wait_for("h1", log["series"]["title"])
         yield page
