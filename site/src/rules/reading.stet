@@ -9,8 +9,9 @@ import ./stage { ByStage, Stage, by_stage }
 import ./team { Person, Team }
 import ./totals { finished_on, is_held_up_on, is_logged_on, queue_on }
 
-// What it says about one person.
-pub data Record { person: Person, shifts: List<Shift>, pace: PaceInTenths }
+// What it says about one person. There's a shift for every day of the log, so they're frozen, and a
+// copy with another pace shares them. Otherwise each step of a slider would copy and compare them.
+pub data Record { person: Person, shifts: Frozen<List<Shift>>, pace: PaceInTenths }
 
 // `helpers` has a record for each of the stage's bookings. `days_a_week` are the colorist's.
 pub data Reading {
@@ -31,7 +32,7 @@ pub fn read_person(team: Team, journal: Journal, person: Person, today: Int) -> 
   claim result.person == person and result.is_true_to(journal.entries, team, today)
 
   shifts = shifts_of(journal, team, person, today)
-  Record { person, pace: pace.estimate(team.guess_of(person), shifts), shifts }
+  Record { person, pace: pace.estimate(team.guess_of(person), shifts), shifts: Frozen.of(shifts) }
 }
 
 pub fn read_stages(series: Series, journal: Journal, today: Int) -> ByStage<Reading> {

@@ -10,7 +10,7 @@ import ./team { Booking, Role, TimeOff, Weekday }
 
 fn reading(tenths: PaceInTenths, redo_percent: RedoPercent = 0) -> Reading {
   Reading {
-    colorist: Record { person: :colorist(:flats), shifts: [], pace: tenths },
+    colorist: Record { person: :colorist(:flats), shifts: Frozen.of([]), pace: tenths },
     redo_percent,
     days_a_week: 5,
   }
@@ -55,7 +55,8 @@ fn missing(days: [(Int, shifts.Kind)]) -> List<Int> {
     tally: Tally { is_logged: kind == :full },
   })
 
-  Record { ..reading(100).colorist, shifts }.missing_evenings(monday).map(day => day - monday)
+  record = Record { ..reading(100).colorist, shifts: Frozen.of(shifts) }
+  record.missing_evenings(monday).map(day => day - monday)
 }
 
 test "a later count ends the warning only for an evening that's over 14 days old" {
