@@ -19,8 +19,10 @@ import ./refusal { show_refusal }
 
 pub view TallyCard(stage: Stage, day: Day) {
   live name = store.series.team.colorists.of(stage).name
-  live reading = findings.readings.of(stage)
   live queue = board.queue(store.journal.board_on(day), stage)
+
+  // This isn't live, since comparing years of days is slower than drawing the card.
+  reading = findings.readings.of(stage)
 
   <section id="tally-{stage.name}" class="frame tally" data-stage={stage} aria-label={stage.label}>
     <div class="picture"><SamplePanel stage={stage}/></div>
@@ -28,16 +30,16 @@ pub view TallyCard(stage: Stage, day: Day) {
       {stage.label}
       if not @name.is_empty() { " · {@name}" }
     </h3>
-    <p class="balloon" role="status">{remark(stage, @reading.colorist.shift_on(day), @queue)}</p>
+    <p class="balloon" role="status">{remark(stage, reading.colorist.shift_on(day), @queue)}</p>
     <dl class="figures">
-      <Paces record={@reading.colorist}/>
+      <Paces record={reading.colorist}/>
       <div><dt>"In the queue"</dt><dd>"{@queue}"</dd></div>
-      <div><dt>"Sent back"</dt><dd>"{@reading.redo_percent}%"</dd></div>
+      <div><dt>"Sent back"</dt><dd>"{reading.redo_percent}%"</dd></div>
     </dl>
-    <Fortnight record={@reading.colorist}/>
+    <Fortnight record={reading.colorist}/>
     <TallyForm person={:colorist(stage)} day={day}/>
     <HeldUp person={:colorist(stage)} day={day}/>
-    if @reading.helper_on(day) is some(record) {
+    if reading.helper_on(day) is some(record) {
       <HelperTally record={record} day={day} queue={@queue}/>
     }
   </section>
