@@ -305,8 +305,8 @@ These rules are the same for a colorist and a helper.
 
 ## The code
 
-    stet test     # runs the tests, a few of them in Chromium
-    stet prove    # proves the claims
+    stet test --scripts    # runs the tests, a few of them in Chromium
+    stet prove             # proves the claims
 
 - `site/src/rules/` has the rules and their claims, with no vars or views. Start with
   `episode.stet`, `journal.stet`, `shifts.stet`, `pace.stet` and `risk.stet`, and then
@@ -321,10 +321,15 @@ These rules are the same for a colorist and a helper.
 - The tests share the logs in `rules/fixtures.tests`, and the steps on the page in `pages.tests`.
   `readme.tests` runs the example above.
 
-Two checks are slow, and are run by hand. `slow/planted_mistakes.py` plants 127 mistakes, one at a
-time, and sees that a claim or a test catches each, so run it after changing those.
+Speed is only tested. `test/work_per_step.py` limits the work that a slider's step, a count and Undo
+take in a log of ten years. It also sees that a slider's step doesn't grow with the days in the log,
+though it does with the entries and episodes. The scripts share the code in `test/support/`.
+
+Three checks are slow, and are run by hand. `slow/planted_mistakes.py` plants 127 mistakes, one at
+a time, and sees that a claim or a test catches each, so run it after changing those.
 `slow/killed_browser.py` kills Chromium just after a count is logged, and sees that the count is
-still there.
+still there. `slow/compare_speed.py COMMIT` times a slider's step, a count and Undo in logs of five
+and ten years, in turn with that commit's page.
 
 The page uses Stet's look, icons, dialogs, toasts, tabs, menus, tooltips, shortcuts, uploads, data
 table and undo. It leaves out combobox, since its lists are short enough for a plain select, and
